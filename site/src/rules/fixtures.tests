@@ -1,0 +1,28 @@
+import ./structure { Element, Level }
+
+pub fn link(id: Str) -> Element { Element { id, role: "link", name: id, is_focusable: true } }
+pub fn text(id: Str) -> Element { Element { id, role: "text", name: id } }
+pub fn landmark(id: Str) -> Element { Element { id, role: "region", name: id, kind: :landmark } }
+
+pub fn heading(id: Str, level: Level) -> Element {
+  Element { id, role: "heading", name: id, kind: :heading(level) }
+}
+
+pub fn shop() -> List<Element> {
+  [
+    landmark("menu"),                                                                          // 0
+    link("home"),                                                                              // 1
+    link("news"),                                                                              // 2
+    link("about"),                                                                             // 3
+    landmark("main"),                                                                          // 4
+    heading("title", 1),                                                                       // 5
+    text("intro"),                                                                             // 6
+    heading("basket", 2),                                                                      // 7
+    link("pears"),                                                                             // 8
+    Element { ..link("pay"), target: 11 },                                                     // 9
+    Element { id: "box", role: "dialog", name: "box", kind: :dialog, dialog: 10, target: 9 },  // 10
+    Element { ..link("yes"), parent: 10, dialog: 10 },                                         // 11
+    Element { ..link("no"), parent: 10, dialog: 10 },                                          // 12
+    link("legal"),                                                                             // 13
+  ]
+}

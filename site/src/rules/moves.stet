@@ -1,0 +1,74 @@
+// The keys that move a listener through a page, and where the page's structure lets each one go.
+import ./structure { Element, Level }
+
+// What a key looks for.
+pub type Stop = element | control | heading | landmark | level(Level)
+pub type Move = next(Stop) | previous(Stop) | enter | escape
+
+// The commoner keys come first, so that they win a tie between routes.
+pub const all_moves: List<Move> = [
+  :next(:control), :next(:heading), :next(:landmark), :next(:element), :enter, :escape,
+  :previous(:control), :previous(:heading), :previous(:landmark), :previous(:element),
+  :next(:level(1)), :next(:level(2)), :next(:level(3)),
+  :next(:level(4)), :next(:level(5)), :next(:level(6)),
+  :previous(:level(1)), :previous(:level(2)), :previous(:level(3)),
+  :previous(:level(4)), :previous(:level(5)), :previous(:level(6)),
+]
+
+// A modal dialog hides the page behind it, and is hidden until something opens it. So a key only
+// finds elements that are in the same dialog as the listener, or in none if the listener is in
+// none.
+pub fn Stop.finds(self, element: Element, dialog: Size?) -> Bool {
+  element.dialog == dialog and match self {
+    :element => true
+    :control => element.is_focusable
+    :heading => element.kind is :heading(_)
+    :landmark => element.kind == :landmark
+    :level(level) => element.kind == :heading(level)
+  }
+}
+
+// The definition of an allowed move. A key goes to the nearest element that it finds, and never
+// wraps round the end of the page. Enter and Escape go only where the page says that they do.
+pub spec fn allows(page: [Element], from: Int, move: Move, to: Int) -> Bool {
+  if not (0 <= from < page.size and 0 <= to < page.size) { return false }
+  dialog = page[from].dialog
+  match move {
+    :next(stop) => from < to
+      and stop.finds(page[to], dialog)
+      and every between in from + 1..to { not stop.finds(page[between], dialog) }
+    :previous(stop) => to < from
+      and stop.finds(page[to], dialog)
+      and every between in to + 1..from { not stop.finds(page[between], dialog) }
+    :enter => page[from].kind != :dialog and page[from].target is some(target) and target == to
+    :escape =>
+      dialog is some(box) and box < page.size and page[box].target is some(target) and target == to
+  }
+}
+
+pub fn destination(page: [Element], from: Size, move: Move) -> Size? {
+  require from < page.size
+  claim if result is some(to) { allows(page, from, move, to) }
+  claim every to: Size {
+    if allows(page, from, move, to) { result == to }
+  }
+
+  dialog = page[from].dialog
+  match move {
+    :next(stop) => for to in from + 1..page.size {
+      if stop.finds(page[to], dialog) { return to }
+    }
+    :previous(stop) => for to in reverse 0..from {
+      if stop.finds(page[to], dialog) { return to }
+    }
+    :enter => if page[from].kind != :dialog { return target_of(page, from) }
+    :escape => return target_of(page, try dialog)
+  }
+
+  none
+}
+
+fn target_of(page: [Element], place: Size) -> Size? {
+  target = try (try page.get(place)).target
+  if target < page.size { target } else { none }
+}

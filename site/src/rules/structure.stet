@@ -1,0 +1,20 @@
+// A page as a screen reader meets it: a list of elements, in reading order. Everywhere in this
+// program, a "place" is a position in that list.
+
+pub type Level = Int where 1 <= it <= 6
+pub type Kind = heading(Level) | landmark | dialog | plain
+
+pub data Element {
+  id: Text,
+  role: Text,
+  name: Text,
+  kind: Kind = :plain,
+  is_focusable: Bool = false,
+  parent: Size? = none,  // The place of the element that this one is directly inside.
+  dialog: Size? = none,  // The place of the modal dialog that it belongs to, which may be itself.
+  target: Size? = none,  // Where Enter leads or, for a dialog, where Escape does.
+}
+
+pub fn Element.label(self) -> Str {
+  if @name.is_empty() { @id } else { @name }
+}
