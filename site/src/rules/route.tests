@@ -1,0 +1,38 @@
+import ./fixtures { heading, link, shop }
+import ./moves { Move }
+
+fn moves_between(page: [Element], from: Size, to: Size) -> List<Move>? {
+  hops = try shortest(Atlas(page), from, to, List.filled(page.size, 1000))
+  hops.map(hop => hop.move)
+}
+
+test "a route jumps by a heading where that saves keys" {
+  expect moves_between(shop(), 1, 8) == [Move.next(:heading), Move.next(:control)]
+  expect moves_between(shop(), 1, 7) == [Move.next(:level(2))]
+}
+
+test "a route to where the listener already is takes no keys" {
+  expect moves_between(shop(), 6, 6)?.size == 0
+}
+
+test "a route goes into a dialog by its opener, and out by Escape" {
+  expect moves_between(shop(), 8, 12) == [Move.next(:control), Move.enter, Move.next(:control)]
+  expect moves_between(shop(), 12, 13) == [Move.escape, Move.next(:control)]
+}
+
+test "there's no route into a dialog that nothing opens" {
+  var page = shop()
+  page[9].target = none
+  expect moves_between(page, 0, 11) is none
+}
+
+test "a route may overshoot and step back" {
+  page = [link("a"), link("b"), link("c"), link("d"), heading("end", 2)]
+  expect moves_between(page, 0, 3) == [Move.next(:heading), Move.previous(:control)]
+}
+
+test "of two routes with the same keys, the one with less speech wins" {
+  atlas = Atlas([link("a"), link("b"), heading("c", 2), link("d")])
+  expect shortest(atlas, 0, 3, [1, 900, 100, 1])?.map(hop => hop.to) == [2, 3]
+  expect shortest(atlas, 0, 3, [1, 100, 900, 1])?.map(hop => hop.to) == [1, 3]
+}
