@@ -1,0 +1,73 @@
+// The keys in a log, and their names. The letters are those of NVDA's browse mode.
+import ./moves { Move, Stop, all_moves }
+
+pub type Key =
+  | move(Move)
+  | top        // Ctrl+Home
+  | next_pane  // F6, which should take the focus out of anything
+  | click
+  | other(Text)
+
+pub fn Key.label(self) -> Text {
+  match self {
+    :move(:next(:element)) => "↓"
+    :move(:previous(:element)) => "↑"
+    :move(:next(stop)) => letter(stop)
+    :move(:previous(stop)) => "Shift+{letter(stop)}"
+    :move(:enter) => "Enter"
+    :move(:escape) => "Esc"
+    :top => "Ctrl+Home"
+    :next_pane => "F6"
+    :click => "Click"
+    :other(name) => name
+  }
+}
+
+fn letter(stop: Stop) -> Text {
+  match stop {
+    :element => "↓"
+    :control => "Tab"
+    :heading => "H"
+    :landmark => "D"
+    :level(level) => "{level}"
+  }
+}
+
+const keys_by_name = known_keys()
+
+fn known_keys() -> Map<Text, Key> {
+  keys = all_moves.map(move => Key.move(move)) + [Key.top, Key.next_pane, Key.click]
+  Map.of(keys, key => (key.label().lower_ascii(), key))
+}
+
+pub fn Key.named(name: Str) -> Key {
+  plain = name.lower_ascii().replace(" ", "")
+  match plain {
+    "down" | "arrowdown" | "downarrow" => :move(:next(:element))
+    "up" | "arrowup" | "uparrow" => :move(:previous(:element))
+    "return" => :move(:enter)
+    "escape" => :move(:escape)
+    "control+home" => :top
+    "clic" | "mouse" => :click
+    else => keys_by_name.get(plain) else :other(name)
+  }
+}
+
+pub type Direction = forward | backward
+
+// Only the keys that travel along the page have a direction.
+pub fn Key.direction(self) -> Direction? {
+  match self {
+    :move(:next(_)) => :forward
+    :move(:previous(_)) => :backward
+    else => none
+  }
+}
+
+test "a move's label reads back as that move" (move: Move) {
+  expect Key.named(Key.move(move).label()) == :move(move)
+}
+
+expect Key.named("SHIFT + tab") == :move(:previous(:control))
+expect Key.named("downArrow") == :move(:next(:element))
+expect Key.named("Space") == :other("Space")

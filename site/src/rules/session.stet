@@ -1,0 +1,48 @@
+// A test session: the page, and the log of what happened on it.
+import ./atlas { Atlas }
+import ./keys { Key }
+import ./moves { destination }
+import ./structure { Element }
+
+// One row of the log. Times are from the start of the recording.
+pub data Step {
+  at_ms: Size,
+  key: Key?,    // It's none if the page moved the focus, or spoke, by itself.
+  place: Size,  // The element that the listener was on afterward.
+  speech: Text = "",
+  length_ms: Size = 0,         // How long the speech would take if nothing interrupted it.
+  stopped_ms: Size? = none,    // When the log says that the speech was silenced.
+  is_estimated: Bool = false,  // The log gave no length, so it was worked out from the words.
+}
+
+pub type Session { pub readonly atlas: Atlas, pub readonly steps: List<Step> }
+  claim not @steps.is_empty()
+  claim every step in @steps { step.place < @atlas.page.size }
+  claim is_in_order(@steps)
+
+pub spec fn is_in_order(steps: [Step]) -> Bool {
+  every later in 0..steps.size {
+    every earlier in 0..later { steps[earlier].at_ms <= steps[later].at_ms }
+  }
+}
+
+// Returns none unless there are steps, in order of time, and all of them on the page.
+pub fn Session.of(take page: List<Element>, take steps: List<Step>) -> Session? {
+  if steps.is_empty() or steps.any(step => step.place >= page.size) { return none }
+  for at in 1..steps.size {
+    invariant is_in_order(steps[..at])
+
+    if steps[at].at_ms < steps[at - 1].at_ms { return none }
+  }
+
+  Session { atlas: Atlas(page), steps }
+}
+
+pub fn Session.element_at(self, step: Size) -> read Element { @atlas.page[@steps[step].place] }
+
+// Where the page's structure says that a step's key should have led.
+pub fn Session.expected_place(self, step: Size) -> Size? {
+  if step == 0 { return none }
+  some(:move(move)) = @steps[step].key else return none
+  destination(@atlas.page, @steps[step - 1].place, move)
+}
