@@ -1,0 +1,65 @@
+// Sudden returns to the top: the listener lands at the start of the page without having asked to.
+import ./moves { destination }
+import ./session { Session }
+
+pub data Return {
+  step: Size,
+  lost_place: Size,  // Where the listener had got to on the page.
+  recovered: Size?,  // The first step that's back at that place, or past it.
+}
+
+pub fn find_returns(session: Session) -> List<Return> {
+  var returns = List<Return>()
+  for step in 1..session.steps.size {
+    lost_place = place_lost_at(session, step) else continue
+    returns.push(Return { step, lost_place, recovered: recovery(session, step, lost_place) })
+  }
+
+  returns
+}
+
+// If this step is a sudden return, gives the place that the listener lost.
+pub fn place_lost_at(session: Session, step: Size) -> Size? {
+  if step == 0 or session.steps[step].place == session.steps[step - 1].place { return none }
+  if not is_top(session, session.steps[step].place) or was_asked_for(session, step) { return none }
+
+  // A dialog can be anywhere in the order, so what's lost is the place that it was opened from.
+  page = session.atlas.page
+  before = try session.steps[..step].last_where(earlier => page[earlier.place].dialog is none)
+  if is_top(session, before.place) { none } else { before.place }
+}
+
+fn recovery(session: Session, step: Size, lost_place: Size) -> Size? {
+  for later in step + 1..session.steps.size {
+    is_on_page = session.element_at(later).dialog is none
+    if is_on_page and session.steps[later].place >= lost_place { return later }
+  }
+
+  none
+}
+
+// The top runs from the page's first element to its first control.
+fn is_top(session: Session, place: Size) -> Bool {
+  page = session.atlas.page
+  if page[place].dialog is not none { return false }
+  first_control = page.find_where(element => element.is_focusable and element.dialog is none)
+  place <= (first_control else 0)
+}
+
+fn was_asked_for(session: Session, step: Size) -> Bool {
+  if session.expected_place(step) == session.steps[step].place { return true }
+  key = session.steps[step].key else return false
+  key is :top | :click | :move(:previous(_)) or wraps_round(session, step)
+}
+
+// Whether a key ran off one end of the page and came in at the other, as browsers let it.
+pub fn wraps_round(session: Session, step: Size) -> Bool {
+  if step == 0 or session.expected_place(step) is not none { return false }
+  if [step - 1, step].any(at => session.element_at(at).dialog is not none) { return false }
+  place = session.steps[step].place
+  match session.steps[step].key {
+    some(:move(:next(stop))) => destination(session.atlas.page, place, :previous(stop)) is none
+    some(:move(:previous(stop))) => destination(session.atlas.page, place, :next(stop)) is none
+    else => false
+  }
+}

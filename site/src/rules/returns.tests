@@ -1,0 +1,33 @@
+import ./fixtures { walk }
+
+test "a key that throws the listener to the top is a return, until they get back" {
+  found = find_returns(walk(":pears Enter:menu Tab:home H:title Tab:pears Tab:pay"))
+  expect found == [Return { step: 1, lost_place: 8, recovered: 4 }]
+}
+
+test "the page can do it with no key, and the listener may never get back" {
+  expect find_returns(walk(":pears :home Tab:news"))
+    == [Return { step: 1, lost_place: 8, recovered: none }]
+}
+
+test "Tab from the middle of the page to the top is sudden" {
+  expect find_returns(walk(":pears Tab:home")).size == 1
+}
+
+test "a dialog that drops the focus loses the place that opened it" {
+  found = find_returns(walk(":pay Enter:yes Esc:menu D:main Tab:pears Tab:pay"))
+  expect found == [Return { step: 2, lost_place: 9, recovered: 5 }]
+}
+
+test "going to the top on purpose isn't sudden" {
+  line = each(
+    ":pears Ctrl+Home:menu",
+    ":pears Click:home",
+    ":news Shift+Tab:home",
+    ":main Shift+D:menu",
+    ":legal Tab:home",
+    ":menu Tab:home",
+    ":home Enter:menu",
+  )
+  expect find_returns(walk(line)).is_empty()
+}
