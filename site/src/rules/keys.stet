@@ -64,6 +64,8 @@ pub fn Key.direction(self) -> Direction? {
   }
 }
 
+pub fn Key.is_tab(self) -> Bool { self is :move(:next(:control) | :previous(:control)) }
+
 test "a move's label reads back as that move" (move: Move) {
   expect Key.named(Key.move(move).label()) == :move(move)
 }

@@ -46,3 +46,18 @@ pub fn Session.expected_place(self, step: Size) -> Size? {
   some(:move(move)) = @steps[step].key else return none
   destination(@atlas.page, @steps[step - 1].place, move)
 }
+
+// The last step before the next key. A page may move the focus a moment after a key is pressed, so
+// that's the step which shows what came of it.
+pub fn Session.settled(self, step: Size) -> Size {
+  require step < @steps.size
+  claim step <= result < @steps.size
+  claim every between in step + 1..=result { @steps[between].key is none }
+  claim result + 1 == @steps.size or @steps[result + 1].key is not none
+
+  for next in step + 1..@steps.size {
+    if @steps[next].key is not none { return next - 1 }
+  }
+
+  @steps.size - 1
+}

@@ -1,0 +1,66 @@
+import ./fixtures { walk }
+
+// Each loop's first and last steps, and the steps that failed to leave it.
+fn loops_in(line: Str) -> List<Text> {
+  find_loops(walk(line)).map(found => {
+    name = if found.is_trap() { "trap" } else { "loop" }
+    "{name} {found.first}-{found.last}{found.failed_exits.map(at => " !{at}").join("")}"
+  })
+}
+
+test "going round and round is only a loop" {
+  expect loops_in(":about Tab:pears Tab:pay Tab:pears Tab:pay Tab:pears Tab:pay") == ["loop 1-6"]
+}
+
+test "turning back isn't a loop, and nor is a key that finds nothing" {
+  expect loops_in(":news Tab:about Tab:pears Shift+Tab:about Tab:pears H:pears").is_empty()
+  expect loops_in(":pay Tab:legal Tab:legal Esc:legal Esc:legal").is_empty()
+}
+
+test "being thrown to the top isn't a loop" {
+  expect loops_in(":home Tab:news Tab:about :home Tab:news Tab:about").is_empty()
+}
+
+test "a dialog that Escape closes is no trap" {
+  expect loops_in(":pay Enter:yes Tab:no Tab:yes Tab:no Esc:pay") == ["loop 1-4"]
+}
+
+test "one failed attempt isn't enough, and two are" {
+  expect loops_in(":pay Enter:yes Tab:no Tab:yes Esc:yes Esc:pay") == ["loop 1-4 !4"]
+  expect loops_in(":pay Enter:yes Tab:no Tab:yes Esc:yes F6:yes Click:pay") == ["trap 1-5 !4 !5"]
+}
+
+test "an Escape that works a moment later didn't fail" {
+  expect loops_in(":pay Enter:yes Tab:no Tab:yes Esc:yes Esc:yes :pay") == ["loop 1-4 !4"]
+}
+
+test "attempts count from when the listener came in" {
+  expect loops_in(":pay Enter:yes Esc:yes Tab:no Tab:yes Up:box Esc:box") == ["trap 1-6 !2 !6"]
+}
+
+test "another key is an attempt only if the page says that it leads out" {
+  lap = ":pears Tab:pay Tab:pears"
+  expect loops_in("{lap} Shift+Tab:pay Shift+H:pay") == ["trap 0-4 !3 !4"]
+  expect loops_in("{lap} Tab:pay Shift+Tab:pears H:pears Space:pears") == ["loop 0-6"]
+}
+
+test "a field that pulls the focus back is a ring too" {
+  expect loops_in(":pears Tab:pay :pears Shift+Tab:about :pears Esc:pears") == ["trap 0-5 !3 !5"]
+}
+
+test "an Escape that frees the Tab key didn't fail" {
+  expect loops_in(":pears Tab:pears Esc:pears Esc:pears Tab:pay") == ["loop 0-3"]
+  expect loops_in(":pears Tab:pears Esc:pears Esc:pears Tab:pears F6:pears Tab:pay")
+    == ["trap 0-5 !2 !3"]
+}
+
+test "a lap of the whole page is never a trap" {
+  line = ":pay Tab:legal Esc:legal Tab:home Esc:home H:title Tab:pears Tab:pay Esc:pay"
+  expect loops_in(line) == ["loop 0-7"]
+  expect find_loops(walk(line))[0].is_whole_page
+}
+
+test "two loops are told apart" {
+  line = ":news Tab:about Tab:news Click:pay Enter:yes Tab:no Tab:yes"
+  expect loops_in(line) == ["loop 0-2", "loop 4-6"]
+}
