@@ -1,0 +1,52 @@
+import ./sheet { Problem }
+
+const header = "id,role,name,level,inside,target,focusable\n"
+
+test "roles, nesting and targets are read" {
+  page = read_page(
+    header + """
+      top,main,,,,,
+      title,Heading,"Taxe, impozite",2,top,,da
+      open,button,Plătește,,top,ok,
+      box,dialog,,,,open,
+      part,group,,,box,,
+      ok,button,,,part,,no
+      end,link
+      """
+  )
+  expect page.map(element => element.kind)
+    == [:landmark, :heading(2), :plain, :dialog, :plain, :plain, :plain]
+  expect page.filter(element => element.is_focusable).map(element => element.id)
+    == ["title", "open", "end"]
+  expect page.filter(element => element.dialog == 3).map(element => element.id)
+    == ["box", "part", "ok"]
+  expect page[1].name == "Taxe, impozite" and page[2].target == 5 and page[3].target == 2
+}
+
+test "a spreadsheet's semicolons, byte-order mark and empty rows are accepted" {
+  expect read_page("\u{feff}ID; Role\r\na;link\r\n;\r\nb;text\r\n").size == 2
+}
+
+test "a mistake is reported with its line" {
+  first = header + "a,link\n"
+  expect read_page("") fails Problem { line: 1, fault: :no_rows, .. }
+  expect read_page(header) fails Problem { fault: :no_rows, .. }
+  expect read_page("id,name\na,b") fails Problem { line: 1, fault: :missing_column("role"), .. }
+  expect read_page(first + "a,text") fails Problem { line: 3, fault: :duplicate_id("a"), .. }
+  expect read_page(first + ",text") fails Problem { line: 3, fault: :empty_cell("id"), .. }
+  expect read_page(first + "b,headng") fails Problem { fault: :unknown_role("headng"), .. }
+  expect read_page(first + "b,heading,,7") fails Problem { fault: :bad_level, .. }
+  expect read_page(first + "b,link,,,,c") fails Problem { fault: :unknown_element("c"), .. }
+  expect read_page(first + "b,link,,,,,maybe") fails Problem { fault: :not_yes_or_no("maybe"), .. }
+  expect read_page(first + "b,link,,,,,,x") fails Problem { line: 3, fault: :not_csv, .. }
+  expect read_page(first + "b,link,\"open") fails Problem { line: 3, fault: :not_csv, .. }
+}
+
+test "an element can't be inside itself, or a container that has ended" {
+  expect read_page(header + "a,main,,,a") fails Problem { fault: :not_a_container("a"), .. }
+  expect read_page(header + "a,main\nb,link\nc,link,,,a") fails Problem {
+    line: 4,
+    fault: :not_a_container("a"),
+    ..,
+  }
+}
