@@ -41,3 +41,8 @@ pub fn split_speech(step: Step, heard_ms: Size) -> (Text, Text) {
   end = reached.find_last(' ') else 0
   (step.speech[..end], step.speech[end..])
 }
+
+const words_a_minute = 180
+
+// For speech whose length the log doesn't give.
+pub fn estimated_ms(speech: Str) -> Size { speech.words().list().size * 60_000 / words_a_minute }

@@ -1,0 +1,62 @@
+// Reads the log of keys pressed, elements reached and words spoken.
+import ../rules/keys { Key }
+import ../rules/listening { estimated_ms }
+import ../rules/session { Session, Step }
+import ./page_sheet { read_page }
+import ./sheet { Row, read_rows }
+
+// A time may be a Unix timestamp, but no announcement lasts longer than a day.
+const latest_time = 10_000_000_000.0
+const longest_duration = 86_400.0
+
+pub fn read_session(page_text: Str, log_text: Str) -> Session {
+  page = read_page(page_text)
+  var places = Map<Text, Size>()
+  for place, element in page { places[element.id] = place }
+
+  var steps = List<Step>()
+  for row in read_rows(:log, log_text, ["time", "key", "element", "speech"]) {
+    step = read_step(row, places, steps.last()?.place)
+    if steps.last() is some(before) and step.at_ms < before.at_ms {
+      fail row.problem(:time_goes_back)
+    }
+
+    steps.push(step)
+  }
+
+  Session.of(page, steps) else panic("each step was checked as it was read")
+}
+
+fn read_step(row: Row, places: Map<Text, Size>, place_before: Size?) -> Step {
+  at_ms = read_ms(row, "time", latest_time) else fail row.problem(:empty_cell("time"))
+  stopped_ms = read_ms(row, "stopped", latest_time)
+  if stopped_ms is some(stop) and stop < at_ms { fail row.problem(:stops_before_start) }
+
+  (key, speech) = (row.cell("key"), row.cell("speech"))
+  duration = read_ms(row, "duration", longest_duration)
+  Step {
+    at_ms,
+    key: if key.is_empty() { none } else { Key.named(key) },
+    place: read_place(row, places, place_before),
+    speech,
+    length_ms: if speech.is_empty() { 0 } else { duration else estimated_ms(speech) },
+    stopped_ms,
+    is_estimated: duration is none and not speech.is_empty(),
+  }
+}
+
+// An empty cell means that the listener stayed where they were.
+fn read_place(row: Row, places: Map<Text, Size>, place_before: Size?) -> Size {
+  if row.cell("element").is_empty() and place_before is some(place) { return place }
+  id = row.required("element")
+  places.get(id) else fail row.problem(:unknown_element(id))
+}
+
+// Reads seconds, written with a decimal point or a decimal comma, to the nearest millisecond.
+fn read_ms(row: Row, column: Str, most_seconds: F64) -> Size? {
+  text = row.cell(column)
+  if text.is_empty() { return none }
+  seconds = text.replace(",", ".").to_float() else fail row.problem(:not_seconds(text))
+  if not (0.0 <= seconds <= most_seconds) { fail row.problem(:not_seconds(text)) }
+  (seconds * 1000.0).round().to_int() else panic("it's in range")
+}

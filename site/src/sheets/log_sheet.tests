@@ -1,0 +1,45 @@
+import ./sheet { Problem }
+
+fn steps_in(rows: Str) -> List<Step> {
+  read_session("id,role\na,link\nb,link", "time;key;element;speech;duration;stopped\n{rows}").steps
+}
+
+test "times may have a decimal comma or a point" {
+  expect steps_in("1,001;Tab;b;Acasă, link;2.5;1,75") == [
+    Step {
+      at_ms: 1001,
+      key: :move(:next(:control)),
+      place: 1,
+      speech: "Acasă, link",
+      length_ms: 2500,
+      stopped_ms: 1750,
+    },
+  ]
+}
+
+test "empty cells mean no key, the same element and an estimated length" {
+  expect steps_in("0;;b\n1;;;one two three")[1] == Step {
+    at_ms: 1000,
+    key: none,
+    place: 1,
+    speech: "one two three",
+    length_ms: 1000,
+    is_estimated: true,
+  }
+}
+
+test "silence takes no time, whatever its duration says" {
+  expect steps_in("0;Tab;a;;4")[0].length_ms == 0
+}
+
+test "a mistake is reported with its sheet and line" {
+  expect steps_in("2;;a\n1;Tab;b") fails Problem { sheet: :log, line: 3, fault: :time_goes_back }
+  expect steps_in("0;;c") fails Problem { line: 2, fault: :unknown_element("c"), .. }
+  expect steps_in("0;Tab;") fails Problem { fault: :empty_cell("element"), .. }
+  expect steps_in(";Tab;a") fails Problem { fault: :empty_cell("time"), .. }
+  expect steps_in("5;;a;hi;1;4") fails Problem { fault: :stops_before_start, .. }
+  expect steps_in("{each("-1", "soon", "NaN", "1e99", "0:05")};;a") fails Problem {
+    fault: :not_seconds(_),
+    ..,
+  }
+}
