@@ -1,0 +1,106 @@
+// A session with all that's been worked out from it, and the sums that the page shows.
+import ./atlas { Hop }
+import ./findings { Finding, Stretch, find_all }
+import ./keys { Key }
+import ./listening
+import ./repeats
+import ./route
+import ./session { Session }
+
+pub type Audit {
+  pub readonly session: Session,
+  pub readonly heard_ms: List<Size>,     // For each step.
+  pub readonly repeated_ms: List<Size>,  // For each step.
+  pub readonly findings: List<Finding>,
+  announcement_ms: List<Int>,  // For each element, how long it takes to hear in full.
+}
+  claim @heard_ms.size == @session.steps.size
+  claim every at in 0..@heard_ms.size { @heard_ms[at] == listening.heard_ms(@session, at) }
+
+pub fn Audit.new(take session: Session) -> Audit {
+  heard_ms = List.filled_by(session.steps.size, at => listening.heard_ms(session, at))
+  repeated_ms = repeats.repeated_ms(session.steps, heard_ms)
+  findings = find_all(session, heard_ms)
+  announcement_ms = announcement_lengths(session)
+  Audit { session, heard_ms, repeated_ms, findings, announcement_ms }
+}
+
+// An element takes as long as it did when the listener first traveled to it. If they never did, its
+// name and role are all that there is to go by.
+fn announcement_lengths(session: Session) -> List<Int> {
+  var lengths: List<Int> =
+    session.atlas.page.map(element => Int(listening.estimated_ms("{element.name} {element.role}")))
+  for at in reverse 1..session.steps.size {
+    step = session.steps[at]
+    has_traveled = step.key?.direction() is not none and step.place != session.steps[at - 1].place
+    if has_traveled and step.length_ms > 0 { lengths[step.place] = step.length_ms }
+  }
+
+  lengths
+}
+
+pub data Cost {
+  keys: Int = 0,
+  other_keys: Int = 0,  // Those of the keys that aren't moves, such as typing.
+  clicks: Int = 0,
+  heard_ms: Int = 0,
+  repeated_ms: Int = 0,
+  cut_off_ms: Int = 0,
+}
+
+pub fn Audit.total(self) -> Cost { @cost_of_steps(0, @session.steps.size) }
+
+pub fn Audit.cost(self, stretch: Stretch) -> Cost {
+  @cost_of_steps(stretch.from + 1, stretch.to + 1)
+}
+
+fn Audit.cost_of_steps(self, start: Size, end: Size) -> Cost {
+  steps = @session.steps[start..end]
+  heard_ms = @heard_ms[start..end].sum(ms => Int(ms))
+  Cost {
+    keys: steps.count(step => step.key is some(key) and key != :click),
+    other_keys: steps.count(step => step.key is some(:top | :next_pane | :other(_))),
+    clicks: steps.count(step => step.key is some(:click)),
+    heard_ms,
+    repeated_ms: @repeated_ms[start..end].sum(ms => Int(ms)),
+    cut_off_ms: steps.sum(step => Int(step.length_ms)) - heard_ms,
+  }
+}
+
+pub data Route { hops: List<Hop>, speech_ms: Int }
+
+pub fn Audit.route(self, from: Size, to: Size) -> Route? {
+  hops = try route.shortest(@session.atlas, from, to, @announcement_ms)
+  speech_ms = hops.sum(hop => @announcement_ms[hop.to])
+  Route { hops, speech_ms }
+}
+
+pub fn Audit.hop_ms(self, hop: Hop) -> Int { @announcement_ms[hop.to] }
+
+// The longest stretch in which the listener did nothing but travel. There the comparison with the
+// shortest route is fairest, since none of the keys were doing the task itself.
+pub fn Audit.longest_walk(self) -> Stretch {
+  var longest = Stretch { from: 0, to: 0 }, from: Size = 0
+  for to in 1..@session.steps.size {
+    if @session.steps[to].key?.direction() is none { from = to }
+    if to - from > longest.to - longest.from { longest = Stretch { from, to } }
+  }
+
+  longest
+}
+
+// One key, pressed some times in a row. No key means that the page acted by itself.
+pub data Run { key: Key?, count: Int }
+
+pub fn Audit.runs(self, stretch: Stretch) -> List<Run> {
+  var runs = List<Run>()
+  for step in @session.steps[stretch.from + 1..stretch.to + 1] {
+    if runs.last() is some(run) and run.key == step.key {
+      runs[runs.size - 1].count += 1
+    } else {
+      runs.push(Run { key: step.key, count: 1 })
+    }
+  }
+
+  runs
+}

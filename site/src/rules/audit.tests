@@ -1,0 +1,56 @@
+import ./findings { Mark }
+import ./fixtures { session_of, shop, walk }
+import ./session { Step }
+
+test "a stretch leaves out the step that it starts from, and a click isn't a key" {
+  audit = Audit(walk("Tab:home Tab:news Space:news :home Click:pay Tab:legal"))
+  expect audit.cost(Stretch { from: 0, to: 4 })
+    == Cost { keys: 2, other_keys: 1, clicks: 1, heard_ms: 2000, repeated_ms: 1000 }
+  expect audit.cost(Stretch { from: 2, to: 2 }) == Cost {}
+  expect audit.total().keys == 4 and audit.total().heard_ms == 3000
+}
+
+test "a route's time comes from the log where it can, and from the words where it can't" {
+  audit = Audit(walk(":about Tab:pears"))
+  expect audit.route(1, 8)?.speech_ms == 666 + 500
+}
+
+test "findings are listed in the order that they began" {
+  audit = Audit(walk(":home Tab:news Tab:about :home Tab:news Tab:about Tab:pears Tab:pears"))
+  expect audit.findings.map(finding => finding.mark())
+    == [Mark.sudden_return, Mark.repeat, Mark.focus_loop]
+  expect audit.findings.map(finding => audit.cost(finding.stretch()).keys) == [2, 2, 1]
+}
+
+test "the longest walk stops at anything that isn't travel" {
+  audit = Audit(walk(":home Tab:news Space:news Tab:about H:title Down:intro Enter:intro"))
+  expect audit.longest_walk() == Stretch { from: 2, to: 5 }
+}
+
+test "presses of one key are counted together" {
+  audit = Audit(walk(":home Tab:news Tab:about H:title Tab:pears"))
+  expect audit.runs(Stretch { from: 0, to: 4 }).map(run => run.count) == [2, 1, 1]
+}
+
+type KeyNumber = Int where 0 <= it < 8
+type Place = Int where 0 <= it < 14
+
+test "any log can be audited, and its loops don't overlap" (presses: List<(KeyNumber, Place)>) {
+  names = ["Tab", "Tab", "Tab", "Shift+Tab", "Esc", "H", "Enter"]
+  var steps: List<Step> = [Step { at_ms: 0, key: none, place: 0, speech: "0", length_ms: 150 }]
+  for (number, place) in presses {
+    key = names.get(number).map(name => Key.named(name))
+    steps.push(Step { at_ms: steps.size * 100, key, place, speech: "{place}", length_ms: 150 })
+  }
+
+  audit = Audit(session_of(shop(), steps))
+  expect audit.total().heard_ms == presses.size * 100 + 150
+  var loops_end = 0
+  for finding in audit.findings {
+    expect finding.stretch().to <= presses.size
+    if finding is :focus_loop(found) {
+      expect loops_end <= found.first < found.last
+      loops_end = found.last
+    }
+  }
+}
