@@ -1,0 +1,26 @@
+// Times and counts, as the reader's language writes them.
+import locale
+import messages
+
+table Say          | text: Literal? {
+  keys(count: Int) | `{count, plural, one {# key} other {# keys}}`
+}
+
+Say is translated
+
+pub fn keys_text(count: Int) -> Text { say(:keys(count)) }
+
+// Tenths of a second matter in one announcement, and not in a whole task.
+pub fn time_text(ms: Int) -> Text {
+  tenths = (ms + 50) / 100
+  if tenths < 600 { return "{locale.number(F64(tenths) / 10.0, decimals: 1)} s" }
+  seconds = (ms + 500) / 1000
+  "{seconds / 60} min {seconds % 60} s"
+}
+
+test "a time is rounded once, and carries into minutes" with Intl = messages.English {} {
+  expect time_text(0) == "0.0 s"
+  expect time_text(59_949) == "59.9 s"
+  expect time_text(59_950) == "1 min 0 s"
+  expect time_text(119_500) == "2 min 0 s"
+}

@@ -1,0 +1,26 @@
+import icons { Icon }
+import messages
+import ../state/study
+
+table Say  | text: Literal? {
+  name     | `The Long Way by Ear`
+  sessions | `Session`
+  before   | `Before repairs`
+  after    | `After repairs`
+}
+
+Say is translated
+
+pub view Masthead() {
+  <header class="masthead">
+    <p class="name"><Icon name={icons.ear}/>{say(:name)}</p>
+    <div class="segmented screen-only" role="group" aria-label={say(:sessions)}>
+      <button aria-pressed={study.sample == :before} on.click={study.open_sample(:before)}>
+        {say(:before)}
+      </button>
+      <button aria-pressed={study.sample == :after} on.click={study.open_sample(:after)}>
+        {say(:after)}
+      </button>
+    </div>
+  </header>
+}

@@ -1,0 +1,70 @@
+// The figures for the whole session.
+import locale
+import messages
+import ../state/study
+import ./format { keys_text, time_text }
+
+table Say                          | text: Literal? {
+  before                           | `Invented sample · Paying a local tax, before repairs`
+  after                            | `Invented sample · Paying a local tax, after repairs`
+  headline(time: Text, keys: Text) | `By ear, this task took <b>{time}</b> of listening and <b>{keys}</b>.`
+  repeated                         | `Heard again`
+  share(percent: Text)             | `{percent} of all listening`
+  loops                            | `Focus loops`
+  traps(count: Int)                | `{count, plural, =0 {no traps} one {# is a trap} other {# are traps}}`
+  returns                          | `Thrown to the top`
+  unasked                          | `without asking to go`
+  cut_off                          | `Speech cut off`
+  not_counted                      | `never heard, so not counted`
+  estimated(count: Int)            | `{count, plural, one {# announcement has} other {# announcements have}} no duration in the log. Those are estimated at 180 words a minute.`
+}
+
+Say is translated
+
+pub view Summary() {
+  live total = study.audit.total()
+  live marks = study.audit.findings.map(finding => finding.mark())
+  live traps = @marks.count(mark => mark == :trap)
+  live repeated_share = F64(@total.repeated_ms) / F64(max(@total.heard_ms, 1))
+  live estimated = study.audit.session.steps.count(step => step.is_estimated)
+  live headline = say_parts(:headline(time_text(@total.heard_ms), keys_text(@total.keys)))
+
+  <section class="summary">
+    <hgroup>
+      <p class="session-title">
+        {say(if study.sample == :after { :after } else { :before })}
+      </p>
+      <h1>
+        for at, part in @headline key at {
+          if part.tag == "b" { <b>{part.text}</b> } else { {part.text} }
+        }
+      </h1>
+      if @estimated > 0 { <p class="muted">{say(:estimated(@estimated))}</p> }
+    </hgroup>
+    <dl class="figures">
+      <Figure
+        class="mark-repeat"
+        label={say(:repeated)}
+        value={time_text(@total.repeated_ms)}
+        note={say(:share(locale.percent(@repeated_share)))}
+      />
+      <Figure
+        class="mark-focus_loop"
+        label={say(:loops)}
+        value="{@marks.count(mark => mark == :focus_loop) + @traps}"
+        note={say(:traps(@traps))}
+      />
+      <Figure
+        class="mark-sudden_return"
+        label={say(:returns)}
+        value="{@marks.count(mark => mark == :sudden_return)}"
+        note={say(:unasked)}
+      />
+      <Figure label={say(:cut_off)} value={time_text(@total.cut_off_ms)} note={say(:not_counted)}/>
+    </dl>
+  </section>
+}
+
+view Figure(label: Str, value: Str, note: Str, ...div) {
+  <div ...><dt>{label}</dt><dd class="value">{value}</dd><dd class="note">{note}</dd></div>
+}
