@@ -2,6 +2,7 @@
 import ../rules/keys { Key }
 import ../rules/listening { estimated_ms }
 import ../rules/session { Session, Step }
+import ../rules/structure { Element }
 import ./page_sheet { read_page }
 import ./sheet { Row, read_rows }
 
@@ -16,7 +17,7 @@ pub fn read_session(page_text: Str, log_text: Str) -> Session {
 
   var steps = List<Step>()
   for row in read_rows(:log, log_text, ["time", "key", "element", "speech"]) {
-    step = read_step(row, places, steps.last()?.place)
+    step = read_step(row, page, places, steps.last()?.place)
     if steps.last() is some(before) and step.at_ms < before.at_ms {
       fail row.problem(:time_goes_back)
     }
@@ -27,22 +28,35 @@ pub fn read_session(page_text: Str, log_text: Str) -> Session {
   Session.of(page, steps) else panic("each step was checked as it was read")
 }
 
-fn read_step(row: Row, places: Map<Text, Size>, place_before: Size?) -> Step {
+fn read_step(row: Row, page: [Element], places: Map<Text, Size>, place_before: Size?) -> Step {
   at_ms = read_ms(row, "time", latest_time) else fail row.problem(:empty_cell("time"))
   stopped_ms = read_ms(row, "stopped", latest_time)
   if stopped_ms is some(stop) and stop < at_ms { fail row.problem(:stops_before_start) }
 
-  (key, speech) = (row.cell("key"), row.cell("speech"))
+  place = read_place(row, places, place_before)
+  speech = row.cell("speech")
   duration = read_ms(row, "duration", longest_duration)
   Step {
     at_ms,
-    key: if key.is_empty() { none } else { Key.named(key) },
-    place: read_place(row, places, place_before),
+    key: read_key(row.cell("key"), page[place_before else place], page[place]),
+    place,
     speech,
     length_ms: if speech.is_empty() { 0 } else { duration else estimated_ms(speech) },
     stopped_ms,
     is_estimated: duration is none and not speech.is_empty(),
   }
+}
+
+// In a field, H, D, the digits and the arrows are typing, unless the log shows that they jumped.
+// Otherwise someone who typed a year would seem to be failing to leave.
+fn read_key(name: Str, from: Element, to: Element) -> Key? {
+  if name.is_empty() { return none }
+  key = Key.named(name)
+  :move(:next(stop) | :previous(stop)) = key else return key
+  is_in_field =
+    from.role is "textbox" | "searchbox" | "combobox" | "listbox" | "spinbutton" | "slider"
+  has_jumped = from.id != to.id and stop.finds(to, from.dialog)
+  if is_in_field and not key.is_tab() and not has_jumped { :other(name) } else { key }
 }
 
 // An empty cell means that the listener stayed where they were.
