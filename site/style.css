@@ -30,6 +30,12 @@ body { background: light-dark(#f7f3ea, #12141b); }
 
 main { display: grid; grid-template-columns: minmax(0, 1fr); gap: 1.25rem; padding-top: 1.25rem; }
 
+h2 { margin: 0; font: 700 1.3rem var(--font-display); }
+
+/* A drawing is stretched over its lane, and its lines keep their width. */
+.drawing { position: absolute; inset: 0; width: 100%; height: 100%; overflow: visible; }
+.drawing path { vector-effect: non-scaling-stroke; stroke-linejoin: round; }
+
 @media print {
   .screen-only { display: none !important; }
   .page { print-color-adjust: exact; }

@@ -1,4 +1,6 @@
+import widgets/tooltips
 import ./views/masthead { Masthead }
+import ./views/stage { Stage }
 import ./views/summary { Summary }
 
 view Page() {
@@ -6,6 +8,8 @@ view Page() {
     <Masthead/>
     <main>
       <Summary/>
+      <Stage/>
     </main>
+    <tooltips.Tooltips/>
   </div>
 }

@@ -43,6 +43,12 @@ pub fn Viewport.touches(self, span: Span) -> Bool { span.end >= @start and span.
 // How far across the view a time is. It's under 0 or over 100 for a time that's out of view.
 pub fn Viewport.percent(self, ms: Int) -> F64 { F64(ms - @start) * 100.0 / F64(@width) }
 
+// The left edge and the width of the part of a span that's in view, as percentages.
+pub fn Viewport.clip(self, span: Span) -> (F64, F64) {
+  left = @percent(span.start).clamp(0.0, 100.0)
+  (left, @percent(span.end).clamp(0.0, 100.0) - left)
+}
+
 pub fn Viewport.time_at(self, fraction: F64) -> Int {
   (F64(@start) + fraction * F64(@width)).to_int_clamped(0, @total)
 }

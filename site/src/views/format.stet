@@ -18,6 +18,12 @@ pub fn time_text(ms: Int) -> Text {
   "{seconds / 60} min {seconds % 60} s"
 }
 
+// A point on the timeline, such as 1:05 or 1:05.5.
+pub fn clock_text(ms: Int) -> Text {
+  tenths = if ms % 1000 < 100 { "" } else { "{locale.decimal_mark()}{ms % 1000 / 100}" }
+  "{ms / 60_000}:{(ms / 1000 % 60).zero_pad(2)}{tenths}"
+}
+
 test "a time is rounded once, and carries into minutes" with Intl = messages.English {} {
   expect time_text(0) == "0.0 s"
   expect time_text(59_949) == "59.9 s"

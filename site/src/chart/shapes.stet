@@ -1,0 +1,69 @@
+// The timeline's drawings, as SVG paths in a box of 100 by 100. One path holds any number of steps,
+// which keeps a long session light.
+import ../rules/audit { Audit }
+import ../rules/structure { Element }
+import ./layout { Layout, Span }
+import ./viewport { Viewport }
+
+// The steps in view, and one more on each side so that lines run off the edges.
+pub fn steps_in_view(layout: Layout, viewport: Viewport) -> List<Size> {
+  first = max(layout.spans.partition_point(span => span.end < viewport.start) - 1, 0)
+  end = min(layout.step_at(viewport.end()) + 2, layout.spans.size)
+  List.filled_by(end - first, at => Size(first + at))
+}
+
+// How far down the page an element is, as a percentage.
+pub fn depth(audit: Audit, place: Size) -> F64 {
+  (F64(place) + 0.5) * 100.0 / F64(audit.session.atlas.page.size)
+}
+
+fn x_at(viewport: Viewport, ms: Int) -> Text { viewport.percent(ms).to_fixed(2) }
+
+// The listener's way through the page: level while an element is spoken, and upright for a move.
+pub fn journey(audit: Audit, layout: Layout, viewport: Viewport, steps: [Size]) -> Text {
+  var path = ""
+  for step in steps {
+    span = layout.spans[step]
+    (x, y) = (x_at(viewport, span.start), depth(audit, audit.session.steps[step].place).to_fixed(2))
+    path.add(if path.is_empty() { "M{x} {y}" } else { "H{x}V{y}" })
+  }
+
+  if steps.last() is some(last) { path.add("H{x_at(viewport, layout.spans[last].end)}") }
+  path
+}
+
+// A bar for the first part of each step's speech, with a hairline before the next.
+pub fn bars(layout: Layout, viewport: Viewport, lengths_ms: [Size]) -> Text {
+  var path = ""
+  for step in steps_in_view(layout, viewport) {
+    if lengths_ms[step] == 0 { continue }
+    start = layout.spans[step].start
+    (left, right) = (viewport.percent(start), viewport.percent(start + lengths_ms[step]))
+    gap = min(0.15, (right - left) / 4.0)
+    path.add("M{(left + gap).to_fixed(2)} 0V100H{right.to_fixed(2)}V0Z")
+  }
+
+  path
+}
+
+// A part of the page, with its top and its height as percentages.
+pub data Band { name: Text, top: F64, height: F64 }
+
+// A band for each outermost landmark or dialog, and a nameless one for whatever lies between them.
+pub fn bands(page: [Element]) -> List<Band> {
+  row_height = 100.0 / F64(page.size)
+  var owners = List<Size?>(), found = List<Band>()
+  for place, element in page {
+    var owner = if element.parent is some(parent) { owners[parent] } else { none }
+    if element.kind == :dialog or (owner is none and element.kind == :landmark) { owner = place }
+    if place == 0 or owner != owners[place - 1] {
+      name = if owner is some(at) { page[at].label() } else { "" }
+      found.push(Band { name, top: F64(place) * row_height, height: 0.0 })
+    }
+
+    found[found.size - 1].height += row_height
+    owners.push(owner)
+  }
+
+  found
+}

@@ -1,0 +1,22 @@
+import ../sheets/source { Source }
+
+// Four seconds of listening. The first "one" is cut off after a second, and is then heard for two.
+fn small_audit() -> Audit {
+  page = "id,role,inside\nmenu,navigation\na,link,menu\nfind,search,menu\nb,link"
+  log = "time,key,element,speech,duration\n0,,a,one,2\n1,Tab,b,two,1\n9,Shift+Tab,a,one,2"
+  Source { page, log }.audit()
+}
+
+test "the journey and the bars are drawn from what was heard" {
+  audit = small_audit()
+  (layout, whole) = (Layout(audit, :listening), Viewport.whole(4000))
+  expect journey(audit, layout, whole, [0, 1, 2]) == "M0.00 37.50H25.00V87.50H50.00V37.50H100.00"
+  expect bars(layout, whole, audit.heard_ms)
+    == "M0.15 0V100H25.00V0ZM25.15 0V100H50.00V0ZM50.15 0V100H100.00V0Z"
+  expect bars(layout, whole, audit.repeated_ms) == "M50.15 0V100H75.00V0Z"
+}
+
+test "a landmark inside another shares its band" {
+  expect bands(small_audit().session.atlas.page)
+    == [Band { name: "menu", top: 0.0, height: 75.0 }, Band { name: "", top: 75.0, height: 25.0 }]
+}

@@ -1,0 +1,17 @@
+.plot { display: grid; grid-template-columns: var(--gutter) minmax(0, 1fr); user-select: none; }
+.gutter, .lanes { display: grid; grid-template: 14rem 3.6rem 1.3rem / minmax(0, 1fr); row-gap: 0.35rem; }
+.gutter { color: var(--muted-foreground); font-size: 0.75rem; line-height: 1.1; }
+.gutter p { align-self: center; margin: 0; padding-inline: 0.4rem; }
+.lanes { position: relative; overflow: clip; touch-action: pan-y; cursor: crosshair; }
+
+.map, .ticks { position: relative; }
+.band { position: absolute; inset-inline: 0; display: flex; align-items: center; container-type: size; }
+.band:nth-child(odd) { background: color-mix(in srgb, var(--taken) 6%, transparent); }
+.band span { padding-inline: 0.4rem; overflow: hidden; text-overflow: ellipsis; white-space: nowrap; }
+@container (height < 0.7rem) {
+  .band span { display: none; }
+}
+
+.journey { fill: none; stroke: var(--mark, var(--taken)); stroke-width: 2; }
+
+.ticks span { position: absolute; padding-left: 0.3rem; border-left: 1px solid; color: var(--muted-foreground); font-size: 0.75rem; }

@@ -1,0 +1,21 @@
+.stage {
+  --stage: light-dark(white, #141b31);
+  --gutter: 7.5rem;
+
+  display: grid;
+  grid-template-columns: minmax(0, 1fr);
+  gap: 0.6rem;
+  padding: 0.9rem 1.1rem;
+  border-radius: 1rem;
+  background: var(--stage);
+  color: var(--foreground);
+  scroll-margin: 1rem;
+}
+
+header { display: flex; flex-wrap: wrap; align-items: center; gap: 0.5rem 1rem; }
+h2 { margin-right: auto; }
+.zoom { display: flex; gap: 0.3rem; }
+
+@media (width < 42rem) {
+  .stage { --gutter: 4rem; padding-inline: 0.6rem; }
+}

@@ -1,0 +1,59 @@
+// The timeline's panel, and its toolbar.
+import icons { Icon }
+import messages
+import ../state/timeline
+import ./plot { Plot }
+
+table Say   | text: Literal? {
+  title     | `The journey down the page`
+  axis      | `Time axis`
+  listening | `Listening time`
+  clock     | `With pauses`
+  zoom_in   | `Zoom in`
+  zoom_out  | `Zoom out`
+  whole     | `Whole task`
+}
+
+Say is translated
+
+pub view Stage() {
+  <section id="stage" class="stage dark">
+    <header>
+      <h2>{say(:title)}</h2>
+      <div class="segmented screen-only" role="group" aria-label={say(:axis)}>
+        <button aria-pressed={timeline.axis == :listening} on.click={timeline.set_axis(:listening)}>
+          {say(:listening)}
+        </button>
+        <button aria-pressed={timeline.axis == :clock} on.click={timeline.set_axis(:clock)}>
+          {say(:clock)}
+        </button>
+      </div>
+      <ZoomButtons/>
+    </header>
+    <Plot/>
+  </section>
+}
+
+view ZoomButtons() {
+  <div class="zoom screen-only">
+    <button
+      class="icon"
+      aria-label={say(:zoom_out)}
+      data-tip={say(:zoom_out)}
+      disabled={timeline.viewport.is_whole()}
+      on.click={timeline.follow(0.5, 0.5, 0.0)}
+    >
+      <Icon name={icons.zoom_out}/>
+    </button>
+    <button
+      class="icon"
+      aria-label={say(:zoom_in)}
+      data-tip={say(:zoom_in)}
+      disabled={timeline.viewport.is_closest()}
+      on.click={timeline.follow(0.5, 2.0, 0.0)}
+    >
+      <Icon name={icons.zoom_in}/>
+    </button>
+    <button on.click={timeline.show_all()}>{say(:whole)}</button>
+  </div>
+}
