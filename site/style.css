@@ -1,13 +1,14 @@
 @import "stet/look";
 
 @palette { color: #27407a; gray: warm }
+.stage { @palette { color: #27407a } }
 
 :root {
   --font-size: 15px;
   --font-display: "Iowan Old Style", "Palatino Linotype", Cambria, "Liberation Serif", serif;
 }
 
-body { background: light-dark(#f7f3ea, #12141b); }
+html, body { background: light-dark(#f7f3ea, #12141b); }
 
 /* Each of these colors means one thing, wherever it's used. */
 .page {
@@ -31,6 +32,13 @@ body { background: light-dark(#f7f3ea, #12141b); }
 main { display: grid; grid-template-columns: minmax(0, 1fr); gap: 1.25rem; padding-top: 1.25rem; }
 
 h2 { margin: 0; font: 700 1.3rem var(--font-display); }
+
+.pair { display: grid; grid-template-columns: repeat(auto-fit, minmax(min(28rem, 100%), 1fr)); gap: 1.25rem; align-items: start; }
+.panel { display: grid; grid-template-columns: minmax(0, 1fr); gap: 0.9rem; padding: 1.1rem; border: 1px solid var(--border); border-radius: 1rem; background: var(--card); }
+.panel p, .stage p { margin-block: 0; }
+.note { color: var(--muted-foreground); font-size: 0.8rem; }
+.flag { display: grid; place-content: center; flex: none; width: 1.5rem; height: 1.5rem; border-radius: 50%; background: var(--taken); color: var(--background); font-size: 0.8rem; }
+kbd { display: inline-block; min-width: 1.6rem; padding: 0.05rem 0.4rem; border: 1px solid; border-bottom-width: 2px; border-radius: 0.3rem; background: none; color: var(--taken); font: 600 0.85rem / 1.4 var(--font-sans); text-align: center; }
 
 /* A drawing is stretched over its lane, and its lines keep their width. */
 .drawing { position: absolute; inset: 0; width: 100%; height: 100%; overflow: visible; }

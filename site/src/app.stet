@@ -1,4 +1,5 @@
 import widgets/tooltips
+import ./views/comparison { Comparison }
 import ./views/masthead { Masthead }
 import ./views/stage { Stage }
 import ./views/summary { Summary }
@@ -9,6 +10,9 @@ view Page() {
     <main>
       <Summary/>
       <Stage/>
+      <div class="pair">
+        <Comparison/>
+      </div>
     </main>
     <tooltips.Tooltips/>
   </div>

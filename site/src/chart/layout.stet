@@ -1,5 +1,6 @@
 // Where each announcement lies along the timeline.
 import ../rules/audit { Audit }
+import ../rules/findings { Stretch }
 
 // Listening time puts the announcements end to end. Clock time keeps the pauses between them.
 pub type Axis = listening | clock
@@ -23,6 +24,10 @@ pub fn Layout.new(audit: Audit, axis: Axis) -> Layout {
 }
 
 pub fn Layout.total_ms(self) -> Int { @spans.last()?.end else 0 }
+
+pub fn Layout.span_of(self, stretch: Stretch) -> Span {
+  Span { start: @spans[stretch.from].end, end: @spans[stretch.to].end }
+}
 
 // The step that's being spoken at a time, or was spoken last.
 pub fn Layout.step_at(self, ms: Int) -> Size {

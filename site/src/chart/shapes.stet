@@ -1,6 +1,6 @@
 // The timeline's drawings, as SVG paths in a box of 100 by 100. One path holds any number of steps,
 // which keeps a long session light.
-import ../rules/audit { Audit }
+import ../rules/audit { Audit, Route }
 import ../rules/structure { Element }
 import ./layout { Layout, Span }
 import ./viewport { Viewport }
@@ -29,6 +29,18 @@ pub fn journey(audit: Audit, layout: Layout, viewport: Viewport, steps: [Size]) 
   }
 
   if steps.last() is some(last) { path.add("H{x_at(viewport, layout.spans[last].end)}") }
+  path
+}
+
+// The same for a route that wasn't taken, had it been begun at `start_ms`.
+pub fn short_cut(audit: Audit, viewport: Viewport, route: Route, start_ms: Int) -> Text {
+  first = route.hops.first() else return ""
+  var path = "M{x_at(viewport, start_ms)} {depth(audit, first.from).to_fixed(2)}", ms = start_ms
+  for hop in route.hops {
+    ms += audit.hop_ms(hop)
+    path.add("V{depth(audit, hop.to).to_fixed(2)}H{x_at(viewport, ms)}")
+  }
+
   path
 }
 

@@ -16,6 +16,11 @@ test "the journey and the bars are drawn from what was heard" {
   expect bars(layout, whole, audit.repeated_ms) == "M50.15 0V100H75.00V0Z"
 }
 
+test "a short cut starts at its cursor, and lasts as long as its announcements" {
+  route = small_audit().route(1, 3) else panic("Tab goes there")
+  expect short_cut(small_audit(), Viewport.whole(4000), route, 2000) == "M50.00 37.50V87.50H75.00"
+}
+
 test "a landmark inside another shares its band" {
   expect bands(small_audit().session.atlas.page)
     == [Band { name: "menu", top: 0.0, height: 75.0 }, Band { name: "", top: 75.0, height: 25.0 }]

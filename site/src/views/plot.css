@@ -1,5 +1,5 @@
 .plot { display: grid; grid-template-columns: var(--gutter) minmax(0, 1fr); user-select: none; }
-.gutter, .lanes { display: grid; grid-template: 14rem 3.6rem 1.3rem / minmax(0, 1fr); row-gap: 0.35rem; }
+.gutter, .lanes { display: grid; grid-template: 14rem 3.6rem 1.3rem / minmax(0, 1fr); row-gap: 0.35rem; padding-top: 1.8rem; }
 .gutter { color: var(--muted-foreground); font-size: 0.75rem; line-height: 1.1; }
 .gutter p { align-self: center; margin: 0; padding-inline: 0.4rem; }
 .lanes { position: relative; overflow: clip; touch-action: pan-y; cursor: crosshair; }
@@ -13,5 +13,8 @@
 }
 
 .journey { fill: none; stroke: var(--mark, var(--taken)); stroke-width: 2; }
+.short-cut, .saved { fill: none; stroke: var(--shortest); stroke-width: 3.5; stroke-linecap: round; }
+.saved { stroke-width: 2; stroke-dasharray: 0.1 6; }
 
+.ticks .at-edge { translate: -100%; padding-inline: 0 0.3rem; border-left: 0; border-right: 1px solid; }
 .ticks span { position: absolute; padding-left: 0.3rem; border-left: 1px solid; color: var(--muted-foreground); font-size: 0.75rem; }

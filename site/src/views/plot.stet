@@ -1,9 +1,13 @@
 // The timeline itself: its lanes, and the gestures that zoom and drag them.
 import messages
 import extra/gestures
+import ../chart/layout { Span }
 import ../chart/shapes
+import ../rules/findings { Stretch }
+import ../state/cursors
 import ../state/study
 import ../state/timeline
+import ./cursor_marks { CursorMarks }
 import ./format { clock_text }
 import ./speech_lane { SpeechLane }
 
@@ -16,8 +20,29 @@ Say is translated
 
 live bands = shapes.bands(study.audit.session.atlas.page)
 
+// A cursor that's being dragged.
+data Grip { other_step: Size, before: Stretch }
+
 pub view Plot() {
   var pointers = gestures.Pointers.new()
+  var grip: Grip? = none
+
+  fn move(event: PointerEvent) {
+    motion = @pointers.move(event) else return
+    held = @grip else return follow(motion, event.width)
+    ms = timeline.viewport.time_at(event.x / event.width)
+    cursors.put(held.other_step, timeline.layout.cursor_near(ms))
+  }
+
+  fn lift(event: PointerEvent) {
+    @pointers.lift(event)
+    @grip = none
+  }
+
+  fn cancel(event: PointerEvent) {
+    @pointers.cancel(event)
+    if @grip.take() is some(held) { cursors.put(held.before.from, held.before.to) }
+  }
 
   <div class="plot">
     <Gutter/>
@@ -27,15 +52,16 @@ pub view Plot() {
       role="group"
       aria-label={say(:label)}
       on.pointerdown={@pointers.press(event)}
-      on.pointermove={if @pointers.move(event) is some(motion) { follow(motion, event.width) }}
-      on.pointerup={@pointers.lift(event)}
-      on.pointercancel={@pointers.cancel(event)}
+      on.pointermove={move(event)}
+      on.pointerup={lift(event)}
+      on.pointercancel={cancel(event)}
       on.wheel={turn_wheel(event)}
       on.keydown={press_key(event)}
     >
       <PageMap/>
       <SpeechLane/>
       <Ticks/>
+      <CursorMarks on.grab={@grip = Grip { other_step: value, before: cursors.stretch }}/>
     </div>
   </div>
 }
@@ -83,14 +109,29 @@ view PageMap() {
         class="journey"
         d={shapes.journey(study.audit, timeline.layout, timeline.viewport, timeline.steps_in_view)}
       />
+      <ShortCut/>
     </svg>
   </div>
+}
+
+// The shortest way from A, and then a dotted line for the time that it would have saved.
+view ShortCut() {
+  route = cursors.shortest else return
+  arrival = route.hops.last() else return
+  span = timeline.layout.span_of(cursors.stretch)
+  (left, width) = timeline.viewport.clip(Span { ..span, start: span.start + route.speech_ms })
+
+  <path class="short-cut" d={shapes.short_cut(study.audit, timeline.viewport, route, span.start)}/>
+  if width > 0.0 {
+    <path class="saved" d="M{left} {shapes.depth(study.audit, arrival.to)}h{width}"/>
+  }
 }
 
 view Ticks() {
   <div class="ticks" aria-hidden="true">
     for ms in timeline.viewport.ticks() {
-      <span style.left="{timeline.viewport.percent(ms)}%">{clock_text(ms)}</span>
+      percent = timeline.viewport.percent(ms)
+      <span class.at-edge={percent > 92.0} style.left="{percent}%">{clock_text(ms)}</span>
     }
   </div>
 }

@@ -8,6 +8,6 @@ s { opacity: 0.65; }
 @container (width < 4rem) {
   .label p { display: none; }
 }
-@container (width < 1.8rem) {
+@container (width < 2.6rem) {
   .label b { display: none; }
 }

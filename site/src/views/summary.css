@@ -9,7 +9,6 @@ h1 b { white-space: nowrap; }
 dt { color: var(--foreground); font-size: 0.85rem; }
 dd { margin: 0; }
 .value { font: 700 1.6rem / 1.25 var(--font-display); white-space: nowrap; }
-.note { color: var(--muted-foreground); font-size: 0.8rem; }
 
 @media (width < 42rem) {
   .figures { grid-template-columns: 1fr 1fr; }

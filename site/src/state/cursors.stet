@@ -1,0 +1,17 @@
+// The two cursors, A and B, and the two ways from one to the other.
+import ../rules/findings { Stretch }
+import ./study
+
+pub var stretch = study.audit.longest_walk()
+
+pub live taken = study.audit.cost(@stretch)
+pub live shortest = study.audit.route(place_at(@stretch.from), place_at(@stretch.to))
+
+fn place_at(step: Size) -> Size { study.audit.session.steps[step].place }
+
+// A is always the earlier cursor, so they trade names if one is moved past the other.
+pub fn put(one: Size, other: Size) {
+  @stretch = Stretch { from: min(one, other), to: max(one, other) }
+}
+
+pub fn start_over() { @stretch = study.audit.longest_walk() }

@@ -1,0 +1,119 @@
+// The route taken between the cursors, beside the shortest one.
+import messages
+import widgets/range_slider { Range }
+import ../state/cursors
+import ../state/study
+import ./format { keys_text, time_text }
+import ./route_steps { ElementName, RouteSteps }
+
+table Say                | text: Literal? {
+  title                  | `From A to B`
+  cursor(name: Text)     | `Cursor {name}`
+  step(number: Int)      | `step {number}`
+  taken                  | `The way taken`
+  shortest               | `The shortest way`
+  about(time: Text)      | `about {time}`
+  page_acted             | `no key`
+  other_keys(count: Int) | `{count, plural, one {# key was} other {# keys were}} typing or another command, which the shortest way leaves out.`
+  clicks(count: Int)     | `It also took {count, plural, one {# mouse click} other {# mouse clicks}}.`
+  same_element           | `Both cursors are on the same element.`
+  no_route               | `The page's structure gives no way from A to B by keyboard.`
+  estimate               | `The key count is exact. The time assumes that each announcement is heard to its end.`
+}
+
+Say is translated
+
+live longer_ms = max(cursors.taken.heard_ms, cursors.shortest?.speech_ms else 0)
+
+pub view Comparison() {
+  <section class="panel comparison">
+    <h2>{say(:title)}</h2>
+    <div class="ends">
+      <End name="A" step={cursors.stretch.from}/>
+      <End name="B" step={cursors.stretch.to}/>
+    </div>
+    <CursorSlider/>
+    <Taken/>
+    <Shortest/>
+  </section>
+}
+
+view End(name: Str, step: Size) {
+  <p>
+    <b class="flag">{name}</b>" "
+    <span>
+      <ElementName element={study.audit.session.element_at(step)}/>
+      <small class="muted">" · {say(:step(step + 1))}"</small>
+    </span>
+  </p>
+}
+
+// The slider counts steps from 1, as the page does, and keeps its own copy of the cursors.
+view CursorSlider() {
+  live numbers = Range { low: cursors.stretch.from + 1, high: cursors.stretch.to + 1 }
+  var range = @numbers
+
+  task follow_cursors {
+    restart on @numbers
+    @range = @numbers
+  }
+
+  <range_slider.Slider
+    class="screen-only"
+    aria-label={say(:title)}
+    low_label={say(:cursor("A"))}
+    high_label={say(:cursor("B"))}
+    min={1}
+    max={study.audit.session.steps.size}
+    value={edit @range}
+    on.input={cursors.put(@range.low - 1, @range.high - 1)}
+  />
+}
+
+view Taken() {
+  <div class="way taken">
+    <Measure
+      title={say(:taken)}
+      keys={cursors.taken.keys}
+      ms={cursors.taken.heard_ms}
+      time={time_text(cursors.taken.heard_ms)}
+    />
+    <ol class="runs">
+      for at, run in study.audit.runs(cursors.stretch) key at {
+        <li>
+          if run.key is some(key) { <kbd>{key.label()}</kbd> } else { <i>{say(:page_acted)}</i> }
+          if run.count > 1 { " ×{run.count}" }
+        </li>
+      }
+    </ol>
+    if cursors.taken.other_keys > 0 {
+      <p class="note">{say(:other_keys(cursors.taken.other_keys))}</p>
+    }
+    if cursors.taken.clicks > 0 { <p class="note">{say(:clicks(cursors.taken.clicks))}</p> }
+  </div>
+}
+
+view Shortest() {
+  <div class="way shortest">
+    if cursors.shortest is some(route) {
+      <Measure
+        title={say(:shortest)}
+        keys={route.hops.size}
+        ms={route.speech_ms}
+        time={say(:about(time_text(route.speech_ms)))}
+      />
+      <RouteSteps route={route}/>
+      <p class="note">
+        {say(if route.hops.is_empty() { :same_element } else { :estimate })}
+      </p>
+    } else {
+      <h3>{say(:shortest)}</h3>
+      <p>{say(:no_route)}</p>
+    }
+  </div>
+}
+
+view Measure(title: Str, keys: Int, ms: Int, time: Str) {
+  <header><h3>{title}</h3><p class="cost"><b>{keys_text(keys)}</b>" · {time}"</p></header>
+  <div class="bar" style.width="{ms * 100 / max(@longer_ms, 1)}%"></div>
+}

@@ -1,0 +1,55 @@
+import test_tabs { BrowserTab, css, open_tab }
+
+with test_tabs
+
+fn costs(tab: BrowserTab) -> List<Text> { tab.texts(css(".way .cost")) }
+
+// Points at a time in the sample, which is 182 seconds long.
+fn point_at_time(tab: BrowserTab, seconds: F64) {
+  tab.point_at(css(".lanes"), tab.bounding_box(css(".lanes")).width * seconds / 182.0, 10.0)
+}
+
+test "the cursors begin round the longest walk" {
+  tab = open_tab("/")
+  expect tab.texts(css(".ends p"))
+    == ["A Antet banner · step 81", "B Sunt de acord cu termenii checkbox · step 107"]
+  expect costs(tab) == ["26 keys · 39.1 s", "4 keys · about 7.3 s"]
+  expect tab.texts(css(".runs li")) == ["Tab ×22", "H ×2", "Tab ×2"]
+  expect tab.texts(css(".shortest kbd")) == ["2", "D", "Shift+Tab", "Shift+Tab"]
+}
+
+test "the slider moves the cursors, and keys that aren't moves are owned up to" {
+  tab = open_tab("/")
+  tab.type("Cursor A", "46")
+  tab.type("Cursor B", "50")
+  expect costs(tab) == ["4 keys · 3.4 s", "1 key · about 1.6 s"]
+  expect tab.is_visible("3 keys were typing or another command, which the shortest way leaves out.")
+  expect tab.attribute(css(".shortest .bar"), "style") == "width: 47%;"
+}
+
+test "there's no shortest way out of a dialog that has no exit" {
+  tab = open_tab("/")
+  tab.type("Cursor A", "70")
+  expect tab.is_visible("The page's structure gives no way from A to B by keyboard.")
+  expect tab.is_visible("It also took 1 mouse click.")
+  expect tab.count(css(".short-cut")) == 0
+}
+
+test "a cursor can be dragged past the other, and stays where it's dropped" {
+  tab = open_tab("/")
+  point_at_time(tab, 176.6)
+  tab.pointer_down()
+  point_at_time(tab, 43.2)
+  tab.pointer_up()
+  point_at_time(tab, 10.0)
+  expect (tab.value("Cursor A"), tab.value("Cursor B")) == ("22", "81")
+  expect costs(tab)[0] == "56 keys · 1 min 35 s"
+}
+
+test "each session gets cursors of its own" {
+  tab = open_tab("/")
+  tab.click("After repairs")
+  expect (tab.value("Cursor A"), tab.value("Cursor B")) == ("8", "13")
+  tab.click("Before repairs")
+  expect (tab.value("Cursor A"), tab.value("Cursor B")) == ("81", "107")
+}
