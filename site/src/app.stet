@@ -1,5 +1,6 @@
 import widgets/tooltips
 import ./views/comparison { Comparison }
+import ./views/findings_list { FindingsList }
 import ./views/masthead { Masthead }
 import ./views/stage { Stage }
 import ./views/summary { Summary }
@@ -12,6 +13,7 @@ view Page() {
       <Stage/>
       <div class="pair">
         <Comparison/>
+        <FindingsList/>
       </div>
     </main>
     <tooltips.Tooltips/>

@@ -44,6 +44,13 @@ pub fn short_cut(audit: Audit, viewport: Viewport, route: Route, start_ms: Int) 
   path
 }
 
+// Just the move that a step made.
+pub fn leap(audit: Audit, layout: Layout, viewport: Viewport, step: Size) -> Text {
+  from = depth(audit, audit.session.steps[step - 1].place)
+  to = depth(audit, audit.session.steps[step].place)
+  "M{x_at(viewport, layout.spans[step].start)} {from.to_fixed(2)}V{to.to_fixed(2)}"
+}
+
 // A bar for the first part of each step's speech, with a hairline before the next.
 pub fn bars(layout: Layout, viewport: Viewport, lengths_ms: [Size]) -> Text {
   var path = ""

@@ -8,6 +8,7 @@ const attempts_in_a_trap = 2
 pub data Loop {
   first: Size,
   last: Size,
+  revisited: Size,   // The place that the focus first came back to.
   ring: List<Size>,  // The places that count as inside it.
   is_whole_page: Bool = false,
   failed_exits: List<Size> = [],  // The steps at which the listener tried to leave, and couldn't.
@@ -50,8 +51,11 @@ fn loop_around(session: Session, lap: Lap, earliest: Size) -> Loop {
   claim has_evidence(session, result)
 
   ring = ring_of(session, lap)
+  revisited = session.steps[lap.last].place
   var first = lap.first, last = lap.last
-  if lap.is_whole_page { return Loop { first, last, ring, is_whole_page: true } }
+  if lap.is_whole_page {
+    return Loop { first, last, revisited, ring, is_whole_page: true }
+  }
 
   steps = session.steps
   while first > earliest and ring.has(steps[first - 1].place) { first -= 1 }
@@ -71,7 +75,7 @@ fn loop_around(session: Session, lap: Lap, earliest: Size) -> Loop {
     if stayed and tries_to_leave(session, at, ring, lap.closing_key) { failed_exits.push(at) }
   }
 
-  Loop { first, last, ring, failed_exits }
+  Loop { first, last, revisited, ring, failed_exits }
 }
 
 // Reading a dialog's text isn't leaving it, so a lap inside one takes in all of it.

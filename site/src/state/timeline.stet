@@ -17,3 +17,4 @@ pub fn set_axis(chosen: Axis) {
 }
 
 pub fn follow(anchor: F64, scale: F64, drag: F64) { @viewport.follow(anchor, scale, drag) }
+pub fn frame(span: Span) { @viewport.frame(span) }

@@ -8,12 +8,14 @@ import ../state/cursors
 import ../state/study
 import ../state/timeline
 import ./cursor_marks { CursorMarks }
+import ./finding_marks { FailedExits, FindingLane, FindingLines }
 import ./format { clock_text }
 import ./speech_lane { SpeechLane }
 
-table Say | text: Literal? {
-  label   | `Timeline. Plus and minus zoom, and the arrows move along it.`
-  speech  | `Keys and speech`
+table Say  | text: Literal? {
+  label    | `Timeline. Plus and minus zoom, and the arrows move along it.`
+  findings | `Findings`
+  speech   | `Keys and speech`
 }
 
 Say is translated
@@ -58,6 +60,7 @@ pub view Plot() {
       on.wheel={turn_wheel(event)}
       on.keydown={press_key(event)}
     >
+      <FindingLane/>
       <PageMap/>
       <SpeechLane/>
       <Ticks/>
@@ -88,6 +91,7 @@ fn press_key(event: KeyEvent) {
 
 view Gutter() {
   <div class="gutter" aria-hidden="true">
+    <p>{say(:findings)}</p>
     <div class="map">
       for at, band in @bands key at {
         <div class="band" style.top="{band.top}%" style.height="{band.height}%">
@@ -109,8 +113,10 @@ view PageMap() {
         class="journey"
         d={shapes.journey(study.audit, timeline.layout, timeline.viewport, timeline.steps_in_view)}
       />
+      <FindingLines/>
       <ShortCut/>
     </svg>
+    <FailedExits/>
   </div>
 }
 

@@ -1,0 +1,118 @@
+// The findings, each in words that a client can read, with the evidence for it.
+import icons { Icon }
+import locale
+import messages
+import ../rules/findings { Finding, Mark }
+import ../rules/loops { Loop }
+import ../state/cursors
+import ../state/study
+import ../state/timeline
+import ./format { keys_text, time_text }
+
+const most_attempts_named = 6
+
+table Say                             | text: Literal? {
+  title                               | `Where the time went`
+  nothing                             | `This session has no repeated blocks, loops or sudden returns.`
+  overlap                             | `Findings can overlap, so their times don't add up.`
+  repeat                              | `Repeated block`
+  focus_loop                          | `Loop`
+  trap                                | `Trap`
+  sudden_return                       | `Thrown to the top`
+  heard_before(count: Int, step: Int) | `{count, plural, one {# announcement} other {# announcements}} in a row, first heard from step {step}.`
+  circled(name: Text)                 | `The focus kept coming back to “{name}”.`
+  whole_page                          | `The listener ran off the end of the page and came round again. Nothing held them.`
+  no_trap(count: Int)                 | `The log shows {count, plural, =0 {no failed attempt} other {only one failed attempt}} to leave, so it isn't called a trap.`
+  trapped(count: Int, attempts: Text) | `{count, plural, one {# attempt} other {# attempts}} to leave failed: {attempts}.`
+  attempt(name: Text, step: Int)      | `{name} at step {step}`
+  more(count: Int)                    | `{count} more`
+  left_by(name: Text)                 | `The listener left with {name}.`
+  left_by_mouse                       | `The way out was a mouse click.`
+  never_left                          | `The log ends inside it.`
+  lost(name: Text, step: Int)         | `The listener lost their place at “{name}”, at step {step}.`
+  recovered(step: Int)                | `They were that far down again at step {step}.`
+  never_recovered                     | `They never got that far again.`
+}
+
+Say is translated
+
+pub view FindingsList() {
+  <section class="panel">
+    <h2>{say(:title)}</h2>
+    <ol class="findings">
+      for at, finding in study.audit.findings key at {
+        <li><Entry finding={finding}/></li>
+      }
+    </ol>
+    <p class="note">
+      {say(if study.audit.findings.is_empty() { :nothing } else { :overlap })}
+    </p>
+  </section>
+}
+
+view Entry(finding: Finding) {
+  live cost = study.audit.cost(finding.stretch())
+
+  <button
+    class="plain finding mark-{finding.mark().name}"
+    aria-current={cursors.stretch == finding.stretch()}
+    on.click={show(finding)}
+  >
+    <span class="name"><MarkName mark={finding.mark()}/></span>
+    <span class="cost">"{keys_text(@cost.keys)} · {time_text(@cost.heard_ms)}"</span>
+    <span class="evidence">{sentences(finding).map(sentence => say(sentence)).join(" ")}</span>
+  </button>
+}
+
+fn show(finding: Finding) {
+  stretch = finding.stretch()
+  cursors.put(stretch.from, stretch.to)
+  timeline.frame(timeline.layout.span_of(stretch))
+  Window.scroll_into_view("stage")
+}
+
+pub view MarkName(mark: Mark) {
+  match mark {
+    :repeat => { <Icon name={icons.repeat}/><span>{say(:repeat)}</span> }
+    :focus_loop => {
+      <Icon name={icons.rotate_cw}/><span>{say(:focus_loop)}</span>
+    }
+    :trap => { <Icon name={icons.lock}/><span>{say(:trap)}</span> }
+    :sudden_return => {
+      <Icon name={icons.arrow_up_to_line}/><span>{say(:sudden_return)}</span>
+    }
+  }
+}
+
+fn sentences(finding: Finding) -> List<Say> {
+  match finding {
+    :repeat(block) => [:heard_before(block.announcements, block.original + 1)]
+    :focus_loop(found) if found.is_whole_page => [:whole_page]
+    :focus_loop(found) => [
+      :circled(study.audit.session.atlas.page[found.revisited].label()),
+      verdict(found),
+      way_out(found),
+    ]
+    :sudden_return(found) => [
+      :lost(study.audit.session.atlas.page[found.lost_place].label(), found.step + 1),
+      if found.recovered is some(step) { :recovered(step + 1) } else { :never_recovered },
+    ]
+  }
+}
+
+fn verdict(found: Loop) -> Say {
+  count = found.failed_exits.size
+  if not found.is_trap() { return :no_trap(count) }
+  var attempts = found.failed_exits[..min(count, most_attempts_named)].map(
+    step => say(:attempt(key_name(step), step + 1))
+  )
+  if count > attempts.size { attempts.push(say(:more(count - attempts.size))) }
+  :trapped(count, locale.list(attempts))
+}
+
+fn way_out(found: Loop) -> Say {
+  next = study.audit.session.steps.get(found.last + 1) else return :never_left
+  if next.key is some(:click) { :left_by_mouse } else { :left_by(key_name(found.last + 1)) }
+}
+
+fn key_name(step: Size) -> Text { study.audit.session.steps[step].key?.label() else "" }
