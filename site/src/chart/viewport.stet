@@ -30,9 +30,9 @@ pub fn Viewport.frame(edit self, span: Span) {
   @place((span.start + span.end - width) / 2, width)
 }
 
-// Turns the page, if that's needed to show a span.
+// Turns the page, if none of a span is showing.
 pub fn Viewport.bring_into_view(edit self, span: Span) {
-  if span.start < @start or span.end > @end() { @place(span.start - @width / 10, @width) }
+  if span.end <= @start or span.start >= @end() { @place(span.start - @width / 10, @width) }
 }
 
 pub fn Viewport.end(self) -> Int { @start + @width }

@@ -14,4 +14,8 @@ pub fn put(one: Size, other: Size) {
   @stretch = Stretch { from: min(one, other), to: max(one, other) }
 }
 
+// These keep their names, so they take the other cursor along if it's in the way.
+pub fn put_a(step: Size) { put(step, max(step, @stretch.to)) }
+pub fn put_b(step: Size) { put(min(step, @stretch.from), step) }
+
 pub fn start_over() { @stretch = study.audit.longest_walk() }

@@ -6,6 +6,6 @@ import ./timeline
 
 pub fn open_sample(sample: Sample) {
   study.open_sample(sample)
-  timeline.show_all()
+  timeline.start_over()
   cursors.start_over()
 }

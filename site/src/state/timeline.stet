@@ -8,6 +8,17 @@ pub var axis = Axis.listening
 pub live layout = Layout(study.audit, @axis)
 pub var viewport = Viewport.whole(@layout.total_ms())
 pub live steps_in_view = shapes.steps_in_view(@layout, @viewport)
+pub var picked: Size = 0
+
+pub fn start_over() {
+  @picked = 0
+  show_all()
+}
+
+pub fn pick(step: Size) {
+  @picked = step
+  @viewport.bring_into_view(@layout.spans[step])
+}
 
 pub fn show_all() { @viewport = Viewport.whole(@layout.total_ms()) }
 

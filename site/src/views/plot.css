@@ -15,6 +15,7 @@
 .journey { fill: none; stroke: var(--mark, var(--taken)); stroke-width: 2; }
 .short-cut, .saved { fill: none; stroke: var(--shortest); stroke-width: 3.5; stroke-linecap: round; }
 .saved { stroke-width: 2; stroke-dasharray: 0.1 6; }
+.listener { position: absolute; width: 0.7rem; height: 0.7rem; translate: -50% -50%; border-radius: 50%; background: var(--taken); box-shadow: 0 0 0 0.3rem color-mix(in srgb, var(--taken) 30%, transparent); }
 
 .ticks .at-edge { translate: -100%; padding-inline: 0 0.3rem; border-left: 0; border-right: 1px solid; }
 .ticks span { position: absolute; padding-left: 0.3rem; border-left: 1px solid; color: var(--muted-foreground); font-size: 0.75rem; }

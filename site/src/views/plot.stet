@@ -12,6 +12,8 @@ import ./finding_marks { FailedExits, FindingLane, FindingLines }
 import ./format { clock_text }
 import ./speech_lane { SpeechLane }
 
+const double_tap_zoom = 4.0
+
 table Say  | text: Literal? {
   label    | `Timeline. Plus and minus zoom, and the arrows move along it.`
   findings | `Findings`
@@ -27,6 +29,7 @@ data Grip { other_step: Size, before: Stretch }
 
 pub view Plot() {
   var pointers = gestures.Pointers.new()
+  var taps = gestures.Taps.new()
   var grip: Grip? = none
 
   fn move(event: PointerEvent) {
@@ -37,8 +40,10 @@ pub view Plot() {
   }
 
   fn lift(event: PointerEvent) {
-    @pointers.lift(event)
     @grip = none
+    if not @pointers.lift(event) { return }
+    timeline.pick(timeline.layout.step_at(timeline.viewport.time_at(event.x / event.width)))
+    if @taps.is_double(event) { timeline.follow(event.x / event.width, double_tap_zoom, 0.0) }
   }
 
   fn cancel(event: PointerEvent) {
@@ -117,7 +122,19 @@ view PageMap() {
       <ShortCut/>
     </svg>
     <FailedExits/>
+    <Listener
+      span={timeline.layout.spans[timeline.picked]}
+      place={study.audit.session.steps[timeline.picked].place}
+    />
   </div>
+}
+
+view Listener(span: Span, place: Size) {
+  <div
+    class="listener screen-only"
+    style.left="{timeline.viewport.percent((span.start + span.end) / 2)}%"
+    style.top="{shapes.depth(study.audit, place)}%"
+  ></div>
 }
 
 // The shortest way from A, and then a dotted line for the time that it would have saved.

@@ -1,6 +1,6 @@
 .speech-lane { position: relative; }
-.heard { fill: #b9c5e8; }
-.repeated { fill: #ffbe55; }
+.heard { fill: var(--new-speech); }
+.repeated { fill: var(--old-speech); }
 s { opacity: 0.65; }
 
 .label { position: absolute; inset-block: 0; container-type: inline-size; overflow: hidden; color: #141b31; font-size: 0.75rem; line-height: 1.2; }

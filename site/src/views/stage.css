@@ -1,5 +1,7 @@
 .stage {
   --stage: light-dark(white, #141b31);
+  --new-speech: #b9c5e8;
+  --old-speech: #ffbe55;
   --gutter: 7.5rem;
 
   display: grid;

@@ -2,6 +2,8 @@
 import icons { Icon }
 import messages
 import ../state/timeline
+import ./caption { Caption }
+import ./legend { Legend }
 import ./plot { Plot }
 
 table Say   | text: Literal? {
@@ -31,6 +33,8 @@ pub view Stage() {
       <ZoomButtons/>
     </header>
     <Plot/>
+    <Legend/>
+    <Caption/>
   </section>
 }
 

@@ -1,0 +1,79 @@
+// The announcement that's picked on the timeline, in full.
+import icons { Icon }
+import messages
+import ../state/cursors
+import ../state/study
+import ../state/timeline
+import ./format { time_text }
+import ./speech_lane { Speech }
+
+table Say                           | text: Literal? {
+  previous                          | `Previous step`
+  next                              | `Next step`
+  silence                           | `Nothing was spoken.`
+  position(number: Int, count: Int) | `Step {number} of {count}`
+  in_full(time: Text)               | `heard in full, {time}`
+  cut_off(heard: Text, whole: Text) | `cut off after {heard} of {whole}`
+  estimated                         | `estimated length`
+  put(name: Text)                   | `Put {name} here`
+}
+
+Say is translated
+
+pub view Caption() {
+  live step = study.audit.session.steps[timeline.picked]
+  live is_last = timeline.picked == study.audit.session.steps.size - 1
+
+  <div class="caption screen-only">
+    <div class="buttons">
+      <button
+        class="icon"
+        aria-label={say(:previous)}
+        disabled={timeline.picked == 0}
+        on.click={timeline.pick(timeline.picked - 1)}
+      >
+        <Icon name={icons.chevron_left}/>
+      </button>
+      <button
+        class="icon"
+        aria-label={say(:next)}
+        disabled={@is_last}
+        on.click={timeline.pick(timeline.picked + 1)}
+      >
+        <Icon name={icons.chevron_right}/>
+      </button>
+    </div>
+    <div class="words" role="status">
+      <p class="spoken">
+        if @step.key is some(key) { <kbd>{key.label()}</kbd>" " }
+        if @step.speech.is_empty() {
+          <i>{say(:silence)}</i>
+        } else {
+          <Speech step={timeline.picked}/>
+        }
+      </p>
+      <p class="note">{facts(timeline.picked).join(" · ")}</p>
+    </div>
+    <div class="buttons">
+      <button on.click={cursors.put_a(timeline.picked)}>{say(:put("A"))}</button>
+      <button on.click={cursors.put_b(timeline.picked)}>{say(:put("B"))}</button>
+    </div>
+  </div>
+}
+
+fn facts(at: Size) -> List<Text> {
+  session = study.audit.session
+  (step, heard_ms) = (session.steps[at], study.audit.heard_ms[at])
+  var found: List<Text> = [
+    say(:position(at + 1, session.steps.size)),
+    session.element_at(at).label(),
+  ]
+  if heard_ms < step.length_ms {
+    found.push(say(:cut_off(time_text(heard_ms), time_text(step.length_ms))))
+  } else if heard_ms > 0 {
+    found.push(say(:in_full(time_text(heard_ms))))
+  }
+
+  if step.is_estimated { found.push(say(:estimated)) }
+  found
+}

@@ -1,0 +1,21 @@
+import messages
+
+table Say    | text: Literal? {
+  taken      | `Way taken`
+  shortest   | `Shortest way from A to B`
+  first_time | `New speech`
+  repeated   | `Heard before`
+  hint       | `Drag A or B. Click to read. Double-click, pinch or Ctrl+scroll to zoom.`
+}
+
+Say is translated
+
+pub view Legend() {
+  <footer class="legend note">
+    <span class="swatch way">{say(:taken)}</span>
+    <span class="swatch short-way">{say(:shortest)}</span>
+    <span class="swatch first-time">{say(:first_time)}</span>
+    <span class="swatch again">{say(:repeated)}</span>
+    <span class="hint screen-only">{say(:hint)}</span>
+  </footer>
+}
