@@ -7,12 +7,14 @@ import ./repeats
 import ./route
 import ./session { Session }
 
+data Announcement { speech: Text, length_ms: Int }
+
 pub type Audit {
   pub readonly session: Session,
   pub readonly heard_ms: List<Size>,     // For each step.
   pub readonly repeated_ms: List<Size>,  // For each step.
   pub readonly findings: List<Finding>,
-  announcement_ms: List<Int>,  // For each element, how long it takes to hear in full.
+  announcements: List<Announcement>,  // For each element.
 }
   claim @heard_ms.size == @session.steps.size
   claim every at in 0..@heard_ms.size { @heard_ms[at] == listening.heard_ms(@session, at) }
@@ -21,22 +23,27 @@ pub fn Audit.new(take session: Session) -> Audit {
   heard_ms = List.filled_by(session.steps.size, at => listening.heard_ms(session, at))
   repeated_ms = repeats.repeated_ms(session.steps, heard_ms)
   findings = find_all(session, heard_ms)
-  announcement_ms = announcement_lengths(session)
-  Audit { session, heard_ms, repeated_ms, findings, announcement_ms }
+  announcements = announcements_of(session)
+  Audit { session, heard_ms, repeated_ms, findings, announcements }
 }
 
-// An element takes as long as it did when the listener first traveled to it. If they never did, its
-// name and role are all that there is to go by.
-fn announcement_lengths(session: Session) -> List<Int> {
-  var lengths: List<Int> =
-    session.atlas.page.map(element => Int(listening.estimated_ms("{element.name} {element.role}")))
+// An element sounds as it did when the listener first traveled to it. If they never did, its name
+// and role are all that there is to go by.
+fn announcements_of(session: Session) -> List<Announcement> {
+  var announcements = session.atlas.page.map(element => {
+    speech = "{element.label()}, {element.role}"
+    Announcement { length_ms: listening.estimated_ms(speech), speech }
+  })
+
   for at in reverse 1..session.steps.size {
     step = session.steps[at]
     has_traveled = step.key?.direction() is not none and step.place != session.steps[at - 1].place
-    if has_traveled and step.length_ms > 0 { lengths[step.place] = step.length_ms }
+    if has_traveled and step.length_ms > 0 {
+      announcements[step.place] = Announcement { speech: step.speech, length_ms: step.length_ms }
+    }
   }
 
-  lengths
+  announcements
 }
 
 pub data Cost {
@@ -70,12 +77,14 @@ fn Audit.cost_of_steps(self, start: Size, end: Size) -> Cost {
 pub data Route { hops: List<Hop>, speech_ms: Int }
 
 pub fn Audit.route(self, from: Size, to: Size) -> Route? {
-  hops = try route.shortest(@session.atlas, from, to, @announcement_ms)
-  speech_ms = hops.sum(hop => @announcement_ms[hop.to])
+  lengths_ms = @announcements.map(announcement => announcement.length_ms)
+  hops = try route.shortest(@session.atlas, from, to, lengths_ms)
+  speech_ms = hops.sum(hop => @hop_ms(hop))
   Route { hops, speech_ms }
 }
 
-pub fn Audit.hop_ms(self, hop: Hop) -> Int { @announcement_ms[hop.to] }
+pub fn Audit.hop_ms(self, hop: Hop) -> Int { @announcements[hop.to].length_ms }
+pub fn Audit.hop_speech(self, hop: Hop) -> Str { @announcements[hop.to].speech }
 
 // The longest stretch in which the listener did nothing but travel. There the comparison with the
 // shortest route is fairest, since none of the keys were doing the task itself.

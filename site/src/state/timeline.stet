@@ -28,4 +28,5 @@ pub fn set_axis(chosen: Axis) {
 }
 
 pub fn follow(anchor: F64, scale: F64, drag: F64) { @viewport.follow(anchor, scale, drag) }
+pub fn bring_into_view(span: Span) { @viewport.bring_into_view(span) }
 pub fn frame(span: Span) { @viewport.frame(span) }

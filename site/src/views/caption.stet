@@ -1,7 +1,9 @@
-// The announcement that's picked on the timeline, in full.
+// The announcement that's playing, or else the one that's picked on the timeline.
 import icons { Icon }
 import messages
+import ../chart/cues { Cue }
 import ../state/cursors
+import ../state/player
 import ../state/study
 import ../state/timeline
 import ./format { time_text }
@@ -10,6 +12,7 @@ import ./speech_lane { Speech }
 table Say                           | text: Literal? {
   previous                          | `Previous step`
   next                              | `Next step`
+  stop                              | `Stop`
   silence                           | `Nothing was spoken.`
   position(number: Int, count: Int) | `Step {number} of {count}`
   in_full(time: Text)               | `heard in full, {time}`
@@ -21,6 +24,21 @@ table Say                           | text: Literal? {
 Say is translated
 
 pub view Caption() {
+  if player.cue is some(cue) { <Playing cue={cue}/> } else { <Picked/> }
+}
+
+// This isn't a live region, or a screen reader would talk over the voice.
+view Playing(cue: Cue) {
+  <div class="caption screen-only">
+    <p class="words spoken">
+      if cue.key is some(key) { <kbd>{key.label()}</kbd>" " }
+      {cue.speech}
+    </p>
+    <button on.click={player.stop()}><Icon name={icons.square}/>{say(:stop)}</button>
+  </div>
+}
+
+view Picked() {
   live step = study.audit.session.steps[timeline.picked]
   live is_last = timeline.picked == study.audit.session.steps.size - 1
 

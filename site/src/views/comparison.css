@@ -4,7 +4,8 @@
 .way { display: grid; gap: 0.5rem; }
 .taken { --way: var(--taken); }
 .shortest { --way: var(--shortest); }
-header { display: flex; flex-wrap: wrap; align-items: baseline; justify-content: space-between; gap: 0 1rem; }
+header { display: flex; flex-wrap: wrap; align-items: center; gap: 0 0.7rem; }
+.cost { margin-left: auto; }
 h3 { margin: 0; color: var(--way); font-size: 1rem; }
 .cost b { color: var(--way); font: 700 1.7rem var(--font-display); }
 .bar { height: 0.7rem; min-width: 3px; border-radius: 0.2rem; background: var(--way); }

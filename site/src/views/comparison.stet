@@ -1,7 +1,9 @@
 // The route taken between the cursors, beside the shortest one.
+import icons { Icon }
 import messages
 import widgets/range_slider { Range }
 import ../state/cursors
+import ../state/player { Way }
 import ../state/study
 import ./format { keys_text, time_text }
 import ./route_steps { ElementName, RouteSteps }
@@ -13,6 +15,9 @@ table Say                | text: Literal? {
   taken                  | `The way taken`
   shortest               | `The shortest way`
   about(time: Text)      | `about {time}`
+  listen                 | `Listen`
+  listen_taken           | `Listen to the way taken`
+  listen_shortest        | `Listen to the shortest way`
   page_acted             | `no key`
   other_keys(count: Int) | `{count, plural, one {# key was} other {# keys were}} typing or another command, which the shortest way leaves out.`
   clicks(count: Int)     | `It also took {count, plural, one {# mouse click} other {# mouse clicks}}.`
@@ -73,7 +78,7 @@ view CursorSlider() {
 view Taken() {
   <div class="way taken">
     <Measure
-      title={say(:taken)}
+      way={:taken}
       keys={cursors.taken.keys}
       ms={cursors.taken.heard_ms}
       time={time_text(cursors.taken.heard_ms)}
@@ -97,7 +102,7 @@ view Shortest() {
   <div class="way shortest">
     if cursors.shortest is some(route) {
       <Measure
-        title={say(:shortest)}
+        way={:shortest}
         keys={route.hops.size}
         ms={route.speech_ms}
         time={say(:about(time_text(route.speech_ms)))}
@@ -113,7 +118,32 @@ view Shortest() {
   </div>
 }
 
-view Measure(title: Str, keys: Int, ms: Int, time: Str) {
-  <header><h3>{title}</h3><p class="cost"><b>{keys_text(keys)}</b>" · {time}"</p></header>
+view Measure(way: Way, keys: Int, ms: Int, time: Str) {
+  <header>
+    <h3>
+      {say(if way == :taken { :taken } else { :shortest })}
+    </h3>
+    if ms > 0 { <ListenButton way={way}/> }
+    <p class="cost"><b>{keys_text(keys)}</b>" · {time}"</p>
+  </header>
   <div class="bar" style.width="{ms * 100 / max(@longer_ms, 1)}%"></div>
+}
+
+view ListenButton(way: Way) {
+  live is_playing = player.way == way
+
+  fn toggle() {
+    if @is_playing { return player.stop() }
+    player.play(way)
+    Window.scroll_into_view("stage")
+  }
+
+  <button
+    class="small screen-only"
+    aria-label={say(if way == :taken { :listen_taken } else { :listen_shortest })}
+    aria-pressed={@is_playing}
+    on.click={toggle()}
+  >
+    <Icon name={if @is_playing { icons.square } else { icons.volume_2 }}/>{say(:listen)}
+  </button>
 }

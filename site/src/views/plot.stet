@@ -5,6 +5,7 @@ import ../chart/layout { Span }
 import ../chart/shapes
 import ../rules/findings { Stretch }
 import ../state/cursors
+import ../state/player
 import ../state/study
 import ../state/timeline
 import ./cursor_marks { CursorMarks }
@@ -122,14 +123,14 @@ view PageMap() {
       <ShortCut/>
     </svg>
     <FailedExits/>
-    <Listener
-      span={timeline.layout.spans[timeline.picked]}
-      place={study.audit.session.steps[timeline.picked].place}
-    />
+    <Listener/>
   </div>
 }
 
-view Listener(span: Span, place: Size) {
+view Listener() {
+  span = player.cue?.span else timeline.layout.spans[timeline.picked]
+  place = player.cue?.place else study.audit.session.steps[timeline.picked].place
+
   <div
     class="listener screen-only"
     style.left="{timeline.viewport.percent((span.start + span.end) / 2)}%"

@@ -1,0 +1,50 @@
+import test_tabs { css, open_tab, wait }
+
+data SilentVoice {}
+
+SilentVoice is Voice {
+  fn speak(self, _words: Str, _pace: F64) {}
+  fn hush(self) {}
+}
+
+with test_tabs, Voice = SilentVoice {}
+
+fn spoken() -> List<Text> { Voice.speak.calls.map(call => call.args.words) }
+
+test "the shortest way is spoken in the time that the page gives for it" {
+  tab = open_tab("/")
+  tab.click("Listen to the shortest way")
+  wait(7200ms)
+  expect tab.is_visible("Stop")
+  wait(200ms)
+  expect not tab.is_visible("Stop")
+  expect spoken().size == 4 and spoken()[2] == "Plătește 214 lei, buton"
+}
+
+test "the way taken is cut off where the listener cut it off" {
+  tab = open_tab("/")
+  tab.click("Listen to the way taken")
+  wait(4300ms)
+  expect tab.texts(css(".caption p")) == ["Tab Contul meu, link"]
+  hushes = Voice.hush.calls.size
+  wait(200ms)  // It takes 1.4 seconds in full, and was heard for 0.6.
+  expect Voice.hush.calls.size == hushes + 1
+  expect spoken().last() == "Caută pe site, câmp de căutare"
+}
+
+test "the voice stops when it's told to, or when what it's playing changes" {
+  tab = open_tab("/")
+  tab.click("Listen to the way taken")
+  wait(1s)
+  tab.click(
+    each(
+      "Stop",
+      "Listen to the way taken",
+      "After repairs",
+      "With pauses",
+      css(".finding.mark-trap"),
+    )
+  )
+  wait(1m)
+  expect spoken().size == 1
+}
