@@ -1,7 +1,10 @@
+import widgets/dialog
 import widgets/tooltips
+import ./state/loading
 import ./state/voice { BrowserVoice, Voice }
 import ./views/comparison { Comparison }
 import ./views/findings_list { FindingsList }
+import ./views/loader { Loader }
 import ./views/masthead { Masthead }
 import ./views/stage { Stage }
 import ./views/summary { Summary }
@@ -19,6 +22,8 @@ view Page() {
         <FindingsList/>
       </div>
     </main>
+    if loading.is_open { <Loader/> }
+    <dialog.ConfirmDialog/>
     <tooltips.Tooltips/>
   </div>
 }

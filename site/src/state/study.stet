@@ -1,15 +1,36 @@
-// The session that's open.
+// The session that's open, and the auditor's own, which is kept in this browser.
+import storage
 import ../rules/audit { Audit }
 import ../samples/samples { Sample }
+import ../sheets/source { Source }
 
-pub var sample: Sample? = :before
-pub var audit = audit_of(:before)
+pub type Origin = sample(Sample) | own(title: Text)
+data Study { origin: Origin, audit: Audit }
 
-fn audit_of(sample: Sample) -> Audit {
-  sample.source().audit() catch _ { panic("the samples are well formed") }
+live saved = storage.slot("session", Source {})
+var open = own_study(@saved.value) catch _ { sample_study(:before) }
+
+pub live origin = @open.origin
+pub live audit = @open.audit
+pub live own_source = @saved.value
+
+fn sample_study(sample: Sample) -> Study {
+  Study {
+    origin: :sample(sample),
+    audit: sample.source().audit() catch _ { panic("the samples are well formed") },
+  }
 }
 
-pub fn open_sample(chosen: Sample) {
-  @sample = chosen
-  @audit = audit_of(chosen)
+fn own_study(source: Source) -> Study {
+  Study { origin: :own(source.title), audit: source.audit() }
 }
+
+pub fn open_sample(sample: Sample) { @open = sample_study(sample) }
+
+// Fails with a Problem, and changes nothing, if the sheets can't be read.
+pub fn open_own(source: Source) {
+  @open = own_study(source)
+  @saved.set(source)
+}
+
+pub fn forget_own() { @saved.set(Source {}) }

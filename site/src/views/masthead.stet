@@ -1,5 +1,6 @@
 import icons { Icon }
 import messages
+import ../state/loading
 import ../state/opening
 import ../state/study
 
@@ -8,6 +9,8 @@ table Say  | text: Literal? {
   sessions | `Session`
   before   | `Before repairs`
   after    | `After repairs`
+  own      | `Yours`
+  load     | `Load a session`
 }
 
 Say is translated
@@ -16,12 +19,25 @@ pub view Masthead() {
   <header class="masthead">
     <p class="name"><Icon name={icons.ear}/>{say(:name)}</p>
     <div class="segmented screen-only" role="group" aria-label={say(:sessions)}>
-      <button aria-pressed={study.sample == :before} on.click={opening.open_sample(:before)}>
+      <button
+        aria-pressed={study.origin == :sample(:before)}
+        on.click={opening.open_sample(:before)}
+      >
         {say(:before)}
       </button>
-      <button aria-pressed={study.sample == :after} on.click={opening.open_sample(:after)}>
+      <button aria-pressed={study.origin == :sample(:after)} on.click={opening.open_sample(:after)}>
         {say(:after)}
       </button>
+      if not study.own_source.log.is_empty() {
+        <button aria-pressed={study.origin is :own(_)} on.click={reopen_own()}>{say(:own)}</button>
+      }
     </div>
+    <button class="primary screen-only" on.click={loading.begin()}>
+      <Icon name={icons.folder_open}/>{say(:load)}
+    </button>
   </header>
+}
+
+fn reopen_own() {
+  opening.open_own(copy study.own_source) catch _ { loading.begin() }
 }

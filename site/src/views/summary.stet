@@ -31,9 +31,7 @@ pub view Summary() {
 
   <section class="summary">
     <hgroup>
-      <p class="session-title">
-        {say(if study.sample == :after { :after } else { :before })}
-      </p>
+      <p class="session-title">{title()}</p>
       <h1>
         for at, part in @headline key at {
           if part.tag == "b" { <b>{part.text}</b> } else { {part.text} }
@@ -63,6 +61,14 @@ pub view Summary() {
       <Figure label={say(:cut_off)} value={time_text(@total.cut_off_ms)} note={say(:not_counted)}/>
     </dl>
   </section>
+}
+
+fn title() -> Text {
+  match study.origin {
+    :sample(:before) => say(:before)
+    :sample(:after) => say(:after)
+    :own(name) => name
+  }
 }
 
 view Figure(label: Str, value: Str, note: Str, ...div) {

@@ -1,0 +1,71 @@
+import test_tabs { BrowserTab, css, open_tab, role }
+
+with test_tabs
+
+const small_page = "id\trole\tname\na\tlink\tAcasă\nb\tbutton\tTrimite"
+const small_log = "time;key;element;speech;duration\n0;;a;Acasă, link;4\n1,5;Tab;b;unu doi trei"
+
+pub fn load(tab: BrowserTab, page: Str, log: Str) {
+  tab.click(role(:button, "Load a session"))
+  tab.type("Element order", page)
+  tab.type("Session log", log)
+  tab.click("Measure it")
+}
+
+test "pasted sheets are measured, and are still there after a reload or a look at a sample" {
+  tab = open_tab("/")
+  load(tab, small_page, small_log)
+  expect tab.texts(css("h1 b")) == ["2.5 s", "1 key"]
+  expect tab.has_text(css("hgroup"), "1 announcement has no duration")
+  expect tab.is_visible("This session has no repeated blocks, loops or sudden returns.")
+  tab.reload()
+  expect tab.texts(css("h1 b")) == ["2.5 s", "1 key"]
+  tab.click("Before repairs")
+  tab.click("Yours")
+  expect tab.texts(css("h1 b")) == ["2.5 s", "1 key"]
+}
+
+test "dropped files find their own fields, and one that's neither sheet is named" {
+  tab = open_tab("/")
+  tab.add_file("1.csv", "text/csv", small_log.bytes)
+  tab.add_file("2.csv", "text/csv", small_page.bytes)
+  tab.add_file("3.xlsx", "application/zip", [0x50, 0xff, 0xfe])
+  tab.click("Load a session")
+  tab.drop_files(css(".drop-zone"), ["1.csv", "3.xlsx", "2.csv"])
+  expect (tab.value("Element order"), tab.value("Session log")) == (small_page, small_log)
+  expect tab.has_text(css(".alert"), "“3.xlsx” wasn't used.")
+}
+
+test "a mistake is pointed out, and neither the open session nor the draft is lost" {
+  tab = open_tab("/")
+  load(tab, small_page, small_log + "\n3;Tab;c;")
+  expect tab.texts(css(".alert")) == ["Line 4: The element order has no element with the id “c”."]
+  expect tab.is_focused("Session log")
+  tab.press("escape")
+  expect tab.texts(css("h1 b")) == ["3 min 2 s", "106 keys"] and not tab.is_visible("Yours")
+  tab.click("Load a session")
+  tab.type("Element order", tab.value("Element order") + "\nc\tlink")
+  expect tab.count(css(".alert")) == 0
+  tab.click("Measure it")
+  expect tab.texts(css("h1 b")) == ["2.5 s", "2 keys"]
+}
+
+test "a session of one silent step can be shown" {
+  tab = open_tab("/")
+  load(tab, "id,role\na,text", "time,key,element,speech\n0,,a,")
+  expect tab.texts(css("h1 b")) == ["0.0 s", "0 keys"]
+  expect tab.texts(css(".way .cost")) == ["0 keys · 0.0 s", "0 keys · about 0.0 s"]
+}
+
+test "a forgotten session leaves nothing behind" {
+  tab = open_tab("/")
+  load(tab, small_page, small_log)
+  tab.click("Load a session")
+  tab.click("Forget my session")
+  tab.click("Remove")
+  expect tab.texts(css("h1 b")) == ["3 min 2 s", "106 keys"]
+  tab.reload()
+  expect not tab.is_visible("Yours")
+  tab.click("Load a session")
+  expect tab.value("Session log") == ""
+}
