@@ -1,11 +1,13 @@
 import widgets/dialog
 import widgets/tooltips
 import ./state/loading
+import ./state/opening
 import ./state/voice { BrowserVoice, Voice }
 import ./views/comparison { Comparison }
 import ./views/findings_list { FindingsList }
 import ./views/loader { Loader }
 import ./views/masthead { Masthead }
+import ./views/planner { Planner }
 import ./views/stage { Stage }
 import ./views/summary { Summary }
 
@@ -20,6 +22,7 @@ view Page() {
       <div class="pair">
         <Comparison/>
         <FindingsList/>
+        <Planner key={opening.times_opened}/>
       </div>
     </main>
     if loading.is_open { <Loader/> }

@@ -6,6 +6,9 @@ import ./player
 import ./study
 import ./timeline
 
+// A view that keeps places of its own takes this as its key.
+pub var times_opened = 0
+
 pub fn open_sample(sample: Sample) {
   study.open_sample(sample)
   start_over()
@@ -17,6 +20,7 @@ pub fn open_own(source: Source) {
 }
 
 fn start_over() {
+  @times_opened += 1
   player.stop()
   timeline.start_over()
   cursors.start_over()

@@ -1,16 +1,10 @@
-import test_tabs { BrowserTab, css, open_tab, role }
+import test_tabs { css, open_tab }
+import ./helpers { load }
 
 with test_tabs
 
 const small_page = "id\trole\tname\na\tlink\tAcasă\nb\tbutton\tTrimite"
 const small_log = "time;key;element;speech;duration\n0;;a;Acasă, link;4\n1,5;Tab;b;unu doi trei"
-
-pub fn load(tab: BrowserTab, page: Str, log: Str) {
-  tab.click(role(:button, "Load a session"))
-  tab.type("Element order", page)
-  tab.type("Session log", log)
-  tab.click("Measure it")
-}
 
 test "pasted sheets are measured, and are still there after a reload or a look at a sample" {
   tab = open_tab("/")
