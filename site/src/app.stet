@@ -10,6 +10,7 @@ import ./views/masthead { Masthead }
 import ./views/planner { Planner }
 import ./views/stage { Stage }
 import ./views/summary { Summary }
+import ./views/transcript { Transcript }
 
 with Voice = BrowserVoice {}
 
@@ -23,6 +24,7 @@ view Page() {
         <Comparison/>
         <FindingsList/>
         <Planner key={opening.times_opened}/>
+        <Transcript key={opening.times_opened}/>
       </div>
     </main>
     if loading.is_open { <Loader/> }
