@@ -64,3 +64,7 @@ test "two loops are told apart" {
   line = ":news Tab:about Tab:news Click:pay Enter:yes Tab:no Tab:yes"
   expect loops_in(line) == ["loop 0-2", "loop 4-6"]
 }
+
+test "a key that finds nothing anywhere hasn't gone round the page" {
+  expect loops_in(":pears Tab:pay 6:pay Tab:pears Esc:pears Esc:pears") == ["trap 0-5 !4 !5"]
+}

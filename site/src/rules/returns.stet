@@ -47,8 +47,11 @@ fn is_top(session: Session, place: Size) -> Bool {
 }
 
 fn was_asked_for(session: Session, step: Size) -> Bool {
-  if session.expected_place(step) == session.steps[step].place { return true }
-  key = session.steps[step].key else return false
+  place = session.steps[step].place
+  if session.expected_place(step) == place { return true }
+
+  // A link to the top may take effect a moment after its key.
+  key = session.steps[step].key else return session.expected_place(step - 1) == place
   key is :top | :click | :move(:previous(_)) or wraps_round(session, step)
 }
 
@@ -57,6 +60,7 @@ pub fn wraps_round(session: Session, step: Size) -> Bool {
   if step == 0 or session.expected_place(step) is not none { return false }
   if [step - 1, step].any(at => session.element_at(at).dialog is not none) { return false }
   place = session.steps[step].place
+  if place == session.steps[step - 1].place { return false }
   match session.steps[step].key {
     some(:move(:next(stop))) => destination(session.atlas.page, place, :previous(stop)) is none
     some(:move(:previous(stop))) => destination(session.atlas.page, place, :next(stop)) is none

@@ -1,4 +1,4 @@
-import ./fixtures { walk }
+import ./fixtures { session_of, shop, walk }
 
 test "a key that throws the listener to the top is a return, until they get back" {
   found = find_returns(walk(":pears Enter:menu Tab:home H:title Tab:pears Tab:pay"))
@@ -30,4 +30,11 @@ test "going to the top on purpose isn't sudden" {
     ":home Enter:menu",
   )
   expect find_returns(walk(line)).is_empty()
+}
+
+test "a link to the top isn't sudden, even if it works a moment late" {
+  var page = shop()
+  page[13].target = 0
+  steps = walk(each(":legal Enter:menu", ":legal Enter:legal :menu")).steps
+  expect find_returns(session_of(page, steps)).is_empty()
 }
