@@ -1,7 +1,6 @@
 @import "stet/look";
 
-@palette { color: #27407a; gray: warm }
-.stage { @palette { color: #27407a } }
+@palette { color: #27407a; gray: cool }
 
 :root {
   --font-size: 15px;
@@ -33,8 +32,9 @@ main { display: grid; grid-template-columns: minmax(0, 1fr); gap: 1.25rem; paddi
 
 h2 { margin: 0; font: 700 1.3rem var(--font-display); }
 
-.pair { display: grid; grid-template-columns: repeat(auto-fit, minmax(min(28rem, 100%), 1fr)); gap: 1.25rem; align-items: start; }
-.panel { display: grid; grid-template-columns: minmax(0, 1fr); gap: 0.9rem; padding: 1.1rem; border: 1px solid var(--border); border-radius: 1rem; background: var(--card); }
+.pair { display: flex; flex-wrap: wrap; gap: 1.25rem; }
+.pair > * { flex: 1 1 26rem; min-width: 0; }
+.panel { display: grid; align-content: start; grid-template-columns: minmax(0, 1fr); gap: 0.9rem; padding: 1.1rem; border: 1px solid var(--border); border-radius: 1rem; background: var(--card); }
 .panel p, .stage p { margin-block: 0; }
 .note { color: var(--muted-foreground); font-size: 0.8rem; }
 .flag { display: grid; place-content: center; flex: none; width: 1.5rem; height: 1.5rem; border-radius: 50%; background: var(--taken); color: var(--background); font-size: 0.8rem; }

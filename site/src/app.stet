@@ -23,6 +23,8 @@ view Page() {
       <div class="pair">
         <Comparison/>
         <FindingsList/>
+      </div>
+      <div class="pair">
         <Planner key={opening.times_opened}/>
         <Transcript key={opening.times_opened}/>
       </div>

@@ -74,6 +74,11 @@ fn Audit.cost_of_steps(self, start: Size, end: Size) -> Cost {
   }
 }
 
+// Traps come first, since they can end a task, and then whatever took longest to hear.
+pub fn Audit.worst_first(self) -> List<Finding> {
+  @findings.sorted_by(finding => (finding.mark() != :trap, -@cost(finding.stretch()).heard_ms))
+}
+
 pub data Route { hops: List<Hop>, speech_ms: Int }
 
 pub fn Audit.route(self, from: Size, to: Size) -> Route? {

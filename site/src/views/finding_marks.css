@@ -13,3 +13,8 @@
 
 .failed-exit { position: absolute; translate: -50% -100%; padding-bottom: 1.2rem; background: linear-gradient(var(--trap), var(--trap)) bottom / 1px 1.2rem no-repeat; color: var(--trap); font-size: 0.7rem; font-weight: 700; }
 .failed-exit.hangs { translate: -50%; padding-block: 1.2rem 0; background-position: top; }
+
+@media (width < 42rem) {
+  .failed-exit { font-size: 0; }
+  .failed-exit::before { content: "×"; font-size: 0.8rem; }
+}

@@ -6,6 +6,6 @@ li { margin: 0; }
 .cost { font-weight: 600; }
 .evidence { grid-column: 1 / -1; color: var(--muted-foreground); font-size: 0.87rem; overflow-wrap: anywhere; }
 
-@media screen {
-  .findings { max-height: 32rem; overflow-y: auto; }
+@media screen and (width >= 60rem) {
+  .findings { max-height: 21rem; overflow-y: auto; }
 }

@@ -20,7 +20,7 @@ table Say                             | text: Literal? {
   trap                                | `Trap`
   sudden_return                       | `Thrown to the top`
   heard_before(count: Int, step: Int) | `{count, plural, one {# announcement} other {# announcements}} in a row, first heard from step {step}.`
-  circled(name: Text)                 | `The focus kept coming back to “{name}”.`
+  circled(name: Text)                 | `The focus came back round to “{name}”.`
   whole_page                          | `The listener ran off the end of the page and came round again. Nothing held them.`
   no_trap(count: Int)                 | `The log shows {count, plural, =0 {no failed attempt} other {only one failed attempt}} to leave, so it isn't called a trap.`
   trapped(count: Int, attempts: Text) | `{count, plural, one {# attempt} other {# attempts}} to leave failed: {attempts}.`
@@ -40,7 +40,7 @@ pub view FindingsList() {
   <section class="panel">
     <h2>{say(:title)}</h2>
     <ol class="findings">
-      for at, finding in study.audit.findings key at {
+      for at, finding in study.audit.worst_first() key at {
         <li><Entry finding={finding}/></li>
       }
     </ol>
@@ -67,6 +67,7 @@ view Entry(finding: Finding) {
 fn show(finding: Finding) {
   stretch = finding.stretch()
   cursors.put(stretch.from, stretch.to)
+  timeline.pick(stretch.from + 1)
   timeline.frame(timeline.layout.span_of(stretch))
   Window.scroll_into_view("stage")
 }

@@ -31,7 +31,7 @@ pub view Loader() {
   <dialog.Dialog class="loader" aria-label={say(:title)} on.close={loading.close()}>
     <h2>{say(:title)}</h2>
     <form on.submit={measure()}>
-      <uploads.DropZone on.files={loading.add_files(value)}>
+      <uploads.DropZone class="files" on.files={loading.add_files(value)}>
         <uploads.FileButton accept=".csv,.tsv,.txt" on.files={loading.add_files(value)}>
           {say(:choose)}
         </uploads.FileButton>
@@ -43,7 +43,7 @@ pub view Loader() {
       <label>
         {say(:task_name)}<input value={loading.draft.title} on.input={loading.set_title(value)}/>
       </label>
-      <div class="sheets">
+      <div class="sheets" on.drop={loading.add_files(event.files)}>
         <SheetField sheet={:page} columns="id;role;name;level;inside;target;focusable"/>
         <SheetField sheet={:log} columns="time;key;element;speech;duration;stopped"/>
       </div>

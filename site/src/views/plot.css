@@ -19,3 +19,7 @@
 
 .ticks .at-edge { translate: -100%; padding-inline: 0 0.3rem; border-left: 0; border-right: 1px solid; }
 .ticks span { position: absolute; padding-left: 0.3rem; border-left: 1px solid; color: var(--muted-foreground); font-size: 0.75rem; }
+
+@media (width < 42rem) {
+  .ticks span:nth-child(even) { color: transparent; }
+}

@@ -16,6 +16,9 @@
 
 header { display: flex; flex-wrap: wrap; align-items: center; gap: 0.5rem 1rem; }
 h2 { margin-right: auto; }
+.stage :global(button), .segmented { background: color-mix(in srgb, var(--taken) 9%, transparent); }
+.segmented button { background: none; }
+.stage :global(button:enabled:hover), .segmented [aria-pressed="true"] { background: color-mix(in srgb, var(--taken) 20%, transparent); }
 .zoom { display: flex; gap: 0.3rem; }
 
 @media (width < 42rem) {

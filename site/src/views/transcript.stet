@@ -38,17 +38,17 @@ fn line_at(at: Size) -> Line {
 pub view Transcript() {
   live lines = List.filled_by(study.audit.session.steps.size, at => line_at(at))
   live columns = [
-    data_table.column("number", say(:number), width: 72, searchable: false),
-    data_table.column("pressed", say(:pressed), width: 100),
-    data_table.column("element", say(:element), width: 120),
-    data_table.column("speech", say(:speech)),
-    data_table.column("heard_ms", say(:heard), width: 88, numeric: true, searchable: false),
+    data_table.column("number", say(:number), searchable: false),
+    data_table.column("pressed", say(:pressed), sortable: false),
+    data_table.column("element", say(:element)),
+    data_table.column("speech", say(:speech), sortable: false),
+    data_table.column("heard_ms", say(:heard), numeric: true, searchable: false),
   ]
   live table = data_table.table(@lines, line => "{line.number}", @columns, is_paged: false)
 
   <section class="panel transcript screen-only">
     <header><h2>{say(:title)}</h2><data_table.Search table={@table} label={say(:search)}/></header>
-    <data_table.Table table={@table} label={say(:title)} style.max-height="31rem">
+    <data_table.Table table={@table} label={say(:title)} style.max-height="33rem">
       view cell(line, field) {
         match field {
           "number" => <button
