@@ -46,5 +46,7 @@ kbd { display: inline-block; min-width: 1.6rem; padding: 0.05rem 0.4rem; border:
 
 @media print {
   .screen-only { display: none !important; }
+  html, body { background: none; }
+  .stage, .comparison, .planner { break-inside: avoid; }
   .page { print-color-adjust: exact; }
 }

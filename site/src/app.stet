@@ -7,6 +7,7 @@ import ./views/comparison { Comparison }
 import ./views/findings_list { FindingsList }
 import ./views/loader { Loader }
 import ./views/masthead { Masthead }
+import ./views/method { Method }
 import ./views/planner { Planner }
 import ./views/stage { Stage }
 import ./views/summary { Summary }
@@ -28,6 +29,7 @@ view Page() {
         <Planner key={opening.times_opened}/>
         <Transcript key={opening.times_opened}/>
       </div>
+      <Method/>
     </main>
     if loading.is_open { <Loader/> }
     <dialog.ConfirmDialog/>

@@ -17,3 +17,11 @@ test "the repaired site still has a dialog's loop, but no trap" {
   expect tab.texts(css(".figures .value")) == ["1.8 s", "1", "0", "1.0 s"]
   expect tab.is_visible("no traps")
 }
+
+test "a printout has the findings and the method, and none of the controls" {
+  tab = open_tab("/")
+  expect tab.is_visible("Whole task")
+  tab.set_printing(true)
+  expect tab.is_visible("Where the time went") and tab.is_visible("How it's counted")
+  expect not tab.is_visible("Whole task")
+}

@@ -11,6 +11,7 @@ table Say  | text: Literal? {
   after    | `After repairs`
   own      | `Yours`
   load     | `Load a session`
+  print    | `Print`
 }
 
 Say is translated
@@ -32,6 +33,9 @@ pub view Masthead() {
         <button aria-pressed={study.origin is :own(_)} on.click={reopen_own()}>{say(:own)}</button>
       }
     </div>
+    <button class="ghost screen-only wide-only" on.click={Window.print()}>
+      <Icon name={icons.printer}/>{say(:print)}
+    </button>
     <button class="primary screen-only" on.click={loading.begin()}>
       <Icon name={icons.folder_open}/>{say(:load)}
     </button>

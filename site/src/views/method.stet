@@ -1,0 +1,25 @@
+// The rules behind the figures, for a client who asks, and for the printout.
+import messages
+
+table Say        | text: Literal? {
+  title          | `How it's counted`
+  listening      | `Listening time`
+  listening_rule | `Speech counts until it ends, or until a key, new speech or a logged stop interrupts it. Pauses don't count. Words count as heard again only as far as they were heard before.`
+  route          | `The shortest way`
+  route_rule     | `It uses the arrows, Tab, H and 1 to 6 for headings, and D for landmarks, as in NVDA's browse mode. Enter and Esc count only where the page says where they lead. Shift with a key is one key, and nothing wraps round the page.`
+  traps          | `Loops and traps`
+  traps_rule     | `In a loop, going onward brings the listener back. It's a trap only if the log shows at least two failed attempts to leave, with Esc, F6 or another key that should have led out.`
+}
+
+Say is translated
+
+pub view Method() {
+  <section class="method">
+    <h2>{say(:title)}</h2>
+    <dl>
+      <div><dt>{say(:listening)}</dt><dd>{say(:listening_rule)}</dd></div>
+      <div><dt>{say(:route)}</dt><dd>{say(:route_rule)}</dd></div>
+      <div><dt>{say(:traps)}</dt><dd>{say(:traps_rule)}</dd></div>
+    </dl>
+  </section>
+}
