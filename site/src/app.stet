@@ -1,3 +1,4 @@
+import site
 import widgets/dialog
 import widgets/tooltips
 import ./state/loading
@@ -12,6 +13,8 @@ import ./views/planner { Planner }
 import ./views/stage { Stage }
 import ./views/summary { Summary }
 import ./views/transcript { Transcript }
+
+const config = site.Config { base: "./" }
 
 with Voice = BrowserVoice {}
 

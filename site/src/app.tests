@@ -25,3 +25,11 @@ test "a printout has the findings and the method, and none of the controls" {
   expect tab.is_visible("Where the time went") and tab.is_visible("How it's counted")
   expect not tab.is_visible("Whole task")
 }
+
+test "the page speaks Romanian, with its plurals and its decimal comma" {
+  tab = open_tab("/")
+  tab.click("Română")
+  expect tab.texts(css("h1"))
+    == ["După ureche, sarcina a cerut 3 min 2 s de ascultare și 106 taste."]
+  expect tab.texts(css(".way .cost")) == ["26 de taste · 39,1 s", "4 taste · circa 7,3 s"]
+}

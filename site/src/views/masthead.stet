@@ -1,4 +1,5 @@
 import icons { Icon }
+import locale
 import messages
 import ../state/loading
 import ../state/opening
@@ -33,6 +34,7 @@ pub view Masthead() {
         <button aria-pressed={study.origin is :own(_)} on.click={reopen_own()}>{say(:own)}</button>
       }
     </div>
+    <OtherLanguage/>
     <button class="ghost screen-only wide-only" on.click={Window.print()}>
       <Icon name={icons.printer}/>{say(:print)}
     </button>
@@ -44,4 +46,13 @@ pub view Masthead() {
 
 fn reopen_own() {
   opening.open_own(copy study.own_source) catch _ { loading.begin() }
+}
+
+// A static host goes by the document's name, and Stet's own server by the query.
+view OtherLanguage() {
+  if locale.language() == "ro" {
+    <a class="button ghost screen-only" href="index.html?lang=en" lang="en">"English"</a>
+  } else {
+    <a class="button ghost screen-only" href="index.ro.html?lang=ro" lang="ro">"Română"</a>
+  }
 }
