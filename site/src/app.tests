@@ -33,3 +33,16 @@ test "the page speaks Romanian, with its plurals and its decimal comma" {
     == ["După ureche, sarcina a cerut 3 min 2 s de ascultare și 106 taste."]
   expect tab.texts(css(".way .cost")) == ["26 de taste · 39,1 s", "4 taste · circa 7,3 s"]
 }
+
+test "the page opens at its top, and stays there when the session changes" {
+  tab = open_tab("/")
+  expect tab.bounding_box(css(".masthead")).y == 0.0
+  tab.click("After repairs")
+  expect tab.bounding_box(css(".masthead")).y == 0.0
+}
+
+test "the page fits a phone" {
+  tab = open_tab("/")
+  tab.resize(360, 800)
+  expect not tab.overflows_horizontally(css("html"))
+}

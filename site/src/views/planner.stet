@@ -92,15 +92,15 @@ fn places_matching(query: Str) -> List<Size> {
 }
 
 view Structure(edit place: Size) {
+  // The tree scrolls the window to its selection, so it only shows one that was made in it.
+  var clicked = ""
+  live selected = if @clicked == @elements[@place].id { some(@clicked) } else { none }
   live outline = outline_of(@elements)
-  live tree = tree_view.tree(
-    @outline,
-    selected: @elements[@place].id,
-    selects_branches: true,
-    on.select: select(value),
-  )
+  live tree =
+    tree_view.tree(@outline, selected: @selected, selects_branches: true, on.select: select(value))
 
   fn select(id: Str) {
+    @clicked = id
     @place = @elements.find_where(element => element.id == id) else return
   }
 

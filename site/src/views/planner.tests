@@ -17,6 +17,7 @@ test "the structure chooses where to go, and a search that's abandoned changes n
   tab = open_tab("/")
   tab.type("From", "nimic")
   tab.click(css(".planner h2"))
+  tab.click(css("[role=treeitem]", text: "Plata online main"))
   tab.click(css("[role=treeitem]", text: "Confirmare h2"))
   expect (tab.value("From"), tab.value("To")) == ("Antet", "Confirmare")
   expect tab.texts(css(".planner .cost b")) == ["3 keys"]

@@ -38,11 +38,11 @@ fn line_at(at: Size) -> Line {
 pub view Transcript() {
   live lines = List.filled_by(study.audit.session.steps.size, at => line_at(at))
   live columns = [
-    data_table.column("number", say(:number), searchable: false),
-    data_table.column("pressed", say(:pressed), sortable: false),
-    data_table.column("element", say(:element)),
+    data_table.column("number", say(:number), width: 84, searchable: false),
+    data_table.column("pressed", say(:pressed), sortable: false, width: 130),
+    data_table.column("element", say(:element), width: 120),
     data_table.column("speech", say(:speech), sortable: false),
-    data_table.column("heard_ms", say(:heard), numeric: true, searchable: false),
+    data_table.column("heard_ms", say(:heard), width: 92, numeric: true, searchable: false),
   ]
   live table = data_table.table(@lines, line => "{line.number}", @columns, is_paged: false)
 
