@@ -46,3 +46,8 @@ test "the page fits a phone" {
   tab.resize(360, 800)
   expect not tab.overflows_horizontally(css("html"))
 }
+
+test "nothing that's clicked or typed at random breaks the page" {
+  set_time_limit(120s)
+  open_tab("/").run_random_steps(80)
+}

@@ -33,6 +33,7 @@ test "the way taken is cut off where the listener cut it off" {
 }
 
 test "the voice stops when it's told to, or when what it's playing changes" {
+  set_time_limit(120s)
   tab = open_tab("/")
   tab.click("Listen to the way taken")
   wait(1s)

@@ -53,3 +53,13 @@ test "each session gets cursors of its own" {
   tab.click("Before repairs")
   expect (tab.value("Cursor A"), tab.value("Cursor B")) == ("81", "107")
 }
+
+test "a drag that's interrupted puts the cursor back" {
+  tab = open_tab("/")
+  lanes = css(".lanes")
+  tab.finger_down(lanes, tab.bounding_box(lanes).width * 137.5 / 182.0, 10.0)
+  tab.finger_move(lanes, 1.0, 10.0)
+  expect tab.value("Cursor A") == "1"
+  tab.cancel_touch()
+  expect tab.value("Cursor A") == "81"
+}

@@ -7,16 +7,17 @@ pub view CursorMarks(on.grab: Size) {
   live between = timeline.viewport.clip(timeline.layout.span_of(cursors.stretch))
 
   <div class="between" style.left="{@between.0}%" style.width="{@between.1}%"></div>
-  <Cursor name="A" step={cursors.stretch.from} on.pointerdown={on.grab(cursors.stretch.to)}/>
-  <Cursor name="B" step={cursors.stretch.to} on.pointerdown={on.grab(cursors.stretch.from)}/>
+  <Cursor name="A" step={cursors.stretch.from} on.grab={on.grab(cursors.stretch.to)}/>
+  <Cursor name="B" step={cursors.stretch.to} on.grab={on.grab(cursors.stretch.from)}/>
 }
 
-view Cursor(name: Str, step: Size, ...div) {
+// Only the main button grabs it, since a context menu swallows the other's release.
+view Cursor(name: Str, step: Size, on.grab) {
   <div
     class="cursor"
     aria-hidden="true"
     style.left="{timeline.viewport.percent(timeline.layout.spans[step].end)}%"
-    ...
+    on.pointerdown={if event.button == 0 { on.grab() }}
   >
     <b class="flag">{name}</b>
   </div>
