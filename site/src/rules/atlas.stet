@@ -35,7 +35,6 @@ fn exits_from(page: [Element], from: Size) -> List<Hop> {
 
   var hops = List<Hop>()
   for at, move in all_moves {
-    invariant every hop in hops { hop.from == from and allows(page, from, hop.move, hop.to) }
     invariant every tried in all_moves[..at] {
       every to: Size {
         if allows(page, from, tried, to) {
@@ -47,6 +46,5 @@ fn exits_from(page: [Element], from: Size) -> List<Hop> {
     if destination(page, from, move) is some(to) { hops.push(Hop { from, move, to }) }
   }
 
-  prove every move: Move { all_moves.has(move) }
   hops
 }

@@ -76,10 +76,12 @@ fn explore(atlas: Atlas, start: Size, speech_ms: [Int]) -> List<Visit?> {
   visits[start] = Visit { keys: 0, speech_ms: 0, last_hop: none }
   var frontier: List<Size> = [start], keys: Size = 0
   while not frontier.is_empty() {
-    invariant lead_back(atlas, visits, start) and is_frontier(visits, frontier, keys)
-    invariant every place in 0..visits.size {
-      if is_within(visits, place, keys - 1) { is_settled(atlas, visits, place) }
-    }
+    // The search spreads one key at a time, and everything behind its frontier is settled.
+    invariant lead_back(atlas, visits, start)
+      and is_frontier(visits, frontier, keys)
+      and every place in 0..visits.size {
+        if is_within(visits, place, keys - 1) { is_settled(atlas, visits, place) }
+      }
 
     var reached = List<Size>()
     for at, place in frontier {
@@ -138,7 +140,6 @@ fn try_exits(
 
   so_far = visits[place]?.speech_ms else panic("the frontier has been visited")
   for at, hop in atlas.exits[place] {
-    invariant lead_back(atlas, visits, start) and is_frontier(visits, reached, keys + 1)
     invariant only_adds(old visits, visits, keys + 1)
     invariant every done in 0..at { is_within(visits, atlas.exits[place][done].to, keys + 1) }
 

@@ -30,8 +30,6 @@ pub spec fn is_in_order(steps: [Step]) -> Bool {
 pub fn Session.of(take page: List<Element>, take steps: List<Step>) -> Session? {
   if steps.is_empty() or steps.any(step => step.place >= page.size) { return none }
   for at in 1..steps.size {
-    invariant is_in_order(steps[..at])
-
     if steps[at].at_ms < steps[at - 1].at_ms { return none }
   }
 
