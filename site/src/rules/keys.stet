@@ -70,6 +70,13 @@ test "a move's label reads back as that move" (move: Move) {
   expect Key.named(Key.move(move).label()) == :move(move)
 }
 
+// Reading a label back would miss two that were swapped, and a client would press the wrong key.
+test "each move is shown as the key that makes it" {
+  expect all_moves.map(move => Key.move(move).label()).join(" ")
+    == "Tab H D ↓ Enter Esc Shift+Tab Shift+H Shift+D ↑ 1 2 3 4 5 6 "
+      + "Shift+1 Shift+2 Shift+3 Shift+4 Shift+5 Shift+6"
+}
+
 expect Key.named("SHIFT + tab") == :move(:previous(:control))
 expect Key.named("downArrow") == :move(:next(:element))
 expect Key.named("Space") == :other("Space")

@@ -19,6 +19,8 @@ pub const all_moves: List<Move> = [
 // finds elements that are in the same dialog as the listener, or in none if the listener is in
 // none.
 pub fn Stop.finds(self, element: Element, dialog: Size?) -> Bool {
+  claim result == (element.dialog == dialog and looks_for(self, element))
+
   element.dialog == dialog and match self {
     :element => true
     :control => element.is_focusable
@@ -28,6 +30,21 @@ pub fn Stop.finds(self, element: Element, dialog: Size?) -> Bool {
   }
 }
 
+// The keys that stop at an element. The definitions here never call the code that they judge.
+pub spec fn looks_for(stop: Stop, element: Element) -> Bool {
+  stop == :element
+    or (element.is_focusable and stop == :control)
+    or (element.kind == :landmark and stop == :landmark)
+    or (element.kind is :heading(level) and (stop == :heading or stop == :level(level)))
+}
+
+spec fn can_stop_at(page: [Element], from: Int, stop: Stop, place: Int) -> Bool {
+  0 <= from < page.size
+    and 0 <= place < page.size
+    and page[place].dialog == page[from].dialog
+    and looks_for(stop, page[place])
+}
+
 // The definition of an allowed move. A key goes to the nearest element that it finds, and never
 // wraps round the end of the page. Enter and Escape go only where the page says that they do.
 pub spec fn allows(page: [Element], from: Int, move: Move, to: Int) -> Bool {
@@ -35,11 +52,11 @@ pub spec fn allows(page: [Element], from: Int, move: Move, to: Int) -> Bool {
   dialog = page[from].dialog
   match move {
     :next(stop) => from < to
-      and stop.finds(page[to], dialog)
-      and every between in from + 1..to { not stop.finds(page[between], dialog) }
+      and can_stop_at(page, from, stop, to)
+      and every between in from + 1..to { not can_stop_at(page, from, stop, between) }
     :previous(stop) => to < from
-      and stop.finds(page[to], dialog)
-      and every between in to + 1..from { not stop.finds(page[between], dialog) }
+      and can_stop_at(page, from, stop, to)
+      and every between in to + 1..from { not can_stop_at(page, from, stop, between) }
     :enter => page[from].kind != :dialog and page[from].target is some(target) and target == to
     :escape =>
       dialog is some(box) and box < page.size and page[box].target is some(target) and target == to

@@ -1,7 +1,7 @@
 // A test session: the page, and the log of what happened on it.
 import ./atlas { Atlas }
 import ./keys { Key }
-import ./moves { destination }
+import ./moves { allows, destination }
 import ./structure { Element }
 
 // One row of the log. Times are from the start of the recording.
@@ -28,6 +28,10 @@ pub spec fn is_in_order(steps: [Step]) -> Bool {
 
 // Returns none unless there are steps, in order of time, and all of them on the page.
 pub fn Session.of(take page: List<Element>, take steps: List<Step>) -> Session? {
+  claim (result is not none)
+    == (steps.size > 0 and is_in_order(steps) and every step in steps { step.place < page.size })
+  claim if result is some(session) { session.atlas.page == page and session.steps == steps }
+
   if steps.is_empty() or steps.any(step => step.place >= page.size) { return none }
   for at in 1..steps.size {
     if steps[at].at_ms < steps[at - 1].at_ms { return none }
@@ -38,8 +42,20 @@ pub fn Session.of(take page: List<Element>, take steps: List<Step>) -> Session? 
 
 pub fn Session.element_at(self, step: Size) -> read Element { @atlas.page[@steps[step].place] }
 
-// Where the page's structure says that a step's key should have led.
+// The page's structure says that this step's key leads to that place.
+pub spec fn should_lead(session: Session, step: Int, place: Int) -> Bool {
+  0 < step < session.steps.size
+    and session.steps[step].key is some(:move(move))
+    and allows(session.atlas.page, session.steps[step - 1].place, move, place)
+}
+
 pub fn Session.expected_place(self, step: Size) -> Size? {
+  require step < @steps.size
+  claim if result is some(place) { should_lead(self, step, place) }
+  claim every place: Size {
+    if should_lead(self, step, place) { result == place }
+  }
+
   if step == 0 { return none }
   some(:move(move)) = @steps[step].key else return none
   destination(@atlas.page, @steps[step - 1].place, move)
