@@ -4,8 +4,9 @@ import ./findings { Finding, Stretch, find_all }
 import ./keys { Key }
 import ./listening
 import ./repeats
-import ./route
+import ./route { is_route }
 import ./session { Session }
+import ./structure { Element }
 
 data Announcement { speech: Text, length_ms: Int }
 
@@ -20,6 +21,8 @@ pub type Audit {
   claim every at in 0..@heard_ms.size { @heard_ms[at] == listening.heard_ms(@session, at) }
 
 pub fn Audit.new(take session: Session) -> Audit {
+  claim result.session == session
+
   heard_ms = List.filled_by(session.steps.size, at => listening.heard_ms(session, at))
   repeated_ms = repeats.repeated_ms(session.steps, heard_ms)
   findings = find_all(session, heard_ms)
@@ -81,11 +84,42 @@ pub fn Audit.worst_first(self) -> List<Finding> {
 
 pub data Route { hops: List<Hop>, speech_ms: Int }
 
+// The page allows the route and no route has fewer keys, or else there's no route at all.
+spec fn is_shortest(page: [Element], from: Int, answer: Route?, to: Int) -> Bool {
+  (if answer is some(found) { is_route(page, from, found.hops, to) }) and every other: List<Hop> {
+    if is_route(page, from, other, to) { answer is some(found) and found.hops.size <= other.size }
+  }
+}
+
 pub fn Audit.route(self, from: Size, to: Size) -> Route? {
+  require from < @session.atlas.page.size and to < @session.atlas.page.size
+  spec page = @session.atlas.page
+  claim is_shortest(page, from, result, to)
+  claim if result is some(found) { found.speech_ms == found.hops.sum(hop => @hop_ms(hop)) }
+
+  // Nobody is told that there's no way, unless a dialog stands between the two elements.
+  claim if page[from].dialog == page[to].dialog { result is not none }
+
+  // No route slips into a dialog, or out of one, by a key that only travels.
+  claim if result is some(found) {
+    every hop in found.hops {
+      page[hop.from].dialog == page[hop.to].dialog or hop.move is :enter | :escape
+    }
+  }
+
   lengths_ms = @announcements.map(announcement => announcement.length_ms)
   hops = try route.shortest(@session.atlas, from, to, lengths_ms)
   speech_ms = hops.sum(hop => @hop_ms(hop))
   Route { hops, speech_ms }
+}
+
+// The shortest way from where a stretch began to where it ended.
+pub fn Audit.short_cut(self, stretch: Stretch) -> Route? {
+  require stretch.to < @session.steps.size
+  spec steps = @session.steps
+  claim is_shortest(@session.atlas.page, steps[stretch.from].place, result, steps[stretch.to].place)
+
+  @route(@session.steps[stretch.from].place, @session.steps[stretch.to].place)
 }
 
 pub fn Audit.hop_ms(self, hop: Hop) -> Int { @announcements[hop.to].length_ms }

@@ -15,6 +15,12 @@ test "a route's time comes from the log where it can, and from the words where i
   expect audit.route(1, 8)?.speech_ms == 666 + 500
 }
 
+test "a short cut joins the elements at a stretch's two ends" {
+  audit = Audit(walk(":home Tab:news Tab:about Down:main Down:title Down:intro Down:basket"))
+  expect audit.short_cut(Stretch { from: 1, to: 6 })?.hops
+    == [Hop { from: 2, move: :next(:level(2)), to: 7 }]
+}
+
 test "findings are listed in the order that they began" {
   audit = Audit(walk(":home Tab:news Tab:about :home Tab:news Tab:about Tab:pears Tab:pears"))
   expect audit.findings.map(finding => finding.mark())

@@ -70,6 +70,17 @@ pub fn destination(page: [Element], from: Size, move: Move) -> Size? {
     if allows(page, from, move, to) { result == to }
   }
 
+  // A key that finds nothing has passed nothing over.
+  claim if result is none {
+    every place in 0..page.size {
+      match move {
+        :next(stop) => place <= from or not can_stop_at(page, from, stop, place)
+        :previous(stop) => place >= from or not can_stop_at(page, from, stop, place)
+        else => true
+      }
+    }
+  }
+
   dialog = page[from].dialog
   match move {
     :next(stop) => for to in from + 1..page.size {

@@ -1,6 +1,6 @@
 // The shortest route between two elements, found by a breadth-first search.
 import ./atlas { Atlas, Hop }
-import ./moves { allows }
+import ./moves { Move, allows, destination }
 import ./structure { Element }
 
 // The hops join up, from one place to the other, and the page allows each of them.
@@ -21,7 +21,10 @@ pub fn shortest(atlas: Atlas, from: Size, to: Size, speech_ms: [Int]) -> List<Ho
     if is_route(atlas.page, from, other, to) { result is some(hops) and hops.size <= other.size }
   }
 
+  claim if atlas.page[from].dialog == atlas.page[to].dialog { result is not none }
+
   visits = explore(atlas, from, speech_ms)
+  proof arrows_reach(atlas, visits, from, to)
   prove every other: List<Hop> {
     if is_route(atlas.page, from, other, to) { is_within(visits, to, other.size) }
   } by {
@@ -179,4 +182,17 @@ proof fn none_is_shorter(atlas: Atlas, visits: [Visit?], start: Int, hops: [Hop]
   if hops.last() is some(last) {
     none_is_shorter(atlas, visits, start, hops[..hops.size - 1], last.from)
   }
+}
+
+// The arrows alone lead to everything that's in the same dialog, or in none.
+proof fn arrows_reach(atlas: Atlas, visits: [Visit?], from: Size, to: Size) {
+  require visits.size == atlas.page.size and from < visits.size and to < visits.size
+  require visits[from] is not none
+  require every place in 0..visits.size { is_settled(atlas, visits, place) }
+  claim if atlas.page[from].dialog == atlas.page[to].dialog { visits[to] is not none }
+  decreases (to - from).abs()
+
+  if from == to or atlas.page[from].dialog != atlas.page[to].dialog { return }
+  arrow = if from < to { Move.next(:element) } else { Move.previous(:element) }
+  if destination(atlas.page, from, arrow) is some(next) { arrows_reach(atlas, visits, next, to) }
 }

@@ -1,5 +1,4 @@
 import ./fixtures { heading, link, shop }
-import ./moves { Move }
 
 fn moves_between(page: [Element], from: Size, to: Size) -> List<Move>? {
   hops = try shortest(Atlas(page), from, to, List.filled(page.size, 1000))

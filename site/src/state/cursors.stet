@@ -5,9 +5,7 @@ import ./study
 pub var stretch = study.audit.longest_walk()
 
 pub live taken = study.audit.cost(@stretch)
-pub live shortest = study.audit.route(place_at(@stretch.from), place_at(@stretch.to))
-
-fn place_at(step: Size) -> Size { study.audit.session.steps[step].place }
+pub live shortest = study.audit.short_cut(@stretch)
 
 // A is always the earlier cursor, so they trade names if one is moved past the other.
 pub fn put(one: Size, other: Size) {
