@@ -12,6 +12,12 @@ pub fn Layout.new(audit: Audit, axis: Axis) -> Layout {
   claim result.spans.size == audit.heard_ms.size
   claim every at, span in result.spans { span.end - span.start == audit.heard_ms[at] }
 
+  // Announcements never overlap, and in listening time nothing comes between them.
+  claim every at in 1..result.spans.size { result.spans[at - 1].end <= result.spans[at].start }
+  claim if axis == :listening {
+    every at, span in result.spans { span.start == audit.heard_ms[..at].sum(ms => Int(ms)) }
+  }
+
   steps = audit.session.steps
   var spans = List<Span>(), end = 0
   for at, step in steps {

@@ -19,6 +19,8 @@ pub type Audit {
 }
   claim @heard_ms.size == @session.steps.size
   claim every at in 0..@heard_ms.size { @heard_ms[at] == listening.heard_ms(@session, at) }
+  claim @repeated_ms.size == @heard_ms.size
+  claim every at in 0..@heard_ms.size { @repeated_ms[at] <= @heard_ms[at] }
 
 pub fn Audit.new(take session: Session) -> Audit {
   claim result.session == session
@@ -58,13 +60,60 @@ pub data Cost {
   cut_off_ms: Int = 0,
 }
 
-pub fn Audit.total(self) -> Cost { @cost_of_steps(0, @session.steps.size) }
+// What the steps from `start` up to `end` add up to.
+spec fn is_cost_of(audit: Audit, start: Size, end: Size, cost: Cost) -> Bool {
+  if not (start <= end <= audit.session.steps.size) { return false }
+  steps = audit.session.steps[start..end]
+  cost.heard_ms == audit.heard_ms[start..end].sum(ms => Int(ms))
+    and cost.repeated_ms == audit.repeated_ms[start..end].sum(ms => Int(ms))
+    and cost.heard_ms + cost.cut_off_ms == steps.sum(step => Int(step.length_ms))
+    and cost.clicks == steps.count(step => step.key is some(:click))
+    and cost.keys + cost.clicks == steps.count(step => step.key is not none)
+    and cost.keys - cost.other_keys == steps.count(step => step.key is some(:move(_)))
+}
+
+// No figure is negative, and no more is heard again than was heard.
+spec fn is_possible(cost: Cost) -> Bool {
+  0 <= cost.repeated_ms <= cost.heard_ms and cost.cut_off_ms >= 0
+}
+
+pub fn Audit.total(self) -> Cost {
+  spec steps = @session.steps
+  claim is_cost_of(self, 0, steps.size, result) and is_possible(result)
+
+  // A client is never told of more listening than the recording had time for.
+  claim any step in steps {
+    result.heard_ms <= step.at_ms + step.length_ms - steps[0].at_ms
+  }
+
+  proof one_voice(self, steps.size)
+  @cost_of_steps(0, @session.steps.size)
+}
+
+// Announcements never overlap, so the first few add up to no more than the time until one ends.
+proof fn one_voice(audit: Audit, count: Size) {
+  require 1 <= count <= audit.heard_ms.size
+
+  spec steps = audit.session.steps
+  claim any at in 0..count {
+    audit.heard_ms[..count].sum(ms => Int(ms))
+      <= steps[at].at_ms + audit.heard_ms[at] - steps[0].at_ms
+  }
+
+  if count > 1 { one_voice(audit, count - 1) }
+}
 
 pub fn Audit.cost(self, stretch: Stretch) -> Cost {
+  require stretch.to < @session.steps.size
+  claim is_cost_of(self, stretch.from + 1, stretch.to + 1, result) and is_possible(result)
+
   @cost_of_steps(stretch.from + 1, stretch.to + 1)
 }
 
 fn Audit.cost_of_steps(self, start: Size, end: Size) -> Cost {
+  require start <= end <= @session.steps.size
+  claim is_cost_of(self, start, end, result) and is_possible(result)
+
   steps = @session.steps[start..end]
   heard_ms = @heard_ms[start..end].sum(ms => Int(ms))
   Cost {

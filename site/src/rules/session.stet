@@ -19,6 +19,7 @@ pub type Session { pub readonly atlas: Atlas, pub readonly steps: List<Step> }
   claim not @steps.is_empty()
   claim every step in @steps { step.place < @atlas.page.size }
   claim is_in_order(@steps)
+  claim every step in @steps { step.speech != "" or step.length_ms == 0 }
 
 pub spec fn is_in_order(steps: [Step]) -> Bool {
   every later in 0..steps.size {
@@ -26,13 +27,18 @@ pub spec fn is_in_order(steps: [Step]) -> Bool {
   }
 }
 
-// Returns none unless there are steps, in order of time, and all of them on the page.
+// Returns none unless there are steps, in order of time and all on the page, and silence takes no
+// time.
 pub fn Session.of(take page: List<Element>, take steps: List<Step>) -> Session? {
   claim (result is not none)
-    == (steps.size > 0 and is_in_order(steps) and every step in steps { step.place < page.size })
+    == (steps.size > 0 and is_in_order(steps) and every step in steps {
+      step.place < page.size and (step.speech != "" or step.length_ms == 0)
+    })
+
   claim if result is some(session) { session.atlas.page == page and session.steps == steps }
 
   if steps.is_empty() or steps.any(step => step.place >= page.size) { return none }
+  if steps.any(step => step.speech.is_empty() and step.length_ms > 0) { return none }
   for at in 1..steps.size {
     if steps[at].at_ms < steps[at - 1].at_ms { return none }
   }
