@@ -20,7 +20,9 @@ pub type Audit {
   claim @heard_ms.size == @session.steps.size
   claim every at in 0..@heard_ms.size { @heard_ms[at] == listening.heard_ms(@session, at) }
   claim @repeated_ms.size == @heard_ms.size
-  claim every at in 0..@heard_ms.size { @repeated_ms[at] <= @heard_ms[at] }
+  claim every at in 0..@heard_ms.size {
+    repeats.is_repeat(@session.steps, @heard_ms, at, @repeated_ms[at])
+  }
 
 pub fn Audit.new(take session: Session) -> Audit {
   claim result.session == session

@@ -15,6 +15,15 @@ test "spelling that sounds the same is the same, and a different vowel isn't" {
   expect repeated_ms(saying("Știri  noi,Ştiri noi,fata,fată"), [5, 5, 5, 5]) == [0, 5, 0, 0]
 }
 
+// The claims take `as_spoken` as it is, so this says which phrases it may treat as one.
+test as_spoken {
+  " Acasă,\t link\n" => "Acasă, link"
+  "şţ ŞŢ"            => "șț ȘȚ"
+  "s t a ă â i î"    => "s t a ă â i î"
+  "o dată, odată"    => "o dată, odată"
+  "Anul 2027"        => "Anul 2027"
+}
+
 test "a block is three or more announcements in the same order" {
   expect blocks_in("a,b,c,d,x,a,b,c,d,y")
     == [Block { first: 5, last: 8, announcements: 4, original: 0 }]
