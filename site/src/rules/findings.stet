@@ -1,6 +1,6 @@
 // Everything that's marked on the timeline, in one list.
+import ./blocks { Block, find_blocks }
 import ./loops { Loop, find_loops }
-import ./repeats { Block, find_blocks }
 import ./returns { Return, find_returns }
 import ./session { Session }
 

@@ -47,3 +47,8 @@ pub fn walk(line: Str) -> Session {
 
   session_of(page, steps)
 }
+
+// A step for each phrase in a line such as "a,b,a".
+pub fn saying(phrases: Str) -> List<Step> {
+  phrases.split(',').list().map(speech => Step { at_ms: 0, key: none, place: 0, speech })
+}
