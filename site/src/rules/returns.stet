@@ -49,10 +49,20 @@ fn is_top(session: Session, place: Size) -> Bool {
 fn was_asked_for(session: Session, step: Size) -> Bool {
   place = session.steps[step].place
   if session.expected_place(step) == place { return true }
-
-  // A link to the top may take effect a moment after its key.
-  key = session.steps[step].key else return session.expected_place(step - 1) == place
+  key = session.steps[step].key else return is_late_effect(session, step)
   key is :top | :click | :move(:previous(_)) or wraps_round(session, step)
+}
+
+// Ctrl+Home or a link to the top may take effect some rows after its key, but only once.
+fn is_late_effect(session: Session, step: Size) -> Bool {
+  place = session.steps[step].place
+  for at in reverse 0..step {
+    if session.steps[at].place == place { return false }
+    key = session.steps[at].key else continue
+    return key == :top or session.expected_place(at) == place
+  }
+
+  false
 }
 
 // Whether a key ran off one end of the page and came in at the other, as browsers let it.

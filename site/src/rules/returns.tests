@@ -22,6 +22,7 @@ test "a dialog that drops the focus loses the place that opened it" {
 test "going to the top on purpose isn't sudden" {
   line = each(
     ":pears Ctrl+Home:menu",
+    ":pears Ctrl+Home:pears :menu",
     ":pears Click:home",
     ":news Shift+Tab:home",
     ":main Shift+D:menu",
@@ -35,6 +36,12 @@ test "going to the top on purpose isn't sudden" {
 test "a link to the top isn't sudden, even if it works a moment late" {
   var page = shop()
   page[13].target = 0
-  steps = walk(each(":legal Enter:menu", ":legal Enter:legal :menu")).steps
+  steps = walk(
+    each(":legal Enter:menu", ":legal Enter:legal :menu", ":legal Enter:legal :legal :menu")
+  ).steps
   expect find_returns(session_of(page, steps)).is_empty()
+}
+
+test "a key that has already taken effect doesn't excuse a later return" {
+  expect find_returns(walk(":pears Ctrl+Home:menu :pears :menu")).map(found => found.step) == [3]
 }
