@@ -1,6 +1,9 @@
 // Sudden returns to the top: the listener lands at the start of the page without having asked to.
 import ./moves { destination }
-import ./session { Session }
+import ./return_rules {
+  comes_late, is_at_top, is_on_purpose, is_recovery, is_sudden_return, loses_place, runs_off_page,
+}
+import ./session { Session, should_lead }
 
 pub data Return {
   step: Size,
@@ -8,7 +11,27 @@ pub data Return {
   recovered: Size?,  // The first step that's back at that place, or past it.
 }
 
+pub spec fn is_return(session: Session, found: Return) -> Bool {
+  loses_place(session, found.step, found.lost_place)
+    and is_recovery(session, found.step, found.lost_place, found.recovered)
+}
+
 pub fn find_returns(session: Session) -> List<Return> {
+  claim every found in result { is_return(session, found) }
+  claim every step in 0..session.steps.size {
+    if is_sudden_return(session, step) {
+      any found in result { found.step == step }
+    }
+  }
+
+  claim every at in 1..result.size { result[at - 1].step < result[at].step }
+
+  // The site is never blamed for a move down the page, or for one that its structure explains.
+  claim every found in result {
+    place = session.steps[found.step].place
+    place < found.lost_place and not should_lead(session, found.step, place)
+  }
+
   var returns = List<Return>()
   for step in 1..session.steps.size {
     lost_place = place_lost_at(session, step) else continue
@@ -20,6 +43,10 @@ pub fn find_returns(session: Session) -> List<Return> {
 
 // If this step is a sudden return, gives the place that the listener lost.
 pub fn place_lost_at(session: Session, step: Size) -> Size? {
+  require step < session.steps.size
+  claim if result is some(lost_place) { loses_place(session, step, lost_place) }
+  claim (result is not none) == is_sudden_return(session, step)
+
   if step == 0 or session.steps[step].place == session.steps[step - 1].place { return none }
   if not is_top(session, session.steps[step].place) or was_asked_for(session, step) { return none }
 
@@ -30,6 +57,8 @@ pub fn place_lost_at(session: Session, step: Size) -> Size? {
 }
 
 fn recovery(session: Session, step: Size, lost_place: Size) -> Size? {
+  claim is_recovery(session, step, lost_place, result)
+
   for later in step + 1..session.steps.size {
     is_on_page = session.element_at(later).dialog is none
     if is_on_page and session.steps[later].place >= lost_place { return later }
@@ -40,6 +69,8 @@ fn recovery(session: Session, step: Size, lost_place: Size) -> Size? {
 
 // The top runs from the page's first element to its first control.
 fn is_top(session: Session, place: Size) -> Bool {
+  claim result == is_at_top(session.atlas.page, place)
+
   page = session.atlas.page
   if page[place].dialog is not none { return false }
   first_control = page.find_where(element => element.is_focusable and element.dialog is none)
@@ -47,6 +78,8 @@ fn is_top(session: Session, place: Size) -> Bool {
 }
 
 fn was_asked_for(session: Session, step: Size) -> Bool {
+  claim result == is_on_purpose(session, step)
+
   place = session.steps[step].place
   if session.expected_place(step) == place { return true }
   key = session.steps[step].key else return is_late_effect(session, step)
@@ -55,6 +88,8 @@ fn was_asked_for(session: Session, step: Size) -> Bool {
 
 // Ctrl+Home or a link to the top may take effect some rows after its key, but only once.
 fn is_late_effect(session: Session, step: Size) -> Bool {
+  claim if session.steps[step].key is none { result == comes_late(session, step) }
+
   place = session.steps[step].place
   for at in reverse 0..step {
     if session.steps[at].place == place { return false }
@@ -67,6 +102,9 @@ fn is_late_effect(session: Session, step: Size) -> Bool {
 
 // Whether a key ran off one end of the page and came in at the other, as browsers let it.
 pub fn wraps_round(session: Session, step: Size) -> Bool {
+  require step < session.steps.size
+  claim result == runs_off_page(session, step)
+
   if step == 0 or session.expected_place(step) is not none { return false }
   if [step - 1, step].any(at => session.element_at(at).dialog is not none) { return false }
   place = session.steps[step].place

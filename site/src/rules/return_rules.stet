@@ -1,0 +1,89 @@
+// What a sudden return is. Nothing here calls the code in returns.stet, which is proved against it.
+import ./moves { allows }
+import ./session { Session, should_lead }
+import ./structure { Element }
+
+// The place isn't in a dialog, and has no control above it. A page with no controls has only its
+// first element for a top.
+pub spec fn is_at_top(page: [Element], place: Int) -> Bool {
+  0 <= place < page.size
+    and page[place].dialog is none
+    and (every above in 0..place { not is_page_control(page[above]) })
+    and (place == 0 or any element in page { is_page_control(element) })
+}
+
+pub spec fn is_page_control(element: Element) -> Bool {
+  element.is_focusable and element.dialog is none
+}
+
+// The key had nothing left to find, and came in at the other end of the page.
+pub spec fn runs_off_page(session: Session, step: Int) -> Bool {
+  if not (0 < step < session.steps.size) { return false }
+  page = session.atlas.page
+  (from, to) = (session.steps[step - 1].place, session.steps[step].place)
+  from != to
+    and page[from].dialog is none
+    and page[to].dialog is none
+    and every other in 0..page.size { not should_lead(session, step, other) }
+    and match session.steps[step].key {
+      some(:move(:next(stop))) => every other in 0..page.size {
+        not allows(page, to, :previous(stop), other)
+      }
+      some(:move(:previous(stop))) => every other in 0..page.size {
+        not allows(page, to, :next(stop), other)
+      }
+      else => false
+    }
+}
+
+// The step has no key of its own. The last key was Ctrl+Home or leads to where the step lands, and
+// the listener hasn't been there since it was pressed.
+pub spec fn comes_late(session: Session, step: Int) -> Bool {
+  0 <= step < session.steps.size and any pressed in 0..step {
+    place = session.steps[step].place
+    (session.steps[pressed].key is some(:top) or should_lead(session, pressed, place))
+      and (every later in pressed + 1..=step { session.steps[later].key is none })
+      and every since in pressed..step { session.steps[since].place != place }
+  }
+}
+
+pub spec fn is_on_purpose(session: Session, step: Int) -> Bool {
+  0 <= step < session.steps.size
+    and (session.steps[step].key is some(:top | :click | :move(:previous(_)))
+      or should_lead(session, step, session.steps[step].place)
+      or runs_off_page(session, step)
+      or comes_late(session, step))
+}
+
+pub spec fn is_on_page(session: Session, step: Int) -> Bool {
+  0 <= step < session.steps.size and session.atlas.page[session.steps[step].place].dialog is none
+}
+
+// The step lands at the top unasked, and the last place on the page before it was lower down.
+pub spec fn loses_place(session: Session, step: Int, lost_place: Int) -> Bool {
+  0 < step < session.steps.size
+    and is_at_top(session.atlas.page, session.steps[step].place)
+    and not is_at_top(session.atlas.page, lost_place)
+    and not is_on_purpose(session, step)
+    and any before in 0..step {
+      session.steps[before].place == lost_place
+        and is_on_page(session, before)
+        and every between in before + 1..step { not is_on_page(session, between) }
+    }
+}
+
+pub spec fn is_sudden_return(session: Session, step: Int) -> Bool {
+  any lost_place in 0..session.atlas.page.size { loses_place(session, step, lost_place) }
+}
+
+spec fn is_back(session: Session, step: Int, lost_place: Int) -> Bool {
+  is_on_page(session, step) and session.steps[step].place >= lost_place
+}
+
+// It's the first later step that's back at the lost place or past it, or none if there isn't one.
+pub spec fn is_recovery(session: Session, step: Int, lost_place: Int, recovered: Size?) -> Bool {
+  (if recovered is some(back) { step < back and is_back(session, back, lost_place) })
+    and every later in step + 1..(recovered else session.steps.size) {
+      not is_back(session, later, lost_place)
+    }
+}
