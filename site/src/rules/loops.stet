@@ -58,7 +58,10 @@ fn loop_around(session: Session, lap: Lap, earliest: Size) -> Loop {
   }
 
   steps = session.steps
-  while first > earliest and ring.has(steps[first - 1].place) { first -= 1 }
+  for at in reverse earliest..lap.first {
+    if ring.has(steps[at].place) { first = at } else if session.is_at_rest(at) { break }
+  }
+
   while last + 1 < steps.size and ring.has(steps[session.settled(last + 1)].place) {
     last = session.settled(last + 1)
   }
@@ -71,17 +74,23 @@ fn loop_around(session: Session, lap: Lap, earliest: Size) -> Loop {
 
     invariant failed_exits.size < 2 or failed_exits[0] != failed_exits[1]
 
-    stayed = ring.has(steps[at - 1].place) and ring.has(steps[session.settled(at)].place)
-    if stayed and tries_to_leave(session, at, ring, lap.closing_key) { failed_exits.push(at) }
+    if stays_in(session, at, ring) and tries_to_leave(session, at, ring, lap.closing_key) {
+      failed_exits.push(at)
+    }
   }
 
   Loop { first, last, revisited, ring, failed_exits }
 }
 
-// Reading a dialog's text isn't leaving it, so a lap inside one takes in all of it.
+// A place that the focus was pulled back from is outside the ring. Reading a dialog's text isn't
+// leaving it, so a lap inside one takes in all of it.
 fn ring_of(session: Session, lap: Lap) -> List<Size> {
   page = session.atlas.page
-  visited = Set.of(session.steps[lap.first..=lap.last].map(step => step.place))
+  var visited = Set<Size>()
+  for at in lap.first..=lap.last {
+    if session.is_at_rest(at) { visited.add(session.steps[at].place) }
+  }
+
   dialog = session.element_at(lap.first).dialog
   var ring = List<Size>()
   for place, element in page {
@@ -89,6 +98,14 @@ fn ring_of(session: Session, lap: Lap) -> List<Size> {
   }
 
   ring
+}
+
+// A key that closes a dialog has worked, even if it lands elsewhere in the ring.
+fn stays_in(session: Session, at: Size, ring: [Size]) -> Bool {
+  (before, after) = (at - 1, session.settled(at))
+  ring.has(session.steps[before].place)
+    and ring.has(session.steps[after].place)
+    and session.element_at(before).dialog == session.element_at(after).dialog
 }
 
 // The key that goes round is what makes the loop, so it isn't also an attempt to leave.

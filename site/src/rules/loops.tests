@@ -48,6 +48,16 @@ test "a field that pulls the focus back is a ring too" {
   expect loops_in(":pears Tab:pay :pears Shift+Tab:about :pears Esc:pears") == ["trap 0-5 !3 !5"]
 }
 
+test "a place that the focus was pulled back from is outside the ring" {
+  expect loops_in(":pears Tab:pay :pears Tab:pay Esc:pay Esc:pay") == ["loop 0-2"]
+  expect loops_in(":pears Esc:pay :pears Tab:pay :pears Esc:pears") == ["trap 0-5 !1 !5"]
+}
+
+test "an Escape that closes a dialog didn't fail, even if the lap went through its opener" {
+  expect loops_in(":pay Tab:yes Tab:no Tab:pay Enter:yes Esc:pay Enter:yes Esc:pay") == ["loop 0-7"]
+  expect loops_in(":pay Enter:yes Tab:pay :yes Esc:pay Enter:yes Esc:pay") == ["loop 1-3"]
+}
+
 test "an Escape that frees the Tab key didn't fail" {
   expect loops_in(":pears Tab:pears Esc:pears Esc:pears Tab:pay") == ["loop 0-3"]
   expect loops_in(":pears Tab:pears Esc:pears Esc:pears Tab:pears F6:pears Tab:pay")

@@ -81,3 +81,8 @@ pub fn Session.settled(self, step: Size) -> Size {
 
   @steps.size - 1
 }
+
+// The listener stayed here until their next key, or the log's end.
+pub fn Session.is_at_rest(self, step: Size) -> Bool {
+  step + 1 >= @steps.size or @steps[step + 1].key is not none
+}
