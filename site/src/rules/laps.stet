@@ -2,12 +2,13 @@
 import ./keys { Direction, Key }
 import ./returns { place_lost_at, wraps_round }
 import ./session { Session }
+import ./structure { Element }
 
 pub data Lap {
   first: Size,
   last: Size,
   closing_key: Key,
-  is_whole_page: Bool,  // It ran off the end of the page, so nothing was holding the listener.
+  is_whole_page: Bool,  // It went right round the page, so nothing was holding the listener.
 }
 
 pub fn next_lap(session: Session, start: Size) -> Lap? {
@@ -30,6 +31,7 @@ pub fn next_lap(session: Session, start: Size) -> Lap? {
     seen_at[from] = at - 1
     first = seen_at.get(to) else continue
     is_whole_page = any_step(first + 1, last, step => wraps_round(session, step))
+      or takes_in_both_ends(session, first, last)
     return Lap { first, last, closing_key: key, is_whole_page }
   }
 
@@ -42,6 +44,21 @@ fn is_swallowed_tab(session: Session, at: Size) -> Bool {
   session.steps[at].key is some(key)
     and key.is_tab()
     and (session.expected_place(at) is not none or session.element_at(at).dialog is not none)
+}
+
+// Tab can get round a whole page without seeming to run off its end: through a dialog that lets it
+// out, or in an order of the site's own.
+fn takes_in_both_ends(session: Session, first: Size, last: Size) -> Bool {
+  page = session.atlas.page
+  top = page.find_where(is_on_the_tab_route) else return false
+  bottom = page.find_last_where(is_on_the_tab_route) else return false
+  rests_on(session, first, last, top) and rests_on(session, first, last, bottom)
+}
+
+fn is_on_the_tab_route(element: Element) -> Bool { element.is_focusable and element.dialog is none }
+
+fn rests_on(session: Session, first: Size, last: Size, place: Size) -> Bool {
+  any_step(first, last, step => session.steps[step].place == place and session.is_at_rest(step))
 }
 
 fn any_step(first: Size, last: Size, holds: fn(Size) -> Bool) -> Bool {

@@ -70,6 +70,19 @@ test "a lap of the whole page is never a trap" {
   expect find_loops(walk(line))[0].is_whole_page
 }
 
+test "nor is a lap that gets round the page through a dialog, or in the site's own order" {
+  lap = each(
+    ":home H:title Tab:pears Tab:pay Tab:legal Tab:yes Tab:home",
+    ":home Tab:legal Tab:news Tab:about Tab:pears Tab:pay Tab:home",
+  )
+  expect loops_in("{lap} Esc:home Esc:home") == ["loop 0-6"]
+}
+
+test "a ring that only touches an end of the page can still be a trap" {
+  expect loops_in(":home Tab:legal :news Tab:home Esc:home F6:home") == ["trap 0-5 !4 !5"]
+  expect loops_in(":pay Tab:legal Tab:pay Esc:pay F6:pay") == ["trap 0-4 !3 !4"]
+}
+
 test "two loops are told apart" {
   line = ":news Tab:about Tab:news Click:pay Enter:yes Tab:no Tab:yes"
   expect loops_in(line) == ["loop 0-2", "loop 4-6"]
