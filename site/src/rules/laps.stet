@@ -6,8 +6,8 @@ import ./structure { Element }
 
 pub data Lap {
   first: Size,
+  closing: Size,  // The step whose key brought the listener back to where they were at `first`.
   last: Size,
-  closing_key: Key,
   is_whole_page: Bool,  // It went right round the page, so nothing was holding the listener.
 }
 
@@ -32,10 +32,23 @@ pub fn next_lap(session: Session, start: Size) -> Lap? {
     first = seen_at.get(to) else continue
     is_whole_page = any_step(first + 1, last, step => wraps_round(session, step))
       or takes_in_both_ends(session, first, last)
-    return Lap { first, last, closing_key: key, is_whole_page }
+    return Lap { first, closing: at, last, is_whole_page }
   }
 
   none
+}
+
+// The key that closed the lap, and any that carried the listener backward on the way.
+pub fn round_keys(session: Session, lap: Lap) -> List<Key> {
+  var keys = List<Key>()
+  for at in lap.first + 1..=lap.closing {
+    key = session.steps[at].key else continue
+    (from, to) = (session.steps[at - 1].place, session.steps[session.settled(at)].place)
+    has_turned = if key.direction() == :forward { to < from } else { to > from }
+    if (at == lap.closing or has_turned) and not keys.has(key) { keys.push(key) }
+  }
+
+  keys
 }
 
 // A Tab that goes nowhere is a lap of one element, unless the page has simply ended. Other keys

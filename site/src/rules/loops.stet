@@ -1,6 +1,6 @@
 // Focus loops, and the evidence that makes one a trap.
 import ./keys { Key }
-import ./laps { Lap, next_lap }
+import ./laps { Lap, next_lap, round_keys }
 import ./session { Session }
 
 const attempts_in_a_trap = 2
@@ -66,6 +66,7 @@ fn loop_around(session: Session, lap: Lap, earliest: Size) -> Loop {
     last = session.settled(last + 1)
   }
 
+  going_round = round_keys(session, lap)
   var failed_exits = List<Size>()
   for at in first + 1..=last_held(session, first, last) {
     invariant every failed in failed_exits {
@@ -74,7 +75,7 @@ fn loop_around(session: Session, lap: Lap, earliest: Size) -> Loop {
 
     invariant failed_exits.size < 2 or failed_exits[0] != failed_exits[1]
 
-    if stays_in(session, at, ring) and tries_to_leave(session, at, ring, lap.closing_key) {
+    if stays_in(session, at, ring) and tries_to_leave(session, at, ring, going_round) {
       failed_exits.push(at)
     }
   }
@@ -109,10 +110,10 @@ fn stays_in(session: Session, at: Size, ring: [Size]) -> Bool {
 }
 
 // The key that goes round is what makes the loop, so it isn't also an attempt to leave.
-fn tries_to_leave(session: Session, at: Size, ring: [Size], closing_key: Key) -> Bool {
+fn tries_to_leave(session: Session, at: Size, ring: [Size], going_round: [Key]) -> Bool {
   key = session.steps[at].key else return false
   if key is :move(:escape) | :next_pane { return true }
-  key != closing_key and session.expected_place(at) is some(place) and not ring.has(place)
+  not going_round.has(key) and session.expected_place(at) is some(place) and not ring.has(place)
 }
 
 // Some widgets let go at Escape without moving the focus. So if Tab gets out in the end, the log

@@ -12,6 +12,11 @@ test "going round and round is only a loop" {
   expect loops_in(":about Tab:pears Tab:pay Tab:pears Tab:pay Tab:pears Tab:pay") == ["loop 1-6"]
 }
 
+test "the key that goes round isn't an attempt, even if another key closes the lap" {
+  expect loops_in(":pay Tab:pears Down:pay Tab:pears") == ["loop 0-3"]
+  expect loops_in(":pears Shift+Tab:pay Up:pears Shift+Tab:pay") == ["loop 0-3"]
+}
+
 test "turning back isn't a loop, and nor is a key that finds nothing" {
   expect loops_in(":news Tab:about Tab:pears Shift+Tab:about Tab:pears H:pears").is_empty()
   expect loops_in(":pay Tab:legal Tab:legal Esc:legal Esc:legal").is_empty()
