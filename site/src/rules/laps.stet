@@ -1,5 +1,6 @@
 // A lap: the listener keeps going in one direction, and arrives somewhere that they've just been.
 import ./keys { Direction, Key }
+import ./lap_rules { goes_round, goes_round_page, heads, is_lap, is_stride, keeps_going, visits }
 import ./returns { place_lost_at, wraps_round }
 import ./session { Session }
 import ./structure { Element }
@@ -11,73 +12,131 @@ pub data Lap {
   is_whole_page: Bool,  // It went right round the page, so nothing was holding the listener.
 }
 
+pub spec fn is_real(session: Session, lap: Lap) -> Bool {
+  is_lap(session, lap.first, lap.closing)
+    and lap.last == session.settled(lap.closing)
+    and lap.is_whole_page == goes_round_page(session, lap.first, lap.last)
+}
+
+// Of the laps that set off at `start` or later, finds the first to close.
 pub fn next_lap(session: Session, start: Size) -> Lap? {
+  claim if result is some(lap) { start <= lap.first and is_real(session, lap) }
+  claim every closing in start..(result?.closing else session.steps.size) {
+    every first in start..closing { not is_lap(session, first, closing) }
+  }
+
   steps = session.steps
   var seen_at = Map<Size, Size>(), direction: Direction? = none
   for at in start + 1..steps.size {
-    key = steps[at].key else continue
-    last = session.settled(at)
-    (from, to) = (steps[at - 1].place, steps[last].place)
-    if from == to and not is_swallowed_tab(session, at) { continue }
-
-    if key.direction() != direction { seen_at.clear() }
-    direction = key.direction()
-    was_thrown_to_top = any_step(at + 1, last, step => place_lost_at(session, step) is not none)
-    if direction is none or was_thrown_to_top {
-      seen_at.clear()
-      continue
+    // `seen_at` has just the places that a lap could still close on.
+    invariant every place, first in seen_at {
+      start <= first < steps.size
+        and steps[first].place == place
+        and direction is some(way)
+        and keeps_going(session, first, at, way)
     }
 
-    seen_at[from] = at - 1
-    first = seen_at.get(to) else continue
-    is_whole_page = any_step(first + 1, last, step => wraps_round(session, step))
-      or takes_in_both_ends(session, first, last)
-    return Lap { first, closing: at, last, is_whole_page }
+    invariant every first in start..at {
+      every way: Direction {
+        if keeps_going(session, first, at, way) {
+          direction == way and seen_at.has(steps[first].place)
+        }
+      }
+    }
+
+    invariant every closing in start..at {
+      every first in start..closing { not is_lap(session, first, closing) }
+    }
+
+    if not takes_stride(session, at) { continue }
+    way = heading_of(session, at)
+    if way != direction { seen_at.clear() }
+    direction = way
+    if way is none { continue }
+
+    last = session.settled(at)
+    seen_at[steps[at - 1].place] = at - 1
+    first = seen_at.get(steps[last].place) else continue
+    return Lap { first, closing: at, last, is_whole_page: is_whole_page(session, first, last) }
   }
 
   none
 }
 
+// A Tab that goes nowhere is a lap of one element, unless the page has simply ended. Other keys
+// often go nowhere, as when there's no next heading.
+fn takes_stride(session: Session, at: Size) -> Bool {
+  require 0 < at < session.steps.size
+  claim result == is_stride(session, at)
+
+  key = session.steps[at].key else return false
+  if session.steps[at - 1].place != session.steps[session.settled(at)].place { return true }
+  key.is_tab()
+    and (session.expected_place(at) is not none or session.element_at(at).dialog is not none)
+}
+
+// Being thrown to the top isn't travel, whichever key came before it.
+fn heading_of(session: Session, at: Size) -> Direction? {
+  require at < session.steps.size
+  claim (result == :forward) == heads(session, at, :forward)
+  claim (result == :backward) == heads(session, at, :backward)
+
+  for later in at + 1..=session.settled(at) {
+    if place_lost_at(session, later) is not none { return none }
+  }
+
+  session.steps[at].key?.direction()
+}
+
 // The key that closed the lap, and any that carried the listener backward on the way.
 pub fn round_keys(session: Session, lap: Lap) -> List<Key> {
+  require lap.closing < session.steps.size
+  claim every key: Key {
+    result.has(key) == goes_round(session, lap.first, lap.closing, key)
+  }
+
   var keys = List<Key>()
-  for at in lap.first + 1..=lap.closing {
+  for at in lap.first + 1..lap.closing + 1 {
     key = session.steps[at].key else continue
     (from, to) = (session.steps[at - 1].place, session.steps[session.settled(at)].place)
-    has_turned = if key.direction() == :forward { to < from } else { to > from }
+    has_turned =
+      (key.direction() == :forward and to < from) or (key.direction() == :backward and to > from)
     if (at == lap.closing or has_turned) and not keys.has(key) { keys.push(key) }
   }
 
   keys
 }
 
-// A Tab that goes nowhere is a lap of one element, unless the page has simply ended. Other keys
-// often go nowhere, as when there's no next heading.
-fn is_swallowed_tab(session: Session, at: Size) -> Bool {
-  session.steps[at].key is some(key)
-    and key.is_tab()
-    and (session.expected_place(at) is not none or session.element_at(at).dialog is not none)
-}
-
 // Tab can get round a whole page without seeming to run off its end: through a dialog that lets it
-// out, or in an order of the site's own.
-fn takes_in_both_ends(session: Session, first: Size, last: Size) -> Bool {
+// out, or in an order of the site's own. So it's enough to take in the first control and the last.
+fn is_whole_page(session: Session, first: Size, last: Size) -> Bool {
+  require last < session.steps.size
+  claim result == goes_round_page(session, first, last)
+
+  for at in first + 1..=last {
+    if wraps_round(session, at) { return true }
+  }
+
   page = session.atlas.page
   top = page.find_where(is_on_the_tab_route) else return false
   bottom = page.find_last_where(is_on_the_tab_route) else return false
-  rests_on(session, first, last, top) and rests_on(session, first, last, bottom)
+  visited = places_visited(session, first, last)
+  visited.has(top) and visited.has(bottom)
 }
 
 fn is_on_the_tab_route(element: Element) -> Bool { element.is_focusable and element.dialog is none }
 
-fn rests_on(session: Session, first: Size, last: Size, place: Size) -> Bool {
-  any_step(first, last, step => session.steps[step].place == place and session.is_at_rest(step))
-}
+// A place that the focus was pulled back from wasn't visited.
+pub fn places_visited(session: Session, first: Size, last: Size) -> Set<Size> {
+  require last < session.steps.size
+  claim every place: Size { result.has(place) == visits(session, first, last, place) }
 
-fn any_step(first: Size, last: Size, holds: fn(Size) -> Bool) -> Bool {
-  for step in first..=last {
-    if holds(step) { return true }
+  var visited = Set<Size>()
+  for at in first..last + 1 {
+    invariant every place: Size { visited.has(place) == visits(session, first, at - 1, place) }
+
+    if session.is_at_rest(at) { visited.add(session.steps[at].place) }
   }
 
-  false
+  visited
 }

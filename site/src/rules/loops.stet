@@ -1,6 +1,6 @@
 // Focus loops, and the evidence that makes one a trap.
 import ./keys { Key }
-import ./laps { Lap, next_lap, round_keys }
+import ./laps { Lap, next_lap, places_visited, round_keys }
 import ./session { Session }
 
 const attempts_in_a_trap = 2
@@ -83,15 +83,10 @@ fn loop_around(session: Session, lap: Lap, earliest: Size) -> Loop {
   Loop { first, last, revisited, ring, failed_exits }
 }
 
-// A place that the focus was pulled back from is outside the ring. Reading a dialog's text isn't
-// leaving it, so a lap inside one takes in all of it.
+// Reading a dialog's text isn't leaving it, so a lap inside one takes in all of it.
 fn ring_of(session: Session, lap: Lap) -> List<Size> {
   page = session.atlas.page
-  var visited = Set<Size>()
-  for at in lap.first..=lap.last {
-    if session.is_at_rest(at) { visited.add(session.steps[at].place) }
-  }
-
+  visited = places_visited(session, lap.first, lap.last)
   dialog = session.element_at(lap.first).dialog
   var ring = List<Size>()
   for place, element in page {

@@ -1,0 +1,97 @@
+// What a lap is. Nothing here calls the code in laps.stet, which is proved against it.
+import ./keys { Direction, Key }
+import ./return_rules { is_on_page, is_page_control, is_sudden_return, runs_off_page }
+import ./session { Session, should_lead }
+import ./structure { Element }
+
+// Where the listener was once a step's key had had its effect.
+pub spec fn landing(session: Session, at: Int) -> Int {
+  if 0 <= at < session.steps.size { session.steps[session.settled(at)].place } else { -1 }
+}
+
+// The listener was on this place at this step, and until their next key or the log's end.
+pub spec fn rests_at(session: Session, at: Int, place: Int) -> Bool {
+  0 <= at < session.steps.size
+    and session.steps[at].place == place
+    and (at + 1 == session.steps.size or session.steps[at + 1].key is not none)
+}
+
+pub spec fn presses_tab(session: Session, at: Int) -> Bool {
+  0 <= at < session.steps.size
+    and session.steps[at].key is some(:move(:next(:control) | :previous(:control)))
+}
+
+// The key moved the listener, or was a Tab that went nowhere though the page hadn't ended. A lap
+// passes over any other.
+pub spec fn is_stride(session: Session, at: Int) -> Bool {
+  if not (0 < at < session.steps.size) or session.steps[at].key is none { return false }
+  if landing(session, at) != session.steps[at - 1].place { return true }
+  presses_tab(session, at)
+    and (not is_on_page(session, at)
+      or any place in 0..session.atlas.page.size { should_lead(session, at, place) })
+}
+
+// The key travels that way, and the page didn't then throw the listener to the top.
+pub spec fn heads(session: Session, at: Int, direction: Direction) -> Bool {
+  if not (0 <= at < session.steps.size) { return false }
+  travels = match direction {
+    :forward => session.steps[at].key is some(:move(:next(_)))
+    :backward => session.steps[at].key is some(:move(:previous(_)))
+  }
+
+  travels and every later in at + 1..=session.settled(at) { not is_sudden_return(session, later) }
+}
+
+// The listener sets off from `first`, and every stride before `end` heads one way.
+pub spec fn keeps_going(session: Session, first: Int, end: Int, direction: Direction) -> Bool {
+  first + 1 < end and is_stride(session, first + 1) and every at in first + 1..end {
+    if is_stride(session, at) { heads(session, at, direction) }
+  }
+}
+
+// The listener keeps going one way from `first`, and the key at `closing` brings them back there.
+pub spec fn is_lap(session: Session, first: Int, closing: Int) -> Bool {
+  0 <= first < closing < session.steps.size
+    and is_stride(session, closing)
+    and landing(session, closing) == session.steps[first].place
+    and any direction: Direction { keeps_going(session, first, closing + 1, direction) }
+}
+
+pub spec fn visits(session: Session, first: Int, last: Int, place: Int) -> Bool {
+  any at in first..=last { rests_at(session, at, place) }
+}
+
+// The steps run off an end of the page, or take in both its first control and its last.
+pub spec fn goes_round_page(session: Session, first: Int, last: Int) -> Bool {
+  page = session.atlas.page
+  (any at in first + 1..=last { runs_off_page(session, at) })
+    or ((any place in 0..page.size {
+      is_first_control(page, place) and visits(session, first, last, place)
+    })
+      and any place in 0..page.size {
+        is_last_control(page, place) and visits(session, first, last, place)
+      })
+}
+
+spec fn is_first_control(page: [Element], place: Int) -> Bool {
+  0 <= place < page.size
+    and is_page_control(page[place])
+    and every above in 0..place { not is_page_control(page[above]) }
+}
+
+spec fn is_last_control(page: [Element], place: Int) -> Bool {
+  0 <= place < page.size
+    and is_page_control(page[place])
+    and every below in place + 1..page.size { not is_page_control(page[below]) }
+}
+
+// The key closed the lap, or took the listener against its own direction on the way.
+pub spec fn goes_round(session: Session, first: Int, closing: Int, key: Key) -> Bool {
+  any at in first + 1..=closing {
+    0 < at < session.steps.size
+      and session.steps[at].key == key
+      and (at == closing
+        or (key is :move(:next(_)) and landing(session, at) < session.steps[at - 1].place)
+        or (key is :move(:previous(_)) and landing(session, at) > session.steps[at - 1].place))
+  }
+}
