@@ -1,6 +1,11 @@
 // Focus loops, and the evidence that makes one a trap.
 import ./keys { Key }
-import ./laps { Lap, next_lap, places_visited, round_keys }
+import ./lap_rules { goes_round, is_lap }
+import ./laps { Lap, is_real, next_lap, places_visited, round_keys }
+import ./loop_rules {
+  are_failed_exits, comes_in_at, is_attempt, is_failed_exit, is_held, is_in_ring, is_loop, is_ring,
+  is_stay, may_free_tab, rests_outside,
+}
 import ./session { Session }
 
 const attempts_in_a_trap = 2
@@ -8,36 +13,54 @@ const attempts_in_a_trap = 2
 pub data Loop {
   first: Size,
   last: Size,
-  revisited: Size,   // The place that the focus first came back to.
-  ring: List<Size>,  // The places that count as inside it.
-  is_whole_page: Bool = false,
+  lap: Lap,                       // The first time round.
+  revisited: Size,                // The place that the focus first came back to.
   failed_exits: List<Size> = [],  // The steps at which the listener tried to leave, and couldn't.
 }
 
-pub fn Loop.is_trap(self) -> Bool { @failed_exits.size >= attempts_in_a_trap }
+pub fn Loop.is_trap(self) -> Bool {
+  claim result == (@failed_exits.size >= 2)
 
-// The listener was in the ring, pressed Escape, F6 or a key that the page says leads out of it, and
-// was still there when they next pressed a key or the log ended.
-spec fn shows_failed_exit(session: Session, ring: [Size], at: Size) -> Bool {
-  0 < at < session.steps.size
-    and ring.has(session.steps[at - 1].place)
-    and ring.has(session.steps[session.settled(at)].place)
-    and (session.steps[at].key is some(:move(:escape) | :next_pane)
-      or (session.expected_place(at) is some(place) and not ring.has(place)))
-}
-
-spec fn has_evidence(session: Session, found: Loop) -> Bool {
-  exits = found.failed_exits
-  (every at in exits {
-    found.first < at <= found.last and shows_failed_exit(session, found.ring, at)
-  }) and if found.is_trap() { exits.size >= 2 and exits[0] != exits[1] }
+  @failed_exits.size >= attempts_in_a_trap
 }
 
 pub fn find_loops(session: Session) -> List<Loop> {
-  claim every found in result { has_evidence(session, found) }
+  claim terminates
+  claim every found in result { is_loop(session, found) }
+
+  // Every lap in the log runs into one of the loops.
+  claim every closing in 0..session.steps.size {
+    every first in 0..closing {
+      if is_lap(session, first, closing) {
+        any found in result { found.first < closing and first < found.last }
+      }
+    }
+  }
+
+  // No two overlap, and each begins as early as it can.
+  claim every later in 0..result.size {
+    every earlier in 0..later { result[earlier].last <= result[later].first }
+  }
+
+  claim every at, found in result {
+    earliest = if at == 0 { 0 } else { result[at - 1].last }
+    found.lap.is_whole_page or comes_in_at(session, found.lap, earliest, found.first)
+  }
 
   var loops = List<Loop>(), start: Size = 0
   while next_lap(session, start) is some(lap) {
+    decreases session.steps.size - start
+    invariant start < session.steps.size
+    invariant start == if loops.last() is some(before) { before.last } else { 0 }
+    invariant every found in loops { found.last <= start }
+    invariant every closing in 0..session.steps.size {
+      every first in 0..min(closing, start) {
+        if is_lap(session, first, closing) {
+          any found in loops { found.first < closing and first < found.last }
+        }
+      }
+    }
+
     found = loop_around(session, lap, start)
     start = found.last
     loops.push(found)
@@ -48,52 +71,95 @@ pub fn find_loops(session: Session) -> List<Loop> {
 
 // Widens a lap to all the time that the listener stayed in its ring.
 fn loop_around(session: Session, lap: Lap, earliest: Size) -> Loop {
-  claim has_evidence(session, result)
+  proved require is_real(session, lap) and earliest <= lap.first
+  claim result.lap == lap and is_loop(session, result) and earliest <= result.first
+  claim lap.is_whole_page or comes_in_at(session, lap, earliest, result.first)
+
+  revisited = session.steps[lap.last].place
+  if lap.is_whole_page {
+    return Loop { first: lap.first, last: lap.last, lap, revisited }
+  }
 
   ring = ring_of(session, lap)
-  revisited = session.steps[lap.last].place
-  var first = lap.first, last = lap.last
-  if lap.is_whole_page {
-    return Loop { first, last, revisited, ring, is_whole_page: true }
-  }
-
-  steps = session.steps
-  for at in reverse earliest..lap.first {
-    if ring.has(steps[at].place) { first = at } else if session.is_at_rest(at) { break }
-  }
-
-  while last + 1 < steps.size and ring.has(steps[session.settled(last + 1)].place) {
-    last = session.settled(last + 1)
-  }
-
-  going_round = round_keys(session, lap)
-  var failed_exits = List<Size>()
-  for at in first + 1..=last_held(session, first, last) {
-    invariant every failed in failed_exits {
-      first < failed < at and shows_failed_exit(session, ring, failed)
-    }
-
-    invariant failed_exits.size < 2 or failed_exits[0] != failed_exits[1]
-
-    if stays_in(session, at, ring) and tries_to_leave(session, at, ring, going_round) {
-      failed_exits.push(at)
-    }
-  }
-
-  Loop { first, last, revisited, ring, failed_exits }
+  (first, last) = (way_in(session, lap, ring, earliest), way_out(session, lap, ring))
+  Loop { first, last, lap, revisited, failed_exits: failed_exits(session, lap, ring, first, last) }
 }
 
 // Reading a dialog's text isn't leaving it, so a lap inside one takes in all of it.
 fn ring_of(session: Session, lap: Lap) -> List<Size> {
-  page = session.atlas.page
+  claim is_ring(session, lap, result)
+
   visited = places_visited(session, lap.first, lap.last)
   dialog = session.element_at(lap.first).dialog
   var ring = List<Size>()
-  for place, element in page {
+  for place, element in session.atlas.page {
+    invariant every other: Size {
+      ring.has(other) == (other < place and is_in_ring(session, lap, other))
+    }
+
     if visited.has(place) or (dialog is not none and element.dialog == dialog) { ring.push(place) }
   }
 
   ring
+}
+
+fn way_in(session: Session, lap: Lap, ring: [Size], earliest: Size) -> Size {
+  proved require is_real(session, lap) and is_ring(session, lap, ring) and earliest <= lap.first
+  claim result <= lap.first and comes_in_at(session, lap, earliest, result)
+  claim is_in_ring(session, lap, session.steps[result].place)
+  claim every at in result..=lap.first { not rests_outside(session, lap, at) }
+
+  var first = lap.first
+  for at in reverse earliest..lap.first {
+    invariant at <= first <= lap.first and is_in_ring(session, lap, session.steps[first].place)
+    invariant every done in at..=lap.first { not rests_outside(session, lap, done) }
+    invariant every done in at..first { not is_in_ring(session, lap, session.steps[done].place) }
+
+    if ring.has(session.steps[at].place) { first = at } else if session.is_at_rest(at) { break }
+  }
+
+  first
+}
+
+fn way_out(session: Session, lap: Lap, ring: [Size]) -> Size {
+  proved require is_real(session, lap) and is_ring(session, lap, ring)
+  claim is_stay(session, lap, lap.first, result)
+
+  steps = session.steps
+  var last = lap.last
+  while last + 1 < steps.size and ring.has(steps[session.settled(last + 1)].place) {
+    decreases steps.size - last
+    invariant lap.last <= last < steps.size and session.is_at_rest(last)
+    invariant every at in lap.first..=last { not rests_outside(session, lap, at) }
+
+    last = session.settled(last + 1)
+  }
+
+  last
+}
+
+fn failed_exits(session: Session, lap: Lap, ring: [Size], first: Size, last: Size) -> List<Size> {
+  proved require is_ring(session, lap, ring) and not lap.is_whole_page
+  proved require first <= last < session.steps.size
+  claim are_failed_exits(session, lap, first, last, result)
+
+  going_round = round_keys(session, lap)
+  var exits = List<Size>()
+  for at in first + 1..last_held(session, first, last) + 1 {
+    invariant every step: Size {
+      exits.has(step) == (step < at and is_failed_exit(session, lap, first, last, step))
+    }
+
+    invariant every step in exits { step < at }
+
+    prove stays_in(session, at, ring) == is_held(session, lap, at)
+    prove tries_to_leave(session, at, ring, going_round) == is_attempt(session, lap, at)
+    if stays_in(session, at, ring) and tries_to_leave(session, at, ring, going_round) {
+      exits.push(at)
+    }
+  }
+
+  exits
 }
 
 // A key that closes a dialog has worked, even if it lands elsewhere in the ring.
@@ -114,7 +180,9 @@ fn tries_to_leave(session: Session, at: Size, ring: [Size], going_round: [Key]) 
 // Some widgets let go at Escape without moving the focus. So if Tab gets out in the end, the log
 // only shows the listener as held up to the last time that Tab went astray.
 fn last_held(session: Session, first: Size, last: Size) -> Size {
-  claim result <= last
+  proved require first <= last < session.steps.size
+  claim first <= result <= last
+  claim every at in first + 1..=last { (at > result) == may_free_tab(session, at, last) }
 
   if not is_tab_at(session, last + 1) { return last }
   for at in reverse first..=last {
@@ -122,7 +190,7 @@ fn last_held(session: Session, first: Size, last: Size) -> Size {
     if is_tab_at(session, at) and session.expected_place(at) != landed { return at }
   }
 
-  min(first, last)
+  first
 }
 
 fn is_tab_at(session: Session, at: Size) -> Bool {

@@ -72,7 +72,7 @@ test "an Escape that frees the Tab key didn't fail" {
 test "a lap of the whole page is never a trap" {
   line = ":pay Tab:legal Esc:legal Tab:home Esc:home H:title Tab:pears Tab:pay Esc:pay"
   expect loops_in(line) == ["loop 0-7"]
-  expect find_loops(walk(line))[0].is_whole_page
+  expect find_loops(walk(line))[0].lap.is_whole_page
 }
 
 test "nor is a lap that gets round the page through a dialog, or in the site's own order" {

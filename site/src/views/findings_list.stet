@@ -88,7 +88,7 @@ pub view MarkName(mark: Mark) {
 fn sentences(finding: Finding) -> List<Say> {
   match finding {
     :repeat(block) => [:heard_before(block.announcements, block.original + 1)]
-    :focus_loop(found) if found.is_whole_page => [:whole_page]
+    :focus_loop(found) if found.lap.is_whole_page => [:whole_page]
     :focus_loop(found) => [
       :circled(study.audit.session.atlas.page[found.revisited].label()),
       verdict(found),

@@ -1,0 +1,110 @@
+// What a loop and a trap are. Nothing here calls the code in loops.stet, which is proved against
+// it.
+import ./lap_rules { goes_round, landing, presses_tab, rests_at, visits }
+import ./laps { Lap, is_real }
+import ./loops { Loop }
+import ./session { Session, should_lead }
+
+// A lap's ring is the places that it visits, and the rest of any dialog that it sets off in.
+pub spec fn is_in_ring(session: Session, lap: Lap, place: Int) -> Bool {
+  page = session.atlas.page
+  if not (0 <= place < page.size and lap.first < session.steps.size) { return false }
+  dialog = page[session.steps[lap.first].place].dialog
+  visits(session, lap.first, lap.last, place)
+    or (dialog is not none and page[place].dialog == dialog)
+}
+
+pub spec fn is_ring(session: Session, lap: Lap, ring: [Size]) -> Bool {
+  every place: Size { ring.has(place) == is_in_ring(session, lap, place) }
+}
+
+// The key is Escape, F6, or one that the page says leads out of the ring and that doesn't go round.
+pub spec fn is_attempt(session: Session, lap: Lap, at: Int) -> Bool {
+  if not (0 < at < session.steps.size) { return false }
+  key = session.steps[at].key else return false
+  key is :move(:escape) | :next_pane
+    or (not goes_round(session, lap.first, lap.closing, key)
+      and any place in 0..session.atlas.page.size {
+        should_lead(session, at, place) and not is_in_ring(session, lap, place)
+      })
+}
+
+// The listener was in the ring before this key, and still was at their next or the log's end,
+// without having left or entered a dialog.
+pub spec fn is_held(session: Session, lap: Lap, at: Int) -> Bool {
+  if not (0 < at < session.steps.size) { return false }
+  (from, to) = (session.steps[at - 1].place, landing(session, at))
+  is_in_ring(session, lap, from)
+    and is_in_ring(session, lap, to)
+    and session.atlas.page[from].dialog == session.atlas.page[to].dialog
+}
+
+// The listener left with Tab after `last`, and no Tab had gone astray since this step.
+pub spec fn may_free_tab(session: Session, at: Int, last: Int) -> Bool {
+  presses_tab(session, last + 1) and every later in at..=last {
+    if presses_tab(session, later) { should_lead(session, later, landing(session, later)) }
+  }
+}
+
+pub spec fn is_failed_exit(session: Session, lap: Lap, first: Int, last: Int, at: Int) -> Bool {
+  not lap.is_whole_page
+    and first < at <= last
+    and is_attempt(session, lap, at)
+    and is_held(session, lap, at)
+    and not may_free_tab(session, at, last)
+}
+
+// The steps are each of the failed exits, once and in order.
+pub spec fn are_failed_exits(
+  session: Session,
+  lap: Lap,
+  first: Int,
+  last: Int,
+  exits: [Size],
+) -> Bool {
+  (every at: Size {
+    exits.has(at) == is_failed_exit(session, lap, first, last, at)
+  })
+    and every later in 0..exits.size {
+      every earlier in 0..later { exits[earlier] < exits[later] }
+    }
+}
+
+pub spec fn rests_outside(session: Session, lap: Lap, at: Int) -> Bool {
+  0 <= at < session.steps.size
+    and rests_at(session, at, session.steps[at].place)
+    and not is_in_ring(session, lap, session.steps[at].place)
+}
+
+// The listener never rests outside the ring in these steps, and their next key takes them out.
+pub spec fn is_stay(session: Session, lap: Lap, first: Int, last: Int) -> Bool {
+  0 <= first <= lap.first
+    and lap.last <= last < session.steps.size
+    and is_in_ring(session, lap, session.steps[first].place)
+    and rests_at(session, last, session.steps[last].place)
+    and (every at in first..=last { not rests_outside(session, lap, at) })
+    and (last + 1 == session.steps.size or not is_in_ring(session, lap, landing(session, last + 1)))
+}
+
+// The listener came into the ring at `first`, unless they were there at `earliest`, before which
+// the steps belong to another loop.
+pub spec fn comes_in_at(session: Session, lap: Lap, earliest: Int, first: Int) -> Bool {
+  0 <= earliest <= first < session.steps.size and every at in earliest..first {
+    if is_in_ring(session, lap, session.steps[at].place) {
+      any between in at + 1..first { rests_outside(session, lap, between) }
+    }
+  }
+}
+
+// A loop is a lap, widened to the whole stay in its ring unless that's the whole page.
+pub spec fn is_loop(session: Session, found: Loop) -> Bool {
+  lap = found.lap
+  is_real(session, lap)
+    and found.revisited == session.steps[lap.first].place
+    and are_failed_exits(session, lap, found.first, found.last, found.failed_exits)
+    and if lap.is_whole_page {
+      found.first == lap.first and found.last == lap.last
+    } else {
+      is_stay(session, lap, found.first, found.last)
+    }
+}
