@@ -1,6 +1,6 @@
 // A session with all that's been worked out from it, and the sums that the page shows.
 import ./atlas { Hop }
-import ./findings { Finding, Stretch, find_all }
+import ./findings { Finding, Stretch, count_once, find_all, is_shown, miss_nothing }
 import ./keys { Key }
 import ./listening
 import ./repeats
@@ -23,6 +23,8 @@ pub type Audit {
   claim every at in 0..@heard_ms.size {
     repeats.is_repeat(@session.steps, @heard_ms, at, @repeated_ms[at])
   }
+  claim every finding in @findings { is_shown(@session, @heard_ms, finding) }
+  claim miss_nothing(@session, @heard_ms, @findings) and count_once(@findings)
 
 pub fn Audit.new(take session: Session) -> Audit {
   claim result.session == session
@@ -130,6 +132,11 @@ fn Audit.cost_of_steps(self, start: Size, end: Size) -> Cost {
 
 // Traps come first, since they can end a task, and then whatever took longest to hear.
 pub fn Audit.worst_first(self) -> List<Finding> {
+  claim is_permutation(result, @findings)
+  claim every at in 1..result.size {
+    if result[at].mark() == :trap { result[at - 1].mark() == :trap }
+  }
+
   @findings.sorted_by(finding => (finding.mark() != :trap, -@cost(finding.stretch()).heard_ms))
 }
 

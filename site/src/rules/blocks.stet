@@ -9,6 +9,8 @@ pub data Block { first: Size, last: Size, announcements: Size, original: Size }
 // The steps at which something was heard. The definitions below count along this list, so a silent
 // step doesn't break a block.
 spec fn heard_steps(heard_ms: [Size]) -> [Int] {
+  opaque
+
   range_list(0, heard_ms.size).filter(at => heard_ms[at] > 0)
 }
 
@@ -34,6 +36,8 @@ spec fn is_block_at(steps: [Step], heard: [Int], block: Block, original: Int, st
 }
 
 pub spec fn is_block(steps: [Step], heard_ms: [Size], block: Block) -> Bool {
+  opaque
+
   heard = heard_steps(heard_ms)
   block.original < block.first < block.last < steps.size and any start in 0..heard.size {
     any original in 0..start { is_block_at(steps, heard, block, original, start) }
@@ -58,7 +62,9 @@ pub fn find_blocks(steps: [Step], heard_ms: [Size]) -> List<Block> {
     }
   }
 
-  claim every at in 1..result.size { result[at - 1].last < result[at].first }
+  claim every later in 0..result.size {
+    every earlier in 0..later { result[earlier].last < result[later].first }
+  }
 
   audible = audible_steps(heard_ms)
   phrases = audible.map(at => as_spoken(steps[at].speech))
@@ -73,8 +79,7 @@ pub fn find_blocks(steps: [Step], heard_ms: [Size]) -> List<Block> {
   spec heard = heard_steps(heard_ms)
   prove are_phrases(steps, heard, phrases)
   prove every at, echo in echoes { is_block(steps, heard_ms, blocks[at]) } by {
-    echo_is_block(steps, heard, phrases, echo, blocks[at])
-    prove is_block_at(steps, heard, blocks[at], echo.original, echo.start)
+    echo_is_block(steps, heard_ms, phrases, echo, blocks[at])
   }
 
   prove every start in 0..heard.size {
@@ -131,15 +136,21 @@ proof fn follows_is_agree(
   claim follows(steps, heard, original, start, count) == agree(phrases, original, start, count)
 }
 
-proof fn echo_is_block(steps: [Step], heard: [Int], phrases: [Text], echo: Echo, block: Block) {
+proof fn echo_is_block(steps: [Step], heard_ms: [Size], phrases: [Text], echo: Echo, block: Block) {
+  spec heard = heard_steps(heard_ms)
+
   require are_phrases(steps, heard, phrases) and is_echo(phrases, echo)
   require block.announcements == echo.count and block.original == heard[echo.original]
   require block.first == heard[echo.start] and block.last == heard[echo.start + echo.count - 1]
-  claim is_block_at(steps, heard, block, echo.original, echo.start)
+  require block.original < block.first < block.last < steps.size
+
+  claim is_block(steps, heard_ms, block)
 
   follows_is_agree(steps, heard, phrases, echo.original, echo.start, echo.count)
   follows_is_agree(steps, heard, phrases, echo.original, echo.start, echo.count + 1)
   prove every earlier in 0..echo.original { not follows(steps, heard, earlier, echo.start, 3) } by {
     follows_is_agree(steps, heard, phrases, earlier, echo.start, 3)
   }
+
+  prove is_block_at(steps, heard, block, echo.original, echo.start)
 }

@@ -30,8 +30,10 @@ pub spec fn misses_none(phrases: [Text], found: [Echo], end: Int) -> Bool {
 pub fn find_echoes(phrases: [Text]) -> List<Echo> {
   claim every echo in result { is_echo(phrases, echo) }
   claim misses_none(phrases, result, phrases.size)
-  claim every at in 1..result.size {
-    result[at - 1].start + result[at - 1].count <= result[at].start
+  claim every later in 0..result.size {
+    every earlier in 0..later {
+      result[earlier].start + result[earlier].count <= result[later].start
+    }
   }
 
   originals = first_hearings(phrases)
@@ -40,7 +42,7 @@ pub fn find_echoes(phrases: [Text]) -> List<Echo> {
     invariant every echo in found { is_echo(phrases, echo) }
     invariant misses_none(phrases, found, start)
     invariant end == if found.last() is some(last) { last.start + last.count } else { 0 }
-    invariant every echo in found { echo.start < start }
+    invariant every echo in found { echo.start < start and echo.start + echo.count <= end }
 
     if start < end or original + 3 > start { continue }
     count = common_length(phrases, original, start)

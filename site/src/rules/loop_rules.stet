@@ -98,6 +98,8 @@ pub spec fn comes_in_at(session: Session, lap: Lap, earliest: Int, first: Int) -
 
 // A loop is a lap, widened to the whole stay in its ring unless that's the whole page.
 pub spec fn is_loop(session: Session, found: Loop) -> Bool {
+  opaque
+
   lap = found.lap
   is_real(session, lap)
     and found.revisited == session.steps[lap.first].place

@@ -24,7 +24,9 @@ pub fn find_returns(session: Session) -> List<Return> {
     }
   }
 
-  claim every at in 1..result.size { result[at - 1].step < result[at].step }
+  claim every later in 0..result.size {
+    every earlier in 0..later { result[earlier].step < result[later].step }
+  }
 
   // The site is never blamed for a move down the page, or for one that its structure explains.
   claim every found in result {
