@@ -1,0 +1,111 @@
+// What must never be said of a site. These follow from the definitions of the findings, but are
+// worded without them, so that a mistake in a definition is refused here.
+import ./audit { Audit }
+import ./findings { Finding }
+import ./lap_rules { goes_round_page, is_lap, keeps_going, landing, rests_at, visits }
+import ./loop_rules { is_attempt, is_failed_exit, is_held, is_in_ring, is_loop, is_stay }
+import ./loops { Loop }
+import ./return_rules { is_page_control }
+import ./session { Session, should_lead }
+
+spec fn is_called_trap(audit: Audit, found: Loop) -> Bool {
+  audit.findings.has(Finding.focus_loop(found)) and Finding.focus_loop(found).mark() == :trap
+}
+
+// A trap rests on two different presses. None of them is a click or typing, closed a dialog, or
+// moved as the page says that it should.
+pub proof fn no_trap_without_failed_keys(audit: Audit, found: Loop) {
+  require is_called_trap(audit, found)
+
+  spec session = audit.session
+  spec page = session.atlas.page
+  claim found.failed_exits.size >= 2 and found.failed_exits[0] != found.failed_exits[1]
+  claim every at in found.failed_exits {
+    0 < at < session.steps.size
+      and session.steps[at].key is some(:move(_) | :next_pane)
+      and page[session.steps[at - 1].place].dialog == page[landing(session, at)].dialog
+      and (session.steps[at].key is some(:move(:escape))
+        or not should_lead(session, at, landing(session, at)))
+  }
+
+  prove is_loop(session, found)
+  prove every at in found.failed_exits {
+    is_attempt(session, found.lap, at) and is_held(session, found.lap, at)
+  }
+
+  prove every at in found.failed_exits {
+    every place in 0..page.size {
+      if should_lead(session, at, place) { session.expected_place(at) == place }
+    }
+  }
+}
+
+// Someone who only went round with one key, however many times, wasn't trapped.
+pub proof fn no_trap_by_one_key(audit: Audit, found: Loop) {
+  require is_called_trap(audit, found)
+
+  spec steps = audit.session.steps
+  claim found.first < found.lap.closing <= found.last < steps.size
+  claim every at in found.failed_exits { steps[at].key != steps[found.lap.closing].key }
+
+  prove is_loop(audit.session, found)
+  prove every at in found.failed_exits { is_attempt(audit.session, found.lap, at) }
+}
+
+// If a page has controls, a trap kept the listener from at least one of them all the while.
+pub proof fn no_trap_of_the_whole_page(audit: Audit, found: Loop) {
+  require is_called_trap(audit, found)
+
+  spec page = audit.session.atlas.page
+
+  require any element in page { is_page_control(element) }
+
+  claim any place in 0..page.size {
+    is_page_control(page[place])
+      and every at in found.first..=found.last { not rests_at(audit.session, at, place) }
+  }
+
+  spec session = audit.session
+  spec lap = found.lap
+  prove is_loop(session, found)
+  prove is_failed_exit(session, lap, found.first, found.last, found.failed_exits[0])
+  prove is_stay(session, lap, found.first, found.last)
+    and not goes_round_page(session, lap.first, lap.last)
+  top = page.find_where(element => is_page_control(element)) else return
+  bottom = page.find_last_where(element => is_page_control(element)) else return
+  missed = if visits(session, lap.first, lap.last, top) { bottom } else { top }
+  prove not visits(session, lap.first, lap.last, missed)
+  prove not is_in_ring(session, lap, missed)
+  prove every at in found.first..=found.last { not rests_at(session, at, missed) }
+}
+
+spec fn behaves(session: Session) -> Bool {
+  every at in 1..session.steps.size { should_lead(session, at, session.steps[at].place) }
+}
+
+// Where every key did just what the page says, there's no loop, trap or sudden return.
+pub proof fn no_blame_for_a_page_that_behaves(audit: Audit) {
+  require behaves(audit.session)
+  claim every finding in audit.findings { finding.mark() == :repeat }
+
+  prove every first in 0..audit.session.steps.size {
+    every closing in first + 1..audit.session.steps.size {
+      not is_lap(audit.session, first, closing)
+    }
+  } by {
+    gets_further(audit.session, first, closing)
+  }
+}
+
+proof fn gets_further(session: Session, first: Int, last: Int) {
+  require behaves(session) and 0 <= first < last < session.steps.size
+  claim if keeps_going(session, first, last + 1, :forward) {
+    session.steps[first].place < session.steps[last].place
+  }
+
+  claim if keeps_going(session, first, last + 1, :backward) {
+    session.steps[first].place > session.steps[last].place
+  }
+
+  if last > first + 1 { gets_further(session, first, last - 1) }
+}
