@@ -77,6 +77,14 @@ test "each move is shown as the key that makes it" {
       + "Shift+1 Shift+2 Shift+3 Shift+4 Shift+5 Shift+6"
 }
 
-expect Key.named("SHIFT + tab") == :move(:previous(:control))
-expect Key.named("downArrow") == :move(:next(:element))
-expect Key.named("Space") == :other("Space")
+test Key.named {
+  "SHIFT + tab"  => :move(:previous(:control))
+  "downArrow"    => :move(:next(:element))
+  "Arrow Up"     => :move(:previous(:element))
+  "Return"       => :move(:enter)
+  "Escape"       => :move(:escape)
+  "Control+Home" => :top
+  "Clic"         => :click
+  "Mouse"        => :click
+  "Space"        => :other("Space")
+}

@@ -50,3 +50,10 @@ test "a digit in a field is typing, unless it lands on a heading" {
   keys = read_session(page, log).steps.filter_map(step => step.key)
   expect keys == [:other("2"), :other("1"), :move(:next(:control)), :move(:next(:level(2)))]
 }
+
+test "in any kind of field, an arrow that stays there is typing and not a way out that failed" {
+  role = each("textbox", "searchbox", "combobox", "listbox", "spinbutton", "slider")
+  log = "time,key,element,speech\n0,,field\n1,Down,field\n2,Down,end\n3,Up,end"
+  keys = read_session("id,role\nfield,{role}\nend,link", log).steps.filter_map(step => step.key)
+  expect keys == [:other("Down"), :move(:next(:element)), :move(:previous(:element))]
+}

@@ -23,6 +23,30 @@ test "roles, nesting and targets are read" {
   expect page[1].name == "Taxe, impozite" and page[2].target == 5 and page[3].target == 2
 }
 
+fn element_with(role: Str) -> Element { read_page("id,role\na,{role}")[0] }
+
+// The route's proof takes these as given.
+test "each role gets the keys that stop at it" {
+  for role in "banner complementary contentinfo form main navigation region search".words() {
+    expect element_with(role).kind == :landmark and not element_with(role).is_focusable
+  }
+
+  for role in "button checkbox combobox link listbox radio searchbox slider switch textbox".words() {
+    expect element_with(role).kind == :plain and element_with(role).is_focusable
+  }
+
+  for role in "alert article group img list listitem paragraph status table text".words() {
+    expect element_with(role).kind == :plain and not element_with(role).is_focusable
+  }
+
+  expect element_with(each("dialog", "alertdialog")).dialog == 0
+}
+
+test "a dialog inside a dialog hides the outer one" {
+  page = read_page(header + "a,dialog\nb,dialog,,,a\nc,link,,,b\nd,link,,,a\ne,link")
+  expect page.map(element => element.dialog) == [0, 1, 1, 0, none]
+}
+
 test "a spreadsheet's semicolons, byte-order mark and empty rows are accepted" {
   expect read_page("\u{feff}ID; Role\r\na;link\r\n;\r\nb;text\r\n").size == 2
 }
@@ -35,7 +59,11 @@ test "a mistake is reported with its line" {
   expect read_page(first + "a,text") fails Problem { line: 3, fault: :duplicate_id("a"), .. }
   expect read_page(first + ",text") fails Problem { line: 3, fault: :empty_cell("id"), .. }
   expect read_page(first + "b,headng") fails Problem { fault: :unknown_role("headng"), .. }
-  expect read_page(first + "b,heading,,7") fails Problem { fault: :bad_level, .. }
+  expect read_page(first + "b,heading,,{each("7", "0", "")}") fails Problem {
+    fault: :bad_level,
+    ..,
+  }
+
   expect read_page(first + "b,link,,,,c") fails Problem { fault: :unknown_element("c"), .. }
   expect read_page(first + "b,link,,,,,maybe") fails Problem { fault: :not_yes_or_no("maybe"), .. }
   expect read_page(first + "b,link,,,,,,x") fails Problem { line: 3, fault: :not_csv, .. }

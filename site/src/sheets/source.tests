@@ -1,0 +1,148 @@
+// The proofs begin at a Session. These tests begin at the sheets, with a made-up page and listener
+// that share no code with the rules.
+import ../rules/findings { Mark, Stretch }
+
+type Part = link | text | title | subtitle | landmark
+type Parts = List<Part> where 1 <= it.size <= 9
+
+table Press | label: Str  | stride: Int {
+  down      | "Down"      | 1
+  up        | "Up"        | -1
+  tab       | "Tab"       | 1
+  back_tab  | "Shift+Tab" | -1
+  heading   | "H"         | 1
+  back_h    | "Shift+H"   | -1
+  one       | "1"         | 1
+  back_one  | "Shift+1"   | -1
+  two       | "2"         | 1
+  back_two  | "Shift+2"   | -1
+  region    | "D"         | 1
+  back_d    | "Shift+D"   | -1
+}
+
+table stops_at(press: Press, part: Part) -> Bool {
+  :down or :up        | _                   => true
+  :tab or :back_tab   | :link               => true
+  :heading or :back_h | :title or :subtitle => true
+  :one or :back_one   | :title              => true
+  :two or :back_two   | :subtitle           => true
+  :region or :back_d  | :landmark           => true
+  _                   | _                   => false
+}
+
+table role_and_level(part: Part) -> Str {
+  :link     => "link;"
+  :text     => "text;"
+  :title    => "heading;1"
+  :subtitle => "heading;2"
+  :landmark => "navigation;"
+}
+
+fn page_sheet(parts: [Part]) -> Text {
+  var sheet = "id;role;level\n"
+  for place, part in parts { sheet.add("e{place};{role_and_level(part)}\n") }
+  sheet
+}
+
+fn after_press(parts: [Part], from: Int, press: Press) -> Int {
+  var place = from + press.stride
+  while 0 <= place < parts.size {
+    if stops_at(press, parts[place]) { return place }
+    place += press.stride
+  }
+
+  from
+}
+
+fn fewest_presses(parts: [Part], from: Int, to: Int) -> Int {
+  var reached = Set.of([from]), presses = 0
+  while not reached.has(to) {
+    for place in copy reached {
+      for press in Press.all { reached.add(after_press(parts, place, press)) }
+    }
+
+    presses += 1
+  }
+
+  presses
+}
+
+test "a page that behaves is never blamed, and its shortest way is a plain search's" (
+  parts: Parts,
+  presses: List<Press>,
+) {
+  var log = "time;key;element;speech\n0;;e0;\n", place = 0
+  for at, press in presses {
+    place = after_press(parts, place, press)
+    log.add("{at};{press.label};e{place};element {place}\n")
+  }
+
+  audit = Source { page: page_sheet(parts), log }.audit()
+  expect audit.findings.all(finding => finding.mark() == :repeat)
+
+  route = audit.short_cut(Stretch { from: 0, to: presses.size }) else panic("the arrows lead there")
+  expect route.hops.size == fewest_presses(parts, 0, place)
+  expect route.hops.size <= audit.total().keys
+}
+
+type Tenths = Int where 0 <= it <= 12
+type Phrase = silence | one | other
+data Row { gap: Tenths, has_key: Bool, phrase: Phrase, length: Tenths, stop: Tenths? }
+
+fn seconds(tenths: Int) -> Text { "{tenths / 10},{tenths % 10}" }
+
+test "the totals are those of playing the log a tenth of a second at a time" (rows: List<Row>) {
+  var log = "time;key;element;speech;duration;stopped\n0;;e0\n", starts = List<Int>()
+  for row in rows {
+    start = (starts.last() else 0) + row.gap
+    key = if row.has_key { "Space" } else { "" }
+    speech = if row.phrase == :silence { "" } else { row.phrase.name }
+    stopped = if row.stop is some(stop) { seconds(start + stop) } else { "" }
+    log.add("{seconds(start)};{key};;{speech};{seconds(row.length)};{stopped}\n")
+    starts.push(start)
+  }
+
+  var speaking: Int? = none, known = Set<(Phrase, Int)>(), heard = 0, repeated = 0
+  for now in 0..(starts.last() else 0) + 12 {
+    for at, row in rows {
+      if starts[at] == now and row.has_key { speaking = none }
+      if starts[at] == now and row.phrase != :silence { speaking = at }
+    }
+
+    at = speaking else continue
+    (row, so_far) = (rows[at], now - starts[at])
+    if so_far >= min(row.length, row.stop else row.length) { continue }
+    heard += 100
+    if known.has((row.phrase, so_far)) { repeated += 100 }
+    known.add((row.phrase, so_far))
+  }
+
+  total = Source { page: page_sheet([:link]), log }.audit().total()
+  in_full = rows.sum(row => if row.phrase == :silence { 0 } else { row.length * 100 })
+  expect (total.heard_ms, total.repeated_ms, total.cut_off_ms) == (heard, repeated, in_full - heard)
+  expect total.keys == rows.count(row => row.has_key)
+}
+
+type Struggle = tab | escape | next_pane | typing
+
+test "a dialog that never lets go is a trap just when two keys have tried it" (
+  struggles: List<Struggle>,
+) {
+  page = "id;role;inside;target\nopen;button;;b0\nbox;dialog\nb0;textbox;box\nb1;textbox;box"
+  var log = "time;key;element;speech\n0;;open\n1;Enter;b0\n", tabs = 0
+  for struggle in struggles {
+    if struggle == :tab { tabs += 1 }
+    key = match struggle {
+      :tab => "Tab"
+      :escape => "Esc"
+      :next_pane => "F6"
+      :typing => "H"
+    }
+
+    log.add("2;{key};b{tabs % 2}\n")
+  }
+
+  attempts = struggles.count(struggle => struggle is :escape | :next_pane)
+  expected: List<Mark> = if tabs < 2 { [] } else if attempts < 2 { [:focus_loop] } else { [:trap] }
+  expect Source { page, log }.audit().findings.map(finding => finding.mark()) == expected
+}
