@@ -28,6 +28,15 @@ test "findings are listed in the order that they began" {
   expect audit.findings.map(finding => audit.cost(finding.stretch()).keys) == [2, 2, 1]
 }
 
+test "a trap is listed first, even if other findings took longer to hear" {
+  way_down = ":home Tab:news Tab:about Tab:pears"
+  audit = Audit(walk(":about {way_down} Tab:pears Esc:pears F6:pears Enter{way_down}"))
+  listed = audit.worst_first()
+  expect listed.map(finding => finding.mark())
+    == [Mark.trap, :sudden_return, :repeat, :sudden_return]
+  expect listed.map(finding => audit.cost(finding.stretch()).heard_ms) == [1500, 2000, 2000, 1500]
+}
+
 test "the longest walk stops at anything that isn't travel" {
   audit = Audit(walk(":home Tab:news Space:news Tab:about H:title Down:intro Enter:intro"))
   expect audit.longest_walk() == Stretch { from: 2, to: 5 }

@@ -1,4 +1,5 @@
-import test_tabs { css, open_tab }
+import test_tabs { BrowserTab, css, open_tab }
+import ./helpers { load }
 
 with test_tabs
 
@@ -27,4 +28,57 @@ test "choosing a finding frames it, and puts the cursors round it" {
   expect tab.attribute(css(".ribbon.mark-trap"), "style") == "left: 10%; width: 80%;"
   expect tab.texts(css(".failed-exit")) == ["Esc", "Esc", "F6", "Esc"]
   expect tab.attribute(css(".line.mark-sudden_return"), "d") == "M90.00 99.02V0.98"
+}
+
+// Loads a silent log on a page of four links, from a line such as ":a Tab:b".
+fn open_with(line: Str) -> BrowserTab {
+  tab = open_tab("/")
+  rows = line.words().list().map(word => "0,{word.replace(":", ",")},")
+  load(tab, "id,role\na,link\nb,link\nc,link\nd,link", "time,key,element,speech\n{rows.join("\n")}")
+  tab
+}
+
+// What the summary and the list say about loops.
+fn loop_words(tab: BrowserTab) -> List<Text> {
+  tab.texts(css(".figures .mark-focus_loop dd, .finding .name, .finding .evidence"))
+}
+
+test "one failed attempt is never shown as a trap" {
+  tab = open_with(":b Tab:c Tab:b Esc:b")
+  expect loop_words(tab) == [
+    "1",
+    "no traps",
+    "Loop",
+    "The focus came back round to “b”. The log shows only one failed attempt to leave, so it isn't called a trap. The log ends inside it.",
+  ]
+  expect tab.count(css(".mark-trap")) == 0
+}
+
+test "a lap of the whole page is never shown as a trap" {
+  tab = open_with(":a Tab:d Tab:b Tab:c Tab:a Esc:a Esc:a")
+  expect loop_words(tab) == [
+    "1",
+    "no traps",
+    "Loop",
+    "The listener ran off the end of the page and came round again. Nothing held them.",
+    "Thrown to the top",  // By the element order, the Tab from c should have led to d.
+    "The listener lost their place at “c”, at step 5. They never got that far again.",
+  ]
+  expect tab.count(css(".mark-trap, .failed-exit")) == 0
+}
+
+test "a trap names six of its attempts, and counts the rest" {
+  tab = open_with(":b Tab:c Tab:b F6:b {"Esc:b ".repeat(7)} Up:a")
+  expect loop_words(tab) == [
+    "1",
+    "1 is a trap",
+    "Trap",
+    "The focus came back round to “b”. 8 attempts to leave failed: F6 at step 4, Esc at step 5, Esc at step 6, Esc at step 7, Esc at step 8, Esc at step 9, and 2 more. The listener left with ↑.",
+  ]
+}
+
+test "a return that's never made good says so" {
+  tab = open_with(":c :a Tab:b")
+  expect tab.texts(css(".figures .mark-sudden_return .value, .finding .evidence"))
+    == ["1", "The listener lost their place at “c”, at step 2. They never got that far again."]
 }
