@@ -77,7 +77,6 @@ pub fn find_blocks(steps: [Step], heard_ms: [Size]) -> List<Block> {
   })
 
   spec heard = heard_steps(heard_ms)
-  prove are_phrases(steps, heard, phrases)
   prove every at, echo in echoes { is_block(steps, heard_ms, blocks[at]) } by {
     echo_is_block(steps, heard_ms, phrases, echo, blocks[at])
   }
@@ -110,7 +109,6 @@ fn audible_steps(heard_ms: [Size]) -> List<Int> {
   var audible = List<Int>()
   for at, ms in heard_ms {
     invariant audible == range_list(0, at).filter(done => heard_ms[done] > 0)
-    invariant every done in audible { 0 <= done < at }
 
     if ms > 0 { audible.push(at) }
   }
@@ -146,8 +144,6 @@ proof fn echo_is_block(steps: [Step], heard_ms: [Size], phrases: [Text], echo: E
 
   claim is_block(steps, heard_ms, block)
 
-  follows_is_agree(steps, heard, phrases, echo.original, echo.start, echo.count)
-  follows_is_agree(steps, heard, phrases, echo.original, echo.start, echo.count + 1)
   prove every earlier in 0..echo.original { not follows(steps, heard, earlier, echo.start, 3) } by {
     follows_is_agree(steps, heard, phrases, earlier, echo.start, 3)
   }

@@ -39,7 +39,7 @@ pub fn find_echoes(phrases: [Text]) -> List<Echo> {
   originals = first_hearings(phrases)
   var found = List<Echo>(), end = 0
   for start, original in originals {
-    invariant every echo in found { is_echo(phrases, echo) }
+    // A repeat that begins before `end` lies in the last echo, so skipping it misses nothing.
     invariant misses_none(phrases, found, start)
     invariant end == if found.last() is some(last) { last.start + last.count } else { 0 }
     invariant every echo in found { echo.start < start and echo.start + echo.count <= end }

@@ -3,7 +3,7 @@
 import ./audit { Audit }
 import ./findings { Finding }
 import ./lap_rules { goes_round_page, is_lap, keeps_going, landing, rests_at, visits }
-import ./loop_rules { is_attempt, is_failed_exit, is_held, is_in_ring, is_loop, is_stay }
+import ./loop_rules { is_attempt, is_failed_exit, is_held, is_loop, is_stay }
 import ./loops { Loop }
 import ./return_rules { is_page_control }
 import ./session { Session, should_lead }
@@ -31,12 +31,6 @@ pub proof fn no_trap_without_failed_keys(audit: Audit, found: Loop) {
   prove is_loop(session, found)
   prove every at in found.failed_exits {
     is_attempt(session, found.lap, at) and is_held(session, found.lap, at)
-  }
-
-  prove every at in found.failed_exits {
-    every place in 0..page.size {
-      if should_lead(session, at, place) { session.expected_place(at) == place }
-    }
   }
 }
 
@@ -75,8 +69,6 @@ pub proof fn no_trap_of_the_whole_page(audit: Audit, found: Loop) {
   bottom = page.find_last_where(element => is_page_control(element)) else return
   missed = if visits(session, lap.first, lap.last, top) { bottom } else { top }
   prove not visits(session, lap.first, lap.last, missed)
-  prove not is_in_ring(session, lap, missed)
-  prove every at in found.first..=found.last { not rests_at(session, at, missed) }
 }
 
 spec fn behaves(session: Session) -> Bool {

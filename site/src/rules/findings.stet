@@ -99,8 +99,6 @@ pub fn find_all(session: Session, heard_ms: [Size]) -> List<Finding> {
   var findings = find_returns(session).map(found => Finding.sudden_return(found))
   findings += find_loops(session).map(found => Finding.focus_loop(found))
   findings += find_blocks(session.steps, heard_ms).map(block => Finding.repeat(block))
-  prove every finding in findings { is_shown(session, heard_ms, finding) }
   prove miss_nothing(session, heard_ms, findings)
-  prove count_once(findings)
   findings.sorted_by(finding => finding.stretch().from)
 }

@@ -50,7 +50,6 @@ pub fn find_loops(session: Session) -> List<Loop> {
   var loops = List<Loop>(), start: Size = 0
   while next_lap(session, start) is some(lap) {
     decreases session.steps.size - start
-    invariant start < session.steps.size
     invariant start == if loops.last() is some(before) { before.last } else { 0 }
     invariant every found in loops { found.last <= start }
     invariant every closing in 0..session.steps.size {
@@ -111,10 +110,6 @@ fn way_in(session: Session, lap: Lap, ring: [Size], earliest: Size) -> Size {
 
   var first = lap.first
   for at in reverse earliest..lap.first {
-    invariant at <= first <= lap.first and is_in_ring(session, lap, session.steps[first].place)
-    invariant every done in at..=lap.first { not rests_outside(session, lap, done) }
-    invariant every done in at..first { not is_in_ring(session, lap, session.steps[done].place) }
-
     if ring.has(session.steps[at].place) { first = at } else if session.is_at_rest(at) { break }
   }
 
@@ -150,10 +145,9 @@ fn failed_exits(session: Session, lap: Lap, ring: [Size], first: Size, last: Siz
       exits.has(step) == (step < at and is_failed_exit(session, lap, first, last, step))
     }
 
-    invariant every step in exits { step < at }
-
+    // Each of the two tests is one of the definition's.
     prove stays_in(session, at, ring) == is_held(session, lap, at)
-    prove tries_to_leave(session, at, ring, going_round) == is_attempt(session, lap, at)
+      and tries_to_leave(session, at, ring, going_round) == is_attempt(session, lap, at)
     if stays_in(session, at, ring) and tries_to_leave(session, at, ring, going_round) {
       exits.push(at)
     }

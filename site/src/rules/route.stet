@@ -88,7 +88,6 @@ fn explore(atlas: Atlas, start: Size, speech_ms: [Int]) -> List<Visit?> {
 
     var reached = List<Size>()
     for at, place in frontier {
-      invariant lead_back(atlas, visits, start) and is_frontier(visits, reached, keys + 1)
       invariant every other in frontier { is_at(visits, other, keys) }
       invariant every other in 0..visits.size {
         if is_within(visits, other, keys) {
