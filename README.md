@@ -48,32 +48,79 @@ The **session log** has a row for each key, in order of time.
 
 ## The rules, and how they're checked
 
-**The shortest route uses only moves that the page allows, with an exact key count.** The moves are
-the arrows, Tab, H, 1 to 6 and D, forward and back, and Enter and Esc where the page gives a target.
-Shift with a key is one key. Nothing wraps round the page, or sees past a modal dialog. Tab follows
-the reading order, and the reader is taken to stay in browse mode, so a key to leave a field's focus
-mode isn't counted.
-*Proved* of the search: each key of its route is allowed, no allowed route has fewer, and it finds
-none only when there is none. *Only tested:* which elements each key looks for (`Stop.finds`, which
-the proof takes as the definition), the choice between equally short routes, and a route's time,
-which is an estimate.
+The proofs begin at a session that has been read, and end at the figures, routes and findings that
+the views are given. **Reading the sheets** is only tested, including which roles are controls or
+landmarks and which keys are typing. So is **all that's drawn, worded or spoken**, including the
+count of each kind of finding and the rounding of times. No proof says that the page can't panic.
 
-**Interrupted speech counts only until the interruption.** *Proved:* an announcement counts exactly
-up to the first of its own end, a logged stop, a later key and later speech, and its span in the
-timeline's layout is that long. No more of it counts as repeated than was heard. *Only tested:*
-adding those up, and drawing them.
+### The shortest route uses only moves that the page allows, with an exact key count
 
-**A loop is a trap only when the log shows failed attempts to leave.** *Proved:* each trap has at
-least two steps at which the listener was in the loop, pressed Esc, F6 or a key that the page says
-leads out, and was still in it at their next key or the log's end. *Only tested:* finding the loops
-and which elements are in them, and that a loop with such evidence does get called a trap. The key
-that goes round isn't an attempt, nor is an Esc that may have freed Tab, and a lap of the whole page
-is never a trap.
+The moves are the arrows, Tab, H, 1 to 6 and D, forward and back, and Enter and Esc where the page
+gives a target. Shift with a key is one key. Nothing wraps round the page, or sees past a modal
+dialog. Tab follows the reading order, and the reader is taken to stay in browse mode, so a key to
+leave a field's focus mode isn't counted.
 
-Everything else is only tested, including reading the sheets and these two findings.
-- A **repeated block** is three or more announcements that were heard before in the same order.
-- A **sudden return** lands at or above the page's first control, other than by Ctrl+Home, a click,
-  a backward key, a link that leads there or running off the page's end.
+*Proved,* for the two cursors and for any two controls:
+- Each key of the route goes where those rules say, and no such route has fewer keys.
+- It says that there's no route only when there is none. There's always one between two elements
+  that are in the same dialog, or in none.
+- Only Enter or Esc goes into a dialog or out of one.
+
+*Only tested:* the choice between equally short routes, and the time of each key, which is an
+estimate.
+
+### Interrupted speech counts only until the interruption
+
+*Proved:*
+- An announcement counts exactly up to the first of its own end, a logged stop, a later key and
+  later speech. Its span in the timeline's layout is that long, and overlaps no other.
+- The part that's heard again is the most that it shares with an earlier hearing of the same words.
+- The time heard, heard again and cut off, and the keys and clicks, are the sums over just the steps
+  in question, whether that's the whole task, a finding or the stretch between the cursors.
+- The whole task's listening is never longer than from the log's first step to its speech's end.
+
+*Only tested:* estimating a missing duration, which words are shown as cut off, and which spellings
+are the same words. Spacing is ignored, and so are the two ways to type ș and ț.
+
+### A loop is a trap only when the log shows failed attempts to leave
+
+In a **lap**, the listener keeps going one way and comes back to where they were. Its **ring** is
+the elements that they stayed on until their next key, and the rest of any dialog that it began in.
+A **loop** is a lap with all of that stay in its ring, apart from steps that an earlier loop has. An
+attempt has **failed** if the listener was in the ring, pressed Esc, F6 or a key that the page says
+leads out, and was still in it at their next key or the log's end. These aren't failed attempts:
+- the key that goes round, which is the one that closed the lap and any that turned back during it;
+- a key that takes the listener out of a dialog, or into one;
+- a key that may have freed Tab, because Tab then got out without going astray again;
+- anything in a lap of the **whole page**, which is one that runs off an end of the page or takes in
+  both its first control and its last. That loop is just the lap.
+
+*Proved:*
+- Each loop is such a lap and stay, every lap in the log overlaps a loop, and no two loops overlap.
+- A loop lists exactly its failed attempts, and is marked as a trap just when it has two or more.
+- A click or typing is never an attempt, and going round with one key is never a trap.
+- If the page has controls outside its dialogs, a trap kept the listener from one of them throughout.
+- A log in which every step went where the page says has no loop, trap or sudden return.
+
+Attempts with no lap aren't a finding, so Esc pressed twice in a dialog that the listener never went
+round isn't called a trap.
+
+### Repeated blocks and sudden returns
+
+A **repeated block** is three or more announcements that were heard before in the same order. It
+goes on for as long as it follows the first hearing of its first three, so one or two more that
+repeat a different hearing can be left outside it. They still count as heard again.
+*Proved:* each block is such a run, and names that first hearing. Any three announcements that were
+all heard before in that order begin inside a block, and no two blocks overlap.
+
+A **sudden return** lands at or above the page's first control from lower down, other than by
+Ctrl+Home, a click, a backward key, a key that the page says leads there or running off the page's
+end. Ctrl+Home or such a key may take effect in a later row that has no key. The element order is
+taken as the Tab order, so a site with an order of its own can show a return where Tab goes round.
+*Proved:* the returns are exactly those steps, once each, with the place that was lost and the first
+step that was that far down again.
+
+### Not tried
 
 The tests use a fake voice, so real sound hasn't been tried. Nor has the page been tried with a real
 screen reader, and no native speaker has read the Romanian.
@@ -82,6 +129,10 @@ screen reader, and no native speaker has read the Romanian.
 
 In site/src, `rules/` has the rules, `sheets/` reads the CSV and `chart/` has the timeline's
 geometry. None of them has a var or a view. `state/` has the vars, and `views/` draws them.
+
+In `rules/`, the files named `*_rules.stet` define laps, loops and returns for the proofs, apart from
+the code that finds them. `fairness.stet` says what must never be said of a site, and `Audit`'s
+claims carry all of it to the views.
 
 It uses Stet's look, data table, tree view, gestures, range slider, combobox, dialog, tooltips,
 uploads and icons. It leaves out these parts:
