@@ -146,3 +146,10 @@ test "a dialog that never lets go is a trap just when two keys have tried it" (
   expected: List<Mark> = if tabs < 2 { [] } else if attempts < 2 { [:focus_loop] } else { [:trap] }
   expect Source { page, log }.audit().findings.map(finding => finding.mark()) == expected
 }
+
+test "looking through a menu with both arrows, and then choosing from it, is no trap" {
+  page = "id;role\nlogo;link\npay;menuitem\nask;menuitem\nform;textbox"
+  rows = ";logo Tab;pay Down;ask Down;pay Up;ask Up;pay Up;ask Enter;form".words().list()
+  log = "time;key;element;speech\n{rows.map(row => "0;{row}").join("\n")}"
+  expect Source { page, log }.audit().findings.map(finding => finding.mark()) == [Mark.focus_loop]
+}
