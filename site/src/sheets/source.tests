@@ -153,3 +153,26 @@ test "looking through a menu with both arrows, and then choosing from it, is no 
   log = "time;key;element;speech\n{rows.map(row => "0;{row}").join("\n")}"
   expect Source { page, log }.audit().findings.map(finding => finding.mark()) == [Mark.focus_loop]
 }
+
+type Item = radio | tab | menuitem | menuitemcheckbox | menuitemradio | treeitem | option | gridcell
+type Few = Int where 0 <= it <= 2
+
+test "a widget whose arrows go round its items neither traps the listener nor throws them" (
+  item: Item,
+  links_above: Few,
+  more_items: Few,
+  downs: List<Bool>,
+) {
+  count = more_items + 2
+  var page = "id;role\n", log = "time;key;element;speech\n0;;item0\n", at = 0
+  for link in 0..links_above { page.add("link{link};link\n") }
+  for number in 0..count { page.add("item{number};{item.name}\n") }
+  page.add("end;button\n")
+  for is_down in downs {
+    at = (at + if is_down { 1 } else { count - 1 }) % count
+    log.add("0;{if is_down { "Down" } else { "Up" }};item{at}\n")
+  }
+
+  marks = Source { page, log }.audit().findings.map(finding => finding.mark())
+  expect marks.all(mark => mark == :focus_loop)
+}
