@@ -90,6 +90,7 @@ A **loop** is a lap with all of that stay in its ring, apart from steps that an 
 attempt has **failed** if the listener was in the ring, pressed Esc, F6 or a key that the page says
 leads out, and was still in it at their next key or the log's end. These aren't failed attempts:
 - the key that goes round, which is the one that closed the lap and any that turned back during it;
+- an arrow from one item to another in a menu, a radio group or the like;
 - a key that takes the listener out of a dialog, or into one;
 - a key that may have freed Tab, because Tab then got out without going astray again;
 - anything in a lap of the **whole page**, which is one that runs off an end of the page or takes in
@@ -114,8 +115,9 @@ repeat a different hearing can be left outside it. They still count as heard aga
 all heard before in that order begin inside a block, and no two blocks overlap.
 
 A **sudden return** lands at or above the page's first control from lower down, other than by
-Ctrl+Home, a click, a backward key, a key that the page says leads there or running off the page's
-end. Ctrl+Home or such a key may take effect in a later row that has no key. The element order is
+Ctrl+Home, a click, a backward key, an arrow among a widget's items, a key that the page says leads
+there or running off the page's end. Ctrl+Home or a key that leads there may take effect in a later
+row that has no key. The element order is
 taken as the Tab order, so a site with an order of its own can show a return where Tab goes round.
 *Proved:* the returns are exactly those steps, once each, with the place that was lost and the first
 step that was that far down again.

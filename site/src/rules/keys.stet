@@ -65,6 +65,7 @@ pub fn Key.direction(self) -> Direction? {
 }
 
 pub fn Key.is_tab(self) -> Bool { self is :move(:next(:control) | :previous(:control)) }
+pub fn Key.is_arrow(self) -> Bool { self is :move(:next(:element) | :previous(:element)) }
 
 test "a move's label reads back as that move" (move: Move) {
   expect Key.named(Key.move(move).label()) == :move(move)

@@ -3,7 +3,7 @@
 import ./lap_rules { goes_round, landing, presses_tab, rests_at, visits }
 import ./laps { Lap, is_real }
 import ./loops { Loop }
-import ./session { Session, should_lead }
+import ./session { Session, picks_item, should_lead }
 
 // A lap's ring is the places that it visits, and the rest of any dialog that it sets off in.
 pub spec fn is_in_ring(session: Session, lap: Lap, place: Int) -> Bool {
@@ -18,12 +18,14 @@ pub spec fn is_ring(session: Session, lap: Lap, ring: [Size]) -> Bool {
   every place: Size { ring.has(place) == is_in_ring(session, lap, place) }
 }
 
-// The key is Escape, F6, or one that the page says leads out of the ring and that doesn't go round.
+// The key is Escape, F6, or one that the page says leads out of the ring and that neither goes
+// round nor belongs to a widget.
 pub spec fn is_attempt(session: Session, lap: Lap, at: Int) -> Bool {
   if not (0 < at < session.steps.size) { return false }
   key = session.steps[at].key else return false
   key is :move(:escape) | :next_pane
     or (not goes_round(session, lap.first, lap.closing, key)
+      and not picks_item(session, at, landing(session, at))
       and any place in 0..session.atlas.page.size {
         should_lead(session, at, place) and not is_in_ring(session, lap, place)
       })

@@ -168,6 +168,8 @@ fn stays_in(session: Session, at: Size, ring: [Size]) -> Bool {
 fn tries_to_leave(session: Session, at: Size, ring: [Size], going_round: [Key]) -> Bool {
   key = session.steps[at].key else return false
   if key is :move(:escape) | :next_pane { return true }
+  landed = session.steps[session.settled(at)].place
+  if session.arrows_among_items(at, landed) { return false }
   not going_round.has(key) and session.expected_place(at) is some(place) and not ring.has(place)
 }
 

@@ -1,6 +1,6 @@
 // What a sudden return is. Nothing here calls the code in returns.stet, which is proved against it.
 import ./moves { allows }
-import ./session { Session, should_lead }
+import ./session { Session, picks_item, should_lead }
 import ./structure { Element }
 
 // The place isn't in a dialog, and has no control above it. A page with no controls has only its
@@ -51,6 +51,7 @@ pub spec fn is_on_purpose(session: Session, step: Int) -> Bool {
   0 <= step < session.steps.size
     and (session.steps[step].key is some(:top | :click | :move(:previous(_)))
       or should_lead(session, step, session.steps[step].place)
+      or picks_item(session, step, session.steps[step].place)
       or runs_off_page(session, step)
       or comes_late(session, step))
 }

@@ -84,6 +84,7 @@ fn was_asked_for(session: Session, step: Size) -> Bool {
 
   place = session.steps[step].place
   if session.expected_place(step) == place { return true }
+  if session.arrows_among_items(step, place) { return true }
   key = session.steps[step].key else return is_late_effect(session, step)
   key is :top | :click | :move(:previous(_)) or wraps_round(session, step)
 }

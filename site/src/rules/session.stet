@@ -67,6 +67,25 @@ pub fn Session.expected_place(self, step: Size) -> Size? {
   destination(@atlas.page, @steps[step - 1].place, move)
 }
 
+// This step's key is an arrow, and that place and the one it was pressed on are both items. Such an
+// arrow is the widget's, so the page's order doesn't say where it should lead.
+pub spec fn picks_item(session: Session, step: Int, place: Int) -> Bool {
+  page = session.atlas.page
+  0 < step < session.steps.size
+    and 0 <= place < page.size
+    and session.steps[step].key is some(:move(:next(:element) | :previous(:element)))
+    and page[session.steps[step - 1].place].is_item
+    and page[place].is_item
+}
+
+pub fn Session.arrows_among_items(self, step: Size, place: Size) -> Bool {
+  require step < @steps.size and place < @atlas.page.size
+  claim result == picks_item(self, step, place)
+
+  if step == 0 or not @atlas.page[place].is_item { return false }
+  @element_at(step - 1).is_item and @steps[step].key is some(key) and key.is_arrow()
+}
+
 // The last step before the next key. A page may move the focus a moment after a key is pressed, so
 // that's the step which shows what came of it.
 pub fn Session.settled(self, step: Size) -> Size {

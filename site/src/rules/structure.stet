@@ -10,9 +10,10 @@ pub data Element {
   name: Text,
   kind: Kind = :plain,
   is_focusable: Bool = false,
-  parent: Size? = none,  // The place of the element that this one is directly inside.
-  dialog: Size? = none,  // The place of the modal dialog that it belongs to, which may be itself.
-  target: Size? = none,  // Where Enter leads or, for a dialog, where Escape does.
+  is_item: Bool = false,  // It's in a menu, a radio group or the like, whose arrows may go round.
+  parent: Size? = none,   // The place of the element that this one is directly inside.
+  dialog: Size? = none,   // The place of the modal dialog that it belongs to, which may be itself.
+  target: Size? = none,   // Where Enter leads or, for a dialog, where Escape does.
 }
 
 pub fn Element.label(self) -> Str {

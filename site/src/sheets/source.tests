@@ -147,11 +147,22 @@ test "a dialog that never lets go is a trap just when two keys have tried it" (
   expect Source { page, log }.audit().findings.map(finding => finding.mark()) == expected
 }
 
-test "looking through a menu with both arrows, and then choosing from it, is no trap" {
+// Audits a silent log on a page with a menu, from a line such as ";logo Tab;pay".
+fn marks_by_a_menu(line: Str) -> List<Mark> {
   page = "id;role\nlogo;link\npay;menuitem\nask;menuitem\nform;textbox"
-  rows = ";logo Tab;pay Down;ask Down;pay Up;ask Up;pay Up;ask Enter;form".words().list()
-  log = "time;key;element;speech\n{rows.map(row => "0;{row}").join("\n")}"
-  expect Source { page, log }.audit().findings.map(finding => finding.mark()) == [Mark.focus_loop]
+  log = "time;key;element;speech\n{line.words().list().map(row => "0;{row}").join("\n")}"
+  Source { page, log }.audit().findings.map(finding => finding.mark())
+}
+
+test "looking through a menu with both arrows, and then choosing from it, is no trap" {
+  expect marks_by_a_menu(";logo Tab;pay Down;ask Down;pay Up;ask Up;pay Up;ask Enter;form")
+    == [Mark.focus_loop]
+}
+
+test "a menu can still hold the listener, or throw them to the top" {
+  expect marks_by_a_menu(";pay Down;ask Down;pay {each("Esc", "Shift+Tab")};pay Esc;pay")
+    == [Mark.trap]
+  expect marks_by_a_menu(";pay Down;logo") == [Mark.sudden_return]
 }
 
 type Item = radio | tab | menuitem | menuitemcheckbox | menuitemradio | treeitem | option | gridcell
