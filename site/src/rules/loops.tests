@@ -96,3 +96,9 @@ test "two loops are told apart" {
 test "a key that finds nothing anywhere hasn't gone round the page" {
   expect loops_in(":pears Tab:pay 6:pay Tab:pears Esc:pears Esc:pears") == ["trap 0-5 !4 !5"]
 }
+
+test "a key that skips a control, on its way through the ring, hasn't failed to leave" {
+  lap = ":news Tab:pears Tab:news"  // Tab skips "about", as it would a radio that isn't chosen.
+  expect loops_in("{lap} Tab:pears Shift+Tab:news Tab:pears Shift+Tab:news") == ["loop 0-6"]
+  expect loops_in("{lap} Shift+Tab:pears Shift+Tab:news Shift+Tab:pears") == ["trap 0-5 !3 !5"]
+}
