@@ -34,6 +34,29 @@ pub proof fn no_trap_without_failed_keys(audit: Audit, found: Loop) {
   }
 }
 
+// A key that travels has only failed if something stopped the listener short of where it leads.
+pub proof fn no_trap_by_keys_that_got_through(audit: Audit, found: Loop) {
+  require is_called_trap(audit, found)
+
+  spec session = audit.session
+  claim every at in found.failed_exits {
+    every goal in 0..session.atlas.page.size {
+      if should_lead(session, at, goal) {
+        match session.steps[at].key {
+          some(:move(:next(_))) => landing(session, at) < goal
+          some(:move(:previous(_))) => landing(session, at) > goal
+          else => true
+        }
+      }
+    }
+  }
+
+  prove is_loop(session, found)
+  prove every at in found.failed_exits {
+    is_attempt(session, found.lap, at) and is_held(session, found.lap, at)
+  }
+}
+
 // Someone who only went round with one key, however many times, wasn't trapped.
 pub proof fn no_trap_by_one_key(audit: Audit, found: Loop) {
   require is_called_trap(audit, found)
