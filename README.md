@@ -91,6 +91,7 @@ attempt has **failed** if the listener was in the ring, pressed Esc, F6 or a key
 leads out, and was still in it at their next key or the log's end. These aren't failed attempts:
 - the key that goes round, which is the one that closed the lap and any that turned back during it;
 - an arrow from one item to another in a menu, a radio group or the like;
+- a key that carries on past where the page says it leads, as over a disabled button;
 - a key that takes the listener out of a dialog, or into one;
 - a key that may have freed Tab, because Tab then got out without going astray again;
 - anything in a lap of the **whole page**, which is one that runs off an end of the page or takes in
@@ -100,6 +101,7 @@ leads out, and was still in it at their next key or the log's end. These aren't 
 - Each loop is such a lap and stay, every lap in the log overlaps a loop, and no two loops overlap.
 - A loop lists exactly its failed attempts, and is marked as a trap just when it has two or more.
 - A click or typing is never an attempt, and going round with one key is never a trap.
+- A key that travels has only failed if it stopped short of where the page says it leads.
 - If the page has controls outside its dialogs, a trap kept the listener from one of them throughout.
 - A log in which every step went where the page says has no loop, trap or sudden return.
 

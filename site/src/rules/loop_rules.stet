@@ -1,5 +1,6 @@
 // What a loop and a trap are. Nothing here calls the code in loops.stet, which is proved against
 // it.
+import ./keys { Key }
 import ./lap_rules { goes_round, landing, presses_tab, rests_at, visits }
 import ./laps { Lap, is_real }
 import ./loops { Loop }
@@ -18,8 +19,8 @@ pub spec fn is_ring(session: Session, lap: Lap, ring: [Size]) -> Bool {
   every place: Size { ring.has(place) == is_in_ring(session, lap, place) }
 }
 
-// The key is Escape, F6, or one that the page says leads out of the ring and that neither goes
-// round nor belongs to a widget.
+// The key is Escape, F6, or one that the page says leads out of the ring and that doesn't go
+// round, belong to a widget or travel at least that far.
 pub spec fn is_attempt(session: Session, lap: Lap, at: Int) -> Bool {
   if not (0 < at < session.steps.size) { return false }
   key = session.steps[at].key else return false
@@ -27,8 +28,14 @@ pub spec fn is_attempt(session: Session, lap: Lap, at: Int) -> Bool {
     or (not goes_round(session, lap.first, lap.closing, key)
       and not picks_item(session, at, landing(session, at))
       and any place in 0..session.atlas.page.size {
-        should_lead(session, at, place) and not is_in_ring(session, lap, place)
+        should_lead(session, at, place)
+          and not is_in_ring(session, lap, place)
+          and not gets_as_far(key, place, landing(session, at))
       })
+}
+
+spec fn gets_as_far(key: Key, place: Int, landed: Int) -> Bool {
+  (key is :move(:next(_)) and landed >= place) or (key is :move(:previous(_)) and landed <= place)
 }
 
 // The listener was in the ring before this key, and still was at their next or the log's end,

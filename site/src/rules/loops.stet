@@ -169,8 +169,15 @@ fn tries_to_leave(session: Session, at: Size, ring: [Size], going_round: [Key]) 
   key = session.steps[at].key else return false
   if key is :move(:escape) | :next_pane { return true }
   landed = session.steps[session.settled(at)].place
-  if session.arrows_among_items(at, landed) { return false }
-  not going_round.has(key) and session.expected_place(at) is some(place) and not ring.has(place)
+  if going_round.has(key) or session.arrows_among_items(at, landed) { return false }
+  goal = session.expected_place(at) else return false
+
+  // A key that went on past its goal, such as a disabled button, wasn't held back.
+  not ring.has(goal) and match key.direction() {
+    some(:forward) => landed < goal
+    some(:backward) => landed > goal
+    none => true
+  }
 }
 
 // Some widgets let go at Escape without moving the focus. So if Tab gets out in the end, the log
