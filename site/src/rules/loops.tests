@@ -102,3 +102,7 @@ test "a key that skips a control, on its way through the ring, hasn't failed to 
   expect loops_in("{lap} Tab:pears Shift+Tab:news Tab:pears Shift+Tab:news") == ["loop 0-6"]
   expect loops_in("{lap} Shift+Tab:pears Shift+Tab:news Shift+Tab:pears") == ["trap 0-5 !3 !5"]
 }
+
+test "a banner at the page's end that pulls the focus back from the top can be a trap" {
+  expect loops_in(":pay Tab:legal Tab:home :pay Esc:pay Esc:pay") == ["trap 0-5 !4 !5"]
+}

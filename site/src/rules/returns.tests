@@ -45,3 +45,8 @@ test "a link to the top isn't sudden, even if it works a moment late" {
 test "a key that has already taken effect doesn't excuse a later return" {
   expect find_returns(walk(":pears Ctrl+Home:menu :pears :menu")).map(found => found.step) == [3]
 }
+
+test "Tab may come round to the top a moment late, but a key that found nothing excuses nothing" {
+  expect find_returns(walk(":pears H:pears :menu")).size == 1
+  expect find_returns(walk(":legal Tab:legal :home")).is_empty()
+}
