@@ -69,3 +69,45 @@ test "any log can be audited, and its loops don't overlap" (presses: List<(KeyNu
     }
   }
 }
+
+// The first control, two in the middle and the last. So few make laps likely.
+type Control = home | pears | pay | legal
+data Tab { is_backward: Bool, passes: Control, ends_on: Control }
+
+// Each loop, in words that don't depend on the numbers of its steps.
+fn verdicts(audit: Audit) -> List<Text> {
+  audit.findings.filter_map(finding => {
+    :focus_loop(found) = finding else return none
+    "{found.revisited} {found.lap.is_whole_page} {found.failed_exits.size}"
+  })
+}
+
+fn count_returns(audit: Audit) -> Int { audit.findings.count(found => found is :sudden_return(_)) }
+
+test "a loop depends on where each Tab ended, and not on where the focus passed" (tabs: List<Tab>) {
+  var direct = ":pay", winding = ":pay"
+  for tab in tabs {
+    key = if tab.is_backward { "Shift+Tab" } else { "Tab" }
+    direct.add(" {key}:{tab.ends_on.name}")
+    longer = "{winding} {key}:{tab.passes.name} :{tab.ends_on.name}"
+
+    // A detour that throws the listener to the top is a finding of its own.
+    if count_returns(Audit(walk(longer))) > count_returns(Audit(walk(winding))) {
+      winding.add(" {key}:{tab.ends_on.name}")
+    } else {
+      winding = longer
+    }
+  }
+
+  expect verdicts(Audit(walk(winding))) == verdicts(Audit(walk(direct)))
+}
+
+test "a Tab that's logged as arriving late is a sudden return only if it would be on time" {
+  for from in shop() {
+    for to in shop() {
+      on_time = Audit(walk(":{from.id} Tab:{to.id}"))
+      late = Audit(walk(":{from.id} Tab:{from.id} :{to.id}"))
+      expect count_returns(late) == count_returns(on_time)
+    }
+  }
+}
