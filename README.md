@@ -94,8 +94,8 @@ leads out, and was still in it at their next key or the log's end. These aren't 
 - a key that carries on past where the page says it leads, as over a disabled button;
 - a key that takes the listener out of a dialog, or into one;
 - a key that may have freed Tab, because Tab then got out without going astray again;
-- anything in a lap of the **whole page**, which is one that runs off an end of the page or takes in
-  both its first control and its last. That loop is just the lap.
+- anything in a lap of the **whole page**, which is one that runs off an end of the page and isn't
+  pulled back, or takes in both its first control and its last. That loop is just the lap.
 
 *Proved:*
 - Each loop is such a lap and stay, every lap in the log overlaps a loop, and no two loops overlap.
@@ -118,8 +118,8 @@ all heard before in that order begin inside a block, and no two blocks overlap.
 
 A **sudden return** lands at or above the page's first control from lower down, other than by
 Ctrl+Home, a click, a backward key, an arrow among a widget's items, a key that the page says leads
-there or running off the page's end. Ctrl+Home or a key that leads there may take effect in a later
-row that has no key. The element order is
+there or running off the page's end. Ctrl+Home, a key that leads there or a Tab off the end may take
+effect in a later row that has no key. The element order is
 taken as the Tab order, so a site with an order of its own can show a return where Tab goes round.
 *Proved:* the returns are exactly those steps, once each, with the place that was lost and the first
 step that was that far down again.

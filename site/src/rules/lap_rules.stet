@@ -61,10 +61,11 @@ pub spec fn visits(session: Session, first: Int, last: Int, place: Int) -> Bool 
   any at in first..=last { rests_at(session, at, place) }
 }
 
-// The steps run off an end of the page, or take in both its first control and its last.
+// The steps run off an end of the page and aren't pulled back, or take in both its first control
+// and its last.
 pub spec fn goes_round_page(session: Session, first: Int, last: Int) -> Bool {
   page = session.atlas.page
-  (any at in first + 1..=last { runs_off_page(session, at) })
+  (any at in first + 1..=last { runs_off_page(session, at, landing(session, at)) })
     or ((any place in 0..page.size {
       is_first_control(page, place) and visits(session, first, last, place)
     })

@@ -114,7 +114,7 @@ fn is_whole_page(session: Session, first: Size, last: Size) -> Bool {
   claim result == goes_round_page(session, first, last)
 
   for at in first + 1..=last {
-    if wraps_round(session, at) { return true }
+    if wraps_round(session, at, session.steps[session.settled(at)].place) { return true }
   }
 
   page = session.atlas.page

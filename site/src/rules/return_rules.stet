@@ -16,11 +16,11 @@ pub spec fn is_page_control(element: Element) -> Bool {
   element.is_focusable and element.dialog is none
 }
 
-// The key had nothing left to find, and came in at the other end of the page.
-pub spec fn runs_off_page(session: Session, step: Int) -> Bool {
-  if not (0 < step < session.steps.size) { return false }
+// The key had nothing left to find, and `to` is at the other end of the page.
+pub spec fn runs_off_page(session: Session, step: Int, to: Int) -> Bool {
   page = session.atlas.page
-  (from, to) = (session.steps[step - 1].place, session.steps[step].place)
+  if not (0 < step < session.steps.size and 0 <= to < page.size) { return false }
+  from = session.steps[step - 1].place
   from != to
     and page[from].dialog is none
     and page[to].dialog is none
@@ -36,12 +36,15 @@ pub spec fn runs_off_page(session: Session, step: Int) -> Bool {
     }
 }
 
-// The step has no key of its own. The last key was Ctrl+Home or leads to where the step lands, and
-// the listener hasn't been there since it was pressed.
+// The step has no key of its own. The last key was Ctrl+Home, leads to where the step lands or was
+// a Tab that comes round to there, and the listener hasn't been there since it was pressed.
 pub spec fn comes_late(session: Session, step: Int) -> Bool {
   0 <= step < session.steps.size and any pressed in 0..step {
     place = session.steps[step].place
-    (session.steps[pressed].key is some(:top) or should_lead(session, pressed, place))
+    key = session.steps[pressed].key
+    (key is some(:top)
+        or should_lead(session, pressed, place)
+        or (key is some(:move(:next(:control))) and runs_off_page(session, pressed, place)))
       and (every later in pressed + 1..=step { session.steps[later].key is none })
       and every since in pressed..step { session.steps[since].place != place }
   }
@@ -52,7 +55,7 @@ pub spec fn is_on_purpose(session: Session, step: Int) -> Bool {
     and (session.steps[step].key is some(:top | :click | :move(:previous(_)))
       or should_lead(session, step, session.steps[step].place)
       or picks_item(session, step, session.steps[step].place)
-      or runs_off_page(session, step)
+      or runs_off_page(session, step, session.steps[step].place)
       or comes_late(session, step))
 }
 

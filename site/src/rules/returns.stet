@@ -86,10 +86,11 @@ fn was_asked_for(session: Session, step: Size) -> Bool {
   if session.expected_place(step) == place { return true }
   if session.arrows_among_items(step, place) { return true }
   key = session.steps[step].key else return is_late_effect(session, step)
-  key is :top | :click | :move(:previous(_)) or wraps_round(session, step)
+  key is :top | :click | :move(:previous(_)) or wraps_round(session, step, place)
 }
 
-// Ctrl+Home or a link to the top may take effect some rows after its key, but only once.
+// Ctrl+Home, a link to the top or a Tab off the page's end may take effect some rows after its key,
+// but only once.
 fn is_late_effect(session: Session, step: Size) -> Bool {
   claim if session.steps[step].key is none { result == comes_late(session, step) }
 
@@ -97,24 +98,28 @@ fn is_late_effect(session: Session, step: Size) -> Bool {
   for at in reverse 0..step {
     if session.steps[at].place == place { return false }
     key = session.steps[at].key else continue
-    return key == :top or session.expected_place(at) == place
+    comes_round = key == :move(:next(:control)) and wraps_round(session, at, place)
+    return key == :top or session.expected_place(at) == place or comes_round
   }
 
   false
 }
 
-// Whether a key ran off one end of the page and came in at the other, as browsers let it.
-pub fn wraps_round(session: Session, step: Size) -> Bool {
-  require step < session.steps.size
-  claim result == runs_off_page(session, step)
+// Whether a key that led to this place ran off one end of the page and came in at the other, as
+// browsers let it.
+pub fn wraps_round(session: Session, step: Size, place: Size) -> Bool {
+  require step < session.steps.size and place < session.atlas.page.size
+  claim result == runs_off_page(session, step, place)
 
   if step == 0 or session.expected_place(step) is not none { return false }
-  if [step - 1, step].any(at => session.element_at(at).dialog is not none) { return false }
-  place = session.steps[step].place
-  if place == session.steps[step - 1].place { return false }
+  (page, from) = (session.atlas.page, session.steps[step - 1].place)
+  if place == from or page[from].dialog is not none or page[place].dialog is not none {
+    return false
+  }
+
   match session.steps[step].key {
-    some(:move(:next(stop))) => destination(session.atlas.page, place, :previous(stop)) is none
-    some(:move(:previous(stop))) => destination(session.atlas.page, place, :next(stop)) is none
+    some(:move(:next(stop))) => destination(page, place, :previous(stop)) is none
+    some(:move(:previous(stop))) => destination(page, place, :next(stop)) is none
     else => false
   }
 }
