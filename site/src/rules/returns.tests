@@ -50,3 +50,7 @@ test "Tab may come round to the top a moment late, but a key that found nothing 
   expect find_returns(walk(":pears H:pears :menu")).size == 1
   expect find_returns(walk(":legal Tab:legal :home")).is_empty()
 }
+
+test "going back a link with Shift+K isn't being thrown to the top" {
+  expect find_returns(walk(":news Shift+K:home")).is_empty()
+}
