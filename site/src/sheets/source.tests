@@ -187,3 +187,33 @@ test "a widget whose arrows go round its items neither traps the listener nor th
   marks = Source { page, log }.audit().findings.map(finding => finding.mark())
   expect marks.all(mark => mark == :focus_loop)
 }
+
+// The reader's keys that go down the page and up it, beyond those that a route uses.
+fn key_pairs() -> List<(Text, Text)> {
+  by_kind = "A B C E F G I K L M N O P Q R S T U V W X 7 8 9".words().list()
+  by_text: List<(Text, Text)> = [
+    ("Right", "Left"),
+    ("ArrowRight", "ArrowLeft"),
+    ("Ctrl+Right", "Ctrl+Left"),
+    ("Ctrl+Down", "Control + Up"),
+    ("Ctrl+Alt+Down", "Ctrl+Alt+Up"),
+    ("Ctrl+Alt+Right", "Ctrl+Alt+Left"),
+    ("Page Down", "Page Up"),
+    ("End", "Home"),
+    ("NVDA+F3", "NVDA+Shift+F3"),
+  ]
+  by_kind.map(letter => ("{letter}", "Shift+{letter}")) + by_text
+}
+
+test "landing at the top is sudden after any key that goes down, and none that goes up" (
+  parts: Parts,
+) {
+  page = page_sheet([Part.link] + parts)
+  for (down, up) in key_pairs() {
+    log = "time;key;element;speech\n0;;e{parts.size}\n"
+    going_up = Source { page, log: "{log}1;{up};e0" }.audit()
+    expect going_up.findings.is_empty() and going_up.total().other_keys == 1
+    going_down = Source { page, log: "{log}1;{down};e0" }.audit()
+    expect going_down.findings.map(finding => finding.mark()) == [Mark.sudden_return]
+  }
+}
