@@ -121,6 +121,8 @@ Ctrl+Home, a click, a backward key, an arrow among a widget's items, a key that 
 there or running off the page's end. Ctrl+Home, a key that leads there or a Tab off the end may take
 effect in a later row that has no key. The element order is
 taken as the Tab order, so a site with an order of its own can show a return where Tab goes round.
+The backward keys include Shift with any letter, Left, Home and Page Up. Which keys those are is only
+tested.
 *Proved:* the returns are exactly those steps, once each, with the place that was lost and the first
 step that was that far down again.
 

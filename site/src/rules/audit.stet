@@ -122,7 +122,7 @@ fn Audit.cost_of_steps(self, start: Size, end: Size) -> Cost {
   heard_ms = @heard_ms[start..end].sum(ms => Int(ms))
   Cost {
     keys: steps.count(step => step.key is some(key) and key != :click),
-    other_keys: steps.count(step => step.key is some(:top | :next_pane | :other(_))),
+    other_keys: steps.count(step => step.key is some(:top | :next_pane | :back(_) | :other(_))),
     clicks: steps.count(step => step.key is some(:click)),
     heard_ms,
     repeated_ms: @repeated_ms[start..end].sum(ms => Int(ms)),

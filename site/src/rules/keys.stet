@@ -6,6 +6,7 @@ pub type Key =
   | top        // Ctrl+Home
   | next_pane  // F6, which should take the focus out of anything
   | click
+  | back(Text)  // It goes up the page, by something that the page's structure doesn't give.
   | other(Text)
 
 pub fn Key.label(self) -> Text {
@@ -19,7 +20,7 @@ pub fn Key.label(self) -> Text {
     :top => "Ctrl+Home"
     :next_pane => "F6"
     :click => "Click"
-    :other(name) => name
+    :back(name) | :other(name) => name
   }
 }
 
@@ -49,13 +50,21 @@ pub fn Key.named(name: Str) -> Key {
     "escape" => :move(:escape)
     "control+home" => :top
     "clic" | "mouse" => :click
-    else => keys_by_name.get(plain) else :other(name)
+    else => keys_by_name.get(plain) else if goes_back(plain) { :back(name) } else { :other(name) }
   }
+}
+
+// Shift with a letter goes to the previous link, button, table and so on.
+fn goes_back(plain: Str) -> Bool {
+  if plain.strip_prefix("shift+") is some(rest) and rest.size == 1 { return true }
+  (before, after) = plain.cut_last('+')
+  last = after else before
+  last.replace("arrow", "") is "left" | "up" | "pageup" | "home" or plain.ends_with("shift+f3")
 }
 
 pub type Direction = forward | backward
 
-// Only the keys that travel along the page have a direction.
+// Only the moves that travel along the page have a direction.
 pub fn Key.direction(self) -> Direction? {
   match self {
     :move(:next(_)) => :forward
@@ -87,5 +96,7 @@ test Key.named {
   "Control+Home" => :top
   "Clic"         => :click
   "Mouse"        => :click
+  "Left Arrow"   => :back("Left Arrow")
+  "Shift+Enter"  => :other("Shift+Enter")
   "Space"        => :other("Space")
 }

@@ -52,7 +52,7 @@ pub spec fn comes_late(session: Session, step: Int) -> Bool {
 
 pub spec fn is_on_purpose(session: Session, step: Int) -> Bool {
   0 <= step < session.steps.size
-    and (session.steps[step].key is some(:top | :click | :move(:previous(_)))
+    and (session.steps[step].key is some(:top | :click | :back(_) | :move(:previous(_)))
       or should_lead(session, step, session.steps[step].place)
       or picks_item(session, step, session.steps[step].place)
       or runs_off_page(session, step, session.steps[step].place)
