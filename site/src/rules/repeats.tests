@@ -16,3 +16,13 @@ test as_spoken {
   "o dată, odată"    => "o dată, odată"
   "Anul 2027"        => "Anul 2027"
 }
+
+fn lasting(lengths_ms: [Size]) -> List<Step> {
+  lengths_ms.map(length_ms => Step { at_ms: 0, key: none, place: 0, speech: "a", length_ms })
+}
+
+test "the same words are compared by how far they got, whatever their pace" {
+  expect repeated_ms(lasting([2000, 3000]), [2000, 3000]) == [0, 3000]
+  expect repeated_ms(lasting([4000, 1000]), [1000, 1000]) == [0, 250]
+  expect repeated_ms(lasting([4000, 1000, 2000]), [1000, 500, 2000]) == [0, 250, 1000]
+}
