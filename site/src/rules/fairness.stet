@@ -5,6 +5,7 @@ import ./findings { Finding }
 import ./lap_rules { goes_round_page, is_lap, keeps_going, landing, rests_at, visits }
 import ./loop_rules { is_attempt, is_failed_exit, is_held, is_loop, is_stay }
 import ./loops { Loop }
+import ./repeats { sound_alike }
 import ./return_rules { is_page_control }
 import ./session { Session, should_lead }
 
@@ -92,6 +93,20 @@ pub proof fn no_trap_of_the_whole_page(audit: Audit, found: Loop) {
   bottom = page.find_last_where(element => is_page_control(element)) else return
   missed = if visits(session, lap.first, lap.last, top) { bottom } else { top }
   prove not visits(session, lap.first, lap.last, missed)
+}
+
+// Words that were heard to their end are never new again, and words that were always cut off are
+// never wholly a repeat.
+pub proof fn no_wrong_repeat(audit: Audit, at: Size) {
+  require at < audit.session.steps.size
+
+  spec steps = audit.session.steps
+  spec was_finished = any earlier in 0..at {
+    sound_alike(steps, earlier, at) and 0 < audit.heard_ms[earlier] == steps[earlier].length_ms
+  }
+
+  claim if was_finished { audit.repeated_ms[at] == audit.heard_ms[at] }
+  claim was_finished or audit.repeated_ms[at] == 0 or audit.repeated_ms[at] < steps[at].length_ms
 }
 
 spec fn behaves(session: Session) -> Bool {
