@@ -74,7 +74,8 @@ estimate.
 *Proved:*
 - An announcement counts exactly up to the first of its own end, a logged stop, a later key and
   later speech. Its span in the timeline's layout is that long, and overlaps no other.
-- The part that's heard again is the most that it shares with an earlier hearing of the same words.
+- It's heard again as far through its words as any earlier hearing of them got, at whatever pace. So
+  words that were once finished are never new again, and others are never wholly a repeat.
 - The time heard, heard again and cut off, and the keys and clicks, are the sums over just the steps
   in question, whether that's the whole task, a finding or the stretch between the cursors.
 - The whole task's listening is never longer than from the log's first step to its speech's end.

@@ -5,7 +5,7 @@ import ./findings { Finding }
 import ./lap_rules { goes_round_page, is_lap, keeps_going, landing, rests_at, visits }
 import ./loop_rules { is_attempt, is_failed_exit, is_held, is_loop, is_stay }
 import ./loops { Loop }
-import ./repeats { sound_alike }
+import ./repeats { as_spoken, sound_alike }
 import ./return_rules { is_page_control }
 import ./session { Session, should_lead }
 
@@ -106,7 +106,16 @@ pub proof fn no_wrong_repeat(audit: Audit, at: Size) {
   }
 
   claim if was_finished { audit.repeated_ms[at] == audit.heard_ms[at] }
-  claim was_finished or audit.repeated_ms[at] == 0 or audit.repeated_ms[at] < steps[at].length_ms
+  claim if every step in steps { as_spoken(step.speech) returns _ } {
+    was_finished or audit.repeated_ms[at] == 0 or audit.repeated_ms[at] < steps[at].length_ms
+  }
+
+  prove every earlier in 0..at {
+    (heard, whole) = (audit.heard_ms[earlier], steps[earlier].length_ms)
+    if heard < whole and steps[at].length_ms > 0 {
+      heard * steps[at].length_ms / whole < steps[at].length_ms
+    }
+  }
 }
 
 spec fn behaves(session: Session) -> Bool {

@@ -48,7 +48,9 @@ pub fn walk(line: Str) -> Session {
   session_of(page, steps)
 }
 
-// A step for each phrase in a line such as "a,b,a".
+// A step for each phrase in a line such as "a,b,a", which takes a second in full.
 pub fn saying(phrases: Str) -> List<Step> {
-  phrases.split(',').list().map(speech => Step { at_ms: 0, key: none, place: 0, speech })
+  phrases.split(',')
+    .list()
+    .map(speech => Step { at_ms: 0, key: none, place: 0, speech, length_ms: 1000 })
 }

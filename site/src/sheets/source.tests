@@ -102,7 +102,7 @@ test "the totals are those of playing the log a tenth of a second at a time" (ro
     starts.push(start)
   }
 
-  var speaking: Int? = none, known = Set<(Phrase, Int)>(), heard = 0, repeated = 0
+  var speaking: Int? = none, furthest = Map<Phrase, (Int, Int)>(), heard = 0, repeated = 0
   for now in 0..(starts.last() else 0) + 12 {
     for at, row in rows {
       if starts[at] == now and row.has_key { speaking = none }
@@ -113,8 +113,16 @@ test "the totals are those of playing the log a tenth of a second at a time" (ro
     (row, so_far) = (rows[at], now - starts[at])
     if so_far >= min(row.length, row.stop else row.length) { continue }
     heard += 100
-    if known.has((row.phrase, so_far)) { repeated += 100 }
-    known.add((row.phrase, so_far))
+
+    // How far a phrase has got is a fraction, since each row says it at a pace of its own.
+    for ms in so_far * 100 + 1..=so_far * 100 + 100 {
+      (part, whole) = furthest.get(row.phrase) else (0, 1)
+      if ms * whole <= part * row.length * 100 {
+        repeated += 1
+      } else {
+        furthest[row.phrase] = (ms, row.length * 100)
+      }
+    }
   }
 
   total = Source { page: page_sheet([:link]), log }.audit().total()
