@@ -10,11 +10,13 @@ test "spelling that sounds the same is the same, and a different vowel isn't" {
 
 // The claims take `as_spoken` as it is, so this says which phrases it may treat as one.
 test as_spoken {
-  " Acasă,\t link\n" => "Acasă, link"
-  "şţ ŞŢ"            => "șț ȘȚ"
-  "s t a ă â i î"    => "s t a ă â i î"
-  "o dată, odată"    => "o dată, odată"
-  "Anul 2027"        => "Anul 2027"
+  " Acasă,\t link\n"  => "Acasă, link"
+  "şţ ŞŢ"             => "șț ȘȚ"
+  "s t a ă â i î"     => "s t a ă â i î"
+  "o dată, odată"     => "o dată, odată"
+  "Anul 2027"         => "Anul 2027"
+  "214\u{a0}lei"      => "214 lei"
+  "a\u{306} s\u{327}" => "ă ș"
 }
 
 fn lasting(lengths_ms: [Size]) -> List<Step> {

@@ -32,6 +32,12 @@ test "silence takes no time, whatever its duration says" {
   expect steps_in("0;Tab;a;;4")[0].length_ms == 0
 }
 
+test "a no-break space is a space, in a key, between words and in a cell of its own" {
+  steps = steps_in("0;Shift +\u{a0}Tab\u{a0};a\u{a0};214\u{a0}de\u{a0}lei\n1;\u{a0};;\u{a0}")
+  expect steps[0].key == :move(:previous(:control)) and steps[0].length_ms == 1000
+  expect steps[1] == Step { at_ms: 1000, key: none, place: 0 }
+}
+
 test "a mistake is reported with its sheet and line" {
   expect steps_in("2;;a\n1;Tab;b") fails Problem { sheet: :log, line: 3, fault: :time_goes_back }
   expect steps_in("0;;c") fails Problem { line: 2, fault: :unknown_element("c"), .. }
