@@ -81,7 +81,8 @@ estimate.
 - The whole task's listening is never longer than from the log's first step to its speech's end.
 
 *Only tested:* estimating a missing duration, which words are shown as cut off, and which spellings
-are the same words. Spacing is ignored, and so are the two ways to type ș and ț.
+are the same words. Spacing is ignored, and so are how an accent is stored and the two ways to type
+ș and ț.
 
 ### A loop is a trap only when the log shows failed attempts to leave
 

@@ -1,4 +1,5 @@
 // The keys in a log, and their names. The letters are those of NVDA's browse mode.
+import unicode
 import ./moves { Move, Stop, all_moves }
 
 pub type Key =
@@ -42,7 +43,7 @@ fn known_keys() -> Map<Text, Key> {
 }
 
 pub fn Key.named(name: Str) -> Key {
-  plain = name.lower_ascii().replace(" ", "")
+  plain = unicode.words(name).join("").lower_ascii()
   match plain {
     "down" | "arrowdown" | "downarrow" => :move(:next(:element))
     "up" | "arrowup" | "uparrow" => :move(:previous(:element))

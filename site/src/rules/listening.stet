@@ -1,4 +1,5 @@
 // How much of each announcement was really heard.
+import unicode
 import ./session { Session, Step }
 
 // A screen reader has one voice, and any key silences it.
@@ -45,4 +46,4 @@ pub fn split_speech(step: Step, heard_ms: Size) -> (Text, Text) {
 const words_a_minute = 180
 
 // For speech whose length the log doesn't give.
-pub fn estimated_ms(speech: Str) -> Size { speech.words().list().size * 60_000 / words_a_minute }
+pub fn estimated_ms(speech: Str) -> Size { unicode.words(speech).size * 60_000 / words_a_minute }

@@ -1,4 +1,5 @@
 // Speech that the listener had already heard.
+import unicode
 import ./session { Step }
 
 // Words that were cut off the first time are new the second time, so a repeat is just as long as
@@ -121,8 +122,9 @@ proof fn shares_keep_order(part: Int, whole: Int, other_part: Int, other_whole: 
   proof quotient_bound(other_part * length, other_whole, share)
 }
 
-// Spacing can't be heard, and nor can Romanian's two ways to type ș and ț.
+// Spacing can't be heard, and nor can how an accent is stored, or Romanian's two ways to type ș and
+// ț.
 pub fn as_spoken(speech: Str) -> Text {
-  spaced = speech.words().list().join(" ")
+  spaced = unicode.words(unicode.nfc(speech)).join(" ")
   spaced.replace("ş", "ș").replace("ţ", "ț").replace("Ş", "Ș").replace("Ţ", "Ț")
 }

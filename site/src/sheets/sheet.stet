@@ -1,5 +1,6 @@
 // What the two spreadsheets that an auditor loads have in common: rows, and ways to be wrong.
 import csv
+import unicode
 
 pub type Sheet = page | log
 
@@ -49,11 +50,12 @@ pub fn read_rows(sheet: Sheet, text: Str, required: [Str]) -> List<Row> {
   while advance(sheet, edit reader) {
     var row = Row { sheet, line: reader.line, cells: Map() }
     for at, cell in reader.row {
-      if cell.is_blank() { continue }
+      trimmed = unicode.trim(cell)
+      if trimmed.is_empty() { continue }
 
       // A cell with no column is usually the rest of some speech that was split at a comma.
       column = columns.get(at) else fail row.problem(:not_csv)
-      row.cells[column] = cell.trim()
+      row.cells[column] = trimmed
     }
 
     if row.cells.size > 0 { rows.push(row) }
@@ -67,7 +69,7 @@ fn advance(sheet: Sheet, edit reader: csv.Reader) -> Bool {
   reader.next() catch e { fail Problem { sheet, line: e.line, fault: :not_csv } }
 }
 
-fn column_name(cell: Text) -> Text { cell.trim().lower_ascii() }
+fn column_name(cell: Text) -> Text { unicode.trim(cell).lower_ascii() }
 
 // Tells from a file's first row which of the two sheets it is.
 pub fn Sheet.recognize(text: Str) -> Sheet? {
