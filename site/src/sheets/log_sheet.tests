@@ -63,3 +63,13 @@ test "in any kind of field, an arrow that stays there is typing and not a way ou
   keys = read_session("id,role\nfield,{role}\nend,link", log).steps.filter_map(step => step.key)
   expect keys == [:other("Down"), :move(:next(:element)), :move(:previous(:element))]
 }
+
+fn pasted(rows: [Text]) -> List<Step> {
+  read_session("id\trole\na\ttextbox", "time\tkey\telement\tspeech\n{rows.join("\n")}").steps
+}
+
+test "a quotation mark in a pasted cell is just a quotation mark" {
+  typing = pasted(["0\t\"\ta\tghilimele", "1\tx\ta\tics", "2\t\"\ta\tghilimele"])
+  expect typing.map(step => step.speech) == ["ghilimele", "ics", "ghilimele"]
+  expect pasted(["0\t\ta\tȘcoala \"Ion Creangă\""])[0].speech == "Școala \"Ion Creangă\""
+}
