@@ -73,3 +73,28 @@ test "a quotation mark in a pasted cell is just a quotation mark" {
   expect typing.map(step => step.speech) == ["ghilimele", "ics", "ghilimele"]
   expect pasted(["0\t\ta\tȘcoala \"Ion Creangă\""])[0].speech == "Școala \"Ion Creangă\""
 }
+
+table Cell | text: Str {
+  plain    | "Liceul"
+  inner    | "Liceul \"Unirea\", link"
+  leading  | "\"Unirea\", link"
+  opening  | "\"Unirea"
+  closing  | "Unirea\""
+  lone     | "\""
+}
+
+type Cells = List<(Cell, Cell)> where it.size > 0
+
+// A spreadsheet quotes a cell like this in a file, but on the clipboard only if it has two lines.
+fn quoted(text: Str) -> Text { "\"{text.replace("\"", "\"\"")}\"" }
+
+test "cells between tabs read back as they were, whether they're copied or saved" (cells: Cells) {
+  copied = pasted(cells.map(((key, speech)) => "0\t{key.text}\ta\t{speech.text}"))
+  expect copied.map(step => step.key) == cells.map(((key, _)) => some(Key.other(key.text)))
+  expect copied.map(step => step.speech) == cells.map(((_, speech)) => "{speech.text}")
+
+  saved =
+    pasted(cells.map(((key, speech)) => "0\t{quoted(key.text)}\ta\t{quoted("{speech.text}\nx")}"))
+  expect saved.map(step => step.key) == copied.map(step => step.key)
+  expect saved.map(step => step.speech) == copied.map(step => "{step.speech}\nx")
+}
