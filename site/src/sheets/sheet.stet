@@ -37,7 +37,8 @@ pub fn Row.problem(self, take fault: Fault) -> Problem {
 }
 
 pub fn read_rows(sheet: Sheet, text: Str, required: [Str]) -> List<Row> {
-  var reader = csv.reader(text, csv.guess_separator(text))
+  (strict, separator) = as_strict_csv(text)
+  var reader = csv.reader(strict, separator)
   if not advance(sheet, edit reader) { fail Problem { sheet, line: 1, fault: :no_rows } }
   columns = reader.row.map(column_name)
   for name in required {
@@ -65,6 +66,17 @@ pub fn read_rows(sheet: Sheet, text: Str, required: [Str]) -> List<Row> {
   rows
 }
 
+// A spreadsheet puts tabs between the cells that it copies, and may leave their quotation marks as
+// they are. So if a mark is never closed, or would hold a tab inside a cell, they're all just text.
+fn as_strict_csv(text: Str) -> (Text, csv.Separator) {
+  // Such marks would also mislead a guess from any row but the first.
+  (header, _) = unicode.trim(text).cut('\n')
+  if csv.guess_separator(header) != '\t' { return (text, csv.guess_separator(text)) }
+  quoted = csv.repair(text, '\t', csv.Leniency { quotes: :allow_stray })
+  fits = (csv.rows(quoted, '\t').all(row => not row.any(cell => cell.has('\t')))) catch _ { false }
+  (if fits { quoted } else { csv.repair(text, '\t', csv.Leniency { quotes: :off }) }, '\t')
+}
+
 fn advance(sheet: Sheet, edit reader: csv.Reader) -> Bool {
   reader.next() catch e { fail Problem { sheet, line: e.line, fault: :not_csv } }
 }
@@ -73,7 +85,8 @@ fn column_name(cell: Text) -> Text { unicode.trim(cell).lower_ascii() }
 
 // Tells from a file's first row which of the two sheets it is.
 pub fn Sheet.recognize(text: Str) -> Sheet? {
-  var reader = csv.reader(text, csv.guess_separator(text))
+  (strict, separator) = as_strict_csv(text)
+  var reader = csv.reader(strict, separator)
   _ = reader.next() catch _ { return none }
   columns = reader.row.map(column_name)
   if columns.has("time") { :log } else if columns.has("role") { :page } else { none }
@@ -81,4 +94,6 @@ pub fn Sheet.recognize(text: Str) -> Sheet? {
 
 expect Sheet.recognize("ID;Role\na;link") == :page
 expect Sheet.recognize("time,key\n") == :log
+expect Sheet.recognize("\r\nid\trole\tnotes, if any\r\n") == :page
+expect Sheet.recognize("id,\trole\na,\tlink") == :page
 expect Sheet.recognize("") is none
