@@ -78,3 +78,7 @@ test "an element can't be inside itself, or a container that has ended" {
     ..,
   }
 }
+
+test "a page with a list of definitions is read" {
+  expect read_page("id,role\na,term\nb,definition").size == 2
+}
