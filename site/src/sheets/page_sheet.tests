@@ -82,3 +82,21 @@ test "an element can't be inside itself, or a container that has ended" {
 test "a page with a list of definitions is read" {
   expect read_page("id,role\na,term\nb,definition").size == 2
 }
+
+// Every role in WAI-ARIA 1.2 that an author may use.
+const aria_roles = """
+  alert alertdialog application article banner blockquote button caption cell checkbox code
+  columnheader combobox complementary contentinfo definition deletion dialog directory document
+  emphasis feed figure form generic grid gridcell group heading img insertion link list listbox
+  listitem log main marquee math menu menubar menuitem menuitemcheckbox menuitemradio meter
+  navigation none note option paragraph presentation progressbar radio radiogroup region row rowgroup
+  rowheader scrollbar search searchbox separator slider spinbutton status strong subscript
+  superscript switch tab table tablist tabpanel term textbox time timer toolbar tooltip tree treegrid
+  treeitem
+  """
+
+test "every ARIA role is read" {
+  for role in aria_roles.words() {
+    expect read_page("id,role,level\na,{role},2")[0].role == role
+  }
+}
