@@ -14,7 +14,9 @@ const item_roles = "radio tab menuitem menuitemcheckbox menuitemradio treeitem o
 const other_roles = """
   text paragraph img image figure caption list listitem table row cell columnheader rowheader grid
   gridcell group radiogroup option article document application alert status note log timer tooltip
-  progressbar meter separator toolbar tablist tabpanel menu menubar tree blockquote generic
+  progressbar meter separator toolbar tablist tabpanel menu menubar tree blockquote generic code
+  definition deletion directory emphasis feed insertion marquee math none presentation rowgroup
+  scrollbar strong subscript superscript term time treegrid
   """
 
 pub fn read_page(text: Str) -> List<Element> {
