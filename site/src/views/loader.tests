@@ -63,3 +63,12 @@ test "a forgotten session leaves nothing behind" {
   tab.click("Load a session")
   expect tab.value("Session log") == ""
 }
+
+test "sheets that are still being mended outlast a change of language" {
+  tab = open_tab("/")
+  load(tab, small_page, small_log + "\n3;Tab;c;")
+  tab.press("escape")
+  tab.click("Română")
+  tab.click("Încarcă o sesiune")
+  expect tab.value("Ordinea elementelor") == small_page
+}
