@@ -1,4 +1,4 @@
-import test_tabs { css, open_tab }
+import test_tabs { BrowserTab, css, open_tab, role }
 import ./helpers { load }
 
 with test_tabs
@@ -71,4 +71,35 @@ test "sheets that are still being mended outlast a change of language" {
   tab.click("Română")
   tab.click("Încarcă o sesiune")
   expect tab.value("Ordinea elementelor") == small_page
+}
+
+type Field = title | page | log
+
+test "whatever is put in the form is there after a reload, until it's forgotten" {
+  (field, has_session) = (each(Field.title, :page, :log), each(false, true))
+  label = match field {
+    :title => "Name of the task"
+    :page => "Element order"
+    :log => "Session log"
+  }
+
+  tab = open_tab("/")
+  if has_session { load(tab, small_page, small_log) }
+  tab.click(role(:button, "Load a session"))
+  tab.type(label, "half done")
+  form = form_of(tab)
+  tab.reload()
+  tab.click(role(:button, "Load a session"))
+  expect form_of(tab) == form and form.has("half done")
+
+  if not has_session { return }
+  tab.click("Forget my session")
+  tab.click("Remove")
+  tab.reload()
+  tab.click(role(:button, "Load a session"))
+  expect form_of(tab) == ["", "", ""]
+}
+
+fn form_of(tab: BrowserTab) -> List<Text> {
+  ["Name of the task", "Element order", "Session log"].map(label => tab.value(label))
 }
