@@ -23,7 +23,8 @@ It's written in Stet, whose pages are experimental, and has been tried only in C
 - **Any two controls** finds a route between elements, whether or not the listener reached them.
 - **Print** makes a report of what's showing.
 - **Load a session** takes two sheets, as UTF-8 CSV files or pasted cells. The last session is kept
-  in the browser until it's forgotten. [site/src/samples](site/src/samples) has examples.
+  in the browser until it's forgotten, and sheets that haven't been measured until the tab is closed.
+  [site/src/samples](site/src/samples) has examples.
 
 The **element order** has a row for each element of one page, in reading order.
 

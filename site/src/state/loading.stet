@@ -1,28 +1,41 @@
-// The sheets that an auditor is loading. They outlast the dialog, so closing it loses nothing.
+// The sheets that an auditor is loading. They last as long as the tab, so closing the dialog,
+// reloading or changing the language loses nothing.
+import json { Json }
+import storage
 import ../samples/samples { Sample }
 import ../sheets/sheet { Problem, Sheet }
 import ../sheets/source { Source }
 import ./opening
 import ./study
 
+// It's none until the form is changed, so looking at the saved session leaves no copy of it.
+data Unmeasured is Json { source: Source? = none }
+
+live unmeasured = storage.slot("unmeasured", Unmeasured {}, area: :session)
+
+pub live draft = @unmeasured.value.source else study.own_source
 pub var is_open = false
-pub var draft = Source {}
 pub var problem: Problem? = none
 pub var refused_files = List<Text>()
 
 pub fn begin() {
-  if @draft == Source {} { @draft = study.own_source }
+  if @draft == Source {} { drop_changes() }
   @refused_files.clear()
   @is_open = true
 }
 
 pub fn close() { @is_open = false }
-pub fn set_title(title: Str) { @draft.title = title }
+pub fn set_title(title: Str) { set_draft(Source { ..@draft, title }) }
 
 pub fn set_sheet(sheet: Sheet, text: Str) {
-  if sheet == :page { @draft.page = text } else { @draft.log = text }
+  var changed = @draft
+  if sheet == :page { changed.page = text } else { changed.log = text }
+  set_draft(changed)
   @problem = none
 }
+
+fn set_draft(take source: Source) { @unmeasured.set(Unmeasured { source }) }
+fn drop_changes() { @unmeasured.set(Unmeasured {}) }
 
 pub fn fill_with_sample() {
   set_sheet(:page, Sample.before.source().page)
@@ -49,12 +62,14 @@ pub fn finish() {
     return
   }
 
+  drop_changes()
   close()
 }
 
 pub fn forget() {
   study.forget_own()
-  (@draft, @problem) = (Source {}, none)
+  drop_changes()
+  @problem = none
   if study.origin is :own(_) { opening.open_sample(:before) }
   close()
 }

@@ -76,6 +76,7 @@ test "sheets that are still being mended outlast a change of language" {
 type Field = title | page | log
 
 test "whatever is put in the form is there after a reload, until it's forgotten" {
+  set_time_limit(120s)
   (field, has_session) = (each(Field.title, :page, :log), each(false, true))
   label = match field {
     :title => "Name of the task"
@@ -102,4 +103,25 @@ test "whatever is put in the form is there after a reload, until it's forgotten"
 
 fn form_of(tab: BrowserTab) -> List<Text> {
   ["Name of the task", "Element order", "Session log"].map(label => tab.value(label))
+}
+
+test "the form follows another tab's session, unless it has changes of its own" {
+  set_time_limit(120s)
+  (one, other) = (open_tab("/"), open_tab("/"))
+  load(one, small_page, small_log)
+  load(other, small_page, small_log + "\n3;Tab;a;")
+  one.click(role(:button, "Load a session"))
+  expect form_of(one) == ["", small_page, small_log + "\n3;Tab;a;"]
+  one.type("Name of the task", "mine")
+  load(other, small_page, small_log)
+  expect form_of(one) == ["mine", small_page, small_log + "\n3;Tab;a;"]
+}
+
+test "sheets can be loaded and measured when nothing can be saved" {
+  tab = open_tab("/")
+  tab.set_storage_full(true)
+  load(tab, small_page, small_log)
+  expect tab.texts(css("h1 b")) == ["2.5 s", "1 key"]
+  tab.click(role(:button, "Load a session"))
+  expect form_of(tab) == ["", small_page, small_log]
 }
