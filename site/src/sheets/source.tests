@@ -225,3 +225,9 @@ test "landing at the top is sudden after any key that goes down, and none that g
     expect going_down.findings.map(finding => finding.mark()) == [Mark.sudden_return]
   }
 }
+
+test "a page as long as a tax code is measured without a wait" {
+  parts = [Part.title] + List.filled(60_000, Part.text) + [Part.link]
+  audit = Source { page: page_sheet(parts), log: "time;key;element;speech\n0;;e0" }.audit()
+  expect audit.route(0, 60_000)?.hops.size == 2
+}
