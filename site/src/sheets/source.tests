@@ -231,3 +231,11 @@ test "a page as long as a tax code is measured without a wait" {
   audit = Source { page: page_sheet(parts), log: "time;key;element;speech\n0;;e0" }.audit()
   expect audit.route(0, 60_000)?.hops.size == 2
 }
+
+test "a long page is measured without a wait, whatever it's made of" {
+  role = each("link", "heading", "navigation", "dialog")
+  var page = "id;role;level\n"
+  for place in 0..60_000 { page.add("e{place};{role};2\n") }
+  audit = Source { page, log: "time;key;element;speech\n0;;e0" }.audit()
+  expect audit.route(1, 0)?.hops.size == if role == "dialog" { none } else { some(1) }
+}
