@@ -1,5 +1,5 @@
 // Every move that a page allows, worked out once, so that a search needn't scan the page again.
-import ./moves { Move, all_moves, allows, destination }
+import ./moves { Move, all_moves, allows, destinations, is_destination }
 import ./structure { Element }
 
 // One key press.
@@ -24,13 +24,19 @@ pub spec fn are_exits(page: [Element], from: Int, hops: [Hop]) -> Bool {
 pub fn Atlas.new(take page: List<Element>) -> Atlas {
   claim result.page == page
 
+  by_move = all_moves.map(move => destinations(page, move))
   var exits = List<List<Hop>>()
-  for from in 0..page.size { exits.push(exits_from(page, from)) }
+  for from in 0..page.size {
+    exits.push(exits_from(page, from, by_move.map(places => places[from])))
+  }
+
   Atlas { page, exits }
 }
 
-fn exits_from(page: [Element], from: Size) -> List<Hop> {
-  require from < page.size
+// `places` has each move's destination.
+fn exits_from(page: [Element], from: Size, places: [Size?]) -> List<Hop> {
+  proved require places.size == all_moves.size
+  proved require every at, move in all_moves { is_destination(page, from, move, places[at]) }
   claim are_exits(page, from, result)
 
   var hops = List<Hop>()
@@ -43,7 +49,7 @@ fn exits_from(page: [Element], from: Size) -> List<Hop> {
       }
     }
 
-    if destination(page, from, move) is some(to) { hops.push(Hop { from, move, to }) }
+    if places[at] is some(to) { hops.push(Hop { from, move, to }) }
   }
 
   hops

@@ -96,6 +96,75 @@ pub fn destination(page: [Element], from: Size, move: Move) -> Size? {
   none
 }
 
+// The place is where the page allows the move to go, or none if it allows it nowhere.
+pub spec fn is_destination(page: [Element], from: Int, move: Move, place: Size?) -> Bool {
+  (if place is some(to) { allows(page, from, move, to) }) and every to: Size {
+    if allows(page, from, move, to) { place == to }
+  }
+}
+
+// A move's destination from every place. Scanning from each in turn is too slow for a long page.
+pub fn destinations(page: [Element], move: Move) -> List<Size?> {
+  claim result.size == page.size
+  claim every from in 0..page.size { is_destination(page, from, move, result[from]) }
+
+  match move {
+    :next(stop) => stops_below(page, stop)
+    :previous(stop) => stops_above(page, stop)
+    else => List.filled_by(page.size, from => destination(page, from, move))
+  }
+}
+
+fn stops_below(page: [Element], stop: Stop) -> List<Size?> {
+  claim result.size == page.size
+  claim every from in 0..page.size { is_destination(page, from, :next(stop), result[from]) }
+
+  var found: List<Size?> = List.filled(page.size, none)
+  var nearest = Map<Size?, Size>()  // In each dialog, and outside them all.
+  for from in reverse 0..page.size {
+    invariant found.size == page.size
+    invariant every done in from..page.size { is_destination(page, done, :next(stop), found[done]) }
+
+    invariant every dialog, to in nearest {
+      from <= to < page.size and stop.finds(page[to], dialog)
+    }
+
+    invariant every other in from..page.size {
+      if looks_for(stop, page[other]) {
+        nearest.get(page[other].dialog) is some(to) and to <= other
+      }
+    }
+
+    dialog = page[from].dialog
+    found[from] = nearest.get(dialog)
+    if stop.finds(page[from], dialog) { nearest[dialog] = from }
+  }
+
+  found
+}
+
+fn stops_above(page: [Element], stop: Stop) -> List<Size?> {
+  claim result.size == page.size
+  claim every from in 0..page.size { is_destination(page, from, :previous(stop), result[from]) }
+
+  var found = List<Size?>(), nearest = Map<Size?, Size>()
+  for from, element in page {
+    invariant found.size == from
+    invariant every done in 0..from { is_destination(page, done, :previous(stop), found[done]) }
+    invariant every dialog, to in nearest { to < from and stop.finds(page[to], dialog) }
+    invariant every other in 0..from {
+      if looks_for(stop, page[other]) {
+        nearest.get(page[other].dialog) is some(to) and other <= to
+      }
+    }
+
+    found.push(nearest.get(element.dialog))
+    if stop.finds(element, element.dialog) { nearest[element.dialog] = from }
+  }
+
+  found
+}
+
 fn target_of(page: [Element], place: Size) -> Size? {
   target = try (try page.get(place)).target
   if target < page.size { target } else { none }
