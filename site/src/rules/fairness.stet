@@ -109,13 +109,6 @@ pub proof fn no_wrong_repeat(audit: Audit, at: Size) {
   claim if every step in steps { as_spoken(step.speech) returns _ } {
     was_finished or audit.repeated_ms[at] == 0 or audit.repeated_ms[at] < steps[at].length_ms
   }
-
-  prove every earlier in 0..at {
-    (heard, whole) = (audit.heard_ms[earlier], steps[earlier].length_ms)
-    if heard < whole and steps[at].length_ms > 0 {
-      heard * steps[at].length_ms / whole < steps[at].length_ms
-    }
-  }
 }
 
 spec fn behaves(session: Session) -> Bool {

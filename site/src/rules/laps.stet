@@ -44,6 +44,7 @@ pub fn next_lap(session: Session, start: Size) -> Lap? {
       }
     }
 
+    // No lap has closed yet, so the one that's found is the first.
     invariant every closing in start..at {
       every first in start..closing { not is_lap(session, first, closing) }
     }

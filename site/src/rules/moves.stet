@@ -122,7 +122,7 @@ fn stops_below(page: [Element], stop: Stop) -> List<Size?> {
   var found: List<Size?> = List.filled(page.size, none)
   var nearest = Map<Size?, Size>()  // In each dialog, and outside them all.
   for from in reverse 0..page.size {
-    invariant found.size == page.size
+    // `nearest` holds the first stop that's below here, for each dialog that has one.
     invariant every done in from..page.size { is_destination(page, done, :next(stop), found[done]) }
 
     invariant every dialog, to in nearest {
@@ -149,8 +149,6 @@ fn stops_above(page: [Element], stop: Stop) -> List<Size?> {
 
   var found = List<Size?>(), nearest = Map<Size?, Size>()
   for from, element in page {
-    invariant found.size == from
-    invariant every done in 0..from { is_destination(page, done, :previous(stop), found[done]) }
     invariant every dialog, to in nearest { to < from and stop.finds(page[to], dialog) }
     invariant every other in 0..from {
       if looks_for(stop, page[other]) {

@@ -95,7 +95,6 @@ proof fn one_gets_further(steps: [Step], heard_ms: [Size], best: Size, at: Size)
   }
 
   (before, now) = (steps[best].length_ms, steps[at].length_ms)
-  proof quotient_bound(heard_ms[best] * now, before, heard_ms[at])
   is_further = known_ms(steps, heard_ms, best, at) < heard_ms[at]
   prove every step in steps {
     (from_best, from_at) =
@@ -115,6 +114,8 @@ proof fn shares_keep_order(part: Int, whole: Int, other_part: Int, other_whole: 
   }
 
   if part * other_whole > other_part * whole { return }
+
+  // Multiply through by both wholes, swap one fraction for the other, and divide back.
   share = part * length / whole
   proof mul_monotonic(share * whole, part * length, other_whole)
   proof mul_monotonic(part * other_whole, other_part * whole, length)
