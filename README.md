@@ -12,6 +12,33 @@ It's written in Stet, whose pages are experimental, and has been tried only in C
     stet prove
     stet release        # writes the site to site/dist
 
+## Questions for the owner
+
+The spec leaves these open. The first three can tell a client something unfair, so settle them
+before a report is relied on.
+
+1. **Is every Esc or F6 in a loop an attempt to leave?** Today it is. But NVDA also uses Esc to
+   leave a field's focus mode, so someone who tabs round a sound dialog and does that in two fields
+   gets "Trap", even if their next Esc closes it. The first Esc in a field could be left out, or any
+   loop that Esc ends, at the cost of missing some real traps.
+2. **Should a route count the key that leaves a field?** Today the reader is taken to stay in browse
+   mode, so H from a search box is one key. With NVDA's usual settings it's two.
+3. **Should the element order be able to give a Tab order of its own?** Today it can't, so on such a
+   site a route's Tabs may be wrong, and Tab going round may show as a sudden return.
+4. **Should more be called a trap?** These aren't today:
+   - Failed Escs with no lap.
+   - A banner that pulls the focus back to the page's first control. It shows as sudden returns.
+   - A ring with both the first control and the last. It reads "Nothing held them", however many
+     controls it skipped and Escs failed.
+5. **Should a route use Ctrl+Home, or go round the page's end?** Today it doesn't, so the shortest
+   way can have more keys than the way taken.
+6. **Where does the top end?** Today it's at the first control. If a long text comes before that,
+   being thrown back to its start isn't a sudden return, and can show as a loop.
+7. **Should `stopped` lengthen an estimate?** Today speech with no duration ends when its estimate
+   does, even if the log has it silenced later.
+8. **Should an unknown or repeated column be refused?** Today a misspelled `stopped` is ignored, and
+   of two cells under the same name the last is used.
+
 ## Using it
 
 - **The timeline** runs across in time and down through the page. Zoom with the buttons, a double
@@ -30,8 +57,8 @@ The **element order** has a row for each element of one page, in reading order.
 
 | Column | Holds |
 |-|-|
-| `id`, `role` | A unique id, and an ARIA role or `text`. Only these two are required. |
-| `name`, `level` | Its name, and a heading's level. |
+| `id`, `role` | A unique id, and an ARIA role or `text`. Only these two columns are required. |
+| `name`, `level` | Its name, and the level that each heading needs. |
 | `inside` | The id of the element that contains it. A `dialog` is taken to be modal. |
 | `target` | The id that Enter leads to, as for a skip link. For a dialog, where Esc leads. |
 | `focusable` | `yes` or `no`, if Tab doesn't treat it as its role suggests. |
@@ -50,9 +77,10 @@ The **session log** has a row for each key, in order of time.
 ## The rules, and how they're checked
 
 The proofs begin at a session that has been read, and end at the figures, routes and findings that
-the views are given. **Reading the sheets** is only tested, including which roles are controls or
-landmarks and which keys are typing. So is **all that's drawn, worded or spoken**, including the
-count of each kind of finding and the rounding of times. No proof says that the page can't panic.
+the views are given. **Reading the sheets** is only tested, including which roles are controls,
+landmarks or a widget's items, and which keys are typing or go backward. So is **all that's drawn,
+worded or spoken**, including the count of each kind of finding and the rounding of times. No proof
+says that the page can't panic.
 
 ### The shortest route uses only moves that the page allows, with an exact key count
 
@@ -106,10 +134,8 @@ leads out, and was still in it at their next key or the log's end. These aren't 
 - A click or typing is never an attempt, and going round with one key is never a trap.
 - A key that travels has only failed if it stopped short of where the page says it leads.
 - If the page has controls outside its dialogs, a trap kept the listener from one of them throughout.
-- A log in which every step went where the page says has no loop, trap or sudden return.
-
-Attempts with no lap aren't a finding, so Esc pressed twice in a dialog that the listener never went
-round isn't called a trap.
+- A log that has only moves, each of which went where the page says, has no loop, trap or sudden
+  return. That leaves out any log with typing, a click or a row that has no key.
 
 ### Repeated blocks and sudden returns
 
@@ -122,10 +148,8 @@ all heard before in that order begin inside a block, and no two blocks overlap.
 A **sudden return** lands at or above the page's first control from lower down, other than by
 Ctrl+Home, a click, a backward key, an arrow among a widget's items, a key that the page says leads
 there or running off the page's end. Ctrl+Home, a key that leads there or a Tab off the end may take
-effect in a later row that has no key. The element order is
-taken as the Tab order, so a site with an order of its own can show a return where Tab goes round.
-The backward keys include Shift with any letter, Left, Home and Page Up. Which keys those are is only
-tested.
+effect in a later row that has no key. The backward keys include Shift with any letter, Left, Home
+and Page Up.
 *Proved:* the returns are exactly those steps, once each, with the place that was lost and the first
 step that was that far down again.
 

@@ -13,8 +13,8 @@ spec fn is_called_trap(audit: Audit, found: Loop) -> Bool {
   audit.findings.has(Finding.focus_loop(found)) and Finding.focus_loop(found).mark() == :trap
 }
 
-// A trap rests on two different presses. None of them is a click or typing, closed a dialog, or
-// moved as the page says that it should.
+// A trap rests on two different presses. None of them is a click or typing, or closed a dialog, and
+// none but an Escape moved as the page says that it should.
 pub proof fn no_trap_without_failed_keys(audit: Audit, found: Loop) {
   require is_called_trap(audit, found)
 

@@ -55,7 +55,8 @@ pub fn Key.named(name: Str) -> Key {
   }
 }
 
-// Shift with a letter goes to the previous link, button, table and so on.
+// Shift with a letter goes to the previous link, button and so on, and with F3 to the previous
+// match. The rest go back whatever is held with them.
 fn goes_back(plain: Str) -> Bool {
   if plain.strip_prefix("shift+") is some(rest) and rest.size == 1 { return true }
   (before, after) = plain.cut_last('+')

@@ -123,8 +123,7 @@ proof fn shares_keep_order(part: Int, whole: Int, other_part: Int, other_whole: 
   proof quotient_bound(other_part * length, other_whole, share)
 }
 
-// Spacing can't be heard, and nor can how an accent is stored, or Romanian's two ways to type ș and
-// ț.
+// Nobody hears spacing, how an accent is stored, or which of Romanian's two ș and ț was typed.
 pub fn as_spoken(speech: Str) -> Text {
   spaced = unicode.words(unicode.nfc(speech)).join(" ")
   spaced.replace("ş", "ș").replace("ţ", "ț").replace("Ş", "Ș").replace("Ţ", "Ț")
