@@ -1,3 +1,4 @@
+import ../sheets/log_sheet { read_session }
 import ./keys { Key }
 import ./session { Session, Step }
 import ./structure { Element, Level }
@@ -46,6 +47,44 @@ pub fn walk(line: Str) -> Session {
   }
 
   session_of(page, steps)
+}
+
+// A page with a cookie banner at its top, some fields, and a dialog that has two more.
+pub const form_sheet = """
+  id;role;name;level;inside;target
+  yes;button;Accept
+  no;button;Refuse
+  home;link;Home
+  find;searchbox;Search
+  n1;link;News
+  n2;link;Taxes
+  title;heading;Apply;1
+  name;textbox;Name
+  hint;text;Hint
+  cnp;textbox;CNP
+  open;button;Address;;;street
+  help;heading;Help;2
+  faq;link;FAQ
+  legal;link;Legal
+  box;dialog;Address;;;open
+  street;textbox;Street;;box
+  city;textbox;City;;box
+  save;button;Save;;box
+  """
+
+// The log sheet for a line like `walk`'s.
+pub fn log_sheet(line: Str) -> Text {
+  var sheet = "time;key;element;speech;duration\n"
+  for second, word in line.words().list() {
+    (key, some(id)) = word.cut(':') else panic("a step needs a colon")
+    sheet.add("{second};{key};{id};{id};0.5\n")
+  }
+
+  sheet
+}
+
+pub fn walk_form(line: Str) -> Session {
+  read_session(form_sheet, log_sheet(line)) catch _ { panic("the line isn't a log of the form") }
 }
 
 // A step for each phrase in a line such as "a,b,a", which takes a second in full.

@@ -1,8 +1,11 @@
-import ./fixtures { walk }
+import ./fixtures { walk, walk_form }
+
+fn loops_in(line: Str) -> List<Text> { loops_of(walk(line)) }
+fn loops_on_form(line: Str) -> List<Text> { loops_of(walk_form(line)) }
 
 // Each loop's first and last steps, and the steps that failed to leave it.
-fn loops_in(line: Str) -> List<Text> {
-  find_loops(walk(line)).map(found => {
+fn loops_of(session: Session) -> List<Text> {
+  find_loops(session).map(found => {
     name = if found.is_trap() { "trap" } else { "loop" }
     "{name} {found.first}-{found.last}{found.failed_exits.map(at => " !{at}").join("")}"
   })
@@ -105,4 +108,15 @@ test "a key that skips a control, on its way through the ring, hasn't failed to 
 
 test "a banner at the page's end that pulls the focus back from the top can be a trap" {
   expect loops_in(":pay Tab:legal Tab:home :pay Esc:pay Esc:pay") == ["trap 0-5 !4 !5"]
+}
+
+test "leaving two fields on the way round a sound dialog is no trap" {
+  line = ":open Enter:street Esc:street Tab:city Esc:city Tab:save Tab:street Tab:city Tab:save"
+  expect loops_on_form("{line} Esc:open") == ["loop 1-8"]
+}
+
+test "on a field, only the Escapes after the first are attempts" {
+  lap = ":open Enter:street Tab:city Tab:save Tab:street"
+  expect loops_on_form("{lap} Esc:street Esc:street Esc:street Click:faq") == ["trap 1-7 !6 !7"]
+  expect loops_on_form("{lap} Esc:street Esc:street Click:faq") == ["loop 1-6 !6"]
 }
