@@ -58,6 +58,25 @@ pub proof fn no_trap_by_keys_that_got_through(audit: Audit, found: Loop) {
   }
 }
 
+// Coming to a field, or using it, may put the listener inside it. So an Escape there is only held
+// against a site if their last key was an Escape too, and hadn't brought them from somewhere else.
+pub proof fn no_attempt_by_leaving_a_field(audit: Audit, found: Loop, at: Size) {
+  require audit.findings.has(Finding.focus_loop(found)) and found.failed_exits.has(at)
+
+  spec session = audit.session
+  spec steps = session.steps
+  claim if steps[at].key is some(:move(:escape)) and session.element_at(at - 1).is_field {
+    any last in 0..at {
+      session.settled(last) == at - 1
+        and steps[last].key is some(:move(:escape))
+        and (last == 0 or steps[last - 1].place == steps[at - 1].place)
+    }
+  }
+
+  prove is_loop(session, found)
+  prove is_attempt(session, found.lap, at)
+}
+
 // Someone who only went round with one key, however many times, wasn't trapped.
 pub proof fn no_trap_by_one_key(audit: Audit, found: Loop) {
   require is_called_trap(audit, found)

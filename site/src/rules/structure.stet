@@ -10,10 +10,11 @@ pub data Element {
   name: Text,
   kind: Kind = :plain,
   is_focusable: Bool = false,
-  is_item: Bool = false,  // It's in a menu, a radio group or the like, whose arrows may go round.
-  parent: Size? = none,   // The place of the element that this one is directly inside.
-  dialog: Size? = none,   // The place of the modal dialog that it belongs to, which may be itself.
-  target: Size? = none,   // Where Enter leads or, for a dialog, where Escape does.
+  is_field: Bool = false,  // It takes letters and arrows for itself, until Escape leaves it.
+  is_item: Bool = false,   // It's in a menu, a radio group or the like, whose arrows may go round.
+  parent: Size? = none,    // The place of the element that this one is directly inside.
+  dialog: Size? = none,    // The place of the modal dialog that it belongs to, which may be itself.
+  target: Size? = none,    // Where Enter leads or, for a dialog, where Escape does.
 }
 
 pub fn Element.label(self) -> Str {

@@ -53,10 +53,8 @@ fn read_key(name: Str, from: Element, to: Element) -> Key? {
   if name.is_empty() { return none }
   key = Key.named(name)
   :move(:next(stop) | :previous(stop)) = key else return key
-  is_in_field =
-    from.role is "textbox" | "searchbox" | "combobox" | "listbox" | "spinbutton" | "slider"
   has_jumped = from.id != to.id and stop.finds(to, from.dialog)
-  if is_in_field and not key.is_tab() and not has_jumped { :other(name) } else { key }
+  if from.is_field and not key.is_tab() and not has_jumped { :other(name) } else { key }
 }
 
 // An empty cell means that the listener stayed where they were.

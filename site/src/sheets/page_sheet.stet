@@ -9,6 +9,8 @@ const control_roles = """
   menuitem menuitemcheckbox menuitemradio treeitem
   """
 
+const field_roles = "textbox searchbox combobox listbox spinbutton slider"
+
 const item_roles = "radio tab menuitem menuitemcheckbox menuitemradio treeitem option gridcell"
 
 const other_roles = """
@@ -47,6 +49,7 @@ fn read_element(row: Row, above: [Element], places: Map<Text, Size>) -> Element 
     name: row.cell("name"),
     kind,
     is_focusable: read_yes_or_no(row, "focusable") else is_among(role, control_roles),
+    is_field: is_among(role, field_roles),
     is_item: is_among(role, item_roles),
     parent,
     dialog: if kind == :dialog {

@@ -100,3 +100,10 @@ test "every ARIA role is read" {
     expect read_page("id,role,level\na,{role},2")[0].role == role
   }
 }
+
+test "six roles are fields" {
+  expect aria_roles.words()
+      .list()
+      .filter(role => read_page("id,role,level\na,{role},2")[0].is_field)
+    == ["combobox", "listbox", "searchbox", "slider", "spinbutton", "textbox"]
+}

@@ -1,6 +1,7 @@
 // The proofs begin at a Session. These tests begin at the sheets, with a made-up page and listener
 // that share no code with the rules.
 import ../rules/findings { Mark, Stretch }
+import ../rules/fixtures { form_sheet, log_sheet }
 
 type Part = link | text | title | subtitle | landmark
 type Parts = List<Part> where 1 <= it.size <= 9
@@ -153,6 +154,43 @@ test "a dialog that never lets go is a trap just when two keys have tried it" (
   attempts = struggles.count(struggle => struggle is :escape | :next_pane)
   expected: List<Mark> = if tabs < 2 { [] } else if attempts < 2 { [:focus_loop] } else { [:trap] }
   expect Source { page, log }.audit().findings.map(finding => finding.mark()) == expected
+}
+
+type Gesture = tab | back_tab | escape | typing | hearing
+
+test "a dialog that Escape closes has no failed attempt, however often its fields are left" (
+  gestures: List<Gesture>,
+) {
+  controls = ["street", "city", "save"]
+  var line = ":open Enter:street Tab:city Tab:save Tab:street", at = 0, is_inside = true
+  for gesture in gestures {
+    if gesture == :escape and not is_inside {
+      line.add(" Esc:open Enter:street")
+      (at, is_inside) = (0, true)
+      continue
+    }
+
+    if gesture is :tab | :back_tab {
+      at = (at + if gesture == :tab { 1 } else { 2 }) % 3
+    }
+
+    if gesture != :hearing { is_inside = gesture != :escape and controls[at] != "save" }
+    key = match gesture {
+      :tab => "Tab"
+      :back_tab => "Shift+Tab"
+      :escape => "Esc"
+      :typing => "Space"
+      :hearing => ""
+    }
+
+    line.add(" {key}:{controls[at]}")
+  }
+
+  findings = Source { page: form_sheet, log: log_sheet(line) }.audit().findings
+  expect findings.any(finding => finding is :focus_loop(_))
+  for finding in findings {
+    if finding is :focus_loop(found) { expect found.failed_exits.is_empty() }
+  }
 }
 
 // Audits a silent log on a page with a menu, from a line such as ";logo Tab;pay".
