@@ -12,32 +12,19 @@ It's written in Stet, whose pages are experimental, and has been tried only in C
     stet prove
     stet release        # writes the site to site/dist
 
-## Questions for the owner
+## Limits
 
-The spec leaves these open. The first three can tell a client something unfair, so settle them
-before a report is relied on.
-
-1. **Is every Esc or F6 in a loop an attempt to leave?** Today it is. But NVDA also uses Esc to
-   leave a field's focus mode, so someone who tabs round a sound dialog and does that in two fields
-   gets "Trap", even if their next Esc closes it. The first Esc in a field could be left out, or any
-   loop that Esc ends, at the cost of missing some real traps.
-2. **Should a route count the key that leaves a field?** Today the reader is taken to stay in browse
-   mode, so H from a search box is one key. With NVDA's usual settings it's two.
-3. **Should the element order be able to give a Tab order of its own?** Today it can't, so on such a
-   site a route's Tabs may be wrong, and Tab going round may show as a sudden return.
-4. **Should more be called a trap?** These aren't today:
-   - Failed Escs with no lap.
-   - A banner that pulls the focus back to the page's first control. It shows as sudden returns.
-   - A ring with both the first control and the last. It reads "Nothing held them", however many
-     controls it skipped and Escs failed.
-5. **Should a route use Ctrl+Home, or go round the page's end?** Today it doesn't, so the shortest
-   way can have more keys than the way taken.
-6. **Where does the top end?** Today it's at the first control. If a long text comes before that,
-   being thrown back to its start isn't a sudden return, and can show as a loop.
-7. **Should `stopped` lengthen an estimate?** Today speech with no duration ends when its estimate
-   does, even if the log has it silenced later.
-8. **Should an unknown or repeated column be refused?** Today a misspelled `stopped` is ignored, and
-   of two cells under the same name the last is used.
+- **A log doesn't say whether the listener was inside a field.** So the first Esc on one is taken to
+  leave it, even if they were already outside. That can miss a real failed attempt.
+- **The element order is the Tab order.** On a site that has its own, a route's Tabs may be wrong,
+  and Tab going round may show as a sudden return.
+- **A trap needs a lap.** Failed Escs alone aren't one.
+- **The top ends at the first control.** If a long text comes before that, being thrown back to its
+  start isn't a sudden return, and can show as a loop.
+- **`stopped` never lengthens an estimate.** Speech with no duration ends when its estimate does,
+  even if the log has it silenced later.
+- **A block follows its first hearing.** One or two announcements that repeat a different hearing
+  can be left outside it. They still count as heard again.
 
 ## Using it
 
@@ -76,11 +63,13 @@ The **session log** has a row for each key, in order of time.
 
 ## The rules, and how they're checked
 
+A **field** is a textbox, searchbox, combobox, listbox, spinbutton or slider.
+
 The proofs begin at a session that has been read, and end at the figures, routes and findings that
 the views are given. **Reading the sheets** is only tested, including which roles are controls,
-landmarks or a widget's items, and which keys are typing or go backward. So is **all that's drawn,
-worded or spoken**, including the count of each kind of finding and the rounding of times. No proof
-says that the page can't panic.
+fields, landmarks or a widget's items, and which keys are typing or go backward. So is **all that's
+drawn, worded or spoken**, including the count of each kind of finding and the rounding of times. No
+proof says that the page can't panic.
 
 ### The shortest route uses only moves that the page allows, with an exact key count
 
@@ -120,6 +109,7 @@ the elements that they stayed on until their next key, and the rest of any dialo
 A **loop** is a lap with all of that stay in its ring, apart from steps that an earlier loop has. An
 attempt has **failed** if the listener was in the ring, pressed Esc, F6 or a key that the page says
 leads out, and was still in it at their next key or the log's end. These aren't failed attempts:
+- an Esc on a field, unless the key before it was an Esc on that same field;
 - the key that goes round, which is the one that closed the lap and any that turned back during it;
 - an arrow from one item to another in a menu, a radio group or the like;
 - a key that carries on past where the page says it leads, as over a disabled button;
@@ -131,7 +121,8 @@ leads out, and was still in it at their next key or the log's end. These aren't 
 *Proved:*
 - Each loop is such a lap and stay, every lap in the log overlaps a loop, and no two loops overlap.
 - A loop lists exactly its failed attempts, and is marked as a trap just when it has two or more.
-- A click or typing is never an attempt, and going round with one key is never a trap.
+- A click, typing or leaving a field is never an attempt, and going round with one key is never a
+  trap.
 - A key that travels has only failed if it stopped short of where the page says it leads.
 - If the page has controls outside its dialogs, a trap kept the listener from one of them throughout.
 - A log that has only moves, each of which went where the page says, has no loop, trap or sudden
@@ -140,8 +131,7 @@ leads out, and was still in it at their next key or the log's end. These aren't 
 ### Repeated blocks and sudden returns
 
 A **repeated block** is three or more announcements that were heard before in the same order. It
-goes on for as long as it follows the first hearing of its first three, so one or two more that
-repeat a different hearing can be left outside it. They still count as heard again.
+goes on for as long as it follows the first hearing of its first three.
 *Proved:* each block is such a run, and names that first hearing. Any three announcements that were
 all heard before in that order begin inside a block, and no two blocks overlap.
 

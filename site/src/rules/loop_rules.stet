@@ -19,10 +19,29 @@ pub spec fn is_ring(session: Session, lap: Lap, ring: [Size]) -> Bool {
   every place: Size { ring.has(place) == is_in_ring(session, lap, place) }
 }
 
-// The key is Escape, F6, or one that the page says leads out of the ring and that doesn't go
-// round, belong to a widget or travel at least that far.
-pub spec fn is_attempt(session: Session, lap: Lap, at: Int) -> Bool {
+// The key is an Escape on a field, and the key before it wasn't an Escape on that same field.
+pub spec fn leaves_field(session: Session, at: Int) -> Bool {
   if not (0 < at < session.steps.size) { return false }
+  place = session.steps[at - 1].place
+  escapes_on(session, at, place)
+    and session.atlas.page[place].is_field
+    and not any before in 0..at {
+      escapes_on(session, before, place)
+        and every between in before + 1..at { session.steps[between].key is none }
+    }
+}
+
+// The log's first key is taken to have been pressed on its own element.
+spec fn escapes_on(session: Session, at: Int, place: Int) -> Bool {
+  0 <= at < session.steps.size
+    and session.steps[at].key is some(:move(:escape))
+    and session.steps[max(at - 1, 0)].place == place
+}
+
+// The key is Escape, F6, or one that the page says leads out of the ring and that doesn't go
+// round, belong to a widget or travel at least that far. Leaving a field isn't one.
+pub spec fn is_attempt(session: Session, lap: Lap, at: Int) -> Bool {
+  if not (0 < at < session.steps.size) or leaves_field(session, at) { return false }
   key = session.steps[at].key else return false
   key is :move(:escape) | :next_pane
     or (not goes_round(session, lap.first, lap.closing, key)

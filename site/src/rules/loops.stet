@@ -4,7 +4,7 @@ import ./lap_rules { goes_round, is_lap }
 import ./laps { Lap, is_real, next_lap, places_visited, round_keys }
 import ./loop_rules {
   are_failed_exits, comes_in_at, is_attempt, is_failed_exit, is_held, is_in_ring, is_loop, is_ring,
-  is_stay, may_free_tab, rests_outside,
+  is_stay, leaves_field, may_free_tab, rests_outside,
 }
 import ./session { Session }
 
@@ -167,7 +167,7 @@ fn stays_in(session: Session, at: Size, ring: [Size]) -> Bool {
 // The key that goes round is what makes the loop, so it isn't also an attempt to leave.
 fn tries_to_leave(session: Session, at: Size, ring: [Size], going_round: [Key]) -> Bool {
   key = session.steps[at].key else return false
-  if key is :move(:escape) | :next_pane { return true }
+  if key is :move(:escape) | :next_pane { return not is_leaving_field(session, at) }
   landed = session.steps[session.settled(at)].place
   if going_round.has(key) or session.arrows_among_items(at, landed) { return false }
   goal = session.expected_place(at) else return false
@@ -178,6 +178,17 @@ fn tries_to_leave(session: Session, at: Size, ring: [Size], going_round: [Key]) 
     some(:backward) => landed > goal
     none => true
   }
+}
+
+// NVDA takes the first Escape on a field for itself, so the page only hears the ones after it.
+fn is_leaving_field(session: Session, at: Size) -> Bool {
+  require 0 < at < session.steps.size
+  claim result == leaves_field(session, at)
+
+  (steps, escape) = (session.steps, Key.move(:escape))
+  if steps[at].key != escape or not session.element_at(at - 1).is_field { return false }
+  before = steps[..at].find_last_where(step => step.key is not none) else return true
+  steps[before].key != escape or steps[max(before - 1, 0)].place != steps[at - 1].place
 }
 
 // Some widgets let go at Escape without moving the focus. So if Tab gets out in the end, the log

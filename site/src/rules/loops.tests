@@ -120,3 +120,11 @@ test "on a field, only the Escapes after the first are attempts" {
   expect loops_on_form("{lap} Esc:street Esc:street Esc:street Click:faq") == ["trap 1-7 !6 !7"]
   expect loops_on_form("{lap} Esc:street Esc:street Click:faq") == ["loop 1-6 !6"]
 }
+
+test "an announcement between two Escapes doesn't put the listener back in the field, but a key does" {
+  lap = ":open Enter:street Tab:city Tab:save Tab:street"
+  expect loops_on_form("{lap} Esc:street :street Esc:street") == ["loop 1-7 !7"]
+  expect loops_on_form("{lap} Esc:street Space:street Esc:street") == ["loop 1-7"]
+  expect loops_on_form("{lap} Esc:street :city Esc:city") == ["loop 1-7"]
+  expect loops_on_form("{lap} Tab:city Tab:save Esc:city Esc:city") == ["loop 1-8 !7"]
+}

@@ -151,7 +151,12 @@ test "a dialog that never lets go is a trap just when two keys have tried it" (
     log.add("2;{key};b{tabs % 2}\n")
   }
 
-  attempts = struggles.count(struggle => struggle is :escape | :next_pane)
+  // Both controls are fields, so an Escape only tries the dialog if it follows another.
+  var attempts = struggles.count(struggle => struggle == :next_pane)
+  for at in 1..struggles.size {
+    if struggles[at - 1] == :escape and struggles[at] == :escape { attempts += 1 }
+  }
+
   expected: List<Mark> = if tabs < 2 { [] } else if attempts < 2 { [:focus_loop] } else { [:trap] }
   expect Source { page, log }.audit().findings.map(finding => finding.mark()) == expected
 }
