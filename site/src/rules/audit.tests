@@ -1,5 +1,5 @@
 import ./findings { Mark }
-import ./fixtures { session_of, shop, walk }
+import ./fixtures { session_of, shop, walk, walk_form }
 import ./session { Step }
 
 test "a stretch leaves out the step that it starts from, and a click isn't a key" {
@@ -19,6 +19,25 @@ test "a short cut joins the elements at a stretch's two ends" {
   audit = Audit(walk(":home Tab:news Tab:about Down:main Down:title Down:intro Down:basket"))
   expect audit.short_cut(Stretch { from: 1, to: 6 })?.hops
     == [Hop { from: 2, move: :next(:level(2)), to: 7 }]
+}
+
+fn keys_on_form(from: Str, to: Str) -> Text {
+  audit = Audit(walk_form(":{from} Click:{to}"))
+  route = audit.short_cut(Stretch { from: 0, to: 1 }) else return "no route"
+  route.hops.map(hop => Key.move(hop.move).label()).join(" ")
+}
+
+test "a route leaves a field before any key that the field would take" {
+  expect keys_on_form("find", "title") == "Esc H"
+  expect keys_on_form("name", "hint") == "Esc ↓"
+  expect keys_on_form("street", "open") == "Esc Esc"
+  expect keys_on_form("save", "open") == "Esc"
+}
+
+test "a route passes a field by an arrow, tabs out of one, and ends on reaching one" {
+  expect keys_on_form("title", "hint") == "↓ ↓"
+  expect keys_on_form("name", "cnp") == "Tab"
+  expect keys_on_form("name", "name") == ""
 }
 
 test "findings are listed in the order that they began" {
