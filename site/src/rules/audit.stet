@@ -165,6 +165,11 @@ pub fn Audit.route(self, from: Size, to: Size) -> Route? {
     }
   }
 
+  // No route begins by typing into the field that it starts on.
+  claim if page[from].is_field and result is some(found) and found.hops.first() is some(hop) {
+    hop.move is :next(:control) | :previous(:control) | :enter | :escape
+  }
+
   lengths_ms = @announcements.map(announcement => announcement.length_ms)
   hops = try route.shortest(@session.atlas, from, to, lengths_ms)
   speech_ms = hops.sum(hop => @hop_ms(hop))

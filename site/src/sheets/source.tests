@@ -2,8 +2,9 @@
 // that share no code with the rules.
 import ../rules/findings { Mark, Stretch }
 import ../rules/fixtures { form_sheet, log_sheet }
+import ../rules/keys { Key }
 
-type Part = link | text | title | subtitle | landmark
+type Part = link | field | text | title | subtitle | landmark
 type Parts = List<Part> where 1 <= it.size <= 9
 
 table Press | label: Str  | stride: Int {
@@ -19,11 +20,12 @@ table Press | label: Str  | stride: Int {
   back_two  | "Shift+2"   | -1
   region    | "D"         | 1
   back_d    | "Shift+D"   | -1
+  escape    | "Esc"       | 1
 }
 
 table stops_at(press: Press, part: Part) -> Bool {
   :down or :up        | _                   => true
-  :tab or :back_tab   | :link               => true
+  :tab or :back_tab   | :link or :field     => true
   :heading or :back_h | :title or :subtitle => true
   :one or :back_one   | :title              => true
   :two or :back_two   | :subtitle           => true
@@ -33,6 +35,7 @@ table stops_at(press: Press, part: Part) -> Bool {
 
 table role_and_level(part: Part) -> Str {
   :link     => "link;"
+  :field    => "textbox;"
   :text     => "text;"
   :title    => "heading;1"
   :subtitle => "heading;2"
@@ -45,10 +48,23 @@ fn page_sheet(parts: [Part]) -> Text {
   sheet
 }
 
-fn after_press(parts: [Part], from: Int, press: Press) -> Int {
-  var place = from + press.stride
+data Listener { place: Int, is_typing: Bool }
+
+fn starting_on(parts: [Part], place: Int) -> Listener {
+  Listener { place, is_typing: parts[place] == :field }
+}
+
+fn after_press(parts: [Part], from: Listener, press: Press) -> Listener {
+  if press == :escape { return Listener { ..from, is_typing: false } }
+  is_tab = press is :tab | :back_tab
+  if from.is_typing and not is_tab { return from }
+
+  var place = from.place + press.stride
   while 0 <= place < parts.size {
-    if stops_at(press, parts[place]) { return place }
+    if stops_at(press, parts[place]) {
+      return Listener { place, is_typing: is_tab and parts[place] == :field }
+    }
+
     place += press.stride
   }
 
@@ -56,10 +72,10 @@ fn after_press(parts: [Part], from: Int, press: Press) -> Int {
 }
 
 fn fewest_presses(parts: [Part], from: Int, to: Int) -> Int {
-  var reached = Set.of([from]), presses = 0
-  while not reached.has(to) {
-    for place in copy reached {
-      for press in Press.all { reached.add(after_press(parts, place, press)) }
+  var reached = Set.of([starting_on(parts, from)]), presses = 0
+  while not reached.any(listener => listener.place == to) {
+    for listener in copy reached {
+      for press in Press.all { reached.add(after_press(parts, listener, press)) }
     }
 
     presses += 1
@@ -72,18 +88,34 @@ test "a page that behaves is never blamed, and its shortest way is a plain searc
   parts: Parts,
   presses: List<Press>,
 ) {
-  var log = "time;key;element;speech\n0;;e0;\n", place = 0
+  var log = "time;key;element;speech\n0;;e0;\n", listener = starting_on(parts, 0)
   for at, press in presses {
-    place = after_press(parts, place, press)
-    log.add("{at};{press.label};e{place};element {place}\n")
+    listener = after_press(parts, listener, press)
+    log.add("{at};{press.label};e{listener.place};element {listener.place}\n")
   }
 
   audit = Source { page: page_sheet(parts), log }.audit()
   expect audit.findings.all(finding => finding.mark() == :repeat)
 
   route = audit.short_cut(Stretch { from: 0, to: presses.size }) else panic("the arrows lead there")
-  expect route.hops.size == fewest_presses(parts, 0, place)
+  expect route.hops.size == fewest_presses(parts, 0, listener.place)
   expect route.hops.size <= audit.total().keys
+}
+
+test "a listener who presses a route's keys arrives, and couldn't have with fewer" (parts: Parts) {
+  audit = Source { page: page_sheet(parts), log: "time;key;element;speech\n0;;e0" }.audit()
+  for from in 0..parts.size {
+    for to in 0..parts.size {
+      route = audit.route(from, to) else panic("the arrows lead there")
+      var listener = starting_on(parts, from)
+      for hop in route.hops {
+        press = Press.all.first_where(known => Key.named(known.label) == :move(hop.move))
+        listener = after_press(parts, listener, press else panic("the listener has no such key"))
+      }
+
+      expect listener.place == to and route.hops.size == fewest_presses(parts, from, to)
+    }
+  }
 }
 
 type Tenths = Int where 0 <= it <= 12
