@@ -16,6 +16,8 @@ It's written in Stet, whose pages are experimental, and has been tried only in C
 
 - **A log doesn't say whether the listener was inside a field.** So the first Esc on one is taken to
   leave it, even if they were already outside. That can miss a real failed attempt.
+- **A route guesses when the listener is inside a field,** by NVDA's usual settings. With others, or
+  for a listener who had already left the field at A, it can have an Esc too many.
 - **The element order is the Tab order.** On a site that has its own, a route's Tabs may be wrong,
   and Tab going round may show as a sudden return.
 - **A trap needs a lap.** Failed Escs alone aren't one.
@@ -75,8 +77,12 @@ proof says that the page can't panic.
 
 The moves are the arrows, Tab, H, 1 to 6 and D, forward and back, and Enter and Esc where the page
 gives a target. Shift with a key is one key. Nothing wraps round the page, or sees past a modal
-dialog. Tab follows the reading order, and the reader is taken to stay in browse mode, so a key to
-leave a field's focus mode isn't counted.
+dialog.
+
+The listener is **inside** a field if they start on it, or reach it by Tab, Shift+Tab, Enter or Esc.
+Any other key leaves them outside. From inside, only Tab, Shift+Tab and Enter travel. Esc leaves the
+field and stays on it, which is a step of its own with no listening time. A route ends on reaching
+its goal, inside or not.
 
 *Proved,* for the two cursors and for any two controls:
 - Each key of the route goes where those rules say, and no such route has fewer keys.

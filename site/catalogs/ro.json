@@ -127,7 +127,7 @@
   "site/src/views/method.Say.listening: Listening time": "Timp de ascultare",
   "site/src/views/method.Say.listening_rule: Speech counts until it ends, or until a key, new speech or a logged stop interrupts it. Pauses don't count. Words count as heard again only as far as they were heard before.": "Vorbirea se numără până se termină sau până o întrerupe o tastă, un anunț nou ori o oprire din jurnal. Pauzele nu se numără. Cuvintele sunt socotite repetate doar atât cât au mai fost auzite.",
   "site/src/views/method.Say.route: The shortest way": "Cel mai scurt drum",
-  "site/src/views/method.Say.route_rule: It uses the arrows, Tab, H and 1 to 6 for headings, and D for landmarks, as in NVDA's browse mode. Enter and Esc count only where the page says where they lead. Shift with a key is one key, and nothing wraps round the page.": "Folosește săgețile, Tab, H și 1–6 pentru titluri și D pentru repere, ca în modul de navigare din NVDA. Enter și Esc contează doar acolo unde pagina spune unde duc. Shift cu o tastă înseamnă o singură tastă, iar de la un capăt al paginii nu se sare la celălalt.",
+  "site/src/views/method.Say.route_rule: It uses the arrows, Tab, H and 1 to 6 for headings, and D for landmarks, as in NVDA's browse mode. Enter and Esc count only where the page says where they lead. Shift with a key is one key, and nothing wraps round the page. A route that starts on a field, or reaches one by Tab, Shift+Tab, Enter or Esc, is inside it. From there only Tab, Shift+Tab and Enter travel, and Esc leaves the field, as one key with no listening time.": "Folosește săgețile, Tab, H și 1–6 pentru titluri și D pentru repere, ca în modul de navigare din NVDA. Enter și Esc contează doar acolo unde pagina spune unde duc. Shift cu o tastă înseamnă o singură tastă, iar de la un capăt al paginii nu se sare la celălalt. Un drum care începe pe un câmp sau ajunge la el cu Tab, Shift+Tab, Enter ori Esc se află în acel câmp. De acolo doar Tab, Shift+Tab și Enter duc mai departe, iar Esc iese din câmp: o tastă, fără timp de ascultare.",
   "site/src/views/method.Say.traps: Loops and traps": "Bucle și capcane",
   "site/src/views/summary.Say.traps: {count, plural, =0 {no traps} one {# is a trap} other {# are traps}}": "{count, plural, =0 {nicio capcană} one {# este capcană} other {# sunt capcane}}",
   "site/src/views/method.Say.traps_rule: In a loop, going onward brings the listener back. It's a trap only if the log shows at least two failed attempts to leave, with Esc, F6 or another key that should have led out. On a field, Esc counts only straight after another Esc there, since the first just leaves the field.": "Într-o buclă, mersul înainte îl aduce pe ascultător înapoi. Este capcană doar dacă jurnalul arată cel puțin două încercări eșuate de ieșire, cu Esc, F6 sau altă tastă care ar fi trebuit să ducă afară. Pe un câmp, Esc contează doar imediat după alt Esc pe același câmp, fiindcă primul doar iese din câmp.",
@@ -139,6 +139,7 @@
   "site/src/views/plot.Say.findings: Findings": "Constatări",
   "site/src/views/plot.Say.speech: Keys and speech": "Taste și vorbire",
   "site/src/views/transcript.Say.speech: Speech": "Vorbire",
+  "site/src/views/route_steps.Say.leaves_field: leaves the field": "iese din câmp",
   "site/src/views/stage.Say.axis: Time axis": "Axa timpului",
   "site/src/views/stage.Say.clock: With pauses": "Cu pauze",
   "site/src/views/stage.Say.zoom_in: Zoom in": "Mărește",

@@ -36,7 +36,7 @@ pub fn of_route(audit: Audit, route: Route, start_ms: Int) -> List<Cue> {
     cues.push(Cue {
       key: :move(hop.move),
       speech: audit.hop_speech(hop),
-      place: hop.to,
+      place: hop.to.place,
       span,
       length_ms,
     })

@@ -35,10 +35,11 @@ pub fn journey(audit: Audit, layout: Layout, viewport: Viewport, steps: [Size]) 
 // The same for a route that wasn't taken, had it been begun at `start_ms`.
 pub fn short_cut(audit: Audit, viewport: Viewport, route: Route, start_ms: Int) -> Text {
   first = route.hops.first() else return ""
-  var path = "M{x_at(viewport, start_ms)} {depth(audit, first.from).to_fixed(2)}", ms = start_ms
+  var path = "M{x_at(viewport, start_ms)} {depth(audit, first.from.place).to_fixed(2)}"
+  var ms = start_ms
   for hop in route.hops {
     ms += audit.hop_ms(hop)
-    path.add("V{depth(audit, hop.to).to_fixed(2)}H{x_at(viewport, ms)}")
+    path.add("V{depth(audit, hop.to.place).to_fixed(2)}H{x_at(viewport, ms)}")
   }
 
   path

@@ -1,24 +1,44 @@
-// Every move that a page allows, worked out once, so that a search needn't scan the page again.
+// Every key that a route can use, worked out once, so that a search needn't scan the page again.
 import ./moves { Move, all_moves, allows, destinations, is_destination }
 import ./structure { Element }
 
+// Where a listener is on a route. Inside a field, most keys would type.
+pub data Spot { place: Size, is_inside: Bool = false }
+
+// A spot's position in a list that has both of each element's.
+pub fn Spot.slot(self) -> Int {
+  2 * Int(@place) + if @is_inside { 1 } else { 0 }
+}
+
 // One key press.
-pub data Hop { from: Size, move: Move, to: Size }
+pub data Hop { from: Spot, move: Move, to: Spot }
+
+pub fn Hop.leaves_field(self) -> Bool { @from.is_inside and @move == :escape }
+
+// The definition of a key in a route. From inside a field only Tab, Shift+Tab and Enter travel, and
+// Escape leaves it without moving. Only those four keys lead to the inside of a field.
+pub spec fn can_press(page: [Element], hop: Hop) -> Bool {
+  Hop { from, move, to } = hop
+  if from.is_inside and not (from.place < page.size and page[from.place].is_field) { return false }
+  if from.is_inside and move == :escape { return to.place == from.place and not to.is_inside }
+  allows(page, from.place, move, to.place) and match move {
+    :next(:control) | :previous(:control) | :enter | :escape =>
+      to.is_inside == page[to.place].is_field
+    else => not from.is_inside and not to.is_inside
+  }
+}
 
 pub type Atlas { pub readonly page: List<Element>, pub readonly exits: List<List<Hop>> }
-  claim @exits.size == @page.size
-  claim every from in 0..@page.size { are_exits(@page, from, @exits[from]) }
+  claim @exits.size == 2 * @page.size
+  claim every slot in 0..@exits.size { are_exits(@page, slot, @exits[slot]) }
 
-// The hops are all allowed from that place, and reach everywhere that's one key away from it.
-pub spec fn are_exits(page: [Element], from: Int, hops: [Hop]) -> Bool {
-  (every hop in hops { hop.from == from and allows(page, from, hop.move, hop.to) })
-    and every move: Move {
-      every to: Size {
-        if allows(page, from, move, to) {
-          any hop in hops { hop.to == to }
-        }
-      }
+// The hops can all be pressed in that slot, and reach everywhere that's one key away from it.
+pub spec fn are_exits(page: [Element], slot: Int, hops: [Hop]) -> Bool {
+  (every hop in hops { hop.from.slot() == slot and can_press(page, hop) }) and every other: Hop {
+    if other.from.slot() == slot and can_press(page, other) {
+      any hop in hops { hop.to == other.to }
     }
+  }
 }
 
 pub fn Atlas.new(take page: List<Element>) -> Atlas {
@@ -26,31 +46,43 @@ pub fn Atlas.new(take page: List<Element>) -> Atlas {
 
   by_move = all_moves.map(move => destinations(page, move))
   var exits = List<List<Hop>>()
-  for from in 0..page.size {
-    exits.push(exits_from(page, from, by_move.map(places => places[from])))
+  for place, element in page {
+    places = by_move.map(of_move => of_move[place])
+    exits.push(exits_from(page, Spot { place }, places))
+    exits.push(
+      if element.is_field { exits_from(page, Spot { place, is_inside: true }, places) } else { [] }
+    )
   }
 
   Atlas { page, exits }
 }
 
 // `places` has each move's destination.
-fn exits_from(page: [Element], from: Size, places: [Size?]) -> List<Hop> {
+fn exits_from(page: [Element], from: Spot, places: [Size?]) -> List<Hop> {
+  proved require from.place < page.size and (page[from.place].is_field or not from.is_inside)
   proved require places.size == all_moves.size
-  proved require every at, move in all_moves { is_destination(page, from, move, places[at]) }
-  claim are_exits(page, from, result)
+  proved require every at, move in all_moves { is_destination(page, from.place, move, places[at]) }
+  claim are_exits(page, from.slot(), result)
 
   var hops = List<Hop>()
   for at, move in all_moves {
-    invariant every tried in all_moves[..at] {
-      every to: Size {
-        if allows(page, from, tried, to) {
-          any hop in hops { hop.to == to }
-        }
+    invariant every hop in hops { hop.from == from and can_press(page, hop) }
+    invariant every other: Hop {
+      if other.from == from and all_moves[..at].has(other.move) and can_press(page, other) {
+        any hop in hops { hop.to == other.to }
       }
     }
 
-    if places[at] is some(to) { hops.push(Hop { from, move, to }) }
+    if spot_after(page, from, move, places[at]) is some(to) { hops.push(Hop { from, move, to }) }
   }
 
   hops
+}
+
+fn spot_after(page: [Element], from: Spot, move: Move, destination: Size?) -> Spot? {
+  if from.is_inside and move == :escape { return Spot { place: from.place } }
+  moves_focus = move is :next(:control) | :previous(:control) | :enter | :escape
+  if from.is_inside and not moves_focus { return none }
+  place = try destination
+  Spot { place, is_inside: moves_focus and page[place].is_field }
 }

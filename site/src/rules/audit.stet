@@ -161,7 +161,7 @@ pub fn Audit.route(self, from: Size, to: Size) -> Route? {
   // No route slips into a dialog, or out of one, by a key that only travels.
   claim if result is some(found) {
     every hop in found.hops {
-      page[hop.from].dialog == page[hop.to].dialog or hop.move is :enter | :escape
+      page[hop.from.place].dialog == page[hop.to.place].dialog or hop.move is :enter | :escape
     }
   }
 
@@ -185,8 +185,14 @@ pub fn Audit.short_cut(self, stretch: Stretch) -> Route? {
   @route(@session.steps[stretch.from].place, @session.steps[stretch.to].place)
 }
 
-pub fn Audit.hop_ms(self, hop: Hop) -> Int { @announcements[hop.to].length_ms }
-pub fn Audit.hop_speech(self, hop: Hop) -> Str { @announcements[hop.to].speech }
+// Leaving a field is silent.
+pub fn Audit.hop_ms(self, hop: Hop) -> Int {
+  if hop.leaves_field() { 0 } else { @announcements[hop.to.place].length_ms }
+}
+
+pub fn Audit.hop_speech(self, hop: Hop) -> Str {
+  if hop.leaves_field() { "" } else { @announcements[hop.to.place].speech }
+}
 
 // The longest stretch in which the listener did nothing but travel. There the comparison with the
 // shortest route is fairest, since none of the keys were doing the task itself.

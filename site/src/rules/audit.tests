@@ -1,3 +1,4 @@
+import ./atlas { Spot }
 import ./findings { Mark }
 import ./fixtures { session_of, shop, walk, walk_form }
 import ./session { Step }
@@ -18,7 +19,7 @@ test "a route's time comes from the log where it can, and from the words where i
 test "a short cut joins the elements at a stretch's two ends" {
   audit = Audit(walk(":home Tab:news Tab:about Down:main Down:title Down:intro Down:basket"))
   expect audit.short_cut(Stretch { from: 1, to: 6 })?.hops
-    == [Hop { from: 2, move: :next(:level(2)), to: 7 }]
+    == [Hop { from: Spot { place: 2 }, move: :next(:level(2)), to: Spot { place: 7 } }]
 }
 
 fn keys_on_form(from: Str, to: Str) -> Text {
@@ -38,6 +39,12 @@ test "a route passes a field by an arrow, tabs out of one, and ends on reaching 
   expect keys_on_form("title", "hint") == "↓ ↓"
   expect keys_on_form("name", "cnp") == "Tab"
   expect keys_on_form("name", "name") == ""
+}
+
+test "leaving a field takes no listening time, and closing its dialog does" {
+  audit = Audit(walk_form(":cnp Tab:open Enter:street"))
+  route = audit.route(15, 10) else panic("Escape leads there")
+  expect route.hops.map(hop => audit.hop_speech(hop)) == ["", "open"] and route.speech_ms == 500
 }
 
 test "findings are listed in the order that they began" {

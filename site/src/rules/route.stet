@@ -1,15 +1,26 @@
 // The shortest route between two elements, found by a breadth-first search.
-import ./atlas { Atlas, Hop }
-import ./moves { Move, allows, destination }
+import ./atlas { Atlas, Hop, Spot, can_press }
+import ./moves { Move, destination }
 import ./structure { Element }
 
-// The hops join up, from one place to the other, and the page allows each of them.
+// A route that starts on a field starts inside it, and ends on reaching its goal, inside or not.
 pub spec fn is_route(page: [Element], from: Int, hops: [Hop], to: Int) -> Bool {
   if hops.is_empty() { return from == to }
-  hops[0].from == from
-    and hops[hops.size - 1].to == to
+  (start, end) = (hops[0].from, hops[hops.size - 1].to)
+  0 <= from < page.size
+    and start.place == from
+    and start.is_inside == page[from].is_field
+    and end.place == to
+    and is_path(page, start.slot(), hops, end.slot())
+}
+
+// The hops join up, from one slot to the other, and each of them can be pressed.
+pub spec fn is_path(page: [Element], from: Int, hops: [Hop], to: Int) -> Bool {
+  if hops.is_empty() { return from == to }
+  hops[0].from.slot() == from
+    and hops[hops.size - 1].to.slot() == to
     and (every at in 1..hops.size { hops[at - 1].to == hops[at].from })
-    and every hop in hops { allows(page, hop.from, hop.move, hop.to) }
+    and every hop in hops { can_press(page, hop) }
 }
 
 // Returns a route with the fewest keys. Among those, it prefers the one with the least speech,
@@ -23,71 +34,92 @@ pub fn shortest(atlas: Atlas, from: Size, to: Size, speech_ms: [Int]) -> List<Ho
 
   claim if atlas.page[from].dialog == atlas.page[to].dialog { result is not none }
 
-  visits = explore(atlas, from, speech_ms)
-  proof arrows_reach(atlas, visits, from, to)
-  prove every other: List<Hop> {
-    if is_route(atlas.page, from, other, to) { is_within(visits, to, other.size) }
-  } by {
-    none_is_shorter(atlas, visits, from, other, to)
+  start = Spot { place: from, is_inside: atlas.page[from].is_field }
+  visits = explore(atlas, start.slot(), speech_ms)
+  if start.is_inside {
+    proof one_key_reaches(atlas, visits, Hop {
+      from: start,
+      move: :escape,
+      to: Spot { place: from },
+    })
   }
 
-  if visits[to] is none { return none }
-  trace_back(atlas, visits, from, to)
+  proof arrows_reach(atlas, visits, from, to)
+  prove every other: List<Hop> {
+    if is_route(atlas.page, from, other, to) {
+      is_within(visits, (other.last()?.to else start).slot(), other.size)
+    }
+  } by {
+    none_is_shorter(atlas, visits, start.slot(), other, (other.last()?.to else start).slot())
+  }
+
+  trace_back(atlas, visits, start.slot(), try better_end(visits, to))
 }
 
-// The best way found to a place. Only the start has no last hop.
+// The best way found to a slot. Only the start has no last hop.
 data Visit { keys: Size, speech_ms: Int, last_hop: Hop? }
 
-spec fn is_within(visits: [Visit?], place: Int, keys: Int) -> Bool {
-  0 <= place < visits.size and visits[place] is some(visit) and visit.keys <= keys
+// Of a place's two slots, the one that was reached with fewer keys, or else with less speech.
+fn better_end(visits: [Visit?], place: Size) -> Size? {
+  (outside, inside) = (Spot { place }.slot(), Spot { place, is_inside: true }.slot())
+  match (visits[outside], visits[inside]) {
+    (none, none) => none
+    (some(_), none) => outside
+    (some(on), some(within)) if (on.keys, on.speech_ms) < (within.keys, within.speech_ms) => outside
+    else => inside
+  }
 }
 
-spec fn is_at(visits: [Visit?], place: Int, keys: Int) -> Bool {
-  0 <= place < visits.size and visits[place] is some(visit) and visit.keys == keys
+spec fn is_within(visits: [Visit?], slot: Int, keys: Int) -> Bool {
+  0 <= slot < visits.size and visits[slot] is some(visit) and visit.keys <= keys
+}
+
+spec fn is_at(visits: [Visit?], slot: Int, keys: Int) -> Bool {
+  0 <= slot < visits.size and visits[slot] is some(visit) and visit.keys == keys
 }
 
 // Each visit is the start, or is an allowed hop away from a visit that took one key fewer.
 spec fn lead_back(atlas: Atlas, visits: [Visit?], start: Int) -> Bool {
-  visits.size == atlas.page.size and is_at(visits, start, 0) and every place in 0..visits.size {
-    if visits[place] is some(visit) {
+  visits.size == atlas.exits.size and is_at(visits, start, 0) and every slot in 0..visits.size {
+    if visits[slot] is some(visit) {
       if visit.last_hop is some(hop) {
-        hop.to == place
-          and allows(atlas.page, hop.from, hop.move, place)
-          and is_at(visits, hop.from, visit.keys - 1)
+        hop.to.slot() == slot
+          and can_press(atlas.page, hop)
+          and is_at(visits, hop.from.slot(), visit.keys - 1)
       } else {
-        place == start and visit.keys == 0
+        slot == start and visit.keys == 0
       }
     }
   }
 }
 
-// No exit from this place is a short cut.
-spec fn is_settled(atlas: Atlas, visits: [Visit?], place: Int) -> Bool {
-  if 0 <= place < min(visits.size, atlas.exits.size) and visits[place] is some(visit) {
-    every hop in atlas.exits[place] { is_within(visits, hop.to, visit.keys + 1) }
+// No exit from this slot is a short cut.
+spec fn is_settled(atlas: Atlas, visits: [Visit?], slot: Int) -> Bool {
+  if 0 <= slot < min(visits.size, atlas.exits.size) and visits[slot] is some(visit) {
+    every hop in atlas.exits[slot] { is_within(visits, hop.to.slot(), visit.keys + 1) }
   } else {
     true
   }
 }
 
 fn explore(atlas: Atlas, start: Size, speech_ms: [Int]) -> List<Visit?> {
-  require start < atlas.page.size
+  require start < atlas.exits.size
   claim lead_back(atlas, result, start)
-  claim every place in 0..result.size { is_settled(atlas, result, place) }
+  claim every slot in 0..result.size { is_settled(atlas, result, slot) }
 
-  var visits: List<Visit?> = List.filled(atlas.page.size, none)
+  var visits: List<Visit?> = List.filled(atlas.exits.size, none)
   visits[start] = Visit { keys: 0, speech_ms: 0, last_hop: none }
   var frontier: List<Size> = [start], keys: Size = 0
   while not frontier.is_empty() {
     // The search spreads one key at a time, and everything behind its frontier is settled.
     invariant lead_back(atlas, visits, start)
       and is_frontier(visits, frontier, keys)
-      and every place in 0..visits.size {
-        if is_within(visits, place, keys - 1) { is_settled(atlas, visits, place) }
+      and every slot in 0..visits.size {
+        if is_within(visits, slot, keys - 1) { is_settled(atlas, visits, slot) }
       }
 
     var reached = List<Size>()
-    for at, place in frontier {
+    for at, slot in frontier {
       invariant every other in frontier { is_at(visits, other, keys) }
       invariant every other in 0..visits.size {
         if is_within(visits, other, keys) {
@@ -96,7 +128,7 @@ fn explore(atlas: Atlas, start: Size, speech_ms: [Int]) -> List<Visit?> {
         }
       }
 
-      try_exits(atlas, start, place, keys, speech_ms, edit visits, edit reached)
+      try_exits(atlas, start, slot, keys, speech_ms, edit visits, edit reached)
     }
 
     frontier = reached
@@ -106,22 +138,20 @@ fn explore(atlas: Atlas, start: Size, speech_ms: [Int]) -> List<Visit?> {
   visits
 }
 
-// The places are those that took this many keys, and no visit took more.
-spec fn is_frontier(visits: [Visit?], places: [Size], keys: Int) -> Bool {
-  (every place in places { is_at(visits, place, keys) }) and every place: Size {
-    if place < visits.size and visits[place] is some(visit) {
-      visit.keys < keys or places.has(place)
-    }
+// The slots are those that took this many keys, and no visit took more.
+spec fn is_frontier(visits: [Visit?], slots: [Size], keys: Int) -> Bool {
+  (every slot in slots { is_at(visits, slot, keys) }) and every slot: Size {
+    if slot < visits.size and visits[slot] is some(visit) { visit.keys < keys or slots.has(slot) }
   }
 }
 
-// A place's count of keys never changes once it's known, and each new one is `keys`.
+// A slot's count of keys never changes once it's known, and each new one is `keys`.
 spec fn only_adds(before: [Visit?], after: [Visit?], keys: Int) -> Bool {
-  before.size == after.size and every place in 0..before.size {
-    if before[place] is some(visit) {
-      is_at(after, place, visit.keys)
+  before.size == after.size and every slot in 0..before.size {
+    if before[slot] is some(visit) {
+      is_at(after, slot, visit.keys)
     } else {
-      after[place] is none or is_at(after, place, keys)
+      after[slot] is none or is_at(after, slot, keys)
     }
   }
 }
@@ -129,69 +159,85 @@ spec fn only_adds(before: [Visit?], after: [Visit?], keys: Int) -> Bool {
 fn try_exits(
   atlas: Atlas,
   start: Size,
-  place: Size,
+  slot: Size,
   keys: Size,
   speech_ms: [Int],
   edit visits: List<Visit?>,
   edit reached: List<Size>,
 ) {
   proved require lead_back(atlas, visits, start) and is_frontier(visits, reached, keys + 1)
-  proved require is_at(visits, place, keys)
+  proved require is_at(visits, slot, keys)
   claim lead_back(atlas, visits, start) and is_frontier(visits, reached, keys + 1)
-  claim only_adds(old visits, visits, keys + 1) and is_settled(atlas, visits, place)
+  claim only_adds(old visits, visits, keys + 1) and is_settled(atlas, visits, slot)
 
-  so_far = visits[place]?.speech_ms else panic("the frontier has been visited")
-  for at, hop in atlas.exits[place] {
+  so_far = visits[slot]?.speech_ms else panic("the frontier has been visited")
+  for at, hop in atlas.exits[slot] {
     invariant only_adds(old visits, visits, keys + 1)
-    invariant every done in 0..at { is_within(visits, atlas.exits[place][done].to, keys + 1) }
+    invariant every done in 0..at {
+      is_within(visits, atlas.exits[slot][done].to.slot(), keys + 1)
+    }
 
-    offer = Visit { keys: keys + 1, speech_ms: so_far + speech_ms[hop.to], last_hop: hop }
-    if visits[hop.to] is some(known) {
-      if known.keys == offer.keys and offer.speech_ms < known.speech_ms { visits[hop.to] = offer }
+    to = hop.to.slot()
+    heard_ms = if hop.leaves_field() { 0 } else { speech_ms[hop.to.place] }
+    offer = Visit { keys: keys + 1, speech_ms: so_far + heard_ms, last_hop: hop }
+    if visits[to] is some(known) {
+      if known.keys == offer.keys and offer.speech_ms < known.speech_ms { visits[to] = offer }
     } else {
-      visits[hop.to] = offer
-      reached.push(hop.to)
+      visits[to] = offer
+      reached.push(to)
     }
   }
 }
 
 fn trace_back(atlas: Atlas, visits: [Visit?], start: Size, end: Size) -> List<Hop> {
   proved require lead_back(atlas, visits, start) and end < visits.size and visits[end] is not none
-  claim is_route(atlas.page, start, result, end) and is_at(visits, end, result.size)
+  claim is_path(atlas.page, start, result, end) and is_at(visits, end, result.size)
 
-  var hops = List<Hop>(), place = end
-  while visits[place]?.last_hop is some(hop) {
-    invariant is_route(atlas.page, place, hops, end)
-    invariant place < visits.size
-      and visits[place] is some(visit)
+  var hops = List<Hop>(), slot = end
+  while visits[slot]?.last_hop is some(hop) {
+    invariant is_path(atlas.page, slot, hops, end)
+    invariant slot < visits.size
+      and visits[slot] is some(visit)
       and is_at(visits, end, visit.keys + hops.size)
 
     hops.insert(0, hop)
-    place = hop.from
+    slot = hop.from.slot()
   }
 
   hops
 }
 
 proof fn none_is_shorter(atlas: Atlas, visits: [Visit?], start: Int, hops: [Hop], end: Int) {
-  require visits.size == atlas.page.size and is_at(visits, start, 0)
-  require every place in 0..visits.size { is_settled(atlas, visits, place) }
-  claim if is_route(atlas.page, start, hops, end) { is_within(visits, end, hops.size) }
+  require visits.size == atlas.exits.size and is_at(visits, start, 0)
+  require every slot in 0..visits.size { is_settled(atlas, visits, slot) }
+  claim if is_path(atlas.page, start, hops, end) { is_within(visits, end, hops.size) }
 
   if hops.last() is some(last) {
-    none_is_shorter(atlas, visits, start, hops[..hops.size - 1], last.from)
+    none_is_shorter(atlas, visits, start, hops[..hops.size - 1], last.from.slot())
   }
 }
 
-// The arrows alone lead to everything that's in the same dialog, or in none.
+proof fn one_key_reaches(atlas: Atlas, visits: [Visit?], hop: Hop) {
+  require visits.size == atlas.exits.size and can_press(atlas.page, hop)
+  require visits[hop.from.slot()] is not none and is_settled(atlas, visits, hop.from.slot())
+  claim visits[hop.to.slot()] is not none
+}
+
+// From outside any field, the arrows alone lead to everything that's in the same dialog, or in
+// none.
 proof fn arrows_reach(atlas: Atlas, visits: [Visit?], from: Size, to: Size) {
-  require visits.size == atlas.page.size and from < visits.size and to < visits.size
-  require visits[from] is not none
-  require every place in 0..visits.size { is_settled(atlas, visits, place) }
-  claim if atlas.page[from].dialog == atlas.page[to].dialog { visits[to] is not none }
+  require visits.size == atlas.exits.size and from < atlas.page.size and to < atlas.page.size
+  require visits[Spot { place: from }.slot()] is not none
+  require every slot in 0..visits.size { is_settled(atlas, visits, slot) }
+  claim if atlas.page[from].dialog == atlas.page[to].dialog {
+    visits[Spot { place: to }.slot()] is not none
+  }
+
   decreases (to - from).abs()
 
   if from == to or atlas.page[from].dialog != atlas.page[to].dialog { return }
-  arrow = if from < to { Move.next(:element) } else { Move.previous(:element) }
-  if destination(atlas.page, from, arrow) is some(next) { arrows_reach(atlas, visits, next, to) }
+  move = if from < to { Move.next(:element) } else { Move.previous(:element) }
+  next = destination(atlas.page, from, move) else return
+  one_key_reaches(atlas, visits, Hop { from: Spot { place: from }, move, to: Spot { place: next } })
+  arrows_reach(atlas, visits, next, to)
 }

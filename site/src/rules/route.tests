@@ -32,6 +32,22 @@ test "a route may overshoot and step back" {
 
 test "of two routes with the same keys, the one with less speech wins" {
   atlas = Atlas([link("a"), link("b"), heading("c", 2), link("d")])
-  expect shortest(atlas, 0, 3, [1, 900, 100, 1])?.map(hop => hop.to) == [2, 3]
-  expect shortest(atlas, 0, 3, [1, 100, 900, 1])?.map(hop => hop.to) == [1, 3]
+  expect shortest(atlas, 0, 3, [1, 900, 100, 1])?.map(hop => hop.to.place) == [2, 3]
+  expect shortest(atlas, 0, 3, [1, 100, 900, 1])?.map(hop => hop.to.place) == [1, 3]
+}
+
+fn field(id: Str) -> Element { Element { ..link(id), is_field: true } }
+
+test "Enter and Escape lead into a field, and Enter travels from inside one" {
+  var page = shop()
+  page[9].is_field = true
+  page[11].is_field = true
+  expect moves_between(page, 9, 10) == [Move.enter, Move.escape, Move.previous(:element)]
+  expect moves_between(page, 12, 7) == [Move.escape, Move.escape, Move.previous(:heading)]
+}
+
+test "of two ways to a field with the same keys, the one with less speech wins" {
+  atlas = Atlas([link("a"), link("b"), heading("c", 2), field("d")])
+  expect shortest(atlas, 0, 3, [1, 900, 100, 1])?.map(hop => hop.to.place) == [2, 3]
+  expect shortest(atlas, 0, 3, [1, 100, 900, 1])?.map(hop => hop.to.place) == [1, 3]
 }

@@ -1,4 +1,5 @@
 import test_tabs { css, open_tab }
+import ../rules/fixtures { form_sheet, log_sheet }
 import ./helpers { load }
 
 with test_tabs
@@ -34,4 +35,13 @@ test "a smaller page starts the planner over" {
   tab = open_tab("/")
   load(tab, "id,role\na,link\nb,link", "time,key,element,speech\n0,,b,\n1,Click,a,")
   expect tab.texts(css(".planner li")) == ["Shift+Tab a link"]
+}
+
+test "leaving a field is a step of its own, for any two controls and for the cursors" {
+  tab = open_tab("/")
+  load(tab, form_sheet, log_sheet(":name Down:hint"))
+  for panel in [".planner", ".way.shortest"] {
+    expect tab.texts(css("{panel} li")) == ["Esc Name textbox leaves the field", "↓ Hint text"]
+    expect tab.texts(css("{panel} .cost")) == ["2 keys · about 0.5 s"]
+  }
 }

@@ -147,7 +147,7 @@ view ShortCut() {
 
   <path class="short-cut" d={shapes.short_cut(study.audit, timeline.viewport, route, span.start)}/>
   if width > 0.0 {
-    <path class="saved" d="M{left} {shapes.depth(study.audit, arrival.to)}h{width}"/>
+    <path class="saved" d="M{left} {shapes.depth(study.audit, arrival.to.place)}h{width}"/>
   }
 }
 

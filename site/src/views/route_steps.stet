@@ -1,14 +1,24 @@
+import messages
 import ../rules/audit { Route }
 import ../rules/keys { Key }
 import ../rules/structure { Element }
 import ../state/study
 
+table Say      | text: Literal? {
+  leaves_field | `leaves the field`
+}
+
+Say is translated
+
 // A route, key by key, so that someone can try it on the real page.
 pub view RouteSteps(route: Route) {
   <ol class="route-steps">
     for at, hop in route.hops key at {
-      element = study.audit.session.atlas.page.get(hop.to) else continue
-      <li><kbd>{Key.move(hop.move).label()}</kbd>" "<ElementName element={element}/></li>
+      element = study.audit.session.atlas.page.get(hop.to.place) else continue
+      <li>
+        <kbd>{Key.move(hop.move).label()}</kbd>" "<ElementName element={element}/>
+        if hop.leaves_field() { " "<i>{say(:leaves_field)}</i> }
+      </li>
     }
   </ol>
 }
