@@ -41,6 +41,13 @@ test "a route passes a field by an arrow, tabs out of one, and ends on reaching 
   expect keys_on_form("name", "name") == ""
 }
 
+test "Ctrl+Home is a move outside dialogs and fields, and nothing wraps" {
+  expect keys_on_form("legal", "yes") == "Ctrl+Home"
+  expect keys_on_form("save", "yes") == "Esc Ctrl+Home"
+  expect keys_on_form("cnp", "yes") == "Esc Ctrl+Home"
+  expect keys_on_form("yes", "legal") == "2 Tab Tab"
+}
+
 test "leaving a field takes no listening time, and closing its dialog does" {
   audit = Audit(walk_form(":cnp Tab:open Enter:street"))
   route = audit.route(15, 10) else panic("Escape leads there")

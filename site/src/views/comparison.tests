@@ -1,4 +1,6 @@
 import test_tabs { BrowserTab, css, open_tab }
+import ../rules/fixtures { form_sheet, log_sheet }
+import ./helpers { load }
 
 with test_tabs
 
@@ -62,4 +64,23 @@ test "a drag that's interrupted puts the cursor back" {
   expect tab.value("Cursor A") == "1"
   tab.cancel_touch()
   expect tab.value("Cursor A") == "81"
+}
+
+// The keys of the two ways from a log's first step to its second, and the notes on the way taken.
+fn compare(line: Str) -> List<Text> {
+  tab = open_tab("/")
+  load(tab, form_sheet, log_sheet(line))
+  tab.type("Cursor B", "2")
+  tab.texts(css(".way .cost b")) + tab.texts(css(".taken .note"))
+}
+
+const fewer_keys =
+  "The way taken has fewer keys because the listener did something that routes leave out."
+
+test "a way taken that beats the shortest is explained" {
+  expect compare(":yes Shift+Tab:legal") == ["1 key", "3 keys", fewer_keys]
+}
+
+test "Ctrl+Home doesn't beat the shortest way, and isn't said to be left out of it" {
+  expect compare(":legal Ctrl+Home:yes") == ["1 key", "1 key"]
 }
