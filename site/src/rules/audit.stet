@@ -165,6 +165,12 @@ pub fn Audit.route(self, from: Size, to: Size) -> Route? {
     }
   }
 
+  // Outside fields and dialogs, the page's start is never more than a key away.
+  spec is_start = page[to].dialog is none and every above in 0..to { page[above].dialog is not none }
+  claim if is_start and page[from].dialog is none and not page[from].is_field {
+    result is some(found) and found.hops.size <= 1
+  }
+
   // No route begins by typing into the field that it starts on.
   claim if page[from].is_field and result is some(found) and found.hops.first() is some(hop) {
     hop.move is :next(:control) | :previous(:control) | :enter | :escape

@@ -13,8 +13,8 @@ spec fn is_called_trap(audit: Audit, found: Loop) -> Bool {
   audit.findings.has(Finding.focus_loop(found)) and Finding.focus_loop(found).mark() == :trap
 }
 
-// A trap rests on two different presses. None of them is a click or typing, or closed a dialog, and
-// none but an Escape moved as the page says that it should.
+// A trap rests on two different presses. None of them is a click, typing or Ctrl+Home, or closed a
+// dialog, and none but an Escape moved as the page says that it should.
 pub proof fn no_trap_without_failed_keys(audit: Audit, found: Loop) {
   require is_called_trap(audit, found)
 
@@ -23,7 +23,7 @@ pub proof fn no_trap_without_failed_keys(audit: Audit, found: Loop) {
   claim found.failed_exits.size >= 2 and found.failed_exits[0] != found.failed_exits[1]
   claim every at in found.failed_exits {
     0 < at < session.steps.size
-      and session.steps[at].key is some(:move(_) | :next_pane)
+      and session.steps[at].key is some(:move(:next(_) | :previous(_) | :enter | :escape) | :next_pane)
       and page[session.steps[at - 1].place].dialog == page[landing(session, at)].dialog
       and (session.steps[at].key is some(:move(:escape))
         or not should_lead(session, at, landing(session, at)))

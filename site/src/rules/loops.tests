@@ -128,3 +128,7 @@ test "an announcement between two Escapes doesn't put the listener back in the f
   expect loops_on_form("{lap} Esc:street :city Esc:city") == ["loop 1-7"]
   expect loops_on_form("{lap} Tab:city Tab:save Esc:city Esc:city") == ["loop 1-8 !7"]
 }
+
+test "a Ctrl+Home that goes nowhere isn't an attempt" {
+  expect loops_in(":pears Tab:pay Tab:pears Ctrl+Home:pears Ctrl+Home:pears") == ["loop 0-4"]
+}

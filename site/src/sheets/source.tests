@@ -21,6 +21,7 @@ table Press | label: Str  | stride: Int {
   region    | "D"         | 1
   back_d    | "Shift+D"   | -1
   escape    | "Esc"       | 1
+  home      | "Ctrl+Home" | -1
 }
 
 table stops_at(press: Press, part: Part) -> Bool {
@@ -58,6 +59,7 @@ fn after_press(parts: [Part], from: Listener, press: Press) -> Listener {
   if press == :escape { return Listener { ..from, is_typing: false } }
   is_tab = press is :tab | :back_tab
   if from.is_typing and not is_tab { return from }
+  if press == :home { return Listener { place: 0, is_typing: false } }
 
   var place = from.place + press.stride
   while 0 <= place < parts.size {
