@@ -76,8 +76,10 @@ proof says that the page can't panic.
 ### The shortest route uses only moves that the page allows, with an exact key count
 
 The moves are the arrows, Tab, H, 1 to 6 and D, forward and back, and Enter and Esc where the page
-gives a target. Shift with a key is one key. Nothing wraps round the page, or sees past a modal
-dialog.
+gives a target. Outside dialogs, Ctrl+Home goes to the first element that's in none. Shift or Ctrl
+with a key is one key. Nothing wraps round the page, or sees past a modal dialog. If the way taken
+has fewer keys than the shortest, the page says that the listener did something that routes leave
+out.
 
 The listener is **inside** a field if they start on it, or reach it by Tab, Shift+Tab, Enter or Esc.
 Any other key leaves them outside. From inside, only Tab, Shift+Tab and Enter travel. Esc leaves the
@@ -116,6 +118,7 @@ A **loop** is a lap with all of that stay in its ring, apart from steps that an 
 attempt has **failed** if the listener was in the ring, pressed Esc, F6 or a key that the page says
 leads out, and was still in it at their next key or the log's end. These aren't failed attempts:
 - an Esc on a field, unless the key before it was an Esc on that same field;
+- Ctrl+Home;
 - the key that goes round, which is the one that closed the lap and any that turned back during it;
 - an arrow from one item to another in a menu, a radio group or the like;
 - a key that carries on past where the page says it leads, as over a disabled button;
@@ -127,8 +130,8 @@ leads out, and was still in it at their next key or the log's end. These aren't 
 *Proved:*
 - Each loop is such a lap and stay, every lap in the log overlaps a loop, and no two loops overlap.
 - A loop lists exactly its failed attempts, and is marked as a trap just when it has two or more.
-- A click, typing or leaving a field is never an attempt, and going round with one key is never a
-  trap.
+- A click, typing, Ctrl+Home or leaving a field is never an attempt, and going round with one key is
+  never a trap.
 - A key that travels has only failed if it stopped short of where the page says it leads.
 - If the page has controls outside its dialogs, a trap kept the listener from one of them throughout.
 - A log that has only moves, each of which went where the page says, has no loop, trap or sudden

@@ -58,6 +58,7 @@
   "site/src/views/comparison.Say.page_acted: no key": "fără tastă",
   "site/src/views/comparison.Say.other_keys: {count, plural, one {# key was} other {# keys were}} typing or another command, which the shortest way leaves out.": "{count, plural, one {# tastă a servit} few {# taste au servit} other {# de taste au servit}} la scris sau la alte comenzi, pe care drumul cel mai scurt nu le include.",
   "site/src/views/comparison.Say.clicks: It also took {count, plural, one {# mouse click} other {# mouse clicks}}.": "A fost nevoie și de {count, plural, one {# clic} few {# clicuri} other {# de clicuri}} cu mouse-ul.",
+  "site/src/views/comparison.Say.fewer_keys: The way taken has fewer keys because the listener did something that routes leave out.": "Drumul parcurs are mai puține taste pentru că ascultătorul a făcut ceva ce drumurile calculate nu includ.",
   "site/src/views/comparison.Say.same_element: Both cursors are on the same element.": "Ambele cursoare sunt pe același element.",
   "site/src/views/comparison.Say.no_route: The page's structure gives no way from A to B by keyboard.": "Structura paginii nu oferă niciun drum de la A la B cu tastatura.",
   "site/src/views/planner.Say.no_route: The page's structure gives no way between these by keyboard.": "Structura paginii nu oferă niciun drum între acestea cu tastatura.",
@@ -127,10 +128,10 @@
   "site/src/views/method.Say.listening: Listening time": "Timp de ascultare",
   "site/src/views/method.Say.listening_rule: Speech counts until it ends, or until a key, new speech or a logged stop interrupts it. Pauses don't count. Words count as heard again only as far as they were heard before.": "Vorbirea se numără până se termină sau până o întrerupe o tastă, un anunț nou ori o oprire din jurnal. Pauzele nu se numără. Cuvintele sunt socotite repetate doar atât cât au mai fost auzite.",
   "site/src/views/method.Say.route: The shortest way": "Cel mai scurt drum",
-  "site/src/views/method.Say.route_rule: It uses the arrows, Tab, H and 1 to 6 for headings, and D for landmarks, as in NVDA's browse mode. Enter and Esc count only where the page says where they lead. Shift with a key is one key, and nothing wraps round the page. A route that starts on a field, or reaches one by Tab, Shift+Tab, Enter or Esc, is inside it. From there only Tab, Shift+Tab and Enter travel, and Esc leaves the field, as one key with no listening time.": "Folosește săgețile, Tab, H și 1–6 pentru titluri și D pentru repere, ca în modul de navigare din NVDA. Enter și Esc contează doar acolo unde pagina spune unde duc. Shift cu o tastă înseamnă o singură tastă, iar de la un capăt al paginii nu se sare la celălalt. Un drum care începe pe un câmp sau ajunge la el cu Tab, Shift+Tab, Enter ori Esc se află în acel câmp. De acolo doar Tab, Shift+Tab și Enter duc mai departe, iar Esc iese din câmp: o tastă, fără timp de ascultare.",
+  "site/src/views/method.Say.route_rule: It uses the arrows, Tab, H and 1 to 6 for headings, and D for landmarks, as in NVDA's browse mode. Enter and Esc count only where the page says where they lead. Outside dialogs, Ctrl+Home goes to the page's first element. Shift or Ctrl with a key is one key, and nothing wraps round the page. A route that starts on a field, or reaches one by Tab, Shift+Tab, Enter or Esc, is inside it. From there only Tab, Shift+Tab and Enter travel, and Esc leaves the field, as one key with no listening time.": "Folosește săgețile, Tab, H și 1–6 pentru titluri și D pentru repere, ca în modul de navigare din NVDA. Enter și Esc contează doar acolo unde pagina spune unde duc. În afara dialogurilor, Ctrl+Home duce la primul element al paginii. Shift sau Ctrl cu o tastă înseamnă o singură tastă, iar de la un capăt al paginii nu se sare la celălalt. Un drum care începe pe un câmp sau ajunge la el cu Tab, Shift+Tab, Enter ori Esc se află în acel câmp. De acolo doar Tab, Shift+Tab și Enter duc mai departe, iar Esc iese din câmp: o tastă, fără timp de ascultare.",
   "site/src/views/method.Say.traps: Loops and traps": "Bucle și capcane",
   "site/src/views/summary.Say.traps: {count, plural, =0 {no traps} one {# is a trap} other {# are traps}}": "{count, plural, =0 {nicio capcană} one {# este capcană} other {# sunt capcane}}",
-  "site/src/views/method.Say.traps_rule: In a loop, going onward brings the listener back. It's a trap only if the log shows at least two failed attempts to leave, with Esc, F6 or another key that should have led out. On a field, Esc counts only straight after another Esc there, since the first just leaves the field.": "Într-o buclă, mersul înainte îl aduce pe ascultător înapoi. Este capcană doar dacă jurnalul arată cel puțin două încercări eșuate de ieșire, cu Esc, F6 sau altă tastă care ar fi trebuit să ducă afară. Pe un câmp, Esc contează doar imediat după alt Esc pe același câmp, fiindcă primul doar iese din câmp.",
+  "site/src/views/method.Say.traps_rule: In a loop, going onward brings the listener back. It's a trap only if the log shows at least two failed attempts to leave, with Esc, F6 or another key that should have led out. On a field, Esc counts only straight after another Esc there, since the first just leaves the field. Ctrl+Home never counts.": "Într-o buclă, mersul înainte îl aduce pe ascultător înapoi. Este capcană doar dacă jurnalul arată cel puțin două încercări eșuate de ieșire, cu Esc, F6 sau altă tastă care ar fi trebuit să ducă afară. Pe un câmp, Esc contează doar imediat după alt Esc pe același câmp, fiindcă primul doar iese din câmp. Ctrl+Home nu contează niciodată.",
   "site/src/views/planner.Say.from: From": "De la",
   "site/src/views/planner.Say.to: To": "Până la",
   "site/src/views/planner.Say.no_match: No element has that name.": "Niciun element nu are acest nume.",

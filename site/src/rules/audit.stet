@@ -1,5 +1,5 @@
 // A session with all that's been worked out from it, and the sums that the page shows.
-import ./atlas { Hop }
+import ./atlas { Hop, Spot }
 import ./findings { Finding, Stretch, count_once, find_all, is_shown, miss_nothing }
 import ./keys { Key }
 import ./listening
@@ -73,7 +73,10 @@ spec fn is_cost_of(audit: Audit, start: Size, end: Size, cost: Cost) -> Bool {
     and cost.heard_ms + cost.cut_off_ms == steps.sum(step => Int(step.length_ms))
     and cost.clicks == steps.count(step => step.key is some(:click))
     and cost.keys + cost.clicks == steps.count(step => step.key is not none)
-    and cost.keys - cost.other_keys == steps.count(step => step.key is some(:move(_)))
+    and cost.keys - cost.other_keys == steps.count(step => {
+      is_in_dialog = audit.session.atlas.page[step.place].dialog is not none
+      step.key is some(:move(move)) and not (move == :top and is_in_dialog)
+    })
 }
 
 // No figure is negative, and no more is heard again than was heard.
@@ -122,7 +125,11 @@ fn Audit.cost_of_steps(self, start: Size, end: Size) -> Cost {
   heard_ms = @heard_ms[start..end].sum(ms => Int(ms))
   Cost {
     keys: steps.count(step => step.key is some(key) and key != :click),
-    other_keys: steps.count(step => step.key is some(:top | :next_pane | :back(_) | :other(_))),
+    other_keys: steps.count(step => match step.key {
+      some(:move(:top)) => @session.atlas.page[step.place].dialog is not none
+      some(:next_pane | :back(_) | :other(_)) => true
+      else => false
+    }),
     clicks: steps.count(step => step.key is some(:click)),
     heard_ms,
     repeated_ms: @repeated_ms[start..end].sum(ms => Int(ms)),
@@ -166,7 +173,8 @@ pub fn Audit.route(self, from: Size, to: Size) -> Route? {
   }
 
   // Outside fields and dialogs, the page's start is never more than a key away.
-  spec is_start = page[to].dialog is none and every above in 0..to { page[above].dialog is not none }
+  spec is_start = page[to].dialog is none
+    and every above in 0..to { page[above].dialog is not none }
   claim if is_start and page[from].dialog is none and not page[from].is_field {
     result is some(found) and found.hops.size <= 1
   }
@@ -174,6 +182,11 @@ pub fn Audit.route(self, from: Size, to: Size) -> Route? {
   // No route begins by typing into the field that it starts on.
   claim if page[from].is_field and result is some(found) and found.hops.first() is some(hop) {
     hop.move is :next(:control) | :previous(:control) | :enter | :escape
+  }
+
+  spec by_top = [Hop { from: Spot { place: from }, move: :top, to: Spot { place: to } }]
+  prove if is_start and page[from].dialog is none and not page[from].is_field {
+    is_route(page, from, by_top, to)
   }
 
   lengths_ms = @announcements.map(announcement => announcement.length_ms)

@@ -1,4 +1,3 @@
-import ./atlas { Spot }
 import ./findings { Mark }
 import ./fixtures { session_of, shop, walk, walk_form }
 import ./session { Step }
@@ -46,6 +45,10 @@ test "Ctrl+Home is a move outside dialogs and fields, and nothing wraps" {
   expect keys_on_form("save", "yes") == "Esc Ctrl+Home"
   expect keys_on_form("cnp", "yes") == "Esc Ctrl+Home"
   expect keys_on_form("yes", "legal") == "2 Tab Tab"
+}
+
+test "in a dialog, Ctrl+Home is still just another command" {
+  expect Audit(walk(":pay Enter:yes Ctrl+Home:box Esc:pay Ctrl+Home:menu")).total().other_keys == 1
 }
 
 test "leaving a field takes no listening time, and closing its dialog does" {

@@ -23,7 +23,8 @@ pub proof fn no_trap_without_failed_keys(audit: Audit, found: Loop) {
   claim found.failed_exits.size >= 2 and found.failed_exits[0] != found.failed_exits[1]
   claim every at in found.failed_exits {
     0 < at < session.steps.size
-      and session.steps[at].key is some(:move(:next(_) | :previous(_) | :enter | :escape) | :next_pane)
+      and session.steps[at].key
+        is some(:move(:next(_) | :previous(_) | :enter | :escape) | :next_pane)
       and page[session.steps[at - 1].place].dialog == page[landing(session, at)].dialog
       and (session.steps[at].key is some(:move(:escape))
         or not should_lead(session, at, landing(session, at)))

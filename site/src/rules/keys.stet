@@ -4,7 +4,6 @@ import ./moves { Move, Stop, all_moves }
 
 pub type Key =
   | move(Move)
-  | top        // Ctrl+Home
   | next_pane  // F6, which should take the focus out of anything
   | click
   | back(Text)  // It goes up the page, by something that the page's structure doesn't give.
@@ -18,7 +17,7 @@ pub fn Key.label(self) -> Text {
     :move(:previous(stop)) => "Shift+{letter(stop)}"
     :move(:enter) => "Enter"
     :move(:escape) => "Esc"
-    :top => "Ctrl+Home"
+    :move(:top) => "Ctrl+Home"
     :next_pane => "F6"
     :click => "Click"
     :back(name) | :other(name) => name
@@ -38,7 +37,7 @@ fn letter(stop: Stop) -> Text {
 const keys_by_name = known_keys()
 
 fn known_keys() -> Map<Text, Key> {
-  keys = all_moves.map(move => Key.move(move)) + [Key.top, Key.next_pane, Key.click]
+  keys = all_moves.map(move => Key.move(move)) + [Key.next_pane, Key.click]
   Map.of(keys, key => (key.label().lower_ascii(), key))
 }
 
@@ -49,7 +48,7 @@ pub fn Key.named(name: Str) -> Key {
     "up" | "arrowup" | "uparrow" => :move(:previous(:element))
     "return" => :move(:enter)
     "escape" => :move(:escape)
-    "control+home" => :top
+    "control+home" => :move(:top)
     "clic" | "mouse" => :click
     else => keys_by_name.get(plain) else if goes_back(plain) { :back(name) } else { :other(name) }
   }
@@ -86,7 +85,7 @@ test "a move's label reads back as that move" (move: Move) {
 test "each move is shown as the key that makes it" {
   expect all_moves.map(move => Key.move(move).label()).join(" ")
     == "Tab H D ↓ Enter Esc Shift+Tab Shift+H Shift+D ↑ 1 2 3 4 5 6 "
-      + "Shift+1 Shift+2 Shift+3 Shift+4 Shift+5 Shift+6"
+      + "Shift+1 Shift+2 Shift+3 Shift+4 Shift+5 Shift+6 Ctrl+Home"
 }
 
 test Key.named {
@@ -95,7 +94,7 @@ test Key.named {
   "Arrow Up"     => :move(:previous(:element))
   "Return"       => :move(:enter)
   "Escape"       => :move(:escape)
-  "Control+Home" => :top
+  "Control+Home" => :move(:top)
   "Clic"         => :click
   "Mouse"        => :click
   "Left Arrow"   => :back("Left Arrow")

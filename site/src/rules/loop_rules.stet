@@ -39,12 +39,13 @@ spec fn escapes_on(session: Session, at: Int, place: Int) -> Bool {
 }
 
 // The key is Escape, F6, or one that the page says leads out of the ring and that doesn't go
-// round, belong to a widget or travel at least that far. Leaving a field isn't one.
+// round, belong to a widget or travel at least that far. Ctrl+Home and leaving a field aren't.
 pub spec fn is_attempt(session: Session, lap: Lap, at: Int) -> Bool {
   if not (0 < at < session.steps.size) or leaves_field(session, at) { return false }
   key = session.steps[at].key else return false
   key is :move(:escape) | :next_pane
-    or (not goes_round(session, lap.first, lap.closing, key)
+    or (key is not :move(:top)
+      and not goes_round(session, lap.first, lap.closing, key)
       and not picks_item(session, at, landing(session, at))
       and any place in 0..session.atlas.page.size {
         should_lead(session, at, place)

@@ -168,6 +168,7 @@ fn stays_in(session: Session, at: Size, ring: [Size]) -> Bool {
 fn tries_to_leave(session: Session, at: Size, ring: [Size], going_round: [Key]) -> Bool {
   key = session.steps[at].key else return false
   if key is :move(:escape) | :next_pane { return not is_leaving_field(session, at) }
+  if key == :move(:top) { return false }
   landed = session.steps[session.settled(at)].place
   if going_round.has(key) or session.arrows_among_items(at, landed) { return false }
   goal = session.expected_place(at) else return false

@@ -3,7 +3,7 @@ import ./structure { Element, Level }
 
 // What a key looks for.
 pub type Stop = element | control | heading | landmark | level(Level)
-pub type Move = next(Stop) | previous(Stop) | enter | escape
+pub type Move = next(Stop) | previous(Stop) | enter | escape | top
 
 // The commoner keys come first, so that they win a tie between routes.
 pub const all_moves: List<Move> = [
@@ -13,6 +13,7 @@ pub const all_moves: List<Move> = [
   :next(:level(4)), :next(:level(5)), :next(:level(6)),
   :previous(:level(1)), :previous(:level(2)), :previous(:level(3)),
   :previous(:level(4)), :previous(:level(5)), :previous(:level(6)),
+  :top,
 ]
 
 // A modal dialog hides the page behind it, and is hidden until something opens it. So a key only
@@ -47,6 +48,7 @@ spec fn can_stop_at(page: [Element], from: Int, stop: Stop, place: Int) -> Bool 
 
 // The definition of an allowed move. A key goes to the nearest element that it finds, and never
 // wraps round the end of the page. Enter and Escape go only where the page says that they do.
+// Outside dialogs, Ctrl+Home goes to the first element that's in none.
 pub spec fn allows(page: [Element], from: Int, move: Move, to: Int) -> Bool {
   if not (0 <= from < page.size and 0 <= to < page.size) { return false }
   dialog = page[from].dialog
@@ -60,6 +62,9 @@ pub spec fn allows(page: [Element], from: Int, move: Move, to: Int) -> Bool {
     :enter => page[from].kind != :dialog and page[from].target is some(target) and target == to
     :escape =>
       dialog is some(box) and box < page.size and page[box].target is some(target) and target == to
+    :top => dialog is none
+      and page[to].dialog is none
+      and every above in 0..to { page[above].dialog is not none }
   }
 }
 
@@ -91,6 +96,7 @@ pub fn destination(page: [Element], from: Size, move: Move) -> Size? {
     }
     :enter => if page[from].kind != :dialog { return target_of(page, from) }
     :escape => return target_of(page, try dialog)
+    :top => if dialog is none { return first_outside_dialogs(page) }
   }
 
   none
@@ -111,6 +117,10 @@ pub fn destinations(page: [Element], move: Move) -> List<Size?> {
   match move {
     :next(stop) => stops_below(page, stop)
     :previous(stop) => stops_above(page, stop)
+    :top => {
+      first = first_outside_dialogs(page)
+      page.map(element => if element.dialog is none { first } else { none })
+    }
     else => List.filled_by(page.size, from => destination(page, from, move))
   }
 }
@@ -161,6 +171,10 @@ fn stops_above(page: [Element], stop: Stop) -> List<Size?> {
   }
 
   found
+}
+
+fn first_outside_dialogs(page: [Element]) -> Size? {
+  page.find_where(element => element.dialog is none)
 }
 
 fn target_of(page: [Element], place: Size) -> Size? {

@@ -23,3 +23,10 @@ test "a dialog is entered and left only where the page says" {
   expect destination(shop(), 10, :enter) is none
   expect destination(shop(), 8, :escape) is none
 }
+
+test "Ctrl+Home passes over a dialog at the page's start, and does nothing inside one" {
+  var page = shop()
+  expect destination(page, 13, :top) == 0 and destination(page, 12, :top) is none
+  page[0].dialog = 0
+  expect destination(page, 13, :top) == 1
+}

@@ -42,7 +42,7 @@ pub spec fn comes_late(session: Session, step: Int) -> Bool {
   0 <= step < session.steps.size and any pressed in 0..step {
     place = session.steps[step].place
     key = session.steps[pressed].key
-    (key is some(:top)
+    (key is some(:move(:top))
         or should_lead(session, pressed, place)
         or (key is some(:move(:next(:control))) and runs_off_page(session, pressed, place)))
       and (every later in pressed + 1..=step { session.steps[later].key is none })
@@ -52,7 +52,7 @@ pub spec fn comes_late(session: Session, step: Int) -> Bool {
 
 pub spec fn is_on_purpose(session: Session, step: Int) -> Bool {
   0 <= step < session.steps.size
-    and (session.steps[step].key is some(:top | :click | :back(_) | :move(:previous(_)))
+    and (session.steps[step].key is some(:click | :back(_) | :move(:top | :previous(_)))
       or should_lead(session, step, session.steps[step].place)
       or picks_item(session, step, session.steps[step].place)
       or runs_off_page(session, step, session.steps[step].place)

@@ -86,7 +86,7 @@ fn was_asked_for(session: Session, step: Size) -> Bool {
   if session.expected_place(step) == place { return true }
   if session.arrows_among_items(step, place) { return true }
   key = session.steps[step].key else return is_late_effect(session, step)
-  key is :top | :click | :back(_) | :move(:previous(_)) or wraps_round(session, step, place)
+  key is :click | :back(_) | :move(:top | :previous(_)) or wraps_round(session, step, place)
 }
 
 // Ctrl+Home, a link to the top or a Tab off the page's end may take effect some rows after its key,
@@ -99,7 +99,7 @@ fn is_late_effect(session: Session, step: Size) -> Bool {
     if session.steps[at].place == place { return false }
     key = session.steps[at].key else continue
     comes_round = key == :move(:next(:control)) and wraps_round(session, at, place)
-    return key == :top or session.expected_place(at) == place or comes_round
+    return key == :move(:top) or session.expected_place(at) == place or comes_round
   }
 
   false

@@ -316,3 +316,13 @@ test "a long page is measured without a wait, whatever it's made of" {
   audit = Source { page, log: "time;key;element;speech\n0;;e0" }.audit()
   expect audit.route(1, 0)?.hops.size == if role == "dialog" { none } else { some(1) }
 }
+
+test "a long page that begins with dialogs is measured without a wait" {
+  var page = "id;role\n"
+  for place in 0..60_000 {
+    page.add("e{place};{if place < 30_000 { "dialog" } else { "link" }}\n")
+  }
+
+  audit = Source { page, log: "time;key;element;speech\n0;;e0" }.audit()
+  expect audit.route(59_999, 30_000)?.hops.size == 1
+}

@@ -21,6 +21,7 @@ table Say                | text: Literal? {
   page_acted             | `no key`
   other_keys(count: Int) | `{count, plural, one {# key was} other {# keys were}} typing or another command, which the shortest way leaves out.`
   clicks(count: Int)     | `It also took {count, plural, one {# mouse click} other {# mouse clicks}}.`
+  fewer_keys             | `The way taken has fewer keys because the listener did something that routes leave out.`
   same_element           | `Both cursors are on the same element.`
   no_route               | `The page's structure gives no way from A to B by keyboard.`
   estimate               | `The key count is exact. The time assumes that each announcement is heard to its end.`
@@ -95,6 +96,9 @@ view Taken() {
       <p class="note">{say(:other_keys(cursors.taken.other_keys))}</p>
     }
     if cursors.taken.clicks > 0 { <p class="note">{say(:clicks(cursors.taken.clicks))}</p> }
+    if cursors.shortest is some(route) and cursors.taken.keys < route.hops.size {
+      <p class="note">{say(:fewer_keys)}</p>
+    }
   </div>
 }
 

@@ -81,6 +81,10 @@ test "a way taken that beats the shortest is explained" {
   expect compare(":yes Shift+Tab:legal") == ["1 key", "3 keys", fewer_keys]
 }
 
+test "so is one that beats it by the mouse" {
+  expect compare(":yes Click:no") == ["0 keys", "1 key", "It also took 1 mouse click.", fewer_keys]
+}
+
 test "Ctrl+Home doesn't beat the shortest way, and isn't said to be left out of it" {
   expect compare(":legal Ctrl+Home:yes") == ["1 key", "1 key"]
 }
