@@ -134,8 +134,9 @@ leads out, and was still in it at their next key or the log's end. These aren't 
   never a trap.
 - A key that travels has only failed if it stopped short of where the page says it leads.
 - If the page has controls outside its dialogs, a trap kept the listener from one of them throughout.
-- A log that has only moves, each of which went where the page says, has no loop, trap or sudden
-  return. That leaves out any log with typing, a click or a row that has no key.
+- A page that behaves has no loop, trap or sudden return. That's a log in which each row went where
+  the page says, was a click, or left the listener where they were and wasn't a Tab. So it covers
+  typing, leaving a field and announcements, but not a key that wraps round or takes effect late.
 
 ### Repeated blocks and sudden returns
 

@@ -2,11 +2,11 @@
 // worded without them, so that a mistake in a definition is refused here.
 import ./audit { Audit }
 import ./findings { Finding }
-import ./lap_rules { goes_round_page, is_lap, keeps_going, landing, rests_at, visits }
+import ./lap_rules { goes_round_page, is_lap, keeps_going, landing, presses_tab, rests_at, visits }
 import ./loop_rules { is_attempt, is_failed_exit, is_held, is_loop, is_stay }
 import ./loops { Loop }
 import ./repeats { as_spoken, sound_alike }
-import ./return_rules { is_page_control }
+import ./return_rules { is_page_control, is_sudden_return }
 import ./session { Session, should_lead }
 
 spec fn is_called_trap(audit: Audit, found: Loop) -> Bool {
@@ -131,26 +131,46 @@ pub proof fn no_wrong_repeat(audit: Audit, at: Size) {
   }
 }
 
+// Each step went where the page says, was a click, or left the listener where they were and wasn't
+// a Tab. That last takes in typing, leaving a field and an announcement with no key.
 spec fn behaves(session: Session) -> Bool {
-  every at in 1..session.steps.size { should_lead(session, at, session.steps[at].place) }
+  steps = session.steps
+  every at in 1..steps.size {
+    should_lead(session, at, steps[at].place)
+      or steps[at].key is some(:click)
+      or (steps[at].place == steps[at - 1].place and not presses_tab(session, at))
+  }
 }
 
-// Where every key did just what the page says, there's no loop, trap or sudden return.
+// Where a page behaves, there's no loop, trap or sudden return.
 pub proof fn no_blame_for_a_page_that_behaves(audit: Audit) {
   require behaves(audit.session)
   claim every finding in audit.findings { finding.mark() == :repeat }
 
-  prove every first in 0..audit.session.steps.size {
-    every closing in first + 1..audit.session.steps.size {
-      not is_lap(audit.session, first, closing)
-    }
-  } by {
-    gets_further(audit.session, first, closing)
+  spec session = audit.session
+  prove every at in 0..session.steps.size { not is_sudden_return(session, at) }
+  prove every at in 0..session.steps.size { landing(session, at) == session.steps[at].place } by {
+    stays_put(session, at, session.settled(at))
   }
+
+  prove every first in 0..session.steps.size {
+    every closing in first + 1..session.steps.size { not is_lap(session, first, closing) }
+  } by {
+    gets_further(session, first, closing)
+  }
+}
+
+proof fn stays_put(session: Session, at: Int, later: Int) {
+  require behaves(session) and 0 <= at <= later < session.steps.size
+  require every between in at + 1..=later { session.steps[between].key is none }
+  claim session.steps[later].place == session.steps[at].place
+
+  if later > at { stays_put(session, at, later - 1) }
 }
 
 proof fn gets_further(session: Session, first: Int, last: Int) {
   require behaves(session) and 0 <= first < last < session.steps.size
+  require every at in 0..session.steps.size { landing(session, at) == session.steps[at].place }
   claim if keeps_going(session, first, last + 1, :forward) {
     session.steps[first].place < session.steps[last].place
   }
