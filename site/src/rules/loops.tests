@@ -1,4 +1,5 @@
 import ./fixtures { walk, walk_form }
+import ./returns { find_returns }
 
 fn loops_in(line: Str) -> List<Text> { loops_of(walk(line)) }
 fn loops_on_form(line: Str) -> List<Text> { loops_of(walk_form(line)) }
@@ -131,4 +132,21 @@ test "an announcement between two Escapes doesn't put the listener back in the f
 
 test "a Ctrl+Home that goes nowhere isn't an attempt" {
   expect loops_in(":pears Tab:pay Tab:pears Ctrl+Home:pears Ctrl+Home:pears") == ["loop 0-4"]
+}
+
+const pulled_back_twice = ":yes Tab:no Tab:home :yes Tab:no Tab:home :yes"
+
+test "a banner that pulls the listener back to the top twice running is a loop, and can be a trap" {
+  expect loops_on_form("{pulled_back_twice} Click:name") == ["loop 0-6"]
+  expect loops_on_form("{pulled_back_twice} Esc:yes Esc:yes Click:name") == ["trap 0-8 !7 !8"]
+}
+
+test "each of those pull-backs is still a sudden return" {
+  line = "{pulled_back_twice} {each("", "Esc:yes Esc:yes")} Click:name"
+  expect find_returns(walk_form(line)).map(found => found.step) == [3, 6]
+}
+
+test "a single throw to the top is no loop, though the listener passes the same place again" {
+  line = ":yes Tab:no Tab:home Tab:find :yes Tab:no Tab:home Tab:find Tab:n1"
+  expect loops_on_form(line).is_empty() and find_returns(walk_form(line)).size == 1
 }
