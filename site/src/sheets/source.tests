@@ -273,6 +273,41 @@ test "a widget whose arrows go round its items neither traps the listener nor th
   expect marks.all(mark => mark == :focus_loop)
 }
 
+type Several = Int where 1 <= it <= 3
+
+// Each round goes through a banner's buttons to the link after it, and is pulled back.
+test "a banner that holds the listener is judged alike wherever it is, from its second pull-back" (
+  links_above: Few,
+  buttons: Several,
+  escapes_by_round: List<Few>,
+  is_by_arrow: Bool,
+) {
+  var page = "id;role\n", line = ":b0"
+  for link in 0..links_above { page.add("link{link};link\n") }
+  for button in 0..buttons { page.add("b{button};button\n") }
+  page.add("home;link\nend;link\n")
+
+  // Lower down, a lap of one element has to be by Tab.
+  key = if is_by_arrow and (buttons > 1 or links_above == 0) { "Down" } else { "Tab" }
+  for escapes in escapes_by_round {
+    for button in 1..buttons { line.add(" {key}:b{button}") }
+    line.add(" {key}:home :b0{" Esc:b0".repeat(escapes)}")
+  }
+
+  findings = Source { page, log: log_sheet(line) }.audit().findings
+  attempts = findings.filter_map(finding => {
+    :focus_loop(found) = finding else return none
+    found.failed_exits.size
+  })
+
+  rounds = escapes_by_round.size
+  is_loop = rounds >= if links_above == 0 { 2 } else { 1 }
+  expect attempts.size == if is_loop { 1 } else { 0 }
+  expect attempts.all(count => count == escapes_by_round.sum(escapes => Int(escapes)))
+  expect findings.count(finding => finding is :sudden_return(_))
+    == if links_above == 0 { rounds } else { 0 }
+}
+
 // The reader's keys that go down the page and up it, beyond those that a route uses.
 fn key_pairs() -> List<(Text, Text)> {
   by_kind = "A B C E F G I K L M N O P Q R S T U V W X 7 8 9".words().list()
