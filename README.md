@@ -112,8 +112,12 @@ are the same words. Spacing is ignored, and so are how an accent is stored and t
 
 ### A loop is a trap only when the log shows failed attempts to leave
 
-In a **lap**, the listener keeps going one way and comes back to where they were. Its **ring** is
-the elements that they stayed on until their next key, and the rest of any dialog that it began in.
+In a **lap**, the listener keeps going one way and comes back to where they were. A throw to the top
+in a row of its own breaks off a lap, unless it happens twice running from the same element while
+they keep going one way. Both then count as a pull-back does anywhere else, and are still sudden
+returns.
+
+A lap's **ring** is the elements that they stayed on until their next key, and the rest of any dialog that it began in.
 A **loop** is a lap with all of that stay in its ring, apart from steps that an earlier loop has. An
 attempt has **failed** if the listener was in the ring, pressed Esc, F6 or a key that the page says
 leads out, and was still in it at their next key or the log's end. These aren't failed attempts:

@@ -21,9 +21,8 @@ pub spec fn presses_tab(session: Session, at: Int) -> Bool {
     and session.steps[at].key is some(:move(:next(:control) | :previous(:control)))
 }
 
-// The key moved the listener, or was a Tab that went nowhere though the page hadn't ended. A lap
-// passes over any other.
-pub spec fn is_stride(session: Session, at: Int) -> Bool {
+// The key moved the listener, or was a Tab that went nowhere though the page hadn't ended.
+pub spec fn is_plain_stride(session: Session, at: Int) -> Bool {
   if not (0 < at < session.steps.size) or session.steps[at].key is none { return false }
   if landing(session, at) != session.steps[at - 1].place { return true }
   presses_tab(session, at)
@@ -31,15 +30,64 @@ pub spec fn is_stride(session: Session, at: Int) -> Bool {
       or any place in 0..session.atlas.page.size { should_lead(session, at, place) })
 }
 
-// The key travels that way, and the page didn't then throw the listener to the top.
-pub spec fn heads(session: Session, at: Int, direction: Direction) -> Bool {
-  if not (0 <= at < session.steps.size) { return false }
-  travels = match direction {
+spec fn travels(session: Session, at: Int, direction: Direction) -> Bool {
+  0 <= at < session.steps.size and match direction {
     :forward => session.steps[at].key is some(:move(:next(_)))
     :backward => session.steps[at].key is some(:move(:previous(_)))
   }
+}
 
-  travels and every later in at + 1..=session.settled(at) { not is_sudden_return(session, later) }
+// After this step, and before the next key, the page threw the listener to the top.
+pub spec fn is_thrown(session: Session, at: Int) -> Bool {
+  0 <= at < session.steps.size
+    and any later in at + 1..=session.settled(at) { is_sudden_return(session, later) }
+}
+
+// The first of those throws was from this place.
+pub spec fn is_thrown_from(session: Session, at: Int, place: Int) -> Bool {
+  0 <= at < session.steps.size and any later in at + 1..=session.settled(at) {
+    is_sudden_return(session, later)
+      and session.steps[later - 1].place == place
+      and every earlier in at + 1..later { not is_sudden_return(session, earlier) }
+  }
+}
+
+// The step's key ended in a throw, or took the listener some other way than this.
+pub spec fn ends_run(session: Session, at: Int, direction: Direction) -> Bool {
+  0 <= at < session.steps.size
+    and session.steps[at].key is not none
+    and (is_thrown(session, at)
+      or (is_plain_stride(session, at) and not travels(session, at, direction)))
+}
+
+// The listener kept going one way, and these two keys running were thrown from the same place.
+spec fn are_thrown_alike(session: Session, one: Int, other: Int) -> Bool {
+  one < other
+    and (any place in 0..session.atlas.page.size {
+      is_thrown_from(session, one, place) and is_thrown_from(session, other, place)
+    })
+    and any direction: Direction {
+      travels(session, one, direction)
+        and travels(session, other, direction)
+        and every between in one + 1..other { not ends_run(session, between, direction) }
+    }
+}
+
+// Both keys of such a pair were pulled back, as they could have been anywhere on the page.
+pub spec fn is_pulled_back(session: Session, at: Int) -> Bool {
+  any other in 0..session.steps.size {
+    are_thrown_alike(session, other, at) or are_thrown_alike(session, at, other)
+  }
+}
+
+// A lap passes over any other key.
+pub spec fn is_stride(session: Session, at: Int) -> Bool {
+  is_plain_stride(session, at) or (at > 0 and is_pulled_back(session, at))
+}
+
+// The key travels that way, and wasn't followed by a single throw to the top.
+pub spec fn heads(session: Session, at: Int, direction: Direction) -> Bool {
+  travels(session, at, direction) and (not is_thrown(session, at) or is_pulled_back(session, at))
 }
 
 // The listener sets off from `first`, and every stride before `end` heads one way.

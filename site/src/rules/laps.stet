@@ -1,6 +1,9 @@
 // A lap: the listener keeps going in one direction, and arrives somewhere that they've just been.
 import ./keys { Direction, Key }
-import ./lap_rules { goes_round, goes_round_page, heads, is_lap, is_stride, keeps_going, visits }
+import ./lap_rules {
+  ends_run, goes_round, goes_round_page, heads, is_lap, is_pulled_back, is_plain_stride, is_stride,
+  is_thrown, is_thrown_from, keeps_going, visits,
+}
 import ./returns { place_lost_at, wraps_round }
 import ./session { Session }
 import ./structure { Element }
@@ -64,29 +67,98 @@ pub fn next_lap(session: Session, start: Size) -> Lap? {
   none
 }
 
-// A Tab that goes nowhere is a lap of one element, unless the page has simply ended. Other keys
-// often go nowhere, as when there's no next heading.
 fn takes_stride(session: Session, at: Size) -> Bool {
   require 0 < at < session.steps.size
   claim result == is_stride(session, at)
 
+  takes_plain_stride(session, at) or was_pulled_back(session, at)
+}
+
+// A Tab that goes nowhere is a lap of one element, unless the page has simply ended. Other keys
+// often go nowhere, as when there's no next heading.
+fn takes_plain_stride(session: Session, at: Size) -> Bool {
+  require at < session.steps.size
+  claim result == is_plain_stride(session, at)
+
+  if at == 0 { return false }
   key = session.steps[at].key else return false
   if session.steps[at - 1].place != session.steps[session.settled(at)].place { return true }
   key.is_tab()
     and (session.expected_place(at) is not none or session.element_at(at).dialog is not none)
 }
 
-// Being thrown to the top isn't travel, whichever key came before it.
+// Being thrown to the top just once isn't travel, whichever key came before it.
 fn heading_of(session: Session, at: Size) -> Direction? {
   require at < session.steps.size
   claim (result == :forward) == heads(session, at, :forward)
   claim (result == :backward) == heads(session, at, :backward)
 
-  for later in at + 1..=session.settled(at) {
-    if place_lost_at(session, later) is not none { return none }
+  if thrown_from(session, at) is not none and not was_pulled_back(session, at) { return none }
+  session.steps[at].key?.direction()
+}
+
+// One throw to the top may be a reload. Two running, from the same place, are the page holding on.
+fn was_pulled_back(session: Session, at: Size) -> Bool {
+  require at < session.steps.size
+  claim result == is_pulled_back(session, at)
+
+  way = session.steps[at].key?.direction() else return false
+  from = thrown_from(session, at) else return false
+  throws_alike(session, break_before(session, at, way), way, from)
+    or throws_alike(session, break_after(session, at, way), way, from)
+}
+
+fn throws_alike(session: Session, step: Size?, way: Direction, from: Size) -> Bool {
+  at = step else return false
+  session.steps[at].key?.direction() == way and thrown_from(session, at) == from
+}
+
+fn break_before(session: Session, at: Size, way: Direction) -> Size? {
+  require at < session.steps.size
+  claim if result is some(step) { step < at and ends_run(session, step, way) }
+  claim every between in (result else -1) + 1..at { not ends_run(session, between, way) }
+
+  for earlier in reverse 0..at {
+    if breaks_off(session, earlier, way) { return earlier }
   }
 
-  session.steps[at].key?.direction()
+  none
+}
+
+fn break_after(session: Session, at: Size, way: Direction) -> Size? {
+  claim if result is some(step) { at < step and ends_run(session, step, way) }
+  claim every between in at + 1..(result else session.steps.size) {
+    not ends_run(session, between, way)
+  }
+
+  for later in at + 1..session.steps.size {
+    if breaks_off(session, later, way) { return later }
+  }
+
+  none
+}
+
+fn breaks_off(session: Session, at: Size, way: Direction) -> Bool {
+  require at < session.steps.size
+  claim result == ends_run(session, at, way)
+
+  key = session.steps[at].key else return false
+  thrown_from(session, at) is not none
+    or (key.direction() != way and takes_plain_stride(session, at))
+}
+
+// Where the listener was, if the page threw them to the top between this step and their next key.
+fn thrown_from(session: Session, at: Size) -> Size? {
+  require at < session.steps.size
+  claim (result is not none) == is_thrown(session, at)
+  claim if result is some(place) { place < session.atlas.page.size }
+  claim every place: Size { (result == place) == is_thrown_from(session, at, place) }
+
+  for later in at + 1..=session.settled(at) {
+    if place_lost_at(session, later) is not none { return session.steps[later - 1].place }
+  }
+
+  none
 }
 
 // The key that closed the lap, and any that carried the listener backward on the way.

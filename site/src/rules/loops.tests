@@ -26,7 +26,7 @@ test "turning back isn't a loop, and nor is a key that finds nothing" {
   expect loops_in(":pay Tab:legal Tab:legal Esc:legal Esc:legal").is_empty()
 }
 
-test "being thrown to the top isn't a loop" {
+test "being thrown to the top once isn't a loop" {
   expect loops_in(":home Tab:news Tab:about :home Tab:news Tab:about").is_empty()
 }
 
@@ -149,4 +149,25 @@ test "each of those pull-backs is still a sudden return" {
 test "a single throw to the top is no loop, though the listener passes the same place again" {
   line = ":yes Tab:no Tab:home Tab:find :yes Tab:no Tab:home Tab:find Tab:n1"
   expect loops_on_form(line).is_empty() and find_returns(walk_form(line)).size == 1
+}
+
+test "two throws are a loop only if they're running, from one element, and on the way onward" {
+  between = each(
+    "Tab:no Tab:home Tab:find :yes",
+    "Tab:no Tab:home Tab:find :yes Tab:no Tab:home :yes",
+    "H:title :yes Tab:no Tab:home :yes",
+    "Tab:no Shift+Tab:yes Tab:no Tab:home :yes",
+    "Click:no Tab:home :yes",
+    "Tab:no Tab:home Enter:home :yes",
+  )
+  expect loops_on_form(":yes Tab:no Tab:home :yes {between}").is_empty()
+}
+
+test "an earlier throw from elsewhere is outside the banner's loop" {
+  expect loops_on_form(":n1 Tab:n2 {pulled_back_twice}") == ["loop 2-8"]
+}
+
+test "a banner can also pull the listener back from the page's end" {
+  line = ":yes Shift+Tab:legal :yes Shift+Tab:legal :yes"
+  expect loops_on_form("{line} Esc:yes F6:yes") == ["trap 0-6 !5 !6"]
 }
