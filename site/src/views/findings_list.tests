@@ -1,4 +1,5 @@
 import test_tabs { BrowserTab, css, open_tab }
+import ../rules/fixtures { form_sheet, log_sheet }
 import ./helpers { load }
 
 with test_tabs
@@ -65,6 +66,14 @@ test "a lap of the whole page is never shown as a trap" {
     "The listener lost their place at “c”, at step 5. They never got that far again.",
   ]
   expect tab.count(css(".mark-trap, .failed-exit")) == 0
+}
+
+test "a ring of the first and last controls is only said to have come round the page" {
+  tab = open_tab("/")
+  load(tab, form_sheet, log_sheet(":yes Tab:legal Tab:yes Esc:yes Esc:yes Click:name"))
+  expect loop_words(tab) == ["1", "no traps", "Loop", "The focus came round the page."]
+  tab.click("Română")
+  expect loop_words(tab) == ["1", "nicio capcană", "Buclă", "Focusul a făcut înconjurul paginii."]
 }
 
 test "a trap names six of its attempts, and counts the rest" {
