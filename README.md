@@ -129,7 +129,8 @@ leads out, and was still in it at their next key or the log's end. These aren't 
 - a key that takes the listener out of a dialog, or into one;
 - a key that may have freed Tab, because Tab then got out without going astray again;
 - anything in a lap of the **whole page**, which is one that runs off an end of the page and isn't
-  pulled back, or takes in both its first control and its last. That loop is just the lap.
+  pulled back, or takes in both its first control and its last. That loop is just the lap, and
+  the page says only that the focus came round.
 
 *Proved:*
 - Each loop is such a lap and stay, every lap in the log overlaps a loop, and no two loops overlap.

@@ -85,7 +85,7 @@
   "site/src/views/findings_list.Say.sudden_return: Thrown to the top": "Salt la început",
   "site/src/views/findings_list.Say.heard_before: {count, plural, one {# announcement} other {# announcements}} in a row, first heard from step {step}.": "{count, plural, one {# anunț} few {# anunțuri} other {# de anunțuri}} la rând, auzite prima dată de la pasul {step}.",
   "site/src/views/findings_list.Say.circled: The focus came back round to “{name}”.": "Focusul a revenit la „{name}”.",
-  "site/src/views/findings_list.Say.whole_page: The listener ran off the end of the page and came round again. Nothing held them.": "Ascultătorul a trecut de capătul paginii și a reluat-o. Nimic nu l-a reținut.",
+  "site/src/views/findings_list.Say.whole_page: The focus came round the page.": "Focusul a făcut înconjurul paginii.",
   "site/src/views/findings_list.Say.no_trap: The log shows {count, plural, =0 {no failed attempt} other {only one failed attempt}} to leave, so it isn't called a trap.": "Jurnalul {count, plural, =0 {nu arată nicio încercare eșuată} other {arată o singură încercare eșuată}} de ieșire, deci nu o numim capcană.",
   "site/src/views/findings_list.Say.trapped: {count, plural, one {# attempt} other {# attempts}} to leave failed: {attempts}.": "{count, plural, one {# încercare de ieșire a eșuat} few {# încercări de ieșire au eșuat} other {# de încercări de ieșire au eșuat}}: {attempts}.",
   "site/src/views/findings_list.Say.attempt: {name} at step {step}": "{name} la pasul {step}",
@@ -131,7 +131,7 @@
   "site/src/views/method.Say.route_rule: It uses the arrows, Tab, H and 1 to 6 for headings, and D for landmarks, as in NVDA's browse mode. Enter and Esc count only where the page says where they lead. Outside dialogs, Ctrl+Home goes to the page's first element. Shift or Ctrl with a key is one key, and nothing wraps round the page. A route that starts on a field, or reaches one by Tab, Shift+Tab, Enter or Esc, is inside it. From there only Tab, Shift+Tab and Enter travel, and Esc leaves the field, as one key with no listening time.": "Folosește săgețile, Tab, H și 1–6 pentru titluri și D pentru repere, ca în modul de navigare din NVDA. Enter și Esc contează doar acolo unde pagina spune unde duc. În afara dialogurilor, Ctrl+Home duce la primul element al paginii. Shift sau Ctrl cu o tastă înseamnă o singură tastă, iar de la un capăt al paginii nu se sare la celălalt. Un drum care începe pe un câmp sau ajunge la el cu Tab, Shift+Tab, Enter ori Esc se află în acel câmp. De acolo doar Tab, Shift+Tab și Enter duc mai departe, iar Esc iese din câmp: o tastă, fără timp de ascultare.",
   "site/src/views/method.Say.traps: Loops and traps": "Bucle și capcane",
   "site/src/views/summary.Say.traps: {count, plural, =0 {no traps} one {# is a trap} other {# are traps}}": "{count, plural, =0 {nicio capcană} one {# este capcană} other {# sunt capcane}}",
-  "site/src/views/method.Say.traps_rule: In a loop, going onward brings the listener back. Being pulled back to the top twice running from the same element is a loop too. A loop is a trap only if the log shows at least two failed attempts to leave, with Esc, F6 or another key that should have led out. On a field, Esc counts only straight after another Esc there, since the first just leaves the field. Ctrl+Home never counts.": "Într-o buclă, mersul înainte îl aduce pe ascultător înapoi. Este buclă și când e tras la începutul paginii de două ori la rând, de pe același element. O buclă este capcană doar dacă jurnalul arată cel puțin două încercări eșuate de ieșire, cu Esc, F6 sau altă tastă care ar fi trebuit să ducă afară. Pe un câmp, Esc contează doar imediat după alt Esc pe același câmp, fiindcă primul doar iese din câmp. Ctrl+Home nu contează niciodată.",
+  "site/src/views/method.Say.traps_rule: In a loop, going onward brings the listener back. Being pulled back to the top twice running from the same element is a loop too. A loop is a trap only if the log shows at least two failed attempts to leave, with Esc, F6 or another key that should have led out. On a field, Esc counts only straight after another Esc there, since the first just leaves the field. Ctrl+Home never counts. A lap of the whole page is never a trap.": "Într-o buclă, mersul înainte îl aduce pe ascultător înapoi. Este buclă și când e tras la începutul paginii de două ori la rând, de pe același element. O buclă este capcană doar dacă jurnalul arată cel puțin două încercări eșuate de ieșire, cu Esc, F6 sau altă tastă care ar fi trebuit să ducă afară. Pe un câmp, Esc contează doar imediat după alt Esc pe același câmp, fiindcă primul doar iese din câmp. Ctrl+Home nu contează niciodată. Un înconjur al întregii pagini nu este niciodată capcană.",
   "site/src/views/planner.Say.from: From": "De la",
   "site/src/views/planner.Say.to: To": "Până la",
   "site/src/views/planner.Say.no_match: No element has that name.": "Niciun element nu are acest nume.",

@@ -12,7 +12,7 @@ pub data Lap {
   first: Size,
   closing: Size,  // The step whose key brought the listener back to where they were at `first`.
   last: Size,
-  is_whole_page: Bool,  // It went right round the page, so nothing was holding the listener.
+  is_whole_page: Bool,  // It went right round the page, so it's never called a trap.
 }
 
 pub spec fn is_real(session: Session, lap: Lap) -> Bool {

@@ -21,7 +21,7 @@ table Say                             | text: Literal? {
   sudden_return                       | `Thrown to the top`
   heard_before(count: Int, step: Int) | `{count, plural, one {# announcement} other {# announcements}} in a row, first heard from step {step}.`
   circled(name: Text)                 | `The focus came back round to “{name}”.`
-  whole_page                          | `The listener ran off the end of the page and came round again. Nothing held them.`
+  whole_page                          | `The focus came round the page.`
   no_trap(count: Int)                 | `The log shows {count, plural, =0 {no failed attempt} other {only one failed attempt}} to leave, so it isn't called a trap.`
   trapped(count: Int, attempts: Text) | `{count, plural, one {# attempt} other {# attempts}} to leave failed: {attempts}.`
   attempt(name: Text, step: Int)      | `{name} at step {step}`

@@ -61,7 +61,7 @@ test "a lap of the whole page is never shown as a trap" {
     "1",
     "no traps",
     "Loop",
-    "The listener ran off the end of the page and came round again. Nothing held them.",
+    "The focus came round the page.",
     "Thrown to the top",  // By the element order, the Tab from c should have led to d.
     "The listener lost their place at “c”, at step 5. They never got that far again.",
   ]
