@@ -125,3 +125,40 @@ test "sheets can be loaded and measured when nothing can be saved" {
   tab.click(role(:button, "Load a session"))
   expect form_of(tab) == ["", small_page, small_log]
 }
+
+const home_page = "id;role\nhome;link"
+
+fn log_ending_in(columns: Str) -> Text {
+  "time;key;element;speech;duration;{columns}\n0;;home;Home link;5;1"
+}
+
+// The listening time, and any notices beside it.
+fn results(tab: BrowserTab) -> List<Text> {
+  tab.texts(css("h1 b"))[..1] + tab.texts(css(".summary .alert"))
+}
+
+test "a misspelled column is named with the results, after a reload and in print, but not a sample's" {
+  tab = open_tab("/")
+  load(tab, home_page, log_ending_in("stoped"))
+  noticed: List<Text> = ["5.0 s", "The session log has a column that wasn't used: “stoped”."]
+  expect results(tab) == noticed
+  tab.reload()
+  expect results(tab) == noticed
+  tab.click("Before repairs")
+  expect results(tab) == ["3 min 2 s"]
+  tab.click("Yours")
+  tab.set_printing(true)
+  expect results(tab) == noticed
+}
+
+test "known columns, and ones with no name, get no notice" {
+  tab = open_tab("/")
+  load(tab, home_page, log_ending_in(each("stopped", "stopped;;")))
+  expect results(tab) == ["1.0 s"]
+}
+
+test "a repeated column is refused, and named" {
+  tab = open_tab("/")
+  load(tab, home_page, log_ending_in("duration"))
+  expect tab.texts(css(".alert")) == ["Line 1: More than one column is named “duration”."]
+}
