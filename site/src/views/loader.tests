@@ -151,6 +151,20 @@ test "a misspelled column is named with the results, after a reload and in print
   expect results(tab) == noticed
 }
 
+test "every optional column is named when it's misspelled, in either sheet" {
+  tab = open_tab("/")
+  load(
+    tab,
+    "id;role;Nume;levle;insde;targte;focus\nhome;link",
+    "time;key;element;speech;durată;stop\n0;;home;Home link;5;1",
+  )
+  expect results(tab) == [
+    "0.7 s",
+    "The element order has columns that weren't used: “Nume”, “levle”, “insde”, “targte”, and “focus”.",
+    "The session log has columns that weren't used: “durată” and “stop”.",
+  ]
+}
+
 test "known columns, and ones with no name, get no notice" {
   tab = open_tab("/")
   load(tab, home_page, log_ending_in(each("stopped", "stopped;;")))
