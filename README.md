@@ -63,6 +63,11 @@ The **session log** has a row for each key, in order of time.
 | `duration` | Optional. Its length in full, which is otherwise estimated at 180 words a minute. |
 | `stopped` | Optional. The time at which it was silenced. |
 
+In either sheet, a column name that's repeated is refused. An unknown column, such as one for notes,
+is accepted, and a notice that stays with the results names it as unused. A column with no name is
+ignored. If a saved session is refused, the page opens on the sample, and **Yours** opens its sheets
+to be mended.
+
 ## The rules, and how they're checked
 
 A **field** is a textbox, searchbox, combobox, listbox, spinbutton or slider.

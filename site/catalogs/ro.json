@@ -67,6 +67,7 @@
   "site/src/views/faults.Say.no_rows: This needs a row of column names, and at least one row under it.": "Este nevoie de un rând cu numele coloanelor și de cel puțin un rând sub el.",
   "site/src/views/faults.Say.not_csv: The cells don't fit the columns. Look for a stray quote or separator.": "Celulele nu se potrivesc cu coloanele. Căutați ghilimele sau separatori în plus.",
   "site/src/views/faults.Say.missing_column: There's no column named “{name}”.": "Nu există o coloană numită „{name}”.",
+  "site/src/views/faults.Say.repeated_column: More than one column is named “{name}”.": "Mai multe coloane se numesc „{name}”.",
   "site/src/views/faults.Say.empty_cell: The “{name}” cell can't be empty.": "Celula „{name}” nu poate fi goală.",
   "site/src/views/faults.Say.duplicate_id: An earlier element already has the id “{id}”.": "Un element anterior are deja id-ul „{id}”.",
   "site/src/views/faults.Say.unknown_role: “{role}” isn't a role that this page knows. For plain content, use “text”.": "„{role}” nu este un rol cunoscut. Pentru conținut simplu, folosiți „text”.",
@@ -152,6 +153,9 @@
   "site/src/views/summary.Say.returns: Thrown to the top": "Salturi la început",
   "site/src/views/summary.Say.unasked: without asking to go": "fără să fie cerute",
   "site/src/views/summary.Say.not_counted: never heard, so not counted": "neauzită, deci nenumărată",
+  "site/src/views/summary.Say.unused_in_page: The element order has {count, plural, one {a column that wasn't} other {columns that weren't}} used: {names}.": "Ordinea elementelor are {count, plural, one {o coloană care nu a fost folosită} few {coloane care nu au fost folosite} other {coloane care nu au fost folosite}}: {names}.",
+  "site/src/views/summary.Say.unused_in_log: The session log has {count, plural, one {a column that wasn't} other {columns that weren't}} used: {names}.": "Jurnalul sesiunii are {count, plural, one {o coloană care nu a fost folosită} few {coloane care nu au fost folosite} other {coloane care nu au fost folosite}}: {names}.",
+  "site/src/views/summary.Say.quoted: “{name}”": "„{name}”",
   "site/src/views/transcript.Say.search: Search the transcript": "Caută în transcriere",
   "site/src/views/transcript.Say.number: Step": "Pas",
   "site/src/views/transcript.Say.pressed: Key": "Tastă",

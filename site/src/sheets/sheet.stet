@@ -2,12 +2,16 @@
 import csv
 import unicode
 
-pub type Sheet = page | log
+pub table Sheet | columns: Str {
+  page          | "id;role;name;level;inside;target;focusable"
+  log           | "time;key;element;speech;duration;stopped"
+}
 
 pub type Fault =
   | no_rows
   | not_csv
   | missing_column(Text)
+  | repeated_column(Text)
   | empty_cell(column: Text)
   | duplicate_id(Text)
   | unknown_role(Text)
@@ -41,8 +45,21 @@ pub fn read_rows(sheet: Sheet, text: Str, required: [Str]) -> List<Row> {
   var reader = csv.reader(strict, separator)
   if not advance(sheet, edit reader) { fail Problem { sheet, line: 1, fault: :no_rows } }
   columns = reader.row.map(column_name)
+  var named = Set<Text>()
+  for at, name in columns {
+    if named.has(name) {
+      fail Problem {
+        sheet,
+        line: reader.line,
+        fault: :repeated_column(unicode.trim(reader.row[at])),
+      }
+    }
+
+    if not name.is_empty() { named.add(name) }
+  }
+
   for name in required {
-    if not columns.has(name) {
+    if not named.has(name) {
       fail Problem { sheet, line: reader.line, fault: :missing_column(name) }
     }
   }
@@ -56,7 +73,7 @@ pub fn read_rows(sheet: Sheet, text: Str, required: [Str]) -> List<Row> {
 
       // A cell with no column is usually the rest of some speech that was split at a comma.
       column = columns.get(at) else fail row.problem(:not_csv)
-      row.cells[column] = trimmed
+      if not column.is_empty() { row.cells[column] = trimmed }
     }
 
     if row.cells.size > 0 { rows.push(row) }
@@ -83,12 +100,23 @@ fn advance(sheet: Sheet, edit reader: csv.Reader) -> Bool {
 
 fn column_name(cell: Text) -> Text { unicode.trim(cell).lower_ascii() }
 
-// Tells from a file's first row which of the two sheets it is.
-pub fn Sheet.recognize(text: Str) -> Sheet? {
+// It's empty if the text isn't CSV.
+fn first_row(text: Str) -> List<Text> {
   (strict, separator) = as_strict_csv(text)
   var reader = csv.reader(strict, separator)
-  _ = reader.next() catch _ { return none }
-  columns = reader.row.map(column_name)
+  _ = reader.next() catch _ { return [] }
+  reader.row.map(cell => Text(unicode.trim(cell)))
+}
+
+// The names that this sheet doesn't know, as they were written. They may be notes, or misspellings.
+pub fn Sheet.unused_columns(self, text: Str) -> List<Text> {
+  known = @columns.split(';').list()
+  first_row(text).filter(cell => not cell.is_empty() and not known.has(column_name(cell)))
+}
+
+// Tells from a file's first row which of the two sheets it is.
+pub fn Sheet.recognize(text: Str) -> Sheet? {
+  columns = first_row(text).map(column_name)
   if columns.has("time") { :log } else if columns.has("role") { :page } else { none }
 }
 

@@ -11,3 +11,12 @@ pub fn Source.audit(self) -> Audit { Audit(read_session(@page, @log)) }
 pub fn Source.text_of(self, sheet: Sheet) -> Str {
   if sheet == :page { @page } else { @log }
 }
+
+pub data Unused { sheet: Sheet, columns: List<Text> }
+
+// There's an entry for each sheet that has any.
+pub fn Source.unused(self) -> List<Unused> {
+  Sheet.all
+    .map(sheet => Unused { sheet, columns: sheet.unused_columns(@text_of(sheet)) })
+    .filter(unused => not unused.columns.is_empty())
+}

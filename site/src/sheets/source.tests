@@ -3,6 +3,7 @@
 import ../rules/findings { Mark, Stretch }
 import ../rules/fixtures { form_sheet, log_sheet }
 import ../rules/keys { Key }
+import ./sheet { Fault, Problem }
 
 type Part = link | field | text | title | subtitle | landmark
 type Parts = List<Part> where 1 <= it.size <= 9
@@ -378,16 +379,30 @@ fn with_columns(sheet: Sheet, names: Str, cells: Str) -> Source {
   }
 }
 
+fn problem_of(source: Source) -> Problem? {
+  _ = source.audit() catch problem { return problem }
+  none
+}
+
 test "no column can be given twice, whatever its case or spacing" {
   sheet = each(Sheet.page, :log)
   for name in full_source.text_of(sheet).lines()[0].split(';') {
-    expect with_columns(sheet, " {name.upper_ascii()}", "").audit() fails _
+    fault = Fault.repeated_column(name.upper_ascii())
+    expect problem_of(with_columns(sheet, " {name.upper_ascii()}", ""))
+      == Problem { sheet, line: 1, fault }
   }
 
-  expect with_columns(sheet, "notes;notes", "a;b").audit() fails _
+  expect problem_of(with_columns(sheet, "notes;notes", "a;b"))?.fault == :repeated_column("notes")
 }
 
 test "columns with no name change nothing, whatever is in them" {
   source = with_columns(each(Sheet.page, :log), "; ", each(";", "x;y", "x;\n;;;;;;;note"))
   expect source.audit().session == full_source.audit().session
+}
+
+test "a column of notes is accepted, and is the only one that's unused" {
+  sheet = each(Sheet.page, :log)
+  source = with_columns(sheet, " Notă ;", "x;y")
+  expect source.audit().session == full_source.audit().session
+  expect source.unused() == [Unused { sheet, columns: ["Notă"] }]
 }

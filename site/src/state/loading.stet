@@ -24,6 +24,12 @@ pub fn begin() {
   @is_open = true
 }
 
+// The saved session can't be read. That's only pointed out if the form still holds its sheets.
+pub fn begin_mending(take found: Problem) {
+  begin()
+  if @draft == study.own_source { @problem = found }
+}
+
 pub fn close() { @is_open = false }
 pub fn set_title(title: Str) { set_draft(Source { ..@draft, title }) }
 

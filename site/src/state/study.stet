@@ -2,16 +2,17 @@
 import storage
 import ../rules/audit { Audit }
 import ../samples/samples { Sample }
-import ../sheets/source { Source }
+import ../sheets/source { Source, Unused }
 
 pub type Origin = sample(Sample) | own(title: Text)
-data Study { origin: Origin, audit: Audit }
+data Study { origin: Origin, audit: Audit, unused: List<Unused> = [] }
 
 live saved = storage.slot("session", Source {})
 var open = own_study(@saved.value) catch _ { sample_study(:before) }
 
 pub live origin = @open.origin
 pub live audit = @open.audit
+pub live unused = @open.unused
 pub live own_source = @saved.value
 
 fn sample_study(sample: Sample) -> Study {
@@ -22,7 +23,7 @@ fn sample_study(sample: Sample) -> Study {
 }
 
 fn own_study(source: Source) -> Study {
-  Study { origin: :own(source.title), audit: source.audit() }
+  Study { origin: :own(source.title), audit: source.audit(), unused: source.unused() }
 }
 
 pub fn open_sample(sample: Sample) { @open = sample_study(sample) }

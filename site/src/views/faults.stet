@@ -7,6 +7,7 @@ table Say                        | text: Literal? {
   no_rows                        | `This needs a row of column names, and at least one row under it.`
   not_csv                        | `The cells don't fit the columns. Look for a stray quote or separator.`
   missing_column(name: Text)     | `There's no column named “{name}”.`
+  repeated_column(name: Text)    | `More than one column is named “{name}”.`
   empty_cell(name: Text)         | `The “{name}” cell can't be empty.`
   duplicate_id(id: Text)         | `An earlier element already has the id “{id}”.`
   unknown_role(role: Text)       | `“{role}” isn't a role that this page knows. For plain content, use “text”.`
@@ -30,6 +31,7 @@ fn advice(fault: Fault) -> Say {
     :no_rows => :no_rows
     :not_csv => :not_csv
     :missing_column(name) => :missing_column(name)
+    :repeated_column(name) => :repeated_column(name)
     :empty_cell(name) => :empty_cell(name)
     :duplicate_id(id) => :duplicate_id(id)
     :unknown_role(role) => :unknown_role(role)

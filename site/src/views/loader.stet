@@ -44,22 +44,22 @@ pub view Loader() {
         {say(:task_name)}<input value={loading.draft.title} on.input={loading.set_title(value)}/>
       </label>
       <div class="sheets" on.drop={loading.add_files(event.files)}>
-        <SheetField sheet={:page} columns="id;role;name;level;inside;target;focusable"/>
-        <SheetField sheet={:log} columns="time;key;element;speech;duration;stopped"/>
+        <SheetField sheet={:page}/>
+        <SheetField sheet={:log}/>
       </div>
       <Buttons/>
     </form>
   </dialog.Dialog>
 }
 
-view SheetField(sheet: Sheet, columns: Str) {
+view SheetField(sheet: Sheet) {
   <div class="sheet-field">
     <label>
       {say(if sheet == :page { :page } else { :log })}
       <textarea
         id="sheet-{sheet.name}"
         spellcheck="false"
-        placeholder={columns}
+        placeholder={sheet.columns}
         aria-describedby="help-{sheet.name}"
         aria-invalid={loading.problem?.sheet == sheet}
         value={loading.draft.text_of(sheet)}

@@ -1,4 +1,6 @@
+import json
 import test_tabs { BrowserTab, css, open_tab, role }
+import ../sheets/source { Source }
 import ./helpers { load }
 
 with test_tabs
@@ -175,4 +177,17 @@ test "a repeated column is refused, and named" {
   tab = open_tab("/")
   load(tab, home_page, log_ending_in("duration"))
   expect tab.texts(css(".alert")) == ["Line 1: More than one column is named “duration”."]
+}
+
+test "a session that was saved with a repeated column is kept, and can be mended" {
+  tab = open_tab("/")
+  saved = Source { page: home_page, log: log_ending_in("duration") }
+  tab.store(:local, "session", json.encode(saved))
+  tab.reload()
+  tab.click("Yours")
+  expect tab.texts(css(".alert")) == ["Line 1: More than one column is named “duration”."]
+  expect form_of(tab) == ["", saved.page, saved.log]
+  tab.type("Session log", log_ending_in("stopped"))
+  tab.click("Measure it")
+  expect results(tab) == ["1.0 s"]
 }

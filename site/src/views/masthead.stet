@@ -45,7 +45,7 @@ pub view Masthead() {
 }
 
 fn reopen_own() {
-  opening.open_own(copy study.own_source) catch _ { loading.begin() }
+  opening.open_own(copy study.own_source) catch problem { loading.begin_mending(problem) }
 }
 
 // A static host goes by the document's name, and Stet's own server by the query.

@@ -9,6 +9,7 @@ h1 b { white-space: nowrap; }
 dt { color: var(--foreground); font-size: 0.85rem; }
 dd { margin: 0; }
 .value { font: 700 1.6rem / 1.25 var(--font-display); white-space: nowrap; }
+.alert { flex-basis: 100%; min-width: 0; margin: 0; overflow-wrap: anywhere; }
 
 @media (width < 42rem) {
   .figures { grid-template-columns: 1fr 1fr; }

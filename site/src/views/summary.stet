@@ -1,22 +1,26 @@
 // The figures for the whole session.
 import locale
 import messages
+import ../sheets/source { Unused }
 import ../state/study
 import ./format { keys_text, time_text }
 
-table Say                          | text: Literal? {
-  before                           | `Invented sample · Paying a local tax, before repairs`
-  after                            | `Invented sample · Paying a local tax, after repairs`
-  headline(time: Text, keys: Text) | `By ear, this task took <b>{time}</b> of listening and <b>{keys}</b>.`
-  repeated                         | `Heard again`
-  share(percent: Text)             | `{percent} of all listening`
-  loops                            | `Focus loops`
-  traps(count: Int)                | `{count, plural, =0 {no traps} one {# is a trap} other {# are traps}}`
-  returns                          | `Thrown to the top`
-  unasked                          | `without asking to go`
-  cut_off                          | `Speech cut off`
-  not_counted                      | `never heard, so not counted`
-  estimated(count: Int)            | `{count, plural, one {# announcement has} other {# announcements have}} no duration in the log. Those are estimated at 180 words a minute.`
+table Say                                 | text: Literal? {
+  before                                  | `Invented sample · Paying a local tax, before repairs`
+  after                                   | `Invented sample · Paying a local tax, after repairs`
+  headline(time: Text, keys: Text)        | `By ear, this task took <b>{time}</b> of listening and <b>{keys}</b>.`
+  repeated                                | `Heard again`
+  share(percent: Text)                    | `{percent} of all listening`
+  loops                                   | `Focus loops`
+  traps(count: Int)                       | `{count, plural, =0 {no traps} one {# is a trap} other {# are traps}}`
+  returns                                 | `Thrown to the top`
+  unasked                                 | `without asking to go`
+  cut_off                                 | `Speech cut off`
+  not_counted                             | `never heard, so not counted`
+  estimated(count: Int)                   | `{count, plural, one {# announcement has} other {# announcements have}} no duration in the log. Those are estimated at 180 words a minute.`
+  unused_in_page(count: Int, names: Text) | `The element order has {count, plural, one {a column that wasn't} other {columns that weren't}} used: {names}.`
+  unused_in_log(count: Int, names: Text)  | `The session log has {count, plural, one {a column that wasn't} other {columns that weren't}} used: {names}.`
+  quoted(name: Text)                      | `“{name}”`
 }
 
 Say is translated
@@ -60,7 +64,16 @@ pub view Summary() {
       />
       <Figure label={say(:cut_off)} value={time_text(@total.cut_off_ms)} note={say(:not_counted)}/>
     </dl>
+    for unused in study.unused key unused.sheet {
+      <p class="alert warning" role="status">{say(notice(unused))}</p>
+    }
   </section>
+}
+
+fn notice(unused: Unused) -> Say {
+  count = unused.columns.size
+  names = locale.list(unused.columns.map(name => say(:quoted(name))))
+  if unused.sheet == :page { :unused_in_page(count, names) } else { :unused_in_log(count, names) }
 }
 
 fn title() -> Text {
