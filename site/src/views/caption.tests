@@ -37,3 +37,16 @@ test "a cursor that's put beyond the other takes it along" {
   tab.click("Put A here")
   expect tab.texts(css(".way .cost")) == ["1 key · 2.2 s", "1 key · about 2.2 s"]
 }
+
+test "at the first step and the last, the focus moves to the button that still works" {
+  tab = open_tab("/")
+  tab.click("Next step")
+  tab.press_in("Previous step", "enter")
+  expect tab.is_focused("Next step")
+  tab.press("enter")
+  expect tab.is_focused("Next step")
+  tab.type("Search the transcript", "214 lei, buton")
+  tab.click("Show step 109 on the timeline")
+  tab.press_in("Next step", "enter")
+  expect tab.is_focused("Previous step")
+}

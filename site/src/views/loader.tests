@@ -191,3 +191,10 @@ test "a session that was saved with a repeated column is kept, and can be mended
   tab.click("Measure it")
   expect results(tab) == ["1.0 s"]
 }
+
+test "filling in the sample leaves the focus in the form" {
+  tab = open_tab("/")
+  tab.click("Load a session")
+  tab.press_in("Fill in with the sample", "enter")
+  expect tab.is_focused("Element order") and tab.value("Element order").starts_with("id;role")
+}
