@@ -1,5 +1,7 @@
 // The samples' figures were worked out from their sheets by a separate script.
-import test_tabs { css, open_tab }
+import test_tabs { BrowserTab, css, open_tab, role, wait }
+import ./rules/fixtures { form_sheet, log_sheet }
+import ./views/helpers { load }
 
 with test_tabs
 
@@ -45,6 +47,69 @@ test "the page fits a phone" {
   tab = open_tab("/")
   tab.resize(360, 800)
   expect not tab.overflows_horizontally(css("html"))
+}
+
+// The name of the control that has the focus, if it's in that part of the page and can be used.
+fn focus_in(tab: BrowserTab, part: Str) -> Text? {
+  control = css("{part} :is(button, input, textarea):enabled:focus")
+  if tab.count(control) == 1 { tab.name_of(control) } else { none }
+}
+
+test "however often a button among the results is pressed, a control there keeps the focus" {
+  set_time_limit(120s)
+  tab = open_tab("/")
+  load(tab, form_sheet, log_sheet(":home Tab:home Tab:find"))
+  tab.focus("Listening time")
+  var tried = Set<Text>()
+  while not tried.has("Show step 1 on the timeline") {
+    if focus_in(tab, "main") is some(name) and not tried.has(name) {
+      tried.add(name)
+      for _ in 0..4 {
+        tab.press("enter")
+        expect focus_in(tab, "main") is not none
+      }
+    }
+
+    tab.press("tab")
+  }
+
+  expect tried.has("Zoom in") and tried.has("Next step")
+}
+
+test "closing the form, by any of its buttons, leaves the focus on the one that opens it" {
+  set_time_limit(120s)
+  tab = open_tab("/")
+  load(tab, form_sheet, log_sheet(":home"))
+  tab.press_in(role(:button, "Load a session"), "enter")
+  button = each("Close", "Measure it", "Forget my session")
+  tab.press_in(button, "enter")
+  if button == "Forget my session" { tab.press_in("Remove", "enter") }
+  expect focus_in(tab, ".masthead") == "Load a session"
+}
+
+test "so does forgetting a session that can't be read, which removes the button that was pressed" {
+  tab = open_tab("/")
+  tab.store(:local, "session", `{"title":"","page":"","log":"time"}`)
+  tab.reload()
+  for button in ["Yours", "Forget my session", "Remove"] { tab.press_in(button, "enter") }
+  expect focus_in(tab, ".masthead") == "Load a session"
+}
+
+test "and so does dismissing the notice that a session couldn't be saved" {
+  tab = open_tab("/")
+  tab.set_storage_full(true)
+  load(tab, form_sheet, log_sheet(":home"))
+  tab.press_in("Dismiss", "enter")
+  wait(100ms)
+  expect focus_in(tab, ".masthead") == "Load a session"
+}
+
+test "clearing the transcript's search leaves the focus in it" {
+  tab = open_tab("/")
+  tab.type("Search the transcript", "nothing says this")
+  wait(1s)
+  tab.press_in("Clear filters", "enter")
+  expect focus_in(tab, ".transcript") == "Search the transcript"
 }
 
 test "nothing that's clicked or typed at random breaks the page" {

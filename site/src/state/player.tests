@@ -49,3 +49,18 @@ test "the voice stops when it's told to, or when what it's playing changes" {
   wait(1m)
   expect spoken().size == 1
 }
+
+test "when Stop goes, whether it's pressed or the voice has ended, the focus stays by it" {
+  tab = open_tab("/")
+  tab.click("Listen to the shortest way")
+  tab.focus("Stop")
+  if each(true, false) { tab.press("enter") } else { wait(8s) }
+  expect tab.is_focused("Next step")
+}
+
+test "the voice's end doesn't take the focus from anywhere else" {
+  tab = open_tab("/")
+  tab.press_in("Listen to the shortest way", "enter")
+  wait(8s)
+  expect tab.is_focused("Listen to the shortest way")
+}
