@@ -41,6 +41,7 @@ It's written in Stet, whose pages are experimental, and has been tried only in C
 - **Load a session** takes two sheets, as UTF-8 CSV files or pasted cells. The last session is kept
   in the browser until it's forgotten, and sheets that haven't been measured until the tab is closed.
   [site/src/samples](site/src/samples) has examples.
+- A button that disables or removes itself hands the keyboard focus to a control nearby.
 
 The **element order** has a row for each element of one page, in reading order.
 

@@ -23,40 +23,69 @@ table Say                           | text: Literal? {
 
 Say is translated
 
+live is_last = timeline.picked == study.audit.session.steps.size - 1
+
 pub view Caption() {
-  if player.cue is some(cue) { <Playing cue={cue}/> } else { <Picked/> }
+  var is_on_stop = false
+
+  // Stop goes when the voice does, whether or not it was pressed.
+  task take_over_from_stop {
+    run while @is_on_stop and player.cue is none
+
+    focus_a_step_button()
+    @is_on_stop = false
+  }
+
+  if player.cue is some(cue) {
+    <Playing cue={cue} has_focus={edit @is_on_stop}/>
+  } else {
+    <Picked/>
+  }
+}
+
+fn focus_a_step_button() {
+  Window.focus(if @is_last { "previous-step" } else { "next-step" })
+}
+
+// At either end, the button that was pressed is disabled and can't keep the focus.
+fn step_by(count: Int) {
+  timeline.pick(timeline.picked + count)
+  if timeline.picked == 0 or @is_last { focus_a_step_button() }
 }
 
 // This isn't a live region, or a screen reader would talk over the voice.
-view Playing(cue: Cue) {
+view Playing(cue: Cue, edit has_focus: Bool) {
   <div class="caption screen-only">
     <p class="words spoken">
       if cue.key is some(key) { <kbd>{key.label()}</kbd>" " }
       {cue.speech}
     </p>
-    <button on.click={player.stop()}><Icon name={icons.square}/>{say(:stop)}</button>
+    <button on.click={player.stop()} on.focus={@has_focus = true} on.blur={@has_focus = false}>
+      <Icon name={icons.square}/>{say(:stop)}
+    </button>
   </div>
 }
 
 view Picked() {
   live step = study.audit.session.steps[timeline.picked]
-  live is_last = timeline.picked == study.audit.session.steps.size - 1
 
   <div class="caption screen-only">
     <div class="buttons">
       <button
+        id="previous-step"
         class="icon"
         aria-label={say(:previous)}
         disabled={timeline.picked == 0}
-        on.click={timeline.pick(timeline.picked - 1)}
+        on.click={step_by(-1)}
       >
         <Icon name={icons.chevron_left}/>
       </button>
       <button
+        id="next-step"
         class="icon"
         aria-label={say(:next)}
         disabled={@is_last}
-        on.click={timeline.pick(timeline.picked + 1)}
+        on.click={step_by(1)}
       >
         <Icon name={icons.chevron_right}/>
       </button>

@@ -80,9 +80,7 @@ view SheetField(sheet: Sheet) {
 view Buttons() {
   <footer>
     if loading.draft.page.is_blank() and loading.draft.log.is_blank() {
-      <button type="button" class="ghost" on.click={loading.fill_with_sample()}>
-        {say(:fill)}
-      </button>
+      <button type="button" class="ghost" on.click={fill()}>{say(:fill)}</button>
     }
     if not study.own_source.log.is_empty() {
       <button type="button" class="ghost" on.click={await ask_to_forget()}>{say(:forget)}</button>
@@ -92,9 +90,16 @@ view Buttons() {
   </footer>
 }
 
+// The button goes once the sheets are filled.
+fn fill() {
+  loading.fill_with_sample()
+  Window.focus("sheet-page")
+}
+
 fn ask_to_forget() {
   if await dialog.confirm(say(:forget_question), accept: say(:remove), is_destructive: true) {
     loading.forget()
+    Window.focus("load")  // The dialog may have been opened by Yours, which has now gone.
   }
 }
 

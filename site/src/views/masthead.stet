@@ -17,6 +17,15 @@ table Say  | text: Literal? {
 
 Say is translated
 
+// Stet draws its own notices, as when storage is full, and their button leaves nothing focused.
+task take_over_from_a_notice {
+  dismiss = "[role=alert] button"
+  loop {
+    await Window.wait_for_match(dismiss)
+    if Window.find("{dismiss}, :focus", "").is_empty() { Window.focus("load") }
+  }
+}
+
 pub view Masthead() {
   <header class="masthead">
     <p class="name"><Icon name={icons.ear}/>{say(:name)}</p>
@@ -38,7 +47,7 @@ pub view Masthead() {
     <button class="ghost screen-only wide-only" on.click={Window.print()}>
       <Icon name={icons.printer}/>{say(:print)}
     </button>
-    <button class="primary screen-only" on.click={loading.begin()}>
+    <button id="load" class="primary screen-only" on.click={loading.begin()}>
       <Icon name={icons.folder_open}/>{say(:load)}
     </button>
   </header>

@@ -41,23 +41,32 @@ pub view Stage() {
 view ZoomButtons() {
   <div class="zoom screen-only">
     <button
+      id="zoom-out"
       class="icon"
       aria-label={say(:zoom_out)}
       data-tip={say(:zoom_out)}
       disabled={timeline.viewport.is_whole()}
-      on.click={timeline.follow(0.5, 0.5, 0.0)}
+      on.click={zoom(0.5)}
     >
       <Icon name={icons.zoom_out}/>
     </button>
     <button
+      id="zoom-in"
       class="icon"
       aria-label={say(:zoom_in)}
       data-tip={say(:zoom_in)}
       disabled={timeline.viewport.is_closest()}
-      on.click={timeline.follow(0.5, 2.0, 0.0)}
+      on.click={zoom(2.0)}
     >
       <Icon name={icons.zoom_in}/>
     </button>
     <button on.click={timeline.show_all()}>{say(:whole)}</button>
   </div>
+}
+
+// At either limit, the button that was pressed is disabled and can't keep the focus.
+fn zoom(scale: F64) {
+  timeline.follow(0.5, scale, 0.0)
+  if timeline.viewport.is_whole() { Window.focus("zoom-in") }
+  if timeline.viewport.is_closest() { Window.focus("zoom-out") }
 }
