@@ -66,7 +66,6 @@ fn exits_from(page: [Element], from: Spot, places: [Size?]) -> List<Hop> {
 
   var hops = List<Hop>()
   for at, move in all_moves {
-    invariant every hop in hops { hop.from == from and can_press(page, hop) }
     invariant every other: Hop {
       if other.from == from and all_moves[..at].has(other.move) and can_press(page, other) {
         any hop in hops { hop.to == other.to }

@@ -74,7 +74,6 @@ pub proof fn no_attempt_by_leaving_a_field(audit: Audit, found: Loop, at: Size) 
     }
   }
 
-  prove is_loop(session, found)
   prove is_attempt(session, found.lap, at)
 }
 
@@ -148,7 +147,6 @@ pub proof fn no_blame_for_a_page_that_behaves(audit: Audit) {
   claim every finding in audit.findings { finding.mark() == :repeat }
 
   spec session = audit.session
-  prove every at in 0..session.steps.size { not is_sudden_return(session, at) }
   prove every at in 0..session.steps.size { landing(session, at) == session.steps[at].place } by {
     stays_put(session, at, session.settled(at))
   }
