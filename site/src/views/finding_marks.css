@@ -1,6 +1,7 @@
 .finding-lane { position: relative; }
-.ribbon { position: absolute; top: 0; height: 47%; min-width: 3px; container-type: inline-size; overflow: hidden; border-radius: 0.25rem; background: color-mix(in srgb, var(--mark) 20%, transparent); box-shadow: inset 0 -2px var(--mark); color: var(--mark); }
-.ribbon.mark-repeat { top: 53%; }
+.ribbon { position: absolute; top: 0; height: 31%; min-width: 3px; container-type: inline-size; overflow: hidden; border-radius: 0.25rem; background: color-mix(in srgb, var(--mark) 20%, transparent); box-shadow: inset 0 -2px var(--mark); color: var(--mark); }
+.ribbon.mark-sudden_return { top: 34.5%; }
+.ribbon.mark-repeat { top: 69%; }
 .ribbon p { display: flex; align-items: center; gap: 0.3rem; height: 100%; padding-left: 0.4rem; font-size: 0.75rem; font-weight: 600; white-space: nowrap; }
 @container (width < 1.3rem) {
   .ribbon p { display: none; }

@@ -1,5 +1,5 @@
 .plot { display: grid; grid-template-columns: var(--gutter) minmax(0, 1fr); user-select: none; }
-.gutter, .lanes { display: grid; grid-template: 2.7rem 14rem 3.6rem 1.3rem / minmax(0, 1fr); row-gap: 0.35rem; padding-top: 1.8rem; }
+.gutter, .lanes { display: grid; grid-template: 4.1rem 14rem 3.6rem 1.3rem / minmax(0, 1fr); row-gap: 0.35rem; padding-top: 1.8rem; }
 .gutter { color: var(--muted-foreground); font-size: 0.75rem; line-height: 1.1; }
 .gutter p { align-self: center; margin: 0; padding-inline: 0.4rem; }
 .lanes { position: relative; overflow: clip; touch-action: pan-y; cursor: crosshair; }

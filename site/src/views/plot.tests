@@ -1,4 +1,5 @@
 import test_tabs { css, open_tab }
+import ../rules/fixtures { form_sheet, log_sheet }
 import ./helpers { load }
 
 with test_tabs
@@ -24,4 +25,12 @@ test "each part of the drawing is where the log puts it" {
   expect tab.attribute(css(".short-cut"), "d") == "M20.00 12.50V37.50H50.00"
   expect tab.attribute(css(".between"), "style") == "left: 20%; width: 20%;"
   expect tab.attribute(css(".failed-exit"), "style") == "left: 60%; top: 12.5%;"
+}
+
+test "a banner's trap isn't drawn under its sudden returns" {
+  tab = open_tab("/")
+  load(tab, form_sheet, log_sheet(":yes Tab:no Tab:home :yes Tab:no Tab:home :yes Esc:yes Esc:yes"))
+  trap = tab.bounding_box(css(".ribbon.mark-trap"))
+  others = tab.bounding_boxes(css(".ribbon:not(.mark-trap)"))
+  expect others.size == 3 and not others.any(other => other.overlaps(trap))
 }
