@@ -17,7 +17,7 @@ It's written in Stet, whose pages are experimental, and has been tried only in C
 - **A log doesn't say whether the listener was inside a field.** So the first Esc on one is taken to
   leave it, even if they were already outside. That can miss a real failed attempt.
 - **A route guesses when the listener is inside a field,** by NVDA's usual settings. With others, or
-  for a listener who had already left the field at A, it can have an Esc too many.
+  for a listener who had already left the field at A, it can have an Esc too many or too few.
 - **The element order is the Tab order.** On a site that has its own, a route's Tabs may be wrong,
   and Tab going round may show as a sudden return.
 - **A trap needs a lap.** Failed Escs alone aren't one.
@@ -97,6 +97,7 @@ its goal, inside or not.
 - It says that there's no route only when there is none. There's always one between two elements
   that are in the same dialog, or in none.
 - Only Enter or Esc goes into a dialog or out of one.
+- Outside fields and dialogs, the first element that's in no dialog is never more than a key away.
 
 *Only tested:* the choice between equally short routes, and the time of each key, which is an
 estimate.
@@ -120,13 +121,14 @@ are the same words. Spacing is ignored, and so are how an accent is stored and t
 
 In a **lap**, the listener keeps going one way and comes back to where they were. A throw to the top
 in a row of its own breaks off a lap, unless it happens twice running from the same element while
-they keep going one way. Both then count as a pull-back does anywhere else, and are still sudden
-returns.
+they keep going one way. Both then count as pull-backs, which can close a lap as they do lower down
+the page, and both are still sudden returns.
 
-A lap's **ring** is the elements that they stayed on until their next key, and the rest of any dialog that it began in.
-A **loop** is a lap with all of that stay in its ring, apart from steps that an earlier loop has. An
-attempt has **failed** if the listener was in the ring, pressed Esc, F6 or a key that the page says
-leads out, and was still in it at their next key or the log's end. These aren't failed attempts:
+A lap's **ring** is the elements that the listener stayed on until their next key, and the rest of
+any dialog that it began in. A **loop** is a lap with all of that stay in its ring, apart from steps
+that an earlier loop has. An attempt has **failed** if the listener was in the ring, pressed Esc, F6
+or a key that the page says leads out, and was still in it at their next key or the log's end. These
+aren't failed attempts:
 - an Esc on a field, unless the key before it was an Esc on that same field;
 - Ctrl+Home;
 - the key that goes round, which is the one that closed the lap and any that turned back during it;
@@ -146,8 +148,12 @@ leads out, and was still in it at their next key or the log's end. These aren't 
 - A key that travels has only failed if it stopped short of where the page says it leads.
 - If the page has controls outside its dialogs, a trap kept the listener from one of them throughout.
 - A page that behaves has no loop, trap or sudden return. That's a log in which each row went where
-  the page says, was a click, or left the listener where they were and wasn't a Tab. So it covers
-  typing, leaving a field and announcements, but not a key that wraps round or takes effect late.
+  the page says, was a click, or left the listener where they were and wasn't Tab or Shift+Tab. So
+  it covers typing, leaving a field and announcements, but not a key that wraps round or takes
+  effect late.
+
+*Only tested:* that a banner's two pull-backs do make a lap, with the failed attempts that it would
+have lower down the page.
 
 ### Repeated blocks and sudden returns
 
