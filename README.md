@@ -1,6 +1,6 @@
 # The Long Way by Ear
 
-A screen reader's journey through a web page, laid out in listening time, for accessibility
+A screen reader's journey through a website, laid out in listening time, for accessibility
 auditors to show their clients. It marks repeated speech, focus loops, traps and sudden returns to
 the top, and compares the way that was taken with the shortest one. It's in English and Romanian
 (`index.ro.html`), has no server, and opens on an invented sample.
@@ -20,6 +20,8 @@ It's written in Stet, whose pages are experimental, and has been tried only in C
   for a listener who had already left the field at A, it can have an Esc too many or too few.
 - **The element order is the Tab order.** On a site that has its own, a route's Tabs may be wrong,
   and Tab going round may show as a sudden return.
+- **The browser's Back isn't a move.** A route only changes page by Enter on an element with `opens`,
+  so there may be a quicker way back, or a way where it finds none.
 - **A trap needs a lap.** Failed Escs alone aren't one.
 - **The top ends at the first control.** If a long text comes before that, being thrown back to its
   start isn't a sudden return, and can show as a loop.
@@ -37,20 +39,24 @@ It's written in Stet, whose pages are experimental, and has been tried only in C
 - **Listen** plays either way in real time. It uses only a voice that's on the device, a Romanian
   one if there is one. With no voice, it plays as captions.
 - **Any two controls** finds a route between elements, whether or not the listener reached them.
+- **By page** shows when the site has several pages. The timeline then has a band for each, all of
+  one height, in place of the landmarks' bands, and a change of page is a dashed line.
 - **Print** makes a report of what's showing.
 - **Load a session** takes two sheets, as UTF-8 CSV files or pasted cells. The last session is kept
   in the browser until it's forgotten, and sheets that haven't been measured until the tab is closed.
   [site/src/samples](site/src/samples) has examples.
 - A button that disables or removes itself hands the keyboard focus to a control nearby.
 
-The **element order** has a row for each element of one page, in reading order.
+The **element order** has a row for each element, in reading order. A page's rows come together.
 
 | Column | Holds |
 |-|-|
-| `id`, `role` | A unique id, and an ARIA role or `text`. Only these two columns are required. |
+| `page` | The name of the row's page. Empty continues the page above. If any row names one, the first must. |
+| `id`, `role` | An id that's unique on its page, and an ARIA role or `text`. Only these two columns are required. |
 | `name`, `level` | Its name, and the level that each heading needs. |
-| `inside` | The id of the element that contains it. A `dialog` is taken to be modal. |
-| `target` | The id that Enter leads to, as for a skip link. For a dialog, where Esc leads. |
+| `inside` | The id of the element that contains it, on the same page. A `dialog` is taken to be modal. |
+| `target` | The id that Enter leads to, as for a skip link. For a dialog, where Esc leads. It's on the same page, unless the row has `opens`. |
+| `opens` | The page that Enter opens, which may be its own. Enter leads to `target` there, or else to the first element that's in no dialog. It's refused if it leads nowhere, or is on a dialog's own row. |
 | `focusable` | `yes` or `no`, if Tab doesn't treat it as its role suggests. |
 
 The **session log** has a row for each key, in order of time.
@@ -59,7 +65,8 @@ The **session log** has a row for each key, in order of time.
 |-|-|
 | `time` | Seconds, with a decimal point or comma. |
 | `key` | `Tab`, `Shift+H`, `Down`, `Esc`, `Click` and so on. Empty if the page acted by itself. |
-| `element` | The id reached. Empty if the listener didn't move. |
+| `page` | Optional. Empty continues the page above, or in the first row means the site's first page. |
+| `element` | The id reached. Empty if the listener didn't move, so a row that changes page needs one. |
 | `speech` | The whole announcement, even if it was interrupted. |
 | `duration` | Optional. Its length in full, which is otherwise estimated at 180 words a minute. |
 | `stopped` | Optional. The time at which it was silenced. |
@@ -71,7 +78,8 @@ to be mended.
 
 ## The rules, and how they're checked
 
-A **field** is a textbox, searchbox, combobox, listbox, spinbutton or slider.
+A **field** is a textbox, searchbox, combobox, listbox, spinbutton or slider. A **visit** is an unbroken
+run of log rows on one page, so a link that opens its own page doesn't begin another.
 
 The proofs begin at a session that has been read, and end at the figures, routes and findings that
 the views are given. **Reading the sheets** is only tested, including which roles are controls,
@@ -82,10 +90,10 @@ proof says that the page can't panic.
 ### The shortest route uses only moves that the page allows, with an exact key count
 
 The moves are the arrows, Tab, H, 1 to 6 and D, forward and back, and Enter and Esc where the page
-gives a target. Outside dialogs, Ctrl+Home goes to the first element that's in none. Shift or Ctrl
-with a key is one key. Nothing wraps round the page, or sees past a modal dialog. If the way taken
-has fewer keys than the shortest, the page says that the listener did something that routes leave
-out.
+gives a target. Outside dialogs, Ctrl+Home goes to the page's first element that's in none. Only
+Enter on an element with `opens` changes page. Shift or Ctrl with a key is one key. Nothing wraps
+round the page, or sees past a modal dialog. If the way taken has fewer keys than the shortest, the
+page says that the listener did something that routes leave out.
 
 The listener is **inside** a field if they start on it, or reach it by Tab, Shift+Tab, Enter or Esc.
 Any other key leaves them outside. From inside, only Tab, Shift+Tab and Enter travel. Esc leaves the
@@ -116,6 +124,18 @@ estimate.
 *Only tested:* estimating a missing duration, which words are shown as cut off, and which spellings
 are the same words. Spacing is ignored, and so are how an accent is stored and the two ways to type
 ș and ț.
+
+### The pages add up to the whole task
+
+**By page** has a row for each visited page, in order of first visit. A log row counts wholly toward
+the page that it ends on. Before rounding, the pages' keys and times add up to the whole task's.
+
+### A change of page is never held against the site
+
+Each loop, trap and sudden return lies within one visit. The top, the first and last controls and
+the whole page are those of the listener's current page. Arriving on another page is never a sudden
+return, and a key hasn't failed if the listener reaches another page before their next key. Nothing
+carries over from an earlier visit: not a pull-back, an Esc on a field or a late Ctrl+Home.
 
 ### A loop is a trap only when the log shows failed attempts to leave
 
@@ -158,7 +178,8 @@ have lower down the page.
 ### Repeated blocks and sudden returns
 
 A **repeated block** is three or more announcements that were heard before in the same order. It
-goes on for as long as it follows the first hearing of its first three.
+goes on for as long as it follows the first hearing of its first three. Repeats go by the words,
+across pages.
 *Proved:* each block is such a run, and names that first hearing. Any three announcements that were
 all heard before in that order begin inside a block, and no two blocks overlap.
 
@@ -166,7 +187,8 @@ A **sudden return** lands at or above the page's first control from lower down, 
 Ctrl+Home, a click, a backward key, an arrow among a widget's items, a key that the page says leads
 there or running off the page's end. Ctrl+Home, a key that leads there or a Tab off the end may take
 effect in a later row that has no key. The backward keys include Shift with any letter, Left, Home
-and Page Up.
+and Page Up. If the listener leaves the page before getting that far down again, the return says so,
+and costs only its own step.
 *Proved:* the returns are exactly those steps, once each, with the place that was lost and the first
 step that was that far down again.
 
