@@ -14,7 +14,7 @@ pub fn steps_in_view(layout: Layout, viewport: Viewport) -> List<Size> {
 
 // How far down the page an element is, as a percentage.
 pub fn depth(audit: Audit, place: Size) -> F64 {
-  (F64(place) + 0.5) * 100.0 / F64(audit.session.atlas.page.size)
+  (F64(place) + 0.5) * 100.0 / F64(audit.session.atlas.site.size)
 }
 
 fn x_at(viewport: Viewport, ms: Int) -> Text { viewport.percent(ms).to_fixed(2) }
@@ -70,14 +70,14 @@ pub fn bars(layout: Layout, viewport: Viewport, lengths_ms: [Size]) -> Text {
 pub data Band { name: Text, top: F64, height: F64 }
 
 // A band for each outermost landmark or dialog, and a nameless one for whatever lies between them.
-pub fn bands(page: [Element]) -> List<Band> {
-  row_height = 100.0 / F64(page.size)
+pub fn bands(site: [Element]) -> List<Band> {
+  row_height = 100.0 / F64(site.size)
   var owners = List<Size?>(), found = List<Band>()
-  for place, element in page {
+  for place, element in site {
     var owner = if element.parent is some(parent) { owners[parent] } else { none }
     if element.kind == :dialog or (owner is none and element.kind == :landmark) { owner = place }
     if place == 0 or owner != owners[place - 1] {
-      name = if owner is some(at) { page[at].label() } else { "" }
+      name = if owner is some(at) { site[at].label() } else { "" }
       found.push(Band { name, top: F64(place) * row_height, height: 0.0 })
     }
 

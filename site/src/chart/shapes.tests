@@ -22,6 +22,6 @@ test "a short cut starts at its cursor, and lasts as long as its announcements" 
 }
 
 test "a landmark inside another shares its band" {
-  expect bands(small_audit().session.atlas.page)
+  expect bands(small_audit().session.atlas.site)
     == [Band { name: "menu", top: 0.0, height: 75.0 }, Band { name: "", top: 75.0, height: 25.0 }]
 }

@@ -17,71 +17,71 @@ pub fn Hop.leaves_field(self) -> Bool { @from.is_inside and @move == :escape }
 
 // The definition of a key in a route. From inside a field only Tab, Shift+Tab and Enter travel, and
 // Escape leaves it without moving. Only those four keys lead to the inside of a field.
-pub spec fn can_press(page: [Element], hop: Hop) -> Bool {
+pub spec fn can_press(site: [Element], hop: Hop) -> Bool {
   Hop { from, move, to } = hop
-  if from.is_inside and not (from.place < page.size and page[from.place].is_field) { return false }
+  if from.is_inside and not (from.place < site.size and site[from.place].is_field) { return false }
   if from.is_inside and move == :escape { return to.place == from.place and not to.is_inside }
-  allows(page, from.place, move, to.place) and match move {
+  allows(site, from.place, move, to.place) and match move {
     :next(:control) | :previous(:control) | :enter | :escape =>
-      to.is_inside == page[to.place].is_field
+      to.is_inside == site[to.place].is_field
     else => not from.is_inside and not to.is_inside
   }
 }
 
-pub type Atlas { pub readonly page: List<Element>, pub readonly exits: List<List<Hop>> }
-  claim @exits.size == 2 * @page.size
-  claim every slot in 0..@exits.size { are_exits(@page, slot, @exits[slot]) }
+pub type Atlas { pub readonly site: List<Element>, pub readonly exits: List<List<Hop>> }
+  claim @exits.size == 2 * @site.size
+  claim every slot in 0..@exits.size { are_exits(@site, slot, @exits[slot]) }
 
 // The hops can all be pressed in that slot, and reach everywhere that's one key away from it.
-pub spec fn are_exits(page: [Element], slot: Int, hops: [Hop]) -> Bool {
-  (every hop in hops { hop.from.slot() == slot and can_press(page, hop) }) and every other: Hop {
-    if other.from.slot() == slot and can_press(page, other) {
+pub spec fn are_exits(site: [Element], slot: Int, hops: [Hop]) -> Bool {
+  (every hop in hops { hop.from.slot() == slot and can_press(site, hop) }) and every other: Hop {
+    if other.from.slot() == slot and can_press(site, other) {
       any hop in hops { hop.to == other.to }
     }
   }
 }
 
-pub fn Atlas.new(take page: List<Element>) -> Atlas {
-  claim result.page == page
+pub fn Atlas.new(take site: List<Element>) -> Atlas {
+  claim result.site == site
 
-  by_move = all_moves.map(move => destinations(page, move))
+  by_move = all_moves.map(move => destinations(site, move))
   var exits = List<List<Hop>>()
-  for place, element in page {
+  for place, element in site {
     places = by_move.map(of_move => of_move[place])
-    exits.push(exits_from(page, Spot { place }, places))
+    exits.push(exits_from(site, Spot { place }, places))
     exits.push(
-      if element.is_field { exits_from(page, Spot { place, is_inside: true }, places) } else { [] }
+      if element.is_field { exits_from(site, Spot { place, is_inside: true }, places) } else { [] }
     )
   }
 
-  Atlas { page, exits }
+  Atlas { site, exits }
 }
 
 // `places` has each move's destination.
-fn exits_from(page: [Element], from: Spot, places: [Size?]) -> List<Hop> {
-  proved require from.place < page.size and (page[from.place].is_field or not from.is_inside)
+fn exits_from(site: [Element], from: Spot, places: [Size?]) -> List<Hop> {
+  proved require from.place < site.size and (site[from.place].is_field or not from.is_inside)
   proved require places.size == all_moves.size
-  proved require every at, move in all_moves { is_destination(page, from.place, move, places[at]) }
-  claim are_exits(page, from.slot(), result)
+  proved require every at, move in all_moves { is_destination(site, from.place, move, places[at]) }
+  claim are_exits(site, from.slot(), result)
 
   var hops = List<Hop>()
   for at, move in all_moves {
     invariant every other: Hop {
-      if other.from == from and all_moves[..at].has(other.move) and can_press(page, other) {
+      if other.from == from and all_moves[..at].has(other.move) and can_press(site, other) {
         any hop in hops { hop.to == other.to }
       }
     }
 
-    if spot_after(page, from, move, places[at]) is some(to) { hops.push(Hop { from, move, to }) }
+    if spot_after(site, from, move, places[at]) is some(to) { hops.push(Hop { from, move, to }) }
   }
 
   hops
 }
 
-fn spot_after(page: [Element], from: Spot, move: Move, destination: Size?) -> Spot? {
+fn spot_after(site: [Element], from: Spot, move: Move, destination: Size?) -> Spot? {
   if from.is_inside and move == :escape { return Spot { place: from.place } }
   moves_focus = move is :next(:control) | :previous(:control) | :enter | :escape
   if from.is_inside and not moves_focus { return none }
   place = try destination
-  Spot { place, is_inside: moves_focus and page[place].is_field }
+  Spot { place, is_inside: moves_focus and site[place].is_field }
 }

@@ -39,7 +39,7 @@ pub fn Audit.new(take session: Session) -> Audit {
 // An element sounds as it did when the listener first traveled to it. If they never did, its name
 // and role are all that there is to go by.
 fn announcements_of(session: Session) -> List<Announcement> {
-  var announcements = session.atlas.page.map(element => {
+  var announcements = session.atlas.site.map(element => {
     speech = "{element.label()}, {element.role}"
     Announcement { length_ms: listening.estimated_ms(speech), speech }
   })
@@ -74,7 +74,7 @@ spec fn is_cost_of(audit: Audit, start: Size, end: Size, cost: Cost) -> Bool {
     and cost.clicks == steps.count(step => step.key is some(:click))
     and cost.keys + cost.clicks == steps.count(step => step.key is not none)
     and cost.keys - cost.other_keys == steps.count(step => {
-      is_in_dialog = audit.session.atlas.page[step.place].dialog is not none
+      is_in_dialog = audit.session.atlas.site[step.place].dialog is not none
       step.key is some(:move(move)) and not (move == :top and is_in_dialog)
     })
 }
@@ -126,7 +126,7 @@ fn Audit.cost_of_steps(self, start: Size, end: Size) -> Cost {
   Cost {
     keys: steps.count(step => step.key is some(key) and key != :click),
     other_keys: steps.count(step => match step.key {
-      some(:move(:top)) => @session.atlas.page[step.place].dialog is not none
+      some(:move(:top)) => @session.atlas.site[step.place].dialog is not none
       some(:next_pane | :back(_) | :other(_)) => true
       else => false
     }),
@@ -150,43 +150,43 @@ pub fn Audit.worst_first(self) -> List<Finding> {
 pub data Route { hops: List<Hop>, speech_ms: Int }
 
 // The page allows the route and no route has fewer keys, or else there's no route at all.
-spec fn is_shortest(page: [Element], from: Int, answer: Route?, to: Int) -> Bool {
-  (if answer is some(found) { is_route(page, from, found.hops, to) }) and every other: List<Hop> {
-    if is_route(page, from, other, to) { answer is some(found) and found.hops.size <= other.size }
+spec fn is_shortest(site: [Element], from: Int, answer: Route?, to: Int) -> Bool {
+  (if answer is some(found) { is_route(site, from, found.hops, to) }) and every other: List<Hop> {
+    if is_route(site, from, other, to) { answer is some(found) and found.hops.size <= other.size }
   }
 }
 
 pub fn Audit.route(self, from: Size, to: Size) -> Route? {
-  require from < @session.atlas.page.size and to < @session.atlas.page.size
-  spec page = @session.atlas.page
-  claim is_shortest(page, from, result, to)
+  require from < @session.atlas.site.size and to < @session.atlas.site.size
+  spec site = @session.atlas.site
+  claim is_shortest(site, from, result, to)
   claim if result is some(found) { found.speech_ms == found.hops.sum(hop => @hop_ms(hop)) }
 
   // Nobody is told that there's no way, unless a dialog stands between the two elements.
-  claim if page[from].dialog == page[to].dialog { result is not none }
+  claim if site[from].dialog == site[to].dialog { result is not none }
 
   // No route slips into a dialog, or out of one, by a key that only travels.
   claim if result is some(found) {
     every hop in found.hops {
-      page[hop.from.place].dialog == page[hop.to.place].dialog or hop.move is :enter | :escape
+      site[hop.from.place].dialog == site[hop.to.place].dialog or hop.move is :enter | :escape
     }
   }
 
   // Outside fields and dialogs, the page's start is never more than a key away.
-  spec is_start = page[to].dialog is none
-    and every above in 0..to { page[above].dialog is not none }
-  claim if is_start and page[from].dialog is none and not page[from].is_field {
+  spec is_start = site[to].dialog is none
+    and every above in 0..to { site[above].dialog is not none }
+  claim if is_start and site[from].dialog is none and not site[from].is_field {
     result is some(found) and found.hops.size <= 1
   }
 
   // No route begins by typing into the field that it starts on.
-  claim if page[from].is_field and result is some(found) and found.hops.first() is some(hop) {
+  claim if site[from].is_field and result is some(found) and found.hops.first() is some(hop) {
     hop.move is :next(:control) | :previous(:control) | :enter | :escape
   }
 
   spec by_top = [Hop { from: Spot { place: from }, move: :top, to: Spot { place: to } }]
-  prove if is_start and page[from].dialog is none and not page[from].is_field {
-    is_route(page, from, by_top, to)
+  prove if is_start and site[from].dialog is none and not site[from].is_field {
+    is_route(site, from, by_top, to)
   }
 
   lengths_ms = @announcements.map(announcement => announcement.length_ms)
@@ -199,7 +199,7 @@ pub fn Audit.route(self, from: Size, to: Size) -> Route? {
 pub fn Audit.short_cut(self, stretch: Stretch) -> Route? {
   require stretch.to < @session.steps.size
   spec steps = @session.steps
-  claim is_shortest(@session.atlas.page, steps[stretch.from].place, result, steps[stretch.to].place)
+  claim is_shortest(@session.atlas.site, steps[stretch.from].place, result, steps[stretch.to].place)
 
   @route(@session.steps[stretch.from].place, @session.steps[stretch.to].place)
 }

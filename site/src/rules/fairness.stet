@@ -19,13 +19,13 @@ pub proof fn no_trap_without_failed_keys(audit: Audit, found: Loop) {
   require is_called_trap(audit, found)
 
   spec session = audit.session
-  spec page = session.atlas.page
+  spec site = session.atlas.site
   claim found.failed_exits.size >= 2 and found.failed_exits[0] != found.failed_exits[1]
   claim every at in found.failed_exits {
     0 < at < session.steps.size
       and session.steps[at].key
         is some(:move(:next(_) | :previous(_) | :enter | :escape) | :next_pane)
-      and page[session.steps[at - 1].place].dialog == page[landing(session, at)].dialog
+      and site[session.steps[at - 1].place].dialog == site[landing(session, at)].dialog
       and (session.steps[at].key is some(:move(:escape))
         or not should_lead(session, at, landing(session, at)))
   }
@@ -42,7 +42,7 @@ pub proof fn no_trap_by_keys_that_got_through(audit: Audit, found: Loop) {
 
   spec session = audit.session
   claim every at in found.failed_exits {
-    every goal in 0..session.atlas.page.size {
+    every goal in 0..session.atlas.site.size {
       if should_lead(session, at, goal) {
         match session.steps[at].key {
           some(:move(:next(_))) => landing(session, at) < goal
@@ -93,12 +93,12 @@ pub proof fn no_trap_by_one_key(audit: Audit, found: Loop) {
 pub proof fn no_trap_of_the_whole_page(audit: Audit, found: Loop) {
   require is_called_trap(audit, found)
 
-  spec page = audit.session.atlas.page
+  spec site = audit.session.atlas.site
 
-  require any element in page { is_page_control(element) }
+  require any element in site { is_page_control(element) }
 
-  claim any place in 0..page.size {
-    is_page_control(page[place])
+  claim any place in 0..site.size {
+    is_page_control(site[place])
       and every at in found.first..=found.last { not rests_at(audit.session, at, place) }
   }
 
@@ -108,8 +108,8 @@ pub proof fn no_trap_of_the_whole_page(audit: Audit, found: Loop) {
   prove is_failed_exit(session, lap, found.first, found.last, found.failed_exits[0])
   prove is_stay(session, lap, found.first, found.last)
     and not goes_round_page(session, lap.first, lap.last)
-  top = page.find_where(element => is_page_control(element)) else return
-  bottom = page.find_last_where(element => is_page_control(element)) else return
+  top = site.find_where(element => is_page_control(element)) else return
+  bottom = site.find_last_where(element => is_page_control(element)) else return
   missed = if visits(session, lap.first, lap.last, top) { bottom } else { top }
   prove not visits(session, lap.first, lap.last, missed)
 }

@@ -30,23 +30,23 @@ pub fn shop() -> List<Element> {
   ]
 }
 
-pub fn session_of(take page: List<Element>, take steps: List<Step>) -> Session {
-  Session.of(page, steps) else panic("the test's steps don't make a session")
+pub fn session_of(take site: List<Element>, take steps: List<Step>) -> Session {
+  Session.of(site, steps) else panic("the test's steps don't make a session")
 }
 
 // Makes a session on the shop from a line such as ":home Tab:news", which has a key and an element
 // for each step. A step comes every second, and says its element's id in half a second.
 pub fn walk(line: Str) -> Session {
-  page = shop()
+  site = shop()
   var steps = List<Step>()
   for word in line.words() {
     (name, some(id)) = word.cut(':') else panic("a step needs a colon")
-    place = page.find_where(element => element.id == id) else panic("the shop has no such element")
+    place = site.find_where(element => element.id == id) else panic("the shop has no such element")
     key = if name.is_empty() { none } else { some(Key.named(name)) }
     steps.push(Step { at_ms: steps.size * 1000, key, place, speech: id, length_ms: 500 })
   }
 
-  session_of(page, steps)
+  session_of(site, steps)
 }
 
 // A page with a cookie banner at its top, some fields, and a dialog that has two more.

@@ -27,7 +27,7 @@ pub spec fn is_plain_stride(session: Session, at: Int) -> Bool {
   if landing(session, at) != session.steps[at - 1].place { return true }
   presses_tab(session, at)
     and (not is_on_page(session, at)
-      or any place in 0..session.atlas.page.size { should_lead(session, at, place) })
+      or any place in 0..session.atlas.site.size { should_lead(session, at, place) })
 }
 
 spec fn travels(session: Session, at: Int, direction: Direction) -> Bool {
@@ -63,7 +63,7 @@ pub spec fn ends_run(session: Session, at: Int, direction: Direction) -> Bool {
 // The listener kept going one way, and these two keys running were thrown from the same place.
 spec fn are_thrown_alike(session: Session, one: Int, other: Int) -> Bool {
   one < other
-    and (any place in 0..session.atlas.page.size {
+    and (any place in 0..session.atlas.site.size {
       is_thrown_from(session, one, place) and is_thrown_from(session, other, place)
     })
     and any direction: Direction {
@@ -112,26 +112,26 @@ pub spec fn visits(session: Session, first: Int, last: Int, place: Int) -> Bool 
 // The steps run off an end of the page and aren't pulled back, or take in both its first control
 // and its last.
 pub spec fn goes_round_page(session: Session, first: Int, last: Int) -> Bool {
-  page = session.atlas.page
+  site = session.atlas.site
   (any at in first + 1..=last { runs_off_page(session, at, landing(session, at)) })
-    or ((any place in 0..page.size {
-      is_first_control(page, place) and visits(session, first, last, place)
+    or ((any place in 0..site.size {
+      is_first_control(site, place) and visits(session, first, last, place)
     })
-      and any place in 0..page.size {
-        is_last_control(page, place) and visits(session, first, last, place)
+      and any place in 0..site.size {
+        is_last_control(site, place) and visits(session, first, last, place)
       })
 }
 
-spec fn is_first_control(page: [Element], place: Int) -> Bool {
-  0 <= place < page.size
-    and is_page_control(page[place])
-    and every above in 0..place { not is_page_control(page[above]) }
+spec fn is_first_control(site: [Element], place: Int) -> Bool {
+  0 <= place < site.size
+    and is_page_control(site[place])
+    and every above in 0..place { not is_page_control(site[above]) }
 }
 
-spec fn is_last_control(page: [Element], place: Int) -> Bool {
-  0 <= place < page.size
-    and is_page_control(page[place])
-    and every below in place + 1..page.size { not is_page_control(page[below]) }
+spec fn is_last_control(site: [Element], place: Int) -> Bool {
+  0 <= place < site.size
+    and is_page_control(site[place])
+    and every below in place + 1..site.size { not is_page_control(site[below]) }
 }
 
 // The key closed the lap, or took the listener against its own direction on the way.

@@ -151,7 +151,7 @@ fn breaks_off(session: Session, at: Size, way: Direction) -> Bool {
 fn thrown_from(session: Session, at: Size) -> Size? {
   require at < session.steps.size
   claim (result is not none) == is_thrown(session, at)
-  claim if result is some(place) { place < session.atlas.page.size }
+  claim if result is some(place) { place < session.atlas.site.size }
   claim every place: Size { (result == place) == is_thrown_from(session, at, place) }
 
   for later in at + 1..=session.settled(at) {
@@ -190,9 +190,9 @@ fn is_whole_page(session: Session, first: Size, last: Size) -> Bool {
     if wraps_round(session, at, session.steps[session.settled(at)].place) { return true }
   }
 
-  page = session.atlas.page
-  top = page.find_where(is_on_the_tab_route) else return false
-  bottom = page.find_last_where(is_on_the_tab_route) else return false
+  site = session.atlas.site
+  top = site.find_where(is_on_the_tab_route) else return false
+  bottom = site.find_last_where(is_on_the_tab_route) else return false
   visited = places_visited(session, first, last)
   visited.has(top) and visited.has(bottom)
 }

@@ -8,11 +8,11 @@ import ./session { Session, picks_item, should_lead }
 
 // A lap's ring is the places that it visits, and the rest of any dialog that it sets off in.
 pub spec fn is_in_ring(session: Session, lap: Lap, place: Int) -> Bool {
-  page = session.atlas.page
-  if not (0 <= place < page.size and lap.first < session.steps.size) { return false }
-  dialog = page[session.steps[lap.first].place].dialog
+  site = session.atlas.site
+  if not (0 <= place < site.size and lap.first < session.steps.size) { return false }
+  dialog = site[session.steps[lap.first].place].dialog
   visits(session, lap.first, lap.last, place)
-    or (dialog is not none and page[place].dialog == dialog)
+    or (dialog is not none and site[place].dialog == dialog)
 }
 
 pub spec fn is_ring(session: Session, lap: Lap, ring: [Size]) -> Bool {
@@ -24,7 +24,7 @@ pub spec fn leaves_field(session: Session, at: Int) -> Bool {
   if not (0 < at < session.steps.size) { return false }
   place = session.steps[at - 1].place
   escapes_on(session, at, place)
-    and session.atlas.page[place].is_field
+    and session.atlas.site[place].is_field
     and not any before in 0..at {
       escapes_on(session, before, place)
         and every between in before + 1..at { session.steps[between].key is none }
@@ -47,7 +47,7 @@ pub spec fn is_attempt(session: Session, lap: Lap, at: Int) -> Bool {
     or (key is not :move(:top)
       and not goes_round(session, lap.first, lap.closing, key)
       and not picks_item(session, at, landing(session, at))
-      and any place in 0..session.atlas.page.size {
+      and any place in 0..session.atlas.site.size {
         should_lead(session, at, place)
           and not is_in_ring(session, lap, place)
           and not gets_as_far(key, place, landing(session, at))
@@ -65,7 +65,7 @@ pub spec fn is_held(session: Session, lap: Lap, at: Int) -> Bool {
   (from, to) = (session.steps[at - 1].place, landing(session, at))
   is_in_ring(session, lap, from)
     and is_in_ring(session, lap, to)
-    and session.atlas.page[from].dialog == session.atlas.page[to].dialog
+    and session.atlas.site[from].dialog == session.atlas.site[to].dialog
 }
 
 // The listener left with Tab after `last`, and no Tab had gone astray since this step.

@@ -91,7 +91,7 @@ fn ring_of(session: Session, lap: Lap) -> List<Size> {
   visited = places_visited(session, lap.first, lap.last)
   dialog = session.element_at(lap.first).dialog
   var ring = List<Size>()
-  for place, element in session.atlas.page {
+  for place, element in session.atlas.site {
     invariant every other: Size {
       ring.has(other) == (other < place and is_in_ring(session, lap, other))
     }

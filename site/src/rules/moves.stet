@@ -39,130 +39,130 @@ pub spec fn looks_for(stop: Stop, element: Element) -> Bool {
     or (element.kind is :heading(level) and (stop == :heading or stop == :level(level)))
 }
 
-spec fn can_stop_at(page: [Element], from: Int, stop: Stop, place: Int) -> Bool {
-  0 <= from < page.size
-    and 0 <= place < page.size
-    and page[place].dialog == page[from].dialog
-    and looks_for(stop, page[place])
+spec fn can_stop_at(site: [Element], from: Int, stop: Stop, place: Int) -> Bool {
+  0 <= from < site.size
+    and 0 <= place < site.size
+    and site[place].dialog == site[from].dialog
+    and looks_for(stop, site[place])
 }
 
 // The definition of an allowed move. A key goes to the nearest element that it finds, and never
 // wraps round the end of the page. Enter and Escape go only where the page says that they do.
 // Outside dialogs, Ctrl+Home goes to the first element that's in none.
-pub spec fn allows(page: [Element], from: Int, move: Move, to: Int) -> Bool {
-  if not (0 <= from < page.size and 0 <= to < page.size) { return false }
-  dialog = page[from].dialog
+pub spec fn allows(site: [Element], from: Int, move: Move, to: Int) -> Bool {
+  if not (0 <= from < site.size and 0 <= to < site.size) { return false }
+  dialog = site[from].dialog
   match move {
     :next(stop) => from < to
-      and can_stop_at(page, from, stop, to)
-      and every between in from + 1..to { not can_stop_at(page, from, stop, between) }
+      and can_stop_at(site, from, stop, to)
+      and every between in from + 1..to { not can_stop_at(site, from, stop, between) }
     :previous(stop) => to < from
-      and can_stop_at(page, from, stop, to)
-      and every between in to + 1..from { not can_stop_at(page, from, stop, between) }
-    :enter => page[from].kind != :dialog and page[from].target is some(target) and target == to
+      and can_stop_at(site, from, stop, to)
+      and every between in to + 1..from { not can_stop_at(site, from, stop, between) }
+    :enter => site[from].kind != :dialog and site[from].target is some(target) and target == to
     :escape =>
-      dialog is some(box) and box < page.size and page[box].target is some(target) and target == to
+      dialog is some(box) and box < site.size and site[box].target is some(target) and target == to
     :top => dialog is none
-      and page[to].dialog is none
-      and every above in 0..to { page[above].dialog is not none }
+      and site[to].dialog is none
+      and every above in 0..to { site[above].dialog is not none }
   }
 }
 
-pub fn destination(page: [Element], from: Size, move: Move) -> Size? {
-  require from < page.size
-  claim if result is some(to) { allows(page, from, move, to) }
+pub fn destination(site: [Element], from: Size, move: Move) -> Size? {
+  require from < site.size
+  claim if result is some(to) { allows(site, from, move, to) }
   claim every to: Size {
-    if allows(page, from, move, to) { result == to }
+    if allows(site, from, move, to) { result == to }
   }
 
   // A key that finds nothing has passed nothing over.
   claim if result is none {
-    every place in 0..page.size {
+    every place in 0..site.size {
       match move {
-        :next(stop) => place <= from or not can_stop_at(page, from, stop, place)
-        :previous(stop) => place >= from or not can_stop_at(page, from, stop, place)
+        :next(stop) => place <= from or not can_stop_at(site, from, stop, place)
+        :previous(stop) => place >= from or not can_stop_at(site, from, stop, place)
         else => true
       }
     }
   }
 
-  dialog = page[from].dialog
+  dialog = site[from].dialog
   match move {
-    :next(stop) => for to in from + 1..page.size {
-      if stop.finds(page[to], dialog) { return to }
+    :next(stop) => for to in from + 1..site.size {
+      if stop.finds(site[to], dialog) { return to }
     }
     :previous(stop) => for to in reverse 0..from {
-      if stop.finds(page[to], dialog) { return to }
+      if stop.finds(site[to], dialog) { return to }
     }
-    :enter => if page[from].kind != :dialog { return target_of(page, from) }
-    :escape => return target_of(page, try dialog)
-    :top => if dialog is none { return first_outside_dialogs(page) }
+    :enter => if site[from].kind != :dialog { return target_of(site, from) }
+    :escape => return target_of(site, try dialog)
+    :top => if dialog is none { return first_outside_dialogs(site) }
   }
 
   none
 }
 
 // The place is where the page allows the move to go, or none if it allows it nowhere.
-pub spec fn is_destination(page: [Element], from: Int, move: Move, place: Size?) -> Bool {
-  (if place is some(to) { allows(page, from, move, to) }) and every to: Size {
-    if allows(page, from, move, to) { place == to }
+pub spec fn is_destination(site: [Element], from: Int, move: Move, place: Size?) -> Bool {
+  (if place is some(to) { allows(site, from, move, to) }) and every to: Size {
+    if allows(site, from, move, to) { place == to }
   }
 }
 
 // A move's destination from every place. Scanning from each in turn is too slow for a long page.
-pub fn destinations(page: [Element], move: Move) -> List<Size?> {
-  claim result.size == page.size
-  claim every from in 0..page.size { is_destination(page, from, move, result[from]) }
+pub fn destinations(site: [Element], move: Move) -> List<Size?> {
+  claim result.size == site.size
+  claim every from in 0..site.size { is_destination(site, from, move, result[from]) }
 
   match move {
-    :next(stop) => stops_below(page, stop)
-    :previous(stop) => stops_above(page, stop)
+    :next(stop) => stops_below(site, stop)
+    :previous(stop) => stops_above(site, stop)
     :top => {
-      first = first_outside_dialogs(page)
-      page.map(element => if element.dialog is none { first } else { none })
+      first = first_outside_dialogs(site)
+      site.map(element => if element.dialog is none { first } else { none })
     }
-    else => List.filled_by(page.size, from => destination(page, from, move))
+    else => List.filled_by(site.size, from => destination(site, from, move))
   }
 }
 
-fn stops_below(page: [Element], stop: Stop) -> List<Size?> {
-  claim result.size == page.size
-  claim every from in 0..page.size { is_destination(page, from, :next(stop), result[from]) }
+fn stops_below(site: [Element], stop: Stop) -> List<Size?> {
+  claim result.size == site.size
+  claim every from in 0..site.size { is_destination(site, from, :next(stop), result[from]) }
 
-  var found: List<Size?> = List.filled(page.size, none)
+  var found: List<Size?> = List.filled(site.size, none)
   var nearest = Map<Size?, Size>()  // In each dialog, and outside them all.
-  for from in reverse 0..page.size {
+  for from in reverse 0..site.size {
     // `nearest` holds the first stop that's below here, for each dialog that has one.
-    invariant every done in from..page.size { is_destination(page, done, :next(stop), found[done]) }
+    invariant every done in from..site.size { is_destination(site, done, :next(stop), found[done]) }
 
     invariant every dialog, to in nearest {
-      from <= to < page.size and stop.finds(page[to], dialog)
+      from <= to < site.size and stop.finds(site[to], dialog)
     }
 
-    invariant every other in from..page.size {
-      if looks_for(stop, page[other]) {
-        nearest.get(page[other].dialog) is some(to) and to <= other
+    invariant every other in from..site.size {
+      if looks_for(stop, site[other]) {
+        nearest.get(site[other].dialog) is some(to) and to <= other
       }
     }
 
-    dialog = page[from].dialog
+    dialog = site[from].dialog
     found[from] = nearest.get(dialog)
-    if stop.finds(page[from], dialog) { nearest[dialog] = from }
+    if stop.finds(site[from], dialog) { nearest[dialog] = from }
   }
 
   found
 }
 
-fn stops_above(page: [Element], stop: Stop) -> List<Size?> {
-  claim result.size == page.size
-  claim every from in 0..page.size { is_destination(page, from, :previous(stop), result[from]) }
+fn stops_above(site: [Element], stop: Stop) -> List<Size?> {
+  claim result.size == site.size
+  claim every from in 0..site.size { is_destination(site, from, :previous(stop), result[from]) }
 
   var found = List<Size?>(), nearest = Map<Size?, Size>()
-  for from, element in page {
-    invariant every dialog, to in nearest { to < from and stop.finds(page[to], dialog) }
+  for from, element in site {
+    invariant every dialog, to in nearest { to < from and stop.finds(site[to], dialog) }
     invariant every other in 0..from {
-      if looks_for(stop, page[other]) {
-        nearest.get(page[other].dialog) is some(to) and other <= to
+      if looks_for(stop, site[other]) {
+        nearest.get(site[other].dialog) is some(to) and other <= to
       }
     }
 
@@ -173,11 +173,11 @@ fn stops_above(page: [Element], stop: Stop) -> List<Size?> {
   found
 }
 
-fn first_outside_dialogs(page: [Element]) -> Size? {
-  page.find_where(element => element.dialog is none)
+fn first_outside_dialogs(site: [Element]) -> Size? {
+  site.find_where(element => element.dialog is none)
 }
 
-fn target_of(page: [Element], place: Size) -> Size? {
-  target = try (try page.get(place)).target
-  if target < page.size { target } else { none }
+fn target_of(site: [Element], place: Size) -> Size? {
+  target = try (try site.get(place)).target
+  if target < site.size { target } else { none }
 }

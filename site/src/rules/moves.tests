@@ -25,8 +25,8 @@ test "a dialog is entered and left only where the page says" {
 }
 
 test "Ctrl+Home passes over a dialog at the page's start, and does nothing inside one" {
-  var page = shop()
-  expect destination(page, 13, :top) == 0 and destination(page, 12, :top) is none
-  page[0].dialog = 0
-  expect destination(page, 13, :top) == 1
+  var site = shop()
+  expect destination(site, 13, :top) == 0 and destination(site, 12, :top) is none
+  site[0].dialog = 0
+  expect destination(site, 13, :top) == 1
 }

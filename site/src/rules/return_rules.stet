@@ -5,11 +5,11 @@ import ./structure { Element }
 
 // The place isn't in a dialog, and has no control above it. A page with no controls has only its
 // first element for a top.
-pub spec fn is_at_top(page: [Element], place: Int) -> Bool {
-  0 <= place < page.size
-    and page[place].dialog is none
-    and (every above in 0..place { not is_page_control(page[above]) })
-    and (place == 0 or any element in page { is_page_control(element) })
+pub spec fn is_at_top(site: [Element], place: Int) -> Bool {
+  0 <= place < site.size
+    and site[place].dialog is none
+    and (every above in 0..place { not is_page_control(site[above]) })
+    and (place == 0 or any element in site { is_page_control(element) })
 }
 
 pub spec fn is_page_control(element: Element) -> Bool {
@@ -18,19 +18,19 @@ pub spec fn is_page_control(element: Element) -> Bool {
 
 // The key had nothing left to find, and `to` is at the other end of the page.
 pub spec fn runs_off_page(session: Session, step: Int, to: Int) -> Bool {
-  page = session.atlas.page
-  if not (0 < step < session.steps.size and 0 <= to < page.size) { return false }
+  site = session.atlas.site
+  if not (0 < step < session.steps.size and 0 <= to < site.size) { return false }
   from = session.steps[step - 1].place
   from != to
-    and page[from].dialog is none
-    and page[to].dialog is none
-    and every other in 0..page.size { not should_lead(session, step, other) }
+    and site[from].dialog is none
+    and site[to].dialog is none
+    and every other in 0..site.size { not should_lead(session, step, other) }
     and match session.steps[step].key {
-      some(:move(:next(stop))) => every other in 0..page.size {
-        not allows(page, to, :previous(stop), other)
+      some(:move(:next(stop))) => every other in 0..site.size {
+        not allows(site, to, :previous(stop), other)
       }
-      some(:move(:previous(stop))) => every other in 0..page.size {
-        not allows(page, to, :next(stop), other)
+      some(:move(:previous(stop))) => every other in 0..site.size {
+        not allows(site, to, :next(stop), other)
       }
       else => false
     }
@@ -60,14 +60,14 @@ pub spec fn is_on_purpose(session: Session, step: Int) -> Bool {
 }
 
 pub spec fn is_on_page(session: Session, step: Int) -> Bool {
-  0 <= step < session.steps.size and session.atlas.page[session.steps[step].place].dialog is none
+  0 <= step < session.steps.size and session.atlas.site[session.steps[step].place].dialog is none
 }
 
 // The step lands at the top unasked, and the last place on the page before it was lower down.
 pub spec fn loses_place(session: Session, step: Int, lost_place: Int) -> Bool {
   0 < step < session.steps.size
-    and is_at_top(session.atlas.page, session.steps[step].place)
-    and not is_at_top(session.atlas.page, lost_place)
+    and is_at_top(session.atlas.site, session.steps[step].place)
+    and not is_at_top(session.atlas.site, lost_place)
     and not is_on_purpose(session, step)
     and any before in 0..step {
       session.steps[before].place == lost_place
@@ -77,7 +77,7 @@ pub spec fn loses_place(session: Session, step: Int, lost_place: Int) -> Bool {
 }
 
 pub spec fn is_sudden_return(session: Session, step: Int) -> Bool {
-  any lost_place in 0..session.atlas.page.size { loses_place(session, step, lost_place) }
+  any lost_place in 0..session.atlas.site.size { loses_place(session, step, lost_place) }
 }
 
 spec fn is_back(session: Session, step: Int, lost_place: Int) -> Bool {

@@ -53,8 +53,8 @@ pub fn place_lost_at(session: Session, step: Size) -> Size? {
   if not is_top(session, session.steps[step].place) or was_asked_for(session, step) { return none }
 
   // A dialog can be anywhere in the order, so what's lost is the place that it was opened from.
-  page = session.atlas.page
-  before = try session.steps[..step].last_where(earlier => page[earlier.place].dialog is none)
+  site = session.atlas.site
+  before = try session.steps[..step].last_where(earlier => site[earlier.place].dialog is none)
   if is_top(session, before.place) { none } else { before.place }
 }
 
@@ -71,11 +71,11 @@ fn recovery(session: Session, step: Size, lost_place: Size) -> Size? {
 
 // The top runs from the page's first element to its first control.
 fn is_top(session: Session, place: Size) -> Bool {
-  claim result == is_at_top(session.atlas.page, place)
+  claim result == is_at_top(session.atlas.site, place)
 
-  page = session.atlas.page
-  if page[place].dialog is not none { return false }
-  first_control = page.find_where(element => element.is_focusable and element.dialog is none)
+  site = session.atlas.site
+  if site[place].dialog is not none { return false }
+  first_control = site.find_where(element => element.is_focusable and element.dialog is none)
   place <= (first_control else 0)
 }
 
@@ -108,18 +108,18 @@ fn is_late_effect(session: Session, step: Size) -> Bool {
 // Whether a key that led to this place ran off one end of the page and came in at the other, as
 // browsers let it.
 pub fn wraps_round(session: Session, step: Size, place: Size) -> Bool {
-  require step < session.steps.size and place < session.atlas.page.size
+  require step < session.steps.size and place < session.atlas.site.size
   claim result == runs_off_page(session, step, place)
 
   if step == 0 or session.expected_place(step) is not none { return false }
-  (page, from) = (session.atlas.page, session.steps[step - 1].place)
-  if place == from or page[from].dialog is not none or page[place].dialog is not none {
+  (site, from) = (session.atlas.site, session.steps[step - 1].place)
+  if place == from or site[from].dialog is not none or site[place].dialog is not none {
     return false
   }
 
   match session.steps[step].key {
-    some(:move(:next(stop))) => destination(page, place, :previous(stop)) is none
-    some(:move(:previous(stop))) => destination(page, place, :next(stop)) is none
+    some(:move(:next(stop))) => destination(site, place, :previous(stop)) is none
+    some(:move(:previous(stop))) => destination(site, place, :next(stop)) is none
     else => false
   }
 }

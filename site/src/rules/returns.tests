@@ -34,12 +34,12 @@ test "going to the top on purpose isn't sudden" {
 }
 
 test "a link to the top isn't sudden, even if it works a moment late" {
-  var page = shop()
-  page[13].target = 0
+  var site = shop()
+  site[13].target = 0
   steps = walk(
     each(":legal Enter:menu", ":legal Enter:legal :menu", ":legal Enter:legal :legal :menu")
   ).steps
-  expect find_returns(session_of(page, steps)).is_empty()
+  expect find_returns(session_of(site, steps)).is_empty()
 }
 
 test "a key that has already taken effect doesn't excuse a later return" {

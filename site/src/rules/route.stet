@@ -4,37 +4,37 @@ import ./moves { Move, destination }
 import ./structure { Element }
 
 // A route that starts on a field starts inside it, and ends on reaching its goal, inside or not.
-pub spec fn is_route(page: [Element], from: Int, hops: [Hop], to: Int) -> Bool {
+pub spec fn is_route(site: [Element], from: Int, hops: [Hop], to: Int) -> Bool {
   if hops.is_empty() { return from == to }
   (start, end) = (hops[0].from, hops[hops.size - 1].to)
-  0 <= from < page.size
+  0 <= from < site.size
     and start.place == from
-    and start.is_inside == page[from].is_field
+    and start.is_inside == site[from].is_field
     and end.place == to
-    and is_path(page, start.slot(), hops, end.slot())
+    and is_path(site, start.slot(), hops, end.slot())
 }
 
 // The hops join up, from one slot to the other, and each of them can be pressed.
-pub spec fn is_path(page: [Element], from: Int, hops: [Hop], to: Int) -> Bool {
+pub spec fn is_path(site: [Element], from: Int, hops: [Hop], to: Int) -> Bool {
   if hops.is_empty() { return from == to }
   hops[0].from.slot() == from
     and hops[hops.size - 1].to.slot() == to
     and (every at in 1..hops.size { hops[at - 1].to == hops[at].from })
-    and every hop in hops { can_press(page, hop) }
+    and every hop in hops { can_press(site, hop) }
 }
 
 // Returns a route with the fewest keys. Among those, it prefers the one with the least speech,
 // going by how long each element takes to announce.
 pub fn shortest(atlas: Atlas, from: Size, to: Size, speech_ms: [Int]) -> List<Hop>? {
-  require from < atlas.page.size and to < atlas.page.size
-  claim if result is some(hops) { is_route(atlas.page, from, hops, to) }
+  require from < atlas.site.size and to < atlas.site.size
+  claim if result is some(hops) { is_route(atlas.site, from, hops, to) }
   claim every other: List<Hop> {
-    if is_route(atlas.page, from, other, to) { result is some(hops) and hops.size <= other.size }
+    if is_route(atlas.site, from, other, to) { result is some(hops) and hops.size <= other.size }
   }
 
-  claim if atlas.page[from].dialog == atlas.page[to].dialog { result is not none }
+  claim if atlas.site[from].dialog == atlas.site[to].dialog { result is not none }
 
-  start = Spot { place: from, is_inside: atlas.page[from].is_field }
+  start = Spot { place: from, is_inside: atlas.site[from].is_field }
   visits = explore(atlas, start.slot(), speech_ms)
   if start.is_inside {
     proof one_key_reaches(atlas, visits, Hop {
@@ -46,7 +46,7 @@ pub fn shortest(atlas: Atlas, from: Size, to: Size, speech_ms: [Int]) -> List<Ho
 
   proof arrows_reach(atlas, visits, from, to)
   prove every other: List<Hop> {
-    if is_route(atlas.page, from, other, to) {
+    if is_route(atlas.site, from, other, to) {
       is_within(visits, (other.last()?.to else start).slot(), other.size)
     }
   } by {
@@ -84,7 +84,7 @@ spec fn lead_back(atlas: Atlas, visits: [Visit?], start: Int) -> Bool {
     if visits[slot] is some(visit) {
       if visit.last_hop is some(hop) {
         hop.to.slot() == slot
-          and can_press(atlas.page, hop)
+          and can_press(atlas.site, hop)
           and is_at(visits, hop.from.slot(), visit.keys - 1)
       } else {
         slot == start and visit.keys == 0
@@ -191,11 +191,11 @@ fn try_exits(
 
 fn trace_back(atlas: Atlas, visits: [Visit?], start: Size, end: Size) -> List<Hop> {
   proved require lead_back(atlas, visits, start) and end < visits.size and visits[end] is not none
-  claim is_path(atlas.page, start, result, end) and is_at(visits, end, result.size)
+  claim is_path(atlas.site, start, result, end) and is_at(visits, end, result.size)
 
   var hops = List<Hop>(), slot = end
   while visits[slot]?.last_hop is some(hop) {
-    invariant is_path(atlas.page, slot, hops, end)
+    invariant is_path(atlas.site, slot, hops, end)
     invariant slot < visits.size
       and visits[slot] is some(visit)
       and is_at(visits, end, visit.keys + hops.size)
@@ -210,7 +210,7 @@ fn trace_back(atlas: Atlas, visits: [Visit?], start: Size, end: Size) -> List<Ho
 proof fn none_is_shorter(atlas: Atlas, visits: [Visit?], start: Int, hops: [Hop], end: Int) {
   require visits.size == atlas.exits.size and is_at(visits, start, 0)
   require every slot in 0..visits.size { is_settled(atlas, visits, slot) }
-  claim if is_path(atlas.page, start, hops, end) { is_within(visits, end, hops.size) }
+  claim if is_path(atlas.site, start, hops, end) { is_within(visits, end, hops.size) }
 
   if hops.last() is some(last) {
     none_is_shorter(atlas, visits, start, hops[..hops.size - 1], last.from.slot())
@@ -218,7 +218,7 @@ proof fn none_is_shorter(atlas: Atlas, visits: [Visit?], start: Int, hops: [Hop]
 }
 
 proof fn one_key_reaches(atlas: Atlas, visits: [Visit?], hop: Hop) {
-  require visits.size == atlas.exits.size and can_press(atlas.page, hop)
+  require visits.size == atlas.exits.size and can_press(atlas.site, hop)
   require visits[hop.from.slot()] is not none and is_settled(atlas, visits, hop.from.slot())
   claim visits[hop.to.slot()] is not none
 }
@@ -226,18 +226,18 @@ proof fn one_key_reaches(atlas: Atlas, visits: [Visit?], hop: Hop) {
 // From outside any field, the arrows alone lead to everything that's in the same dialog, or in
 // none.
 proof fn arrows_reach(atlas: Atlas, visits: [Visit?], from: Size, to: Size) {
-  require visits.size == atlas.exits.size and from < atlas.page.size and to < atlas.page.size
+  require visits.size == atlas.exits.size and from < atlas.site.size and to < atlas.site.size
   require visits[Spot { place: from }.slot()] is not none
   require every slot in 0..visits.size { is_settled(atlas, visits, slot) }
-  claim if atlas.page[from].dialog == atlas.page[to].dialog {
+  claim if atlas.site[from].dialog == atlas.site[to].dialog {
     visits[Spot { place: to }.slot()] is not none
   }
 
   decreases (to - from).abs()
 
-  if from == to or atlas.page[from].dialog != atlas.page[to].dialog { return }
+  if from == to or atlas.site[from].dialog != atlas.site[to].dialog { return }
   move = if from < to { Move.next(:element) } else { Move.previous(:element) }
-  next = destination(atlas.page, from, move) else return
+  next = destination(atlas.site, from, move) else return
   one_key_reaches(atlas, visits, Hop { from: Spot { place: from }, move, to: Spot { place: next } })
   arrows_reach(atlas, visits, next, to)
 }

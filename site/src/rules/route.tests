@@ -1,7 +1,7 @@
 import ./fixtures { heading, link, shop }
 
-fn moves_between(page: [Element], from: Size, to: Size) -> List<Move>? {
-  hops = try shortest(Atlas(page), from, to, List.filled(page.size, 1000))
+fn moves_between(site: [Element], from: Size, to: Size) -> List<Move>? {
+  hops = try shortest(Atlas(site), from, to, List.filled(site.size, 1000))
   hops.map(hop => hop.move)
 }
 
@@ -20,14 +20,14 @@ test "a route goes into a dialog by its opener, and out by Escape" {
 }
 
 test "there's no route into a dialog that nothing opens" {
-  var page = shop()
-  page[9].target = none
-  expect moves_between(page, 0, 11) is none
+  var site = shop()
+  site[9].target = none
+  expect moves_between(site, 0, 11) is none
 }
 
 test "a route may overshoot and step back" {
-  page = [link("a"), link("b"), link("c"), link("d"), heading("end", 2)]
-  expect moves_between(page, 0, 3) == [Move.next(:heading), Move.previous(:control)]
+  site = [link("a"), link("b"), link("c"), link("d"), heading("end", 2)]
+  expect moves_between(site, 0, 3) == [Move.next(:heading), Move.previous(:control)]
 }
 
 test "of two routes with the same keys, the one with less speech wins" {
@@ -39,11 +39,11 @@ test "of two routes with the same keys, the one with less speech wins" {
 fn field(id: Str) -> Element { Element { ..link(id), is_field: true } }
 
 test "Enter and Escape lead into a field, and Enter travels from inside one" {
-  var page = shop()
-  page[9].is_field = true
-  page[11].is_field = true
-  expect moves_between(page, 9, 10) == [Move.enter, Move.escape, Move.previous(:element)]
-  expect moves_between(page, 12, 7) == [Move.escape, Move.escape, Move.previous(:heading)]
+  var site = shop()
+  site[9].is_field = true
+  site[11].is_field = true
+  expect moves_between(site, 9, 10) == [Move.enter, Move.escape, Move.previous(:element)]
+  expect moves_between(site, 12, 7) == [Move.escape, Move.escape, Move.previous(:heading)]
 }
 
 test "of two ways to a field with the same keys, the one with less speech wins" {

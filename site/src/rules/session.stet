@@ -1,4 +1,4 @@
-// A test session: the page, and the log of what happened on it.
+// A test session: the site, and the log of what happened on it.
 import ./atlas { Atlas }
 import ./keys { Key }
 import ./moves { allows, destination }
@@ -17,7 +17,7 @@ pub data Step {
 
 pub type Session { pub readonly atlas: Atlas, pub readonly steps: List<Step> }
   claim not @steps.is_empty()
-  claim every step in @steps { step.place < @atlas.page.size }
+  claim every step in @steps { step.place < @atlas.site.size }
   claim is_in_order(@steps)
   claim every step in @steps { step.speech != "" or step.length_ms == 0 }
 
@@ -29,30 +29,30 @@ pub spec fn is_in_order(steps: [Step]) -> Bool {
 
 // Returns none unless there are steps, in order of time and all on the page, and silence takes no
 // time.
-pub fn Session.of(take page: List<Element>, take steps: List<Step>) -> Session? {
+pub fn Session.of(take site: List<Element>, take steps: List<Step>) -> Session? {
   claim (result is not none)
     == (steps.size > 0 and is_in_order(steps) and every step in steps {
-      step.place < page.size and (step.speech != "" or step.length_ms == 0)
+      step.place < site.size and (step.speech != "" or step.length_ms == 0)
     })
 
-  claim if result is some(session) { session.atlas.page == page and session.steps == steps }
+  claim if result is some(session) { session.atlas.site == site and session.steps == steps }
 
-  if steps.is_empty() or steps.any(step => step.place >= page.size) { return none }
+  if steps.is_empty() or steps.any(step => step.place >= site.size) { return none }
   if steps.any(step => step.speech.is_empty() and step.length_ms > 0) { return none }
   for at in 1..steps.size {
     if steps[at].at_ms < steps[at - 1].at_ms { return none }
   }
 
-  Session { atlas: Atlas(page), steps }
+  Session { atlas: Atlas(site), steps }
 }
 
-pub fn Session.element_at(self, step: Size) -> read Element { @atlas.page[@steps[step].place] }
+pub fn Session.element_at(self, step: Size) -> read Element { @atlas.site[@steps[step].place] }
 
 // The page's structure says that this step's key leads to that place.
 pub spec fn should_lead(session: Session, step: Int, place: Int) -> Bool {
   0 < step < session.steps.size
     and session.steps[step].key is some(:move(move))
-    and allows(session.atlas.page, session.steps[step - 1].place, move, place)
+    and allows(session.atlas.site, session.steps[step - 1].place, move, place)
 }
 
 pub fn Session.expected_place(self, step: Size) -> Size? {
@@ -64,25 +64,25 @@ pub fn Session.expected_place(self, step: Size) -> Size? {
 
   if step == 0 { return none }
   some(:move(move)) = @steps[step].key else return none
-  destination(@atlas.page, @steps[step - 1].place, move)
+  destination(@atlas.site, @steps[step - 1].place, move)
 }
 
 // This step's key is an arrow, and that place and the one it was pressed on are both items. Such an
 // arrow is the widget's, so the page's order doesn't say where it should lead.
 pub spec fn picks_item(session: Session, step: Int, place: Int) -> Bool {
-  page = session.atlas.page
+  site = session.atlas.site
   0 < step < session.steps.size
-    and 0 <= place < page.size
+    and 0 <= place < site.size
     and session.steps[step].key is some(:move(:next(:element) | :previous(:element)))
-    and page[session.steps[step - 1].place].is_item
-    and page[place].is_item
+    and site[session.steps[step - 1].place].is_item
+    and site[place].is_item
 }
 
 pub fn Session.arrows_among_items(self, step: Size, place: Size) -> Bool {
-  require step < @steps.size and place < @atlas.page.size
+  require step < @steps.size and place < @atlas.site.size
   claim result == picks_item(self, step, place)
 
-  if step == 0 or not @atlas.page[place].is_item { return false }
+  if step == 0 or not @atlas.site[place].is_item { return false }
   @element_at(step - 1).is_item and @steps[step].key is some(key) and key.is_arrow()
 }
 

@@ -1,4 +1,4 @@
-// A page as a screen reader meets it: a list of elements, in reading order. Everywhere in this
+// A site as a screen reader meets it: a list of elements, in reading order. Everywhere in this
 // program, a "place" is a position in that list.
 
 pub type Level = Int where 1 <= it <= 6

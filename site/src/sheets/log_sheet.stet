@@ -3,7 +3,7 @@ import ../rules/keys { Key }
 import ../rules/listening { estimated_ms }
 import ../rules/session { Session, Step }
 import ../rules/structure { Element }
-import ./page_sheet { read_page }
+import ./page_sheet { read_site }
 import ./sheet { Row, read_rows }
 
 // A time may be a Unix timestamp, but no announcement lasts longer than a day.
@@ -11,13 +11,13 @@ const latest_time = 10_000_000_000.0
 const longest_duration = 86_400.0
 
 pub fn read_session(page_text: Str, log_text: Str) -> Session {
-  page = read_page(page_text)
+  site = read_site(page_text)
   var places = Map<Text, Size>()
-  for place, element in page { places[element.id] = place }
+  for place, element in site { places[element.id] = place }
 
   var steps = List<Step>()
   for row in read_rows(:log, log_text, ["time", "key", "element", "speech"]) {
-    step = read_step(row, page, places, steps.last()?.place)
+    step = read_step(row, site, places, steps.last()?.place)
     if steps.last() is some(before) and step.at_ms < before.at_ms {
       fail row.problem(:time_goes_back)
     }
@@ -25,10 +25,10 @@ pub fn read_session(page_text: Str, log_text: Str) -> Session {
     steps.push(step)
   }
 
-  Session.of(page, steps) else panic("each step was checked as it was read")
+  Session.of(site, steps) else panic("each step was checked as it was read")
 }
 
-fn read_step(row: Row, page: [Element], places: Map<Text, Size>, place_before: Size?) -> Step {
+fn read_step(row: Row, site: [Element], places: Map<Text, Size>, place_before: Size?) -> Step {
   at_ms = read_ms(row, "time", latest_time) else fail row.problem(:empty_cell("time"))
   stopped_ms = read_ms(row, "stopped", latest_time)
   if stopped_ms is some(stop) and stop < at_ms { fail row.problem(:stops_before_start) }
@@ -38,7 +38,7 @@ fn read_step(row: Row, page: [Element], places: Map<Text, Size>, place_before: S
   duration = read_ms(row, "duration", longest_duration)
   Step {
     at_ms,
-    key: read_key(row.cell("key"), page[place_before else place], page[place]),
+    key: read_key(row.cell("key"), site[place_before else place], site[place]),
     place,
     speech,
     length_ms: if speech.is_empty() { 0 } else { duration else estimated_ms(speech) },

@@ -21,7 +21,7 @@ const other_roles = """
   scrollbar strong subscript superscript term time treegrid
   """
 
-pub fn read_page(text: Str) -> List<Element> {
+pub fn read_site(text: Str) -> List<Element> {
   rows = read_rows(:page, text, ["id", "role"])
   var places = Map<Text, Size>()
   for place, row in rows {
@@ -30,9 +30,9 @@ pub fn read_page(text: Str) -> List<Element> {
     places[id] = place
   }
 
-  var page = List<Element>()
-  for row in rows { page.push(read_element(row, page, places)) }
-  page
+  var site = List<Element>()
+  for row in rows { site.push(read_element(row, site, places)) }
+  site
 }
 
 fn read_element(row: Row, above: [Element], places: Map<Text, Size>) -> Element {

@@ -3,7 +3,7 @@ import ./sheet { Problem }
 const header = "id,role,name,level,inside,target,focusable\n"
 
 test "roles, nesting and targets are read" {
-  page = read_page(
+  page = read_site(
     header + """
       top,main,,,,,
       title,Heading,"Taxe, impozite",2,top,,da
@@ -23,7 +23,7 @@ test "roles, nesting and targets are read" {
   expect page[1].name == "Taxe, impozite" and page[2].target == 5 and page[3].target == 2
 }
 
-fn element_with(role: Str) -> Element { read_page("id,role\na,{role}")[0] }
+fn element_with(role: Str) -> Element { read_site("id,role\na,{role}")[0] }
 
 // The route's proof takes these as given.
 test "each role gets the keys that stop at it" {
@@ -43,36 +43,36 @@ test "each role gets the keys that stop at it" {
 }
 
 test "a dialog inside a dialog hides the outer one" {
-  page = read_page(header + "a,dialog\nb,dialog,,,a\nc,link,,,b\nd,link,,,a\ne,link")
+  page = read_site(header + "a,dialog\nb,dialog,,,a\nc,link,,,b\nd,link,,,a\ne,link")
   expect page.map(element => element.dialog) == [0, 1, 1, 0, none]
 }
 
 test "a spreadsheet's semicolons, byte-order mark and empty rows are accepted" {
-  expect read_page("\u{feff}ID; Role\r\na;link\r\n;\r\nb;text\r\n").size == 2
+  expect read_site("\u{feff}ID; Role\r\na;link\r\n;\r\nb;text\r\n").size == 2
 }
 
 test "a mistake is reported with its line" {
   first = header + "a,link\n"
-  expect read_page("") fails Problem { line: 1, fault: :no_rows, .. }
-  expect read_page(header) fails Problem { fault: :no_rows, .. }
-  expect read_page("id,name\na,b") fails Problem { line: 1, fault: :missing_column("role"), .. }
-  expect read_page(first + "a,text") fails Problem { line: 3, fault: :duplicate_id("a"), .. }
-  expect read_page(first + ",text") fails Problem { line: 3, fault: :empty_cell("id"), .. }
-  expect read_page(first + "b,headng") fails Problem { fault: :unknown_role("headng"), .. }
-  expect read_page(first + "b,heading,,{each("7", "0", "")}") fails Problem {
+  expect read_site("") fails Problem { line: 1, fault: :no_rows, .. }
+  expect read_site(header) fails Problem { fault: :no_rows, .. }
+  expect read_site("id,name\na,b") fails Problem { line: 1, fault: :missing_column("role"), .. }
+  expect read_site(first + "a,text") fails Problem { line: 3, fault: :duplicate_id("a"), .. }
+  expect read_site(first + ",text") fails Problem { line: 3, fault: :empty_cell("id"), .. }
+  expect read_site(first + "b,headng") fails Problem { fault: :unknown_role("headng"), .. }
+  expect read_site(first + "b,heading,,{each("7", "0", "")}") fails Problem {
     fault: :bad_level,
     ..,
   }
 
-  expect read_page(first + "b,link,,,,c") fails Problem { fault: :unknown_element("c"), .. }
-  expect read_page(first + "b,link,,,,,maybe") fails Problem { fault: :not_yes_or_no("maybe"), .. }
-  expect read_page(first + "b,link,,,,,,x") fails Problem { line: 3, fault: :not_csv, .. }
-  expect read_page(first + "b,link,\"open") fails Problem { line: 3, fault: :not_csv, .. }
+  expect read_site(first + "b,link,,,,c") fails Problem { fault: :unknown_element("c"), .. }
+  expect read_site(first + "b,link,,,,,maybe") fails Problem { fault: :not_yes_or_no("maybe"), .. }
+  expect read_site(first + "b,link,,,,,,x") fails Problem { line: 3, fault: :not_csv, .. }
+  expect read_site(first + "b,link,\"open") fails Problem { line: 3, fault: :not_csv, .. }
 }
 
 test "an element can't be inside itself, or a container that has ended" {
-  expect read_page(header + "a,main,,,a") fails Problem { fault: :not_a_container("a"), .. }
-  expect read_page(header + "a,main\nb,link\nc,link,,,a") fails Problem {
+  expect read_site(header + "a,main,,,a") fails Problem { fault: :not_a_container("a"), .. }
+  expect read_site(header + "a,main\nb,link\nc,link,,,a") fails Problem {
     line: 4,
     fault: :not_a_container("a"),
     ..,
@@ -80,7 +80,7 @@ test "an element can't be inside itself, or a container that has ended" {
 }
 
 test "a page with a list of definitions is read" {
-  expect read_page("id,role\na,term\nb,definition").size == 2
+  expect read_site("id,role\na,term\nb,definition").size == 2
 }
 
 // Every role in WAI-ARIA 1.2 that an author may use.
@@ -97,13 +97,13 @@ const aria_roles = """
 
 test "every ARIA role is read" {
   for role in aria_roles.words() {
-    expect read_page("id,role,level\na,{role},2")[0].role == role
+    expect read_site("id,role,level\na,{role},2")[0].role == role
   }
 }
 
 test "six roles are fields" {
   expect aria_roles.words()
       .list()
-      .filter(role => read_page("id,role,level\na,{role},2")[0].is_field)
+      .filter(role => read_site("id,role,level\na,{role},2")[0].is_field)
     == ["combobox", "listbox", "searchbox", "slider", "spinbutton", "textbox"]
 }

@@ -90,12 +90,12 @@ fn sentences(finding: Finding) -> List<Say> {
     :repeat(block) => [:heard_before(block.announcements, block.original + 1)]
     :focus_loop(found) if found.lap.is_whole_page => [:whole_page]
     :focus_loop(found) => [
-      :circled(study.audit.session.atlas.page[found.revisited].label()),
+      :circled(study.audit.session.atlas.site[found.revisited].label()),
       verdict(found),
       way_out(found),
     ]
     :sudden_return(found) => [
-      :lost(study.audit.session.atlas.page[found.lost_place].label(), found.step + 1),
+      :lost(study.audit.session.atlas.site[found.lost_place].label(), found.step + 1),
       if found.recovered is some(step) { :recovered(step + 1) } else { :never_recovered },
     ]
   }

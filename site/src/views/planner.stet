@@ -24,7 +24,7 @@ table Say           | text: Literal? {
 
 Say is translated
 
-live elements = study.audit.session.atlas.page
+live elements = study.audit.session.atlas.site
 
 pub view Planner() {
   var from: Size = study.audit.session.steps[0].place
@@ -107,10 +107,10 @@ view Structure(edit place: Size) {
   <tree_view.Rows class="structure screen-only" tree={@tree} label={say(:structure)}/>
 }
 
-fn outline_of(page: [Element]) -> trees.Tree {
+fn outline_of(site: [Element]) -> trees.Tree {
   trees.from_records(
-    page,
+    site,
     element => trees.Item { id: element.id, label: element.label(), detail: role_text(element) },
-    element => element.parent.map(parent => copy page[parent].id),
+    element => element.parent.map(parent => copy site[parent].id),
   )
 }

@@ -23,7 +23,7 @@ table Say  | text: Literal? {
 
 Say is translated
 
-live bands = shapes.bands(study.audit.session.atlas.page)
+live bands = shapes.bands(study.audit.session.atlas.site)
 
 // A cursor that's being dragged.
 data Grip { other_step: Size, before: Stretch }

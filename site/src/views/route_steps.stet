@@ -14,7 +14,7 @@ Say is translated
 pub view RouteSteps(route: Route) {
   <ol class="route-steps">
     for at, hop in route.hops key at {
-      element = study.audit.session.atlas.page.get(hop.to.place) else continue
+      element = study.audit.session.atlas.site.get(hop.to.place) else continue
       <li>
         <kbd>{Key.move(hop.move).label()}</kbd>" "<ElementName element={element}/>
         if hop.leaves_field() { " "<i>{say(:leaves_field)}</i> }
