@@ -69,7 +69,7 @@
   "site/src/views/faults.Say.missing_column: There's no column named “{name}”.": "Nu există o coloană numită „{name}”.",
   "site/src/views/faults.Say.repeated_column: More than one column is named “{name}”.": "Mai multe coloane se numesc „{name}”.",
   "site/src/views/faults.Say.empty_cell: The “{name}” cell can't be empty.": "Celula „{name}” nu poate fi goală.",
-  "site/src/views/faults.Say.duplicate_id: An earlier element already has the id “{id}”.": "Un element anterior are deja id-ul „{id}”.",
+  "site/src/views/faults.Say.duplicate_id: An earlier element on the same page already has the id “{id}”.": "Un element anterior de pe aceeași pagină are deja id-ul „{id}”.",
   "site/src/views/faults.Say.unknown_role: “{role}” isn't a role that this page knows. For plain content, use “text”.": "„{role}” nu este un rol cunoscut. Pentru conținut simplu, folosiți „text”.",
   "site/src/views/faults.Say.unknown_element: The element order has no element with the id “{id}”.": "În ordinea elementelor nu există niciun element cu id-ul „{id}”.",
   "site/src/views/faults.Say.not_a_container: To be inside “{id}”, a row has to come straight after it or its other contents.": "Ca să fie în „{id}”, un rând trebuie să urmeze imediat după acesta sau după restul conținutului său.",
@@ -78,6 +78,12 @@
   "site/src/views/faults.Say.not_seconds: “{cell}” isn't a usable number of seconds, such as 12.5.": "„{cell}” nu este un număr valid de secunde, cum ar fi 12,5.",
   "site/src/views/faults.Say.time_goes_back: This row's time is earlier than the one above it.": "Timpul acestui rând este mai mic decât al celui de deasupra.",
   "site/src/views/faults.Say.stops_before_start: The speech stops before it starts. “stopped” is on the same clock as “time”.": "Vorbirea se oprește înainte să înceapă. „stopped” se măsoară pe același ceas ca „time”.",
+  "site/src/views/faults.Say.not_on_page: The page “{page}” has no element with the id “{id}”.": "Pagina „{page}” nu are niciun element cu id-ul „{id}”.",
+  "site/src/views/faults.Say.unnamed_first_page: A later row names its page, so the first row has to name one too.": "Un rând de mai jos își numește pagina, așa că și primul rând trebuie să numească una.",
+  "site/src/views/faults.Say.split_page: The rows of “{page}” have to come together, with no other page between them.": "Rândurile paginii „{page}” trebuie să fie la un loc, fără altă pagină între ele.",
+  "site/src/views/faults.Say.unknown_page: The element order has no page named “{page}”.": "În ordinea elementelor nu există nicio pagină numită „{page}”.",
+  "site/src/views/faults.Say.only_dialogs: Everything on “{page}” is in a dialog, so “target” has to say where Enter leads.": "Tot ce se află pe pagina „{page}” este într-un dialog, așa că „target” trebuie să arate unde duce Enter.",
+  "site/src/views/faults.Say.dialog_opens: A dialog's own row can't have “opens”. Put it on the link or button that opens the page.": "Rândul unui dialog nu poate avea „opens”. Puneți-l pe linkul sau butonul care deschide pagina.",
   "site/src/views/findings_list.Say.nothing: This session has no repeated blocks, loops or sudden returns.": "Sesiunea nu are blocuri repetate, bucle sau întoarceri bruște.",
   "site/src/views/findings_list.Say.overlap: Findings can overlap, so their times don't add up.": "Constatările se pot suprapune, așa că timpii lor nu se adună.",
   "site/src/views/findings_list.Say.repeat: Repeated block": "Bloc repetat",

@@ -72,6 +72,30 @@ pub const form_sheet = """
   save;button;Save;;box
   """
 
+// Four pages, of which nothing opens the last.
+pub const town_sheet = """
+  page;id;role;name;level;inside;target;opens
+  Front;logo;link;Town hall;;;;Front
+  ;news;link;News
+  ;tax;link;Taxes;;;;Taxes
+  ;title;heading;Welcome;1
+  ;legal;link;Legal
+  Taxes;logo;link;Town hall;;;;Front
+  ;news;link;News
+  ;tax;link;Taxes;;;;Taxes
+  ;title;heading;Local taxes;1
+  ;pay;link;Pay;;;cnp;Form
+  ;legal;link;Legal
+  Form;logo;link;Town hall;;;;Front
+  ;title;heading;Payment;1
+  ;cnp;textbox;CNP
+  ;hint;text;Hint
+  ;send;button;Send
+  ;legal;link;Legal
+  Done;title;heading;Paid;1
+  ;logo;link;Town hall;;;;Front
+  """
+
 // The log sheet for a line like `walk`'s.
 pub fn log_sheet(line: Str) -> Text {
   var sheet = "time;key;element;speech;duration\n"

@@ -173,6 +173,16 @@ fn stops_above(site: [Element], stop: Stop) -> List<Size?> {
   found
 }
 
+// For each page that has one, the first element outside its dialogs that a key would stop at.
+pub fn first_stops(site: [Element], stop: Stop) -> Map<Text, Size> {
+  var firsts = Map<Text, Size>()
+  for place, element in site {
+    if stop.finds(element, none) and not firsts.has(element.page) { firsts[element.page] = place }
+  }
+
+  firsts
+}
+
 fn first_outside_dialogs(site: [Element]) -> Size? {
   site.find_where(element => element.dialog is none)
 }

@@ -5,6 +5,7 @@ pub type Level = Int where 1 <= it <= 6
 pub type Kind = heading(Level) | landmark | dialog | plain
 
 pub data Element {
+  page: Text = "",  // The name of its page. A site's only page needn't have one.
   id: Text,
   role: Text,
   name: Text,
@@ -15,6 +16,7 @@ pub data Element {
   parent: Size? = none,    // The place of the element that this one is directly inside.
   dialog: Size? = none,    // The place of the modal dialog that it belongs to, which may be itself.
   target: Size? = none,    // Where Enter leads or, for a dialog, where Escape does.
+  opens: Text? = none,     // The page that Enter opens, which is then the target's.
 }
 
 pub fn Element.label(self) -> Str {

@@ -1,4 +1,5 @@
-// Reads the page's element order.
+// Reads the site's element order.
+import ../rules/moves { first_stops }
 import ../rules/structure { Element, Kind, Level }
 import ./sheet { Row, read_rows }
 
@@ -21,29 +22,65 @@ const other_roles = """
   scrollbar strong subscript superscript term time treegrid
   """
 
+// For each page, the place of each of its ids.
+pub type Places = Map<Text, Map<Text, Size>>
+
 pub fn read_site(text: Str) -> List<Element> {
   rows = read_rows(:page, text, ["id", "role"])
-  var places = Map<Text, Size>()
+  pages = read_pages(rows)
+  var places: Places = Map()
   for place, row in rows {
     id = row.required("id")
-    if places.has(id) { fail row.problem(:duplicate_id(id)) }
-    places[id] = place
+    edit ids = places.get_or_insert(pages[place], Map())
+    if ids.has(id) { fail row.problem(:duplicate_id(id)) }
+    ids[id] = place
   }
 
   var site = List<Element>()
-  for row in rows { site.push(read_element(row, site, places)) }
+  for place, row in rows { site.push(read_element(row, pages[place], site, places)) }
+
+  // Where a page starts is only known once its dialogs have been read.
+  starts = first_stops(site, :element)
+  for place, row in rows {
+    if site[place].target is none and site[place].opens is some(page) {
+      site[place].target = starts.get(page) else fail row.problem(:only_dialogs(page))
+    }
+  }
+
   site
 }
 
-fn read_element(row: Row, above: [Element], places: Map<Text, Size>) -> Element {
+// Each row's page. An empty cell continues the page above.
+fn read_pages(rows: [Row]) -> List<Text> {
+  var pages = List<Text>(), current = rows[0].cell("page"), finished = Set<Text>()
+  for row in rows {
+    name = row.cell("page")
+    if not name.is_empty() and name != current {
+      if current.is_empty() { fail rows[0].problem(:unnamed_first_page) }
+      if finished.has(name) { fail row.problem(:split_page(name)) }
+      finished.add(current)
+      current = name
+    }
+
+    pages.push(current)
+  }
+
+  pages
+}
+
+fn read_element(row: Row, page: Str, above: [Element], places: Places) -> Element {
   role = row.required("role").lower_ascii()
   kind = read_kind(row, role)
-  parent = read_reference(row, "inside", places)
+  parent = read_reference(row, "inside", page, places)
   if parent is some(place) and not is_still_open(above, place) {
     fail row.problem(:not_a_container(row.cell("inside")))
   }
 
+  opens = read_page_name(row, "opens", places)
+  if opens is not none and kind == :dialog { fail row.problem(:dialog_opens) }
+
   Element {
+    page,
     id: row.cell("id"),
     role,
     name: row.cell("name"),
@@ -59,7 +96,8 @@ fn read_element(row: Row, above: [Element], places: Map<Text, Size>) -> Element 
     } else {
       none
     },
-    target: read_reference(row, "target", places),
+    target: read_reference(row, "target", opens else page, places),
+    opens,
   }
 }
 
@@ -78,10 +116,19 @@ fn read_kind(row: Row, role: Str) -> Kind {
 
 fn is_among(role: Str, roles: Str) -> Bool { roles.words().list().has(role) }
 
-fn read_reference(row: Row, column: Str, places: Map<Text, Size>) -> Size? {
+fn read_reference(row: Row, column: Str, page: Str, places: Places) -> Size? {
   id = row.cell(column)
   if id.is_empty() { return none }
-  places.get(id) else fail row.problem(:unknown_element(id))
+  places.get(page)?.get(id) else fail row.problem(
+    if page.is_empty() { :unknown_element(id) } else { :not_on_page(id, page) }
+  )
+}
+
+fn read_page_name(row: Row, column: Str, places: Places) -> Text? {
+  name = row.cell(column)
+  if name.is_empty() { return none }
+  if not places.has(name) { fail row.problem(:unknown_page(name)) }
+  name
 }
 
 fn read_yes_or_no(row: Row, column: Str) -> Bool? {

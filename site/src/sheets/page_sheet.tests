@@ -1,4 +1,5 @@
-import ./sheet { Problem }
+import ../rules/fixtures { town_sheet }
+import ./sheet { Fault, Problem }
 
 const header = "id,role,name,level,inside,target,focusable\n"
 
@@ -106,4 +107,46 @@ test "six roles are fields" {
       .list()
       .filter(role => read_site("id,role,level\na,{role},2")[0].is_field)
     == ["combobox", "listbox", "searchbox", "slider", "spinbutton", "textbox"]
+}
+
+test "an empty cell continues the page above, and a page may be named on every row" {
+  site = read_site("page,id,role\nA,a,link\n,b,link\nA,c,link\nB,a,link\n,b,link")
+  expect site.map(element => element.page) == ["A", "A", "A", "B", "B"]
+  expect read_site("page,id,role,opens\n,a,link,") == read_site("id,role\na,link")
+}
+
+test "each page's copy of a menu refers to its own elements" {
+  menu = "menu,navigation\n,skip,link,menu,end\n,end,text"
+  site = read_site("page,id,role,inside,target\nA,{menu}\nB,{menu}")
+  expect (site[1].parent, site[1].target, site[4].parent, site[4].target) == (0, 2, 3, 5)
+}
+
+test "Enter leads to its target on the page that it opens, or else to that page's start" {
+  expect read_site(town_sheet).filter_map(element => element.target) == [0, 5, 0, 5, 13, 0, 0]
+  rows = "A,go,link,,B\nB,box,dialog\n,ok,button,box\n,first,text"
+  expect read_site("page,id,role,inside,opens\n{rows}")[0].target == 3
+}
+
+fn refusal(sheet: Str) -> (Int, Fault)? {
+  _ = read_site(sheet) catch problem { return (problem.line, problem.fault) }
+  none
+}
+
+test "a row that doesn't fit its page is refused, with its line" {
+  expect refusal("{town_sheet}\nFront;extra;link;Extra") == (21, :split_page("Front"))
+  expect refusal("{town_sheet}\n;title;link;Again") == (21, :duplicate_id("title"))
+  expect refusal("{town_sheet}\n;more;link;;;send") == (21, :not_on_page("send", "Done"))
+  expect refusal(town_sheet.replace("Send", "Send;;;pay")) == (17, :not_on_page("pay", "Form"))
+  expect refusal(town_sheet.replace("Front;logo", ";logo")) == (2, :unnamed_first_page)
+}
+
+test "an opens that leads nowhere, or is on a dialog's own row, is refused" {
+  expect refusal(town_sheet.replace("cnp;Form", "cnp;Nowhere")) == (11, :unknown_page("Nowhere"))
+  expect refusal(town_sheet.replace("cnp;Form", "tax;Form")) == (11, :not_on_page("tax", "Form"))
+  expect refusal("{town_sheet}\n;box;dialog;Box;;;;Front") == (21, :dialog_opens)
+  expect refusal("id,role,opens\na,link,Front") == (2, :unknown_page("Front"))
+
+  cookies = "\nCookies;box;dialog\n;ok;button;;;box"
+  expect refusal("{town_sheet}\n;go;link;;;;;Cookies{cookies}") == (21, :only_dialogs("Cookies"))
+  expect refusal("{town_sheet}\n;go;link;;;;ok;Cookies{cookies}") is none
 }

@@ -3,7 +3,7 @@ import csv
 import unicode
 
 pub table Sheet | columns: Str {
-  page          | "id;role;name;level;inside;target;focusable"
+  page          | "page;id;role;name;level;inside;target;opens;focusable"
   log           | "time;key;element;speech;duration;stopped"
 }
 
@@ -16,6 +16,12 @@ pub type Fault =
   | duplicate_id(Text)
   | unknown_role(Text)
   | unknown_element(Text)
+  | not_on_page(id: Text, page: Text)
+  | unnamed_first_page
+  | split_page(Text)
+  | unknown_page(Text)
+  | only_dialogs(page: Text)
+  | dialog_opens
   | not_a_container(Text)
   | bad_level
   | not_yes_or_no(Text)

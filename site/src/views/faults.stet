@@ -2,22 +2,28 @@
 import messages
 import ../sheets/sheet { Fault, Problem }
 
-table Say                        | text: Literal? {
-  line(number: Int, fault: Text) | `Line {number}: {fault}`
-  no_rows                        | `This needs a row of column names, and at least one row under it.`
-  not_csv                        | `The cells don't fit the columns. Look for a stray quote or separator.`
-  missing_column(name: Text)     | `There's no column named “{name}”.`
-  repeated_column(name: Text)    | `More than one column is named “{name}”.`
-  empty_cell(name: Text)         | `The “{name}” cell can't be empty.`
-  duplicate_id(id: Text)         | `An earlier element already has the id “{id}”.`
-  unknown_role(role: Text)       | `“{role}” isn't a role that this page knows. For plain content, use “text”.`
-  unknown_element(id: Text)      | `The element order has no element with the id “{id}”.`
-  not_a_container(id: Text)      | `To be inside “{id}”, a row has to come straight after it or its other contents.`
-  bad_level                      | `A heading needs a level from 1 to 6.`
-  not_yes_or_no(cell: Text)      | `Write yes or no in place of “{cell}”.`
-  not_seconds(cell: Text)        | `“{cell}” isn't a usable number of seconds, such as 12.5.`
-  time_goes_back                 | `This row's time is earlier than the one above it.`
-  stops_before_start             | `The speech stops before it starts. “stopped” is on the same clock as “time”.`
+table Say                           | text: Literal? {
+  line(number: Int, fault: Text)    | `Line {number}: {fault}`
+  no_rows                           | `This needs a row of column names, and at least one row under it.`
+  not_csv                           | `The cells don't fit the columns. Look for a stray quote or separator.`
+  missing_column(name: Text)        | `There's no column named “{name}”.`
+  repeated_column(name: Text)       | `More than one column is named “{name}”.`
+  empty_cell(name: Text)            | `The “{name}” cell can't be empty.`
+  duplicate_id(id: Text)            | `An earlier element on the same page already has the id “{id}”.`
+  unknown_role(role: Text)          | `“{role}” isn't a role that this page knows. For plain content, use “text”.`
+  unknown_element(id: Text)         | `The element order has no element with the id “{id}”.`
+  not_on_page(id: Text, page: Text) | `The page “{page}” has no element with the id “{id}”.`
+  unnamed_first_page                | `A later row names its page, so the first row has to name one too.`
+  split_page(page: Text)            | `The rows of “{page}” have to come together, with no other page between them.`
+  unknown_page(page: Text)          | `The element order has no page named “{page}”.`
+  only_dialogs(page: Text)          | `Everything on “{page}” is in a dialog, so “target” has to say where Enter leads.`
+  dialog_opens                      | `A dialog's own row can't have “opens”. Put it on the link or button that opens the page.`
+  not_a_container(id: Text)         | `To be inside “{id}”, a row has to come straight after it or its other contents.`
+  bad_level                         | `A heading needs a level from 1 to 6.`
+  not_yes_or_no(cell: Text)         | `Write yes or no in place of “{cell}”.`
+  not_seconds(cell: Text)           | `“{cell}” isn't a usable number of seconds, such as 12.5.`
+  time_goes_back                    | `This row's time is earlier than the one above it.`
+  stops_before_start                | `The speech stops before it starts. “stopped” is on the same clock as “time”.`
 }
 
 Say is translated
@@ -36,6 +42,12 @@ fn advice(fault: Fault) -> Say {
     :duplicate_id(id) => :duplicate_id(id)
     :unknown_role(role) => :unknown_role(role)
     :unknown_element(id) => :unknown_element(id)
+    :not_on_page(id, page) => :not_on_page(id, page)
+    :unnamed_first_page => :unnamed_first_page
+    :split_page(page) => :split_page(page)
+    :unknown_page(page) => :unknown_page(page)
+    :only_dialogs(page) => :only_dialogs(page)
+    :dialog_opens => :dialog_opens
     :not_a_container(id) => :not_a_container(id)
     :bad_level => :bad_level
     :not_yes_or_no(cell) => :not_yes_or_no(cell)
