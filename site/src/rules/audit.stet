@@ -149,7 +149,7 @@ pub fn Audit.worst_first(self) -> List<Finding> {
 
 pub data Route { hops: List<Hop>, speech_ms: Int }
 
-// The page allows the route and no route has fewer keys, or else there's no route at all.
+// The site allows the route and no route has fewer keys, or else there's no route at all.
 spec fn is_shortest(site: [Element], from: Int, answer: Route?, to: Int) -> Bool {
   (if answer is some(found) { is_route(site, from, found.hops, to) }) and every other: List<Hop> {
     if is_route(site, from, other, to) { answer is some(found) and found.hops.size <= other.size }
@@ -162,8 +162,19 @@ pub fn Audit.route(self, from: Size, to: Size) -> Route? {
   claim is_shortest(site, from, result, to)
   claim if result is some(found) { found.speech_ms == found.hops.sum(hop => @hop_ms(hop)) }
 
-  // Nobody is told that there's no way, unless a dialog stands between the two elements.
-  claim if site[from].dialog == site[to].dialog { result is not none }
+  // Nobody is told that there's no way, unless a dialog or a change of page stands between the two
+  // elements.
+  claim if site[from].page == site[to].page and site[from].dialog == site[to].dialog {
+    result is not none
+  }
+
+  // A route changes page only where the element order says that Enter does.
+  claim if result is some(found) {
+    every hop in found.hops {
+      site[hop.from.place].page == site[hop.to.place].page
+        or (hop.move == :enter and site[hop.from.place].opens == site[hop.to.place].page)
+    }
+  }
 
   // No route slips into a dialog, or out of one, by a key that only travels.
   claim if result is some(found) {
@@ -173,8 +184,12 @@ pub fn Audit.route(self, from: Size, to: Size) -> Route? {
   }
 
   // Outside fields and dialogs, the page's start is never more than a key away.
-  spec is_start = site[to].dialog is none
-    and every above in 0..to { site[above].dialog is not none }
+  spec is_start = site[to].page == site[from].page
+    and site[to].dialog is none
+    and every above in 0..to {
+      site[above].page != site[to].page or site[above].dialog is not none
+    }
+
   claim if is_start and site[from].dialog is none and not site[from].is_field {
     result is some(found) and found.hops.size <= 1
   }

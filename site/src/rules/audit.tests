@@ -1,5 +1,6 @@
 import ./findings { Mark }
-import ./fixtures { session_of, shop, walk, walk_form }
+import ../sheets/page_sheet { read_site }
+import ./fixtures { session_of, shop, town_sheet, walk, walk_form }
 import ./session { Step }
 
 test "a stretch leaves out the step that it starts from, and a click isn't a key" {
@@ -45,6 +46,30 @@ test "Ctrl+Home is a move outside dialogs and fields, and nothing wraps" {
   expect keys_on_form("save", "yes") == "Esc Ctrl+Home"
   expect keys_on_form("cnp", "yes") == "Esc Ctrl+Home"
   expect keys_on_form("yes", "legal") == "2 Tab Tab"
+}
+
+// The keys between two elements, each written like "Front/logo".
+fn keys_in_town(from: Str, to: Str) -> Text {
+  site = read_site(town_sheet) catch _ { panic("the town is well formed") }
+  names = site.map(element => "{element.page}/{element.id}")
+  (some(start), some(end)) = (names.find(from), names.find(to)) else panic("the town has both")
+  audit = Audit(session_of(site, [Step { at_ms: 0, key: none, place: 0 }]))
+  route = audit.route(start, end) else return "no route"
+  route.hops.map(hop => Key.move(hop.move).label()).join(" ")
+}
+
+test "a route crosses pages by Enter, which can land inside a field" {
+  keys = keys_in_town("Front/logo", "Form/send").words().list()
+  expect keys.size == 7 and keys.count(key => key == "Enter") == 2
+  expect keys_in_town("Front/logo", "Form/hint").words().list().size == 8
+  expect keys_in_town("Front/legal", "Taxes/logo") == "Shift+Tab Enter"
+  expect keys_in_town("Done/title", "Front/logo") == "Tab Enter"
+}
+
+test "every other move stays on its page, and so does Ctrl+Home" {
+  expect keys_in_town("Taxes/legal", "Taxes/logo") == "Ctrl+Home"
+  expect keys_in_town("Form/send", "Front/logo") == "Ctrl+Home Enter"
+  expect keys_in_town("Form/send", "Done/title") == "no route"
 }
 
 test "in a dialog, Ctrl+Home is still just another command" {

@@ -1,5 +1,5 @@
-// The keys that move a listener through a page, and where the page's structure lets each one go.
-import ./structure { Element, Level }
+// The keys that move a listener through a site, and where the site's structure lets each one go.
+import ./structure { Element, Layer, Level }
 
 // What a key looks for.
 pub type Stop = element | control | heading | landmark | level(Level)
@@ -17,12 +17,19 @@ pub const all_moves: List<Move> = [
 ]
 
 // A modal dialog hides the page behind it, and is hidden until something opens it. So a key only
-// finds elements that are in the same dialog as the listener, or in none if the listener is in
-// none.
-pub fn Stop.finds(self, element: Element, dialog: Size?) -> Bool {
-  claim result == (element.dialog == dialog and looks_for(self, element))
+// finds elements that are on the listener's page and in the same dialog, or in none if the listener
+// is in none.
+pub fn Stop.finds(self, element: Element, from: Element) -> Bool {
+  claim result
+    == (element.page == from.page and element.dialog == from.dialog and looks_for(self, element))
 
-  element.dialog == dialog and match self {
+  element.dialog == from.dialog and @suits(element) and element.page == from.page
+}
+
+fn Stop.suits(self, element: Element) -> Bool {
+  claim result == looks_for(self, element)
+
+  match self {
     :element => true
     :control => element.is_focusable
     :heading => element.kind is :heading(_)
@@ -42,13 +49,15 @@ pub spec fn looks_for(stop: Stop, element: Element) -> Bool {
 spec fn can_stop_at(site: [Element], from: Int, stop: Stop, place: Int) -> Bool {
   0 <= from < site.size
     and 0 <= place < site.size
+    and site[place].page == site[from].page
     and site[place].dialog == site[from].dialog
     and looks_for(stop, site[place])
 }
 
 // The definition of an allowed move. A key goes to the nearest element that it finds, and never
-// wraps round the end of the page. Enter and Escape go only where the page says that they do.
-// Outside dialogs, Ctrl+Home goes to the first element that's in none.
+// wraps round the end of the page. Enter and Escape go only where the site says that they do.
+// Outside dialogs, Ctrl+Home goes to the page's first element that's in none. Every move stays on
+// its page, apart from Enter on an element that opens another.
 pub spec fn allows(site: [Element], from: Int, move: Move, to: Int) -> Bool {
   if not (0 <= from < site.size and 0 <= to < site.size) { return false }
   dialog = site[from].dialog
@@ -59,13 +68,30 @@ pub spec fn allows(site: [Element], from: Int, move: Move, to: Int) -> Bool {
     :previous(stop) => to < from
       and can_stop_at(site, from, stop, to)
       and every between in to + 1..from { not can_stop_at(site, from, stop, between) }
-    :enter => site[from].kind != :dialog and site[from].target is some(target) and target == to
-    :escape =>
-      dialog is some(box) and box < site.size and site[box].target is some(target) and target == to
-    :top => dialog is none
-      and site[to].dialog is none
-      and every above in 0..to { site[above].dialog is not none }
+    :enter => site[from].kind != :dialog
+      and site[from].target is some(target)
+      and target == to
+      and site[to].page == (site[from].opens else site[from].page)
+    :escape => dialog is some(box)
+      and box < site.size
+      and site[box].target is some(target)
+      and target == to
+      and site[to].page == site[from].page
+    :top => dialog is none and is_first_stop(site, site[from].page, :element, to)
   }
+}
+
+// The place is the first on that page, outside its dialogs, that the key would stop at.
+pub spec fn is_first_stop(site: [Element], page: Text, stop: Stop, place: Int) -> Bool {
+  is_page_stop(site, page, stop, place)
+    and every above in 0..place { not is_page_stop(site, page, stop, above) }
+}
+
+pub spec fn is_page_stop(site: [Element], page: Text, stop: Stop, place: Int) -> Bool {
+  0 <= place < site.size
+    and site[place].page == page
+    and site[place].dialog is none
+    and looks_for(stop, site[place])
 }
 
 pub fn destination(site: [Element], from: Size, move: Move) -> Size? {
@@ -86,17 +112,19 @@ pub fn destination(site: [Element], from: Size, move: Move) -> Size? {
     }
   }
 
-  dialog = site[from].dialog
+  here = site[from]
   match move {
     :next(stop) => for to in from + 1..site.size {
-      if stop.finds(site[to], dialog) { return to }
+      if stop.finds(site[to], here) { return to }
     }
     :previous(stop) => for to in reverse 0..from {
-      if stop.finds(site[to], dialog) { return to }
+      if stop.finds(site[to], here) { return to }
     }
-    :enter => if site[from].kind != :dialog { return target_of(site, from) }
-    :escape => return target_of(site, try dialog)
-    :top => if dialog is none { return first_outside_dialogs(site) }
+    :enter => if here.kind != :dialog { return target_of(site, from, here.opens else here.page) }
+    :escape => return target_of(site, try here.dialog, here.page)
+    :top => if here.dialog is none {
+      return site.find_where(element => element.dialog is none and element.page == here.page)
+    }
   }
 
   none
@@ -118,8 +146,8 @@ pub fn destinations(site: [Element], move: Move) -> List<Size?> {
     :next(stop) => stops_below(site, stop)
     :previous(stop) => stops_above(site, stop)
     :top => {
-      first = first_outside_dialogs(site)
-      site.map(element => if element.dialog is none { first } else { none })
+      starts = first_stops(site, :element)
+      site.map(element => if element.dialog is none { starts.get(element.page) } else { none })
     }
     else => List.filled_by(site.size, from => destination(site, from, move))
   }
@@ -130,24 +158,24 @@ fn stops_below(site: [Element], stop: Stop) -> List<Size?> {
   claim every from in 0..site.size { is_destination(site, from, :next(stop), result[from]) }
 
   var found: List<Size?> = List.filled(site.size, none)
-  var nearest = Map<Size?, Size>()  // In each dialog, and outside them all.
+  var nearest = Map<Layer, Size>()
   for from in reverse 0..site.size {
-    // `nearest` holds the first stop that's below here, for each dialog that has one.
+    // `nearest` holds the first stop that's below here, for each layer that has one.
     invariant every done in from..site.size { is_destination(site, done, :next(stop), found[done]) }
 
-    invariant every dialog, to in nearest {
-      from <= to < site.size and stop.finds(site[to], dialog)
+    invariant every layer, to in nearest {
+      from <= to < site.size and site[to].layer() == layer and looks_for(stop, site[to])
     }
 
     invariant every other in from..site.size {
       if looks_for(stop, site[other]) {
-        nearest.get(site[other].dialog) is some(to) and to <= other
+        nearest.get(site[other].layer()) is some(to) and to <= other
       }
     }
 
-    dialog = site[from].dialog
-    found[from] = nearest.get(dialog)
-    if stop.finds(site[from], dialog) { nearest[dialog] = from }
+    layer = site[from].layer()
+    found[from] = nearest.get(layer)
+    if stop.suits(site[from]) { nearest[layer] = from }
   }
 
   found
@@ -157,37 +185,48 @@ fn stops_above(site: [Element], stop: Stop) -> List<Size?> {
   claim result.size == site.size
   claim every from in 0..site.size { is_destination(site, from, :previous(stop), result[from]) }
 
-  var found = List<Size?>(), nearest = Map<Size?, Size>()
+  var found = List<Size?>(), nearest = Map<Layer, Size>()
   for from, element in site {
-    invariant every dialog, to in nearest { to < from and stop.finds(site[to], dialog) }
+    invariant every layer, to in nearest {
+      to < from and site[to].layer() == layer and looks_for(stop, site[to])
+    }
+
     invariant every other in 0..from {
       if looks_for(stop, site[other]) {
-        nearest.get(site[other].dialog) is some(to) and other <= to
+        nearest.get(site[other].layer()) is some(to) and other <= to
       }
     }
 
-    found.push(nearest.get(element.dialog))
-    if stop.finds(element, element.dialog) { nearest[element.dialog] = from }
+    layer = element.layer()
+    found.push(nearest.get(layer))
+    if stop.suits(element) { nearest[layer] = from }
   }
 
   found
 }
 
-// For each page that has one, the first element outside its dialogs that a key would stop at.
+// The map has the first stop of each page that has any.
+pub spec fn are_first_stops(site: [Element], stop: Stop, firsts: Map<Text, Size>) -> Bool {
+  (every page, place in firsts { is_first_stop(site, page, stop, place) })
+    and every element in site {
+      if element.dialog is none and looks_for(stop, element) { firsts.has(element.page) }
+    }
+}
+
 pub fn first_stops(site: [Element], stop: Stop) -> Map<Text, Size> {
+  claim are_first_stops(site, stop, result)
+
   var firsts = Map<Text, Size>()
   for place, element in site {
-    if stop.finds(element, none) and not firsts.has(element.page) { firsts[element.page] = place }
+    if element.dialog is none and stop.suits(element) and not firsts.has(element.page) {
+      firsts[element.page] = place
+    }
   }
 
   firsts
 }
 
-fn first_outside_dialogs(site: [Element]) -> Size? {
-  site.find_where(element => element.dialog is none)
-}
-
-fn target_of(site: [Element], place: Size) -> Size? {
+fn target_of(site: [Element], place: Size, page: Str) -> Size? {
   target = try (try site.get(place)).target
-  if target < site.size { target } else { none }
+  if target < site.size and site[target].page == page { target } else { none }
 }

@@ -32,7 +32,7 @@ pub fn shortest(atlas: Atlas, from: Size, to: Size, speech_ms: [Int]) -> List<Ho
     if is_route(atlas.site, from, other, to) { result is some(hops) and hops.size <= other.size }
   }
 
-  claim if atlas.site[from].dialog == atlas.site[to].dialog { result is not none }
+  claim if atlas.site[from].layer() == atlas.site[to].layer() { result is not none }
 
   start = Spot { place: from, is_inside: atlas.site[from].is_field }
   visits = explore(atlas, start.slot(), speech_ms)
@@ -223,19 +223,18 @@ proof fn one_key_reaches(atlas: Atlas, visits: [Visit?], hop: Hop) {
   claim visits[hop.to.slot()] is not none
 }
 
-// From outside any field, the arrows alone lead to everything that's in the same dialog, or in
-// none.
+// From outside any field, the arrows alone lead to everything that's in the same layer.
 proof fn arrows_reach(atlas: Atlas, visits: [Visit?], from: Size, to: Size) {
   require visits.size == atlas.exits.size and from < atlas.site.size and to < atlas.site.size
   require visits[Spot { place: from }.slot()] is not none
   require every slot in 0..visits.size { is_settled(atlas, visits, slot) }
-  claim if atlas.site[from].dialog == atlas.site[to].dialog {
+  claim if atlas.site[from].layer() == atlas.site[to].layer() {
     visits[Spot { place: to }.slot()] is not none
   }
 
   decreases (to - from).abs()
 
-  if from == to or atlas.site[from].dialog != atlas.site[to].dialog { return }
+  if from == to or atlas.site[from].layer() != atlas.site[to].layer() { return }
   move = if from < to { Move.next(:element) } else { Move.previous(:element) }
   next = destination(atlas.site, from, move) else return
   one_key_reaches(atlas, visits, Hop { from: Spot { place: from }, move, to: Spot { place: next } })

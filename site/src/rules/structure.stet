@@ -19,6 +19,11 @@ pub data Element {
   opens: Text? = none,     // The page that Enter opens, which is then the target's.
 }
 
+// A page without its dialogs, or one of those dialogs. The keys that travel never leave a layer.
+pub data Layer { page: Text, dialog: Size? }
+
+pub fn Element.layer(self) -> Layer { Layer { page: @page, dialog: @dialog } }
+
 pub fn Element.label(self) -> Str {
   if @name.is_empty() { @id } else { @name }
 }

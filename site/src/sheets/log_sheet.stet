@@ -53,7 +53,7 @@ fn read_key(name: Str, from: Element, to: Element) -> Key? {
   if name.is_empty() { return none }
   key = Key.named(name)
   :move(:next(stop) | :previous(stop)) = key else return key
-  has_jumped = from.id != to.id and stop.finds(to, from.dialog)
+  has_jumped = from.id != to.id and stop.finds(to, from)
   if from.is_field and not key.is_tab() and not has_jumped { :other(name) } else { key }
 }
 

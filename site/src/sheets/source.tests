@@ -121,6 +121,91 @@ test "a listener who presses a route's keys arrives, and couldn't have with fewe
   }
 }
 
+type Number = Int where 0 <= it < 12
+data Door { page: Number, target: Number? }
+type Room = List<(Part, Door?)> where 1 <= it.size <= 4
+type Rooms = List<Room> where 1 <= it.size <= 3
+
+// The page that a door opens, and the element there that it leads to.
+fn beyond(rooms: [Room], door: Door) -> (Int, Int) {
+  page = door.page % rooms.size
+  (page, (door.target else 0) % rooms[page].size)
+}
+
+fn site_sheet(rooms: [Room]) -> Text {
+  var sheet = "page;id;role;level;target;opens\n"
+  for page, room in rooms {
+    for place, (part, door) in room {
+      sheet.add("{if place == 0 { "p{page}" } else { "" }};e{place};{role_and_level(part)}")
+      if door is some(way) {
+        (opened, target) = beyond(rooms, way)
+        sheet.add(";{if way.target is none { "" } else { "e{target}" }};p{opened}")
+      }
+
+      sheet.add("\n")
+    }
+  }
+
+  sheet
+}
+
+data Visitor { page: Int, listener: Listener }
+
+fn arriving(rooms: [Room], page: Int, place: Int) -> Visitor {
+  Visitor { page, listener: starting_on(rooms[page].map(row => row.0), place) }
+}
+
+// No press stands for Enter.
+fn after_key(rooms: [Room], from: Visitor, key: Press?) -> Visitor {
+  room = rooms[from.page]
+  if key is some(press) {
+    return Visitor { ..from, listener: after_press(room.map(row => row.0), from.listener, press) }
+  }
+
+  (page, place) = beyond(rooms, room[from.listener.place].1 else return from)
+  arriving(rooms, page, place)
+}
+
+// The fewest keys to each page and place that can be reached.
+fn fewest_keys(rooms: [Room], start: Visitor) -> Map<(Int, Int), Int> {
+  var fewest = Map<(Int, Int), Int>(), seen = Set.of([start]), keys = 0
+  loop {
+    known = copy seen
+    for visitor in known {
+      _ = fewest.get_or_insert((visitor.page, visitor.listener.place), keys)
+      seen.add(after_key(rooms, visitor, none))
+      for press in Press.all { seen.add(after_key(rooms, visitor, press)) }
+    }
+
+    if seen.size == known.size { return fewest }
+    keys += 1
+  }
+}
+
+test "across pages too, a route's keys arrive, and a plain search finds no fewer" (rooms: Rooms) {
+  audit = Source { page: site_sheet(rooms), log: "time;key;element;speech\n0;;e0" }.audit()
+  var spots = List<(Int, Int)>()
+  for page, room in rooms {
+    for place in 0..room.size { spots.push((page, place)) }
+  }
+
+  for from, (page, place) in spots {
+    fewest = fewest_keys(rooms, arriving(rooms, page, place))
+    for to, goal in spots {
+      answer = audit.route(from, to)
+      expect answer?.hops.size == fewest.get(goal)
+      route = answer else continue
+      var visitor = arriving(rooms, page, place)
+      for hop in route.hops {
+        press = Press.all.first_where(known => Key.named(known.label) == :move(hop.move))
+        visitor = after_key(rooms, visitor, press)
+      }
+
+      expect (visitor.page, visitor.listener.place) == goal
+    }
+  }
+}
+
 type Tenths = Int where 0 <= it <= 12
 type Phrase = silence | one | other
 data Row { gap: Tenths, has_key: Bool, phrase: Phrase, length: Tenths, stop: Tenths? }
