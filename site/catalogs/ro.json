@@ -84,6 +84,7 @@
   "site/src/views/faults.Say.unknown_page: The element order has no page named “{page}”.": "În ordinea elementelor nu există nicio pagină numită „{page}”.",
   "site/src/views/faults.Say.only_dialogs: Everything on “{page}” is in a dialog, so “target” has to say where Enter leads.": "Tot ce se află pe pagina „{page}” este într-un dialog, așa că „target” trebuie să arate unde duce Enter.",
   "site/src/views/faults.Say.dialog_opens: A dialog's own row can't have “opens”. Put it on the link or button that opens the page.": "Rândul unui dialog nu poate avea „opens”. Puneți-l pe linkul sau butonul care deschide pagina.",
+  "site/src/views/faults.Say.no_arrival: This row moves to the page “{page}”, so it has to name its element.": "Acest rând trece la pagina „{page}”, așa că trebuie să își numească elementul.",
   "site/src/views/findings_list.Say.nothing: This session has no repeated blocks, loops or sudden returns.": "Sesiunea nu are blocuri repetate, bucle sau întoarceri bruște.",
   "site/src/views/findings_list.Say.overlap: Findings can overlap, so their times don't add up.": "Constatările se pot suprapune, așa că timpii lor nu se adună.",
   "site/src/views/findings_list.Say.repeat: Repeated block": "Bloc repetat",
@@ -115,8 +116,8 @@
   "site/src/views/loader.Say.task_name: Name of the task": "Numele sarcinii",
   "site/src/views/loader.Say.page: Element order": "Ordinea elementelor",
   "site/src/views/loader.Say.log: Session log": "Jurnalul sesiunii",
-  "site/src/views/loader.Say.page_help: A row for each element, in reading order, with an <b>id</b>, an ARIA <b>role</b> and a <b>name</b>. A heading has a <b>level</b>. <b>inside</b> is the id of its container. <b>target</b> is where Enter leads or, for a modal dialog, Esc. <b>focusable</b> is yes or no, if the role would mislead.": "Câte un rând pentru fiecare element, în ordinea citirii, cu <b>id</b>, rol ARIA (<b>role</b>) și nume (<b>name</b>). Un titlu are un nivel (<b>level</b>). <b>inside</b> este id-ul containerului. <b>target</b> arată unde duce Enter sau, pentru un dialog modal, Esc. <b>focusable</b> este da sau nu, dacă nu reiese din rol.",
-  "site/src/views/loader.Say.log_help: A row for each key: the <b>time</b> in seconds, the <b>key</b> (Tab, Shift+H, Down, Esc, Click…), the id of the <b>element</b> reached, and the <b>speech</b>. Leave the key empty if the page acted by itself. <b>duration</b> is the speech's full length, and <b>stopped</b> is the time at which it was silenced. Both are optional.": "Câte un rând pentru fiecare tastă: timpul în secunde (<b>time</b>), tasta (<b>key</b>: Tab, Shift+H, Down, Esc, Click…), id-ul elementului atins (<b>element</b>) și cuvintele rostite (<b>speech</b>). Lăsați tasta goală dacă pagina a acționat singură. <b>duration</b> este durata întreagă a vorbirii, iar <b>stopped</b> este momentul în care a fost oprită. Ambele sunt opționale.",
+  "site/src/views/loader.Say.page_help: A row for each element, in reading order, with an <b>id</b>, an ARIA <b>role</b> and a <b>name</b>. A heading has a <b>level</b>. <b>inside</b> is the id of its container. <b>target</b> is where Enter leads or, for a modal dialog, Esc. <b>focusable</b> is yes or no, if the role would mislead. On a site of several pages, <b>page</b> names each page on its first row, and <b>opens</b> is the page that Enter opens.": "Câte un rând pentru fiecare element, în ordinea citirii, cu <b>id</b>, rol ARIA (<b>role</b>) și nume (<b>name</b>). Un titlu are un nivel (<b>level</b>). <b>inside</b> este id-ul containerului. <b>target</b> arată unde duce Enter sau, pentru un dialog modal, Esc. <b>focusable</b> este da sau nu, dacă nu reiese din rol. Pe un site cu mai multe pagini, <b>page</b> numește fiecare pagină pe primul ei rând, iar <b>opens</b> este pagina pe care o deschide Enter.",
+  "site/src/views/loader.Say.log_help: A row for each key: the <b>time</b> in seconds, the <b>key</b> (Tab, Shift+H, Down, Esc, Click…), the id of the <b>element</b> reached, and the <b>speech</b>. Leave the key empty if the page acted by itself. <b>duration</b> is the speech's full length, and <b>stopped</b> is the time at which it was silenced. Both are optional. When the listener reaches another page, name it in <b>page</b>.": "Câte un rând pentru fiecare tastă: timpul în secunde (<b>time</b>), tasta (<b>key</b>: Tab, Shift+H, Down, Esc, Click…), id-ul elementului atins (<b>element</b>) și cuvintele rostite (<b>speech</b>). Lăsați tasta goală dacă pagina a acționat singură. <b>duration</b> este durata întreagă a vorbirii, iar <b>stopped</b> este momentul în care a fost oprită. Ambele sunt opționale. Când ascultătorul ajunge pe altă pagină, scrieți-i numele în <b>page</b>.",
   "site/src/views/loader.Say.fill: Fill in with the sample": "Completează cu exemplul",
   "site/src/views/loader.Say.forget: Forget my session": "Șterge sesiunea mea",
   "site/src/views/loader.Say.forget_question: Remove your session from this browser?": "Ștergeți sesiunea din acest browser?",

@@ -96,12 +96,15 @@ pub const town_sheet = """
   ;logo;link;Town hall;;;;Front
   """
 
-// The log sheet for a line like `walk`'s.
+// The log sheet for a line like `walk`'s. A step such as "Enter:Taxes/logo" names its page too.
 pub fn log_sheet(line: Str) -> Text {
-  var sheet = "time;key;element;speech;duration\n"
+  var sheet = "time;key;element;speech;duration{if line.has('/') { ";page" } else { "" }}\n"
   for second, word in line.words().list() {
-    (key, some(id)) = word.cut(':') else panic("a step needs a colon")
-    sheet.add("{second};{key};{id};{id};0.5\n")
+    (key, some(reached)) = word.cut(':') else panic("a step needs a colon")
+    sheet.add(match reached.cut('/') {
+      (page, some(id)) => "{second};{key};{id};{id};0.5;{page}\n"
+      (id, none) => "{second};{key};{id};{id};0.5\n"
+    })
   }
 
   sheet

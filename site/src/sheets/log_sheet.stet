@@ -3,7 +3,7 @@ import ../rules/keys { Key }
 import ../rules/listening { estimated_ms }
 import ../rules/session { Session, Step }
 import ../rules/structure { Element }
-import ./page_sheet { read_site }
+import ./page_sheet { Places, read_page_name, read_reference, read_site }
 import ./sheet { Row, read_rows }
 
 // A time may be a Unix timestamp, but no announcement lasts longer than a day.
@@ -12,8 +12,10 @@ const longest_duration = 86_400.0
 
 pub fn read_session(page_text: Str, log_text: Str) -> Session {
   site = read_site(page_text)
-  var places = Map<Text, Size>()
-  for place, element in site { places[element.id] = place }
+  var places: Places = Map()
+  for place, element in site {
+    places.get_or_insert(element.page, Map())[element.id] = place
+  }
 
   var steps = List<Step>()
   for row in read_rows(:log, log_text, ["time", "key", "element", "speech"]) {
@@ -28,12 +30,12 @@ pub fn read_session(page_text: Str, log_text: Str) -> Session {
   Session.of(site, steps) else panic("each step was checked as it was read")
 }
 
-fn read_step(row: Row, site: [Element], places: Map<Text, Size>, place_before: Size?) -> Step {
+fn read_step(row: Row, site: [Element], places: Places, place_before: Size?) -> Step {
   at_ms = read_ms(row, "time", latest_time) else fail row.problem(:empty_cell("time"))
   stopped_ms = read_ms(row, "stopped", latest_time)
   if stopped_ms is some(stop) and stop < at_ms { fail row.problem(:stops_before_start) }
 
-  place = read_place(row, places, place_before)
+  place = read_place(row, site, places, place_before)
   speech = row.cell("speech")
   duration = read_ms(row, "duration", longest_duration)
   Step {
@@ -57,11 +59,13 @@ fn read_key(name: Str, from: Element, to: Element) -> Key? {
   if from.is_field and not key.is_tab() and not has_jumped { :other(name) } else { key }
 }
 
-// An empty cell means that the listener stayed where they were.
-fn read_place(row: Row, places: Map<Text, Size>, place_before: Size?) -> Size {
-  if row.cell("element").is_empty() and place_before is some(place) { return place }
-  id = row.required("element")
-  places.get(id) else fail row.problem(:unknown_element(id))
+// An empty cell means that the listener stayed on their page, or on their element.
+fn read_place(row: Row, site: [Element], places: Places, place_before: Size?) -> Size {
+  page = read_page_name(row, "page", places) else site[place_before else 0].page
+  if read_reference(row, "element", page, places) is some(place) { return place }
+  stayed = place_before else fail row.problem(:empty_cell("element"))
+  if site[stayed].page != page { fail row.problem(:no_arrival(page)) }
+  stayed
 }
 
 // Reads seconds, written with a decimal point or a decimal comma, to the nearest millisecond.

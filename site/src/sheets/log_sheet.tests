@@ -1,3 +1,4 @@
+import ../rules/fixtures { log_sheet, town_sheet }
 import ./sheet { Problem }
 
 fn steps_in(rows: Str) -> List<Step> {
@@ -97,4 +98,44 @@ test "cells between tabs read back as they were, whether they're copied or saved
     pasted(cells.map(((key, speech)) => "0\t{quoted(key.text)}\ta\t{quoted("{speech.text}\nx")}"))
   expect saved.map(step => step.key) == copied.map(step => step.key)
   expect saved.map(step => step.speech) == copied.map(step => "{step.speech}\nx")
+}
+
+fn places_in_town(line: Str) -> List<Size> {
+  read_session(town_sheet, log_sheet(line)).steps.map(step => step.place)
+}
+
+test "an empty page is the one above, or in the first row the site's first" {
+  expect places_in_town(":tax Enter:Taxes/logo Tab:news Space:Taxes/ Space:") == [2, 5, 6, 6, 6]
+  expect places_in_town(":Form/logo Tab:legal") == [11, 16]
+  expect places_in_town(":legal") == [4]
+}
+
+test "a row is refused unless it names a page of the site, and an element of that page" {
+  expect places_in_town(":Front/logo Tab:pay") fails Problem {
+    sheet: :log,
+    line: 3,
+    fault: :not_on_page("pay", "Front"),
+  }
+
+  expect places_in_town(":Front/logo Enter:Nowhere/logo") fails Problem {
+    sheet: :log,
+    line: 3,
+    fault: :unknown_page("Nowhere"),
+  }
+
+  expect places_in_town(":Front/tax Enter:Taxes/") fails Problem {
+    sheet: :log,
+    line: 3,
+    fault: :no_arrival("Taxes"),
+  }
+
+  expect read_session("id,role\na,link", log_sheet(":Front/a")) fails Problem {
+    sheet: :log,
+    line: 2,
+    fault: :unknown_page("Front"),
+  }
+}
+
+test "a letter in a field hasn't jumped to a heading if that's on another page" {
+  expect read_session(town_sheet, log_sheet(":Form/cnp H:Done/title")).steps[1].key == :other("H")
 }

@@ -116,7 +116,7 @@ fn read_kind(row: Row, role: Str) -> Kind {
 
 fn is_among(role: Str, roles: Str) -> Bool { roles.words().list().has(role) }
 
-fn read_reference(row: Row, column: Str, page: Str, places: Places) -> Size? {
+pub fn read_reference(row: Row, column: Str, page: Str, places: Places) -> Size? {
   id = row.cell(column)
   if id.is_empty() { return none }
   places.get(page)?.get(id) else fail row.problem(
@@ -124,7 +124,7 @@ fn read_reference(row: Row, column: Str, page: Str, places: Places) -> Size? {
   )
 }
 
-fn read_page_name(row: Row, column: Str, places: Places) -> Text? {
+pub fn read_page_name(row: Row, column: Str, places: Places) -> Text? {
   name = row.cell(column)
   if name.is_empty() { return none }
   if not places.has(name) { fail row.problem(:unknown_page(name)) }

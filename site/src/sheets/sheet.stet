@@ -4,7 +4,7 @@ import unicode
 
 pub table Sheet | columns: Str {
   page          | "page;id;role;name;level;inside;target;opens;focusable"
-  log           | "time;key;element;speech;duration;stopped"
+  log           | "time;key;page;element;speech;duration;stopped"
 }
 
 pub type Fault =
@@ -22,6 +22,7 @@ pub type Fault =
   | unknown_page(Text)
   | only_dialogs(page: Text)
   | dialog_opens
+  | no_arrival(page: Text)
   | not_a_container(Text)
   | bad_level
   | not_yes_or_no(Text)

@@ -18,6 +18,7 @@ table Say                           | text: Literal? {
   unknown_page(page: Text)          | `The element order has no page named “{page}”.`
   only_dialogs(page: Text)          | `Everything on “{page}” is in a dialog, so “target” has to say where Enter leads.`
   dialog_opens                      | `A dialog's own row can't have “opens”. Put it on the link or button that opens the page.`
+  no_arrival(page: Text)            | `This row moves to the page “{page}”, so it has to name its element.`
   not_a_container(id: Text)         | `To be inside “{id}”, a row has to come straight after it or its other contents.`
   bad_level                         | `A heading needs a level from 1 to 6.`
   not_yes_or_no(cell: Text)         | `Write yes or no in place of “{cell}”.`
@@ -48,6 +49,7 @@ fn advice(fault: Fault) -> Say {
     :unknown_page(page) => :unknown_page(page)
     :only_dialogs(page) => :only_dialogs(page)
     :dialog_opens => :dialog_opens
+    :no_arrival(page) => :no_arrival(page)
     :not_a_container(id) => :not_a_container(id)
     :bad_level => :bad_level
     :not_yes_or_no(cell) => :not_yes_or_no(cell)

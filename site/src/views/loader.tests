@@ -1,5 +1,6 @@
 import json
 import test_tabs { BrowserTab, css, open_tab, role }
+import ../rules/fixtures { log_sheet, town_sheet }
 import ../sheets/source { Source }
 import ./helpers { load }
 
@@ -197,4 +198,14 @@ test "filling in the sample leaves the focus in the form" {
   tab.click("Load a session")
   tab.press_in("Fill in with the sample", "enter")
   expect tab.is_focused("Element order") and tab.value("Element order").starts_with("id;role")
+}
+
+test "a mistake about a page is pointed out with its line, in either sheet" {
+  tab = open_tab("/")
+  load(tab, town_sheet.replace("cnp;Form", "tax;Form"), log_sheet(":Front/tax Enter:Taxes/"))
+  expect tab.texts(css(".alert")) == ["Line 11: The page “Form” has no element with the id “tax”."]
+  tab.type("Element order", town_sheet)
+  tab.click("Measure it")
+  expect tab.texts(css(".alert"))
+    == ["Line 3: This row moves to the page “Taxes”, so it has to name its element."]
 }
