@@ -104,6 +104,7 @@
   "site/src/views/findings_list.Say.lost: The listener lost their place at “{name}”, at step {step}.": "Ascultătorul ajunsese la „{name}” și și-a pierdut locul la pasul {step}.",
   "site/src/views/findings_list.Say.recovered: They were that far down again at step {step}.": "A ajuns din nou la fel de departe la pasul {step}.",
   "site/src/views/findings_list.Say.never_recovered: They never got that far again.": "Nu a mai ajuns până acolo.",
+  "site/src/views/findings_list.Say.left_page: They left the page before getting that far down again.": "A părăsit pagina înainte să ajungă din nou la fel de departe.",
   "site/src/views/format.Say.keys: {count, plural, one {# key} other {# keys}}": "{count, plural, one {# tastă} few {# taste} other {# de taste}}",
   "site/src/views/legend.Say.first_time: New speech": "Vorbire nouă",
   "site/src/views/legend.Say.repeated: Heard before": "Deja auzită",

@@ -1,5 +1,7 @@
-// Every key that a route can use, worked out once, so that a search needn't scan the page again.
-import ./moves { Move, all_moves, allows, destinations, is_destination }
+// Every key that a route can use, worked out once, so that a search needn't scan the site again.
+import ./moves {
+  Move, all_moves, allows, are_first_stops, destinations, first_stops, is_destination,
+}
 import ./structure { Element }
 
 // Where a listener is on a route. Inside a field, most keys would type.
@@ -28,7 +30,12 @@ pub spec fn can_press(site: [Element], hop: Hop) -> Bool {
   }
 }
 
-pub type Atlas { pub readonly site: List<Element>, pub readonly exits: List<List<Hop>> }
+pub type Atlas {
+  pub readonly site: List<Element>,
+  pub readonly exits: List<List<Hop>>,
+  pub readonly first_controls: Map<Text, Size>,  // For each page that has any.
+}
+  claim are_first_stops(@site, :control, @first_controls)
   claim @exits.size == 2 * @site.size
   claim every slot in 0..@exits.size { are_exits(@site, slot, @exits[slot]) }
 
@@ -54,7 +61,8 @@ pub fn Atlas.new(take site: List<Element>) -> Atlas {
     )
   }
 
-  Atlas { site, exits }
+  first_controls = first_stops(site, :control)
+  Atlas { site, exits, first_controls }
 }
 
 // `places` has each move's destination.

@@ -89,16 +89,17 @@ pub proof fn no_trap_by_one_key(audit: Audit, found: Loop) {
   prove every at in found.failed_exits { is_attempt(audit.session, found.lap, at) }
 }
 
-// If a page has controls, a trap kept the listener from at least one of them all the while.
+// If its page has controls, a trap kept the listener from at least one of them all the while.
 pub proof fn no_trap_of_the_whole_page(audit: Audit, found: Loop) {
   require is_called_trap(audit, found)
 
   spec site = audit.session.atlas.site
+  spec page = site[found.revisited].page
 
-  require any element in site { is_page_control(element) }
+  require any element in site { is_page_control(element, page) }
 
   claim any place in 0..site.size {
-    is_page_control(site[place])
+    is_page_control(site[place], page)
       and every at in found.first..=found.last { not rests_at(audit.session, at, place) }
   }
 
@@ -108,8 +109,8 @@ pub proof fn no_trap_of_the_whole_page(audit: Audit, found: Loop) {
   prove is_failed_exit(session, lap, found.first, found.last, found.failed_exits[0])
   prove is_stay(session, lap, found.first, found.last)
     and not goes_round_page(session, lap.first, lap.last)
-  top = site.find_where(element => is_page_control(element)) else return
-  bottom = site.find_last_where(element => is_page_control(element)) else return
+  top = site.find_where(element => is_page_control(element, page)) else return
+  bottom = site.find_last_where(element => is_page_control(element, page)) else return
   missed = if visits(session, lap.first, lap.last, top) { bottom } else { top }
   prove not visits(session, lap.first, lap.last, missed)
 }

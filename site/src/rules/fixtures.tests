@@ -110,9 +110,12 @@ pub fn log_sheet(line: Str) -> Text {
   sheet
 }
 
-pub fn walk_form(line: Str) -> Session {
-  read_session(form_sheet, log_sheet(line)) catch _ { panic("the line isn't a log of the form") }
+pub fn walk_on(sheet: Str, line: Str) -> Session {
+  read_session(sheet, log_sheet(line)) catch _ { panic("the line isn't a log of that site") }
 }
+
+pub fn walk_form(line: Str) -> Session { walk_on(form_sheet, line) }
+pub fn walk_town(line: Str) -> Session { walk_on(town_sheet, line) }
 
 // A step for each phrase in a line such as "a,b,a", which takes a second in full.
 pub fn saying(phrases: Str) -> List<Step> {

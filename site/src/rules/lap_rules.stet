@@ -112,26 +112,27 @@ pub spec fn visits(session: Session, first: Int, last: Int, place: Int) -> Bool 
 // The steps run off an end of the page and aren't pulled back, or take in both its first control
 // and its last.
 pub spec fn goes_round_page(session: Session, first: Int, last: Int) -> Bool {
-  site = session.atlas.site
+  if not (0 <= first < session.steps.size) { return false }
+  (site, page) = (session.atlas.site, session.element_at(first).page)
   (any at in first + 1..=last { runs_off_page(session, at, landing(session, at)) })
     or ((any place in 0..site.size {
-      is_first_control(site, place) and visits(session, first, last, place)
+      is_first_control(site, page, place) and visits(session, first, last, place)
     })
       and any place in 0..site.size {
-        is_last_control(site, place) and visits(session, first, last, place)
+        is_last_control(site, page, place) and visits(session, first, last, place)
       })
 }
 
-spec fn is_first_control(site: [Element], place: Int) -> Bool {
+spec fn is_first_control(site: [Element], page: Text, place: Int) -> Bool {
   0 <= place < site.size
-    and is_page_control(site[place])
-    and every above in 0..place { not is_page_control(site[above]) }
+    and is_page_control(site[place], page)
+    and every above in 0..place { not is_page_control(site[above], page) }
 }
 
-spec fn is_last_control(site: [Element], place: Int) -> Bool {
+spec fn is_last_control(site: [Element], page: Text, place: Int) -> Bool {
   0 <= place < site.size
-    and is_page_control(site[place])
-    and every below in place + 1..site.size { not is_page_control(site[below]) }
+    and is_page_control(site[place], page)
+    and every below in place + 1..site.size { not is_page_control(site[below], page) }
 }
 
 // The key closed the lap, or took the listener against its own direction on the way.

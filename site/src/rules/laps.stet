@@ -183,21 +183,24 @@ pub fn round_keys(session: Session, lap: Lap) -> List<Key> {
 // Tab can get round a whole page without seeming to run off its end: through a dialog that lets it
 // out, or in an order of the site's own. So it's enough to take in the first control and the last.
 fn is_whole_page(session: Session, first: Size, last: Size) -> Bool {
-  require last < session.steps.size
+  require first <= last < session.steps.size
   claim result == goes_round_page(session, first, last)
 
   for at in first + 1..=last {
     if wraps_round(session, at, session.steps[session.settled(at)].place) { return true }
   }
 
-  site = session.atlas.site
-  top = site.find_where(is_on_the_tab_route) else return false
-  bottom = site.find_last_where(is_on_the_tab_route) else return false
+  (atlas, page) = (session.atlas, session.page_at(first))
+  top = atlas.first_controls.get(page) else return false
+  bottom =
+    atlas.site.find_last_where(element => is_on_the_tab_route(element, page)) else return false
   visited = places_visited(session, first, last)
   visited.has(top) and visited.has(bottom)
 }
 
-fn is_on_the_tab_route(element: Element) -> Bool { element.is_focusable and element.dialog is none }
+fn is_on_the_tab_route(element: Element, page: Str) -> Bool {
+  element.is_focusable and element.dialog is none and element.page == page
+}
 
 // A place that the focus was pulled back from wasn't visited.
 pub fn places_visited(session: Session, first: Size, last: Size) -> Set<Size> {

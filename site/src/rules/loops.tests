@@ -1,8 +1,9 @@
-import ./fixtures { walk, walk_form }
+import ./fixtures { walk, walk_form, walk_town }
 import ./returns { find_returns }
 
 fn loops_in(line: Str) -> List<Text> { loops_of(walk(line)) }
 fn loops_on_form(line: Str) -> List<Text> { loops_of(walk_form(line)) }
+fn loops_in_town(line: Str) -> List<Text> { loops_of(walk_town(line)) }
 
 // Each loop's first and last steps, and the steps that failed to leave it.
 fn loops_of(session: Session) -> List<Text> {
@@ -170,4 +171,11 @@ test "an earlier throw from elsewhere is outside the banner's loop" {
 test "a banner can also pull the listener back from the page's end" {
   line = ":yes Shift+Tab:legal :yes Shift+Tab:legal :yes"
   expect loops_on_form("{line} Esc:yes F6:yes") == ["trap 0-6 !5 !6"]
+}
+
+test "the whole page is the one that the listener is on" {
+  lap = ":Taxes/logo Tab:news Tab:tax Tab:pay Tab:legal Tab:logo Esc:logo Esc:logo"
+  expect loops_in_town(lap) == ["loop 0-5"] and find_loops(walk_town(lap))[0].lap.is_whole_page
+  expect find_returns(walk_town(lap)).is_empty()
+  expect loops_in_town(":Taxes/logo Tab:legal Tab:news Tab:logo Esc:logo Esc:logo") == ["loop 0-3"]
 }

@@ -1,19 +1,21 @@
 // What a sudden return is. Nothing here calls the code in returns.stet, which is proved against it.
 import ./moves { allows }
-import ./session { Session, picks_item, should_lead }
+import ./session { Session, is_one_visit, picks_item, should_lead }
 import ./structure { Element }
 
-// The place isn't in a dialog, and has no control above it. A page with no controls has only its
-// first element for a top.
+// The place isn't in a dialog, and has no control above it on its page. A page with no controls has
+// only its first element for a top.
 pub spec fn is_at_top(site: [Element], place: Int) -> Bool {
-  0 <= place < site.size
-    and site[place].dialog is none
-    and (every above in 0..place { not is_page_control(site[above]) })
-    and (place == 0 or any element in site { is_page_control(element) })
+  if not (0 <= place < site.size) { return false }
+  page = site[place].page
+  site[place].dialog is none
+    and (every above in 0..place { not is_page_control(site[above], page) })
+    and ((every above in 0..place { site[above].page != page })
+      or any element in site { is_page_control(element, page) })
 }
 
-pub spec fn is_page_control(element: Element) -> Bool {
-  element.is_focusable and element.dialog is none
+pub spec fn is_page_control(element: Element, page: Text) -> Bool {
+  element.page == page and element.is_focusable and element.dialog is none
 }
 
 // The key had nothing left to find, and `to` is at the other end of the page.
@@ -22,6 +24,7 @@ pub spec fn runs_off_page(session: Session, step: Int, to: Int) -> Bool {
   if not (0 < step < session.steps.size and 0 <= to < site.size) { return false }
   from = session.steps[step - 1].place
   from != to
+    and site[from].page == site[to].page
     and site[from].dialog is none
     and site[to].dialog is none
     and every other in 0..site.size { not should_lead(session, step, other) }
@@ -37,7 +40,8 @@ pub spec fn runs_off_page(session: Session, step: Int, to: Int) -> Bool {
 }
 
 // The step has no key of its own. The last key was Ctrl+Home, leads to where the step lands or was
-// a Tab that comes round to there, and the listener hasn't been there since it was pressed.
+// a Tab that comes round to there, and the listener hasn't been there since it was pressed. Only
+// Enter can take effect after a change of page.
 pub spec fn comes_late(session: Session, step: Int) -> Bool {
   0 <= step < session.steps.size and any pressed in 0..step {
     place = session.steps[step].place
@@ -45,6 +49,7 @@ pub spec fn comes_late(session: Session, step: Int) -> Bool {
     (key is some(:move(:top))
         or should_lead(session, pressed, place)
         or (key is some(:move(:next(:control))) and runs_off_page(session, pressed, place)))
+      and (key is some(:move(:enter)) or is_one_visit(session, max(pressed - 1, 0), step))
       and (every later in pressed + 1..=step { session.steps[later].key is none })
       and every since in pressed..step { session.steps[since].place != place }
   }
@@ -63,7 +68,8 @@ pub spec fn is_on_page(session: Session, step: Int) -> Bool {
   0 <= step < session.steps.size and session.atlas.site[session.steps[step].place].dialog is none
 }
 
-// The step lands at the top unasked, and the last place on the page before it was lower down.
+// The step lands at the top unasked, and the last place on the page before it, in the same visit,
+// was lower down.
 pub spec fn loses_place(session: Session, step: Int, lost_place: Int) -> Bool {
   0 < step < session.steps.size
     and is_at_top(session.atlas.site, session.steps[step].place)
@@ -71,6 +77,7 @@ pub spec fn loses_place(session: Session, step: Int, lost_place: Int) -> Bool {
     and not is_on_purpose(session, step)
     and any before in 0..step {
       session.steps[before].place == lost_place
+        and is_one_visit(session, before, step)
         and is_on_page(session, before)
         and every between in before + 1..step { not is_on_page(session, between) }
     }
@@ -84,10 +91,13 @@ spec fn is_back(session: Session, step: Int, lost_place: Int) -> Bool {
   is_on_page(session, step) and session.steps[step].place >= lost_place
 }
 
-// It's the first later step that's back at the lost place or past it, or none if there isn't one.
+// It's the first later step of the visit that's back at the lost place or past it, or none if there
+// isn't one.
 pub spec fn is_recovery(session: Session, step: Int, lost_place: Int, recovered: Size?) -> Bool {
-  (if recovered is some(back) { step < back and is_back(session, back, lost_place) })
+  (if recovered is some(back) {
+    step < back and is_one_visit(session, step, back) and is_back(session, back, lost_place)
+  })
     and every later in step + 1..(recovered else session.steps.size) {
-      not is_back(session, later, lost_place)
+      not (is_one_visit(session, step, later) and is_back(session, later, lost_place))
     }
 }

@@ -3,17 +3,20 @@ import ./moves { destination }
 import ./return_rules {
   comes_late, is_at_top, is_on_purpose, is_recovery, is_sudden_return, loses_place, runs_off_page,
 }
-import ./session { Session, should_lead }
+import ./session { Session, is_one_visit, should_lead }
 
 pub data Return {
   step: Size,
   lost_place: Size,  // Where the listener had got to on the page.
-  recovered: Size?,  // The first step that's back at that place, or past it.
+  recovered: Size?,  // The first step of the visit that's back at that place, or past it.
+  has_left_page: Bool = false,  // They went on to another page without having recovered.
 }
 
 pub spec fn is_return(session: Session, found: Return) -> Bool {
   loses_place(session, found.step, found.lost_place)
     and is_recovery(session, found.step, found.lost_place, found.recovered)
+    and found.has_left_page
+      == (found.recovered is none and not is_one_visit(session, found.step, session.steps.size - 1))
 }
 
 pub fn find_returns(session: Session) -> List<Return> {
@@ -37,7 +40,7 @@ pub fn find_returns(session: Session) -> List<Return> {
   var returns = List<Return>()
   for step in 1..session.steps.size {
     lost_place = place_lost_at(session, step) else continue
-    returns.push(Return { step, lost_place, recovered: recovery(session, step, lost_place) })
+    returns.push(follow_up(session, step, lost_place))
   }
 
   returns
@@ -53,20 +56,33 @@ pub fn place_lost_at(session: Session, step: Size) -> Size? {
   if not is_top(session, session.steps[step].place) or was_asked_for(session, step) { return none }
 
   // A dialog can be anywhere in the order, so what's lost is the place that it was opened from.
-  site = session.atlas.site
-  before = try session.steps[..step].last_where(earlier => site[earlier.place].dialog is none)
-  if is_top(session, before.place) { none } else { before.place }
-}
-
-fn recovery(session: Session, step: Size, lost_place: Size) -> Size? {
-  claim is_recovery(session, step, lost_place, result)
-
-  for later in step + 1..session.steps.size {
-    is_on_page = session.element_at(later).dialog is none
-    if is_on_page and session.steps[later].place >= lost_place { return later }
+  for before in reverse 0..step {
+    if session.page_at(before) != session.page_at(step) { return none }
+    if session.element_at(before).dialog is not none { continue }
+    place = session.steps[before].place
+    return if is_top(session, place) { none } else { place }
   }
 
   none
+}
+
+fn follow_up(session: Session, step: Size, lost_place: Size) -> Return {
+  proved require loses_place(session, step, lost_place)
+  claim result.step == step and result.lost_place == lost_place and is_return(session, result)
+
+  found = Return { step, lost_place, recovered: none }
+  for later in step + 1..session.steps.size {
+    if session.page_at(later) != session.page_at(step) {
+      return Return { ..found, has_left_page: true }
+    }
+
+    is_on_page = session.element_at(later).dialog is none
+    if is_on_page and session.steps[later].place >= lost_place {
+      return Return { ..found, recovered: later }
+    }
+  }
+
+  found
 }
 
 // The top runs from the page's first element to its first control.
@@ -75,8 +91,9 @@ fn is_top(session: Session, place: Size) -> Bool {
 
   site = session.atlas.site
   if site[place].dialog is not none { return false }
-  first_control = site.find_where(element => element.is_focusable and element.dialog is none)
-  place <= (first_control else 0)
+  page = site[place].page
+  if session.atlas.first_controls.get(page) is some(first_control) { return place <= first_control }
+  site[..place].find_last_where(above => above.page == page) is none
 }
 
 fn was_asked_for(session: Session, step: Size) -> Bool {
@@ -90,14 +107,17 @@ fn was_asked_for(session: Session, step: Size) -> Bool {
 }
 
 // Ctrl+Home, a link to the top or a Tab off the page's end may take effect some rows after its key,
-// but only once.
+// but only once. Only a link can do so on another page.
 fn is_late_effect(session: Session, step: Size) -> Bool {
   claim if session.steps[step].key is none { result == comes_late(session, step) }
 
   place = session.steps[step].place
+  var has_changed_page = false
   for at in reverse 0..step {
     if session.steps[at].place == place { return false }
+    if session.changes_page(at) or session.changes_page(at + 1) { has_changed_page = true }
     key = session.steps[at].key else continue
+    if has_changed_page and key != :move(:enter) { return false }
     comes_round = key == :move(:next(:control)) and wraps_round(session, at, place)
     return key == :move(:top) or session.expected_place(at) == place or comes_round
   }
@@ -113,9 +133,8 @@ pub fn wraps_round(session: Session, step: Size, place: Size) -> Bool {
 
   if step == 0 or session.expected_place(step) is not none { return false }
   (site, from) = (session.atlas.site, session.steps[step - 1].place)
-  if place == from or site[from].dialog is not none or site[place].dialog is not none {
-    return false
-  }
+  if place == from or site[from].page != site[place].page { return false }
+  if site[from].dialog is not none or site[place].dialog is not none { return false }
 
   match session.steps[step].key {
     some(:move(:next(stop))) => destination(site, place, :previous(stop)) is none

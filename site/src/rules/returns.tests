@@ -1,4 +1,4 @@
-import ./fixtures { session_of, shop, walk }
+import ./fixtures { session_of, shop, walk, walk_on, walk_town }
 
 test "a key that throws the listener to the top is a return, until they get back" {
   found = find_returns(walk(":pears Enter:menu Tab:home H:title Tab:pears Tab:pay"))
@@ -53,4 +53,40 @@ test "Tab may come round to the top a moment late, but a key that found nothing 
 
 test "going back a link with Shift+K isn't being thrown to the top" {
   expect find_returns(walk(":news Shift+K:home")).is_empty()
+}
+
+test "each page has a top of its own" {
+  expect find_returns(walk_town(":Form/logo Tab:cnp Tab:send :logo Tab:cnp Tab:send"))
+    == [Return { step: 3, lost_place: 15, recovered: 5 }]
+  expect find_returns(walk_town(":Taxes/news Enter:logo")).size == 1
+  expect find_returns(walk_town(each(":Taxes/tax Enter:logo", ":Taxes/legal Tab:logo"))).is_empty()
+}
+
+test "a page with no controls has only its own first element for a top" {
+  site = "page;id;role\nA;a;link\nB;a;text\n;b;text\n;c;text\nC;a;link"
+  session = walk_on(site, ":B/c :b :a")
+  expect find_returns(session).map(found => found.step) == [2]
+}
+
+test "a listener who leaves the page first hasn't recovered, even if they come back" {
+  line = ":Taxes/logo Tab:news Tab:tax :logo Click:Form/send Click:Taxes/legal"
+  expect find_returns(walk_town(line))
+    == [Return { step: 3, lost_place: 7, recovered: none, has_left_page: true }]
+}
+
+test "arriving on another page is never a sudden return, by any key or none" {
+  key = each("", "Tab", "Enter", "H", "Esc", "F5")
+  expect find_returns(walk_town(":Form/send {key}:Front/logo")).is_empty()
+  expect find_returns(walk_town(":Front/legal {key}:Form/logo")).is_empty()
+}
+
+test "a dialog that greets the listener loses no place from an earlier visit" {
+  site = "page;id;role;inside\nA;top;link\n;low;link\n;box;dialog\n;ok;button;box\nB;top;link"
+  session = walk_on(site, ":A/low Enter:B/top Enter:A/ok Esc:top")
+  expect find_returns(session).is_empty()
+}
+
+test "a link may reach the top of its page late, but Ctrl+Home excuses nothing on another page" {
+  expect find_returns(walk_town(":Front/tax Enter:tax :Taxes/pay :logo")).is_empty()
+  expect find_returns(walk_town(":Front/tax Ctrl+Home:tax :Taxes/pay :logo")).size == 1
 }

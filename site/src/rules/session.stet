@@ -48,7 +48,21 @@ pub fn Session.of(take site: List<Element>, take steps: List<Step>) -> Session? 
 
 pub fn Session.element_at(self, step: Size) -> read Element { @atlas.site[@steps[step].place] }
 
-// The page's structure says that this step's key leads to that place.
+pub fn Session.page_at(self, step: Size) -> Str { @element_at(step).page }
+
+// The listener is on another page than they were a step ago, so a visit begins here.
+pub fn Session.changes_page(self, step: Size) -> Bool {
+  step > 0 and @page_at(step) != @page_at(step - 1)
+}
+
+// The steps from `first` to `last` are all on one page.
+pub spec fn is_one_visit(session: Session, first: Int, last: Int) -> Bool {
+  (site, steps) = (session.atlas.site, session.steps)
+  0 <= first <= last < steps.size
+    and every at in first..=last { site[steps[at].place].page == site[steps[first].place].page }
+}
+
+// The site's structure says that this step's key leads to that place.
 pub spec fn should_lead(session: Session, step: Int, place: Int) -> Bool {
   0 < step < session.steps.size
     and session.steps[step].key is some(:move(move))

@@ -31,6 +31,7 @@ table Say                             | text: Literal? {
   never_left                          | `The log ends inside it.`
   lost(name: Text, step: Int)         | `The listener lost their place at “{name}”, at step {step}.`
   recovered(step: Int)                | `They were that far down again at step {step}.`
+  left_page                           | `They left the page before getting that far down again.`
   never_recovered                     | `They never got that far again.`
 }
 
@@ -96,7 +97,10 @@ fn sentences(finding: Finding) -> List<Say> {
     ]
     :sudden_return(found) => [
       :lost(study.audit.session.atlas.site[found.lost_place].label(), found.step + 1),
-      if found.recovered is some(step) { :recovered(step + 1) } else { :never_recovered },
+      match found.recovered {
+        some(step) => :recovered(step + 1)
+        none => if found.has_left_page { :left_page } else { :never_recovered }
+      },
     ]
   }
 }

@@ -1,5 +1,5 @@
 import test_tabs { BrowserTab, css, open_tab }
-import ../rules/fixtures { form_sheet, log_sheet }
+import ../rules/fixtures { form_sheet, log_sheet, town_sheet }
 import ./helpers { load }
 
 with test_tabs
@@ -90,4 +90,18 @@ test "a return that's never made good says so" {
   tab = open_with(":c :a Tab:b")
   expect tab.texts(css(".figures .mark-sudden_return .value, .finding .evidence"))
     == ["1", "The listener lost their place at “c”, at step 2. They never got that far again."]
+}
+
+fn open_town(line: Str) -> BrowserTab {
+  tab = open_tab("/")
+  load(tab, town_sheet, log_sheet(line))
+  tab
+}
+
+test "a return says so if the listener left the page first, and costs only its own step" {
+  tab = open_town(":Taxes/logo Tab:news Tab:tax :logo Click:Form/send Click:Taxes/legal")
+  expect tab.texts(css(".finding .cost, .finding .evidence")) == [
+    "0 keys · 0.5 s",
+    "The listener lost their place at “Taxes”, at step 4. They left the page before getting that far down again.",
+  ]
 }
