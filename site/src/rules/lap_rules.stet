@@ -1,7 +1,7 @@
 // What a lap is. Nothing here calls the code in laps.stet, which is proved against it.
 import ./keys { Direction, Key }
 import ./return_rules { is_on_page, is_page_control, is_sudden_return, runs_off_page }
-import ./session { Session, should_lead }
+import ./session { Session, is_one_visit, should_lead }
 import ./structure { Element }
 
 // Where the listener was once a step's key had had its effect.
@@ -37,25 +37,29 @@ spec fn travels(session: Session, at: Int, direction: Direction) -> Bool {
   }
 }
 
-// After this step, and before the next key, the page threw the listener to the top.
+// After this step, and before the next key or change of page, the page threw the listener to the
+// top.
 pub spec fn is_thrown(session: Session, at: Int) -> Bool {
-  0 <= at < session.steps.size
-    and any later in at + 1..=session.settled(at) { is_sudden_return(session, later) }
+  0 <= at < session.steps.size and any later in at + 1..=session.settled(at) {
+    is_one_visit(session, at, later) and is_sudden_return(session, later)
+  }
 }
 
 // The first of those throws was from this place.
 pub spec fn is_thrown_from(session: Session, at: Int, place: Int) -> Bool {
   0 <= at < session.steps.size and any later in at + 1..=session.settled(at) {
-    is_sudden_return(session, later)
+    is_one_visit(session, at, later)
+      and is_sudden_return(session, later)
       and session.steps[later - 1].place == place
       and every earlier in at + 1..later { not is_sudden_return(session, earlier) }
   }
 }
 
-// The step's key ended in a throw, or took the listener some other way than this.
+// The step changes page, or its key ended in a throw or took the listener some other way than this.
 pub spec fn ends_run(session: Session, at: Int, direction: Direction) -> Bool {
-  0 <= at < session.steps.size
-    and session.steps[at].key is not none
+  if not (0 <= at < session.steps.size) { return false }
+  if not is_one_visit(session, max(at - 1, 0), at) { return true }
+  session.steps[at].key is not none
     and (is_thrown(session, at)
       or (is_plain_stride(session, at) and not travels(session, at, direction)))
 }
@@ -90,16 +94,21 @@ pub spec fn heads(session: Session, at: Int, direction: Direction) -> Bool {
   travels(session, at, direction) and (not is_thrown(session, at) or is_pulled_back(session, at))
 }
 
-// The listener sets off from `first`, and every stride before `end` heads one way.
+// The listener sets off from `first`, and until `end` they stay on that page and every stride heads
+// one way.
 pub spec fn keeps_going(session: Session, first: Int, end: Int, direction: Direction) -> Bool {
-  first + 1 < end and is_stride(session, first + 1) and every at in first + 1..end {
-    if is_stride(session, at) { heads(session, at, direction) }
-  }
+  first + 1 < end
+    and is_one_visit(session, first, end - 1)
+    and is_stride(session, first + 1)
+    and every at in first + 1..end {
+      if is_stride(session, at) { heads(session, at, direction) }
+    }
 }
 
 // The listener keeps going one way from `first`, and the key at `closing` brings them back there.
 pub spec fn is_lap(session: Session, first: Int, closing: Int) -> Bool {
   0 <= first < closing < session.steps.size
+    and is_one_visit(session, first, session.settled(closing))
     and is_stride(session, closing)
     and landing(session, closing) == session.steps[first].place
     and any direction: Direction { keeps_going(session, first, closing + 1, direction) }

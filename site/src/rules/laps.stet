@@ -52,6 +52,11 @@ pub fn next_lap(session: Session, start: Size) -> Lap? {
       every first in start..closing { not is_lap(session, first, closing) }
     }
 
+    if session.changes_page(at) {
+      seen_at.clear()
+      continue
+    }
+
     if not takes_stride(session, at) { continue }
     way = heading_of(session, at)
     if way != direction { seen_at.clear() }
@@ -61,6 +66,7 @@ pub fn next_lap(session: Session, start: Size) -> Lap? {
     last = session.settled(at)
     seen_at[steps[at - 1].place] = at - 1
     first = seen_at.get(steps[last].place) else continue
+    if not session.stays_on_page(at, last) { continue }
     return Lap { first, closing: at, last, is_whole_page: is_whole_page(session, first, last) }
   }
 
@@ -142,12 +148,14 @@ fn breaks_off(session: Session, at: Size, way: Direction) -> Bool {
   require at < session.steps.size
   claim result == ends_run(session, at, way)
 
+  if session.changes_page(at) { return true }
   key = session.steps[at].key else return false
   thrown_from(session, at) is not none
     or (key.direction() != way and takes_plain_stride(session, at))
 }
 
-// Where the listener was, if the page threw them to the top between this step and their next key.
+// Where the listener was, if the page threw them to the top between this step and their next key or
+// change of page.
 fn thrown_from(session: Session, at: Size) -> Size? {
   require at < session.steps.size
   claim (result is not none) == is_thrown(session, at)
@@ -155,6 +163,7 @@ fn thrown_from(session: Session, at: Size) -> Size? {
   claim every place: Size { (result == place) == is_thrown_from(session, at, place) }
 
   for later in at + 1..=session.settled(at) {
+    if session.page_at(later) != session.page_at(at) { return none }
     if place_lost_at(session, later) is not none { return session.steps[later - 1].place }
   }
 

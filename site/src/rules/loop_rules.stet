@@ -4,7 +4,7 @@ import ./keys { Key }
 import ./lap_rules { goes_round, landing, presses_tab, rests_at, visits }
 import ./laps { Lap, is_real }
 import ./loops { Loop }
-import ./session { Session, picks_item, should_lead }
+import ./session { Session, is_one_visit, picks_item, should_lead }
 
 // A lap's ring is the places that it visits, and the rest of any dialog that it sets off in.
 pub spec fn is_in_ring(session: Session, lap: Lap, place: Int) -> Bool {
@@ -19,7 +19,8 @@ pub spec fn is_ring(session: Session, lap: Lap, ring: [Size]) -> Bool {
   every place: Size { ring.has(place) == is_in_ring(session, lap, place) }
 }
 
-// The key is an Escape on a field, and the key before it wasn't an Escape on that same field.
+// The key is an Escape on a field, and the key before it wasn't an Escape on that same field, in
+// the same visit.
 pub spec fn leaves_field(session: Session, at: Int) -> Bool {
   if not (0 < at < session.steps.size) { return false }
   place = session.steps[at - 1].place
@@ -27,6 +28,7 @@ pub spec fn leaves_field(session: Session, at: Int) -> Bool {
     and session.atlas.site[place].is_field
     and not any before in 0..at {
       escapes_on(session, before, place)
+        and is_one_visit(session, max(before - 1, 0), at - 1)
         and every between in before + 1..at { session.steps[between].key is none }
     }
 }
@@ -105,21 +107,25 @@ pub spec fn rests_outside(session: Session, lap: Lap, at: Int) -> Bool {
     and not is_in_ring(session, lap, session.steps[at].place)
 }
 
-// The listener never rests outside the ring in these steps, and their next key takes them out.
+// In these steps the listener stays on one page, and never rests outside the ring. After their next
+// key they're out of it, or have been to another page.
 pub spec fn is_stay(session: Session, lap: Lap, first: Int, last: Int) -> Bool {
   0 <= first <= lap.first
     and lap.last <= last < session.steps.size
+    and is_one_visit(session, first, last)
     and is_in_ring(session, lap, session.steps[first].place)
     and rests_at(session, last, session.steps[last].place)
     and (every at in first..=last { not rests_outside(session, lap, at) })
-    and (last + 1 == session.steps.size or not is_in_ring(session, lap, landing(session, last + 1)))
+    and (last + 1 == session.steps.size
+      or not is_in_ring(session, lap, landing(session, last + 1))
+      or not is_one_visit(session, last, session.settled(last + 1)))
 }
 
-// The listener came into the ring at `first`, unless they were there at `earliest`, before which
-// the steps belong to another loop.
+// On this visit the listener came into the ring at `first`, unless they were there at `earliest`,
+// before which the steps belong to another loop.
 pub spec fn comes_in_at(session: Session, lap: Lap, earliest: Int, first: Int) -> Bool {
   0 <= earliest <= first < session.steps.size and every at in earliest..first {
-    if is_in_ring(session, lap, session.steps[at].place) {
+    if is_one_visit(session, at, first) and is_in_ring(session, lap, session.steps[at].place) {
       any between in at + 1..first { rests_outside(session, lap, between) }
     }
   }

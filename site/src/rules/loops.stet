@@ -6,7 +6,7 @@ import ./loop_rules {
   are_failed_exits, comes_in_at, is_attempt, is_failed_exit, is_held, is_in_ring, is_loop, is_ring,
   is_stay, leaves_field, may_free_tab, rests_outside,
 }
-import ./session { Session }
+import ./session { Session, is_one_visit }
 
 const attempts_in_a_trap = 2
 
@@ -68,7 +68,7 @@ pub fn find_loops(session: Session) -> List<Loop> {
   loops
 }
 
-// Widens a lap to all the time that the listener stayed in its ring.
+// Widens a lap to all the time that the listener stayed in its ring, on that visit.
 fn loop_around(session: Session, lap: Lap, earliest: Size) -> Loop {
   proved require is_real(session, lap) and earliest <= lap.first
   claim result.lap == lap and is_loop(session, result) and earliest <= result.first
@@ -106,10 +106,12 @@ fn way_in(session: Session, lap: Lap, ring: [Size], earliest: Size) -> Size {
   proved require is_real(session, lap) and is_ring(session, lap, ring) and earliest <= lap.first
   claim result <= lap.first and comes_in_at(session, lap, earliest, result)
   claim is_in_ring(session, lap, session.steps[result].place)
+  claim is_one_visit(session, result, lap.first)
   claim every at in result..=lap.first { not rests_outside(session, lap, at) }
 
   var first = lap.first
   for at in reverse earliest..lap.first {
+    if session.page_at(at) != session.page_at(lap.first) { break }
     if ring.has(session.steps[at].place) { first = at } else if session.is_at_rest(at) { break }
   }
 
@@ -125,8 +127,10 @@ fn way_out(session: Session, lap: Lap, ring: [Size]) -> Size {
   while last + 1 < steps.size and ring.has(steps[session.settled(last + 1)].place) {
     decreases steps.size - last
     invariant lap.last <= last < steps.size and session.is_at_rest(last)
+    invariant is_one_visit(session, lap.first, last)
     invariant every at in lap.first..=last { not rests_outside(session, lap, at) }
 
+    if not session.stays_on_page(last, session.settled(last + 1)) { break }
     last = session.settled(last + 1)
   }
 
@@ -189,7 +193,10 @@ fn is_leaving_field(session: Session, at: Size) -> Bool {
   (steps, escape) = (session.steps, Key.move(:escape))
   if steps[at].key != escape or not session.element_at(at - 1).is_field { return false }
   before = steps[..at].find_last_where(step => step.key is not none) else return true
-  steps[before].key != escape or steps[max(before - 1, 0)].place != steps[at - 1].place
+  pressed_on = max(before - 1, 0)
+  steps[before].key != escape
+    or steps[pressed_on].place != steps[at - 1].place
+    or not session.stays_on_page(pressed_on, at - 1)
 }
 
 // Some widgets let go at Escape without moving the focus. So if Tab gets out in the end, the log

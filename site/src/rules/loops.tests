@@ -179,3 +179,35 @@ test "the whole page is the one that the listener is on" {
   expect find_returns(walk_town(lap)).is_empty()
   expect loops_in_town(":Taxes/logo Tab:legal Tab:news Tab:logo Esc:logo Esc:logo") == ["loop 0-3"]
 }
+
+test "coming back from another page isn't a lap" {
+  line = each(
+    ":Front/logo Tab:news Tab:Taxes/logo Tab:news Tab:Front/logo",
+    ":Taxes/tax Tab:pay Tab:Form/cnp :Taxes/tax",
+    ":Taxes/tax Tab:pay Tab:tax :Form/cnp :Taxes/tax",
+    ":Taxes/tax Tab:pay Enter:Form/cnp :Taxes/pay Tab:tax",
+  )
+  expect loops_in_town(line).is_empty() and find_returns(walk_town(line)).is_empty()
+}
+
+const pay_twice = ":Taxes/tax Tab:pay Tab:tax Tab:pay Enter:pay Enter:pay"
+
+test "a link that doesn't open its page has failed, unless another page comes before the next key" {
+  expect loops_in_town("{pay_twice} Click:Front/news") == ["trap 0-5 !4 !5"]
+  expect loops_in_town("{pay_twice} :Form/cnp") == ["loop 0-4 !4"]
+  expect loops_in_town("{pay_twice} :Form/cnp :Taxes/pay Esc:pay Esc:pay") == ["loop 0-4 !4"]
+}
+
+test "a loop takes nothing from an earlier visit" {
+  expect loops_in_town(":Taxes/tax Esc:tax Esc:tax :Form/cnp :Taxes/tax Tab:pay Tab:tax")
+    == ["loop 4-6"]
+  expect loops_in_town(":Form/cnp Esc:cnp :Done/title :Form/cnp Esc:cnp Tab:send Tab:cnp")
+    == ["loop 3-6"]
+}
+
+test "two throws to the top are a loop only if they're in one visit" {
+  thrown = "Tab:news Tab:tax :logo"
+  expect loops_in_town(":Taxes/logo {thrown} {thrown} :Form/cnp") == ["loop 0-4"]
+  away = each("Tab:Form/logo Tab:Taxes/logo", "Enter:Front/logo :Taxes/logo")
+  expect loops_in_town(":Taxes/logo {thrown} {away} {thrown}").is_empty()
+}

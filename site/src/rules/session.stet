@@ -62,6 +62,17 @@ pub spec fn is_one_visit(session: Session, first: Int, last: Int) -> Bool {
     and every at in first..=last { site[steps[at].place].page == site[steps[first].place].page }
 }
 
+pub fn Session.stays_on_page(self, first: Size, last: Size) -> Bool {
+  require first <= last < @steps.size
+  claim result == is_one_visit(self, first, last)
+
+  for at in first + 1..=last {
+    if @page_at(at) != @page_at(first) { return false }
+  }
+
+  true
+}
+
 // The site's structure says that this step's key leads to that place.
 pub spec fn should_lead(session: Session, step: Int, place: Int) -> Bool {
   0 < step < session.steps.size

@@ -394,6 +394,41 @@ test "a banner that holds the listener is judged alike wherever it is, from its 
     == if links_above == 0 { rounds } else { 0 }
 }
 
+table Deed | pressed: Str {
+  tab      | "Tab"
+  tab_too  | "Tab"
+  back_tab | "Shift+Tab"
+  escape   | "Esc"
+  home     | "Ctrl+Home"
+  no_key   | ""
+}
+
+type Spot = Int where 0 <= it < 4
+data Stay { is_on_second_page: Bool, start: Spot, deeds: List<(Deed, Spot)> }
+
+// Each loop and sudden return, with its steps counted from `start`.
+fn blame(source: Source, start: Int) -> List<Text> {
+  source.audit().findings.filter(finding => finding.mark() != :repeat).map(finding => {
+    Stretch { from, to } = finding.stretch()
+    exits = if finding is :focus_loop(found) { found.failed_exits } else { [] }
+    "{finding.mark().name} {start + from}-{start + to} {exits.map(at => "{start + at}").join(",")}"
+  })
+}
+
+test "each visit is judged as it would be on a site of that page alone" (stays: List<Stay>) {
+  rows = "e0;link\n;e1;textbox\n;e2;link\n;e3;link"
+  var line = ":Home/e0", expected = List<Text>()
+  for stay in stays {
+    visit = "e{stay.start} {stay.deeds.map(((deed, to)) => "{deed.pressed}:e{to}").join(" ")}"
+    alone = Source { page: "page;id;role\n;{rows}", log: log_sheet(":{visit}") }
+    expected += blame(alone, line.words().list().size)
+    line.add(" :{if stay.is_on_second_page { "B" } else { "A" }}/{visit} Click:Home/e0")
+  }
+
+  site = "page;id;role\nA;{rows}\nHome;e0;link\nB;{rows}"
+  expect blame(Source { page: site, log: log_sheet(line) }, 0) == expected
+}
+
 // The reader's keys that go down the page and up it, beyond those that a route uses.
 fn key_pairs() -> List<(Text, Text)> {
   by_kind = "A B C E F G I K L M N O P Q R S T U V W X 7 8 9".words().list()

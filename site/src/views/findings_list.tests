@@ -105,3 +105,10 @@ test "a return says so if the listener left the page first, and costs only its o
     "The listener lost their place at “Taxes”, at step 4. They left the page before getting that far down again.",
   ]
 }
+
+test "an Enter that opens a page a moment later is how the listener left" {
+  tab = open_town(":Taxes/tax Tab:pay Tab:tax Tab:pay Enter:pay Enter:pay :Form/cnp")
+  expect tab.texts(css(".finding.mark-focus_loop .evidence")) == [
+    "The focus came back round to “Taxes”. The log shows only one failed attempt to leave, so it isn't called a trap. The listener left with Enter.",
+  ]
+}
