@@ -170,6 +170,12 @@
   "site/src/views/transcript.Say.element: Element": "Element",
   "site/src/views/transcript.Say.heard: Heard": "Auzit",
   "site/src/views/transcript.Say.show: Show step {step} on the timeline": "Arată pasul {step} pe cronologie",
+  "site/src/views/page_table.Say.title: By page": "Pe pagini",
+  "site/src/views/page_table.Say.page: Page": "Pagină",
+  "site/src/views/page_table.Say.visits: Visits": "Vizite",
+  "site/src/views/page_table.Say.keys: Keys": "Taste",
+  "site/src/views/page_table.Say.heard: Listening": "Ascultare",
+  "site/src/views/page_table.Say.repeated: Heard again": "Auzit din nou",
   "document: The Long Way by Ear": "Drumul lung, după ureche",
   "text: This page changed before you could answer “{text}”": "Pagina s-a schimbat înainte să puteți răspunde la „{text}”",
   "text: Your changes couldn't be saved on this device.": "Modificările nu au putut fi salvate pe acest dispozitiv.",

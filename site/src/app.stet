@@ -3,12 +3,14 @@ import widgets/dialog
 import widgets/tooltips
 import ./state/loading
 import ./state/opening
+import ./state/study
 import ./state/voice { BrowserVoice, Voice }
 import ./views/comparison { Comparison }
 import ./views/findings_list { FindingsList }
 import ./views/loader { Loader }
 import ./views/masthead { Masthead }
 import ./views/method { Method }
+import ./views/page_table { PageTable }
 import ./views/planner { Planner }
 import ./views/stage { Stage }
 import ./views/summary { Summary }
@@ -24,6 +26,7 @@ view Page() {
     <main>
       <Summary/>
       <Stage/>
+      if study.has_pages { <PageTable/> }
       <div class="pair">
         <Comparison/>
         <FindingsList/>

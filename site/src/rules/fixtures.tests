@@ -96,6 +96,11 @@ pub const town_sheet = """
   ;logo;link;Town hall;;;;Front
   """
 
+pub const paying_a_tax = """
+  :Front/logo Tab:news Tab:tax Enter:Taxes/logo Tab:news Tab:tax Tab:pay Enter:Form/cnp Tab:send
+  Enter:send :Done/title Tab:logo Enter:Front/logo
+  """
+
 // The log sheet for a line like `walk`'s. A step such as "Enter:Taxes/logo" names its page too.
 pub fn log_sheet(line: Str) -> Text {
   var sheet = "time;key;element;speech;duration{if line.has('/') { ";page" } else { "" }}\n"

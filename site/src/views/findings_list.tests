@@ -1,6 +1,6 @@
 import test_tabs { BrowserTab, css, open_tab }
 import ../rules/fixtures { form_sheet, log_sheet, town_sheet }
-import ./helpers { load }
+import ./helpers { load, restore }
 
 with test_tabs
 
@@ -94,7 +94,7 @@ test "a return that's never made good says so" {
 
 fn open_town(line: Str) -> BrowserTab {
   tab = open_tab("/")
-  load(tab, town_sheet, log_sheet(line))
+  restore(tab, town_sheet, log_sheet(line))
   tab
 }
 

@@ -1,8 +1,16 @@
+import json
 import test_tabs { BrowserTab, role }
+import ../sheets/source { Source }
 
 pub fn load(tab: BrowserTab, page: Str, log: Str) {
   tab.click(role(:button, "Load a session"))
   tab.type("Element order", page)
   tab.type("Session log", log)
   tab.click("Measure it")
+}
+
+// Opens the sheets as a saved session, which is much quicker than typing long ones.
+pub fn restore(tab: BrowserTab, page: Str, log: Str) {
+  tab.store(:local, "session", json.encode(Source { page, log }))
+  tab.reload()
 }

@@ -1,0 +1,1 @@
+.by-page { --background: var(--card); }
