@@ -38,6 +38,7 @@
   "site/src/views/caption.Say.estimated: estimated length": "durată estimată",
   "site/src/views/summary.Say.estimated: {count, plural, one {# announcement has} other {# announcements have}} no duration in the log. Those are estimated at 180 words a minute.": "{count, plural, one {# anunț nu are} few {# anunțuri nu au} other {# de anunțuri nu au}} durată în jurnal. Durata este estimată la 180 de cuvinte pe minut.",
   "site/src/views/caption.Say.put: Put {name} here": "Pune {name} aici",
+  "site/src/views/caption.Say.page: page “{name}”": "pagina „{name}”",
   "site/src/views/comparison.Say.title: From A to B": "De la A la B",
   "site/src/views/findings_list.Say.title: Where the time went": "Unde s-a dus timpul",
   "site/src/views/loader.Say.title: Load a session": "Încarcă o sesiune",
@@ -63,6 +64,7 @@
   "site/src/views/comparison.Say.no_route: The page's structure gives no way from A to B by keyboard.": "Structura paginii nu oferă niciun drum de la A la B cu tastatura.",
   "site/src/views/planner.Say.no_route: The page's structure gives no way between these by keyboard.": "Structura paginii nu oferă niciun drum între acestea cu tastatura.",
   "site/src/views/comparison.Say.estimate: The key count is exact. The time assumes that each announcement is heard to its end.": "Numărul de taste este exact. Timpul presupune că fiecare anunț este ascultat până la capăt.",
+  "site/src/views/comparison.Say.no_route_in_site: The site's structure gives no way from A to B by keyboard.": "Structura site-ului nu oferă niciun drum de la A la B cu tastatura.",
   "site/src/views/faults.Say.line: Line {number}: {fault}": "Linia {number}: {fault}",
   "site/src/views/faults.Say.no_rows: This needs a row of column names, and at least one row under it.": "Este nevoie de un rând cu numele coloanelor și de cel puțin un rând sub el.",
   "site/src/views/faults.Say.not_csv: The cells don't fit the columns. Look for a stray quote or separator.": "Celulele nu se potrivesc cu coloanele. Căutați ghilimele sau separatori în plus.",
@@ -145,11 +147,15 @@
   "site/src/views/planner.Say.to: To": "Până la",
   "site/src/views/planner.Say.no_match: No element has that name.": "Niciun element nu are acest nume.",
   "site/src/views/planner.Say.structure: The page's structure": "Structura paginii",
+  "site/src/views/planner.Say.no_route_in_site: The site's structure gives no way between these by keyboard.": "Structura site-ului nu oferă niciun drum între acestea cu tastatura.",
+  "site/src/views/planner.Say.site_structure: The site's structure": "Structura site-ului",
+  "site/src/views/planner.Say.site_hint: Type a name above, or choose where to go in the site's structure.": "Scrieți un nume mai sus sau alegeți destinația din structura site-ului.",
   "site/src/views/plot.Say.label: Timeline. Plus and minus zoom, and the arrows move along it.": "Cronologie. Plus și minus schimbă scara, iar săgețile o deplasează.",
   "site/src/views/plot.Say.findings: Findings": "Constatări",
   "site/src/views/plot.Say.speech: Keys and speech": "Taste și vorbire",
   "site/src/views/transcript.Say.speech: Speech": "Vorbire",
   "site/src/views/route_steps.Say.leaves_field: leaves the field": "iese din câmp",
+  "site/src/views/route_steps.Say.opens: opens": "deschide",
   "site/src/views/stage.Say.axis: Time axis": "Axa timpului",
   "site/src/views/stage.Say.clock: With pauses": "Cu pauze",
   "site/src/views/stage.Say.zoom_in: Zoom in": "Mărește",
@@ -170,6 +176,7 @@
   "site/src/views/transcript.Say.element: Element": "Element",
   "site/src/views/transcript.Say.heard: Heard": "Auzit",
   "site/src/views/transcript.Say.show: Show step {step} on the timeline": "Arată pasul {step} pe cronologie",
+  "site/src/views/transcript.Say.page: Page": "Pagină",
   "site/src/views/page_table.Say.title: By page": "Pe pagini",
   "site/src/views/page_table.Say.page: Page": "Pagină",
   "site/src/views/page_table.Say.visits: Visits": "Vizite",

@@ -240,6 +240,16 @@ pub fn Audit.longest_walk(self) -> Stretch {
   longest
 }
 
+// The pages that a stretch's steps are on, in order. Only a repeated block can have several.
+pub fn Audit.pages_in(self, stretch: Stretch) -> List<Text> {
+  var pages = List<Text>()
+  for at in stretch.from + 1..=stretch.to {
+    if not pages.has(@session.page_at(at)) { pages.push(@session.page_at(at)) }
+  }
+
+  pages
+}
+
 // One key, pressed some times in a row. No key means that the page acted by itself.
 pub data Run { key: Key?, count: Int }
 

@@ -7,6 +7,7 @@ import ../state/player
 import ../state/study
 import ../state/timeline
 import ./format { time_text }
+import ./route_steps { PageName }
 import ./speech_lane { Speech }
 
 table Say                           | text: Literal? {
@@ -15,6 +16,7 @@ table Say                           | text: Literal? {
   stop                              | `Stop`
   silence                           | `Nothing was spoken.`
   position(number: Int, count: Int) | `Step {number} of {count}`
+  page(name: Text)                  | `page “{name}”`
   in_full(time: Text)               | `heard in full, {time}`
   cut_off(heard: Text, whole: Text) | `cut off after {heard} of {whole}`
   estimated                         | `estimated length`
@@ -60,6 +62,9 @@ view Playing(cue: Cue, edit has_focus: Bool) {
       if cue.key is some(key) { <kbd>{key.label()}</kbd>" " }
       {cue.speech}
     </p>
+    if study.has_pages {
+      <PageName page={study.audit.session.atlas.site[cue.place].page}/>
+    }
     <button on.click={player.stop()} on.focus={@has_focus = true} on.blur={@has_focus = false}>
       <Icon name={icons.square}/>{say(:stop)}
     </button>
@@ -111,10 +116,9 @@ view Picked() {
 fn facts(at: Size) -> List<Text> {
   session = study.audit.session
   (step, heard_ms) = (session.steps[at], study.audit.heard_ms[at])
-  var found: List<Text> = [
-    say(:position(at + 1, session.steps.size)),
-    session.element_at(at).label(),
-  ]
+  var found: List<Text> = [say(:position(at + 1, session.steps.size))]
+  if study.has_pages { found.push(say(:page(session.page_at(at)))) }
+  found.push(session.element_at(at).label())
   if heard_ms < step.length_ms {
     found.push(say(:cut_off(time_text(heard_ms), time_text(step.length_ms))))
   } else if heard_ms > 0 {

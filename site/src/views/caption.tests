@@ -1,4 +1,5 @@
 import test_tabs { css, open_tab }
+import ./helpers { open_town }
 
 with test_tabs
 
@@ -49,4 +50,14 @@ test "at the first step and the last, the focus moves to the button that still w
   tab.click("Show step 109 on the timeline")
   tab.press_in("Next step", "enter")
   expect tab.is_focused("Previous step")
+}
+
+test "the caption names the page, whether a step is picked or playing" {
+  tab = open_town(":Front/tax Enter:Taxes/logo")
+  tab.click("Next step")
+  expect tab.texts(css(".caption .note"))
+    == ["Step 2 of 2 · page “Taxes” · Town hall · heard in full, 0.5 s"]
+  tab.click("Put B here")
+  tab.click("Listen to the way taken")
+  expect tab.texts(css(".caption .page-name")) == ["Taxes"]
 }

@@ -6,7 +6,7 @@ import ../state/cursors
 import ../state/player { Way }
 import ../state/study
 import ./format { keys_text, time_text }
-import ./route_steps { ElementName, RouteSteps }
+import ./route_steps { ElementName, PageName, RouteSteps }
 
 table Say                | text: Literal? {
   title                  | `From A to B`
@@ -24,6 +24,7 @@ table Say                | text: Literal? {
   fewer_keys             | `The way taken has fewer keys because the listener did something that routes leave out.`
   same_element           | `Both cursors are on the same element.`
   no_route               | `The page's structure gives no way from A to B by keyboard.`
+  no_route_in_site       | `The site's structure gives no way from A to B by keyboard.`
   estimate               | `The key count is exact. The time assumes that each announcement is heard to its end.`
 }
 
@@ -48,6 +49,7 @@ view End(name: Str, step: Size) {
   <p>
     <b class="flag">{name}</b>" "
     <span>
+      if study.has_pages { <PageName page={study.audit.session.page_at(step)}/>" " }
       <ElementName element={study.audit.session.element_at(step)}/>
       <small class="muted">" · {say(:step(step + 1))}"</small>
     </span>
@@ -117,7 +119,9 @@ view Shortest() {
       </p>
     } else {
       <h3>{say(:shortest)}</h3>
-      <p>{say(:no_route)}</p>
+      <p>
+        {say(if study.has_pages { :no_route_in_site } else { :no_route })}
+      </p>
     }
   </div>
 }

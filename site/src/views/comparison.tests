@@ -1,6 +1,6 @@
 import test_tabs { BrowserTab, css, open_tab }
 import ../rules/fixtures { form_sheet, log_sheet }
-import ./helpers { load }
+import ./helpers { load, open_town }
 
 with test_tabs
 
@@ -87,4 +87,12 @@ test "so is one that beats it by the mouse" {
 
 test "Ctrl+Home doesn't beat the shortest way, and isn't said to be left out of it" {
   expect compare(":legal Ctrl+Home:yes") == ["1 key", "1 key"]
+}
+
+test "each cursor names its page" {
+  tab = open_town(":Form/send :Done/logo")
+  tab.type("Cursor B", "2")
+  expect tab.texts(css(".ends p"))
+    == ["A Form Send button · step 1", "B Done Town hall link · step 2"]
+  expect tab.is_visible("The site's structure gives no way from A to B by keyboard.")
 }

@@ -8,6 +8,7 @@ import ../state/cursors
 import ../state/study
 import ../state/timeline
 import ./format { keys_text, time_text }
+import ./route_steps { PageName }
 
 const most_attempts_named = 6
 
@@ -59,7 +60,12 @@ view Entry(finding: Finding) {
     aria-current={cursors.stretch == finding.stretch()}
     on.click={show(finding)}
   >
-    <span class="name"><MarkName mark={finding.mark()}/></span>
+    <span class="name">
+      <MarkName mark={finding.mark()}/>
+      if study.has_pages {
+        for page in study.audit.pages_in(finding.stretch()) { " "<PageName page={page}/> }
+      }
+    </span>
     <span class="cost">"{keys_text(@cost.keys)} · {time_text(@cost.heard_ms)}"</span>
     <span class="evidence">{sentences(finding).map(sentence => say(sentence)).join(" ")}</span>
   </button>

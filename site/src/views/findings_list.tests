@@ -1,6 +1,6 @@
 import test_tabs { BrowserTab, css, open_tab }
-import ../rules/fixtures { form_sheet, log_sheet, town_sheet }
-import ./helpers { load, restore }
+import ../rules/fixtures { form_sheet, log_sheet, paying_a_tax }
+import ./helpers { load, open_town }
 
 with test_tabs
 
@@ -92,12 +92,6 @@ test "a return that's never made good says so" {
     == ["1", "The listener lost their place at “c”, at step 2. They never got that far again."]
 }
 
-fn open_town(line: Str) -> BrowserTab {
-  tab = open_tab("/")
-  restore(tab, town_sheet, log_sheet(line))
-  tab
-}
-
 test "a return says so if the listener left the page first, and costs only its own step" {
   tab = open_town(":Taxes/logo Tab:news Tab:tax :logo Click:Form/send Click:Taxes/legal")
   expect tab.texts(css(".finding .cost, .finding .evidence")) == [
@@ -111,4 +105,16 @@ test "an Enter that opens a page a moment later is how the listener left" {
   expect tab.texts(css(".finding.mark-focus_loop .evidence")) == [
     "The focus came back round to “Taxes”. The log shows only one failed attempt to leave, so it isn't called a trap. The listener left with Enter.",
   ]
+}
+
+test "a finding names the page that it's on, and not the one that it was reached from" {
+  tab = open_town(paying_a_tax)
+  expect tab.texts(css(".finding .name > span, .finding .page-name")) == ["Repeated block", "Taxes"]
+  tab.click(css(".finding"))
+  expect (tab.value("Cursor A"), tab.value("Cursor B")) == ("3", "6")
+}
+
+test "a block that runs on across pages names each of them" {
+  tab = open_town(":Front/logo Tab:tax Enter:Taxes/pay Click:Front/logo Tab:tax Enter:Taxes/pay")
+  expect tab.texts(css(".finding .page-name")) == ["Front", "Taxes"]
 }

@@ -1,5 +1,6 @@
 import json
-import test_tabs { BrowserTab, role }
+import test_tabs { BrowserTab, open_tab, role }
+import ../rules/fixtures { log_sheet, town_sheet }
 import ../sheets/source { Source }
 
 pub fn load(tab: BrowserTab, page: Str, log: Str) {
@@ -13,4 +14,10 @@ pub fn load(tab: BrowserTab, page: Str, log: Str) {
 pub fn restore(tab: BrowserTab, page: Str, log: Str) {
   tab.store(:local, "session", json.encode(Source { page, log }))
   tab.reload()
+}
+
+pub fn open_town(line: Str) -> BrowserTab {
+  tab = open_tab("/")
+  restore(tab, town_sheet, log_sheet(line))
+  tab
 }

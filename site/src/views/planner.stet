@@ -7,7 +7,7 @@ import widgets/combobox
 import ../rules/structure { Element }
 import ../state/study
 import ./format { keys_text, time_text }
-import ./route_steps { ElementName, RouteSteps, role_text }
+import ./route_steps { ElementName, PageName, RouteSteps, role_text }
 
 const most_suggestions = 100
 
@@ -20,6 +20,9 @@ table Say           | text: Literal? {
   no_route          | `The page's structure gives no way between these by keyboard.`
   structure         | `The page's structure`
   hint              | `Type a name above, or choose where to go in the page's structure.`
+  no_route_in_site  | `The site's structure gives no way between these by keyboard.`
+  site_structure    | `The site's structure`
+  site_hint         | `Type a name above, or choose where to go in the site's structure.`
 }
 
 Say is translated
@@ -44,10 +47,14 @@ pub view Planner() {
         </p>
         <RouteSteps route={route}/>
       } else {
-        <p>{say(:no_route)}</p>
+        <p>
+          {say(if study.has_pages { :no_route_in_site } else { :no_route })}
+        </p>
       }
     </div>
-    <p class="note screen-only">{say(:hint)}</p>
+    <p class="note screen-only">
+      {say(if study.has_pages { :site_hint } else { :hint })}
+    </p>
     <Structure place={edit @to}/>
   </section>
 }
@@ -64,7 +71,7 @@ view Picker(label: Str, edit place: Size) {
   <label>
     {label}
     <combobox.Combobox
-      text={@typed else @elements[@place].label()}
+      text={@typed else full_name(@elements[@place])}
       options={places_matching(@typed else "")}
       mode={:auto_highlight}
       no_options={say(:no_match)}
@@ -74,6 +81,7 @@ view Picker(label: Str, edit place: Size) {
       on.blur={@typed = none}
     >
       view row(option) {
+        if study.has_pages { <PageName page={@elements[option].page}/>" " }
         <ElementName element={@elements[option]}/>" "
         <small class="muted">"#{@elements[option].id}"</small>
       }
@@ -81,10 +89,21 @@ view Picker(label: Str, edit place: Size) {
   </label>
 }
 
+fn full_name(element: Element) -> Text {
+  if study.has_pages { "{element.label()} · {element.page}" } else { element.label() }
+}
+
+// A page's name after an element's picks one copy of a menu out of many.
 fn places_matching(query: Str) -> List<Size> {
+  by_name = first_matches(query, element => "{element.name} {element.id}")
+  if not by_name.is_empty() or not study.has_pages { return by_name }
+  first_matches(query.replace(" ·", ""), element => "{element.label()} {element.page}")
+}
+
+fn first_matches(query: Str, text_of: fn(Element) -> Text) -> List<Size> {
   var places = List<Size>()
   for place, element in @elements {
-    if text_search.contains("{element.name} {element.id}", query) { places.push(place) }
+    if text_search.contains(text_of(element), query) { places.push(place) }
     if places.size == most_suggestions { break }
   }
 
@@ -94,23 +113,38 @@ fn places_matching(query: Str) -> List<Size> {
 view Structure(edit place: Size) {
   // The tree scrolls the window to its selection, so it only shows one that was made in it.
   var clicked = ""
-  live selected = if @clicked == @elements[@place].id { some(@clicked) } else { none }
+  live selected = if @clicked == "{@place}" { some(@clicked) } else { none }
   live outline = outline_of(@elements)
   live tree =
     tree_view.tree(@outline, selected: @selected, selects_branches: true, on.select: select(value))
 
   fn select(id: Str) {
+    @place = id.to_int() else return
     @clicked = id
-    @place = @elements.find_where(element => element.id == id) else return
   }
 
-  <tree_view.Rows class="structure screen-only" tree={@tree} label={say(:structure)}/>
+  <tree_view.Rows
+    class="structure screen-only"
+    tree={@tree}
+    label={say(if study.has_pages { :site_structure } else { :structure })}
+  />
 }
 
+data Branch { item: trees.Item, parent: Text? }
+
+// Ids repeat from page to page, so the tree knows an element by its place.
 fn outline_of(site: [Element]) -> trees.Tree {
-  trees.from_records(
-    site,
-    element => trees.Item { id: element.id, label: element.label(), detail: role_text(element) },
-    element => element.parent.map(parent => copy site[parent].id),
-  )
+  var branches = List<Branch>()
+  for place, element in site {
+    page = if study.has_pages { some("page {element.page}") } else { none }
+    if page is some(id) and (place == 0 or site[place - 1].page != element.page) {
+      branches.push(Branch { item: trees.Item { id, label: element.page }, parent: none })
+    }
+
+    item = trees.Item { id: "{place}", label: element.label(), detail: role_text(element) }
+    parent = if element.parent is some(container) { some("{container}") } else { page }
+    branches.push(Branch { item, parent })
+  }
+
+  trees.from_records(branches, branch => branch.item, branch => branch.parent)
 }

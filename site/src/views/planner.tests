@@ -1,6 +1,6 @@
 import test_tabs { css, open_tab }
-import ../rules/fixtures { form_sheet, log_sheet }
-import ./helpers { load }
+import ../rules/fixtures { form_sheet, log_sheet, paying_a_tax }
+import ./helpers { load, open_town }
 
 with test_tabs
 
@@ -44,4 +44,33 @@ test "leaving a field is a step of its own, for any two controls and for the cur
     expect tab.texts(css("{panel} li")) == ["Esc Name textbox leaves the field", "↓ Hint text"]
     expect tab.texts(css("{panel} .cost")) == ["2 keys · about 0.5 s"]
   }
+}
+
+test "copies of an element are told apart by their pages, and can be searched for by them" {
+  tab = open_town(paying_a_tax)
+  tab.type("To", "Legal")
+  expect tab.texts(css("[role=option]"))
+    == ["Front Legal link #legal", "Taxes Legal link #legal", "Form Legal link #legal"]
+  tab.type("To", "legal form")
+  tab.press("enter")
+  expect (tab.value("From"), tab.value("To")) == ("Town hall · Front", "Legal · Form")
+}
+
+test "a route names each page as it enters it" {
+  tab = open_town(":Front/logo Click:Form/send")
+  tab.type("Cursor B", "2")
+  for panel in [".planner .answer", ".way.shortest"] {
+    expect tab.texts(css("{panel} .cost b")) == ["7 keys"]
+    expect tab.texts(css("{panel} .page-name")) == ["Taxes", "Form"]
+    expect tab.texts(css("{panel} li"))[2] == "Enter opens Taxes Town hall link"
+  }
+}
+
+test "the structure has a branch for each page, and chooses that page's copy" {
+  tab = open_town(paying_a_tax)
+  expect tab.texts(css("[role=treeitem]")) == ["Front", "Taxes", "Form", "Done"]
+  tab.click(css("[role=treeitem]", text: "Done"))
+  tab.click(css("[role=treeitem]", text: "Town hall link"))
+  expect tab.value("To") == "Town hall · Done"
+  expect tab.is_visible("The site's structure gives no way between these by keyboard.")
 }

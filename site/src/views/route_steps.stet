@@ -6,6 +6,7 @@ import ../state/study
 
 table Say      | text: Literal? {
   leaves_field | `leaves the field`
+  opens        | `opens`
 }
 
 Say is translated
@@ -15,8 +16,13 @@ pub view RouteSteps(route: Route) {
   <ol class="route-steps">
     for at, hop in route.hops key at {
       element = study.audit.session.atlas.site.get(hop.to.place) else continue
+      has_arrived = study.audit.session.atlas.site.get(hop.from.place)?.page != element.page
       <li>
-        <kbd>{Key.move(hop.move).label()}</kbd>" "<ElementName element={element}/>
+        <kbd>{Key.move(hop.move).label()}</kbd>" "
+        if has_arrived {
+          <i>{say(:opens)}</i>" "<PageName page={element.page}/>" "
+        }
+        <ElementName element={element}/>
         if hop.leaves_field() { " "<i>{say(:leaves_field)}</i> }
       </li>
     }
@@ -25,6 +31,10 @@ pub view RouteSteps(route: Route) {
 
 pub view ElementName(element: Element) {
   <span>{element.label()}" "<small class="muted">{role_text(element)}</small></span>
+}
+
+pub view PageName(page: Str) {
+  <b class="page-name">{page}</b>
 }
 
 pub fn role_text(element: Element) -> Text {

@@ -13,6 +13,7 @@ table Say         | text: Literal? {
   search          | `Search the transcript`
   number          | `Step`
   pressed         | `Key`
+  page            | `Page`
   element         | `Element`
   speech          | `Speech`
   heard           | `Heard`
@@ -21,7 +22,7 @@ table Say         | text: Literal? {
 
 Say is translated
 
-data Line { number: Int, pressed: Text, element: Text, speech: Text, heard_ms: Int }
+data Line { number: Int, pressed: Text, page: Text, element: Text, speech: Text, heard_ms: Int }
 Line is fields.Fields
 
 fn line_at(at: Size) -> Line {
@@ -29,6 +30,7 @@ fn line_at(at: Size) -> Line {
   Line {
     number: at + 1,
     pressed: step.key?.label() else "",
+    page: study.audit.session.page_at(at),
     element: study.audit.session.element_at(at).id,
     speech: step.speech,
     heard_ms: study.audit.heard_ms[at],
@@ -40,6 +42,7 @@ pub view Transcript() {
   live columns = [
     data_table.column("number", say(:number), width: 84, searchable: false),
     data_table.column("pressed", say(:pressed), sortable: false, width: 130),
+    data_table.column("page", say(:page), hidden: not study.has_pages, width: 120),
     data_table.column("element", say(:element), width: 120),
     data_table.column("speech", say(:speech), sortable: false),
     data_table.column("heard_ms", say(:heard), width: 92, numeric: true, searchable: false),
