@@ -112,6 +112,7 @@
   "site/src/views/legend.Say.repeated: Heard before": "Deja auzită",
   "site/src/views/summary.Say.repeated: Heard again": "Auzit din nou",
   "site/src/views/legend.Say.hint: Drag A or B. Click to read. Double-click, pinch or Ctrl+scroll to zoom.": "Trageți A sau B. Clic pentru text. Măriți cu dublu clic, două degete sau Ctrl+rotiță.",
+  "site/src/views/legend.Say.page_change: Change of page": "Schimbare de pagină",
   "site/src/views/planner.Say.hint: Type a name above, or choose where to go in the page's structure.": "Scrieți un nume mai sus sau alegeți destinația din structura paginii.",
   "site/src/views/loader.Say.choose: Choose files": "Alege fișierele",
   "site/src/views/loader.Say.drop: Drop the two CSV files here, or paste cells from a spreadsheet below. They stay in this browser.": "Trageți aici cele două fișiere CSV sau lipiți mai jos celule dintr-o foaie de calcul. Datele rămân în acest browser.",
@@ -161,6 +162,7 @@
   "site/src/views/stage.Say.zoom_in: Zoom in": "Mărește",
   "site/src/views/stage.Say.zoom_out: Zoom out": "Micșorează",
   "site/src/views/stage.Say.whole: Whole task": "Toată sarcina",
+  "site/src/views/stage.Say.site_title: The journey through the site": "Drumul prin site",
   "site/src/views/summary.Say.headline: By ear, this task took <b>{time}</b> of listening and <b>{keys}</b>.": "După ureche, sarcina a cerut <b>{time}</b> de ascultare și <b>{keys}</b>.",
   "site/src/views/summary.Say.share: {percent} of all listening": "{percent} din toată ascultarea",
   "site/src/views/summary.Say.loops: Focus loops": "Bucle de focus",

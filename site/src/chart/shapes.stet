@@ -1,7 +1,7 @@
 // The timeline's drawings, as SVG paths in a box of 100 by 100. One path holds any number of steps,
 // which keeps a long session light.
 import ../rules/audit { Audit, Route }
-import ../rules/structure { Element }
+import ../rules/structure { Element, Page }
 import ./layout { Layout, Span }
 import ./viewport { Viewport }
 
@@ -12,20 +12,28 @@ pub fn steps_in_view(layout: Layout, viewport: Viewport) -> List<Size> {
   List.filled_by(end - first, at => Size(first + at))
 }
 
-// How far down the page an element is, as a percentage.
+// How far down the drawing an element is, as a percentage. Each page gets the same height, so that
+// a short one has room for its label.
 pub fn depth(audit: Audit, place: Size) -> F64 {
-  (F64(place) + 0.5) * 100.0 / F64(audit.session.atlas.site.size)
+  number = audit.pages.partition_point(later => later.first <= place) - 1
+  (page, height) = (audit.pages[number], 100.0 / F64(audit.pages.size))
+  F64(number) * height + (F64(place - page.first) + 0.5) * height / F64(page.count)
 }
 
 fn x_at(viewport: Viewport, ms: Int) -> Text { viewport.percent(ms).to_fixed(2) }
 
-// The listener's way through the page: level while an element is spoken, and upright for a move.
+// The listener's way through the site: level while an element is spoken, upright for a move, and
+// broken at a change of page.
 pub fn journey(audit: Audit, layout: Layout, viewport: Viewport, steps: [Size]) -> Text {
   var path = ""
   for step in steps {
     span = layout.spans[step]
     (x, y) = (x_at(viewport, span.start), depth(audit, audit.session.steps[step].place).to_fixed(2))
-    path.add(if path.is_empty() { "M{x} {y}" } else { "H{x}V{y}" })
+    if path.is_empty() {
+      path.add("M{x} {y}")
+    } else {
+      path.add(if audit.session.changes_page(step) { "H{x}M{x} {y}" } else { "H{x}V{y}" })
+    }
   }
 
   if steps.last() is some(last) { path.add("H{x_at(viewport, layout.spans[last].end)}") }
@@ -52,6 +60,12 @@ pub fn leap(audit: Audit, layout: Layout, viewport: Viewport, step: Size) -> Tex
   "M{x_at(viewport, layout.spans[step].start)} {from.to_fixed(2)}V{to.to_fixed(2)}"
 }
 
+// The moves that the journey leaves out.
+pub fn changes_of_page(audit: Audit, layout: Layout, viewport: Viewport, steps: [Size]) -> Text {
+  changes = steps.filter(step => audit.session.changes_page(step))
+  changes.map(step => leap(audit, layout, viewport, step)).join("")
+}
+
 // A bar for the first part of each step's speech, with a hairline before the next.
 pub fn bars(layout: Layout, viewport: Viewport, lengths_ms: [Size]) -> Text {
   var path = ""
@@ -66,8 +80,13 @@ pub fn bars(layout: Layout, viewport: Viewport, lengths_ms: [Size]) -> Text {
   path
 }
 
-// A part of the page, with its top and its height as percentages.
+// A page or a part of one, with its top and its height as percentages.
 pub data Band { name: Text, top: F64, height: F64 }
+
+pub fn page_bands(pages: [Page]) -> List<Band> {
+  height = 100.0 / F64(pages.size)
+  List.filled_by(pages.size, at => Band { name: pages[at].name, top: F64(at) * height, height })
+}
 
 // A band for each outermost landmark or dialog, and a nameless one for whatever lies between them.
 pub fn bands(site: [Element]) -> List<Band> {

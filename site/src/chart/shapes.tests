@@ -25,3 +25,15 @@ test "a landmark inside another shares its band" {
   expect bands(small_audit().session.atlas.site)
     == [Band { name: "menu", top: 0.0, height: 75.0 }, Band { name: "", top: 75.0, height: 25.0 }]
 }
+
+test "each page has the same height, and the journey breaks where it changes page" {
+  page = "page,id,role\nA,a,link\nB,a,link\n,b,link"
+  log = "time,key,page,element,speech,duration\n0,,B,b,one,1\n1,,,a,two,1\n2,Enter,A,a,three,2"
+  audit = Source { page, log }.audit()
+  (layout, whole) = (Layout(audit, :listening), Viewport.whole(4000))
+  expect journey(audit, layout, whole, [0, 1, 2])
+    == "M0.00 87.50H25.00V62.50H50.00M50.00 25.00H100.00"
+  expect changes_of_page(audit, layout, whole, [0, 1, 2]) == "M50.00 62.50V25.00"
+  expect page_bands(audit.pages)
+    == [Band { name: "A", top: 0.0, height: 50.0 }, Band { name: "B", top: 50.0, height: 50.0 }]
+}

@@ -6,7 +6,7 @@ import ./listening
 import ./repeats
 import ./route { is_route }
 import ./session { Session }
-import ./structure { Element }
+import ./structure { Element, Page, pages_of }
 
 data Announcement { speech: Text, length_ms: Int }
 
@@ -15,6 +15,7 @@ pub type Audit {
   pub readonly heard_ms: List<Size>,     // For each step.
   pub readonly repeated_ms: List<Size>,  // For each step.
   pub readonly findings: List<Finding>,
+  pub readonly pages: List<Page>,
   announcements: List<Announcement>,  // For each element.
 }
   claim @heard_ms.size == @session.steps.size
@@ -33,7 +34,8 @@ pub fn Audit.new(take session: Session) -> Audit {
   repeated_ms = repeats.repeated_ms(session.steps, heard_ms)
   findings = find_all(session, heard_ms)
   announcements = announcements_of(session)
-  Audit { session, heard_ms, repeated_ms, findings, announcements }
+  pages = pages_of(session.atlas.site)
+  Audit { session, heard_ms, repeated_ms, findings, pages, announcements }
 }
 
 // An element sounds as it did when the listener first traveled to it. If they never did, its name

@@ -27,3 +27,19 @@ pub fn Element.layer(self) -> Layer { Layer { page: @page, dialog: @dialog } }
 pub fn Element.label(self) -> Str {
   if @name.is_empty() { @id } else { @name }
 }
+
+// A page's elements come together, from the place `first` on.
+pub data Page { name: Text, first: Size, count: Size }
+
+pub fn pages_of(site: [Element]) -> List<Page> {
+  var pages = List<Page>()
+  for place, element in site {
+    if place == 0 or element.page != site[place - 1].page {
+      pages.push(Page { name: element.page, first: place, count: 0 })
+    }
+
+    pages[pages.size - 1].count += 1
+  }
+
+  pages
+}

@@ -14,10 +14,7 @@ pub live origin = @open.origin
 pub live audit = @open.audit
 pub live unused = @open.unused
 pub live own_source = @saved.value
-
-// A page's rows come together, so the two ends of the site only share a page if it has just one.
-pub live has_pages =
-  @audit.session.atlas.site.first()?.page != @audit.session.atlas.site.last()?.page
+pub live has_pages = @audit.pages.size > 1
 
 fn sample_study(sample: Sample) -> Study {
   Study {

@@ -2,6 +2,7 @@
 .swatch { display: flex; align-items: center; gap: 0.4rem; }
 .swatch::before { content: ""; width: 1rem; height: 3px; }
 .way::before { background: var(--taken); }
+.new-page::before { height: 0; border-top: 2px dashed var(--taken); }
 .short-way::before { background: var(--shortest); }
 .first-time::before { height: 0.7rem; background: var(--new-speech); }
 .again::before { height: 0.7rem; background: var(--old-speech); }

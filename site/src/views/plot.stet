@@ -23,7 +23,11 @@ table Say  | text: Literal? {
 
 Say is translated
 
-live bands = shapes.bands(study.audit.session.atlas.site)
+live bands = if study.has_pages {
+  shapes.page_bands(study.audit.pages)
+} else {
+  shapes.bands(study.audit.session.atlas.site)
+}
 
 // A cursor that's being dragged.
 data Grip { other_step: Size, before: Stretch }
@@ -52,7 +56,7 @@ pub view Plot() {
     if @grip.take() is some(held) { cursors.put(held.before.from, held.before.to) }
   }
 
-  <div class="plot">
+  <div class="plot" class.has-pages={study.has_pages} style.--pages="{study.audit.pages.size}">
     <Gutter/>
     <div
       class="lanes"
@@ -119,12 +123,22 @@ view PageMap() {
         class="journey"
         d={shapes.journey(study.audit, timeline.layout, timeline.viewport, timeline.steps_in_view)}
       />
+      if study.has_pages { <PageChanges/> }
       <FindingLines/>
       <ShortCut/>
     </svg>
     <FailedExits/>
     <Listener/>
   </div>
+}
+
+view PageChanges() {
+  <path
+    class="page-change"
+    d={shapes.changes_of_page(
+      study.audit, timeline.layout, timeline.viewport, timeline.steps_in_view,
+    )}
+  />
 }
 
 view Listener() {

@@ -1,6 +1,6 @@
 import test_tabs { css, open_tab }
 import ../rules/fixtures { form_sheet, log_sheet }
-import ./helpers { load }
+import ./helpers { load, open_town, restore }
 
 with test_tabs
 
@@ -33,4 +33,23 @@ test "a banner's trap isn't drawn under its sudden returns" {
   trap = tab.bounding_box(css(".ribbon.mark-trap"))
   others = tab.bounding_boxes(css(".ribbon:not(.mark-trap)"))
   expect others.size == 3 and not others.any(other => other.overlaps(trap))
+}
+
+test "each page has a labelled band, and a change of page isn't drawn as a throw" {
+  tab = open_town(":Form/send :logo :Front/logo :logo")
+  expect tab.texts(css(".gutter .band span")) == ["Front", "Taxes", "Form", "Done"]
+  expect tab.attribute(css(".line.mark-sudden_return"), "d") == "M25.00 68.75V52.08"
+  expect tab.attribute(css(".page-change"), "d") == "M50.00 52.08V2.50"
+  expect tab.is_visible("Change of page")
+  tab.click("Before repairs")
+  expect not tab.is_visible("Change of page") and tab.count(css(".page-change")) == 0
+}
+
+test "the timeline grows to keep every page's label in sight" {
+  tab = open_tab("/")
+  names = List.filled_by(40, number => "p{number}")
+  site = "page;id;role\n{names.map(name => "{name};a;link").join("\n")}"
+  restore(tab, site, log_sheet(":a"))
+  labels = tab.bounding_boxes(css(".gutter .band span"))
+  expect labels.size == 40 and labels.all(label => label.height >= 12.0)
 }

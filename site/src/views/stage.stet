@@ -1,19 +1,21 @@
 // The timeline's panel, and its toolbar.
 import icons { Icon }
 import messages
+import ../state/study
 import ../state/timeline
 import ./caption { Caption }
 import ./legend { Legend }
 import ./plot { Plot }
 
-table Say   | text: Literal? {
-  title     | `The journey down the page`
-  axis      | `Time axis`
-  listening | `Listening time`
-  clock     | `With pauses`
-  zoom_in   | `Zoom in`
-  zoom_out  | `Zoom out`
-  whole     | `Whole task`
+table Say    | text: Literal? {
+  title      | `The journey down the page`
+  site_title | `The journey through the site`
+  axis       | `Time axis`
+  listening  | `Listening time`
+  clock      | `With pauses`
+  zoom_in    | `Zoom in`
+  zoom_out   | `Zoom out`
+  whole      | `Whole task`
 }
 
 Say is translated
@@ -21,7 +23,9 @@ Say is translated
 pub view Stage() {
   <section id="stage" class="stage dark">
     <header>
-      <h2>{say(:title)}</h2>
+      <h2>
+        {say(if study.has_pages { :site_title } else { :title })}
+      </h2>
       <div class="segmented screen-only" role="group" aria-label={say(:axis)}>
         <button aria-pressed={timeline.axis == :listening} on.click={timeline.set_axis(:listening)}>
           {say(:listening)}
