@@ -137,6 +137,7 @@
   "site/src/views/masthead.Say.own: Yours": "A mea",
   "site/src/views/masthead.Say.load: Load a session": "Încarcă o sesiune",
   "site/src/views/masthead.Say.print: Print": "Tipărește",
+  "site/src/views/masthead.Say.pages: Three pages": "Trei pagini",
   "site/src/views/method.Say.listening: Listening time": "Timp de ascultare",
   "site/src/views/method.Say.listening_rule: Speech counts until it ends, or until a key, new speech or a logged stop interrupts it. Pauses don't count. Words count as heard again only as far as they were heard before.": "Vorbirea se numără până se termină sau până o întrerupe o tastă, un anunț nou ori o oprire din jurnal. Pauzele nu se numără. Cuvintele sunt socotite repetate doar atât cât au mai fost auzite.",
   "site/src/views/method.Say.route: The shortest way": "Cel mai scurt drum",
@@ -172,6 +173,7 @@
   "site/src/views/summary.Say.unused_in_page: The element order has {count, plural, one {a column that wasn't} other {columns that weren't}} used: {names}.": "Ordinea elementelor are {count, plural, one {o coloană care nu a fost folosită} few {coloane care nu au fost folosite} other {coloane care nu au fost folosite}}: {names}.",
   "site/src/views/summary.Say.unused_in_log: The session log has {count, plural, one {a column that wasn't} other {columns that weren't}} used: {names}.": "Jurnalul sesiunii are {count, plural, one {o coloană care nu a fost folosită} few {coloane care nu au fost folosite} other {coloane care nu au fost folosite}}: {names}.",
   "site/src/views/summary.Say.quoted: “{name}”": "„{name}”",
+  "site/src/views/summary.Say.pages: Invented sample · Paying a local tax, across three pages": "Exemplu fictiv · Plata unui impozit local, pe trei pagini",
   "site/src/views/transcript.Say.search: Search the transcript": "Caută în transcriere",
   "site/src/views/transcript.Say.number: Step": "Pas",
   "site/src/views/transcript.Say.pressed: Key": "Tastă",

@@ -1,7 +1,7 @@
 // The samples' figures were worked out from their sheets by a separate script.
 import test_tabs { BrowserTab, css, open_tab, role, wait }
 import ./rules/fixtures { form_sheet, log_sheet }
-import ./views/helpers { load }
+import ./views/helpers { load, restore }
 
 with test_tabs
 
@@ -18,6 +18,18 @@ test "the repaired site still has a dialog's loop, but no trap" {
   expect tab.texts(css("h1")) == ["By ear, this task took 46.7 s of listening and 22 keys."]
   expect tab.texts(css(".figures .value")) == ["1.8 s", "1", "0", "1.0 s"]
   expect tab.is_visible("no traps")
+}
+
+test "the third sample crosses three pages" {
+  tab = open_tab("/")
+  tab.click("Three pages")
+  expect tab.texts(css("h1 b, .figures .value"))
+    == ["1 min 29 s", "37 keys", "40.3 s", "0", "1", "0.0 s"]
+  expect tab.texts(css(".by-page td")).chunks(5).map(cells => cells.join(" | ")) == [
+    "Acasă | 1 | 6 | 16.3 s | 0.0 s",
+    "Taxe și impozite | 1 | 10 | 23.9 s | 12.4 s",
+    "Plata online | 1 | 21 | 49.0 s | 27.9 s",
+  ]
 }
 
 test "a printout has the findings and the method, and none of the controls" {
@@ -45,6 +57,14 @@ test "the page opens at its top, and stays there when the session changes" {
 
 test "the page fits a phone" {
   tab = open_tab("/")
+  tab.resize(360, 800)
+  expect not tab.overflows_horizontally(css("html"))
+}
+
+test "so does a site of several pages, with a button for every session" {
+  tab = open_tab("/")
+  restore(tab, form_sheet, log_sheet(":home"))
+  tab.click("Three pages")
   tab.resize(360, 800)
   expect not tab.overflows_horizontally(css("html"))
 }

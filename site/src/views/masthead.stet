@@ -10,6 +10,7 @@ table Say  | text: Literal? {
   sessions | `Session`
   before   | `Before repairs`
   after    | `After repairs`
+  pages    | `Three pages`
   own      | `Yours`
   load     | `Load a session`
   print    | `Print`
@@ -38,6 +39,9 @@ pub view Masthead() {
       </button>
       <button aria-pressed={study.origin == :sample(:after)} on.click={opening.open_sample(:after)}>
         {say(:after)}
+      </button>
+      <button aria-pressed={study.origin == :sample(:pages)} on.click={opening.open_sample(:pages)}>
+        {say(:pages)}
       </button>
       if not study.own_source.log.is_empty() {
         <button aria-pressed={study.origin is :own(_)} on.click={reopen_own()}>{say(:own)}</button>

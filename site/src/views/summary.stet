@@ -8,6 +8,7 @@ import ./format { keys_text, time_text }
 table Say                                 | text: Literal? {
   before                                  | `Invented sample · Paying a local tax, before repairs`
   after                                   | `Invented sample · Paying a local tax, after repairs`
+  pages                                   | `Invented sample · Paying a local tax, across three pages`
   headline(time: Text, keys: Text)        | `By ear, this task took <b>{time}</b> of listening and <b>{keys}</b>.`
   repeated                                | `Heard again`
   share(percent: Text)                    | `{percent} of all listening`
@@ -80,6 +81,7 @@ fn title() -> Text {
   match study.origin {
     :sample(:before) => say(:before)
     :sample(:after) => say(:after)
+    :sample(:pages) => say(:pages)
     :own(name) => name
   }
 }
