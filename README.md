@@ -40,7 +40,7 @@ It's written in Stet, whose pages are experimental, and has been tried only in C
   one if there is one. With no voice, it plays as captions.
 - **Any two controls** finds a route between elements, whether or not the listener reached them.
 - **By page** shows when the site has several pages. The timeline then has a band for each, all of
-  one height, in place of the landmarks' bands, and a change of page is a dashed line.
+  one height, in place of the landmarks' bands, and a change of page is a dashed line to a square.
 - **Print** makes a report of what's showing.
 - **Load a session** takes two sheets, as UTF-8 CSV files or pasted cells. The last session is kept
   in the browser until it's forgotten, and sheets that haven't been measured until the tab is closed.

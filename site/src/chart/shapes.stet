@@ -60,10 +60,15 @@ pub fn leap(audit: Audit, layout: Layout, viewport: Viewport, step: Size) -> Tex
   "M{x_at(viewport, layout.spans[step].start)} {from.to_fixed(2)}V{to.to_fixed(2)}"
 }
 
-// The moves that the journey leaves out.
-pub fn changes_of_page(audit: Audit, layout: Layout, viewport: Viewport, steps: [Size]) -> Text {
-  changes = steps.filter(step => audit.session.changes_page(step))
-  changes.map(step => leap(audit, layout, viewport, step)).join("")
+// A point where each of the steps begins, which a line's cap can turn into a mark.
+pub fn points(audit: Audit, layout: Layout, viewport: Viewport, steps: [Size]) -> Text {
+  var path = ""
+  for step in steps {
+    y = depth(audit, audit.session.steps[step].place).to_fixed(2)
+    path.add("M{x_at(viewport, layout.spans[step].start)} {y}h0")
+  }
+
+  path
 }
 
 // A bar for the first part of each step's speech, with a hairline before the next.

@@ -33,7 +33,8 @@ test "each page has the same height, and the journey breaks where it changes pag
   (layout, whole) = (Layout(audit, :listening), Viewport.whole(4000))
   expect journey(audit, layout, whole, [0, 1, 2])
     == "M0.00 87.50H25.00V62.50H50.00M50.00 25.00H100.00"
-  expect changes_of_page(audit, layout, whole, [0, 1, 2]) == "M50.00 62.50V25.00"
+  expect leap(audit, layout, whole, 2) == "M50.00 62.50V25.00"
+  expect points(audit, layout, whole, [2]) == "M50.00 25.00h0"
   expect page_bands(audit.pages)
     == [Band { name: "A", top: 0.0, height: 50.0 }, Band { name: "B", top: 50.0, height: 50.0 }]
 }

@@ -32,7 +32,7 @@ pub view PageTable() {
 
   <section class="panel by-page">
     <h2>{say(:title)}</h2>
-    <data_table.Table table={@table} label={say(:title)} cards={false}>
+    <data_table.Table table={@table} label={say(:title)}>
       view cell(cost, field) {
         match field {
           "heard_ms" => "{time_text(cost.heard_ms)}"

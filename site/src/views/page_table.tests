@@ -1,6 +1,6 @@
 import test_tabs { BrowserTab, css, open_tab }
 import ../rules/fixtures { log_sheet, paying_a_tax, town_sheet }
-import ./helpers { load, restore }
+import ./helpers { load, open_town, restore }
 
 with test_tabs
 
@@ -47,4 +47,12 @@ test "every page is printed, however many there are" {
   restore(tab, site, log_sheet(names.map(name => "Enter:{name}/a").join(" ")))
   tab.set_printing(true)
   expect tab.texts(css(".by-page td:first-child")) == names
+}
+
+test "no figure is out of sight on a phone" {
+  tab = open_town(paying_a_tax)
+  tab.resize(360, 800)
+  panel = tab.bounding_box(css(".by-page"))
+  cells = tab.bounding_boxes(css(".by-page td"))
+  expect cells.size == 20 and cells.all(cell => cell.x + cell.width <= panel.x + panel.width)
 }

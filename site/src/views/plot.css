@@ -16,6 +16,7 @@
 
 .journey { fill: none; stroke: var(--mark, var(--taken)); stroke-width: 2; }
 .page-change { fill: none; stroke: var(--taken); stroke-width: 1.5; stroke-dasharray: 5 4; }
+.arrival { stroke: var(--taken); stroke-width: 9; stroke-linecap: square; }
 .short-cut, .saved { fill: none; stroke: var(--shortest); stroke-width: 3.5; stroke-linecap: round; }
 .saved { stroke-width: 2; stroke-dasharray: 0.1 6; }
 .listener { position: absolute; width: 0.7rem; height: 0.7rem; translate: -50% -50%; border-radius: 50%; background: var(--taken); box-shadow: 0 0 0 0.3rem color-mix(in srgb, var(--taken) 30%, transparent); }

@@ -132,13 +132,13 @@ view PageMap() {
   </div>
 }
 
+// The dashes can be too short to see, so a square marks each arrival too.
 view PageChanges() {
-  <path
-    class="page-change"
-    d={shapes.changes_of_page(
-      study.audit, timeline.layout, timeline.viewport, timeline.steps_in_view,
-    )}
-  />
+  steps = timeline.steps_in_view.filter(step => study.audit.session.changes_page(step))
+  leaps = steps.map(step => shapes.leap(study.audit, timeline.layout, timeline.viewport, step))
+
+  <path class="page-change" d={leaps.join("")}/>
+  <path class="arrival" d={shapes.points(study.audit, timeline.layout, timeline.viewport, steps)}/>
 }
 
 view Listener() {

@@ -40,6 +40,7 @@ test "each page has a labelled band, and a change of page isn't drawn as a throw
   expect tab.texts(css(".gutter .band span")) == ["Front", "Taxes", "Form", "Done"]
   expect tab.attribute(css(".line.mark-sudden_return"), "d") == "M25.00 68.75V52.08"
   expect tab.attribute(css(".page-change"), "d") == "M50.00 52.08V2.50"
+  expect tab.attribute(css(".arrival"), "d") == "M50.00 2.50h0"
   expect tab.is_visible("Change of page")
   tab.click("Before repairs")
   expect not tab.is_visible("Change of page") and tab.count(css(".page-change")) == 0

@@ -61,6 +61,7 @@ pub view Transcript() {
           >
             "{line.number}"
           </button>
+          "page" => <span class="words">{line.page}</span>
           "speech" => <span class="words"><Speech step={line.number - 1}/></span>
           "heard_ms" => "{time_text(line.heard_ms)}"
           else => "{@table.cell_text(line, field)}"
