@@ -13,12 +13,12 @@ pub view CursorMarks(on.grab: Size) {
 
 // Only the main button grabs it, since a context menu swallows the other's release.
 view Cursor(name: Str, step: Size, on.grab) {
-  <div
-    class="cursor"
-    aria-hidden="true"
-    style.left="{timeline.viewport.percent(timeline.layout.spans[step].end)}%"
-    on.pointerdown={if event.button == 0 { on.grab() }}
-  >
-    <b class="flag">{name}</b>
+  live percent = timeline.viewport.percent(timeline.layout.spans[step].end)
+
+  <div class="grip" aria-hidden="true" on.pointerdown={if event.button == 0 { on.grab() }}>
+    <div class="cursor" style.left="{@percent}%"></div>
+    <b class="flag" class.out-of-view={not (0.0 <= @percent <= 100.0)} style.--at="{@percent}%">
+      {name}
+    </b>
   </div>
 }
