@@ -93,7 +93,7 @@
   "site/src/views/findings_list.Say.focus_loop: Loop": "Buclă",
   "site/src/views/findings_list.Say.trap: Trap": "Capcană",
   "site/src/views/findings_list.Say.sudden_return: Thrown to the top": "Salt la început",
-  "site/src/views/findings_list.Say.heard_before: {count, plural, one {# announcement} other {# announcements}} in a row, first heard from step {step}.": "{count, plural, one {# anunț} few {# anunțuri} other {# de anunțuri}} la rând, auzite prima dată de la pasul {step}.",
+  "site/src/views/findings_list.Say.heard_before: {count, plural, one {# announcement} other {# announcements}} in a row, beginning “{words}”, first heard from step {step}.": "{count, plural, one {# anunț} few {# anunțuri} other {# de anunțuri}} la rând, începând cu „{words}”, auzite prima dată de la pasul {step}.",
   "site/src/views/findings_list.Say.circled: The focus came back round to “{name}”.": "Focusul a revenit la „{name}”.",
   "site/src/views/findings_list.Say.whole_page: The focus came round the page.": "Focusul a făcut înconjurul paginii.",
   "site/src/views/findings_list.Say.no_trap: The log shows {count, plural, =0 {no failed attempt} other {only one failed attempt}} to leave, so it isn't called a trap.": "Jurnalul {count, plural, =0 {nu arată nicio încercare eșuată} other {arată o singură încercare eșuată}} de ieșire, deci nu o numim capcană.",

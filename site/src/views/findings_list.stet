@@ -20,7 +20,7 @@ table Say                             | text: Literal? {
   focus_loop                          | `Loop`
   trap                                | `Trap`
   sudden_return                       | `Thrown to the top`
-  heard_before(count: Int, step: Int) | `{count, plural, one {# announcement} other {# announcements}} in a row, first heard from step {step}.`
+  heard_before(count: Int, words: Text, step: Int) | `{count, plural, one {# announcement} other {# announcements}} in a row, beginning “{words}”, first heard from step {step}.`
   circled(name: Text)                 | `The focus came back round to “{name}”.`
   whole_page                          | `The focus came round the page.`
   no_trap(count: Int)                 | `The log shows {count, plural, =0 {no failed attempt} other {only one failed attempt}} to leave, so it isn't called a trap.`
@@ -94,7 +94,10 @@ pub view MarkName(mark: Mark) {
 
 fn sentences(finding: Finding) -> List<Say> {
   match finding {
-    :repeat(block) => [:heard_before(block.announcements, block.original + 1)]
+    :repeat(block) => {
+      words = study.audit.session.steps[block.first].speech
+      [:heard_before(block.announcements, words, block.original + 1)]
+    }
     :focus_loop(found) if found.lap.is_whole_page => [:whole_page]
     :focus_loop(found) => [
       :circled(study.audit.session.atlas.site[found.revisited].label()),

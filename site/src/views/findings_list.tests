@@ -12,7 +12,7 @@ test "each finding is listed with its cost and its evidence" {
   expect tab.texts(css(".finding.mark-sudden_return .evidence"))[1]
     == "The listener lost their place at “Tipul taxei”, at step 24. They were that far down again at step 45."
   expect tab.texts(css(".finding.mark-repeat .evidence"))[0]
-    == "22 announcements in a row, first heard from step 1."
+    == "22 announcements in a row, beginning “Plata online, Primăria Dealul Ecoului, document. Antet, reper”, first heard from step 1."
   expect tab.texts(css(".finding.mark-focus_loop .evidence")) == [
     "The focus came back round to “Anul anterior”. The log shows no failed attempt to leave, so it isn't called a trap. The listener left with ↓.",
   ]
@@ -110,6 +110,8 @@ test "an Enter that opens a page a moment later is how the listener left" {
 test "a finding names the page that it's on, and not the one that it was reached from" {
   tab = open_town(paying_a_tax)
   expect tab.texts(css(".finding .name > span, .finding .page-name")) == ["Repeated block", "Taxes"]
+  expect tab.texts(css(".finding .evidence"))
+    == ["3 announcements in a row, beginning “logo”, first heard from step 1."]
   tab.click(css(".finding"))
   expect (tab.value("Cursor A"), tab.value("Cursor B")) == ("3", "6")
 }
