@@ -187,6 +187,88 @@
   "site/src/views/page_table.Say.keys: Keys": "Taste",
   "site/src/views/page_table.Say.heard: Listening": "Ascultare",
   "site/src/views/page_table.Say.repeated: Heard again": "Auzit din nou",
+  "site/src/roles.Role.alert: alert": "alertă",
+  "site/src/roles.Role.alertdialog: alert dialog": "dialog de alertă",
+  "site/src/roles.Role.application: application": "aplicație",
+  "site/src/roles.Role.article: article": "articol",
+  "site/src/roles.Role.banner: header": "antet",
+  "site/src/roles.Role.blockquote: quotation": "citat",
+  "site/src/roles.Role.button: button": "buton",
+  "site/src/roles.Role.caption: caption": "legendă",
+  "site/src/roles.Role.cell: cell": "celulă",
+  "site/src/roles.Role.checkbox: checkbox": "casetă de bifat",
+  "site/src/roles.Role.code: code": "cod",
+  "site/src/roles.Role.columnheader: column heading": "titlu de coloană",
+  "site/src/roles.Role.combobox: drop-down list": "listă derulantă",
+  "site/src/roles.Role.complementary: sidebar": "bară laterală",
+  "site/src/roles.Role.contentinfo: footer": "subsol",
+  "site/src/roles.Role.definition: definition": "definiție",
+  "site/src/roles.Role.deletion: deleted text": "text șters",
+  "site/src/roles.Role.dialog: dialog": "dialog",
+  "site/src/roles.Role.directory: list of contents": "cuprins",
+  "site/src/roles.Role.document: document": "document",
+  "site/src/roles.Role.emphasis: emphasized text": "text accentuat",
+  "site/src/roles.Role.feed: stream of articles": "flux de articole",
+  "site/src/roles.Role.figure: figure": "figură",
+  "site/src/roles.Role.form: form": "formular",
+  "site/src/roles.Role.generic: container": "container",
+  "site/src/roles.Role.grid: interactive table": "tabel interactiv",
+  "site/src/roles.Role.gridcell: interactive cell": "celulă interactivă",
+  "site/src/roles.Role.group: group": "grup",
+  "site/src/roles.Role.image: image": "imagine",
+  "site/src/roles.Role.insertion: added text": "text adăugat",
+  "site/src/roles.Role.link: link": "link",
+  "site/src/roles.Role.list: list": "listă",
+  "site/src/roles.Role.listbox: list of options": "listă de opțiuni",
+  "site/src/roles.Role.listitem: list item": "element de listă",
+  "site/src/roles.Role.log: message log": "jurnal de mesaje",
+  "site/src/roles.Role.main: main content": "conținut principal",
+  "site/src/roles.Role.marquee: scrolling text": "text derulant",
+  "site/src/roles.Role.math: formula": "formulă",
+  "site/src/roles.Role.menu: menu": "meniu",
+  "site/src/roles.Role.menubar: menu bar": "bară de meniu",
+  "site/src/roles.Role.menuitem: menu item": "element de meniu",
+  "site/src/roles.Role.menuitemcheckbox: menu checkbox": "casetă de bifat din meniu",
+  "site/src/roles.Role.menuitemradio: menu choice": "opțiune din meniu",
+  "site/src/roles.Role.meter: gauge": "indicator",
+  "site/src/roles.Role.navigation: navigation": "navigare",
+  "site/src/roles.Role.note: note": "notă",
+  "site/src/roles.Role.option: option": "opțiune",
+  "site/src/roles.Role.paragraph: paragraph": "paragraf",
+  "site/src/roles.Role.presentation: decoration": "element decorativ",
+  "site/src/roles.Role.progressbar: progress bar": "bară de progres",
+  "site/src/roles.Role.radio: radio button": "buton radio",
+  "site/src/roles.Role.radiogroup: group of radio buttons": "grup de butoane radio",
+  "site/src/roles.Role.region: section": "secțiune",
+  "site/src/roles.Role.row: row": "rând",
+  "site/src/roles.Role.rowgroup: group of rows": "grup de rânduri",
+  "site/src/roles.Role.rowheader: row heading": "titlu de rând",
+  "site/src/roles.Role.scrollbar: scroll bar": "bară de derulare",
+  "site/src/roles.Role.search: search area": "zonă de căutare",
+  "site/src/roles.Role.searchbox: search field": "câmp de căutare",
+  "site/src/roles.Role.separator: separator": "separator",
+  "site/src/roles.Role.slider: slider": "glisor",
+  "site/src/roles.Role.spinbutton: number field": "câmp numeric",
+  "site/src/roles.Role.status: status message": "mesaj de stare",
+  "site/src/roles.Role.strong: important text": "text important",
+  "site/src/roles.Role.subscript: subscript": "indice",
+  "site/src/roles.Role.superscript: superscript": "exponent",
+  "site/src/roles.Role.switch: switch": "comutator",
+  "site/src/roles.Role.tab: tab": "filă",
+  "site/src/roles.Role.table: table": "tabel",
+  "site/src/roles.Role.tablist: row of tabs": "listă de file",
+  "site/src/roles.Role.tabpanel: tab's content": "conținutul filei",
+  "site/src/roles.Role.term: term": "termen",
+  "site/src/roles.Role.plain_text: text": "text",
+  "site/src/roles.Role.textbox: text field": "câmp de text",
+  "site/src/roles.Role.time: date or time": "dată sau oră",
+  "site/src/roles.Role.timer: timer": "cronometru",
+  "site/src/roles.Role.toolbar: toolbar": "bară de instrumente",
+  "site/src/roles.Role.tooltip: tooltip": "indiciu",
+  "site/src/roles.Role.tree: expandable list": "listă extensibilă",
+  "site/src/roles.Role.treegrid: expandable table": "tabel extensibil",
+  "site/src/roles.Role.treeitem: expandable list's item": "element de listă extensibilă",
+  "site/src/roles.Role.heading: heading level": "titlu de nivel",
   "document: The Long Way by Ear": "Drumul lung, după ureche",
   "text: This page changed before you could answer “{text}”": "Pagina s-a schimbat înainte să puteți răspunde la „{text}”",
   "text: Your changes couldn't be saved on this device.": "Modificările nu au putut fi salvate pe acest dispozitiv.",

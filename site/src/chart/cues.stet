@@ -2,6 +2,7 @@
 import ../rules/audit { Audit, Route }
 import ../rules/findings { Stretch }
 import ../rules/keys { Key }
+import ../rules/structure { Element }
 import ./layout { Layout, Span }
 
 pub data Cue {
@@ -28,14 +29,19 @@ pub fn of_stretch(audit: Audit, layout: Layout, stretch: Stretch) -> List<Cue> {
   cues
 }
 
-pub fn of_route(audit: Audit, route: Route, start_ms: Int) -> List<Cue> {
+pub fn of_route(
+  audit: Audit,
+  route: Route,
+  start_ms: Int,
+  role_text: fn(Element) -> Text,
+) -> List<Cue> {
   var cues = List<Cue>(), start = start_ms
   for hop in route.hops {
     length_ms = audit.hop_ms(hop)
     span = Span { start, end: start + length_ms }
     cues.push(Cue {
       key: :move(hop.move),
-      speech: audit.hop_speech(hop),
+      speech: audit.hop_speech(hop, role_text),
       place: hop.to.place,
       span,
       length_ms,

@@ -8,7 +8,8 @@ import ./route { is_route }
 import ./session { Session }
 import ./structure { Element, Page, pages_of }
 
-data Announcement { speech: Text, length_ms: Int }
+// It has no speech if the log has none for that element.
+data Announcement { speech: Text?, length_ms: Int }
 
 pub type Audit {
   pub readonly session: Session,
@@ -39,11 +40,11 @@ pub fn Audit.new(take session: Session) -> Audit {
 }
 
 // An element sounds as it did when the listener first traveled to it. If they never did, its name
-// and role are all that there is to go by.
+// and role are all that there is to go by. The role counts as one word, in any language.
 fn announcements_of(session: Session) -> List<Announcement> {
   var announcements = session.atlas.site.map(element => {
-    speech = "{element.label()}, {element.role}"
-    Announcement { length_ms: listening.estimated_ms(speech), speech }
+    length_ms = listening.estimated_ms("{element.label()}, {element.role}")
+    Announcement { speech: none, length_ms }
   })
 
   for at in reverse 1..session.steps.size {
@@ -226,8 +227,10 @@ pub fn Audit.hop_ms(self, hop: Hop) -> Int {
   if hop.leaves_field() { 0 } else { @announcements[hop.to.place].length_ms }
 }
 
-pub fn Audit.hop_speech(self, hop: Hop) -> Str {
-  if hop.leaves_field() { "" } else { @announcements[hop.to.place].speech }
+pub fn Audit.hop_speech(self, hop: Hop, role_text: fn(Element) -> Text) -> Text {
+  if hop.leaves_field() { return "" }
+  element = @session.atlas.site[hop.to.place]
+  @announcements[hop.to.place].speech else "{element.label()}, {role_text(element)}"
 }
 
 // The longest stretch in which the listener did nothing but travel. There the comparison with the

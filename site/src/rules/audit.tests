@@ -79,7 +79,8 @@ test "in a dialog, Ctrl+Home is still just another command" {
 test "leaving a field takes no listening time, and closing its dialog does" {
   audit = Audit(walk_form(":cnp Tab:open Enter:street"))
   route = audit.route(15, 10) else panic("Escape leads there")
-  expect route.hops.map(hop => audit.hop_speech(hop)) == ["", "open"] and route.speech_ms == 500
+  expect route.hops.map(hop => audit.hop_speech(hop, element => element.role)) == ["", "open"]
+    and route.speech_ms == 500
 }
 
 test "findings are listed in the order that they began" {

@@ -1,3 +1,5 @@
+import messages
+import ../roles { role_text }
 import ../rules/fixtures { town_sheet }
 import ./sheet { Fault, Problem }
 
@@ -149,4 +151,10 @@ test "an opens that leads nowhere, or is on a dialog's own row, is refused" {
   cookies = "\nCookies;box;dialog\n;ok;button;;;box"
   expect refusal("{town_sheet}\n;go;link;;;;;Cookies{cookies}") == (21, :only_dialogs("Cookies"))
   expect refusal("{town_sheet}\n;go;link;;;;ok;Cookies{cookies}") is none
+}
+
+test "every role that's read has plain words" with Intl = messages.English {} {
+  for role in "{aria_roles} {landmark_roles} {control_roles} {other_roles}".words() {
+    expect not role_text(read_site("id,role,level\na,{role},2")[0]).is_empty()
+  }
 }

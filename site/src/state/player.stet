@@ -1,5 +1,6 @@
 // Plays a way from A to B aloud, in real time.
 import ../chart/cues { Cue }
+import ../roles { role_text }
 import ./cursors
 import ./study
 import ./timeline
@@ -49,7 +50,7 @@ fn cues_of(chosen: Way) -> List<Cue> {
   }
 
   route = cursors.shortest else return []
-  cues.of_route(study.audit, route, timeline.layout.span_of(cursors.stretch).start)
+  cues.of_route(study.audit, route, timeline.layout.span_of(cursors.stretch).start, role_text)
 }
 
 fn perform(next: Cue) {

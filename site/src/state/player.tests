@@ -19,6 +19,7 @@ test "the shortest way is spoken in the time that the page gives for it" {
   wait(200ms)
   expect not tab.is_visible("Stop")
   expect spoken().size == 4 and spoken()[2] == "Plătește 214 lei, buton"
+  expect spoken()[1] == "Subsol, footer"  // The listener never heard this one.
 }
 
 test "the way taken is cut off where the listener cut it off" {

@@ -14,10 +14,18 @@ fn point_at_time(tab: BrowserTab, seconds: F64) {
 test "the cursors begin round the longest walk" {
   tab = open_tab("/")
   expect tab.texts(css(".ends p"))
-    == ["A Antet banner · step 81", "B Sunt de acord cu termenii checkbox · step 107"]
+    == ["A Antet header · step 81", "B Sunt de acord cu termenii checkbox · step 107"]
   expect costs(tab) == ["26 keys · 39.1 s", "4 keys · about 7.3 s"]
   expect tab.texts(css(".runs li")) == ["Tab ×22", "H ×2", "Tab ×2"]
   expect tab.texts(css(".shortest kbd")) == ["2", "D", "Shift+Tab", "Shift+Tab"]
+}
+
+test "roles are in plain words of the reader's language" {
+  tab = open_tab("/")
+  expect tab.texts(css(".shortest li small")) == ["heading level 2", "footer", "button", "checkbox"]
+  tab.click("Română")
+  expect tab.texts(css(".shortest li small"))
+    == ["titlu de nivel 2", "subsol", "buton", "casetă de bifat"]
 }
 
 test "the slider moves the cursors, and keys that aren't moves are owned up to" {

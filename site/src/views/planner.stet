@@ -4,10 +4,11 @@ import text_search
 import extra/tree_view
 import extra/viewers/trees
 import widgets/combobox
+import ../roles { role_text }
 import ../rules/structure { Element }
 import ../state/study
 import ./format { keys_text, time_text }
-import ./route_steps { ElementName, PageName, RouteSteps, role_text }
+import ./route_steps { ElementName, PageName, RouteSteps }
 
 const most_suggestions = 100
 

@@ -18,8 +18,8 @@ test "the structure chooses where to go, and a search that's abandoned changes n
   tab = open_tab("/")
   tab.type("From", "nimic")
   tab.click(css(".planner h2"))
-  tab.click(css("[role=treeitem]", text: "Plata online main"))
-  tab.click(css("[role=treeitem]", text: "Confirmare h2"))
+  tab.click(css("[role=treeitem]", text: "Plata online main content"))
+  tab.click(css("[role=treeitem]", text: "Confirmare heading level 2"))
   expect (tab.value("From"), tab.value("To")) == ("Antet", "Confirmare")
   expect tab.texts(css(".planner .cost b")) == ["3 keys"]
 }
@@ -41,7 +41,7 @@ test "leaving a field is a step of its own, for any two controls and for the cur
   tab = open_tab("/")
   load(tab, form_sheet, log_sheet(":name Down:hint"))
   for panel in [".planner", ".way.shortest"] {
-    expect tab.texts(css("{panel} li")) == ["Esc Name textbox leaves the field", "↓ Hint text"]
+    expect tab.texts(css("{panel} li")) == ["Esc Name text field leaves the field", "↓ Hint text"]
     expect tab.texts(css("{panel} .cost")) == ["2 keys · about 0.5 s"]
   }
 }

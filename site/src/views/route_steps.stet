@@ -1,4 +1,5 @@
 import messages
+import ../roles { role_text }
 import ../rules/audit { Route }
 import ../rules/keys { Key }
 import ../rules/structure { Element }
@@ -35,8 +36,4 @@ pub view ElementName(element: Element) {
 
 pub view PageName(page: Str) {
   <b class="page-name">{page}</b>
-}
-
-pub fn role_text(element: Element) -> Text {
-  if element.kind is :heading(level) { "h{level}" } else { element.role }
 }
