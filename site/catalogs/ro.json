@@ -145,6 +145,8 @@
   "site/src/views/method.Say.traps: Loops and traps": "Bucle și capcane",
   "site/src/views/summary.Say.traps: {count, plural, =0 {no traps} one {# is a trap} other {# are traps}}": "{count, plural, =0 {nicio capcană} one {# este capcană} other {# sunt capcane}}",
   "site/src/views/method.Say.traps_rule: In a loop, going onward brings the listener back. Being pulled back to the top twice running from the same element is a loop too. A loop is a trap only if the log shows at least two failed attempts to leave, with Esc, F6 or another key that should have led out. On a field, Esc counts only straight after another Esc there, since the first just leaves the field. Ctrl+Home never counts. A lap of the whole page is never a trap.": "Într-o buclă, mersul înainte îl aduce pe ascultător înapoi. Este buclă și când e tras la începutul paginii de două ori la rând, de pe același element. O buclă este capcană doar dacă jurnalul arată cel puțin două încercări eșuate de ieșire, cu Esc, F6 sau altă tastă care ar fi trebuit să ducă afară. Pe un câmp, Esc contează doar imediat după alt Esc pe același câmp, fiindcă primul doar iese din câmp. Ctrl+Home nu contează niciodată. Un înconjur al întregii pagini nu este niciodată capcană.",
+  "site/src/views/method.Say.pages: Several pages": "Mai multe pagini",
+  "site/src/views/method.Say.pages_rule: A route changes page only by Enter on an element that opens one, and never by the browser's Back. A visit is an unbroken stay on one page, and each loop, trap or throw to the top lies within one. Arriving on another page is never a throw to the top, and a key hasn't failed if another page comes before the next key. Words are heard again whichever page first spoke them. Each step counts wholly toward the page that it ends on, so before rounding the pages add up to the whole task.": "Un drum schimbă pagina doar cu Enter pe un element care deschide una, niciodată cu butonul Înapoi al browserului. O vizită este o ședere neîntreruptă pe o pagină, iar fiecare buclă, capcană sau salt la început ține de o singură vizită. Sosirea pe altă pagină nu este niciodată un salt la început, iar o tastă nu a eșuat dacă se ajunge pe altă pagină înainte de tasta următoare. Cuvintele sunt auzite din nou indiferent pe ce pagină au fost rostite prima dată. Fiecare pas se numără în întregime la pagina pe care se încheie, așa că, înainte de rotunjire, paginile însumează toată sarcina.",
   "site/src/views/planner.Say.from: From": "De la",
   "site/src/views/planner.Say.to: To": "Până la",
   "site/src/views/planner.Say.no_match: No element has that name.": "Niciun element nu are acest nume.",
