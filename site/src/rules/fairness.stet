@@ -7,6 +7,7 @@ import ./loop_rules { is_attempt, is_failed_exit, is_held, is_loop, is_stay }
 import ./loops { Loop }
 import ./repeats { as_spoken, sound_alike }
 import ./return_rules { is_page_control, is_sudden_return }
+import ./returns { Return }
 import ./session { Session, should_lead }
 
 spec fn is_called_trap(audit: Audit, found: Loop) -> Bool {
@@ -113,6 +114,28 @@ pub proof fn no_trap_of_the_whole_page(audit: Audit, found: Loop) {
   bottom = site.find_last_where(element => is_page_control(element, page)) else return
   missed = if visits(session, lap.first, lap.last, top) { bottom } else { top }
   prove not visits(session, lap.first, lap.last, missed)
+}
+
+// The listener is on another page at this step than at the one before.
+spec fn arrives(session: Session, at: Int) -> Bool {
+  0 < at < session.steps.size and session.element_at(at - 1).page != session.element_at(at).page
+}
+
+// A change of page is never a sudden return, and isn't charged to one.
+pub proof fn no_return_by_changing_page(audit: Audit, found: Return, at: Size) {
+  require audit.findings.has(Finding.sudden_return(found)) and arrives(audit.session, at)
+  claim not (found.step <= at <= (found.recovered else found.step))
+}
+
+// No loop spans a change of page, and no key has failed if one came of it before the next key.
+pub proof fn no_loop_by_changing_page(audit: Audit, found: Loop, at: Size) {
+  require audit.findings.has(Finding.focus_loop(found)) and arrives(audit.session, at)
+  claim not (found.first < at <= found.last)
+  claim every pressed in found.failed_exits {
+    at < pressed or any next in pressed + 1..=at { audit.session.steps[next].key is not none }
+  }
+
+  prove is_loop(audit.session, found)
 }
 
 // Words that were heard to their end are never new again, and words that were always cut off are

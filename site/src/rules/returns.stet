@@ -112,12 +112,10 @@ fn is_late_effect(session: Session, step: Size) -> Bool {
   claim if session.steps[step].key is none { result == comes_late(session, step) }
 
   place = session.steps[step].place
-  var has_changed_page = false
   for at in reverse 0..step {
     if session.steps[at].place == place { return false }
-    if session.changes_page(at) or session.changes_page(at + 1) { has_changed_page = true }
     key = session.steps[at].key else continue
-    if has_changed_page and key != :move(:enter) { return false }
+    if key != :move(:enter) and not session.stays_on_page(max(at - 1, 0), step) { return false }
     comes_round = key == :move(:next(:control)) and wraps_round(session, at, place)
     return key == :move(:top) or session.expected_place(at) == place or comes_round
   }
