@@ -38,13 +38,14 @@ It's written in Stet, whose pages are experimental, and has been tried only in C
   puts them round it.
 - **Listen** plays either way in real time. It uses only a voice that's on the device, a Romanian
   one if there is one. With no voice, it plays as captions.
-- **Any two controls** finds a route between elements, whether or not the listener reached them.
+- **Any two controls** finds a route between elements, whether or not the listener reached them. To
+  pick one page's copy of an element, type the page's name after the element's.
 - **By page** shows when the site has several pages. The timeline then has a band for each, all of
   one height, in place of the landmarks' bands, and a change of page is a dashed line to a square.
 - **Print** makes a report of what's showing.
 - **Load a session** takes two sheets, as UTF-8 CSV files or pasted cells. The last session is kept
   in the browser until it's forgotten, and sheets that haven't been measured until the tab is closed.
-  [site/src/samples](site/src/samples) has examples.
+  [site/src/samples](site/src/samples) has examples, including one of three pages.
 - A button that disables or removes itself hands the keyboard focus to a control nearby.
 
 The **element order** has a row for each element, in reading order. A page's rows come together.
@@ -83,11 +84,12 @@ run of log rows on one page, so a link that opens its own page doesn't begin ano
 
 The proofs begin at a session that has been read, and end at the figures, routes and findings that
 the views are given. **Reading the sheets** is only tested, including which roles are controls,
-fields, landmarks or a widget's items, and which keys are typing or go backward. So is **all that's
-drawn, worded or spoken**, including the count of each kind of finding and the rounding of times. No
-proof says that the page can't panic.
+fields, landmarks or a widget's items, and which keys are typing or go backward, which page a row is on
+and where an `opens` with no `target` leads. So is **all that's drawn, worded or spoken**, including
+the count of each kind of finding, the pages that it names and the rounding of times. No proof says
+that the page can't panic.
 
-### The shortest route uses only moves that the page allows, with an exact key count
+### The shortest route uses only moves that the site allows, with an exact key count
 
 The moves are the arrows, Tab, H, 1 to 6 and D, forward and back, and Enter and Esc where the page
 gives a target. Outside dialogs, Ctrl+Home goes to the page's first element that's in none. Only
@@ -101,11 +103,13 @@ field and stays on it, which is a step of its own with no listening time. A rout
 its goal, inside or not.
 
 *Proved,* for the two cursors and for any two controls:
-- Each key of the route goes where those rules say, and no such route has fewer keys.
+- Each key of the route goes where those rules say, and no such route through the site has fewer keys.
+- It changes page only by Enter, on an element that opens the page that it arrives on.
 - It says that there's no route only when there is none. There's always one between two elements
-  that are in the same dialog, or in none.
+  of one page that are in the same dialog, or in none.
 - Only Enter or Esc goes into a dialog or out of one.
-- Outside fields and dialogs, the first element that's in no dialog is never more than a key away.
+- Outside fields and dialogs, the page's first element that's in no dialog is never more than a key
+  away.
 
 *Only tested:* the choice between equally short routes, and the time of each key, which is an
 estimate.
@@ -127,15 +131,25 @@ are the same words. Spacing is ignored, and so are how an accent is stored and t
 
 ### The pages add up to the whole task
 
-**By page** has a row for each visited page, in order of first visit. A log row counts wholly toward
-the page that it ends on. Before rounding, the pages' keys and times add up to the whole task's.
+A log row counts wholly toward the page that it ends on.
 
-### A change of page is never held against the site
+*Proved,* of the figures in **By page**:
+- There's one row for each visited page, in order of first visit.
+- Its visits, keys, listening time and time heard again are those of just that page's log rows.
+- Before rounding, the pages' keys and times add up to exactly the whole task's.
 
-Each loop, trap and sudden return lies within one visit. The top, the first and last controls and
-the whole page are those of the listener's current page. Arriving on another page is never a sudden
-return, and a key hasn't failed if the listener reaches another page before their next key. Nothing
-carries over from an earlier visit: not a pull-back, an Esc on a field or a late Ctrl+Home.
+### A change of page is never a sudden return, a failed attempt or part of a loop
+
+In the rules below, the top, the first and last controls and the whole page are those of the
+listener's current page. A lap, its loop and a sudden return each lie within one visit. Nothing
+carries over from an earlier visit: not a pull-back, an Esc on a field or a late Ctrl+Home. Only a
+link that leads to the top of the page that it opens may still take effect late.
+
+*Proved:*
+- Arriving on another page is never a sudden return, by any key or none, and no return's cost takes
+  in a change of page.
+- No loop or trap spans a change of page.
+- A key hasn't failed if the listener reaches another page before their next key.
 
 ### A loop is a trap only when the log shows failed attempts to leave
 
@@ -189,8 +203,8 @@ there or running off the page's end. Ctrl+Home, a key that leads there or a Tab 
 effect in a later row that has no key. The backward keys include Shift with any letter, Left, Home
 and Page Up. If the listener leaves the page before getting that far down again, the return says so,
 and costs only its own step.
-*Proved:* the returns are exactly those steps, once each, with the place that was lost and the first
-step that was that far down again.
+*Proved:* the returns are exactly those steps, once each, with the place that was lost, and either
+the visit's first step that was that far down again or whether the listener left the page.
 
 ### Not tried
 
@@ -201,6 +215,7 @@ screen reader, and no native speaker has read the Romanian.
 
 In site/src, `rules/` has the rules, `sheets/` reads the CSV and `chart/` has the timeline's
 geometry. None of them has a var or a view. `state/` has the vars, and `views/` draws them.
+`roles.stet` has the plain words for each role, which both the views and the voice use.
 
 In `rules/`, the files named `*_rules.stet` define laps, loops and returns for the proofs, apart from
 the code that finds them. `fairness.stet` says what must never be said of a site, and `Audit`'s

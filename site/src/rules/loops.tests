@@ -206,6 +206,7 @@ test "a loop takes nothing from an earlier visit" {
 }
 
 test "two throws to the top are a loop only if they're in one visit" {
+  expect loops_in_town(":Form/logo Tab:cnp Tab:send :logo Tab:cnp Tab:send").is_empty()
   thrown = "Tab:news Tab:tax :logo"
   expect loops_in_town(":Taxes/logo {thrown} {thrown} :Form/cnp") == ["loop 0-4"]
   away = each("Tab:Form/logo Tab:Taxes/logo", "Enter:Front/logo :Taxes/logo")
