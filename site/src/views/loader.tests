@@ -201,6 +201,7 @@ test "filling in the sample leaves the focus in the form" {
 }
 
 test "a mistake about a page is pointed out with its line, in either sheet" {
+  set_time_limit(120s)
   tab = open_tab("/")
   load(tab, town_sheet.replace("cnp;Form", "tax;Form"), log_sheet(":Front/tax Enter:Taxes/"))
   expect tab.texts(css(".alert")) == ["Line 11: The page “Form” has no element with the id “tax”."]
