@@ -71,6 +71,7 @@ The **session log** has a row for each key, in order of time.
 | `speech` | The whole announcement, even if it was interrupted. |
 | `duration` | Optional. Its length in full, which is otherwise estimated at 180 words a minute. |
 | `stopped` | Optional. The time at which it was silenced. |
+| `ignore` | Optional. `yes` if the row isn't the site's doing, such as a chat message or a look at the time. It takes the same words as `focusable`, and empty means `no`. |
 
 In either sheet, a column name that's repeated is refused. An unknown column, such as one for notes,
 is accepted, and a notice that stays with the results names it as unused. A column with no name is
@@ -128,6 +129,19 @@ estimate.
 *Only tested:* estimating a missing duration, which words are shown as cut off, and which spellings
 are the same words. Spacing is ignored, and so are how an accent is stored and the two ways to type
 ș and ț.
+
+### An ignored row's own key and speech are never counted, or part of a finding
+
+A row with `yes` under `ignore` isn't a step. Steps are numbered without it, it isn't on the timeline,
+in the transcript or in Listen, and a loop or a repeated block carries on across it. In the other
+rules here, a row, a key or an announcement is one that isn't ignored, with one exception: **an
+ignored key or announcement still interrupts the speech before it,** since the listener didn't hear
+the rest. That rest counts as cut off.
+
+It can't move the listener, so its `page` and `element` are each empty or say where the listener
+already is. Before the first step they're empty. Its other cells, and the order of times, are checked
+as in any row. A log with every row ignored is refused. A notice that stays with the results, and
+prints, says how many rows were ignored, if any were.
 
 ### The pages add up to the whole task
 
