@@ -3,7 +3,7 @@ import unicode
 import ./session { Session, Step }
 
 // A screen reader has one voice, and any key silences it.
-fn interrupts(step: Step) -> Bool { step.key is not none or not step.speech.is_empty() }
+pub fn interrupts(step: Step) -> Bool { step.key is not none or not step.speech.is_empty() }
 
 pub fn heard_ms(session: Session, at: Size) -> Size {
   require at < session.steps.size

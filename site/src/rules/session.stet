@@ -11,11 +11,15 @@ pub data Step {
   place: Size,  // The element that the listener was on afterward.
   speech: Text = "",
   length_ms: Size = 0,         // How long the speech would take if nothing interrupted it.
-  stopped_ms: Size? = none,    // When the log says that the speech was silenced.
+  stopped_ms: Size? = none,    // When a logged stop, or an ignored row, silenced the speech.
   is_estimated: Bool = false,  // The log gave no length, so it was worked out from the words.
 }
 
-pub type Session { pub readonly atlas: Atlas, pub readonly steps: List<Step> }
+pub type Session {
+  pub readonly atlas: Atlas,
+  pub readonly steps: List<Step>,
+  pub readonly ignored_rows: Size,
+}
   claim not @steps.is_empty()
   claim every step in @steps { step.place < @atlas.site.size }
   claim is_in_order(@steps)
@@ -29,13 +33,14 @@ pub spec fn is_in_order(steps: [Step]) -> Bool {
 
 // Returns none unless there are steps, in order of time and all on the page, and silence takes no
 // time.
-pub fn Session.of(take site: List<Element>, take steps: List<Step>) -> Session? {
+pub fn Session.of(take site: List<Element>, take steps: List<Step>, ignored_rows: Size = 0) -> Session? {
   claim (result is not none)
     == (steps.size > 0 and is_in_order(steps) and every step in steps {
       step.place < site.size and (step.speech != "" or step.length_ms == 0)
     })
 
   claim if result is some(session) { session.atlas.site == site and session.steps == steps }
+  claim if result is some(session) { session.ignored_rows == ignored_rows }
 
   if steps.is_empty() or steps.any(step => step.place >= site.size) { return none }
   if steps.any(step => step.speech.is_empty() and step.length_ms > 0) { return none }
@@ -43,7 +48,7 @@ pub fn Session.of(take site: List<Element>, take steps: List<Step>) -> Session? 
     if steps[at].at_ms < steps[at - 1].at_ms { return none }
   }
 
-  Session { atlas: Atlas(site), steps }
+  Session { atlas: Atlas(site), steps, ignored_rows }
 }
 
 pub fn Session.element_at(self, step: Size) -> read Element { @atlas.site[@steps[step].place] }
