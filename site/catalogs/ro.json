@@ -87,6 +87,9 @@
   "site/src/views/faults.Say.only_dialogs: Everything on “{page}” is in a dialog, so “target” has to say where Enter leads.": "Tot ce se află pe pagina „{page}” este într-un dialog, așa că „target” trebuie să arate unde duce Enter.",
   "site/src/views/faults.Say.dialog_opens: A dialog's own row can't have “opens”. Put it on the link or button that opens the page.": "Rândul unui dialog nu poate avea „opens”. Puneți-l pe linkul sau butonul care deschide pagina.",
   "site/src/views/faults.Say.no_arrival: This row moves to the page “{page}”, so it has to name its element.": "Acest rând trece la pagina „{page}”, așa că trebuie să își numească elementul.",
+  "site/src/views/faults.Say.ignored_row_moves: An ignored row can't move the listener. Its “page” and “element” have to be empty, or say where the listener already is.": "Un rând ignorat nu îl poate muta pe ascultător. „page” și „element” trebuie să fie goale sau să arate unde se află deja ascultătorul.",
+  "site/src/views/faults.Say.ignored_before_start: This row is ignored and comes before the first step, so its “page” and “element” have to be empty.": "Acest rând este ignorat și vine înaintea primului pas, așa că „page” și „element” trebuie să fie goale.",
+  "site/src/views/faults.Say.all_ignored: Every row is ignored, so there's nothing to measure.": "Toate rândurile sunt ignorate, așa că nu este nimic de măsurat.",
   "site/src/views/findings_list.Say.nothing: This session has no repeated blocks, loops or sudden returns.": "Sesiunea nu are blocuri repetate, bucle sau întoarceri bruște.",
   "site/src/views/findings_list.Say.overlap: Findings can overlap, so their times don't add up.": "Constatările se pot suprapune, așa că timpii lor nu se adună.",
   "site/src/views/findings_list.Say.repeat: Repeated block": "Bloc repetat",

@@ -101,10 +101,39 @@ pub const paying_a_tax = """
   Enter:send :Done/title Tab:logo Enter:Front/logo
   """
 
-// The log sheet for a line like `walk`'s. A step such as "Enter:Taxes/logo" names its page too.
+pub const two_page_sheet = """
+  page;id;role;name;opens
+  Front;logo;link;Town hall
+  ;news;link;News
+  ;tax;link;Taxes;Taxes
+  ;legal;link;Legal
+  Taxes;logo;link;Town hall
+  ;news;link;News
+  ;tax;link;Taxes
+  ;pay;link;Pay
+  """
+
+// A log of those two pages, in which a message is read out and the tester checks the time.
+pub const distracted_log = """
+  time;key;page;element;speech;duration;ignore
+  0;;;logo;logo;0,5
+  1;Tab;;news;news;0,5;no
+  2;;;;New message;2;yes
+  5;Insert+F12;Front;news;10:42;1;da
+  7;Tab;;tax;tax;0,5
+  """
+
+// The log sheet for a line like `walk`'s. A step such as "Enter:Taxes/logo" names its page too, and
+// "Esc!closed" is an ignored row that speaks that word.
 pub fn log_sheet(line: Str) -> Text {
-  var sheet = "time;key;element;speech;duration{if line.has('/') { ";page" } else { "" }}\n"
+  optional = if line.has('!') { ";page;ignore" } else if line.has('/') { ";page" } else { "" }
+  var sheet = "time;key;element;speech;duration{optional}\n"
   for second, word in line.words().list() {
+    if word.cut('!') is (pressed, some(speech)) {
+      sheet.add("{second};{pressed};;{speech};0.5;;yes\n")
+      continue
+    }
+
     (key, some(reached)) = word.cut(':') else panic("a step needs a colon")
     sheet.add(match reached.cut('/') {
       (page, some(id)) => "{second};{key};{id};{id};0.5;{page}\n"

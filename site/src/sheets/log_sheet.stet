@@ -1,9 +1,10 @@
 // Reads the log of keys pressed, elements reached and words spoken.
 import ../rules/keys { Key }
 import ../rules/listening { estimated_ms }
+import ../rules/recording { Entry, without_ignored }
 import ../rules/session { Session, Step }
 import ../rules/structure { Element }
-import ./page_sheet { Places, read_page_name, read_reference, read_site }
+import ./page_sheet { Places, read_page_name, read_reference, read_site, read_yes_or_no }
 import ./sheet { Row, read_rows }
 
 // A time may be a Unix timestamp, but no announcement lasts longer than a day.
@@ -17,25 +18,36 @@ pub fn read_session(page_text: Str, log_text: Str) -> Session {
     places.get_or_insert(element.page, Map())[element.id] = place
   }
 
-  var steps = List<Step>()
-  for row in read_rows(:log, log_text, ["time", "key", "element", "speech"]) {
-    step = read_step(row, site, places, steps.last()?.place)
-    if steps.last() is some(before) and step.at_ms < before.at_ms {
+  rows = read_rows(:log, log_text, ["time", "key", "element", "speech"])
+  if rows.all(row => is_ignored(row)) { fail rows[0].problem(:all_ignored) }
+
+  var log = List<Entry>(), place: Size? = none
+  for row in rows {
+    entry = Entry { step: read_step(row, site, places, place), is_ignored: is_ignored(row) }
+    if log.last() is some(before) and entry.step.at_ms < before.step.at_ms {
       fail row.problem(:time_goes_back)
     }
 
-    steps.push(step)
+    if not entry.is_ignored { place = entry.step.place }
+    log.push(entry)
   }
 
-  Session.of(site, steps) else panic("each step was checked as it was read")
+  without_ignored(site, log) else panic("each step was checked as it was read")
 }
+
+fn is_ignored(row: Row) -> Bool { read_yes_or_no(row, "ignore") else false }
 
 fn read_step(row: Row, site: [Element], places: Places, place_before: Size?) -> Step {
   at_ms = read_ms(row, "time", latest_time) else fail row.problem(:empty_cell("time"))
   stopped_ms = read_ms(row, "stopped", latest_time)
   if stopped_ms is some(stop) and stop < at_ms { fail row.problem(:stops_before_start) }
 
-  place = read_place(row, site, places, place_before)
+  place = if is_ignored(row) {
+    read_ignored_place(row, site, place_before)
+  } else {
+    read_place(row, site, places, place_before)
+  }
+
   speech = row.cell("speech")
   duration = read_ms(row, "duration", longest_duration)
   Step {
@@ -65,6 +77,17 @@ fn read_place(row: Row, site: [Element], places: Places, place_before: Size?) ->
   if read_reference(row, "element", page, places) is some(place) { return place }
   stayed = place_before else fail row.problem(:empty_cell("element"))
   if site[stayed].page != page { fail row.problem(:no_arrival(page)) }
+  stayed
+}
+
+// An ignored row can't move the listener. Before the first step they're nowhere, and any place will
+// do, since the row never becomes a step.
+fn read_ignored_place(row: Row, site: [Element], place_before: Size?) -> Size {
+  (page, id) = (row.cell("page"), row.cell("element"))
+  if page.is_empty() and id.is_empty() { return place_before else 0 }
+  stayed = place_before else fail row.problem(:ignored_before_start)
+  if not page.is_empty() and page != site[stayed].page { fail row.problem(:ignored_row_moves) }
+  if not id.is_empty() and id != site[stayed].id { fail row.problem(:ignored_row_moves) }
   stayed
 }
 

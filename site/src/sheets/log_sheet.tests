@@ -1,5 +1,5 @@
-import ../rules/fixtures { log_sheet, town_sheet }
-import ./sheet { Problem }
+import ../rules/fixtures { distracted_log, log_sheet, town_sheet, two_page_sheet }
+import ./sheet { Fault, Problem }
 
 fn steps_in(rows: Str) -> List<Step> {
   read_session("id,role\na,link\nb,link", "time;key;element;speech;duration;stopped\n{rows}").steps
@@ -138,4 +138,60 @@ test "a row is refused unless it names a page of the site, and an element of tha
 
 test "a letter in a field hasn't jumped to a heading if that's on another page" {
   expect read_session(town_sheet, log_sheet(":Form/cnp H:Done/title")).steps[1].key == :other("H")
+}
+
+fn distracted_with(cells: Str, instead: Str) -> Session {
+  read_session(two_page_sheet, distracted_log.replace(cells, instead))
+}
+
+fn problem_with(cells: Str, instead: Str) -> Problem? {
+  _ = distracted_with(cells, instead) catch problem { return problem }
+  none
+}
+
+test "ignore takes the words that focusable does, and empty means no" {
+  for word in ["yes", "Da", "TRUE"] { expect distracted_with("yes", word).ignored_rows == 2 }
+  for word in ["no", "Nu", "FALSE", ""] { expect distracted_with("yes", word).ignored_rows == 1 }
+}
+
+test "an ignored row may name the listener's page, their element, both or neither" {
+  session = distracted_with("Front;news", each("Front;", ";news", "Front;news", ";"))
+  expect session.steps.map(step => step.place) == [0, 1, 2] and session.ignored_rows == 2
+}
+
+test "an ignored row is refused if it moves the listener, and is otherwise checked like any row" {
+  mistakes: List<(Text, Text, Size, Fault)> = [
+    ("yes", "maybe", 4, :not_yes_or_no("maybe")),
+    (";;;New", ";;tax;New", 4, :ignored_row_moves),
+    (";;;New", ";Taxes;;New", 4, :ignored_row_moves),
+    (";;;New", ";Taxes;news;New", 4, :ignored_row_moves),
+    (";;;New", ";Nowhere;;New", 4, :ignored_row_moves),
+    ("logo;0,5", "logo;0,5;yes", 2, :ignored_before_start),
+    (";logo;logo;0,5", "Front;;logo;0,5;yes", 2, :ignored_before_start),
+    ("logo;logo;0,5\n1;Tab;;news", ";logo;0,5;yes\n1;Tab;;", 3, :empty_cell("element")),
+    ("2;;;;New", "0,5;;;;New", 4, :time_goes_back),
+    ("5;Insert", "1,5;Insert", 5, :time_goes_back),
+    ("7;Tab", "4;Tab", 6, :time_goes_back),
+    ("2;;;;New", ";;;;New", 4, :empty_cell("time")),
+    ("message;2", "message;long", 4, :not_seconds("long")),
+  ]
+  for (cells, instead, line, fault) in mistakes {
+    expect problem_with(cells, instead) == Problem { sheet: :log, line, fault }
+  }
+
+  stops_early = "time;key;element;speech;stopped;ignore\n0;;logo\n5;;;chat;4;yes"
+  expect read_session(two_page_sheet, stops_early) fails Problem {
+    line: 3,
+    fault: :stops_before_start,
+    ..,
+  }
+}
+
+test "a log with every row ignored is refused as that, whatever its rows name" {
+  rows = each("0;;;;New message;2;yes", "0;;;logo;logo;1;yes\n1;Tab;;news;news;1;da")
+  expect read_session(two_page_sheet, "{distracted_log.lines()[0]}\n{rows}") fails Problem {
+    sheet: :log,
+    line: 2,
+    fault: :all_ignored,
+  }
 }

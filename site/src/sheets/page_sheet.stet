@@ -131,7 +131,7 @@ pub fn read_page_name(row: Row, column: Str, places: Places) -> Text? {
   name
 }
 
-fn read_yes_or_no(row: Row, column: Str) -> Bool? {
+pub fn read_yes_or_no(row: Row, column: Str) -> Bool? {
   match row.cell(column).lower_ascii() {
     "" => none
     "yes" | "da" | "true" => true

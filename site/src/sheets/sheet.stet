@@ -4,7 +4,7 @@ import unicode
 
 pub table Sheet | columns: Str {
   page          | "page;id;role;name;level;inside;target;opens;focusable"
-  log           | "time;key;page;element;speech;duration;stopped"
+  log           | "time;key;page;element;speech;duration;stopped;ignore"
 }
 
 pub type Fault =
@@ -29,6 +29,9 @@ pub type Fault =
   | not_seconds(Text)
   | time_goes_back
   | stops_before_start
+  | ignored_row_moves
+  | ignored_before_start
+  | all_ignored
 
 pub data Problem { sheet: Sheet, line: Size, fault: Fault }
 

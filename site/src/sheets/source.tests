@@ -3,6 +3,7 @@
 import ../rules/findings { Mark, Stretch }
 import ../rules/fixtures { form_sheet, log_sheet }
 import ../rules/keys { Key }
+import ../rules/session { Step }
 import ./sheet { Fault, Problem }
 
 type Part = link | field | text | title | subtitle | landmark
@@ -208,18 +209,26 @@ test "across pages too, a route's keys arrive, and a plain search finds no fewer
 
 type Tenths = Int where 0 <= it <= 12
 type Phrase = silence | one | other
-data Row { gap: Tenths, has_key: Bool, phrase: Phrase, length: Tenths, stop: Tenths? }
+
+data Row {
+  gap: Tenths,
+  has_key: Bool,
+  phrase: Phrase,
+  length: Tenths,
+  stop: Tenths?,
+  is_ignored: Bool,
+}
 
 fn seconds(tenths: Int) -> Text { "{tenths / 10},{tenths % 10}" }
 
 test "the totals are those of playing the log a tenth of a second at a time" (rows: List<Row>) {
-  var log = "time;key;element;speech;duration;stopped\n0;;e0\n", starts = List<Int>()
+  var log = "time;key;element;speech;duration;stopped;ignore\n0;;e0\n", starts = List<Int>()
   for row in rows {
     start = (starts.last() else 0) + row.gap
     key = if row.has_key { "Space" } else { "" }
     speech = if row.phrase == :silence { "" } else { row.phrase.name }
     stopped = if row.stop is some(stop) { seconds(start + stop) } else { "" }
-    log.add("{seconds(start)};{key};;{speech};{seconds(row.length)};{stopped}\n")
+    log.add("{seconds(start)};{key};;{speech};{seconds(row.length)};{stopped};{row.is_ignored}\n")
     starts.push(start)
   }
 
@@ -232,7 +241,7 @@ test "the totals are those of playing the log a tenth of a second at a time" (ro
 
     at = speaking else continue
     (row, so_far) = (rows[at], now - starts[at])
-    if so_far >= min(row.length, row.stop else row.length) { continue }
+    if row.is_ignored or so_far >= min(row.length, row.stop else row.length) { continue }
     heard += 100
 
     // How far a phrase has got is a fraction, since each row says it at a pace of its own.
@@ -247,9 +256,32 @@ test "the totals are those of playing the log a tenth of a second at a time" (ro
   }
 
   total = Source { page: page_sheet([:link]), log }.audit().total()
-  in_full = rows.sum(row => if row.phrase == :silence { 0 } else { row.length * 100 })
+  steps = rows.filter(row => not row.is_ignored)
+  in_full = steps.sum(row => if row.phrase == :silence { 0 } else { row.length * 100 })
   expect (total.heard_ms, total.repeated_ms, total.cut_off_ms) == (heard, repeated, in_full - heard)
-  expect total.keys == rows.count(row => row.has_key)
+  expect total.keys == steps.count(row => row.has_key)
+}
+
+data Turn { deed: Deed, spot: Spot, asides: List<Deed> }
+
+test "ignored rows that interrupt nothing leave the steps and findings as they'd be without them" (
+  turns: List<Turn>,
+) {
+  header = "time;key;element;speech;duration;ignore\n"
+  var plain = "{header}1;;e0\n", distracted = "{header}0;Enter;;e1;5;yes\n1;;e0\n"
+  for at, turn in turns {
+    row = "{at + 2};{turn.deed.pressed};e{turn.spot};e{turn.spot};0,5\n"
+    plain.add(row)
+    distracted.add(row)
+    for aside in turn.asides { distracted.add("{at + 2},5;{aside.pressed};;e1;9;yes\n") }
+  }
+
+  page = page_sheet([:link, :link, :field, :link])
+  (without, among) = (Source { page, log: plain }.audit(), Source { page, log: distracted }.audit())
+  expect among.session.ignored_rows == 1 + turns.sum(turn => turn.asides.size)
+  expect among.session.steps.map(step => Step { ..step, stopped_ms: none }) == without.session.steps
+  expect (among.heard_ms, among.repeated_ms) == (without.heard_ms, without.repeated_ms)
+  expect (among.findings, among.total()) == (without.findings, without.total())
 }
 
 type Struggle = tab | escape | next_pane | typing
