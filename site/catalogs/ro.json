@@ -124,7 +124,7 @@
   "site/src/views/loader.Say.page: Element order": "Ordinea elementelor",
   "site/src/views/loader.Say.log: Session log": "Jurnalul sesiunii",
   "site/src/views/loader.Say.page_help: A row for each element, in reading order, with an <b>id</b>, an ARIA <b>role</b> and a <b>name</b>. A heading has a <b>level</b>. <b>inside</b> is the id of its container. <b>target</b> is where Enter leads or, for a modal dialog, Esc. <b>focusable</b> is yes or no, if the role would mislead. On a site of several pages, <b>page</b> names each page on its first row, and <b>opens</b> is the page that Enter opens.": "Câte un rând pentru fiecare element, în ordinea citirii, cu <b>id</b>, rol ARIA (<b>role</b>) și nume (<b>name</b>). Un titlu are un nivel (<b>level</b>). <b>inside</b> este id-ul containerului. <b>target</b> arată unde duce Enter sau, pentru un dialog modal, Esc. <b>focusable</b> este da sau nu, dacă nu reiese din rol. Pe un site cu mai multe pagini, <b>page</b> numește fiecare pagină pe primul ei rând, iar <b>opens</b> este pagina pe care o deschide Enter.",
-  "site/src/views/loader.Say.log_help: A row for each key: the <b>time</b> in seconds, the <b>key</b> (Tab, Shift+H, Down, Esc, Click…), the id of the <b>element</b> reached, and the <b>speech</b>. Leave the key empty if the page acted by itself. <b>duration</b> is the speech's full length, and <b>stopped</b> is the time at which it was silenced. Both are optional. When the listener reaches another page, name it in <b>page</b>.": "Câte un rând pentru fiecare tastă: timpul în secunde (<b>time</b>), tasta (<b>key</b>: Tab, Shift+H, Down, Esc, Click…), id-ul elementului atins (<b>element</b>) și cuvintele rostite (<b>speech</b>). Lăsați tasta goală dacă pagina a acționat singură. <b>duration</b> este durata întreagă a vorbirii, iar <b>stopped</b> este momentul în care a fost oprită. Ambele sunt opționale. Când ascultătorul ajunge pe altă pagină, scrieți-i numele în <b>page</b>.",
+  "site/src/views/loader.Say.log_help: A row for each key: the <b>time</b> in seconds, the <b>key</b> (Tab, Shift+H, Down, Esc, Click…), the id of the <b>element</b> reached, and the <b>speech</b>. Leave the key empty if the page acted by itself. <b>duration</b> is the speech's full length, and <b>stopped</b> is the time at which it was silenced. Both are optional. When the listener reaches another page, name it in <b>page</b>. Write yes in <b>ignore</b> to keep a row that isn't the site's doing, such as a chat message, without counting it. That row can't move the listener.": "Câte un rând pentru fiecare tastă: timpul în secunde (<b>time</b>), tasta (<b>key</b>: Tab, Shift+H, Down, Esc, Click…), id-ul elementului atins (<b>element</b>) și cuvintele rostite (<b>speech</b>). Lăsați tasta goală dacă pagina a acționat singură. <b>duration</b> este durata întreagă a vorbirii, iar <b>stopped</b> este momentul în care a fost oprită. Ambele sunt opționale. Când ascultătorul ajunge pe altă pagină, scrieți-i numele în <b>page</b>. Scrieți da în <b>ignore</b> ca să păstrați, fără să fie numărat, un rând care nu ține de site, cum ar fi un mesaj de chat. Acel rând nu îl poate muta pe ascultător.",
   "site/src/views/loader.Say.fill: Fill in with the sample": "Completează cu exemplul",
   "site/src/views/loader.Say.forget: Forget my session": "Șterge sesiunea mea",
   "site/src/views/loader.Say.forget_question: Remove your session from this browser?": "Ștergeți sesiunea din acest browser?",
@@ -150,6 +150,8 @@
   "site/src/views/method.Say.traps_rule: In a loop, going onward brings the listener back. Being pulled back to the top twice running from the same element is a loop too. A loop is a trap only if the log shows at least two failed attempts to leave, with Esc, F6 or another key that should have led out. On a field, Esc counts only straight after another Esc there, since the first just leaves the field. Ctrl+Home never counts. A lap of the whole page is never a trap.": "Într-o buclă, mersul înainte îl aduce pe ascultător înapoi. Este buclă și când e tras la începutul paginii de două ori la rând, de pe același element. O buclă este capcană doar dacă jurnalul arată cel puțin două încercări eșuate de ieșire, cu Esc, F6 sau altă tastă care ar fi trebuit să ducă afară. Pe un câmp, Esc contează doar imediat după alt Esc pe același câmp, fiindcă primul doar iese din câmp. Ctrl+Home nu contează niciodată. Un înconjur al întregii pagini nu este niciodată capcană.",
   "site/src/views/method.Say.pages: Several pages": "Mai multe pagini",
   "site/src/views/method.Say.pages_rule: A route changes page only by Enter on an element that opens one, and never by the browser's Back. A visit is an unbroken stay on one page, and each loop, trap or throw to the top lies within one. Arriving on another page is never a throw to the top, and a key hasn't failed if another page comes before the next key. Words are heard again whichever page first spoke them. Each step counts wholly toward the page that it ends on, so before rounding the pages add up to the whole task.": "Un drum schimbă pagina doar cu Enter pe un element care deschide una, niciodată cu butonul Înapoi al browserului. O vizită este o ședere neîntreruptă pe o pagină, iar fiecare buclă, capcană sau salt la început ține de o singură vizită. Sosirea pe altă pagină nu este niciodată un salt la început, iar o tastă nu a eșuat dacă se ajunge pe altă pagină înainte de tasta următoare. Cuvintele sunt auzite din nou indiferent pe ce pagină au fost rostite prima dată. Fiecare pas se numără în întregime la pagina pe care se încheie, așa că, înainte de rotunjire, paginile însumează toată sarcina.",
+  "site/src/views/method.Say.ignored: Ignored rows": "Rânduri ignorate",
+  "site/src/views/method.Say.ignored_rule: The auditor can write yes in the log's “ignore” column for a row that isn't the site's doing, such as a chat message or a look at the time. Such a row isn't a step, and can't move the listener. Its own key and speech are never counted, and make nothing later a repeat. It's no part of a finding, and a loop or a repeated block carries on across it. Its key or speech still interrupts any speech before it, since the rest wasn't heard.": "Auditorul poate scrie da în coloana „ignore” din jurnal pentru un rând care nu ține de site, cum ar fi un mesaj de chat sau verificarea orei. Un astfel de rând nu este un pas și nu îl poate muta pe ascultător. Tasta și vorbirea lui nu se numără niciodată și nu fac ca ceva de mai târziu să fie socotit repetat. Nu face parte din nicio constatare, iar o buclă sau un bloc repetat continuă peste el. Tasta sau vorbirea lui întrerupe totuși vorbirea dinainte, fiindcă restul nu a fost auzit.",
   "site/src/views/planner.Say.from: From": "De la",
   "site/src/views/planner.Say.to: To": "Până la",
   "site/src/views/planner.Say.no_match: No element has that name.": "Niciun element nu are acest nume.",
@@ -177,6 +179,7 @@
   "site/src/views/summary.Say.not_counted: never heard, so not counted": "neauzită, deci nenumărată",
   "site/src/views/summary.Say.unused_in_page: The element order has {count, plural, one {a column that wasn't} other {columns that weren't}} used: {names}.": "Ordinea elementelor are {count, plural, one {o coloană care nu a fost folosită} few {coloane care nu au fost folosite} other {coloane care nu au fost folosite}}: {names}.",
   "site/src/views/summary.Say.unused_in_log: The session log has {count, plural, one {a column that wasn't} other {columns that weren't}} used: {names}.": "Jurnalul sesiunii are {count, plural, one {o coloană care nu a fost folosită} few {coloane care nu au fost folosite} other {coloane care nu au fost folosite}}: {names}.",
+  "site/src/views/summary.Say.ignored: {count, plural, one {# row of the session log was} other {# rows of the session log were}} ignored, as not the site's doing.": "{count, plural, one {# rând din jurnalul sesiunii a fost ignorat, fiindcă nu ține} few {# rânduri din jurnalul sesiunii au fost ignorate, fiindcă nu țin} other {# de rânduri din jurnalul sesiunii au fost ignorate, fiindcă nu țin}} de site.",
   "site/src/views/summary.Say.quoted: “{name}”": "„{name}”",
   "site/src/views/summary.Say.pages: Invented sample · Paying a local tax, across three pages": "Exemplu fictiv · Plata unui impozit local, pe trei pagini",
   "site/src/views/transcript.Say.search: Search the transcript": "Caută în transcriere",

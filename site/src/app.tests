@@ -46,8 +46,10 @@ test "the page speaks Romanian, with its plurals and its decimal comma" {
   expect tab.texts(css("h1"))
     == ["După ureche, sarcina a cerut 3 min 2 s de ascultare și 106 taste."]
   expect tab.texts(css(".way .cost")) == ["26 de taste · 39,1 s", "4 taste · circa 7,3 s"]
-  expect tab.texts(css(".method dt"))
-    == ["Timp de ascultare", "Cel mai scurt drum", "Bucle și capcane", "Mai multe pagini"]
+  expect tab.texts(css(".method dt")) == [
+    "Timp de ascultare", "Cel mai scurt drum", "Bucle și capcane", "Mai multe pagini",
+    "Rânduri ignorate",
+  ]
 }
 
 test "the page opens at its top, and stays there when the session changes" {

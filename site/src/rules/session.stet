@@ -33,7 +33,11 @@ pub spec fn is_in_order(steps: [Step]) -> Bool {
 
 // Returns none unless there are steps, in order of time and all on the page, and silence takes no
 // time.
-pub fn Session.of(take site: List<Element>, take steps: List<Step>, ignored_rows: Size = 0) -> Session? {
+pub fn Session.of(
+  take site: List<Element>,
+  take steps: List<Step>,
+  ignored_rows: Size = 0,
+) -> Session? {
   claim (result is not none)
     == (steps.size > 0 and is_in_order(steps) and every step in steps {
       step.place < site.size and (step.speech != "" or step.length_ms == 0)

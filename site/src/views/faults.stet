@@ -25,9 +25,9 @@ table Say                           | text: Literal? {
   not_seconds(cell: Text)           | `“{cell}” isn't a usable number of seconds, such as 12.5.`
   time_goes_back                    | `This row's time is earlier than the one above it.`
   stops_before_start                | `The speech stops before it starts. “stopped” is on the same clock as “time”.`
-  ignored_row_moves | `An ignored row can't move the listener. Its “page” and “element” have to be empty, or say where the listener already is.`
-  ignored_before_start | `This row is ignored and comes before the first step, so its “page” and “element” have to be empty.`
-  all_ignored | `Every row is ignored, so there's nothing to measure.`
+  ignored_row_moves                 | `An ignored row can't move the listener. Its “page” and “element” have to be empty, or say where the listener already is.`
+  ignored_before_start              | `This row is ignored and comes before the first step, so its “page” and “element” have to be empty.`
+  all_ignored                       | `Every row is ignored, so there's nothing to measure.`
 }
 
 Say is translated

@@ -1,6 +1,6 @@
 import json
 import test_tabs { BrowserTab, css, open_tab, role }
-import ../rules/fixtures { log_sheet, town_sheet }
+import ../rules/fixtures { distracted_log, log_sheet, town_sheet, two_page_sheet }
 import ../sheets/source { Source }
 import ./helpers { load }
 
@@ -209,4 +209,23 @@ test "a mistake about a page is pointed out with its line, in either sheet" {
   tab.click("Measure it")
   expect tab.texts(css(".alert"))
     == ["Line 3: This row moves to the page “Taxes”, so it has to name its element."]
+}
+
+test "the form explains ignored rows, and points out a mistake in one with its line" {
+  set_time_limit(120s)
+  tab = open_tab("/")
+  load(tab, two_page_sheet, distracted_log.replace(";;;New", ";;tax;New"))
+  expect tab.texts(css("#help-log b")).has("ignore")
+  expect tab.texts(css(".alert")) == [
+    "Line 4: An ignored row can't move the listener. Its “page” and “element” have to be empty, or say where the listener already is.",
+  ]
+  tab.type("Session log", distracted_log.replace("logo;0,5", "logo;0,5;yes"))
+  tab.click("Measure it")
+  expect tab.texts(css(".alert")) == [
+    "Line 2: This row is ignored and comes before the first step, so its “page” and “element” have to be empty.",
+  ]
+  tab.type("Session log", "{distracted_log.lines()[0]}\n0;;;;New message;2;yes")
+  tab.click("Measure it")
+  expect tab.texts(css(".alert"))
+    == ["Line 2: Every row is ignored, so there's nothing to measure."]
 }

@@ -11,6 +11,8 @@ table Say        | text: Literal? {
   traps_rule     | `In a loop, going onward brings the listener back. Being pulled back to the top twice running from the same element is a loop too. A loop is a trap only if the log shows at least two failed attempts to leave, with Esc, F6 or another key that should have led out. On a field, Esc counts only straight after another Esc there, since the first just leaves the field. Ctrl+Home never counts. A lap of the whole page is never a trap.`
   pages          | `Several pages`
   pages_rule     | `A route changes page only by Enter on an element that opens one, and never by the browser's Back. A visit is an unbroken stay on one page, and each loop, trap or throw to the top lies within one. Arriving on another page is never a throw to the top, and a key hasn't failed if another page comes before the next key. Words are heard again whichever page first spoke them. Each step counts wholly toward the page that it ends on, so before rounding the pages add up to the whole task.`
+  ignored        | `Ignored rows`
+  ignored_rule   | `The auditor can write yes in the log's “ignore” column for a row that isn't the site's doing, such as a chat message or a look at the time. Such a row isn't a step, and can't move the listener. Its own key and speech are never counted, and make nothing later a repeat. It's no part of a finding, and a loop or a repeated block carries on across it. Its key or speech still interrupts any speech before it, since the rest wasn't heard.`
 }
 
 Say is translated
@@ -23,6 +25,7 @@ pub view Method() {
       <div><dt>{say(:route)}</dt><dd>{say(:route_rule)}</dd></div>
       <div><dt>{say(:traps)}</dt><dd>{say(:traps_rule)}</dd></div>
       <div><dt>{say(:pages)}</dt><dd>{say(:pages_rule)}</dd></div>
+      <div><dt>{say(:ignored)}</dt><dd>{say(:ignored_rule)}</dd></div>
     </dl>
   </section>
 }

@@ -21,6 +21,7 @@ table Say                                 | text: Literal? {
   estimated(count: Int)                   | `{count, plural, one {# announcement has} other {# announcements have}} no duration in the log. Those are estimated at 180 words a minute.`
   unused_in_page(count: Int, names: Text) | `The element order has {count, plural, one {a column that wasn't} other {columns that weren't}} used: {names}.`
   unused_in_log(count: Int, names: Text)  | `The session log has {count, plural, one {a column that wasn't} other {columns that weren't}} used: {names}.`
+  ignored(count: Int)                     | `{count, plural, one {# row of the session log was} other {# rows of the session log were}} ignored, as not the site's doing.`
   quoted(name: Text)                      | `“{name}”`
 }
 
@@ -32,6 +33,7 @@ pub view Summary() {
   live traps = @marks.count(mark => mark == :trap)
   live repeated_share = F64(@total.repeated_ms) / F64(max(@total.heard_ms, 1))
   live estimated = study.audit.session.steps.count(step => step.is_estimated)
+  live ignored = study.audit.session.ignored_rows
   live headline = say_parts(:headline(time_text(@total.heard_ms), keys_text(@total.keys)))
 
   <section class="summary">
@@ -65,6 +67,9 @@ pub view Summary() {
       />
       <Figure label={say(:cut_off)} value={time_text(@total.cut_off_ms)} note={say(:not_counted)}/>
     </dl>
+    if @ignored > 0 {
+      <p class="alert" role="status">{say(:ignored(@ignored))}</p>
+    }
     for unused in study.unused key unused.sheet {
       <p class="alert warning" role="status">{say(notice(unused))}</p>
     }
