@@ -40,18 +40,18 @@ fn line_at(at: Size) -> Line {
 pub view Transcript() {
   live lines = List.filled_by(study.audit.session.steps.size, at => line_at(at))
   live columns = [
-    data_table.column("number", say(:number), width: 84, searchable: false),
-    data_table.column("pressed", say(:pressed), sortable: false, width: 130),
-    data_table.column("page", say(:page), hidden: not study.has_pages, width: 120),
-    data_table.column("element", say(:element), width: 120),
+    data_table.column("number", say(:number), width: 64, searchable: false),
+    data_table.column("pressed", say(:pressed), sortable: false, width: 100),
+    data_table.column("page", say(:page), hidden: not study.has_pages, width: 112),
+    data_table.column("element", say(:element), width: 112),
     data_table.column("speech", say(:speech), sortable: false),
-    data_table.column("heard_ms", say(:heard), width: 92, numeric: true, searchable: false),
+    data_table.column("heard_ms", say(:heard), width: 84, numeric: true, searchable: false),
   ]
   live table = data_table.table(@lines, line => "{line.number}", @columns, is_paged: false)
 
   <section class="panel transcript screen-only">
     <header><h2>{say(:title)}</h2><data_table.Search table={@table} label={say(:search)}/></header>
-    <data_table.Table table={@table} label={say(:title)} style.max-height="33rem">
+    <data_table.Table table={@table} label={say(:title)} class="lines">
       view cell(line, field) {
         match field {
           "number" => <button

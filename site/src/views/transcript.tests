@@ -21,3 +21,28 @@ test "the transcript has a column for the page only if there are several" {
   tab.click("Before repairs")
   expect tab.texts(css(".transcript th"))[2..4] == ["Element", "Speech"]
 }
+
+test "with several pages, speech has the most room, and the table fills its panel" {
+  tab = open_tab("/")
+  tab.resize(1280, 900)
+  tab.click("Three pages")
+  widths = tab.bounding_boxes(css(".transcript th")).map(header => header.width)
+  expect tab.texts(css(".transcript th"))[4] == "Speech"
+  expect (widths[..4] + widths[5..]).all(other => other * 2.0 < widths[4])
+
+  // Step 1 has a long announcement, and step 3 one that takes a single line.
+  speech = tab.bounding_boxes(css(".transcript tbody td:nth-child(5) .words"))
+  expect speech[0].height < speech[2].height * 3.0
+
+  (panel, box) = (tab.bounding_box(css(".transcript")), tab.bounding_box(css(".transcript .lines")))
+  bottom = box.y + box.height
+  expect 0.0 < panel.y + panel.height - bottom < 20.0  // That's the panel's padding.
+  expect tab.bounding_boxes(css(".transcript tbody tr:has(button)"))
+    .any(row => row.y + row.height >= bottom)
+}
+
+test "a long log scrolls in its panel, whether that's beside the planner or under it" {
+  tab = open_tab("/")
+  tab.resize(each(1280, 800, 360), 900)
+  expect 500.0 < tab.bounding_box(css(".transcript .lines")).height < 900.0
+}
