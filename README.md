@@ -27,6 +27,8 @@ It's written in Stet, whose pages are experimental, and has been tried only in C
   start isn't a sudden return, and can show as a loop.
 - **`stopped` never lengthens an estimate.** Speech with no duration ends when its estimate does,
   even if the log has it silenced later.
+- **Ignoring a row doesn't give back the speech that it interrupted.** That shortens the site's
+  listening time, and the words that were cut off are new when they're next heard.
 - **A block follows its first hearing.** One or two announcements that repeat a different hearing
   can be left outside it. They still count as heard again.
 
@@ -83,7 +85,7 @@ to be mended.
 A **field** is a textbox, searchbox, combobox, listbox, spinbutton or slider. A **visit** is an unbroken
 run of log rows on one page, so a link that opens its own page doesn't begin another.
 
-The proofs begin at a session that has been read, and end at the figures, routes and findings that
+The proofs begin at rows that have been read, and end at the figures, routes and findings that
 the views are given. **Reading the sheets** is only tested, including which roles are controls,
 fields, landmarks or a widget's items, and which keys are typing or go backward, which page a row is on
 and where an `opens` with no `target` leads. So is **all that's drawn, worded or spoken**, including
@@ -142,6 +144,15 @@ It can't move the listener, so its `page` and `element` are each empty or say wh
 already is. Before the first step they're empty. Its other cells, and the order of times, are checked
 as in any row. A log with every row ignored is refused. A notice that stays with the results, and
 prints, says how many rows were ignored, if any were.
+
+*Proved:*
+- The steps, from which every figure, route and finding is worked out, are just the rows that aren't
+  ignored, in order, each with its own time, key, element and speech. The notice's count is that of
+  the other rows.
+- A step's speech counts exactly up to its first interruption, even if that's an ignored row.
+- If nothing is ignored, the steps are exactly the log's rows, so no figure, route or finding changes.
+
+*Only tested:* reading the column, and refusing a row or a log.
 
 ### The pages add up to the whole task
 
@@ -233,7 +244,8 @@ geometry. None of them has a var or a view. `state/` has the vars, and `views/` 
 
 In `rules/`, the files named `*_rules.stet` define laps, loops and returns for the proofs, apart from
 the code that finds them. `fairness.stet` says what must never be said of a site, and `Audit`'s
-claims carry all of it to the views.
+claims carry all of it to the views. `recording.stet` leaves the ignored rows out, so no other rule
+sees them.
 
 It uses Stet's look, data table, tree view, gestures, range slider, combobox, dialog, tooltips,
 uploads and icons. It leaves out these parts:
