@@ -85,12 +85,15 @@ to be mended.
 A **field** is a textbox, searchbox, combobox, listbox, spinbutton or slider. A **visit** is an unbroken
 run of log rows on one page, so a link that opens its own page doesn't begin another.
 
-The proofs begin at rows that have been read, and end at the figures, routes and findings that
-the views are given. **Reading the sheets** is only tested, including which roles are controls,
-fields, landmarks or a widget's items, and which keys are typing or go backward, which page a row is on
-and where an `opens` with no `target` leads. So is **all that's drawn, worded or spoken**, including
-the count of each kind of finding, the pages that it names and the rounding of times. No proof says
-that the page can't panic.
+The proofs show that the figures, routes and findings follow the rules below. They don't show that
+those rules are fair to every site, and [REVIEWS.md](REVIEWS.md) has cases where they aren't. No proof
+says that the page can't panic, and two jobs are only tested:
+- **Reading the sheets.** That decides which roles are controls, fields, landmarks or a widget's items,
+  which page and dialog a row is in, and where an `opens` with no `target` leads. It also decides which
+  key a name means, and whether that's typing or goes backward. A name that it doesn't know, such as
+  `PgUp`, is taken for some other command, with no warning.
+- **All that's drawn, worded or spoken.** That includes the count of each kind of finding, the pages
+  that it names and the rounding of times.
 
 ### The shortest route uses only moves that the site allows, with an exact key count
 
@@ -121,16 +124,18 @@ estimate.
 
 *Proved:*
 - An announcement counts exactly up to the first of its own end, a logged stop, a later key and
-  later speech. Its span in the timeline's layout is that long, and overlaps no other.
-- It's heard again as far through its words as any earlier hearing of them got, at whatever pace. So
-  words that were once finished are never new again, and others are never wholly a repeat.
+  later speech. It's given just that much time on the timeline, and overlaps no other.
+- It counts as heard again as far as the listener had ever got through that same announcement, at
+  whatever pace. If they once heard it to its end, none of it is new again.
 - The time heard, heard again and cut off, and the keys and clicks, are the sums over just the steps
   in question, whether that's the whole task, a finding or the stretch between the cursors.
-- The whole task's listening is never longer than from the log's first step to its speech's end.
+- The whole task's listening is never longer than the time from the first step until all speech
+  would have ended.
 
-*Only tested:* estimating a missing duration, which words are shown as cut off, and which spellings
-are the same words. Spacing is ignored, and so are how an accent is stored and the two ways to type
-ș and ț.
+*Only tested:* estimating a missing duration, which words are shown as cut off, and when two
+announcements are the same. Their whole text has to match, with its capitals and punctuation, so
+"Menu, News, link" repeats nothing of "News, link". Spacing is ignored, and so are how an accent is
+stored and the two ways to type ș and ț.
 
 ### An ignored row's own key and speech are never counted, or part of a finding
 
@@ -152,7 +157,9 @@ prints, says how many rows were ignored, if any were.
 - A step's speech counts exactly up to its first interruption, even if that's an ignored row.
 - If nothing is ignored, the steps are exactly the log's rows, so no figure, route or finding changes.
 
-*Only tested:* reading the column, and refusing a row or a log.
+*Only tested:* reading the column, and refusing a row or a log. Nothing checks that an ignored key had
+no effect: if the next row moves the listener with no key, that's put down to the site or to the
+key before.
 
 ### The pages add up to the whole task
 
@@ -202,34 +209,42 @@ aren't failed attempts:
 *Proved:*
 - Each loop is such a lap and stay, every lap in the log overlaps a loop, and no two loops overlap.
 - A loop lists exactly its failed attempts, and is marked as a trap just when it has two or more.
-- A click, typing, Ctrl+Home or leaving a field is never an attempt, and going round with one key is
-  never a trap.
-- A key that travels has only failed if it stopped short of where the page says it leads.
-- If the page has controls outside its dialogs, a trap kept the listener from one of them throughout.
-- A page that behaves has no loop, trap or sudden return. That's a log in which each row went where
-  the page says, was a click, or left the listener where they were and wasn't Tab or Shift+Tab. So
-  it covers typing, leaving a field and announcements, but not a key that wraps round or takes
-  effect late.
+- A click, Ctrl+Home, leaving a field or a key that was read as typing is never an attempt. Going
+  round with one key is never a trap.
+- A key that travels hasn't failed if it reached or passed the place where the page says it leads.
+- A trap never takes in all of a page's controls, if it has any outside its dialogs.
+- There's no loop, trap or sudden return if **every** row of the log went where the page says, was a
+  click, or left the listener where they were without being Tab or Shift+Tab.
+
+That last proof says nothing of a log in which even one key wraps round, takes effect late or moves
+the listener in a way that routes don't, such as Space. So **a sound dialog or widget can still be
+called a trap**, as when Up opens a search box's suggestions, or Esc closes a menu inside a dialog.
 
 *Only tested:* that a banner's two pull-backs do make a lap, with the failed attempts that it would
-have lower down the page.
+have lower down the page. So is telling typing from travel: H, D and 1 to 6 are read as typing on a
+field itself, but not on a listbox's options or in a menu.
 
 ### Repeated blocks and sudden returns
 
 A **repeated block** is three or more announcements that were heard before in the same order. It
 goes on for as long as it follows the first hearing of its first three. Repeats go by the words,
-across pages.
-*Proved:* each block is such a run, and names that first hearing. Any three announcements that were
-all heard before in that order begin inside a block, and no two blocks overlap.
+across pages. Here an announcement was heard if any of it was, and a block's time is all of its
+listening, so that can be much more than the time heard again.
+
+*Proved:* each block is such a run, and names that first hearing. Whenever three announcements repeat
+an earlier three in order, the first of them is in a block. No two blocks overlap.
 
 A **sudden return** lands at or above the page's first control from lower down, other than by
 Ctrl+Home, a click, a backward key, an arrow among a widget's items, a key that the page says leads
 there or running off the page's end. Ctrl+Home, a key that leads there or a Tab off the end may take
 effect in a later row that has no key. The backward keys include Shift with any letter, Left, Home
 and Page Up. If the listener leaves the page before getting that far down again, the return says so,
-and costs only its own step.
-*Proved:* the returns are exactly those steps, once each, with the place that was lost, and either
-the visit's first step that was that far down again or whether the listener left the page.
+and costs only its own step. Only Enter follows a button's `target`, so Space on "Back to top" counts
+as a sudden return.
+
+*Proved:* each such step is reported once, and no other is. A return names the place that was lost,
+and the first step of that visit that was as far down again. If there's none, it says whether the
+listener left the page.
 
 ### Not tried
 
