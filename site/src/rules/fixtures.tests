@@ -113,7 +113,27 @@ pub const two_page_sheet = """
   ;pay;link;Pay
   """
 
-// A log of those two pages, in which a message is read out and the tester checks the time.
+// A player, and a dialog with two listboxes, on the first of two pages.
+pub const address_sheet = """
+  page;id;role;name;inside;target;opens
+  Home;logo;link;Town hall
+  ;play;button;Play
+  ;mute;button;Mute
+  ;contact;link;Contact;;;Contact
+  ;open;button;Address;;street
+  ;legal;link;Legal
+  ;box;dialog;Address;;open
+  ;street;textbox;Street;box
+  ;county;listbox;County;box
+  ;cj;option;Cluj;county
+  ;town;listbox;Town;box
+  ;dej;option;Dej;town
+  ;save;button;Save;box;open
+  Contact;logo;link;Town hall
+  ;contact;link;Contact;;;Contact
+  """
+
+// A log of the `two_page_sheet`, in which a message is read out and the tester checks the time.
 pub const distracted_log = """
   time;key;page;element;speech;duration;ignore
   0;;;logo;logo;0,5

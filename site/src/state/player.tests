@@ -22,6 +22,17 @@ test "the shortest way is spoken in the time that the page gives for it" {
   expect spoken()[1] == "Subsol, footer"  // The listener never heard this one.
 }
 
+test "a key of the shortest way says what it said in the log" {
+  tab = open_tab("/")
+  tab.click("Three pages")
+  tab.type("Cursor A", "7")
+  tab.type("Cursor B", "8")
+  tab.click("Listen to the shortest way")
+  wait(4500ms)
+  expect tab.is_visible("Stop")
+  expect spoken() == ["Taxe și impozite, Primăria Dealul Ecoului, document. Antet, reper"]
+}
+
 test "the way taken is cut off where the listener cut it off" {
   tab = open_tab("/")
   tab.click("Listen to the way taken")

@@ -64,6 +64,23 @@ test "each session gets cursors of its own" {
   expect (tab.value("Cursor A"), tab.value("Cursor B")) == ("81", "107")
 }
 
+test "the very same key shows no saving" {
+  tab = open_tab("/")
+  tab.click("Three pages")
+  expect tab.texts(css(".planner .cost")) == ["10 keys · about 23.2 s"]
+  tab.type("Cursor A", "7")
+  tab.type("Cursor B", "8")
+  expect costs(tab) == ["1 key · 4.6 s", "1 key · about 4.6 s"]
+  tab.type("Cursor A", "1")
+  tab.type("Cursor B", "18")
+  expect costs(tab)[1] == "7 keys · about 17.6 s"
+
+  tab.click("After repairs")
+  tab.type("Cursor B", "14")
+  tab.type("Cursor A", "13")
+  expect costs(tab) == ["1 key · 6.2 s", "1 key · about 6.2 s"]
+}
+
 test "a drag that's interrupted puts the cursor back" {
   tab = open_tab("/")
   lanes = css(".lanes")
