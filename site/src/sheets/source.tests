@@ -183,13 +183,19 @@ fn fewest_keys(rooms: [Room], start: Visitor) -> Map<(Int, Int), Int> {
   }
 }
 
-test "across pages too, a route's keys arrive, and a plain search finds no fewer" (rooms: Rooms) {
-  audit = Source { page: site_sheet(rooms), log: "time;key;element;speech\n0;;e0" }.audit()
+// Each element's page and place, in the sheet's order.
+fn spots_of(rooms: [Room]) -> List<(Int, Int)> {
   var spots = List<(Int, Int)>()
   for page, room in rooms {
     for place in 0..room.size { spots.push((page, place)) }
   }
 
+  spots
+}
+
+test "across pages too, a route's keys arrive, and a plain search finds no fewer" (rooms: Rooms) {
+  audit = Source { page: site_sheet(rooms), log: "time;key;element;speech\n0;;e0" }.audit()
+  spots = spots_of(rooms)
   for from, (page, place) in spots {
     fewest = fewest_keys(rooms, arriving(rooms, page, place))
     for to, goal in spots {
@@ -203,6 +209,106 @@ test "across pages too, a route's keys arrive, and a plain search finds no fewer
       }
 
       expect (visitor.page, visitor.listener.place) == goal
+    }
+  }
+}
+
+type Pace = on_time | late_speech | late_move | silent
+data Stroke { key: Press?, pace: Pace }
+
+// The first step to speak after each key's arrival somewhere, and after any that travels.
+data Hearsay {
+  by_key: Map<(Press?, Int, Int), Int> = Map(),
+  by_travel: Map<(Int, Int), Int> = Map(),
+}
+
+// No two strokes take the same time, and some are quicker than a name and a role.
+fn stroke_ms(number: Int) -> Int { 100 + number * 370 % 1009 }
+
+fn log_of(rooms: [Room], strokes: [Stroke]) -> (Text, Hearsay) {
+  var log = "time;key;page;element;speech;duration\n0;;;e0\n"
+  var visitor = arriving(rooms, 0, 0), hearsay = Hearsay {}
+  for number, stroke in strokes {
+    from = visitor
+    visitor = after_key(rooms, from, stroke.key)
+    (page, place) = (visitor.page, visitor.listener.place)
+    (key, spot) = (stroke.key?.label else "Enter", "p{page};e{place}")
+    speech = "stroke {number};{(F64(stroke_ms(number)) / 1000.0).to_fixed(3)}"
+
+    // On a field, a letter or an arrow that stays put is read as typing, whatever comes after it.
+    may_type = rooms[from.page][from.listener.place].0 == :field
+      and stroke.key is some(press)
+      and press is not :tab | :back_tab
+    log.add(match stroke.pace {
+      :silent => "0;{key};{spot}\n"
+      :late_move if not may_type => "0;{key};;;busy;9\n0;;{spot};{speech}\n"
+      :on_time => "0;{key};{spot};{speech}\n0;;;;aside;9\n"
+      else => "0;{key};{spot}\n0;;;;{speech}\n"
+    })
+
+    if stroke.pace == :silent or (page, place) == (from.page, from.listener.place) { continue }
+    _ = hearsay.by_key.get_or_insert((stroke.key, page, place), number)
+    if stroke.key is some(press) and press != :home {
+      _ = hearsay.by_travel.get_or_insert((page, place), number)
+    }
+  }
+
+  (log, hearsay)
+}
+
+// The stroke whose words a key has, on bringing the visitor here.
+fn Hearsay.stroke_for(self, key: Press?, to: Visitor) -> Int? {
+  (page, place) = (to.page, to.listener.place)
+  if @by_key.get((key, page, place)) is some(number) { return number }
+  @by_travel.get((page, place))
+}
+
+// Here Escape only leaves a field, and every name and role make two words.
+fn Hearsay.ms(self, key: Press?, to: Visitor) -> Int {
+  if key == :escape { return 0 }
+  stroke_ms(@stroke_for(key, to) else return 666)
+}
+
+// The least time in which exactly that many keys reach the goal.
+fn least_ms(rooms: [Room], hearsay: Hearsay, start: Visitor, goal: (Int, Int), keys: Int) -> Int? {
+  var times = Map.of([start], visitor => (visitor, 0))
+  for _ in 0..keys {
+    for visitor, so_far in replace(edit times, Map()) {
+      for key in Press.all.map(press => some(press)) + [none] {
+        to = after_key(rooms, visitor, key)
+        ms = so_far + hearsay.ms(key, to)
+        times[to] = min(ms, times.get(to) else ms)
+      }
+    }
+  }
+
+  times.keys()
+    .filter(to => (to.page, to.listener.place) == goal)
+    .filter_map(to => times.get(to))
+    .min()
+}
+
+test "a route's keys sound as they first did in the log, and no route as short is quicker" (
+  rooms: Rooms,
+  strokes: List<Stroke>,
+) {
+  (log, hearsay) = log_of(rooms, strokes)
+  audit = Source { page: site_sheet(rooms), log }.audit()
+  spots = spots_of(rooms)
+  for from, (page, place) in spots {
+    start = arriving(rooms, page, place)
+    for to, goal in spots {
+      route = audit.route(from, to) else continue
+      expect route.speech_ms == least_ms(rooms, hearsay, start, goal, route.hops.size)
+      var visitor = start
+      for hop in route.hops {
+        press = Press.all.first_where(known => Key.named(known.label) == :move(hop.move))
+        visitor = after_key(rooms, visitor, press)
+        expect audit.hop_ms(hop) == hearsay.ms(press, visitor)
+        if press != :escape and hearsay.stroke_for(press, visitor) is some(number) {
+          expect audit.hop_speech(hop, element => element.role) == "stroke {number}"
+        }
+      }
     }
   }
 }
