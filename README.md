@@ -18,6 +18,10 @@ It's written in Stet, whose pages are experimental, and has been tried only in C
   leave it, even if they were already outside. That can miss a real failed attempt.
 - **A route guesses when the listener is inside a field,** by NVDA's usual settings. With others, or
   for a listener who had already left the field at A, it can have an Esc too many or too few.
+- **A route's time goes by first hearings.** If a key said something else later, or from another
+  element, the same key can still differ between the two ways. A move in a row with no key is put down
+  to the key before only if the page says that it leads there, or it's the first move after an Enter.
+  On a field, a letter or an arrow whose own row stays put is typing, and times nothing.
 - **The element order is the Tab order.** On a site that has its own, a route's Tabs may be wrong,
   and Tab going round may show as a sudden return.
 - **The browser's Back isn't a move.** A route only changes page by Enter on an element with `opens`,
@@ -108,6 +112,12 @@ Any other key leaves them outside. From inside, only Tab, Shift+Tab and Enter tr
 field and stays on it, which is a step of its own with no listening time. A route ends on reaching
 its goal, inside or not.
 
+A route's key has the **words and full length** of the first time that the log has that key move the
+listener to that element, with speech. Failing that, any key that travels will do, which here means
+an arrow, Tab, H, 1 to 6 or D. Failing that too, it has the element's name and role. The speech is the
+first on that element before the next key, so it may be in a later row. Among routes with the fewest
+keys, the least time wins.
+
 *Proved,* for the two cursors and for any two controls:
 - Each key of the route goes where those rules say, and no such route through the site has fewer keys.
 - It changes page only by Enter, on an element that opens the page that it arrives on.
@@ -116,9 +126,10 @@ its goal, inside or not.
 - Only Enter or Esc goes into a dialog or out of one.
 - Outside fields and dialogs, the page's first element that's in no dialog is never more than a key
   away.
+- A key has the logged words and length that this rule gives it, wherever the log has any. Leaving a
+  field takes no time, and a route's time is the sum of its keys'.
 
-*Only tested:* the choice between equally short routes, and the time of each key, which is an
-estimate.
+*Only tested:* the choice between equally short routes, and the words and time of a name and role.
 
 ### Interrupted speech counts only until the interruption
 

@@ -144,7 +144,7 @@
   "site/src/views/method.Say.listening: Listening time": "Timp de ascultare",
   "site/src/views/method.Say.listening_rule: Speech counts until it ends, or until a key, new speech or a logged stop interrupts it. Pauses don't count. Words count as heard again only as far as they were heard before.": "Vorbirea se numără până se termină sau până o întrerupe o tastă, un anunț nou ori o oprire din jurnal. Pauzele nu se numără. Cuvintele sunt socotite repetate doar atât cât au mai fost auzite.",
   "site/src/views/method.Say.route: The shortest way": "Cel mai scurt drum",
-  "site/src/views/method.Say.route_rule: It uses the arrows, Tab, H and 1 to 6 for headings, and D for landmarks, as in NVDA's browse mode. Enter and Esc travel only where the page says where they lead. Outside dialogs, Ctrl+Home goes to the page's first element. Shift or Ctrl with a key is one key, and nothing wraps round the page. A route that starts on a field, or reaches one by Tab, Shift+Tab, Enter or Esc, is inside it. From there only Tab, Shift+Tab and Enter travel, and Esc leaves the field, as one key with no listening time.": "Folosește săgețile, Tab, H și 1–6 pentru titluri și D pentru repere, ca în modul de navigare din NVDA. Enter și Esc duc la alt element doar dacă pagina spune la care. În afara dialogurilor, Ctrl+Home duce la primul element al paginii. Shift sau Ctrl cu o tastă înseamnă o singură tastă, iar de la un capăt al paginii nu se sare la celălalt. Un drum care începe pe un câmp sau ajunge la el cu Tab, Shift+Tab, Enter ori Esc se află în acel câmp. De acolo doar Tab, Shift+Tab și Enter duc mai departe, iar Esc iese din câmp: o tastă, fără timp de ascultare.",
+  "site/src/views/method.Say.route_rule: It uses the arrows, Tab, H and 1 to 6 for headings, and D for landmarks, as in NVDA's browse mode. Enter and Esc travel only where the page says where they lead. Outside dialogs, Ctrl+Home goes to the page's first element. Shift or Ctrl with a key is one key, and nothing wraps round the page. A route that starts on a field, or reaches one by Tab, Shift+Tab, Enter or Esc, is inside it. From there only Tab, Shift+Tab and Enter travel, and Esc leaves the field, as one key with no listening time. Each key has the words and full length of the first time that the log has it move the listener to that element, with speech there before the next key. Failing that, it has those of an arrow, Tab, or a key for headings or landmarks that did so, or else the element's name and role. Among ways with the fewest keys, the least time wins.": "Folosește săgețile, Tab, H și 1–6 pentru titluri și D pentru repere, ca în modul de navigare din NVDA. Enter și Esc duc la alt element doar dacă pagina spune la care. În afara dialogurilor, Ctrl+Home duce la primul element al paginii. Shift sau Ctrl cu o tastă înseamnă o singură tastă, iar de la un capăt al paginii nu se sare la celălalt. Un drum care începe pe un câmp sau ajunge la el cu Tab, Shift+Tab, Enter ori Esc se află în acel câmp. De acolo doar Tab, Shift+Tab și Enter duc mai departe, iar Esc iese din câmp: o tastă, fără timp de ascultare. Fiecare tastă primește cuvintele și durata întreagă de prima dată când jurnalul arată că l-a dus pe ascultător la acel element, cu un anunț acolo înainte de tasta următoare. În lipsa lor, le primește pe cele ale unei săgeți, ale tastei Tab sau ale unei taste pentru titluri ori repere care l-a dus acolo, iar altfel numele și rolul elementului. Dintre drumurile cu cele mai puține taste, este ales cel care durează cel mai puțin.",
   "site/src/views/method.Say.traps: Loops and traps": "Bucle și capcane",
   "site/src/views/summary.Say.traps: {count, plural, =0 {no traps} one {# is a trap} other {# are traps}}": "{count, plural, =0 {nicio capcană} one {# este capcană} other {# sunt capcane}}",
   "site/src/views/method.Say.traps_rule: In a loop, going onward brings the listener back. Being pulled back to the top twice running from the same element is a loop too. A loop is a trap only if the log shows at least two failed attempts to leave, with Esc, F6 or another key that should have led out. On a field, Esc counts only straight after another Esc there, since the first just leaves the field. Ctrl+Home never counts. A lap of the whole page is never a trap.": "Într-o buclă, mersul înainte îl aduce pe ascultător înapoi. Este buclă și când e tras la începutul paginii de două ori la rând, de pe același element. O buclă este capcană doar dacă jurnalul arată cel puțin două încercări eșuate de ieșire, cu Esc, F6 sau altă tastă care ar fi trebuit să ducă afară. Pe un câmp, Esc contează doar imediat după alt Esc pe același câmp, fiindcă primul doar iese din câmp. Ctrl+Home nu contează niciodată. Un înconjur al întregii pagini nu este niciodată capcană.",

@@ -1,4 +1,5 @@
 // A session with all that's been worked out from it, and the sums that the page shows.
+import ./announcements { Announcements, announcements_of, are_announcements, speaks_for, step_for }
 import ./atlas { Hop, Spot }
 import ./findings { Finding, Stretch, count_once, find_all, is_shown, miss_nothing }
 import ./keys { Key }
@@ -8,16 +9,14 @@ import ./route { is_route }
 import ./session { Session }
 import ./structure { Element, Page, pages_of }
 
-// It has no speech if the log has none for that element.
-data Announcement { speech: Text?, length_ms: Int }
-
 pub type Audit {
   pub readonly session: Session,
   pub readonly heard_ms: List<Size>,     // For each step.
   pub readonly repeated_ms: List<Size>,  // For each step.
   pub readonly findings: List<Finding>,
   pub readonly pages: List<Page>,
-  announcements: List<Announcement>,  // For each element.
+  announcements: Announcements,
+  estimates_ms: List<Size>,  // For each element, in case the log doesn't announce it.
 }
   claim @heard_ms.size == @session.steps.size
   claim every at in 0..@heard_ms.size { @heard_ms[at] == listening.heard_ms(@session, at) }
@@ -27,6 +26,7 @@ pub type Audit {
   }
   claim every finding in @findings { is_shown(@session, @heard_ms, finding) }
   claim miss_nothing(@session, @heard_ms, @findings) and count_once(@findings)
+  claim are_announcements(@session, @announcements, @session.steps.size)
 
 pub fn Audit.new(take session: Session) -> Audit {
   claim result.session == session
@@ -36,26 +36,11 @@ pub fn Audit.new(take session: Session) -> Audit {
   findings = find_all(session, heard_ms)
   announcements = announcements_of(session)
   pages = pages_of(session.atlas.site)
-  Audit { session, heard_ms, repeated_ms, findings, pages, announcements }
-}
 
-// An element sounds as it did when the listener first traveled to it. If they never did, its name
-// and role are all that there is to go by. The role counts as one word, in any language.
-fn announcements_of(session: Session) -> List<Announcement> {
-  var announcements = session.atlas.site.map(element => {
-    length_ms = listening.estimated_ms("{element.label()}, {element.role}")
-    Announcement { speech: none, length_ms }
-  })
-
-  for at in reverse 1..session.steps.size {
-    step = session.steps[at]
-    has_traveled = step.key?.direction() is not none and step.place != session.steps[at - 1].place
-    if has_traveled and step.length_ms > 0 {
-      announcements[step.place] = Announcement { speech: step.speech, length_ms: step.length_ms }
-    }
-  }
-
-  announcements
+  // The role counts as one word, in any language.
+  estimates_ms =
+    session.atlas.site.map(element => listening.estimated_ms("{element.label()}, {element.role}"))
+  Audit { session, heard_ms, repeated_ms, findings, pages, announcements, estimates_ms }
 }
 
 pub data Cost {
@@ -207,8 +192,7 @@ pub fn Audit.route(self, from: Size, to: Size) -> Route? {
     is_route(site, from, by_top, to)
   }
 
-  lengths_ms = @announcements.map(announcement => announcement.length_ms)
-  hops = try route.shortest(@session.atlas, from, to, lengths_ms)
+  hops = try route.shortest(@session.atlas, from, to, hop => @hop_ms(hop))
   speech_ms = hops.sum(hop => @hop_ms(hop))
   Route { hops, speech_ms }
 }
@@ -224,13 +208,28 @@ pub fn Audit.short_cut(self, stretch: Stretch) -> Route? {
 
 // Leaving a field is silent.
 pub fn Audit.hop_ms(self, hop: Hop) -> Int {
-  if hop.leaves_field() { 0 } else { @announcements[hop.to.place].length_ms }
+  claim if hop.leaves_field() {
+    result == 0
+  } else {
+    every at, step in @session.steps {
+      if speaks_for(@session, at, hop) { result == step.length_ms }
+    }
+  }
+
+  if hop.leaves_field() { return 0 }
+  step = step_for(@announcements, hop) else return @estimates_ms[hop.to.place]
+  @session.steps[step].length_ms
 }
 
 pub fn Audit.hop_speech(self, hop: Hop, role_text: fn(Element) -> Text) -> Text {
+  claim every at, step in @session.steps {
+    if speaks_for(@session, at, hop) and not hop.leaves_field() { result == step.speech }
+  }
+
   if hop.leaves_field() { return "" }
+  if step_for(@announcements, hop) is some(step) { return @session.steps[step].speech }
   element = @session.atlas.site[hop.to.place]
-  @announcements[hop.to.place].speech else "{element.label()}, {role_text(element)}"
+  "{element.label()}, {role_text(element)}"
 }
 
 // The longest stretch in which the listener did nothing but travel. There the comparison with the

@@ -1,10 +1,14 @@
 // What must never be said of a site. These follow from the definitions of the findings, but are
 // worded without them, so that a mistake in a definition is refused here.
+import ./announcements { Arrival, is_announced, speaks_for }
+import ./atlas { Hop }
 import ./audit { Audit }
 import ./findings { Finding }
+import ./keys { Key }
 import ./lap_rules { goes_round_page, is_lap, keeps_going, landing, presses_tab, rests_at, visits }
 import ./loop_rules { is_attempt, is_failed_exit, is_held, is_loop, is_stay }
 import ./loops { Loop }
+import ./moves { allows }
 import ./repeats { as_spoken, sound_alike }
 import ./return_rules { is_page_control, is_sudden_return }
 import ./returns { Return }
@@ -151,6 +155,34 @@ pub proof fn no_wrong_repeat(audit: Audit, at: Size) {
   claim if was_finished { audit.repeated_ms[at] == audit.heard_ms[at] }
   claim if every step in steps { as_spoken(step.speech) returns _ } {
     was_finished or audit.repeated_ms[at] == 0 or audit.repeated_ms[at] < steps[at].length_ms
+  }
+}
+
+// If the log has a key going where the page says, and speech there before the next key, then no
+// route is given a guess for it. Its time is that of speech that was heard there after that key.
+pub proof fn no_saving_by_a_guess(audit: Audit, hop: Hop, pressed: Size, at: Size) {
+  spec session = audit.session
+  spec steps = session.steps
+
+  require 0 < pressed <= at < steps.size and at <= session.settled(pressed)
+  require steps[pressed].key == Key.move(hop.move) and not hop.leaves_field()
+  require allows(session.atlas.site, steps[pressed - 1].place, hop.move, hop.to.place)
+  require steps[pressed - 1].place != steps[at].place
+  require steps[at].place == hop.to.place and steps[at].speech != ""
+
+  claim any first in 1..=at {
+    steps[first].place == hop.to.place
+      and steps[first].speech != ""
+      and audit.hop_ms(hop) == steps[first].length_ms
+      and any key_at in 1..=first {
+        steps[key_at].key == steps[pressed].key and first <= session.settled(key_at)
+      }
+  }
+
+  spec arrival = Arrival { move: hop.move, place: hop.to.place }
+  prove is_announced(session, at, arrival)
+  prove any first in 1..=at {
+    is_announced(session, first, arrival) and speaks_for(session, first, hop)
   }
 }
 

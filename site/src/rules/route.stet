@@ -24,8 +24,8 @@ pub spec fn is_path(site: [Element], from: Int, hops: [Hop], to: Int) -> Bool {
 }
 
 // Returns a route with the fewest keys. Among those, it prefers the one with the least speech,
-// going by how long each element takes to announce.
-pub fn shortest(atlas: Atlas, from: Size, to: Size, speech_ms: [Int]) -> List<Hop>? {
+// going by how long each hop takes to announce.
+pub fn shortest(atlas: Atlas, from: Size, to: Size, hop_ms: fn(Hop) -> Int) -> List<Hop>? {
   require from < atlas.site.size and to < atlas.site.size
   claim if result is some(hops) { is_route(atlas.site, from, hops, to) }
   claim every other: List<Hop> {
@@ -35,7 +35,7 @@ pub fn shortest(atlas: Atlas, from: Size, to: Size, speech_ms: [Int]) -> List<Ho
   claim if atlas.site[from].layer() == atlas.site[to].layer() { result is not none }
 
   start = Spot { place: from, is_inside: atlas.site[from].is_field }
-  visits = explore(atlas, start.slot(), speech_ms)
+  visits = explore(atlas, start.slot(), hop_ms)
   if start.is_inside {
     proof one_key_reaches(atlas, visits, Hop {
       from: start,
@@ -102,7 +102,7 @@ spec fn is_settled(atlas: Atlas, visits: [Visit?], slot: Int) -> Bool {
   }
 }
 
-fn explore(atlas: Atlas, start: Size, speech_ms: [Int]) -> List<Visit?> {
+fn explore(atlas: Atlas, start: Size, hop_ms: fn(Hop) -> Int) -> List<Visit?> {
   require start < atlas.exits.size
   claim lead_back(atlas, result, start)
   claim every slot in 0..result.size { is_settled(atlas, result, slot) }
@@ -128,7 +128,7 @@ fn explore(atlas: Atlas, start: Size, speech_ms: [Int]) -> List<Visit?> {
         }
       }
 
-      try_exits(atlas, start, slot, keys, speech_ms, edit visits, edit reached)
+      try_exits(atlas, start, slot, keys, hop_ms, edit visits, edit reached)
     }
 
     frontier = reached
@@ -161,7 +161,7 @@ fn try_exits(
   start: Size,
   slot: Size,
   keys: Size,
-  speech_ms: [Int],
+  hop_ms: fn(Hop) -> Int,
   edit visits: List<Visit?>,
   edit reached: List<Size>,
 ) {
@@ -178,8 +178,7 @@ fn try_exits(
     }
 
     to = hop.to.slot()
-    heard_ms = if hop.leaves_field() { 0 } else { speech_ms[hop.to.place] }
-    offer = Visit { keys: keys + 1, speech_ms: so_far + heard_ms, last_hop: hop }
+    offer = Visit { keys: keys + 1, speech_ms: so_far + hop_ms(hop), last_hop: hop }
     if visits[to] is some(known) {
       if known.keys == offer.keys and offer.speech_ms < known.speech_ms { visits[to] = offer }
     } else {

@@ -1,7 +1,7 @@
 import ./fixtures { heading, link, shop }
 
 fn moves_between(site: [Element], from: Size, to: Size) -> List<Move>? {
-  hops = try shortest(Atlas(site), from, to, List.filled(site.size, 1000))
+  hops = try shortest(Atlas(site), from, to, hop => if hop.leaves_field() { 0 } else { 1000 })
   hops.map(hop => hop.move)
 }
 
@@ -30,10 +30,15 @@ test "a route may overshoot and step back" {
   expect moves_between(site, 0, 3) == [Move.next(:heading), Move.previous(:control)]
 }
 
+// The route from the first of four elements to the last, given how long each takes to announce.
+fn places_passed(atlas: Atlas, speech_ms: [Int]) -> List<Size>? {
+  shortest(atlas, 0, 3, hop => speech_ms[hop.to.place])?.map(hop => hop.to.place)
+}
+
 test "of two routes with the same keys, the one with less speech wins" {
   atlas = Atlas([link("a"), link("b"), heading("c", 2), link("d")])
-  expect shortest(atlas, 0, 3, [1, 900, 100, 1])?.map(hop => hop.to.place) == [2, 3]
-  expect shortest(atlas, 0, 3, [1, 100, 900, 1])?.map(hop => hop.to.place) == [1, 3]
+  expect places_passed(atlas, [1, 900, 100, 1]) == [2, 3]
+  expect places_passed(atlas, [1, 100, 900, 1]) == [1, 3]
 }
 
 fn field(id: Str) -> Element { Element { ..link(id), is_field: true } }
@@ -48,6 +53,6 @@ test "Enter and Escape lead into a field, and Enter travels from inside one" {
 
 test "of two ways to a field with the same keys, the one with less speech wins" {
   atlas = Atlas([link("a"), link("b"), heading("c", 2), field("d")])
-  expect shortest(atlas, 0, 3, [1, 900, 100, 1])?.map(hop => hop.to.place) == [2, 3]
-  expect shortest(atlas, 0, 3, [1, 100, 900, 1])?.map(hop => hop.to.place) == [1, 3]
+  expect places_passed(atlas, [1, 900, 100, 1]) == [2, 3]
+  expect places_passed(atlas, [1, 100, 900, 1]) == [1, 3]
 }
