@@ -119,7 +119,8 @@ first on that element before the next key, so it may be in a later row. Among ro
 keys, the least time wins.
 
 *Proved,* for the two cursors and for any two controls:
-- Each key of the route goes where those rules say, and no such route through the site has fewer keys.
+- Each key of the route goes where those rules say, and no such route through the site has fewer keys,
+  or as few and less time.
 - It changes page only by Enter, on an element that opens the page that it arrives on.
 - It says that there's no route only when there is none. There's always one between two elements
   of one page that are in the same dialog, or in none.
@@ -129,7 +130,7 @@ keys, the least time wins.
 - A key has the logged words and length that this rule gives it, wherever the log has any. Leaving a
   field takes no time, and a route's time is the sum of its keys'.
 
-*Only tested:* the choice between equally short routes, and the words and time of a name and role.
+*Only tested:* the choice between routes that tie on both, and the words and time of a name and role.
 
 ### Interrupted speech counts only until the interruption
 

@@ -39,12 +39,10 @@ pub type Atlas {
   claim @exits.size == 2 * @site.size
   claim every slot in 0..@exits.size { are_exits(@site, slot, @exits[slot]) }
 
-// The hops can all be pressed in that slot, and reach everywhere that's one key away from it.
+// The hops are just those that can be pressed in that slot.
 pub spec fn are_exits(site: [Element], slot: Int, hops: [Hop]) -> Bool {
   (every hop in hops { hop.from.slot() == slot and can_press(site, hop) }) and every other: Hop {
-    if other.from.slot() == slot and can_press(site, other) {
-      any hop in hops { hop.to == other.to }
-    }
+    if other.from.slot() == slot and can_press(site, other) { hops.has(other) }
   }
 }
 
@@ -76,7 +74,7 @@ fn exits_from(site: [Element], from: Spot, places: [Size?]) -> List<Hop> {
   for at, move in all_moves {
     invariant every other: Hop {
       if other.from == from and all_moves[..at].has(other.move) and can_press(site, other) {
-        any hop in hops { hop.to == other.to }
+        hops.has(other)
       }
     }
 

@@ -150,6 +150,15 @@ pub fn Audit.route(self, from: Size, to: Size) -> Route? {
   claim is_shortest(site, from, result, to)
   claim if result is some(found) { found.speech_ms == found.hops.sum(hop => @hop_ms(hop)) }
 
+  // No route with as few keys is quicker.
+  claim if result is some(found) {
+    every other: List<Hop> {
+      if is_route(site, from, other, to) and other.size == found.hops.size {
+        found.speech_ms <= other.sum(hop => @hop_ms(hop))
+      }
+    }
+  }
+
   // Nobody is told that there's no way, unless a dialog or a change of page stands between the two
   // elements.
   claim if site[from].page == site[to].page and site[from].dialog == site[to].dialog {

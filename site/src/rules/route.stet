@@ -3,6 +3,9 @@ import ./atlas { Atlas, Hop, Spot, can_press }
 import ./moves { Move, destination }
 import ./structure { Element }
 
+// How long a hop takes to announce.
+type Timing = pure fn(Hop) -> Int uses nothing
+
 // A route that starts on a field starts inside it, and ends on reaching its goal, inside or not.
 pub spec fn is_route(site: [Element], from: Int, hops: [Hop], to: Int) -> Bool {
   if hops.is_empty() { return from == to }
@@ -25,11 +28,19 @@ pub spec fn is_path(site: [Element], from: Int, hops: [Hop], to: Int) -> Bool {
 
 // Returns a route with the fewest keys. Among those, it prefers the one with the least speech,
 // going by how long each hop takes to announce.
-pub fn shortest(atlas: Atlas, from: Size, to: Size, hop_ms: fn(Hop) -> Int) -> List<Hop>? {
+pub fn shortest(atlas: Atlas, from: Size, to: Size, hop_ms: Timing) -> List<Hop>? {
   require from < atlas.site.size and to < atlas.site.size
   claim if result is some(hops) { is_route(atlas.site, from, hops, to) }
   claim every other: List<Hop> {
     if is_route(atlas.site, from, other, to) { result is some(hops) and hops.size <= other.size }
+  }
+
+  claim if result is some(hops) {
+    every other: List<Hop> {
+      if is_route(atlas.site, from, other, to) and other.size == hops.size {
+        hops.sum(hop_ms) <= other.sum(hop_ms)
+      }
+    }
   }
 
   claim if atlas.site[from].layer() == atlas.site[to].layer() { result is not none }
@@ -37,23 +48,30 @@ pub fn shortest(atlas: Atlas, from: Size, to: Size, hop_ms: fn(Hop) -> Int) -> L
   start = Spot { place: from, is_inside: atlas.site[from].is_field }
   visits = explore(atlas, start.slot(), hop_ms)
   if start.is_inside {
-    proof one_key_reaches(atlas, visits, Hop {
+    proof one_key_reaches(atlas, hop_ms, visits, Hop {
       from: start,
       move: :escape,
       to: Spot { place: from },
     })
   }
 
-  proof arrows_reach(atlas, visits, from, to)
+  proof arrows_reach(atlas, hop_ms, visits, from, to)
   prove every other: List<Hop> {
     if is_route(atlas.site, from, other, to) {
-      is_within(visits, (other.last()?.to else start).slot(), other.size)
+      is_as_good(visits, (other.last()?.to else start).slot(), other.size, other.sum(hop_ms))
     }
   } by {
-    none_is_shorter(atlas, visits, start.slot(), other, (other.last()?.to else start).slot())
+    none_is_shorter(
+      atlas,
+      hop_ms,
+      visits,
+      start.slot(),
+      other,
+      (other.last()?.to else start).slot(),
+    )
   }
 
-  trace_back(atlas, visits, start.slot(), try better_end(visits, to))
+  trace_back(atlas, hop_ms, visits, start.slot(), try better_end(visits, to))
 }
 
 // The best way found to a slot. Only the start has no last hop.
@@ -74,48 +92,62 @@ spec fn is_within(visits: [Visit?], slot: Int, keys: Int) -> Bool {
   0 <= slot < visits.size and visits[slot] is some(visit) and visit.keys <= keys
 }
 
+// The slot was reached with fewer keys, or with as many and no more speech.
+spec fn is_as_good(visits: [Visit?], slot: Int, keys: Int, speech_ms: Int) -> Bool {
+  0 <= slot < visits.size
+    and visits[slot] is some(visit)
+    and (visit.keys < keys or (visit.keys == keys and visit.speech_ms <= speech_ms))
+}
+
+spec fn speech_at(visits: [Visit?], slot: Int) -> Int {
+  if 0 <= slot < visits.size and visits[slot] is some(visit) { visit.speech_ms } else { 0 }
+}
+
 spec fn is_at(visits: [Visit?], slot: Int, keys: Int) -> Bool {
   0 <= slot < visits.size and visits[slot] is some(visit) and visit.keys == keys
 }
 
 // Each visit is the start, or is an allowed hop away from a visit that took one key fewer.
-spec fn lead_back(atlas: Atlas, visits: [Visit?], start: Int) -> Bool {
+spec fn lead_back(atlas: Atlas, hop_ms: Timing, visits: [Visit?], start: Int) -> Bool {
   visits.size == atlas.exits.size and is_at(visits, start, 0) and every slot in 0..visits.size {
     if visits[slot] is some(visit) {
       if visit.last_hop is some(hop) {
         hop.to.slot() == slot
           and can_press(atlas.site, hop)
           and is_at(visits, hop.from.slot(), visit.keys - 1)
+          and visit.speech_ms == speech_at(visits, hop.from.slot()) + hop_ms(hop)
       } else {
-        slot == start and visit.keys == 0
+        slot == start and visit.keys == 0 and visit.speech_ms == 0
       }
     }
   }
 }
 
 // No exit from this slot is a short cut.
-spec fn is_settled(atlas: Atlas, visits: [Visit?], slot: Int) -> Bool {
+spec fn is_settled(atlas: Atlas, hop_ms: Timing, visits: [Visit?], slot: Int) -> Bool {
   if 0 <= slot < min(visits.size, atlas.exits.size) and visits[slot] is some(visit) {
-    every hop in atlas.exits[slot] { is_within(visits, hop.to.slot(), visit.keys + 1) }
+    every hop in atlas.exits[slot] {
+      is_as_good(visits, hop.to.slot(), visit.keys + 1, visit.speech_ms + hop_ms(hop))
+    }
   } else {
     true
   }
 }
 
-fn explore(atlas: Atlas, start: Size, hop_ms: fn(Hop) -> Int) -> List<Visit?> {
+fn explore(atlas: Atlas, start: Size, hop_ms: Timing) -> List<Visit?> {
   require start < atlas.exits.size
-  claim lead_back(atlas, result, start)
-  claim every slot in 0..result.size { is_settled(atlas, result, slot) }
+  claim lead_back(atlas, hop_ms, result, start)
+  claim every slot in 0..result.size { is_settled(atlas, hop_ms, result, slot) }
 
   var visits: List<Visit?> = List.filled(atlas.exits.size, none)
   visits[start] = Visit { keys: 0, speech_ms: 0, last_hop: none }
   var frontier: List<Size> = [start], keys: Size = 0
   while not frontier.is_empty() {
     // The search spreads one key at a time, and everything behind its frontier is settled.
-    invariant lead_back(atlas, visits, start)
+    invariant lead_back(atlas, hop_ms, visits, start)
       and is_frontier(visits, frontier, keys)
       and every slot in 0..visits.size {
-        if is_within(visits, slot, keys - 1) { is_settled(atlas, visits, slot) }
+        if is_within(visits, slot, keys - 1) { is_settled(atlas, hop_ms, visits, slot) }
       }
 
     var reached = List<Size>()
@@ -123,7 +155,7 @@ fn explore(atlas: Atlas, start: Size, hop_ms: fn(Hop) -> Int) -> List<Visit?> {
       invariant every other in frontier { is_at(visits, other, keys) }
       invariant every other in 0..visits.size {
         if is_within(visits, other, keys) {
-          is_settled(atlas, visits, other)
+          is_settled(atlas, hop_ms, visits, other)
             or any later in at..frontier.size { frontier[later] == other }
         }
       }
@@ -150,6 +182,8 @@ spec fn only_adds(before: [Visit?], after: [Visit?], keys: Int) -> Bool {
   before.size == after.size and every slot in 0..before.size {
     if before[slot] is some(visit) {
       is_at(after, slot, visit.keys)
+        and speech_at(after, slot) <= visit.speech_ms
+        and (visit.keys == keys or after[slot] == visit)
     } else {
       after[slot] is none or is_at(after, slot, keys)
     }
@@ -161,20 +195,21 @@ fn try_exits(
   start: Size,
   slot: Size,
   keys: Size,
-  hop_ms: fn(Hop) -> Int,
+  hop_ms: Timing,
   edit visits: List<Visit?>,
   edit reached: List<Size>,
 ) {
-  proved require lead_back(atlas, visits, start) and is_frontier(visits, reached, keys + 1)
+  proved require lead_back(atlas, hop_ms, visits, start) and is_frontier(visits, reached, keys + 1)
   proved require is_at(visits, slot, keys)
-  claim lead_back(atlas, visits, start) and is_frontier(visits, reached, keys + 1)
-  claim only_adds(old visits, visits, keys + 1) and is_settled(atlas, visits, slot)
+  claim lead_back(atlas, hop_ms, visits, start) and is_frontier(visits, reached, keys + 1)
+  claim only_adds(old visits, visits, keys + 1) and is_settled(atlas, hop_ms, visits, slot)
 
   so_far = visits[slot]?.speech_ms else panic("the frontier has been visited")
   for at, hop in atlas.exits[slot] {
     invariant only_adds(old visits, visits, keys + 1)
     invariant every done in 0..at {
-      is_within(visits, atlas.exits[slot][done].to.slot(), keys + 1)
+      tried = atlas.exits[slot][done]
+      is_as_good(visits, tried.to.slot(), keys + 1, so_far + hop_ms(tried))
     }
 
     to = hop.to.slot()
@@ -188,9 +223,12 @@ fn try_exits(
   }
 }
 
-fn trace_back(atlas: Atlas, visits: [Visit?], start: Size, end: Size) -> List<Hop> {
-  proved require lead_back(atlas, visits, start) and end < visits.size and visits[end] is not none
+fn trace_back(atlas: Atlas, hop_ms: Timing, visits: [Visit?], start: Size, end: Size) -> List<Hop> {
+  proved require lead_back(atlas, hop_ms, visits, start)
+    and end < visits.size
+    and visits[end] is not none
   claim is_path(atlas.site, start, result, end) and is_at(visits, end, result.size)
+  claim speech_at(visits, end) == result.sum(hop_ms)
 
   var hops = List<Hop>(), slot = end
   while visits[slot]?.last_hop is some(hop) {
@@ -198,6 +236,7 @@ fn trace_back(atlas: Atlas, visits: [Visit?], start: Size, end: Size) -> List<Ho
     invariant slot < visits.size
       and visits[slot] is some(visit)
       and is_at(visits, end, visit.keys + hops.size)
+      and speech_at(visits, end) == visit.speech_ms + hops.sum(hop_ms)
 
     hops.insert(0, hop)
     slot = hop.from.slot()
@@ -206,27 +245,42 @@ fn trace_back(atlas: Atlas, visits: [Visit?], start: Size, end: Size) -> List<Ho
   hops
 }
 
-proof fn none_is_shorter(atlas: Atlas, visits: [Visit?], start: Int, hops: [Hop], end: Int) {
-  require visits.size == atlas.exits.size and is_at(visits, start, 0)
-  require every slot in 0..visits.size { is_settled(atlas, visits, slot) }
-  claim if is_path(atlas.site, start, hops, end) { is_within(visits, end, hops.size) }
+proof fn none_is_shorter(
+  atlas: Atlas,
+  hop_ms: Timing,
+  visits: [Visit?],
+  start: Int,
+  hops: [Hop],
+  end: Int,
+) {
+  require visits.size == atlas.exits.size and is_as_good(visits, start, 0, 0)
+  require every slot in 0..visits.size { is_settled(atlas, hop_ms, visits, slot) }
+  claim if is_path(atlas.site, start, hops, end) {
+    is_as_good(visits, end, hops.size, hops.sum(hop_ms))
+  }
 
   if hops.last() is some(last) {
-    none_is_shorter(atlas, visits, start, hops[..hops.size - 1], last.from.slot())
+    spec before = hops[..hops.size - 1]
+    none_is_shorter(atlas, hop_ms, visits, start, before, last.from.slot())
+    prove hops.sum(hop_ms) == before.sum(hop_ms) + hop_ms(last)
+    prove if is_path(atlas.site, start, hops, end) {
+      is_path(atlas.site, start, before, last.from.slot())
+        and atlas.exits[last.from.slot()].has(last)
+    }
   }
 }
 
-proof fn one_key_reaches(atlas: Atlas, visits: [Visit?], hop: Hop) {
+proof fn one_key_reaches(atlas: Atlas, hop_ms: Timing, visits: [Visit?], hop: Hop) {
   require visits.size == atlas.exits.size and can_press(atlas.site, hop)
-  require visits[hop.from.slot()] is not none and is_settled(atlas, visits, hop.from.slot())
+  require visits[hop.from.slot()] is not none and is_settled(atlas, hop_ms, visits, hop.from.slot())
   claim visits[hop.to.slot()] is not none
 }
 
 // From outside any field, the arrows alone lead to everything that's in the same layer.
-proof fn arrows_reach(atlas: Atlas, visits: [Visit?], from: Size, to: Size) {
+proof fn arrows_reach(atlas: Atlas, hop_ms: Timing, visits: [Visit?], from: Size, to: Size) {
   require visits.size == atlas.exits.size and from < atlas.site.size and to < atlas.site.size
   require visits[Spot { place: from }.slot()] is not none
-  require every slot in 0..visits.size { is_settled(atlas, visits, slot) }
+  require every slot in 0..visits.size { is_settled(atlas, hop_ms, visits, slot) }
   claim if atlas.site[from].layer() == atlas.site[to].layer() {
     visits[Spot { place: to }.slot()] is not none
   }
@@ -236,6 +290,11 @@ proof fn arrows_reach(atlas: Atlas, visits: [Visit?], from: Size, to: Size) {
   if from == to or atlas.site[from].layer() != atlas.site[to].layer() { return }
   move = if from < to { Move.next(:element) } else { Move.previous(:element) }
   next = destination(atlas.site, from, move) else return
-  one_key_reaches(atlas, visits, Hop { from: Spot { place: from }, move, to: Spot { place: next } })
-  arrows_reach(atlas, visits, next, to)
+  one_key_reaches(atlas, hop_ms, visits, Hop {
+    from: Spot { place: from },
+    move,
+    to: Spot { place: next },
+  })
+
+  arrows_reach(atlas, hop_ms, visits, next, to)
 }
