@@ -133,6 +133,9 @@ pub const address_sheet = """
   ;contact;link;Contact;;;Contact
   """
 
+// Tab goes round the player, and two Escapes change nothing.
+pub const held = ":play Tab:mute Tab:play Esc:play Esc:play"
+
 // A log of the `two_page_sheet`, in which a message is read out and the tester checks the time.
 pub const distracted_log = """
   time;key;page;element;speech;duration;ignore
@@ -169,6 +172,7 @@ pub fn walk_on(sheet: Str, line: Str) -> Session {
 }
 
 pub fn walk_form(line: Str) -> Session { walk_on(form_sheet, line) }
+pub fn walk_address(line: Str) -> Session { walk_on(address_sheet, line) }
 pub fn walk_town(line: Str) -> Session { walk_on(town_sheet, line) }
 
 // A step for each phrase in a line such as "a,b,a", which takes a second in full.

@@ -1,8 +1,9 @@
-import ./fixtures { walk, walk_form, walk_town }
+import ./fixtures { held, walk, walk_address, walk_form, walk_town }
 import ./returns { find_returns }
 
 fn loops_in(line: Str) -> List<Text> { loops_of(walk(line)) }
 fn loops_on_form(line: Str) -> List<Text> { loops_of(walk_form(line)) }
+fn loops_by_address(line: Str) -> List<Text> { loops_of(walk_address(line)) }
 fn loops_in_town(line: Str) -> List<Text> { loops_of(walk_town(line)) }
 
 // Each loop's first and last steps, and the steps that failed to leave it.
@@ -72,6 +73,19 @@ test "an Escape that frees the Tab key didn't fail" {
   expect loops_in(":pears Tab:pears Esc:pears Esc:pears Tab:pay") == ["loop 0-3"]
   expect loops_in(":pears Tab:pears Esc:pears Esc:pears Tab:pears F6:pears Tab:pay")
     == ["trap 0-5 !2 !3"]
+}
+
+test "a key hasn't freed Tab if a click came after it" {
+  expect loops_by_address("{held} Click:mute Tab:contact") == ["trap 0-5 !3 !4"]
+  expect loops_by_address("{held} Tab:mute Click:mute Tab:contact") == ["trap 0-6 !3 !4"]
+  expect loops_by_address("{held} Click:play Esc:play Tab:mute Tab:contact") == ["trap 0-7 !3 !4"]
+}
+
+test "it may have if there was no click, or the click came first" {
+  expect loops_by_address("{held} Tab:mute Tab:contact") == ["loop 0-5"]
+  expect loops_by_address(
+    ":play Tab:mute Tab:play Click:play Esc:play Esc:play Tab:mute Tab:contact"
+  ) == ["loop 0-6"]
 }
 
 test "a lap of the whole page is never a trap" {

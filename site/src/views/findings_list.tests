@@ -1,6 +1,6 @@
 import test_tabs { BrowserTab, css, open_tab }
-import ../rules/fixtures { form_sheet, log_sheet, paying_a_tax }
-import ./helpers { load, open_town }
+import ../rules/fixtures { address_sheet, form_sheet, held, log_sheet, paying_a_tax }
+import ./helpers { load, open_town, restore }
 
 with test_tabs
 
@@ -84,6 +84,34 @@ test "a trap names six of its attempts, and counts the rest" {
     "Trap",
     "The focus came back round to “b”. 8 attempts to leave failed: F6 at step 4, Esc at step 5, Esc at step 6, Esc at step 7, Esc at step 8, Esc at step 9, and 2 more. The listener left with ↑.",
   ]
+}
+
+fn loop_evidence(tab: BrowserTab) -> List<Text> {
+  tab.texts(css(".finding:is(.mark-trap, .mark-focus_loop) .evidence"))
+}
+
+fn evidence_of(tab: BrowserTab, line: Str) -> List<Text> {
+  restore(tab, address_sheet, log_sheet(line))
+  loop_evidence(tab)
+}
+
+const two_escapes = "The focus came back round to “Play”. 2 attempts to leave failed: Esc at step 4 and Esc at step 5."
+
+const no_attempt = "The focus came back round to “Play”. The log shows no failed attempt to leave, so it isn't called a trap."
+
+test "a trap that's left by Tab straight after a click gives the click as its way out" {
+  tab = open_tab("/")
+  for line in ["{held} Click:mute Tab:contact", "{held} Tab:mute Click:mute :mute Tab:contact"] {
+    expect evidence_of(tab, line) == ["{two_escapes} The way out was a mouse click."]
+  }
+}
+
+test "with another key between, or in a loop that's no trap, the way out is still Tab" {
+  tab = open_tab("/")
+  expect evidence_of(tab, "{held} Click:play Tab:mute Tab:contact")
+    == ["{two_escapes} The listener left with Tab."]
+  expect evidence_of(tab, ":play Tab:mute Tab:play Click:mute Tab:contact")
+    == ["{no_attempt} The listener left with Tab."]
 }
 
 test "a return that's never made good says so" {
