@@ -82,6 +82,25 @@ pub proof fn no_attempt_by_leaving_a_field(audit: Audit, found: Loop, at: Size) 
   prove is_attempt(session, found.lap, at)
 }
 
+// The key tried to leave and the listener stayed, but the loop doesn't hold it against the site.
+spec fn is_excused(audit: Audit, found: Loop, at: Int) -> Bool {
+  audit.findings.has(Finding.focus_loop(found))
+    and not found.lap.is_whole_page
+    and found.first < at <= found.last
+    and is_attempt(audit.session, found.lap, at)
+    and is_held(audit.session, found.lap, at)
+    and not found.failed_exits.has(at)
+}
+
+// A key is only excused if the listener went on to leave with Tab, and without the mouse.
+pub proof fn no_excuse_by_the_mouse(audit: Audit, found: Loop, at: Size) {
+  require is_excused(audit, found, at)
+  claim presses_tab(audit.session, found.last + 1)
+  claim every later in at..=found.last { audit.session.steps[later].key is not some(:click) }
+
+  prove is_loop(audit.session, found)
+}
+
 // Someone who only went round with one key, however many times, wasn't trapped.
 pub proof fn no_trap_by_one_key(audit: Audit, found: Loop) {
   require is_called_trap(audit, found)
