@@ -27,6 +27,8 @@ It's written in Stet, whose pages are experimental, and has been tried only in C
 - **The browser's Back isn't a move.** A route only changes page by Enter on an element with `opens`,
   so there may be a quicker way back, or a way where it finds none.
 - **A trap needs a lap.** Failed Escs alone aren't one.
+- **A log doesn't say what a click did.** Any click is taken to be what freed Tab, even if an Esc
+  before it already had.
 - **The top ends at the first control.** If a long text comes before that, being thrown back to its
   start isn't a sudden return, and can show as a loop.
 - **`stopped` never lengthens an estimate.** Speech with no duration ends when its estimate does,
@@ -213,10 +215,13 @@ aren't failed attempts:
 - an arrow from one item to another in a menu, a radio group or the like;
 - a key that carries on past where the page says it leads, as over a disabled button;
 - a key that takes the listener out of a dialog, or into one;
-- a key that may have freed Tab, because Tab then got out without going astray again;
+- a key that may have freed Tab, because Tab then got out, with no click between and without going
+  astray again;
 - anything in a lap of the **whole page**, which is one that runs off an end of the page and isn't
   pulled back, or takes in both its first control and its last. That loop is just the lap, and
   the page says only that the focus came round.
+
+A trap that's left by Tab straight after a click gives the click as its way out.
 
 *Proved:*
 - Each loop is such a lap and stay, every lap in the log overlaps a loop, and no two loops overlap.
@@ -224,6 +229,7 @@ aren't failed attempts:
 - A click, Ctrl+Home, leaving a field or a key that was read as typing is never an attempt. Going
   round with one key is never a trap.
 - A key that travels hasn't failed if it reached or passed the place where the page says it leads.
+- A failed key is excused only if the listener went on to leave with Tab, with no click between.
 - A trap never takes in all of a page's controls, if it has any outside its dialogs.
 - There's no loop, trap or sudden return if **every** row of the log went where the page says, was a
   click, or left the listener where they were without being Tab or Shift+Tab.

@@ -70,10 +70,13 @@ pub spec fn is_held(session: Session, lap: Lap, at: Int) -> Bool {
     and session.atlas.site[from].dialog == session.atlas.site[to].dialog
 }
 
-// The listener left with Tab after `last`, and no Tab had gone astray since this step.
+// The listener left with Tab after `last`, and since this step they hadn't clicked, and no Tab had
+// gone astray.
 pub spec fn may_free_tab(session: Session, at: Int, last: Int) -> Bool {
   presses_tab(session, last + 1) and every later in at..=last {
-    if presses_tab(session, later) { should_lead(session, later, landing(session, later)) }
+    0 <= later < session.steps.size
+      and session.steps[later].key is not some(:click)
+      and if presses_tab(session, later) { should_lead(session, later, landing(session, later)) }
   }
 }
 

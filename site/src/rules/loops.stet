@@ -24,6 +24,17 @@ pub fn Loop.is_trap(self) -> Bool {
   @failed_exits.size >= attempts_in_a_trap
 }
 
+// What took the listener out of a loop.
+pub type Ending = still_inside | by_key(Key) | by_click
+
+// If Tab only gets out of a trap straight after a click, it's the click that freed the listener.
+pub fn Loop.ending(self, session: Session) -> Ending {
+  key = session.steps.get(@last + 1)?.key else return :still_inside
+  key_before = session.steps[..@last + 1].last_where(step => step.key is not none)?.key
+  if key == :click or (@is_trap() and key.is_tab() and key_before == :click) { return :by_click }
+  :by_key(key)
+}
+
 pub fn find_loops(session: Session) -> List<Loop> {
   claim terminates
   claim every found in result { is_loop(session, found) }
@@ -200,7 +211,7 @@ fn is_leaving_field(session: Session, at: Size) -> Bool {
 }
 
 // Some widgets let go at Escape without moving the focus. So if Tab gets out in the end, the log
-// only shows the listener as held up to the last time that Tab went astray.
+// only shows the listener as held up to the last time that Tab went astray, or they clicked.
 fn last_held(session: Session, first: Size, last: Size) -> Size {
   proved require first <= last < session.steps.size
   claim first <= result <= last
@@ -208,6 +219,7 @@ fn last_held(session: Session, first: Size, last: Size) -> Size {
 
   if not is_tab_at(session, last + 1) { return last }
   for at in reverse first..=last {
+    if session.steps[at].key == :click { return at }
     landed = session.steps[session.settled(at)].place
     if is_tab_at(session, at) and session.expected_place(at) != landed { return at }
   }

@@ -125,8 +125,11 @@ fn verdict(found: Loop) -> Say {
 }
 
 fn way_out(found: Loop) -> Say {
-  next = study.audit.session.steps.get(found.last + 1) else return :never_left
-  if next.key is some(:click) { :left_by_mouse } else { :left_by(key_name(found.last + 1)) }
+  match found.ending(study.audit.session) {
+    :still_inside => :never_left
+    :by_key(key) => :left_by(key.label())
+    :by_click => :left_by_mouse
+  }
 }
 
 fn key_name(step: Size) -> Text { study.audit.session.steps[step].key?.label() else "" }
