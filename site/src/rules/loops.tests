@@ -1,4 +1,4 @@
-import ./fixtures { held, walk, walk_address, walk_form, walk_town }
+import ./fixtures { held, walk, walk_address, walk_form, walk_on, walk_town }
 import ./returns { find_returns }
 
 fn loops_in(line: Str) -> List<Text> { loops_of(walk(line)) }
@@ -143,6 +143,26 @@ test "an announcement between two Escapes doesn't put the listener back in the f
   expect loops_on_form("{lap} Esc:street Space:street Esc:street") == ["loop 1-7"]
   expect loops_on_form("{lap} Esc:street :city Esc:city") == ["loop 1-7"]
   expect loops_on_form("{lap} Tab:city Tab:save Esc:city Esc:city") == ["loop 1-8 !7"]
+}
+
+const back_on_save = ":open Enter:street Tab:county Tab:town Tab:save Tab:street Shift+Tab:save"
+
+test "a form that refuses a mistake twice, and shows the field to mend, is no trap" {
+  (at_once, late) = ("Enter:street Shift+Tab:save", "Enter:save :street Shift+Tab:save")
+  expect loops_by_address("{back_on_save} {at_once} {at_once} Esc:open") == ["loop 1-10"]
+  expect loops_by_address("{back_on_save} {late} {late} Esc:open") == ["loop 1-12"]
+  expect loops_by_address("{back_on_save} Enter:save :street") == ["loop 1-8"]
+}
+
+test "an Enter that leaves the listener on its button has still failed" {
+  expect loops_by_address("{back_on_save} Enter:save Enter:save Click:legal") == ["trap 1-8 !7 !8"]
+  expect loops_by_address("{back_on_save} Enter:street :save") == ["loop 1-8 !7"]
+}
+
+test "so has one that's pressed on a field, and stays there" {
+  site = "id;role;target\ntop;link\nfind;searchbox;end\ngo;button\nend;link"
+  expect loops_of(walk_on(site, ":find Tab:go Tab:find Enter:find Enter:find"))
+    == ["trap 0-4 !3 !4"]
 }
 
 test "a Ctrl+Home that goes nowhere isn't an attempt" {
