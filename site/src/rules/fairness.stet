@@ -82,6 +82,20 @@ pub proof fn no_attempt_by_leaving_a_field(audit: Audit, found: Loop, at: Size) 
   prove is_attempt(session, found.lap, at)
 }
 
+// A form may refuse to be sent, and show the field to mend. So an Enter that ends on a field is
+// only held against a site if it was pressed on that field.
+pub proof fn no_attempt_by_sending_a_form(audit: Audit, found: Loop, at: Size) {
+  require audit.findings.has(Finding.focus_loop(found)) and found.failed_exits.has(at)
+
+  spec session = audit.session
+  spec rest = session.settled(at)
+  claim if session.steps[at].key is some(:move(:enter)) and session.element_at(rest).is_field {
+    session.steps[rest].place == session.steps[at - 1].place
+  }
+
+  prove is_attempt(session, found.lap, at)
+}
+
 // The key tried to leave and the listener stayed, but the loop doesn't hold it against the site.
 spec fn is_excused(audit: Audit, found: Loop, at: Int) -> Bool {
   audit.findings.has(Finding.focus_loop(found))
