@@ -27,6 +27,9 @@ It's written in Stet, whose pages are experimental, and has been tried only in C
 - **The browser's Back isn't a move.** A route only changes page by Enter on an element with `opens`,
   so there may be a quicker way back, or a way where it finds none.
 - **A trap needs a lap.** Failed Escs alone aren't one.
+- **A form that refuses without moving the focus looks like a button that fails.** So does one that
+  moves it to a message, or leaves it on the field where Enter was pressed. And a button that's really
+  broken is excused if it puts the focus on a field.
 - **A log doesn't say what a click did.** Any click is taken to be what freed Tab, even if an Esc
   before it already had.
 - **The top ends at the first control.** If a long text comes before that, being thrown back to its
@@ -210,6 +213,7 @@ that an earlier loop has. An attempt has **failed** if the listener was in the r
 or a key that the page says leads out, and was still in it at their next key or the log's end. These
 aren't failed attempts:
 - an Esc on a field, unless the key before it was an Esc on that same field;
+- an Enter that has moved the listener onto a field, by their next key or the log's end;
 - Ctrl+Home;
 - the key that goes round, which is the one that closed the lap and any that turned back during it;
 - an arrow from one item to another in a menu, a radio group or the like;
@@ -226,8 +230,8 @@ A trap that's left by Tab straight after a click gives the click as its way out.
 *Proved:*
 - Each loop is such a lap and stay, every lap in the log overlaps a loop, and no two loops overlap.
 - A loop lists exactly its failed attempts, and is marked as a trap just when it has two or more.
-- A click, Ctrl+Home, leaving a field or a key that was read as typing is never an attempt. Going
-  round with one key is never a trap.
+- A click, Ctrl+Home, leaving a field, an Enter onto one or a key that was read as typing is never an
+  attempt. Going round with one key is never a trap.
 - A key that travels hasn't failed if it reached or passed the place where the page says it leads.
 - A failed key is excused only if the listener went on to leave with Tab, with no click between.
 - A trap never takes in all of a page's controls, if it has any outside its dialogs.

@@ -40,13 +40,24 @@ spec fn escapes_on(session: Session, at: Int, place: Int) -> Bool {
     and session.steps[max(at - 1, 0)].place == place
 }
 
+// The key is an Enter, and by their next key or the log's end the listener was on a field that they
+// hadn't been on.
+spec fn enters_field(session: Session, at: Int) -> Bool {
+  0 < at < session.steps.size
+    and session.steps[at].key is some(:move(:enter))
+    and landing(session, at) != session.steps[at - 1].place
+    and session.atlas.site[landing(session, at)].is_field
+}
+
 // The key is Escape, F6, or one that the page says leads out of the ring and that doesn't go
-// round, belong to a widget or travel at least that far. Ctrl+Home and leaving a field aren't.
+// round, belong to a widget or travel at least that far. Ctrl+Home isn't, and nor is leaving a
+// field or an Enter onto one.
 pub spec fn is_attempt(session: Session, lap: Lap, at: Int) -> Bool {
   if not (0 < at < session.steps.size) or leaves_field(session, at) { return false }
   key = session.steps[at].key else return false
   key is :move(:escape) | :next_pane
     or (key is not :move(:top)
+      and not enters_field(session, at)
       and not goes_round(session, lap.first, lap.closing, key)
       and not picks_item(session, at, landing(session, at))
       and any place in 0..session.atlas.site.size {

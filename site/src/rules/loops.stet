@@ -186,6 +186,10 @@ fn tries_to_leave(session: Session, at: Size, ring: [Size], going_round: [Key]) 
   if key == :move(:top) { return false }
   landed = session.steps[session.settled(at)].place
   if going_round.has(key) or session.arrows_among_items(at, landed) { return false }
+
+  // A form that refuses a mistake puts the focus on the field to be mended.
+  is_on_new_field = landed != session.steps[at - 1].place and session.atlas.site[landed].is_field
+  if key == :move(:enter) and is_on_new_field { return false }
   goal = session.expected_place(at) else return false
 
   // A key that went on past its goal, such as a disabled button, wasn't held back.
