@@ -88,6 +88,28 @@ test "it may have if there was no click, or the click came first" {
   ) == ["loop 0-6"]
 }
 
+test "nor has it if the site, and not Tab, then took the listener out" {
+  out = each("Tab:play :Contact/logo", "Tab:play :logo", "Tab:mute :Contact/logo")
+  expect loops_by_address("{held} Tab:mute {out}") == ["trap 0-5 !3 !4"]
+  expect find_returns(walk_address("{held} Tab:mute {out}")).size
+    == if out == "Tab:play :logo" { 1 } else { 0 }
+}
+
+test "that's so even if Tab was pulled back first, or the site brings the listener back" {
+  out = each("Tab:contact :play :Contact/logo", "Tab:play :Contact/logo :Home/play")
+  expect loops_by_address("{held} Tab:mute {out}") == ["trap 0-5 !3 !4"]
+}
+
+test "a Tab has got out if it takes effect late, or before the site moves the listener" {
+  out = each("Tab:mute :contact", "Tab:contact :Contact/logo", "Tab:mute :contact :Contact/logo")
+  expect loops_by_address("{held} Tab:mute {out}") == ["loop 0-5"]
+}
+
+test "so has one that comes round from the page's end a moment late" {
+  expect loops_by_address(":legal Tab:open Tab:legal Esc:legal Esc:legal Tab:legal :logo")
+    == ["loop 0-4"]
+}
+
 test "a lap of the whole page is never a trap" {
   line = ":pay Tab:legal Esc:legal Tab:home Esc:home H:title Tab:pears Tab:pay Esc:pay"
   expect loops_in(line) == ["loop 0-7"]

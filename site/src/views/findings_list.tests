@@ -114,6 +114,26 @@ test "with another key between, or in a loop that's no trap, the way out is stil
     == ["{no_attempt} The listener left with Tab."]
 }
 
+const moved_out = "The site moved the listener out."
+
+test "a trap says so if the site moved the listener out" {
+  tab = open_tab("/")
+  for out in ["Tab:play :logo", "Tab:mute :Contact/logo", "Tab:play :Contact/logo"] {
+    expect evidence_of(tab, "{held} Tab:mute {out}") == ["{two_escapes} {moved_out}"]
+  }
+
+  tab.click("Română")
+  expect loop_evidence(tab)[0].ends_with("Site-ul l-a scos de acolo pe ascultător.")
+}
+
+test "so does a loop, or a trap with a click before that Tab, but a late Tab is still a Tab" {
+  tab = open_tab("/")
+  expect evidence_of(tab, ":play Tab:mute Tab:play Tab:mute :legal") == ["{no_attempt} {moved_out}"]
+  expect evidence_of(tab, "{held} Click:mute Tab:play :legal") == ["{two_escapes} {moved_out}"]
+  expect evidence_of(tab, "{held} Tab:mute Tab:mute :contact")
+    == ["{no_attempt} The listener left with Tab."]
+}
+
 test "a return that's never made good says so" {
   tab = open_with(":c :a Tab:b")
   expect tab.texts(css(".figures .mark-sudden_return .value, .finding .evidence"))
