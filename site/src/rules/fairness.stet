@@ -6,13 +6,13 @@ import ./audit { Audit }
 import ./findings { Finding }
 import ./keys { Key }
 import ./lap_rules { goes_round_page, is_lap, keeps_going, landing, presses_tab, rests_at, visits }
-import ./loop_rules { is_attempt, is_failed_exit, is_held, is_loop, is_stay }
+import ./loop_rules { is_attempt, is_failed_exit, is_held, is_in_ring, is_loop, is_stay }
 import ./loops { Loop }
 import ./moves { allows }
 import ./repeats { as_spoken, sound_alike }
-import ./return_rules { is_page_control, is_sudden_return }
+import ./return_rules { is_page_control, is_sudden_return, runs_off_page }
 import ./returns { Return }
-import ./session { Session, should_lead }
+import ./session { Session, is_one_visit, should_lead }
 
 spec fn is_called_trap(audit: Audit, found: Loop) -> Bool {
   audit.findings.has(Finding.focus_loop(found)) and Finding.focus_loop(found).mark() == :trap
@@ -113,6 +113,25 @@ pub proof fn no_excuse_by_the_mouse(audit: Audit, found: Loop, at: Size) {
   claim every later in at..=found.last { audit.session.steps[later].key is not some(:click) }
 
   prove is_loop(audit.session, found)
+}
+
+// Nor is it excused unless that Tab itself got out. From its own row, or from one that's where it
+// leads, the listener was out of the ring for good, as far as their next key or another page.
+pub proof fn no_excuse_by_the_site(audit: Audit, found: Loop, at: Size) {
+  require is_excused(audit, found, at)
+
+  spec session = audit.session
+  spec tab = found.last + 1
+  claim any out in tab..=session.settled(tab) {
+    place = session.steps[out].place
+    (out == tab or should_lead(session, tab, place) or runs_off_page(session, tab, place))
+      and every later in out..=session.settled(tab) {
+        not is_in_ring(session, found.lap, session.steps[later].place)
+          or not is_one_visit(session, found.last, later)
+      }
+  }
+
+  prove is_loop(session, found)
 }
 
 // Someone who only went round with one key, however many times, wasn't trapped.
