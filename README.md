@@ -32,6 +32,11 @@ It's written in Stet, whose pages are experimental, and has been tried only in C
   broken is excused if it puts the focus on a field.
 - **A log doesn't say what a click did.** Any click is taken to be what freed Tab, even if an Esc
   before it already had.
+- **A log doesn't say who moved the listener in a row with no key,** and the time since the key isn't
+  looked at. A move to where the last Tab leads is taken for that Tab's, and a late Tab in an order of
+  the site's own for the site's. After any other key, the move is put down to that key. So if a
+  session expires straight after an Esc, that Esc hasn't failed, and if it does so straight after the
+  Tab that would have closed the first lap, there's no loop.
 - **The top ends at the first control.** If a long text comes before that, being thrown back to its
   start isn't a sudden return, and can show as a loop.
 - **`stopped` never lengthens an estimate.** Speech with no duration ends when its estimate does,
@@ -219,13 +224,16 @@ aren't failed attempts:
 - an arrow from one item to another in a menu, a radio group or the like;
 - a key that carries on past where the page says it leads, as over a disabled button;
 - a key that takes the listener out of a dialog, or into one;
-- a key that may have freed Tab, because Tab then got out, with no click between and without going
+- a key that may have freed Tab, because Tab itself then got out, with no click between and without going
   astray again;
 - anything in a lap of the **whole page**, which is one that runs off an end of the page and isn't
   pulled back, or takes in both its first control and its last. That loop is just the lap, and
   the page says only that the focus came round.
 
-A trap that's left by Tab straight after a click gives the click as its way out.
+A trap that's left by Tab straight after a click gives the click as its way out. If a Tab leaves the
+listener in the ring, by its own row or a pull-back, and a row with no key then takes them out, **the
+site moved them out**. The finding says so, and that Tab excuses no earlier key. But if the row takes
+them to where that Tab leads, or round from the page's end, it's the Tab taking effect late.
 
 *Proved:*
 - Each loop is such a lap and stay, every lap in the log overlaps a loop, and no two loops overlap.
@@ -233,7 +241,7 @@ A trap that's left by Tab straight after a click gives the click as its way out.
 - A click, Ctrl+Home, leaving a field, an Enter onto one or a key that was read as typing is never an
   attempt. Going round with one key is never a trap.
 - A key that travels hasn't failed if it reached or passed the place where the page says it leads.
-- A failed key is excused only if the listener went on to leave with Tab, with no click between.
+- A failed key is excused only if Tab itself then got out, with no click between.
 - A trap never takes in all of a page's controls, if it has any outside its dialogs.
 - There's no loop, trap or sudden return if **every** row of the log went where the page says, was a
   click, or left the listener where they were without being Tab or Shift+Tab.

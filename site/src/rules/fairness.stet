@@ -6,7 +6,10 @@ import ./audit { Audit }
 import ./findings { Finding }
 import ./keys { Key }
 import ./lap_rules { goes_round_page, is_lap, keeps_going, landing, presses_tab, rests_at, visits }
-import ./loop_rules { is_attempt, is_failed_exit, is_held, is_in_ring, is_loop, is_stay }
+import ./laps { Lap }
+import ./loop_rules {
+  is_attempt, is_failed_exit, is_held, is_in_ring, is_loop, is_stay, is_still_in, may_free_tab,
+}
 import ./loops { Loop }
 import ./moves { allows }
 import ./repeats { as_spoken, sound_alike }
@@ -132,6 +135,18 @@ pub proof fn no_excuse_by_the_site(audit: Audit, found: Loop, at: Size) {
   }
 
   prove is_loop(session, found)
+  prove may_free_tab(session, found.lap, at, found.last)
+  was_last_in(session, found.lap, found.last, session.settled(tab))
+}
+
+proof fn was_last_in(session: Session, lap: Lap, last: Int, end: Int) {
+  require last <= end and is_still_in(session, lap, last, last)
+  claim any out in last + 1..=end + 1 {
+    is_still_in(session, lap, last, out - 1)
+      and every later in out..=end { not is_still_in(session, lap, last, later) }
+  }
+
+  if not is_still_in(session, lap, last, end) { was_last_in(session, lap, last, end - 1) }
 }
 
 // Someone who only went round with one key, however many times, wasn't trapped.

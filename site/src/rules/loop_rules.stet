@@ -4,6 +4,7 @@ import ./keys { Key }
 import ./lap_rules { goes_round, landing, presses_tab, rests_at, visits }
 import ./laps { Lap, is_real }
 import ./loops { Loop }
+import ./return_rules { runs_off_page }
 import ./session { Session, is_one_visit, picks_item, should_lead }
 
 // A lap's ring is the places that it visits, and the rest of any dialog that it sets off in.
@@ -81,14 +82,33 @@ pub spec fn is_held(session: Session, lap: Lap, at: Int) -> Bool {
     and session.atlas.site[from].dialog == session.atlas.site[to].dialog
 }
 
+// The listener is in the ring at this step, and hasn't changed page since `last`.
+pub spec fn is_still_in(session: Session, lap: Lap, last: Int, at: Int) -> Bool {
+  is_one_visit(session, last, at) and is_in_ring(session, lap, session.steps[at].place)
+}
+
+// After `last` the listener pressed Tab, and was in the ring again. A row with no key then took
+// them out until their next key, and not to where that Tab leads or comes round to.
+pub spec fn is_moved_out(session: Session, lap: Lap, last: Int) -> Bool {
+  tab = last + 1
+  presses_tab(session, tab) and any out in tab + 1..=session.settled(tab) {
+    is_still_in(session, lap, last, out - 1)
+      and (every later in out..=session.settled(tab) { not is_still_in(session, lap, last, later) })
+      and not should_lead(session, tab, session.steps[out].place)
+      and not runs_off_page(session, tab, session.steps[out].place)
+  }
+}
+
 // The listener left with Tab after `last`, and since this step they hadn't clicked, and no Tab had
 // gone astray.
-pub spec fn may_free_tab(session: Session, at: Int, last: Int) -> Bool {
-  presses_tab(session, last + 1) and every later in at..=last {
-    0 <= later < session.steps.size
-      and session.steps[later].key is not some(:click)
-      and if presses_tab(session, later) { should_lead(session, later, landing(session, later)) }
-  }
+pub spec fn may_free_tab(session: Session, lap: Lap, at: Int, last: Int) -> Bool {
+  presses_tab(session, last + 1)
+    and not is_moved_out(session, lap, last)
+    and every later in at..=last {
+      0 <= later < session.steps.size
+        and session.steps[later].key is not some(:click)
+        and if presses_tab(session, later) { should_lead(session, later, landing(session, later)) }
+    }
 }
 
 pub spec fn is_failed_exit(session: Session, lap: Lap, first: Int, last: Int, at: Int) -> Bool {
@@ -96,7 +116,7 @@ pub spec fn is_failed_exit(session: Session, lap: Lap, first: Int, last: Int, at
     and first < at <= last
     and is_attempt(session, lap, at)
     and is_held(session, lap, at)
-    and not may_free_tab(session, at, last)
+    and not may_free_tab(session, lap, at, last)
 }
 
 // The steps are each of the failed exits, once and in order.
@@ -157,5 +177,6 @@ pub spec fn is_loop(session: Session, found: Loop) -> Bool {
       found.first == lap.first and found.last == lap.last
     } else {
       is_stay(session, lap, found.first, found.last)
+        and found.is_moved_out == is_moved_out(session, lap, found.last)
     }
 }

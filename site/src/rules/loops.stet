@@ -3,9 +3,10 @@ import ./keys { Key }
 import ./lap_rules { goes_round, is_lap }
 import ./laps { Lap, is_real, next_lap, places_visited, round_keys }
 import ./loop_rules {
-  are_failed_exits, comes_in_at, is_attempt, is_failed_exit, is_held, is_in_ring, is_loop, is_ring,
-  is_stay, leaves_field, may_free_tab, rests_outside,
+  are_failed_exits, comes_in_at, is_attempt, is_failed_exit, is_held, is_in_ring, is_loop,
+  is_moved_out, is_ring, is_stay, is_still_in, leaves_field, may_free_tab, rests_outside,
 }
+import ./returns { wraps_round }
 import ./session { Session, is_one_visit }
 
 const attempts_in_a_trap = 2
@@ -13,9 +14,10 @@ const attempts_in_a_trap = 2
 pub data Loop {
   first: Size,
   last: Size,
-  lap: Lap,                       // The first time round.
-  revisited: Size,                // The place that the focus first came back to.
+  lap: Lap,  // The first time round.
+  revisited: Size,  // The place that the focus first came back to.
   failed_exits: List<Size> = [],  // The steps at which the listener tried to leave, and couldn't.
+  is_moved_out: Bool = false,  // Their last Tab left them inside, and the site then took them out.
 }
 
 pub fn Loop.is_trap(self) -> Bool {
@@ -25,10 +27,11 @@ pub fn Loop.is_trap(self) -> Bool {
 }
 
 // What took the listener out of a loop.
-pub type Ending = still_inside | by_key(Key) | by_click
+pub type Ending = still_inside | by_key(Key) | by_click | by_site
 
 // If Tab only gets out of a trap straight after a click, it's the click that freed the listener.
 pub fn Loop.ending(self, session: Session) -> Ending {
+  if @is_moved_out { return :by_site }
   key = session.steps.get(@last + 1)?.key else return :still_inside
   key_before = session.steps[..@last + 1].last_where(step => step.key is not none)?.key
   if key == :click or (@is_trap() and key.is_tab() and key_before == :click) { return :by_click }
@@ -92,7 +95,15 @@ fn loop_around(session: Session, lap: Lap, earliest: Size) -> Loop {
 
   ring = ring_of(session, lap)
   (first, last) = (way_in(session, lap, ring, earliest), way_out(session, lap, ring))
-  Loop { first, last, lap, revisited, failed_exits: failed_exits(session, lap, ring, first, last) }
+  exits = failed_exits(session, lap, ring, first, last)
+  Loop {
+    first,
+    last,
+    lap,
+    revisited,
+    failed_exits: exits,
+    is_moved_out: was_moved_out(session, lap, ring, last),
+  }
 }
 
 // Reading a dialog's text isn't leaving it, so a lap inside one takes in all of it.
@@ -148,6 +159,28 @@ fn way_out(session: Session, lap: Lap, ring: [Size]) -> Size {
   last
 }
 
+// A session may expire while the listener is held, and that's not their last Tab's doing.
+fn was_moved_out(session: Session, lap: Lap, ring: [Size], last: Size) -> Bool {
+  proved require is_ring(session, lap, ring) and last < session.steps.size
+  claim result == is_moved_out(session, lap, last)
+
+  tab = last + 1
+  if not is_tab_at(session, tab) { return false }
+  var out = tab
+  for at in tab..=session.settled(tab) {
+    invariant is_one_visit(session, last, at - 1)
+    invariant tab <= out <= at and (out == tab or is_still_in(session, lap, last, out - 1))
+    invariant every later in out..at { not is_still_in(session, lap, last, later) }
+
+    if session.changes_page(at) { break }
+    if ring.has(session.steps[at].place) { out = at + 1 }
+  }
+
+  if out == tab or out > session.settled(tab) { return false }
+  place = session.steps[out].place
+  session.expected_place(tab) != place and not wraps_round(session, tab, place)
+}
+
 fn failed_exits(session: Session, lap: Lap, ring: [Size], first: Size, last: Size) -> List<Size> {
   proved require is_ring(session, lap, ring) and not lap.is_whole_page
   proved require first <= last < session.steps.size
@@ -155,7 +188,7 @@ fn failed_exits(session: Session, lap: Lap, ring: [Size], first: Size, last: Siz
 
   going_round = round_keys(session, lap)
   var exits = List<Size>()
-  for at in first + 1..last_held(session, first, last) + 1 {
+  for at in first + 1..last_held(session, lap, ring, first, last) + 1 {
     invariant every step: Size {
       exits.has(step) == (step < at and is_failed_exit(session, lap, first, last, step))
     }
@@ -216,12 +249,12 @@ fn is_leaving_field(session: Session, at: Size) -> Bool {
 
 // Some widgets let go at Escape without moving the focus. So if Tab gets out in the end, the log
 // only shows the listener as held up to the last time that Tab went astray, or they clicked.
-fn last_held(session: Session, first: Size, last: Size) -> Size {
-  proved require first <= last < session.steps.size
+fn last_held(session: Session, lap: Lap, ring: [Size], first: Size, last: Size) -> Size {
+  proved require is_ring(session, lap, ring) and first <= last < session.steps.size
   claim first <= result <= last
-  claim every at in first + 1..=last { (at > result) == may_free_tab(session, at, last) }
+  claim every at in first + 1..=last { (at > result) == may_free_tab(session, lap, at, last) }
 
-  if not is_tab_at(session, last + 1) { return last }
+  if not is_tab_at(session, last + 1) or was_moved_out(session, lap, ring, last) { return last }
   for at in reverse first..=last {
     if session.steps[at].key == :click { return at }
     landed = session.steps[session.settled(at)].place

@@ -29,6 +29,7 @@ table Say                             | text: Literal? {
   more(count: Int)                    | `{count} more`
   left_by(name: Text)                 | `The listener left with {name}.`
   left_by_mouse                       | `The way out was a mouse click.`
+  moved_out                           | `The site moved the listener out.`
   never_left                          | `The log ends inside it.`
   lost(name: Text, step: Int)         | `The listener lost their place at “{name}”, at step {step}.`
   recovered(step: Int)                | `They were that far down again at step {step}.`
@@ -129,6 +130,7 @@ fn way_out(found: Loop) -> Say {
     :still_inside => :never_left
     :by_key(key) => :left_by(key.label())
     :by_click => :left_by_mouse
+    :by_site => :moved_out
   }
 }
 
