@@ -187,6 +187,19 @@ test "so has one that's pressed on a field, and stays there" {
     == ["trap 0-4 !3 !4"]
 }
 
+const back_on_cluj = ":open Enter:street Tab:cj Tab:dej Tab:save Tab:street Tab:cj"
+
+test "a first Escape on a listbox's option only leaves the listbox" {
+  expect loops_by_address("{back_on_cluj} Esc:cj Tab:dej Esc:dej Esc:open") == ["loop 1-9"]
+  expect loops_by_address("{back_on_cluj} Esc:cj Esc:cj Esc:cj Click:legal") == ["trap 1-9 !8 !9"]
+  expect loops_by_address("{back_on_cluj} Esc:county Esc:cj Esc:county") == ["trap 1-9 !8 !9"]
+}
+
+test "an Enter onto an option is onto its field" {
+  refused = "Enter:dej Tab:save"
+  expect loops_by_address("{back_on_save} {refused} {refused} Esc:open") == ["loop 1-10"]
+}
+
 test "a Ctrl+Home that goes nowhere isn't an attempt" {
   expect loops_in(":pears Tab:pay Tab:pears Ctrl+Home:pears Ctrl+Home:pears") == ["loop 0-4"]
 }
