@@ -1,6 +1,6 @@
 // The proofs begin at a Session. These tests begin at the sheets, with a made-up page and listener
 // that share no code with the rules.
-import ../rules/findings { Mark, Stretch }
+import ../rules/findings { Finding, Mark, Stretch }
 import ../rules/fixtures { form_sheet, log_sheet }
 import ../rules/keys { Key }
 import ../rules/session { Step }
@@ -565,6 +565,67 @@ test "each visit is judged as it would be on a site of that page alone" (stays: 
 
   site = "page;id;role\nA;{rows}\nHome;e0;link\nB;{rows}"
   expect blame(Source { page: site, log: log_sheet(line) }, 0) == expected
+}
+
+// The first control is a field, and there's another on the page and one in a dialog. Each has an
+// option directly inside it, and one in a group.
+const lists_sheet = """
+  id;role;inside;target;level
+  find;combobox
+  find1;option;find
+  find_group;group;find
+  find2;option;find_group
+  open;button;;city
+  year;listbox;;end
+  year1;option;year
+  year_group;group;year
+  year2;option;year_group
+  send;button;;end
+  end;link
+  title;heading;;;2
+  box;dialog;;open
+  city;listbox;box
+  city1;option;city
+  city_group;group;city
+  city2;option;city_group
+  save;button;box;open
+  """
+
+type Control = find | open | year | send | end | city | save
+type Act = tab | tab_too | back_tab | escape | enter | click | no_key | typing
+data Motion { act: Act, to: Control?, is_grouped: Bool }
+
+table key_of(act: Act) -> Str {
+  :tab or :tab_too => "Tab"
+  :back_tab        => "Shift+Tab"
+  :escape          => "Esc"
+  :enter           => "Enter"
+  :click           => "Click"
+  :no_key          => ""
+  :typing          => "Space"
+}
+
+// The loops and returns of some motions, each of which goes to a control or stays on one.
+fn verdicts(start: Control, motions: [Motion], names_options: Bool) -> List<Finding> {
+  var line = "", control = start
+  for motion in [Motion { act: :no_key, to: start, is_grouped: false }] + motions {
+    if motion.act != :typing { control = motion.to else control }
+    is_field = control is :find | :year | :city
+    option = "{control.name}{if motion.is_grouped { 2 } else { 1 }}"
+    id = if is_field and names_options { option } else { "{control.name}" }
+    if is_field and motion.act == :typing { line.add(" Down:{id} H:{id} Up:{id}") }
+    line.add(" {key_of(motion.act)}:{id}")
+  }
+
+  audit = Source { page: lists_sheet, log: log_sheet(line) }.audit()
+  audit.findings.filter(finding => finding.mark() != :repeat)
+}
+
+test "loops and returns are the same whether a log names a field or what's inside it" (
+  start: Control,
+  motions: List<Motion>,
+) {
+  expect verdicts(start, motions, true) == verdicts(start, motions, false)
 }
 
 // The reader's keys that go down the page and up it, beyond those that a route uses.
