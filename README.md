@@ -16,6 +16,8 @@ It's written in Stet, whose pages are experimental, and has been tried only in C
 
 - **A log doesn't say whether the listener was inside a field.** So the first Esc on one is taken to
   leave it, even if they were already outside. That can miss a real failed attempt.
+- **An option is only part of its field if `inside` says so,** directly or through a group. Where
+  fields are nested, the outermost is the one that counts.
 - **A route guesses when the listener is inside a field,** by NVDA's usual settings. With others, or
   for a listener who had already left the field at A, it can have an Esc too many or too few.
 - **A route's time goes by first hearings.** If a key said something else later, or from another
@@ -99,11 +101,15 @@ to be mended.
 A **field** is a textbox, searchbox, combobox, listbox, spinbutton or slider. A **visit** is an unbroken
 run of log rows on one page, so a link that opens its own page doesn't begin another.
 
+For loops, traps and sudden returns, **an element inside a field counts as that field,** as a listbox's
+option does. It keeps its own `target`, if it has one, and a dialog inside a field is judged by
+itself. Routes still go by the element's own role.
+
 The proofs show that the figures, routes and findings follow the rules below. They don't show that
 those rules are fair to every site, and [REVIEWS.md](REVIEWS.md) has cases where they aren't. No proof
 says that the page can't panic, and two jobs are only tested:
 - **Reading the sheets.** That decides which roles are controls, fields, landmarks or a widget's items,
-  which page and dialog a row is in, and where an `opens` with no `target` leads. It also decides which
+  which page, dialog and field a row is in, and where an `opens` with no `target` leads. It also decides which
   key a name means, and whether that's typing or goes backward. A name that it doesn't know, such as
   `PgUp`, is taken for some other command, with no warning.
 - **All that's drawn, worded or spoken.** That includes the count of each kind of finding, the pages
@@ -222,6 +228,7 @@ aren't failed attempts:
 - Ctrl+Home;
 - the key that goes round, which is the one that closed the lap and any that turned back during it;
 - an arrow from one item to another in a menu, a radio group or the like;
+- an arrow, H, D or 1 to 6 that's pressed in a field, and whose own row is still in it;
 - a key that carries on past where the page says it leads, as over a disabled button;
 - a key that takes the listener out of a dialog, or into one;
 - a key that may have freed Tab, because Tab itself then got out, with no click between and without going
@@ -238,8 +245,8 @@ them to where that Tab leads, or round from the page's end, it's the Tab taking 
 *Proved:*
 - Each loop is such a lap and stay, every lap in the log overlaps a loop, and no two loops overlap.
 - A loop lists exactly its failed attempts, and is marked as a trap just when it has two or more.
-- A click, Ctrl+Home, leaving a field, an Enter onto one or a key that was read as typing is never an
-  attempt. Going round with one key is never a trap.
+- A click, Ctrl+Home or a key that was read as typing is never an attempt. Nor is a first Esc in a
+  field or on its options, or an Enter onto either. Going round with one key is never a trap.
 - A key that travels hasn't failed if it reached or passed the place where the page says it leads.
 - A failed key is excused only if Tab itself then got out, with no click between.
 - A trap never takes in all of a page's controls, if it has any outside its dialogs.
@@ -248,11 +255,12 @@ them to where that Tab leads, or round from the page's end, it's the Tab taking 
 
 That last proof says nothing of a log in which even one key wraps round, takes effect late or moves
 the listener in a way that routes don't, such as Space. So **a sound dialog or widget can still be
-called a trap**, as when Up opens a search box's suggestions, or Esc closes a menu inside a dialog.
+called a trap**, as when Up opens suggestions that aren't `inside` their search box, or Esc closes a
+menu inside a dialog.
 
 *Only tested:* that a banner's two pull-backs do make a lap, with the failed attempts that it would
 have lower down the page. So is telling typing from travel: H, D and 1 to 6 are read as typing on a
-field itself, but not on a listbox's options or in a menu.
+field itself, and not in a menu. On a field's options they're no attempt, but aren't counted as typing.
 
 ### Repeated blocks and sudden returns
 

@@ -148,7 +148,7 @@
   "site/src/views/method.Say.route_rule: It uses the arrows, Tab, H and 1 to 6 for headings, and D for landmarks, as in NVDA's browse mode. Enter and Esc travel only where the page says where they lead. Outside dialogs, Ctrl+Home goes to the page's first element. Shift or Ctrl with a key is one key, and nothing wraps round the page. A route that starts on a field, or reaches one by Tab, Shift+Tab, Enter or Esc, is inside it. From there only Tab, Shift+Tab and Enter travel, and Esc leaves the field, as one key with no listening time. Each key has the words and full length of the first time that the log has it move the listener to that element, with speech there before the next key. Failing that, it has those of an arrow, Tab, or a key for headings or landmarks that did so, or else the element's name and role. Among ways with the fewest keys, the least time wins.": "Folosește săgețile, Tab, H și 1–6 pentru titluri și D pentru repere, ca în modul de navigare din NVDA. Enter și Esc duc la alt element doar dacă pagina spune la care. În afara dialogurilor, Ctrl+Home duce la primul element al paginii. Shift sau Ctrl cu o tastă înseamnă o singură tastă, iar de la un capăt al paginii nu se sare la celălalt. Un drum care începe pe un câmp sau ajunge la el cu Tab, Shift+Tab, Enter ori Esc se află în acel câmp. De acolo doar Tab, Shift+Tab și Enter duc mai departe, iar Esc iese din câmp: o tastă, fără timp de ascultare. Fiecare tastă primește cuvintele și durata întreagă de prima dată când jurnalul arată că l-a dus pe ascultător la acel element, cu un anunț acolo înainte de tasta următoare. În lipsa lor, le primește pe cele ale unei săgeți, ale tastei Tab sau ale unei taste pentru titluri ori repere care l-a dus acolo, iar altfel numele și rolul elementului. Dintre drumurile cu cele mai puține taste, este ales cel care durează cel mai puțin.",
   "site/src/views/method.Say.traps: Loops and traps": "Bucle și capcane",
   "site/src/views/summary.Say.traps: {count, plural, =0 {no traps} one {# is a trap} other {# are traps}}": "{count, plural, =0 {nicio capcană} one {# este capcană} other {# sunt capcane}}",
-  "site/src/views/method.Say.traps_rule: In a loop, going onward brings the listener back. Being pulled back to the top twice running from the same element is a loop too. A loop is a trap only if the log shows at least two failed attempts to leave, with Esc, F6 or another key that should have led out. On a field, Esc counts only straight after another Esc there, since the first just leaves the field. An Enter that moves the listener onto a field never counts, since a form may be showing what to mend. A form that refuses without moving the focus looks like a button that fails. Ctrl+Home never counts. Nor does a key that may have freed Tab, because Tab then got out, with no click between and without going astray again. If Tab leaves a trap straight after a click, the click was the way out. If Tab leaves the listener in the loop, and they're then taken out with no key, the site moved them out and that Tab excuses nothing, unless they land where it leads. A lap of the whole page is never a trap.": "Într-o buclă, mersul înainte îl aduce pe ascultător înapoi. Este buclă și când e tras la începutul paginii de două ori la rând, de pe același element. O buclă este capcană doar dacă jurnalul arată cel puțin două încercări eșuate de ieșire, cu Esc, F6 sau altă tastă care ar fi trebuit să ducă afară. Pe un câmp, Esc contează doar imediat după alt Esc pe același câmp, fiindcă primul doar iese din câmp. Un Enter care îl duce pe ascultător pe un câmp nu contează niciodată, fiindcă un formular poate arăta astfel ce trebuie corectat. Un formular care refuză fără să mute focusul arată ca un buton care nu funcționează. Ctrl+Home nu contează niciodată. Nu contează nici o tastă care poate să fi eliberat tasta Tab, fiindcă apoi s-a ieșit cu Tab, fără vreun clic între ele și fără ca Tab să mai ajungă unde nu trebuie. Dacă dintr-o capcană se iese cu Tab imediat după un clic, ieșirea este socotită prin clic. Dacă Tab îl lasă pe ascultător în buclă, iar apoi el este scos fără nicio tastă, site-ul l-a scos, iar acel Tab nu scuză nimic, în afară de cazul în care ajunge acolo unde duce Tab. Un înconjur al întregii pagini nu este niciodată capcană.",
+  "site/src/views/method.Say.traps_rule: In a loop, going onward brings the listener back. Being pulled back to the top twice running from the same element is a loop too. A loop is a trap only if the log shows at least two failed attempts to leave, with Esc, F6 or another key that should have led out. An element inside a field, such as a listbox's option, counts as that field, here and for throws to the top. On a field, Esc counts only straight after another Esc there, since the first just leaves the field. An Enter that moves the listener onto a field never counts, since a form may be showing what to mend. A form that refuses without moving the focus looks like a button that fails. Ctrl+Home never counts. Nor does a key that may have freed Tab, because Tab then got out, with no click between and without going astray again. If Tab leaves a trap straight after a click, the click was the way out. If Tab leaves the listener in the loop, and they're then taken out with no key, the site moved them out and that Tab excuses nothing, unless they land where it leads. A lap of the whole page is never a trap.": "Într-o buclă, mersul înainte îl aduce pe ascultător înapoi. Este buclă și când e tras la începutul paginii de două ori la rând, de pe același element. O buclă este capcană doar dacă jurnalul arată cel puțin două încercări eșuate de ieșire, cu Esc, F6 sau altă tastă care ar fi trebuit să ducă afară. Un element dintr-un câmp, cum ar fi o opțiune dintr-o listă, este socotit drept acel câmp, aici și la salturile la început. Pe un câmp, Esc contează doar imediat după alt Esc pe același câmp, fiindcă primul doar iese din câmp. Un Enter care îl duce pe ascultător pe un câmp nu contează niciodată, fiindcă un formular poate arăta astfel ce trebuie corectat. Un formular care refuză fără să mute focusul arată ca un buton care nu funcționează. Ctrl+Home nu contează niciodată. Nu contează nici o tastă care poate să fi eliberat tasta Tab, fiindcă apoi s-a ieșit cu Tab, fără vreun clic între ele și fără ca Tab să mai ajungă unde nu trebuie. Dacă dintr-o capcană se iese cu Tab imediat după un clic, ieșirea este socotită prin clic. Dacă Tab îl lasă pe ascultător în buclă, iar apoi el este scos fără nicio tastă, site-ul l-a scos, iar acel Tab nu scuză nimic, în afară de cazul în care ajunge acolo unde duce Tab. Un înconjur al întregii pagini nu este niciodată capcană.",
   "site/src/views/method.Say.pages: Several pages": "Mai multe pagini",
   "site/src/views/method.Say.pages_rule: A route changes page only by Enter on an element that opens one, and never by the browser's Back. A visit is an unbroken stay on one page, and each loop, trap or throw to the top lies within one. Arriving on another page is never a throw to the top, and a key hasn't failed if another page comes before the next key. Words are heard again whichever page first spoke them. Each step counts wholly toward the page that it ends on, so before rounding the pages add up to the whole task.": "Un drum schimbă pagina doar cu Enter pe un element care deschide una, niciodată cu butonul Înapoi al browserului. O vizită este o ședere neîntreruptă pe o pagină, iar fiecare buclă, capcană sau salt la început ține de o singură vizită. Sosirea pe altă pagină nu este niciodată un salt la început, iar o tastă nu a eșuat dacă se ajunge pe altă pagină înainte de tasta următoare. Cuvintele sunt auzite din nou indiferent pe ce pagină au fost rostite prima dată. Fiecare pas se numără în întregime la pagina pe care se încheie, așa că, înainte de rotunjire, paginile însumează toată sarcina.",
   "site/src/views/method.Say.ignored: Ignored rows": "Rânduri ignorate",

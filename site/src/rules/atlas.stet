@@ -1,4 +1,5 @@
-// Every key that a route can use, worked out once, so that a search needn't scan the site again.
+// Every key that a route can use, and what the findings need to know of the site. It's worked out
+// once, so that a search needn't scan the site again.
 import ./moves {
   Move, all_moves, allows, are_first_stops, destinations, first_stops, is_destination,
 }
@@ -33,9 +34,11 @@ pub spec fn can_press(site: [Element], hop: Hop) -> Bool {
 pub type Atlas {
   pub readonly site: List<Element>,
   pub readonly exits: List<List<Hop>>,
+  pub readonly hosts: List<Size>,  // For each element, the field that it's inside, or else itself.
   pub readonly first_controls: Map<Text, Size>,  // For each page that has any.
 }
   claim are_first_stops(@site, :control, @first_controls)
+  claim @hosts.size == @site.size and are_hosts(@site, @hosts)
   claim @exits.size == 2 * @site.size
   claim every slot in 0..@exits.size { are_exits(@site, slot, @exits[slot]) }
 
@@ -60,7 +63,38 @@ pub fn Atlas.new(take site: List<Element>) -> Atlas {
   }
 
   first_controls = first_stops(site, :control)
-  Atlas { site, exits, first_controls }
+  hosts = hosts_of(site)
+  Atlas { site, exits, hosts, first_controls }
+}
+
+// An element's host is itself or a field above it in its layer, and hosts keep that layer's order.
+spec fn are_hosts(site: [Element], hosts: [Size]) -> Bool {
+  hosts.size <= site.size and every place, host in hosts {
+    host <= place
+      and (host == place or site[host].is_field)
+      and site[host].layer() == site[place].layer()
+      and every above in 0..place {
+        if site[above].layer() == site[place].layer() { hosts[above] <= host }
+      }
+  }
+}
+
+// A container's contents come straight after it, so an element can only be inside the host of the
+// one above. Going by layers keeps a dialog's elements apart from a field that contains it.
+fn hosts_of(site: [Element]) -> List<Size> {
+  claim result.size == site.size and are_hosts(site, result)
+
+  aboves = destinations(site, :previous(:element))
+  var hosts = List<Size>()
+  for place, element in site {
+    invariant hosts.size == place and are_hosts(site, hosts)
+
+    host = if aboves[place] is some(above) { hosts[above] } else { place }
+    is_inside = site[host].is_field and element.parent is some(parent) and parent >= host
+    hosts.push(if is_inside { host } else { place })
+  }
+
+  hosts
 }
 
 // `places` has each move's destination.

@@ -74,11 +74,12 @@ pub proof fn no_attempt_by_leaving_a_field(audit: Audit, found: Loop, at: Size) 
 
   spec session = audit.session
   spec steps = session.steps
-  claim if steps[at].key is some(:move(:escape)) and session.element_at(at - 1).is_field {
+  claim if steps[at].key is some(:move(:escape))
+      and session.atlas.site[session.host_at(at - 1)].is_field {
     any last in 0..at {
       session.settled(last) == at - 1
         and steps[last].key is some(:move(:escape))
-        and (last == 0 or steps[last - 1].place == steps[at - 1].place)
+        and (last == 0 or session.host_at(last - 1) == session.host_at(at - 1))
     }
   }
 
@@ -91,9 +92,9 @@ pub proof fn no_attempt_by_sending_a_form(audit: Audit, found: Loop, at: Size) {
   require audit.findings.has(Finding.focus_loop(found)) and found.failed_exits.has(at)
 
   spec session = audit.session
-  spec rest = session.settled(at)
-  claim if session.steps[at].key is some(:move(:enter)) and session.element_at(rest).is_field {
-    session.steps[rest].place == session.steps[at - 1].place
+  spec rest = session.host_at(session.settled(at))
+  claim if session.steps[at].key is some(:move(:enter)) and session.atlas.site[rest].is_field {
+    rest == session.host_at(at - 1)
   }
 
   prove is_attempt(session, found.lap, at)
@@ -126,10 +127,10 @@ pub proof fn no_excuse_by_the_site(audit: Audit, found: Loop, at: Size) {
   spec session = audit.session
   spec tab = found.last + 1
   claim any out in tab..=session.settled(tab) {
-    place = session.steps[out].place
+    place = session.host_at(out)
     (out == tab or should_lead(session, tab, place) or runs_off_page(session, tab, place))
       and every later in out..=session.settled(tab) {
-        not is_in_ring(session, found.lap, session.steps[later].place)
+        not is_in_ring(session, found.lap, session.host_at(later))
           or not is_one_visit(session, found.last, later)
       }
   }
@@ -166,13 +167,14 @@ pub proof fn no_trap_of_the_whole_page(audit: Audit, found: Loop) {
   require is_called_trap(audit, found)
 
   spec site = audit.session.atlas.site
+  spec hosts = audit.session.atlas.hosts
   spec page = site[found.revisited].page
 
   require any element in site { is_page_control(element, page) }
 
   claim any place in 0..site.size {
     is_page_control(site[place], page)
-      and every at in found.first..=found.last { not rests_at(audit.session, at, place) }
+      and every at in found.first..=found.last { not rests_at(audit.session, at, hosts[place]) }
   }
 
   spec session = audit.session
@@ -183,8 +185,8 @@ pub proof fn no_trap_of_the_whole_page(audit: Audit, found: Loop) {
     and not goes_round_page(session, lap.first, lap.last)
   top = site.find_where(element => is_page_control(element, page)) else return
   bottom = site.find_last_where(element => is_page_control(element, page)) else return
-  missed = if visits(session, lap.first, lap.last, top) { bottom } else { top }
-  prove not visits(session, lap.first, lap.last, missed)
+  missed = if visits(session, lap.first, lap.last, hosts[top]) { bottom } else { top }
+  prove not visits(session, lap.first, lap.last, hosts[missed])
 }
 
 // The listener is on another page at this step than at the one before.
@@ -258,7 +260,8 @@ pub proof fn no_saving_by_a_guess(audit: Audit, hop: Hop, pressed: Size, at: Siz
 spec fn behaves(session: Session) -> Bool {
   steps = session.steps
   every at in 1..steps.size {
-    should_lead(session, at, steps[at].place)
+    (steps[at].key is some(:move(move))
+        and allows(session.atlas.site, steps[at - 1].place, move, steps[at].place))
       or steps[at].key is some(:click)
       or (steps[at].place == steps[at - 1].place and not presses_tab(session, at))
   }
@@ -270,7 +273,9 @@ pub proof fn no_blame_for_a_page_that_behaves(audit: Audit) {
   claim every finding in audit.findings { finding.mark() == :repeat }
 
   spec session = audit.session
-  prove every at in 0..session.steps.size { landing(session, at) == session.steps[at].place } by {
+  prove every at in 0..session.steps.size {
+    session.steps[session.settled(at)].place == session.steps[at].place
+  } by {
     stays_put(session, at, session.settled(at))
   }
 
@@ -291,13 +296,16 @@ proof fn stays_put(session: Session, at: Int, later: Int) {
 
 proof fn gets_further(session: Session, first: Int, last: Int) {
   require behaves(session) and 0 <= first < last < session.steps.size
-  require every at in 0..session.steps.size { landing(session, at) == session.steps[at].place }
+  require every at in 0..session.steps.size {
+    session.steps[session.settled(at)].place == session.steps[at].place
+  }
+
   claim if keeps_going(session, first, last + 1, :forward) {
-    session.steps[first].place < session.steps[last].place
+    session.host_at(first) < session.host_at(last)
   }
 
   claim if keeps_going(session, first, last + 1, :backward) {
-    session.steps[first].place > session.steps[last].place
+    session.host_at(first) > session.host_at(last)
   }
 
   if last > first + 1 { gets_further(session, first, last - 1) }

@@ -1,18 +1,18 @@
 // What a lap is. Nothing here calls the code in laps.stet, which is proved against it.
 import ./keys { Direction, Key }
 import ./return_rules { is_on_page, is_page_control, is_sudden_return, runs_off_page }
-import ./session { Session, is_one_visit, should_lead }
+import ./session { Session, goes_as_said, is_one_visit, should_lead }
 import ./structure { Element }
 
 // Where the listener was once a step's key had had its effect.
 pub spec fn landing(session: Session, at: Int) -> Int {
-  if 0 <= at < session.steps.size { session.steps[session.settled(at)].place } else { -1 }
+  if 0 <= at < session.steps.size { session.host_at(session.settled(at)) } else { -1 }
 }
 
 // The listener was on this place at this step, and until their next key or the log's end.
 pub spec fn rests_at(session: Session, at: Int, place: Int) -> Bool {
   0 <= at < session.steps.size
-    and session.steps[at].place == place
+    and session.host_at(at) == place
     and (at + 1 == session.steps.size or session.steps[at + 1].key is not none)
 }
 
@@ -21,11 +21,13 @@ pub spec fn presses_tab(session: Session, at: Int) -> Bool {
     and session.steps[at].key is some(:move(:next(:control) | :previous(:control)))
 }
 
-// The key moved the listener, or was a Tab that went nowhere though the page hadn't ended.
+// The key moved the listener, or was a Tab that went nowhere though the page hadn't ended. One that
+// goes as it should from one part of a field to another is neither.
 pub spec fn is_plain_stride(session: Session, at: Int) -> Bool {
   if not (0 < at < session.steps.size) or session.steps[at].key is none { return false }
-  if landing(session, at) != session.steps[at - 1].place { return true }
+  if landing(session, at) != session.host_at(at - 1) { return true }
   presses_tab(session, at)
+    and not goes_as_said(session, at)
     and (not is_on_page(session, at)
       or any place in 0..session.atlas.site.size { should_lead(session, at, place) })
 }
@@ -50,7 +52,7 @@ pub spec fn is_thrown_from(session: Session, at: Int, place: Int) -> Bool {
   0 <= at < session.steps.size and any later in at + 1..=session.settled(at) {
     is_one_visit(session, at, later)
       and is_sudden_return(session, later)
-      and session.steps[later - 1].place == place
+      and session.host_at(later - 1) == place
       and every earlier in at + 1..later { not is_sudden_return(session, earlier) }
   }
 }
@@ -110,7 +112,7 @@ pub spec fn is_lap(session: Session, first: Int, closing: Int) -> Bool {
   0 <= first < closing < session.steps.size
     and is_one_visit(session, first, session.settled(closing))
     and is_stride(session, closing)
-    and landing(session, closing) == session.steps[first].place
+    and landing(session, closing) == session.host_at(first)
     and any direction: Direction { keeps_going(session, first, closing + 1, direction) }
 }
 
@@ -125,10 +127,12 @@ pub spec fn goes_round_page(session: Session, first: Int, last: Int) -> Bool {
   (site, page) = (session.atlas.site, session.element_at(first).page)
   (any at in first + 1..=last { runs_off_page(session, at, landing(session, at)) })
     or ((any place in 0..site.size {
-      is_first_control(site, page, place) and visits(session, first, last, place)
+      is_first_control(site, page, place)
+        and visits(session, first, last, session.atlas.hosts[place])
     })
       and any place in 0..site.size {
-        is_last_control(site, page, place) and visits(session, first, last, place)
+        is_last_control(site, page, place)
+          and visits(session, first, last, session.atlas.hosts[place])
       })
 }
 
@@ -150,7 +154,7 @@ pub spec fn goes_round(session: Session, first: Int, closing: Int, key: Key) -> 
     0 < at < session.steps.size
       and session.steps[at].key == key
       and (at == closing
-        or (key is :move(:next(_)) and landing(session, at) < session.steps[at - 1].place)
-        or (key is :move(:previous(_)) and landing(session, at) > session.steps[at - 1].place))
+        or (key is :move(:next(_)) and landing(session, at) < session.host_at(at - 1))
+        or (key is :move(:previous(_)) and landing(session, at) > session.host_at(at - 1)))
   }
 }

@@ -34,7 +34,7 @@ pub fn next_lap(session: Session, start: Size) -> Lap? {
     // `seen_at` has just the places that a lap could still close on.
     invariant every place, first in seen_at {
       start <= first < steps.size
-        and steps[first].place == place
+        and session.host_at(first) == place
         and direction is some(way)
         and keeps_going(session, first, at, way)
     }
@@ -42,7 +42,7 @@ pub fn next_lap(session: Session, start: Size) -> Lap? {
     invariant every first in start..at {
       every way: Direction {
         if keeps_going(session, first, at, way) {
-          direction == way and seen_at.has(steps[first].place)
+          direction == way and seen_at.has(session.host_at(first))
         }
       }
     }
@@ -64,8 +64,8 @@ pub fn next_lap(session: Session, start: Size) -> Lap? {
     if way is none { continue }
 
     last = session.settled(at)
-    seen_at[steps[at - 1].place] = at - 1
-    first = seen_at.get(steps[last].place) else continue
+    seen_at[session.host_at(at - 1)] = at - 1
+    first = seen_at.get(session.host_at(last)) else continue
     if not session.stays_on_page(at, last) { continue }
     return Lap { first, closing: at, last, is_whole_page: is_whole_page(session, first, last) }
   }
@@ -88,8 +88,9 @@ fn takes_plain_stride(session: Session, at: Size) -> Bool {
 
   if at == 0 { return false }
   key = session.steps[at].key else return false
-  if session.steps[at - 1].place != session.steps[session.settled(at)].place { return true }
+  if session.host_at(at - 1) != session.host_at(session.settled(at)) { return true }
   key.is_tab()
+    and not session.went_as_said(at)
     and (session.expected_place(at) is not none or session.element_at(at).dialog is not none)
 }
 
@@ -164,7 +165,7 @@ fn thrown_from(session: Session, at: Size) -> Size? {
 
   for later in at + 1..=session.settled(at) {
     if session.page_at(later) != session.page_at(at) { return none }
-    if place_lost_at(session, later) is not none { return session.steps[later - 1].place }
+    if place_lost_at(session, later) is not none { return session.host_at(later - 1) }
   }
 
   none
@@ -180,7 +181,7 @@ pub fn round_keys(session: Session, lap: Lap) -> List<Key> {
   var keys = List<Key>()
   for at in lap.first + 1..lap.closing + 1 {
     key = session.steps[at].key else continue
-    (from, to) = (session.steps[at - 1].place, session.steps[session.settled(at)].place)
+    (from, to) = (session.host_at(at - 1), session.host_at(session.settled(at)))
     has_turned =
       (key.direction() == :forward and to < from) or (key.direction() == :backward and to > from)
     if (at == lap.closing or has_turned) and not keys.has(key) { keys.push(key) }
@@ -196,7 +197,7 @@ fn is_whole_page(session: Session, first: Size, last: Size) -> Bool {
   claim result == goes_round_page(session, first, last)
 
   for at in first + 1..=last {
-    if wraps_round(session, at, session.steps[session.settled(at)].place) { return true }
+    if wraps_round(session, at, session.host_at(session.settled(at))) { return true }
   }
 
   (atlas, page) = (session.atlas, session.page_at(first))
@@ -204,7 +205,7 @@ fn is_whole_page(session: Session, first: Size, last: Size) -> Bool {
   bottom =
     atlas.site.find_last_where(element => is_on_the_tab_route(element, page)) else return false
   visited = places_visited(session, first, last)
-  visited.has(top) and visited.has(bottom)
+  visited.has(atlas.hosts[top]) and visited.has(atlas.hosts[bottom])
 }
 
 fn is_on_the_tab_route(element: Element, page: Str) -> Bool {
@@ -220,7 +221,7 @@ pub fn places_visited(session: Session, first: Size, last: Size) -> Set<Size> {
   for at in first..last + 1 {
     invariant every place: Size { visited.has(place) == visits(session, first, at - 1, place) }
 
-    if session.is_at_rest(at) { visited.add(session.steps[at].place) }
+    if session.is_at_rest(at) { visited.add(session.host_at(at)) }
   }
 
   visited

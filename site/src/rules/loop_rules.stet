@@ -11,7 +11,7 @@ import ./session { Session, is_one_visit, picks_item, should_lead }
 pub spec fn is_in_ring(session: Session, lap: Lap, place: Int) -> Bool {
   site = session.atlas.site
   if not (0 <= place < site.size and lap.first < session.steps.size) { return false }
-  dialog = site[session.steps[lap.first].place].dialog
+  dialog = site[session.host_at(lap.first)].dialog
   visits(session, lap.first, lap.last, place)
     or (dialog is not none and site[place].dialog == dialog)
 }
@@ -24,7 +24,7 @@ pub spec fn is_ring(session: Session, lap: Lap, ring: [Size]) -> Bool {
 // the same visit.
 pub spec fn leaves_field(session: Session, at: Int) -> Bool {
   if not (0 < at < session.steps.size) { return false }
-  place = session.steps[at - 1].place
+  place = session.host_at(at - 1)
   escapes_on(session, at, place)
     and session.atlas.site[place].is_field
     and not any before in 0..at {
@@ -38,7 +38,7 @@ pub spec fn leaves_field(session: Session, at: Int) -> Bool {
 spec fn escapes_on(session: Session, at: Int, place: Int) -> Bool {
   0 <= at < session.steps.size
     and session.steps[at].key is some(:move(:escape))
-    and session.steps[max(at - 1, 0)].place == place
+    and session.host_at(max(at - 1, 0)) == place
 }
 
 // The key is an Enter, and by their next key or the log's end the listener was on a field that they
@@ -46,19 +46,29 @@ spec fn escapes_on(session: Session, at: Int, place: Int) -> Bool {
 spec fn enters_field(session: Session, at: Int) -> Bool {
   0 < at < session.steps.size
     and session.steps[at].key is some(:move(:enter))
-    and landing(session, at) != session.steps[at - 1].place
+    and landing(session, at) != session.host_at(at - 1)
     and session.atlas.site[landing(session, at)].is_field
 }
 
+// A field takes the arrows and the letters for itself, and one of them left the listener in it.
+spec fn works_field(session: Session, at: Int) -> Bool {
+  0 < at < session.steps.size
+    and session.steps[at].key is some(:move(:next(_) | :previous(_)))
+    and not presses_tab(session, at)
+    and session.host_at(at) == session.host_at(at - 1)
+    and session.atlas.site[session.host_at(at)].is_field
+}
+
 // The key is Escape, F6, or one that the page says leads out of the ring and that doesn't go
-// round, belong to a widget or travel at least that far. Ctrl+Home isn't, and nor is leaving a
-// field or an Enter onto one.
+// round, belong to a widget or a field, or travel at least that far. Ctrl+Home isn't, and nor is
+// leaving a field or an Enter onto one.
 pub spec fn is_attempt(session: Session, lap: Lap, at: Int) -> Bool {
   if not (0 < at < session.steps.size) or leaves_field(session, at) { return false }
   key = session.steps[at].key else return false
   key is :move(:escape) | :next_pane
     or (key is not :move(:top)
       and not enters_field(session, at)
+      and not works_field(session, at)
       and not goes_round(session, lap.first, lap.closing, key)
       and not picks_item(session, at, landing(session, at))
       and any place in 0..session.atlas.site.size {
@@ -76,7 +86,7 @@ spec fn gets_as_far(key: Key, place: Int, landed: Int) -> Bool {
 // without having left or entered a dialog.
 pub spec fn is_held(session: Session, lap: Lap, at: Int) -> Bool {
   if not (0 < at < session.steps.size) { return false }
-  (from, to) = (session.steps[at - 1].place, landing(session, at))
+  (from, to) = (session.host_at(at - 1), landing(session, at))
   is_in_ring(session, lap, from)
     and is_in_ring(session, lap, to)
     and session.atlas.site[from].dialog == session.atlas.site[to].dialog
@@ -84,7 +94,7 @@ pub spec fn is_held(session: Session, lap: Lap, at: Int) -> Bool {
 
 // The listener is in the ring at this step, and hasn't changed page since `last`.
 pub spec fn is_still_in(session: Session, lap: Lap, last: Int, at: Int) -> Bool {
-  is_one_visit(session, last, at) and is_in_ring(session, lap, session.steps[at].place)
+  is_one_visit(session, last, at) and is_in_ring(session, lap, session.host_at(at))
 }
 
 // After `last` the listener pressed Tab, and was in the ring again. A row with no key then took
@@ -94,8 +104,8 @@ pub spec fn is_moved_out(session: Session, lap: Lap, last: Int) -> Bool {
   presses_tab(session, tab) and any out in tab + 1..=session.settled(tab) {
     is_still_in(session, lap, last, out - 1)
       and (every later in out..=session.settled(tab) { not is_still_in(session, lap, last, later) })
-      and not should_lead(session, tab, session.steps[out].place)
-      and not runs_off_page(session, tab, session.steps[out].place)
+      and not should_lead(session, tab, session.host_at(out))
+      and not runs_off_page(session, tab, session.host_at(out))
   }
 }
 
@@ -137,8 +147,8 @@ pub spec fn are_failed_exits(
 
 pub spec fn rests_outside(session: Session, lap: Lap, at: Int) -> Bool {
   0 <= at < session.steps.size
-    and rests_at(session, at, session.steps[at].place)
-    and not is_in_ring(session, lap, session.steps[at].place)
+    and rests_at(session, at, session.host_at(at))
+    and not is_in_ring(session, lap, session.host_at(at))
 }
 
 // In these steps the listener stays on one page, and never rests outside the ring. After their next
@@ -147,8 +157,8 @@ pub spec fn is_stay(session: Session, lap: Lap, first: Int, last: Int) -> Bool {
   0 <= first <= lap.first
     and lap.last <= last < session.steps.size
     and is_one_visit(session, first, last)
-    and is_in_ring(session, lap, session.steps[first].place)
-    and rests_at(session, last, session.steps[last].place)
+    and is_in_ring(session, lap, session.host_at(first))
+    and rests_at(session, last, session.host_at(last))
     and (every at in first..=last { not rests_outside(session, lap, at) })
     and (last + 1 == session.steps.size
       or not is_in_ring(session, lap, landing(session, last + 1))
@@ -159,7 +169,7 @@ pub spec fn is_stay(session: Session, lap: Lap, first: Int, last: Int) -> Bool {
 // before which the steps belong to another loop.
 pub spec fn comes_in_at(session: Session, lap: Lap, earliest: Int, first: Int) -> Bool {
   0 <= earliest <= first < session.steps.size and every at in earliest..first {
-    if is_one_visit(session, at, first) and is_in_ring(session, lap, session.steps[at].place) {
+    if is_one_visit(session, at, first) and is_in_ring(session, lap, session.host_at(at)) {
       any between in at + 1..first { rests_outside(session, lap, between) }
     }
   }
@@ -171,7 +181,7 @@ pub spec fn is_loop(session: Session, found: Loop) -> Bool {
 
   lap = found.lap
   is_real(session, lap)
-    and found.revisited == session.steps[lap.first].place
+    and found.revisited == session.host_at(lap.first)
     and are_failed_exits(session, lap, found.first, found.last, found.failed_exits)
     and if lap.is_whole_page {
       found.first == lap.first and found.last == lap.last

@@ -88,7 +88,7 @@ fn loop_around(session: Session, lap: Lap, earliest: Size) -> Loop {
   claim result.lap == lap and is_loop(session, result) and earliest <= result.first
   claim lap.is_whole_page or comes_in_at(session, lap, earliest, result.first)
 
-  revisited = session.steps[lap.last].place
+  revisited = session.host_at(lap.last)
   if lap.is_whole_page {
     return Loop { first: lap.first, last: lap.last, lap, revisited }
   }
@@ -127,14 +127,14 @@ fn ring_of(session: Session, lap: Lap) -> List<Size> {
 fn way_in(session: Session, lap: Lap, ring: [Size], earliest: Size) -> Size {
   proved require is_real(session, lap) and is_ring(session, lap, ring) and earliest <= lap.first
   claim result <= lap.first and comes_in_at(session, lap, earliest, result)
-  claim is_in_ring(session, lap, session.steps[result].place)
+  claim is_in_ring(session, lap, session.host_at(result))
   claim is_one_visit(session, result, lap.first)
   claim every at in result..=lap.first { not rests_outside(session, lap, at) }
 
   var first = lap.first
   for at in reverse earliest..lap.first {
     if session.page_at(at) != session.page_at(lap.first) { break }
-    if ring.has(session.steps[at].place) { first = at } else if session.is_at_rest(at) { break }
+    if ring.has(session.host_at(at)) { first = at } else if session.is_at_rest(at) { break }
   }
 
   first
@@ -146,7 +146,7 @@ fn way_out(session: Session, lap: Lap, ring: [Size]) -> Size {
 
   steps = session.steps
   var last = lap.last
-  while last + 1 < steps.size and ring.has(steps[session.settled(last + 1)].place) {
+  while last + 1 < steps.size and ring.has(session.host_at(session.settled(last + 1))) {
     decreases steps.size - last
     invariant lap.last <= last < steps.size and session.is_at_rest(last)
     invariant is_one_visit(session, lap.first, last)
@@ -173,11 +173,11 @@ fn was_moved_out(session: Session, lap: Lap, ring: [Size], last: Size) -> Bool {
     invariant every later in out..at { not is_still_in(session, lap, last, later) }
 
     if session.changes_page(at) { break }
-    if ring.has(session.steps[at].place) { out = at + 1 }
+    if ring.has(session.host_at(at)) { out = at + 1 }
   }
 
   if out == tab or out > session.settled(tab) { return false }
-  place = session.steps[out].place
+  place = session.host_at(out)
   session.expected_place(tab) != place and not wraps_round(session, tab, place)
 }
 
@@ -207,8 +207,8 @@ fn failed_exits(session: Session, lap: Lap, ring: [Size], first: Size, last: Siz
 // A key that closes a dialog has worked, even if it lands elsewhere in the ring.
 fn stays_in(session: Session, at: Size, ring: [Size]) -> Bool {
   (before, after) = (at - 1, session.settled(at))
-  ring.has(session.steps[before].place)
-    and ring.has(session.steps[after].place)
+  ring.has(session.host_at(before))
+    and ring.has(session.host_at(after))
     and session.element_at(before).dialog == session.element_at(after).dialog
 }
 
@@ -217,12 +217,16 @@ fn tries_to_leave(session: Session, at: Size, ring: [Size], going_round: [Key]) 
   key = session.steps[at].key else return false
   if key is :move(:escape) | :next_pane { return not is_leaving_field(session, at) }
   if key == :move(:top) { return false }
-  landed = session.steps[session.settled(at)].place
+  landed = session.host_at(session.settled(at))
   if going_round.has(key) or session.arrows_among_items(at, landed) { return false }
 
   // A form that refuses a mistake puts the focus on the field to be mended.
-  is_on_new_field = landed != session.steps[at - 1].place and session.atlas.site[landed].is_field
-  if key == :move(:enter) and is_on_new_field { return false }
+  (site, from) = (session.atlas.site, session.host_at(at - 1))
+  if key == :move(:enter) and landed != from and site[landed].is_field { return false }
+
+  // A field takes the arrows and the letters for itself, as when they pick one of its options.
+  is_typed = key.direction() is not none and not key.is_tab() and site[from].is_field
+  if is_typed and session.host_at(at) == from { return false }
   goal = session.expected_place(at) else return false
 
   // A key that went on past its goal, such as a disabled button, wasn't held back.
@@ -239,11 +243,14 @@ fn is_leaving_field(session: Session, at: Size) -> Bool {
   claim result == leaves_field(session, at)
 
   (steps, escape) = (session.steps, Key.move(:escape))
-  if steps[at].key != escape or not session.element_at(at - 1).is_field { return false }
+  if steps[at].key != escape or not session.atlas.site[session.host_at(at - 1)].is_field {
+    return false
+  }
+
   before = steps[..at].find_last_where(step => step.key is not none) else return true
   pressed_on = max(before - 1, 0)
   steps[before].key != escape
-    or steps[pressed_on].place != steps[at - 1].place
+    or session.host_at(pressed_on) != session.host_at(at - 1)
     or not session.stays_on_page(pressed_on, at - 1)
 }
 
@@ -257,7 +264,7 @@ fn last_held(session: Session, lap: Lap, ring: [Size], first: Size, last: Size) 
   if not is_tab_at(session, last + 1) or was_moved_out(session, lap, ring, last) { return last }
   for at in reverse first..=last {
     if session.steps[at].key == :click { return at }
-    landed = session.steps[session.settled(at)].place
+    landed = session.host_at(session.settled(at))
     if is_tab_at(session, at) and session.expected_place(at) != landed { return at }
   }
 

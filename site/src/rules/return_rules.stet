@@ -22,7 +22,7 @@ pub spec fn is_page_control(element: Element, page: Text) -> Bool {
 pub spec fn runs_off_page(session: Session, step: Int, to: Int) -> Bool {
   site = session.atlas.site
   if not (0 < step < session.steps.size and 0 <= to < site.size) { return false }
-  from = session.steps[step - 1].place
+  from = session.host_at(step - 1)
   from != to
     and site[from].page == site[to].page
     and site[from].dialog is none
@@ -44,39 +44,39 @@ pub spec fn runs_off_page(session: Session, step: Int, to: Int) -> Bool {
 // Enter can take effect after a change of page.
 pub spec fn comes_late(session: Session, step: Int) -> Bool {
   0 <= step < session.steps.size and any pressed in 0..step {
-    place = session.steps[step].place
+    place = session.host_at(step)
     key = session.steps[pressed].key
     (key is some(:move(:top))
         or should_lead(session, pressed, place)
         or (key is some(:move(:next(:control))) and runs_off_page(session, pressed, place)))
       and (key is some(:move(:enter)) or is_one_visit(session, max(pressed - 1, 0), step))
       and (every later in pressed + 1..=step { session.steps[later].key is none })
-      and every since in pressed..step { session.steps[since].place != place }
+      and every since in pressed..step { session.host_at(since) != place }
   }
 }
 
 pub spec fn is_on_purpose(session: Session, step: Int) -> Bool {
   0 <= step < session.steps.size
     and (session.steps[step].key is some(:click | :back(_) | :move(:top | :previous(_)))
-      or should_lead(session, step, session.steps[step].place)
-      or picks_item(session, step, session.steps[step].place)
-      or runs_off_page(session, step, session.steps[step].place)
+      or should_lead(session, step, session.host_at(step))
+      or picks_item(session, step, session.host_at(step))
+      or runs_off_page(session, step, session.host_at(step))
       or comes_late(session, step))
 }
 
 pub spec fn is_on_page(session: Session, step: Int) -> Bool {
-  0 <= step < session.steps.size and session.atlas.site[session.steps[step].place].dialog is none
+  0 <= step < session.steps.size and session.atlas.site[session.host_at(step)].dialog is none
 }
 
 // The step lands at the top unasked, and the last place on the page before it, in the same visit,
 // was lower down.
 pub spec fn loses_place(session: Session, step: Int, lost_place: Int) -> Bool {
   0 < step < session.steps.size
-    and is_at_top(session.atlas.site, session.steps[step].place)
+    and is_at_top(session.atlas.site, session.host_at(step))
     and not is_at_top(session.atlas.site, lost_place)
     and not is_on_purpose(session, step)
     and any before in 0..step {
-      session.steps[before].place == lost_place
+      session.host_at(before) == lost_place
         and is_one_visit(session, before, step)
         and is_on_page(session, before)
         and every between in before + 1..step { not is_on_page(session, between) }
@@ -88,7 +88,7 @@ pub spec fn is_sudden_return(session: Session, step: Int) -> Bool {
 }
 
 spec fn is_back(session: Session, step: Int, lost_place: Int) -> Bool {
-  is_on_page(session, step) and session.steps[step].place >= lost_place
+  is_on_page(session, step) and session.host_at(step) >= lost_place
 }
 
 // It's the first later step of the visit that's back at the lost place or past it, or none if there

@@ -33,7 +33,7 @@ pub fn find_returns(session: Session) -> List<Return> {
 
   // The site is never blamed for a move down the page, or for one that its structure explains.
   claim every found in result {
-    place = session.steps[found.step].place
+    place = session.host_at(found.step)
     place < found.lost_place and not should_lead(session, found.step, place)
   }
 
@@ -52,14 +52,14 @@ pub fn place_lost_at(session: Session, step: Size) -> Size? {
   claim if result is some(lost_place) { loses_place(session, step, lost_place) }
   claim (result is not none) == is_sudden_return(session, step)
 
-  if step == 0 or session.steps[step].place == session.steps[step - 1].place { return none }
-  if not is_top(session, session.steps[step].place) or was_asked_for(session, step) { return none }
+  if step == 0 or session.host_at(step) == session.host_at(step - 1) { return none }
+  if not is_top(session, session.host_at(step)) or was_asked_for(session, step) { return none }
 
   // A dialog can be anywhere in the order, so what's lost is the place that it was opened from.
   for before in reverse 0..step {
     if session.page_at(before) != session.page_at(step) { return none }
     if session.element_at(before).dialog is not none { continue }
-    place = session.steps[before].place
+    place = session.host_at(before)
     return if is_top(session, place) { none } else { place }
   }
 
@@ -77,7 +77,7 @@ fn follow_up(session: Session, step: Size, lost_place: Size) -> Return {
     }
 
     is_on_page = session.element_at(later).dialog is none
-    if is_on_page and session.steps[later].place >= lost_place {
+    if is_on_page and session.host_at(later) >= lost_place {
       return Return { ..found, recovered: later }
     }
   }
@@ -99,7 +99,7 @@ fn is_top(session: Session, place: Size) -> Bool {
 fn was_asked_for(session: Session, step: Size) -> Bool {
   claim result == is_on_purpose(session, step)
 
-  place = session.steps[step].place
+  place = session.host_at(step)
   if session.expected_place(step) == place { return true }
   if session.arrows_among_items(step, place) { return true }
   key = session.steps[step].key else return is_late_effect(session, step)
@@ -111,9 +111,9 @@ fn was_asked_for(session: Session, step: Size) -> Bool {
 fn is_late_effect(session: Session, step: Size) -> Bool {
   claim if session.steps[step].key is none { result == comes_late(session, step) }
 
-  place = session.steps[step].place
+  place = session.host_at(step)
   for at in reverse 0..step {
-    if session.steps[at].place == place { return false }
+    if session.host_at(at) == place { return false }
     key = session.steps[at].key else continue
     if key != :move(:enter) and not session.stays_on_page(max(at - 1, 0), step) { return false }
     comes_round = key == :move(:next(:control)) and wraps_round(session, at, place)
@@ -130,7 +130,7 @@ pub fn wraps_round(session: Session, step: Size, place: Size) -> Bool {
   claim result == runs_off_page(session, step, place)
 
   if step == 0 or session.expected_place(step) is not none { return false }
-  (site, from) = (session.atlas.site, session.steps[step - 1].place)
+  (site, from) = (session.atlas.site, session.host_at(step - 1))
   if place == from or site[from].page != site[place].page { return false }
   if site[from].dialog is not none or site[place].dialog is not none { return false }
 

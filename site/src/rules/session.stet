@@ -1,7 +1,7 @@
 // A test session: the site, and the log of what happened on it.
 import ./atlas { Atlas }
 import ./keys { Key }
-import ./moves { allows, destination }
+import ./moves { Move, allows, destination }
 import ./structure { Element }
 
 // One row of the log. Times are from the start of the recording.
@@ -57,6 +57,9 @@ pub fn Session.of(
 
 pub fn Session.element_at(self, step: Size) -> read Element { @atlas.site[@steps[step].place] }
 
+// Where the listener is for the findings, in which an element inside a field counts as that field.
+pub fn Session.host_at(self, step: Size) -> Size { @atlas.hosts[@steps[step].place] }
+
 pub fn Session.page_at(self, step: Size) -> Str { @element_at(step).page }
 
 // The listener is on another page than they were a step ago, so a visit begins here.
@@ -82,11 +85,44 @@ pub fn Session.stays_on_page(self, first: Size, last: Size) -> Bool {
   true
 }
 
-// The site's structure says that this step's key leads to that place.
+// By the next key, this step's key had gone from the very element that it was pressed on to the
+// very one that the page says, whatever field they're in.
+pub spec fn goes_as_said(session: Session, step: Int) -> Bool {
+  steps = session.steps
+  0 < step < steps.size
+    and steps[step].key is some(:move(move))
+    and allows(session.atlas.site, steps[step - 1].place, move, steps[session.settled(step)].place)
+}
+
+pub fn Session.went_as_said(self, step: Size) -> Bool {
+  require 0 < step < @steps.size
+  claim result == goes_as_said(self, step)
+
+  some(:move(move)) = @steps[step].key else return false
+  destination(@atlas.site, @steps[step - 1].place, move) == @steps[@settled(step)].place
+}
+
+// The key sets off from the field that it's pressed in, and not from the element inside it. A
+// backward key does, unless the log shows otherwise, and so does Enter if the element has no
+// target.
+spec fn acts_on_host(session: Session, step: Int, move: Move) -> Bool {
+  (move is :previous(_) and not goes_as_said(session, step))
+    or (move == :enter and session.element_at(step - 1).target is none)
+}
+
+// The site's structure says that this step's key leads to that place, or to an element inside it.
 pub spec fn should_lead(session: Session, step: Int, place: Int) -> Bool {
-  0 < step < session.steps.size
-    and session.steps[step].key is some(:move(move))
-    and allows(session.atlas.site, session.steps[step - 1].place, move, place)
+  if not (0 < step < session.steps.size) { return false }
+  some(:move(move)) = session.steps[step].key else return false
+  from = if acts_on_host(session, step, move) {
+    session.host_at(step - 1)
+  } else {
+    session.steps[step - 1].place
+  }
+
+  any to, host in session.atlas.hosts {
+    host == place and allows(session.atlas.site, from, move, to)
+  }
 }
 
 pub fn Session.expected_place(self, step: Size) -> Size? {
@@ -98,7 +134,14 @@ pub fn Session.expected_place(self, step: Size) -> Size? {
 
   if step == 0 { return none }
   some(:move(move)) = @steps[step].key else return none
-  destination(@atlas.site, @steps[step - 1].place, move)
+  (named, host) = (@steps[step - 1].place, @host_at(step - 1))
+  is_from_host = match move {
+    :previous(_) => host != named and not @went_as_said(step)
+    :enter => @atlas.site[named].target is none
+    else => false
+  }
+
+  @atlas.hosts[try destination(@atlas.site, if is_from_host { host } else { named }, move)]
 }
 
 // This step's key is an arrow, and that place and the one it was pressed on are both items. Such an
@@ -108,7 +151,7 @@ pub spec fn picks_item(session: Session, step: Int, place: Int) -> Bool {
   0 < step < session.steps.size
     and 0 <= place < site.size
     and session.steps[step].key is some(:move(:next(:element) | :previous(:element)))
-    and site[session.steps[step - 1].place].is_item
+    and site[session.host_at(step - 1)].is_item
     and site[place].is_item
 }
 
@@ -117,7 +160,7 @@ pub fn Session.arrows_among_items(self, step: Size, place: Size) -> Bool {
   claim result == picks_item(self, step, place)
 
   if step == 0 or not @atlas.site[place].is_item { return false }
-  @element_at(step - 1).is_item and @steps[step].key is some(key) and key.is_arrow()
+  @atlas.site[@host_at(step - 1)].is_item and @steps[step].key is some(key) and key.is_arrow()
 }
 
 // The last step before the next key. A page may move the focus a moment after a key is pressed, so
