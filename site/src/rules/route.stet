@@ -213,9 +213,10 @@ fn try_exits(
     }
 
     to = hop.to.slot()
+    if visits[to] is some(nearer) and nearer.keys <= keys { continue }  // It needn't be timed.
     offer = Visit { keys: keys + 1, speech_ms: so_far + hop_ms(hop), last_hop: hop }
     if visits[to] is some(known) {
-      if known.keys == offer.keys and offer.speech_ms < known.speech_ms { visits[to] = offer }
+      if offer.speech_ms < known.speech_ms { visits[to] = offer }
     } else {
       visits[to] = offer
       reached.push(to)
