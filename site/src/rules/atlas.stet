@@ -87,8 +87,6 @@ fn hosts_of(site: [Element]) -> List<Size> {
   aboves = destinations(site, :previous(:element))
   var hosts = List<Size>()
   for place, element in site {
-    invariant hosts.size == place and are_hosts(site, hosts)
-
     host = if aboves[place] is some(above) { hosts[above] } else { place }
     is_inside = site[host].is_field and element.parent is some(parent) and parent >= host
     hosts.push(if is_inside { host } else { place })

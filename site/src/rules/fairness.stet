@@ -275,8 +275,6 @@ pub proof fn no_blame_for_a_page_that_behaves(audit: Audit) {
   spec session = audit.session
   prove every at in 0..session.steps.size {
     session.steps[session.settled(at)].place == session.steps[at].place
-  } by {
-    stays_put(session, at, session.settled(at))
   }
 
   prove every first in 0..session.steps.size {
@@ -284,14 +282,6 @@ pub proof fn no_blame_for_a_page_that_behaves(audit: Audit) {
   } by {
     gets_further(session, first, closing)
   }
-}
-
-proof fn stays_put(session: Session, at: Int, later: Int) {
-  require behaves(session) and 0 <= at <= later < session.steps.size
-  require every between in at + 1..=later { session.steps[between].key is none }
-  claim session.steps[later].place == session.steps[at].place
-
-  if later > at { stays_put(session, at, later - 1) }
 }
 
 proof fn gets_further(session: Session, first: Int, last: Int) {

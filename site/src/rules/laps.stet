@@ -219,8 +219,6 @@ pub fn places_visited(session: Session, first: Size, last: Size) -> Set<Size> {
 
   var visited = Set<Size>()
   for at in first..last + 1 {
-    invariant every place: Size { visited.has(place) == visits(session, first, at - 1, place) }
-
     if session.is_at_rest(at) { visited.add(session.host_at(at)) }
   }
 

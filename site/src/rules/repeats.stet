@@ -115,11 +115,18 @@ proof fn shares_keep_order(part: Int, whole: Int, other_part: Int, other_whole: 
 
   if part * other_whole > other_part * whole { return }
 
-  // Multiply through by both wholes, swap one fraction for the other, and divide back.
   share = part * length / whole
+
+  // Multiply through by both wholes.
   proof mul_monotonic(share * whole, part * length, other_whole)
+
+  // Swap one fraction for the other.
   proof mul_monotonic(part * other_whole, other_part * whole, length)
+
+  // Divide back by the first whole.
   proof scaling_keeps_order(share * other_whole, other_part * length, whole)
+
+  // Divide back by the second.
   proof quotient_bound(other_part * length, other_whole, share)
 }
 

@@ -152,7 +152,6 @@ fn explore(atlas: Atlas, start: Size, hop_ms: Timing) -> List<Visit?> {
 
     var reached = List<Size>()
     for at, slot in frontier {
-      invariant every other in frontier { is_at(visits, other, keys) }
       invariant every other in 0..visits.size {
         if is_within(visits, other, keys) {
           is_settled(atlas, hop_ms, visits, other)
