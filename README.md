@@ -36,9 +36,9 @@ It's written in Stet, whose pages are experimental, and has been tried only in C
   before it already had.
 - **A log doesn't say who moved the listener in a row with no key,** and the time since the key isn't
   looked at. A move to where the last Tab leads is taken for that Tab's, and a late Tab in an order of
-  the site's own for the site's. After any other key, the move is put down to that key. So if a
-  session expires straight after an Esc, that Esc hasn't failed, and if it does so straight after the
-  Tab that would have closed the first lap, there's no loop.
+  the site's own for the site's. After any other key, a move out of a loop is put down to that key.
+  So if a session expires straight after an Esc, that Esc hasn't failed, and if it does so straight
+  after the Tab that would have closed the first lap, there's no loop.
 - **The top ends at the first control.** If a long text comes before that, being thrown back to its
   start isn't a sudden return, and can show as a loop.
 - **`stopped` never lengthens an estimate.** Speech with no duration ends when its estimate does,
@@ -109,9 +109,9 @@ The proofs show that the figures, routes and findings follow the rules below. Th
 those rules are fair to every site, and [REVIEWS.md](REVIEWS.md) has cases where they aren't. No proof
 says that the page can't panic, and two jobs are only tested:
 - **Reading the sheets.** That decides which roles are controls, fields, landmarks or a widget's items,
-  which page, dialog and field a row is in, and where an `opens` with no `target` leads. It also decides which
-  key a name means, and whether that's typing or goes backward. A name that it doesn't know, such as
-  `PgUp`, is taken for some other command, with no warning.
+  which page, dialog and field a row is in, and where an `opens` with no `target` leads. It also
+  decides which key a name means, and whether that's typing or goes backward. A name that it doesn't
+  know, such as `PgUp`, is taken for some other command, with no warning.
 - **All that's drawn, worded or spoken.** That includes the count of each kind of finding, the pages
   that it names and the rounding of times.
 
@@ -231,8 +231,8 @@ aren't failed attempts:
 - an arrow, H, D or 1 to 6 that's pressed in a field, and whose own row is still in it;
 - a key that carries on past where the page says it leads, as over a disabled button;
 - a key that takes the listener out of a dialog, or into one;
-- a key that may have freed Tab, because Tab itself then got out, with no click between and without going
-  astray again;
+- a key that may have freed Tab, because Tab itself then got out, with no click between and without
+  going astray again;
 - anything in a lap of the **whole page**, which is one that runs off an end of the page and isn't
   pulled back, or takes in both its first control and its last. That loop is just the lap, and
   the page says only that the focus came round.
@@ -248,7 +248,8 @@ them to where that Tab leads, or round from the page's end, it's the Tab taking 
 - A click, Ctrl+Home or a key that was read as typing is never an attempt. Nor is a first Esc in a
   field or on its options, or an Enter onto either. Going round with one key is never a trap.
 - A key that travels hasn't failed if it reached or passed the place where the page says it leads.
-- A failed key is excused only if Tab itself then got out, with no click between.
+- A failed key is excused as having freed Tab only if Tab itself then got out, with no click between.
+- A loop is marked as one that the site moved the listener out of just when that rule says so.
 - A trap never takes in all of a page's controls, if it has any outside its dialogs.
 - There's no loop, trap or sudden return if **every** row of the log went where the page says, was a
   click, or left the listener where they were without being Tab or Shift+Tab.
@@ -261,6 +262,8 @@ menu inside a dialog.
 *Only tested:* that a banner's two pull-backs do make a lap, with the failed attempts that it would
 have lower down the page. So is telling typing from travel: H, D and 1 to 6 are read as typing on a
 field itself, and not in a menu. On a field's options they're no attempt, but aren't counted as typing.
+So is naming a click as the way out, and that a log which names options gets the same findings as one
+which names their fields.
 
 ### Repeated blocks and sudden returns
 
@@ -298,7 +301,8 @@ geometry. None of them has a var or a view. `state/` has the vars, and `views/` 
 In `rules/`, the files named `*_rules.stet` define laps, loops and returns for the proofs, apart from
 the code that finds them. `fairness.stet` says what must never be said of a site, and `Audit`'s
 claims carry all of it to the views. `recording.stet` leaves the ignored rows out, so no other rule
-sees them.
+sees them. Those definitions go by each element's *host*, which is the field that it's inside, or else
+itself. `announcements.stet` says what each key of a route would say.
 
 It uses Stet's look, data table, tree view, gestures, range slider, combobox, dialog, tooltips,
 uploads and icons. It leaves out these parts:
