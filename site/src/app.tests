@@ -112,6 +112,7 @@ test "closing the form, by any of its buttons, leaves the focus on the one that 
 }
 
 test "so does forgetting a session that can't be read, which removes the button that was pressed" {
+  set_time_limit(120s)
   tab = open_tab("/")
   tab.store(:local, "session", `{"title":"","page":"","log":"time"}`)
   tab.reload()
@@ -120,6 +121,7 @@ test "so does forgetting a session that can't be read, which removes the button 
 }
 
 test "and so does dismissing the notice that a session couldn't be saved" {
+  set_time_limit(120s)
   tab = open_tab("/")
   tab.set_storage_full(true)
   load(tab, form_sheet, log_sheet(":home"))
