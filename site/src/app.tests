@@ -1,6 +1,6 @@
 // The samples' figures were worked out from their sheets by a separate script.
 import test_tabs { BrowserTab, css, open_tab, role, wait }
-import ./rules/fixtures { form_sheet, log_sheet }
+import ./rules/fixtures { form_sheet, short_log }
 import ./views/helpers { load, restore }
 
 with test_tabs
@@ -67,7 +67,7 @@ test "the page fits a phone" {
 
 test "so does a site of several pages, with a button for every session" {
   tab = open_tab("/")
-  restore(tab, form_sheet, log_sheet(":home"))
+  restore(tab, form_sheet, short_log(":home"))
   tab.click("Three pages")
   tab.resize(360, 800)
   expect not tab.overflows_horizontally(css("html"))
@@ -82,7 +82,7 @@ fn focus_in(tab: BrowserTab, part: Str) -> Text? {
 test "however often a button among the results is pressed, a control there keeps the focus" {
   set_time_limit(120s)
   tab = open_tab("/")
-  load(tab, form_sheet, log_sheet(":home Tab:home Tab:find"))
+  load(tab, form_sheet, short_log(":home Tab:home Tab:find"))
   tab.focus("Listening time")
   var tried = Set<Text>()
   while not tried.has("Show step 1 on the timeline") {
@@ -103,7 +103,7 @@ test "however often a button among the results is pressed, a control there keeps
 test "closing the form, by any of its buttons, leaves the focus on the one that opens it" {
   set_time_limit(120s)
   tab = open_tab("/")
-  load(tab, form_sheet, log_sheet(":home"))
+  load(tab, form_sheet, short_log(":home"))
   tab.press_in(role(:button, "Load a session"), "enter")
   button = each("Close", "Measure it", "Forget my session")
   tab.press_in(button, "enter")
@@ -124,7 +124,7 @@ test "and so does dismissing the notice that a session couldn't be saved" {
   set_time_limit(120s)
   tab = open_tab("/")
   tab.set_storage_full(true)
-  load(tab, form_sheet, log_sheet(":home"))
+  load(tab, form_sheet, short_log(":home"))
   tab.press_in("Dismiss", "enter")
   wait(100ms)
   expect focus_in(tab, ".masthead") == "Load a session"

@@ -1,7 +1,7 @@
 import ./findings { Mark }
 import ../sheets/page_sheet { read_site }
 import ../sheets/log_sheet { read_session }
-import ./fixtures { address_sheet, session_of, shop, town_sheet, walk, walk_form }
+import ./fixtures { address_sheet, full_log, session_of, shop, town_sheet, walk, walk_form }
 import ./session { Step }
 
 test "a stretch leaves out the step that it starts from, and a click isn't a key" {
@@ -17,11 +17,7 @@ test "a route's time comes from the log where it can, and from the words where i
   expect audit.route(1, 8)?.speech_ms == 666 + 500
 }
 
-// The rows of a log are separated by bars.
-fn audit_of(rows: Str) -> Audit {
-  log = "time;key;page;element;speech;duration\n{rows.replace(" | ", "\n")}"
-  Audit(read_session(address_sheet, log) catch _ { panic("the rows aren't a log of that site") })
-}
+fn address_audit(rows: Str) -> Audit { Audit(read_session(address_sheet, full_log(rows))) }
 
 // Each key of the shortest way between two steps, with its words and its time.
 fn script(audit: Audit, from: Size, to: Size) -> List<Text> {
@@ -33,31 +29,47 @@ fn script(audit: Audit, from: Size, to: Size) -> List<Text> {
 }
 
 test "a key's speech may come late, and so may its move" {
-  expect script(audit_of("0;;;logo;logo;1 | 2;Tab;;play;; | 3;;;;Play the film;20"), 0, 2)
-    == ["Tab: Play the film 20000"]
-  expect script(
-    audit_of("0;;;contact;contact;1 | 2;Enter;;;; | 3;;Contact;logo;Contact us;6"),
-    0,
-    2,
-  ) == ["Enter: Contact us 6000"]
+  late_speech = address_audit("""
+    0;;;logo;logo;1
+    2;Tab;;play
+    3;;;;Play the film;20
+    """)
+  expect script(late_speech, 0, 2) == ["Tab: Play the film 20000"]
+
+  late_move = address_audit("""
+    0;;;contact;contact;1
+    2;Enter
+    3;;Contact;logo;Contact us;6
+    """)
+  expect script(late_move, 0, 2) == ["Enter: Contact us 6000"]
 }
 
 test "each key has its own words, in full even if they were cut off" {
-  audit = audit_of(
-    "0;;;open;open;1 | 2;Enter;;street;Address, dialog;20 | 3;Tab;;county;county;1"
-      + " | 5;Shift+Tab;;street;Street;2"
-  )
+  audit = address_audit("""
+    0;;;open;open;1
+    2;Enter;;street;Address, dialog;20
+    3;Tab;;county;county;1
+    5;Shift+Tab;;street;Street;2
+    """)
   expect script(audit, 0, 1) == ["Enter: Address, dialog 20000"]
   expect audit.cost(Stretch { from: 0, to: 1 }).heard_ms == 1000
   expect script(audit, 2, 3) == ["Shift+Tab: Street 2000"]
 }
 
 test "speech after the next key, or where the site moved the listener, isn't a key's" {
-  expect script(audit_of("0;;;logo;; | 1;Tab;;play;; | 2;Space;;;Playing;9"), 0, 1)
-    == ["Tab: Play, button 666"]
-  key = each("Tab;;open", "Tab;;")
-  expect script(audit_of("0;;;contact;; | 1;{key};; | 600;;Contact;logo;Expired;9"), 0, 2)
-    == ["Enter: Town hall, link 1000"]
+  playing = address_audit("""
+    0;;;logo
+    1;Tab;;play
+    2;Space;;;Playing;9
+    """)
+  expect script(playing, 0, 1) == ["Tab: Play, button 666"]
+
+  expired = address_audit("""
+    0;;;contact
+    1;Tab;;{each("open", "")}
+    600;;Contact;logo;Expired;9
+    """)
+  expect script(expired, 0, 2) == ["Enter: Town hall, link 1000"]
 }
 
 test "a short cut joins the elements at a stretch's two ends" {

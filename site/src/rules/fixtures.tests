@@ -1,53 +1,34 @@
+// The sites that tests share, and the two ways that they write a log.
 import ../sheets/log_sheet { read_session }
-import ./keys { Key }
+import ../sheets/page_sheet { read_site }
 import ./session { Session, Step }
-import ./structure { Element, Level }
+import ./structure { Element }
 
-pub fn link(id: Str) -> Element { Element { id, role: "link", name: id, is_focusable: true } }
-pub fn text(id: Str) -> Element { Element { id, role: "text", name: id } }
-pub fn landmark(id: Str) -> Element { Element { id, role: "region", name: id, kind: :landmark } }
-
-pub fn heading(id: Str, level: Level) -> Element {
-  Element { id, role: "heading", name: id, kind: :heading(level) }
-}
+// A page with a menu, two headings and a dialog. The first column is only a note, for the tests
+// that give an element by its place.
+const shop_sheet = """
+  place;id;role;name;level;inside;target
+  0;menu;region;menu
+  1;home;link;home
+  2;news;link;news
+  3;about;link;about
+  4;main;region;main
+  5;title;heading;title;1
+  6;intro;text;intro
+  7;basket;heading;basket;2
+  8;pears;link;pears
+  9;pay;link;pay;;;yes
+  10;box;dialog;box;;;pay
+  11;yes;link;yes;;box
+  12;no;link;no;;box
+  13;legal;link;legal
+  """
 
 pub fn shop() -> List<Element> {
-  [
-    landmark("menu"),                                                                          // 0
-    link("home"),                                                                              // 1
-    link("news"),                                                                              // 2
-    link("about"),                                                                             // 3
-    landmark("main"),                                                                          // 4
-    heading("title", 1),                                                                       // 5
-    text("intro"),                                                                             // 6
-    heading("basket", 2),                                                                      // 7
-    link("pears"),                                                                             // 8
-    Element { ..link("pay"), target: 11 },                                                     // 9
-    Element { id: "box", role: "dialog", name: "box", kind: :dialog, dialog: 10, target: 9 },  // 10
-    Element { ..link("yes"), parent: 10, dialog: 10 },                                         // 11
-    Element { ..link("no"), parent: 10, dialog: 10 },                                          // 12
-    link("legal"),                                                                             // 13
-  ]
+  read_site(shop_sheet) catch _ { panic("the shop is well formed") }
 }
 
-pub fn session_of(take site: List<Element>, take steps: List<Step>) -> Session {
-  Session.of(site, steps) else panic("the test's steps don't make a session")
-}
-
-// Makes a session on the shop from a line such as ":home Tab:news", which has a key and an element
-// for each step. A step comes every second, and says its element's id in half a second.
-pub fn walk(line: Str) -> Session {
-  site = shop()
-  var steps = List<Step>()
-  for word in line.words() {
-    (name, some(id)) = word.cut(':') else panic("a step needs a colon")
-    place = site.find_where(element => element.id == id) else panic("the shop has no such element")
-    key = if name.is_empty() { none } else { some(Key.named(name)) }
-    steps.push(Step { at_ms: steps.size * 1000, key, place, speech: id, length_ms: 500 })
-  }
-
-  session_of(site, steps)
-}
+pub const four_links_sheet = "id,role\na,link\nb,link\nc,link\nd,link"
 
 // A page with a cookie banner at its top, some fields, and a dialog that has two more.
 pub const form_sheet = """
@@ -146,34 +127,47 @@ pub const distracted_log = """
   7;Tab;;tax;tax;0,5
   """
 
-// The log sheet for a line like `walk`'s. A step such as "Enter:Taxes/logo" names its page too, and
-// "Esc!closed" is an ignored row that speaks that word.
-pub fn log_sheet(line: Str) -> Text {
-  optional = if line.has('!') { ";page;ignore" } else if line.has('/') { ";page" } else { "" }
-  var sheet = "time;key;element;speech;duration{optional}\n"
+// A log whose rows are written out, under these columns.
+pub fn full_log(rows: Str) -> Text { "time;key;page;element;speech;duration;ignore\n{rows}" }
+
+// A log from a line such as ":home Tab:news", which has a key and an element for each row. A row
+// such as "Enter:Taxes/logo" names its page too, and "Esc!closed" is an ignored row that speaks
+// that word. Rows are a second apart, and each speaks its element's id for half a second, unless
+// the log is silent.
+pub fn short_log(line: Str, is_silent: Bool = false) -> Text {
+  var rows = List<Text>()
   for second, word in line.words().list() {
     if word.cut('!') is (pressed, some(speech)) {
-      sheet.add("{second};{pressed};;{speech};0.5;;yes\n")
+      rows.push("{second};{pressed};;;{speech};0.5;yes")
       continue
     }
 
     (key, some(reached)) = word.cut(':') else panic("a step needs a colon")
-    sheet.add(match reached.cut('/') {
-      (page, some(id)) => "{second};{key};{id};{id};0.5;{page}\n"
-      (id, none) => "{second};{key};{id};{id};0.5\n"
-    })
+    (page, id) = if reached.cut('/') is (named, some(on_it)) {
+      (named, on_it)
+    } else {
+      ("", reached)
+    }
+
+    rows.push("{second};{key};{page};{id};{if is_silent { "" } else { id }};0.5")
   }
 
-  sheet
+  full_log(rows.join("\n"))
 }
 
+// The session of a short log on that site.
 pub fn walk_on(sheet: Str, line: Str) -> Session {
-  read_session(sheet, log_sheet(line)) catch _ { panic("the line isn't a log of that site") }
+  read_session(sheet, short_log(line)) catch _ { panic("the line isn't a log of that site") }
 }
 
+pub fn walk(line: Str) -> Session { walk_on(shop_sheet, line) }
 pub fn walk_form(line: Str) -> Session { walk_on(form_sheet, line) }
 pub fn walk_address(line: Str) -> Session { walk_on(address_sheet, line) }
 pub fn walk_town(line: Str) -> Session { walk_on(town_sheet, line) }
+
+pub fn session_of(take site: List<Element>, take steps: List<Step>) -> Session {
+  Session.of(site, steps) else panic("the test's steps don't make a session")
+}
 
 // A step for each phrase in a line such as "a,b,a", which takes a second in full.
 pub fn saying(phrases: Str) -> List<Step> {

@@ -1,4 +1,8 @@
-import ./fixtures { heading, link, shop }
+import ./fixtures { shop }
+
+fn link(id: Str) -> Element { Element { id, role: "link", name: id, is_focusable: true } }
+fn field(id: Str) -> Element { Element { ..link(id), is_field: true } }
+fn heading(id: Str) -> Element { Element { id, role: "heading", name: id, kind: :heading(2) } }
 
 fn moves_between(site: [Element], from: Size, to: Size) -> List<Move>? {
   hops = try shortest(Atlas(site), from, to, hop => if hop.leaves_field() { 0 } else { 1000 })
@@ -26,7 +30,7 @@ test "there's no route into a dialog that nothing opens" {
 }
 
 test "a route may overshoot and step back" {
-  site = [link("a"), link("b"), link("c"), link("d"), heading("end", 2)]
+  site = [link("a"), link("b"), link("c"), link("d"), heading("end")]
   expect moves_between(site, 0, 3) == [Move.next(:heading), Move.previous(:control)]
 }
 
@@ -36,12 +40,10 @@ fn places_passed(atlas: Atlas, speech_ms: [Int]) -> List<Size>? {
 }
 
 test "of two routes with the same keys, the one with less speech wins" {
-  atlas = Atlas([link("a"), link("b"), heading("c", 2), link("d")])
+  atlas = Atlas([link("a"), link("b"), heading("c"), link("d")])
   expect places_passed(atlas, [1, 900, 100, 1]) == [2, 3]
   expect places_passed(atlas, [1, 100, 900, 1]) == [1, 3]
 }
-
-fn field(id: Str) -> Element { Element { ..link(id), is_field: true } }
 
 test "Enter and Escape lead into a field, and Enter travels from inside one" {
   var site = shop()
@@ -52,7 +54,7 @@ test "Enter and Escape lead into a field, and Enter travels from inside one" {
 }
 
 test "of two ways to a field with the same keys, the one with less speech wins" {
-  atlas = Atlas([link("a"), link("b"), heading("c", 2), field("d")])
+  atlas = Atlas([link("a"), link("b"), heading("c"), field("d")])
   expect places_passed(atlas, [1, 900, 100, 1]) == [2, 3]
   expect places_passed(atlas, [1, 100, 900, 1]) == [1, 3]
 }

@@ -1,4 +1,4 @@
-import ../rules/fixtures { distracted_log, log_sheet, town_sheet, two_page_sheet }
+import ../rules/fixtures { distracted_log, short_log, town_sheet, two_page_sheet }
 import ./sheet { Fault, Problem }
 
 fn steps_in(rows: Str) -> List<Step> {
@@ -101,7 +101,7 @@ test "cells between tabs read back as they were, whether they're copied or saved
 }
 
 fn places_in_town(line: Str) -> List<Size> {
-  read_session(town_sheet, log_sheet(line)).steps.map(step => step.place)
+  read_session(town_sheet, short_log(line)).steps.map(step => step.place)
 }
 
 test "an empty page is the one above, or in the first row the site's first" {
@@ -129,7 +129,7 @@ test "a row is refused unless it names a page of the site, and an element of tha
     fault: :no_arrival("Taxes"),
   }
 
-  expect read_session("id,role\na,link", log_sheet(":Front/a")) fails Problem {
+  expect read_session("id,role\na,link", short_log(":Front/a")) fails Problem {
     sheet: :log,
     line: 2,
     fault: :unknown_page("Front"),
@@ -137,7 +137,7 @@ test "a row is refused unless it names a page of the site, and an element of tha
 }
 
 test "a letter in a field hasn't jumped to a heading if that's on another page" {
-  expect read_session(town_sheet, log_sheet(":Form/cnp H:Done/title")).steps[1].key == :other("H")
+  expect read_session(town_sheet, short_log(":Form/cnp H:Done/title")).steps[1].key == :other("H")
 }
 
 fn distracted_with(cells: Str, instead: Str) -> Session {

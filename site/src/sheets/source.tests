@@ -1,7 +1,7 @@
 // The proofs begin at a Session. These tests begin at the sheets, with a made-up page and listener
 // that share no code with the rules.
 import ../rules/findings { Finding, Mark, Stretch }
-import ../rules/fixtures { form_sheet, log_sheet }
+import ../rules/fixtures { form_sheet, short_log }
 import ../rules/keys { Key }
 import ../rules/session { Step }
 import ./sheet { Fault, Problem }
@@ -449,29 +449,28 @@ test "a dialog that Escape closes has no failed attempt, however often its field
     line.add(" {key}:{controls[at]}")
   }
 
-  findings = Source { page: form_sheet, log: log_sheet(line) }.audit().findings
+  findings = Source { page: form_sheet, log: short_log(line) }.audit().findings
   expect findings.any(finding => finding is :focus_loop(_))
   for finding in findings {
     if finding is :focus_loop(found) { expect found.failed_exits.is_empty() }
   }
 }
 
-// Audits a silent log on a page with a menu, from a line such as ";logo Tab;pay".
 fn marks_by_a_menu(line: Str) -> List<Mark> {
   page = "id;role\nlogo;link\npay;menuitem\nask;menuitem\nform;textbox"
-  log = "time;key;element;speech\n{line.words().list().map(row => "0;{row}").join("\n")}"
-  Source { page, log }.audit().findings.map(finding => finding.mark())
+  Source { page, log: short_log(line, is_silent: true) }.audit().findings
+    .map(finding => finding.mark())
 }
 
 test "looking through a menu with both arrows, and then choosing from it, is no trap" {
-  expect marks_by_a_menu(";logo Tab;pay Down;ask Down;pay Up;ask Up;pay Up;ask Enter;form")
+  expect marks_by_a_menu(":logo Tab:pay Down:ask Down:pay Up:ask Up:pay Up:ask Enter:form")
     == [Mark.focus_loop]
 }
 
 test "a menu can still hold the listener, or throw them to the top" {
-  expect marks_by_a_menu(";pay Down;ask Down;pay {each("Esc", "Shift+Tab")};pay Esc;pay")
+  expect marks_by_a_menu(":pay Down:ask Down:pay {each("Esc", "Shift+Tab")}:pay Esc:pay")
     == [Mark.trap]
-  expect marks_by_a_menu(";pay Down;logo") == [Mark.sudden_return]
+  expect marks_by_a_menu(":pay Down:logo") == [Mark.sudden_return]
 }
 
 type Item = radio | tab | menuitem | menuitemcheckbox | menuitemradio | treeitem | option | gridcell
@@ -518,7 +517,7 @@ test "a banner that holds the listener is judged alike wherever it is, from its 
     line.add(" {key}:home :b0{" Esc:b0".repeat(escapes)}")
   }
 
-  findings = Source { page, log: log_sheet(line) }.audit().findings
+  findings = Source { page, log: short_log(line) }.audit().findings
   attempts = findings.filter_map(finding => {
     :focus_loop(found) = finding else return none
     found.failed_exits.size
@@ -558,13 +557,13 @@ test "each visit is judged as it would be on a site of that page alone" (stays: 
   var line = ":Home/e0", expected = List<Text>()
   for stay in stays {
     visit = "e{stay.start} {stay.deeds.map(((deed, to)) => "{deed.pressed}:e{to}").join(" ")}"
-    alone = Source { page: "page;id;role\n;{rows}", log: log_sheet(":{visit}") }
+    alone = Source { page: "page;id;role\n;{rows}", log: short_log(":{visit}") }
     expected += blame(alone, line.words().list().size)
     line.add(" :{if stay.is_on_second_page { "B" } else { "A" }}/{visit} Click:Home/e0")
   }
 
   site = "page;id;role\nA;{rows}\nHome;e0;link\nB;{rows}"
-  expect blame(Source { page: site, log: log_sheet(line) }, 0) == expected
+  expect blame(Source { page: site, log: short_log(line) }, 0) == expected
 }
 
 // The first control is a field, and there's another on the page and one in a dialog. Each has an
@@ -617,7 +616,7 @@ fn verdicts(start: Control, motions: [Motion], names_options: Bool) -> List<Find
     line.add(" {key_of(motion.act)}:{id}")
   }
 
-  audit = Source { page: lists_sheet, log: log_sheet(line) }.audit()
+  audit = Source { page: lists_sheet, log: short_log(line) }.audit()
   audit.findings.filter(finding => finding.mark() != :repeat)
 }
 

@@ -1,5 +1,7 @@
 import test_tabs { BrowserTab, css, open_tab }
-import ../rules/fixtures { address_sheet, form_sheet, held, log_sheet, paying_a_tax }
+import ../rules/fixtures {
+  address_sheet, form_sheet, four_links_sheet, held, short_log, paying_a_tax,
+}
 import ./helpers { load, open_town, restore }
 
 with test_tabs
@@ -31,11 +33,10 @@ test "choosing a finding frames it, and puts the cursors round it" {
   expect tab.attribute(css(".line.mark-sudden_return"), "d") == "M90.00 99.02V0.98"
 }
 
-// Loads a silent log on a page of four links, from a line such as ":a Tab:b".
-fn open_with(line: Str) -> BrowserTab {
+// The log is silent, so that no repeated block is listed among the findings.
+fn open_four_links(line: Str) -> BrowserTab {
   tab = open_tab("/")
-  rows = line.words().list().map(word => "0,{word.replace(":", ",")},")
-  load(tab, "id,role\na,link\nb,link\nc,link\nd,link", "time,key,element,speech\n{rows.join("\n")}")
+  load(tab, four_links_sheet, short_log(line, is_silent: true))
   tab
 }
 
@@ -45,7 +46,7 @@ fn loop_words(tab: BrowserTab) -> List<Text> {
 }
 
 test "one failed attempt is never shown as a trap" {
-  tab = open_with(":b Tab:c Tab:b Esc:b")
+  tab = open_four_links(":b Tab:c Tab:b Esc:b")
   expect loop_words(tab) == [
     "1",
     "no traps",
@@ -56,7 +57,7 @@ test "one failed attempt is never shown as a trap" {
 }
 
 test "a lap of the whole page is never shown as a trap" {
-  tab = open_with(":a Tab:d Tab:b Tab:c Tab:a Esc:a Esc:a")
+  tab = open_four_links(":a Tab:d Tab:b Tab:c Tab:a Esc:a Esc:a")
   expect loop_words(tab) == [
     "1",
     "no traps",
@@ -71,14 +72,14 @@ test "a lap of the whole page is never shown as a trap" {
 test "a ring of the first and last controls is only said to have come round the page" {
   set_time_limit(120s)
   tab = open_tab("/")
-  load(tab, form_sheet, log_sheet(":yes Tab:legal Tab:yes Esc:yes Esc:yes Click:name"))
+  load(tab, form_sheet, short_log(":yes Tab:legal Tab:yes Esc:yes Esc:yes Click:name"))
   expect loop_words(tab) == ["1", "no traps", "Loop", "The focus came round the page."]
   tab.click("Română")
   expect loop_words(tab) == ["1", "nicio capcană", "Buclă", "Focusul a făcut înconjurul paginii."]
 }
 
 test "a trap names six of its attempts, and counts the rest" {
-  tab = open_with(":b Tab:c Tab:b F6:b {"Esc:b ".repeat(7)} Up:a")
+  tab = open_four_links(":b Tab:c Tab:b F6:b {"Esc:b ".repeat(7)} Up:a")
   expect loop_words(tab) == [
     "1",
     "1 is a trap",
@@ -92,7 +93,7 @@ fn loop_evidence(tab: BrowserTab) -> List<Text> {
 }
 
 fn evidence_of(tab: BrowserTab, line: Str) -> List<Text> {
-  restore(tab, address_sheet, log_sheet(line))
+  restore(tab, address_sheet, short_log(line))
   loop_evidence(tab)
 }
 
@@ -138,7 +139,7 @@ test "so does a loop, or a trap with a click before that Tab, but a late Tab is 
 }
 
 test "a return that's never made good says so" {
-  tab = open_with(":c :a Tab:b")
+  tab = open_four_links(":c :a Tab:b")
   expect tab.texts(css(".figures .mark-sudden_return .value, .finding .evidence"))
     == ["1", "The listener lost their place at “c”, at step 2. They never got that far again."]
 }

@@ -1,6 +1,6 @@
 import json
 import test_tabs { BrowserTab, open_tab, role }
-import ../rules/fixtures { log_sheet, town_sheet }
+import ../rules/fixtures { short_log, town_sheet }
 import ../sheets/source { Source }
 
 pub fn load(tab: BrowserTab, page: Str, log: Str) {
@@ -18,6 +18,6 @@ pub fn restore(tab: BrowserTab, page: Str, log: Str) {
 
 pub fn open_town(line: Str) -> BrowserTab {
   tab = open_tab("/")
-  restore(tab, town_sheet, log_sheet(line))
+  restore(tab, town_sheet, short_log(line))
   tab
 }

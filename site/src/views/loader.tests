@@ -1,6 +1,6 @@
 import json
 import test_tabs { BrowserTab, css, open_tab, role }
-import ../rules/fixtures { distracted_log, log_sheet, town_sheet, two_page_sheet }
+import ../rules/fixtures { distracted_log, short_log, town_sheet, two_page_sheet }
 import ../sheets/source { Source }
 import ./helpers { load }
 
@@ -203,7 +203,7 @@ test "filling in the sample leaves the focus in the form" {
 test "a mistake about a page is pointed out with its line, in either sheet" {
   set_time_limit(120s)
   tab = open_tab("/")
-  load(tab, town_sheet.replace("cnp;Form", "tax;Form"), log_sheet(":Front/tax Enter:Taxes/"))
+  load(tab, town_sheet.replace("cnp;Form", "tax;Form"), short_log(":Front/tax Enter:Taxes/"))
   expect tab.texts(css(".alert")) == ["Line 11: The page “Form” has no element with the id “tax”."]
   tab.type("Element order", town_sheet)
   tab.click("Measure it")

@@ -1,5 +1,5 @@
 import test_tabs { BrowserTab, css, open_tab }
-import ../rules/fixtures { log_sheet, paying_a_tax, town_sheet }
+import ../rules/fixtures { short_log, paying_a_tax, town_sheet }
 import ./helpers { load, open_town, restore }
 
 with test_tabs
@@ -12,7 +12,7 @@ test "the table gives each page's cost, in print, after a reload and in Romanian
   set_time_limit(120s)
   tab = open_tab("/")
   expect not tab.is_visible("By page")
-  load(tab, town_sheet, log_sheet(paying_a_tax))
+  load(tab, town_sheet, short_log(paying_a_tax))
   expected: List<Text> = [
     "Page | Visits | Keys | Listening | Heard again",
     "Front | 2 | 3 | 2.0 s | 0.5 s",
@@ -34,9 +34,9 @@ test "the table gives each page's cost, in print, after a reload and in Romanian
 
 test "the table goes by how many pages the site has, and not by how many were visited" {
   tab = open_tab("/")
-  restore(tab, "page;id;role\nFront;logo;link", log_sheet(":Front/logo"))
+  restore(tab, "page;id;role\nFront;logo;link", short_log(":Front/logo"))
   expect not tab.is_visible("By page")
-  restore(tab, town_sheet, log_sheet(":Form/logo"))
+  restore(tab, town_sheet, short_log(":Form/logo"))
   expect rows(tab)[1..] == ["Form | 1 | 0 | 0.5 s | 0.0 s"]
 }
 
@@ -44,7 +44,7 @@ test "every page is printed, however many there are" {
   tab = open_tab("/")
   names = List.filled_by(120, number => "p{number}")
   site = "page;id;role\n{names.map(name => "{name};a;link").join("\n")}"
-  restore(tab, site, log_sheet(names.map(name => "Enter:{name}/a").join(" ")))
+  restore(tab, site, short_log(names.map(name => "Enter:{name}/a").join(" ")))
   tab.set_printing(true)
   expect tab.texts(css(".by-page td:first-child")) == names
 }

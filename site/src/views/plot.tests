@@ -1,11 +1,10 @@
 import test_tabs { css, open_tab }
-import ../rules/fixtures { form_sheet, log_sheet }
+import ../rules/fixtures { form_sheet, four_links_sheet, short_log }
 import ./helpers { load, open_town, restore }
 
 with test_tabs
 
 // Each step is a fifth of the way across, and each element is a quarter of the way down.
-const four_links = "id,role\na,link\nb,link\nc,link\nd,link"
 const five_steps = """
   time,key,element,speech,duration
   0,,a,one,2
@@ -17,7 +16,7 @@ const five_steps = """
 
 test "each part of the drawing is where the log puts it" {
   tab = open_tab("/")
-  load(tab, four_links, five_steps)
+  load(tab, four_links_sheet, five_steps)
   tab.type("Cursor B", "2")
   expect tab.attribute(css(".journey"), "d")
     == "M0.00 12.50H20.00V37.50H40.00V12.50H60.00V12.50H80.00V62.50H100.00"
@@ -29,7 +28,7 @@ test "each part of the drawing is where the log puts it" {
 
 test "a banner's trap isn't drawn under its sudden returns" {
   tab = open_tab("/")
-  load(tab, form_sheet, log_sheet(":yes Tab:no Tab:home :yes Tab:no Tab:home :yes Esc:yes Esc:yes"))
+  load(tab, form_sheet, short_log(":yes Tab:no Tab:home :yes Tab:no Tab:home :yes Esc:yes Esc:yes"))
   trap = tab.bounding_box(css(".ribbon.mark-trap"))
   others = tab.bounding_boxes(css(".ribbon:not(.mark-trap)"))
   expect others.size == 3 and not others.any(other => other.overlaps(trap))
@@ -50,7 +49,7 @@ test "the timeline grows to keep every page's label in sight" {
   tab = open_tab("/")
   names = List.filled_by(40, number => "p{number}")
   site = "page;id;role\n{names.map(name => "{name};a;link").join("\n")}"
-  restore(tab, site, log_sheet(":a"))
+  restore(tab, site, short_log(":a"))
   labels = tab.bounding_boxes(css(".gutter .band span"))
   expect labels.size == 40 and labels.all(label => label.height >= 12.0)
 }

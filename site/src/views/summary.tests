@@ -1,5 +1,5 @@
 import test_tabs { BrowserTab, css, open_tab }
-import ../rules/fixtures { distracted_log, log_sheet, two_page_sheet }
+import ../rules/fixtures { distracted_log, short_log, two_page_sheet }
 import ./helpers { load, restore }
 
 with test_tabs
@@ -53,7 +53,7 @@ test "there's no notice for a log that ignores nothing, or for a sample" {
 }
 
 test "an ignored row's words make nothing later a repeat" {
-  tab = open_log(log_sheet(":logo !tax Tab:news Tab:tax"))
+  tab = open_log(short_log(":logo !tax Tab:news Tab:tax"))
   expect results(tab) == ["1.5 s", "2 keys", one_ignored] and figures(tab)[0] == "0.0 s"
 }
 
@@ -63,7 +63,7 @@ test "the speech that an ignored row interrupts is cut off, and its own is not" 
 }
 
 test "a repeated block carries on across ignored rows, whose keys and clicks aren't counted" {
-  tab = open_log(log_sheet("""
+  tab = open_log(short_log("""
     :Front/logo Tab:news Tab:tax Enter:Taxes/logo Tab:news Alt+Tab!notes Click!browser Tab:tax
     Tab:pay
     """))
@@ -80,12 +80,12 @@ test "a repeated block carries on across ignored rows, whose keys and clicks are
 }
 
 test "a loop carries on across an ignored row, which is never a failed attempt" {
-  tab = open_log(log_sheet(":news Tab:tax Tab:news Esc:news !message Esc:news"))
+  tab = open_log(short_log(":news Tab:tax Tab:news Esc:news !message Esc:news"))
   expect tab.texts(css(".finding .name > span, .finding .evidence")) == [
     "Trap",
     "The focus came back round to “News”. 2 attempts to leave failed: Esc at step 4 and Esc at step 5. The log ends inside it.",
   ]
-  restore(tab, two_page_sheet, log_sheet(":news Tab:tax Tab:news Esc:news !message Esc!closed"))
+  restore(tab, two_page_sheet, short_log(":news Tab:tax Tab:news Esc:news !message Esc!closed"))
   expect tab.texts(css(".finding .name > span, .finding .evidence")) == [
     "Loop",
     "The focus came back round to “News”. The log shows only one failed attempt to leave, so it isn't called a trap. The log ends inside it.",
@@ -93,13 +93,13 @@ test "a loop carries on across an ignored row, which is never a failed attempt" 
 }
 
 test "the timeline with pauses begins at the first row that isn't ignored" {
-  tab = open_log(log_sheet("Ctrl+L!address Enter!loading :logo Tab:news"))
+  tab = open_log(short_log("Ctrl+L!address Enter!loading :logo Tab:news"))
   expect results(tab) == ["1.0 s", "1 key", two_ignored]
   expect tab.texts(css(".caption .spoken")) == ["logo"]
     and tab.has_text(css(".caption"), "Step 1 of 2")
   tab.click("With pauses")
   drawn = (tab.texts(css(".ticks span")), tab.attribute(css(".heard"), "d"))
-  restore(tab, two_page_sheet, log_sheet(":logo Tab:news"))
+  restore(tab, two_page_sheet, short_log(":logo Tab:news"))
   tab.click("With pauses")
   expect (tab.texts(css(".ticks span")), tab.attribute(css(".heard"), "d")) == drawn
 }
