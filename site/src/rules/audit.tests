@@ -193,7 +193,7 @@ type Control = home | pears | pay | legal
 data Tab { is_backward: Bool, passes: Control, ends_on: Control }
 
 // Each loop, in words that don't depend on the numbers of its steps.
-fn verdicts(audit: Audit) -> List<Text> {
+fn loop_shapes(audit: Audit) -> List<Text> {
   audit.findings.filter_map(finding => {
     :focus_loop(found) = finding else return none
     "{found.revisited} {found.lap.is_whole_page} {found.failed_exits.size}"
@@ -217,7 +217,7 @@ test "a loop depends on where each Tab ended, and not on where the focus passed"
     }
   }
 
-  expect verdicts(Audit(walk(winding))) == verdicts(Audit(walk(direct)))
+  expect loop_shapes(Audit(walk(winding))) == loop_shapes(Audit(walk(direct)))
 }
 
 test "a Tab that's logged as arriving late is a sudden return only if it would be on time" {

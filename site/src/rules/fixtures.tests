@@ -1,6 +1,7 @@
 // The sites that tests share, and the two ways that they write a log.
 import ../sheets/log_sheet { read_session }
 import ../sheets/page_sheet { read_site }
+import ../sheets/sheet { Problem }
 import ./session { Session, Step }
 import ./structure { Element }
 
@@ -164,6 +165,12 @@ pub fn walk(line: Str) -> Session { walk_on(shop_sheet, line) }
 pub fn walk_form(line: Str) -> Session { walk_on(form_sheet, line) }
 pub fn walk_address(line: Str) -> Session { walk_on(address_sheet, line) }
 pub fn walk_town(line: Str) -> Session { walk_on(town_sheet, line) }
+
+// Why the two sheets are refused, if they are.
+pub fn problem_of(site: Str, log: Str) -> Problem? {
+  _ = read_session(site, log) catch problem { return problem }
+  none
+}
 
 pub fn session_of(take site: List<Element>, take steps: List<Step>) -> Session {
   Session.of(site, steps) else panic("the test's steps don't make a session")

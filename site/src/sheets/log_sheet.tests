@@ -1,4 +1,4 @@
-import ../rules/fixtures { distracted_log, short_log, town_sheet, two_page_sheet }
+import ../rules/fixtures { distracted_log, problem_of, short_log, town_sheet, two_page_sheet }
 import ./sheet { Fault, Problem }
 
 fn steps_in(rows: Str) -> List<Step> {
@@ -144,11 +144,6 @@ fn distracted_with(cells: Str, instead: Str) -> Session {
   read_session(two_page_sheet, distracted_log.replace(cells, instead))
 }
 
-fn problem_with(cells: Str, instead: Str) -> Problem? {
-  _ = distracted_with(cells, instead) catch problem { return problem }
-  none
-}
-
 test "ignore takes the words that focusable does, and empty means no" {
   for word in ["yes", "Da", "TRUE"] { expect distracted_with("yes", word).ignored_rows == 2 }
   for word in ["no", "Nu", "FALSE", ""] { expect distracted_with("yes", word).ignored_rows == 1 }
@@ -176,7 +171,8 @@ test "an ignored row is refused if it moves the listener, and is otherwise check
     ("message;2", "message;long", 4, :not_seconds("long")),
   ]
   for (cells, instead, line, fault) in mistakes {
-    expect problem_with(cells, instead) == Problem { sheet: :log, line, fault }
+    expect problem_of(two_page_sheet, distracted_log.replace(cells, instead))
+      == Problem { sheet: :log, line, fault }
   }
 
   stops_early = "time;key;element;speech;stopped;ignore\n0;;logo\n5;;;chat;4;yes"

@@ -1,6 +1,6 @@
 import messages
 import ../roles { role_text }
-import ../rules/fixtures { town_sheet }
+import ../rules/fixtures { problem_of, short_log, town_sheet }
 import ./sheet { Fault, Problem }
 
 const header = "id,role,name,level,inside,target,focusable\n"
@@ -129,28 +129,33 @@ test "Enter leads to its target on the page that it opens, or else to that page'
   expect read_site("page,id,role,inside,opens\n{rows}")[0].target == 3
 }
 
-fn refusal(sheet: Str) -> (Int, Fault)? {
-  _ = read_site(sheet) catch problem { return (problem.line, problem.fault) }
-  none
+// Each mistake is a sheet, with the line and the fault that it's refused for.
+fn expect_refused(mistakes: [(Text, Size, Fault)]) {
+  for (site, line, fault) in mistakes {
+    expect problem_of(site, short_log(":logo")) == Problem { sheet: :page, line, fault }
+  }
 }
 
 test "a row that doesn't fit its page is refused, with its line" {
-  expect refusal("{town_sheet}\nFront;extra;link;Extra") == (21, :split_page("Front"))
-  expect refusal("{town_sheet}\n;title;link;Again") == (21, :duplicate_id("title"))
-  expect refusal("{town_sheet}\n;more;link;;;send") == (21, :not_on_page("send", "Done"))
-  expect refusal(town_sheet.replace("Send", "Send;;;pay")) == (17, :not_on_page("pay", "Form"))
-  expect refusal(town_sheet.replace("Front;logo", ";logo")) == (2, :unnamed_first_page)
+  expect_refused([
+    ("{town_sheet}\nFront;extra;link;Extra", 21, :split_page("Front")),
+    ("{town_sheet}\n;title;link;Again", 21, :duplicate_id("title")),
+    ("{town_sheet}\n;more;link;;;send", 21, :not_on_page("send", "Done")),
+    (town_sheet.replace("Send", "Send;;;pay"), 17, :not_on_page("pay", "Form")),
+    (town_sheet.replace("Front;logo", ";logo"), 2, :unnamed_first_page),
+  ])
 }
 
 test "an opens that leads nowhere, or is on a dialog's own row, is refused" {
-  expect refusal(town_sheet.replace("cnp;Form", "cnp;Nowhere")) == (11, :unknown_page("Nowhere"))
-  expect refusal(town_sheet.replace("cnp;Form", "tax;Form")) == (11, :not_on_page("tax", "Form"))
-  expect refusal("{town_sheet}\n;box;dialog;Box;;;;Front") == (21, :dialog_opens)
-  expect refusal("id,role,opens\na,link,Front") == (2, :unknown_page("Front"))
-
   cookies = "\nCookies;box;dialog\n;ok;button;;;box"
-  expect refusal("{town_sheet}\n;go;link;;;;;Cookies{cookies}") == (21, :only_dialogs("Cookies"))
-  expect refusal("{town_sheet}\n;go;link;;;;ok;Cookies{cookies}") is none
+  expect_refused([
+    (town_sheet.replace("cnp;Form", "cnp;Nowhere"), 11, :unknown_page("Nowhere")),
+    (town_sheet.replace("cnp;Form", "tax;Form"), 11, :not_on_page("tax", "Form")),
+    ("{town_sheet}\n;box;dialog;Box;;;;Front", 21, :dialog_opens),
+    ("id,role,opens\na,link,Front", 2, :unknown_page("Front")),
+    ("{town_sheet}\n;go;link;;;;;Cookies{cookies}", 21, :only_dialogs("Cookies")),
+  ])
+  expect read_site("{town_sheet}\n;go;link;;;;ok;Cookies{cookies}") succeeds
 }
 
 test "every role that's read has plain words" with Intl = messages.English {} {

@@ -1,7 +1,7 @@
 // The proofs begin at a Session. These tests begin at the sheets, with a made-up page and listener
 // that share no code with the rules.
 import ../rules/findings { Finding, Mark, Stretch }
-import ../rules/fixtures { form_sheet, short_log }
+import ../rules/fixtures { form_sheet, problem_of, short_log }
 import ../rules/keys { Key }
 import ../rules/session { Step }
 import ./sheet { Fault, Problem }
@@ -604,8 +604,8 @@ table key_of(act: Act) -> Str {
   :typing          => "Space"
 }
 
-// The loops and returns of some motions, each of which goes to a control or stays on one.
-fn verdicts(start: Control, motions: [Motion], names_options: Bool) -> List<Finding> {
+// Each motion goes to a control, or stays on one.
+fn loops_and_returns(start: Control, motions: [Motion], names_options: Bool) -> List<Finding> {
   var line = "", control = start
   for motion in [Motion { act: :no_key, to: start, is_grouped: false }] + motions {
     if motion.act != :typing { control = motion.to else control }
@@ -624,7 +624,7 @@ test "loops and returns are the same whether a log names a field or what's insid
   start: Control,
   motions: List<Motion>,
 ) {
-  expect verdicts(start, motions, true) == verdicts(start, motions, false)
+  expect loops_and_returns(start, motions, true) == loops_and_returns(start, motions, false)
 }
 
 // The reader's keys that go down the page and up it, beyond those that a route uses.
@@ -697,20 +697,18 @@ fn with_columns(sheet: Sheet, names: Str, cells: Str) -> Source {
   }
 }
 
-fn problem_of(source: Source) -> Problem? {
-  _ = source.audit() catch problem { return problem }
-  none
-}
-
 test "no column can be given twice, whatever its case or spacing" {
   sheet = each(Sheet.page, :log)
   for name in full_source.text_of(sheet).lines()[0].split(';') {
+    source = with_columns(sheet, " {name.upper_ascii()}", "")
     fault = Fault.repeated_column(name.upper_ascii())
-    expect problem_of(with_columns(sheet, " {name.upper_ascii()}", ""))
-      == Problem { sheet, line: 1, fault }
+    expect problem_of(source.page, source.log) == Problem { sheet, line: 1, fault }
   }
 
-  expect problem_of(with_columns(sheet, "notes;notes", "a;b"))?.fault == :repeated_column("notes")
+  expect with_columns(sheet, "notes;notes", "a;b").audit() fails Problem {
+    fault: :repeated_column("notes"),
+    ..,
+  }
 }
 
 test "columns with no name change nothing, whatever is in them" {

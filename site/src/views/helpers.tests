@@ -1,5 +1,5 @@
 import json
-import test_tabs { BrowserTab, open_tab, role }
+import test_tabs { BrowserTab, css, open_tab, role }
 import ../rules/fixtures { short_log, town_sheet }
 import ../sheets/source { Source }
 
@@ -21,3 +21,6 @@ pub fn open_town(line: Str) -> BrowserTab {
   restore(tab, town_sheet, short_log(line))
   tab
 }
+
+// The listening time, the keys and any notices.
+pub fn results(tab: BrowserTab) -> List<Text> { tab.texts(css("h1 b, .summary .alert")) }

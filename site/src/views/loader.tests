@@ -2,7 +2,7 @@ import json
 import test_tabs { BrowserTab, css, open_tab, role }
 import ../rules/fixtures { distracted_log, short_log, town_sheet, two_page_sheet }
 import ../sheets/source { Source }
-import ./helpers { load }
+import ./helpers { load, results }
 
 with test_tabs
 
@@ -135,20 +135,19 @@ fn log_ending_in(columns: Str) -> Text {
   "time;key;element;speech;duration;{columns}\n0;;home;Home link;5;1"
 }
 
-// The listening time, and any notices beside it.
-fn results(tab: BrowserTab) -> List<Text> {
-  tab.texts(css("h1 b"))[..1] + tab.texts(css(".summary .alert"))
-}
-
 test "a misspelled column is named with the results, after a reload and in print, but not a sample's" {
   tab = open_tab("/")
   load(tab, home_page, log_ending_in("stoped"))
-  noticed: List<Text> = ["5.0 s", "The session log has a column that wasn't used: “stoped”."]
+  noticed: List<Text> = [
+    "5.0 s",
+    "0 keys",
+    "The session log has a column that wasn't used: “stoped”.",
+  ]
   expect results(tab) == noticed
   tab.reload()
   expect results(tab) == noticed
   tab.click("Before repairs")
-  expect results(tab) == ["3 min 2 s"]
+  expect results(tab) == ["3 min 2 s", "106 keys"]
   tab.click("Yours")
   tab.set_printing(true)
   expect results(tab) == noticed
@@ -163,6 +162,7 @@ test "every optional column is named when it's misspelled, in either sheet" {
   )
   expect results(tab) == [
     "0.7 s",
+    "0 keys",
     "The element order has columns that weren't used: “Nume”, “levle”, “insde”, “targte”, and “focus”.",
     "The session log has columns that weren't used: “durată” and “stop”.",
   ]
@@ -171,7 +171,7 @@ test "every optional column is named when it's misspelled, in either sheet" {
 test "known columns, and ones with no name, get no notice" {
   tab = open_tab("/")
   load(tab, home_page, log_ending_in(each("stopped", "stopped;;")))
-  expect results(tab) == ["1.0 s"]
+  expect results(tab) == ["1.0 s", "0 keys"]
 }
 
 test "a repeated column is refused, and named" {
@@ -190,7 +190,7 @@ test "a session that was saved with a repeated column is kept, and can be mended
   expect form_of(tab) == ["", saved.page, saved.log]
   tab.type("Session log", log_ending_in("stopped"))
   tab.click("Measure it")
-  expect results(tab) == ["1.0 s"]
+  expect results(tab) == ["1.0 s", "0 keys"]
 }
 
 test "filling in the sample leaves the focus in the form" {

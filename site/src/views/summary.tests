@@ -1,14 +1,11 @@
 import test_tabs { BrowserTab, css, open_tab }
 import ../rules/fixtures { distracted_log, short_log, two_page_sheet }
-import ./helpers { load, restore }
+import ./helpers { load, restore, results }
 
 with test_tabs
 
 const one_ignored = "1 row of the session log was ignored, as not the site's doing."
 const two_ignored = "2 rows of the session log were ignored, as not the site's doing."
-
-// The listening time, the keys and any notices.
-fn results(tab: BrowserTab) -> List<Text> { tab.texts(css("h1 b, .summary .alert")) }
 
 // The time heard again, the loops, the returns and the time cut off.
 fn figures(tab: BrowserTab) -> List<Text> { tab.texts(css(".figures .value")) }
