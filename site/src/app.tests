@@ -1,6 +1,6 @@
 // The samples' figures were worked out from their sheets by a separate script.
 import test_tabs { BrowserTab, css, open_tab, role, wait }
-import ./rules/fixtures { form_sheet, short_log }
+import ./rules/fixtures { form_sheet, four_links_sheet, short_log }
 import ./views/helpers { load, restore }
 
 with test_tabs
@@ -80,9 +80,9 @@ fn focus_in(tab: BrowserTab, part: Str) -> Text? {
 }
 
 test "however often a button among the results is pressed, a control there keeps the focus" {
-  set_time_limit(120s)
+  set_time_limit(120s)  // It presses every control among the results four times.
   tab = open_tab("/")
-  load(tab, form_sheet, short_log(":home Tab:home Tab:find"))
+  restore(tab, form_sheet, short_log(":home Tab:home Tab:find"))
   tab.focus("Listening time")
   var tried = Set<Text>()
   while not tried.has("Show step 1 on the timeline") {
@@ -101,9 +101,9 @@ test "however often a button among the results is pressed, a control there keeps
 }
 
 test "closing the form, by any of its buttons, leaves the focus on the one that opens it" {
-  set_time_limit(120s)
+  set_time_limit(120s)  // It types a session for each button.
   tab = open_tab("/")
-  load(tab, form_sheet, short_log(":home"))
+  load(tab, four_links_sheet, short_log(":a"))
   tab.press_in(role(:button, "Load a session"), "enter")
   button = each("Close", "Measure it", "Forget my session")
   tab.press_in(button, "enter")
@@ -112,7 +112,7 @@ test "closing the form, by any of its buttons, leaves the focus on the one that 
 }
 
 test "so does forgetting a session that can't be read, which removes the button that was pressed" {
-  set_time_limit(120s)
+  set_time_limit(120s)  // It opens the page twice, which is slow on a busy machine.
   tab = open_tab("/")
   tab.store(:local, "session", `{"title":"","page":"","log":"time"}`)
   tab.reload()
@@ -121,10 +121,10 @@ test "so does forgetting a session that can't be read, which removes the button 
 }
 
 test "and so does dismissing the notice that a session couldn't be saved" {
-  set_time_limit(120s)
+  set_time_limit(120s)  // It types a session, which is slow on a busy machine.
   tab = open_tab("/")
   tab.set_storage_full(true)
-  load(tab, form_sheet, short_log(":home"))
+  load(tab, four_links_sheet, short_log(":a"))
   tab.press_in("Dismiss", "enter")
   wait(100ms)
   expect focus_in(tab, ".masthead") == "Load a session"
@@ -139,6 +139,6 @@ test "clearing the transcript's search leaves the focus in it" {
 }
 
 test "nothing that's clicked or typed at random breaks the page" {
-  set_time_limit(120s)
+  set_time_limit(120s)  // Any of its 80 steps may open another session.
   open_tab("/").run_random_steps(80)
 }

@@ -45,7 +45,7 @@ test "the way taken is cut off where the listener cut it off" {
 }
 
 test "the voice stops when it's told to, or when what it's playing changes" {
-  set_time_limit(120s)
+  set_time_limit(120s)  // It plays a minute of the page's time, for each of five buttons.
   tab = open_tab("/")
   tab.click("Listen to the way taken")
   wait(1s)

@@ -1,6 +1,6 @@
 import test_tabs { BrowserTab, css, open_tab }
 import ../rules/fixtures { form_sheet, short_log }
-import ./helpers { load, open_town }
+import ./helpers { open_town, restore }
 
 with test_tabs
 
@@ -94,7 +94,7 @@ test "a drag that's interrupted puts the cursor back" {
 // The keys of the two ways from a log's first step to its second, and the notes on the way taken.
 fn compare(line: Str) -> List<Text> {
   tab = open_tab("/")
-  load(tab, form_sheet, short_log(line))
+  restore(tab, form_sheet, short_log(line))
   tab.type("Cursor B", "2")
   tab.texts(css(".way .cost b")) + tab.texts(css(".taken .note"))
 }

@@ -70,9 +70,8 @@ test "a lap of the whole page is never shown as a trap" {
 }
 
 test "a ring of the first and last controls is only said to have come round the page" {
-  set_time_limit(120s)
   tab = open_tab("/")
-  load(tab, form_sheet, short_log(":yes Tab:legal Tab:yes Esc:yes Esc:yes Click:name"))
+  restore(tab, form_sheet, short_log(":yes Tab:legal Tab:yes Esc:yes Esc:yes Click:name"))
   expect loop_words(tab) == ["1", "no traps", "Loop", "The focus came round the page."]
   tab.click("Română")
   expect loop_words(tab) == ["1", "nicio capcană", "Buclă", "Focusul a făcut înconjurul paginii."]
@@ -119,7 +118,7 @@ test "with another key between, or in a loop that's no trap, the way out is stil
 const moved_out = "The site moved the listener out."
 
 test "a trap says so if the site moved the listener out" {
-  set_time_limit(120s)
+  set_time_limit(120s)  // It opens the page again for each log, and in Romanian.
   tab = open_tab("/")
   for out in ["Tab:play :logo", "Tab:mute :Contact/logo", "Tab:play :Contact/logo"] {
     expect evidence_of(tab, "{held} Tab:mute {out}") == ["{two_escapes} {moved_out}"]
@@ -130,7 +129,7 @@ test "a trap says so if the site moved the listener out" {
 }
 
 test "so does a loop, or a trap with a click before that Tab, but a late Tab is still a Tab" {
-  set_time_limit(120s)
+  set_time_limit(120s)  // It opens the page again for each log.
   tab = open_tab("/")
   expect evidence_of(tab, ":play Tab:mute Tab:play Tab:mute :legal") == ["{no_attempt} {moved_out}"]
   expect evidence_of(tab, "{held} Click:mute Tab:play :legal") == ["{two_escapes} {moved_out}"]

@@ -79,7 +79,7 @@ test "sheets that are still being mended outlast a change of language" {
 type Field = title | page | log
 
 test "whatever is put in the form is there after a reload, until it's forgotten" {
-  set_time_limit(120s)
+  set_time_limit(120s)  // It types into the form, and opens the page three times.
   (field, has_session) = (each(Field.title, :page, :log), each(false, true))
   label = match field {
     :title => "Name of the task"
@@ -109,7 +109,7 @@ fn form_of(tab: BrowserTab) -> List<Text> {
 }
 
 test "the form follows another tab's session, unless it has changes of its own" {
-  set_time_limit(120s)
+  set_time_limit(120s)  // It types three sessions, in two tabs.
   (one, other) = (open_tab("/"), open_tab("/"))
   load(one, small_page, small_log)
   load(other, small_page, small_log + "\n3;Tab;a;")
@@ -201,7 +201,7 @@ test "filling in the sample leaves the focus in the form" {
 }
 
 test "a mistake about a page is pointed out with its line, in either sheet" {
-  set_time_limit(120s)
+  set_time_limit(120s)  // It types the town's long sheet twice.
   tab = open_tab("/")
   load(tab, town_sheet.replace("cnp;Form", "tax;Form"), short_log(":Front/tax Enter:Taxes/"))
   expect tab.texts(css(".alert")) == ["Line 11: The page “Form” has no element with the id “tax”."]
@@ -212,7 +212,7 @@ test "a mistake about a page is pointed out with its line, in either sheet" {
 }
 
 test "the form explains ignored rows, and points out a mistake in one with its line" {
-  set_time_limit(120s)
+  set_time_limit(120s)  // It types three logs.
   tab = open_tab("/")
   load(tab, two_page_sheet, distracted_log.replace(";;;New", ";;tax;New"))
   expect tab.texts(css("#help-log b")).has("ignore")

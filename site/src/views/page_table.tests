@@ -9,7 +9,7 @@ fn rows(tab: BrowserTab) -> List<Text> {
 }
 
 test "the table gives each page's cost, in print, after a reload and in Romanian" {
-  set_time_limit(120s)
+  set_time_limit(120s)  // It types the town's long sheets, and opens the page three times.
   tab = open_tab("/")
   expect not tab.is_visible("By page")
   load(tab, town_sheet, short_log(paying_a_tax))

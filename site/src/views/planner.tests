@@ -1,6 +1,6 @@
 import test_tabs { css, open_tab }
 import ../rules/fixtures { form_sheet, short_log, paying_a_tax }
-import ./helpers { load, open_town }
+import ./helpers { load, open_town, restore }
 
 with test_tabs
 
@@ -39,7 +39,7 @@ test "a smaller page starts the planner over" {
 
 test "leaving a field is a step of its own, for any two controls and for the cursors" {
   tab = open_tab("/")
-  load(tab, form_sheet, short_log(":name Down:hint"))
+  restore(tab, form_sheet, short_log(":name Down:hint"))
   for panel in [".planner", ".way.shortest"] {
     expect tab.texts(css("{panel} li")) == ["Esc Name text field leaves the field", "↓ Hint text"]
     expect tab.texts(css("{panel} .cost")) == ["2 keys · about 0.5 s"]

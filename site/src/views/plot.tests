@@ -28,7 +28,11 @@ test "each part of the drawing is where the log puts it" {
 
 test "a banner's trap isn't drawn under its sudden returns" {
   tab = open_tab("/")
-  load(tab, form_sheet, short_log(":yes Tab:no Tab:home :yes Tab:no Tab:home :yes Esc:yes Esc:yes"))
+  restore(
+    tab,
+    form_sheet,
+    short_log(":yes Tab:no Tab:home :yes Tab:no Tab:home :yes Esc:yes Esc:yes"),
+  )
   trap = tab.bounding_box(css(".ribbon.mark-trap"))
   others = tab.bounding_boxes(css(".ribbon:not(.mark-trap)"))
   expect others.size == 3 and not others.any(other => other.overlaps(trap))

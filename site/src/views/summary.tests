@@ -17,7 +17,7 @@ fn open_log(log: Str) -> BrowserTab {
 }
 
 test "ignored rows are only counted in a notice, in print, after a reload and in Romanian" {
-  set_time_limit(120s)
+  set_time_limit(120s)  // It types both sheets, and opens the page three times.
   tab = open_tab("/")
   load(tab, two_page_sheet, distracted_log)
   expect results(tab) == ["1.5 s", "2 keys", two_ignored]
