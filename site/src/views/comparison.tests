@@ -1,5 +1,5 @@
 import test_tabs { BrowserTab, css, open_tab }
-import ../rules/fixtures { form_sheet, short_log }
+import ../rules/fixtures { address_sheet, form_sheet, full_log, short_log }
 import ./helpers { open_town, restore }
 
 with test_tabs
@@ -112,6 +112,55 @@ test "so is one that beats it by the mouse" {
 
 test "Ctrl+Home doesn't beat the shortest way, and isn't said to be left out of it" {
   expect compare(":legal Ctrl+Home:yes") == ["1 key", "1 key"]
+}
+
+fn open_address(log: Str) -> BrowserTab {
+  tab = open_tab("/")
+  restore(tab, address_sheet, log)
+  tab
+}
+
+fn put_cursors(tab: BrowserTab, a: Int, b: Int) {
+  tab.type("Cursor B", "{b}")
+  tab.type("Cursor A", "{a}")
+}
+
+test "typing on a field is owned up to, and typing on its option isn't" {
+  id = each("county", "cj")
+  tab = open_address(short_log(":{id} D:{id}"))
+  put_cursors(tab, 1, 2)
+  expect costs(tab)[0] == "1 key · 0.5 s" and tab.count(css(".finding")) == 0
+  expect tab.is_visible("1 key was typing or another command, which the shortest way leaves out.")
+    == (id == "county")
+}
+
+test "an ignored announcement doesn't time a route" {
+  (ignore, time) = each(("yes", "0.7 s"), ("no", "20.0 s"))
+  tab = open_address(full_log("""
+    0;;;logo;logo;1
+    2;Tab;;play
+    3;;;;New message;20;{ignore}
+    """))
+  put_cursors(tab, 1, 2)
+  expect costs(tab)[1] == "1 key · about {time}"
+}
+
+test "Ctrl+Home has its own words, and lends them to no other key" {
+  tab = open_address(full_log("""
+    0;;;legal;legal;1
+    2;Ctrl+Home;;logo;Top of the page;7
+    10;Tab;;play;play;1
+    12;Click;;logo
+    """))
+  put_cursors(tab, 1, 2)
+  expect tab.texts(css(".shortest :is(.cost, kbd)")) == ["1 key · about 7.0 s", "Ctrl+Home"]
+  put_cursors(tab, 3, 4)
+  expect tab.texts(css(".shortest :is(.cost, kbd)")) == ["1 key · about 1.0 s", "Shift+Tab"]
+}
+
+test "of two walks that are equally long, the cursors open on the first" {
+  tab = open_address(short_log(":logo Tab:play Tab:mute Space:mute Tab:contact Tab:open"))
+  expect (tab.value("Cursor A"), tab.value("Cursor B")) == ("1", "3")
 }
 
 test "each cursor names its page" {

@@ -137,6 +137,24 @@ test "so does a loop, or a trap with a click before that Tab, but a late Tab is 
     == ["{no_attempt} The listener left with Tab."]
 }
 
+test "Shift+Tab gets out as Tab does" {
+  set_time_limit(120s)  // It opens the page again for each log.
+  tab = open_tab("/")
+  expect evidence_of(tab, "{held} Shift+Tab:logo")
+    == ["{no_attempt} The listener left with Shift+Tab."]
+  expect evidence_of(tab, "{held} Click:play Shift+Tab:logo")
+    == ["{two_escapes} The way out was a mouse click."]
+  expect evidence_of(tab, "{held} Shift+Tab:play :Contact/logo") == ["{two_escapes} {moved_out}"]
+}
+
+test "an ignored row doesn't come between a click and a Tab, and an ignored click frees nothing" {
+  tab = open_tab("/")
+  expect evidence_of(tab, "{held} Click:mute !chat Tab:contact")
+    == ["{two_escapes} The way out was a mouse click."]
+  expect evidence_of(tab, "{held} Click!notes Tab:mute Tab:contact")
+    == ["{no_attempt} The listener left with Tab."]
+}
+
 test "a return that's never made good says so" {
   tab = open_four_links(":c :a Tab:b")
   expect tab.texts(css(".figures .mark-sudden_return .value, .finding .evidence"))

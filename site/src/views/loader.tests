@@ -1,8 +1,10 @@
 import json
 import test_tabs { BrowserTab, css, open_tab, role }
-import ../rules/fixtures { distracted_log, short_log, town_sheet, two_page_sheet }
+import ../rules/fixtures {
+  address_sheet, distracted_log, full_log, short_log, town_sheet, two_page_sheet,
+}
 import ../sheets/source { Source }
-import ./helpers { load, results }
+import ./helpers { load, restore, results }
 
 with test_tabs
 
@@ -198,6 +200,42 @@ test "filling in the sample leaves the focus in the form" {
   tab.click("Load a session")
   tab.press_in("Fill in with the sample", "enter")
   expect tab.is_focused("Element order") and tab.value("Element order").starts_with("id;role")
+}
+
+test "the sample, once it's filled in and measured, is a session of one's own" {
+  tab = open_tab("/")
+  for button in ["Load a session", "Fill in with the sample", "Measure it"] { tab.click(button) }
+  tab.reload()
+  expect tab.attribute("Yours", "aria-pressed") == "true"
+  expect results(tab) == ["3 min 2 s", "106 keys"]
+}
+
+test "a time may be as late as 10,000,000,000, and a duration as long as a day" {
+  tab = open_tab("/")
+  restore(tab, address_sheet, full_log("10000000000;;;logo;logo;86400"))
+  expect results(tab) == ["1440 min 0 s", "0 keys"]
+}
+
+test "one that's any later or longer is refused" {
+  (row, cell) =
+    each(("10000000001;;;logo;logo;86400", "10000000001"), ("0;;;logo;logo;86400,5", "86400,5"))
+  tab = open_tab("/")
+  restore(tab, address_sheet, full_log(row))
+  tab.click("Yours")
+  expect tab.texts(css(".alert"))
+    == ["Line 2: “{cell}” isn't a usable number of seconds, such as 12.5."]
+}
+
+// The text is written out, so that it stays as earlier versions saved it.
+test "a session and a draft that were saved earlier still open" {
+  tab = open_tab("/")
+  saved = `{"title":"Tax","page":"id,role\na,link","log":"time,key,element,speech\n0,,a,a b c"}`
+  tab.store(:local, "session", saved)
+  tab.store(:session, "unmeasured", `{"source":{"title":"Next","page":"id","log":"time"}}`)
+  tab.reload()
+  expect tab.is_visible("Tax") and results(tab) == ["1.0 s", "0 keys"]
+  tab.click("Load a session")
+  expect form_of(tab) == ["Next", "id", "time"]
 }
 
 test "a mistake about a page is pointed out with its line, in either sheet" {

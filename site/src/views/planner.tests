@@ -14,6 +14,13 @@ test "a route is found to an element that the listener never reached" {
   expect tab.texts(css(".planner .cost")) == ["2 keys · about 2.0 s"]
 }
 
+test "a route's time is said to be rough in Romanian too" {
+  tab = open_tab("/")
+  tab.click("Română")
+  tab.click("Trei pagini")
+  expect tab.texts(css(".planner .cost")) == ["10 taste · circa 23,2 s"]
+}
+
 test "the structure chooses where to go, and a search that's abandoned changes nothing" {
   tab = open_tab("/")
   tab.type("From", "nimic")
