@@ -202,7 +202,7 @@ test "an Enter onto an option is onto its field" {
 
 // A search box with a suggestion, a listbox whose options lead on, and a date with parts of its
 // own.
-const parts_sheet = """
+const nested_fields_sheet = """
   id;role;inside;target
   find;combobox
   hint;option;find
@@ -220,11 +220,11 @@ const parts_sheet = """
   end;link
   """
 
-fn loops_in_parts(line: Str) -> List<Text> { loops_of(walk_on(parts_sheet, line)) }
+fn loops_in_fields(line: Str) -> List<Text> { loops_of(walk_on(nested_fields_sheet, line)) }
 
 test "going through a field's options or parts is neither a lap nor a throw to the top" {
   session = walk_on(
-    parts_sheet,
+    nested_fields_sheet,
     each(
       ":cj Down:db Down:cj Down:db Up:cj",
       ":find Down:hint Down:find Down:hint Esc:find",
@@ -236,22 +236,22 @@ test "going through a field's options or parts is neither a lap nor a throw to t
 }
 
 test "a ring has the whole of a field, whose arrows aren't attempts" {
-  expect loops_in_parts(":news Tab:cj Tab:news Tab:db Up:cj Up:cj Up:cj") == ["loop 0-6"]
-  expect loops_in_parts(":cj Tab:date Tab:db Up:cj Up:cj Shift+Tab:cj Shift+Tab:cj")
+  expect loops_in_fields(":news Tab:cj Tab:news Tab:db Up:cj Up:cj Up:cj") == ["loop 0-6"]
+  expect loops_in_fields(":cj Tab:date Tab:db Up:cj Up:cj Shift+Tab:cj Shift+Tab:cj")
     == ["trap 0-6 !5 !6"]
 }
 
 test "an option keeps its own target" {
-  expect loops_in_parts(":news Tab:cj Tab:news Tab:cj Enter:cj Enter:cj") == ["trap 0-5 !4 !5"]
+  expect loops_in_fields(":news Tab:cj Tab:news Tab:cj Enter:cj Enter:cj") == ["trap 0-5 !4 !5"]
 }
 
 test "a Tab onto an option, or through a field's parts, hasn't gone astray" {
-  expect loops_in_parts(":news Tab:cj Tab:news Esc:news Esc:news Tab:cj Tab:date") == ["loop 0-5"]
-  expect loops_in_parts(":clear Tab:day F6:day F6:day Tab:pick Tab:clear Tab:end") == ["loop 0-5"]
+  expect loops_in_fields(":news Tab:cj Tab:news Esc:news Esc:news Tab:cj Tab:date") == ["loop 0-5"]
+  expect loops_in_fields(":clear Tab:day F6:day F6:day Tab:pick Tab:clear Tab:end") == ["loop 0-5"]
 }
 
 test "a dialog inside a field is judged by itself" {
-  expect loops_in_parts(":pick Enter:d1 Tab:d2 Tab:d1 Esc:d1 Esc:d1") == ["trap 1-5 !4 !5"]
+  expect loops_in_fields(":pick Enter:d1 Tab:d2 Tab:d1 Esc:d1 Esc:d1") == ["trap 1-5 !4 !5"]
 }
 
 test "a Ctrl+Home that goes nowhere isn't an attempt" {

@@ -1,317 +1,10 @@
 // The proofs begin at a Session. These tests begin at the sheets, with a made-up page and listener
 // that share no code with the rules.
+import ../rules/draws { Part, Parts, parts_sheet }
 import ../rules/findings { Finding, Mark, Stretch }
 import ../rules/fixtures { form_sheet, problem_of, short_log }
-import ../rules/keys { Key }
 import ../rules/session { Step }
 import ./sheet { Fault, Problem }
-
-type Part = link | field | text | title | subtitle | landmark
-type Parts = List<Part> where 1 <= it.size <= 9
-
-table Press | label: Str  | stride: Int {
-  down      | "Down"      | 1
-  up        | "Up"        | -1
-  tab       | "Tab"       | 1
-  back_tab  | "Shift+Tab" | -1
-  heading   | "H"         | 1
-  back_h    | "Shift+H"   | -1
-  one       | "1"         | 1
-  back_one  | "Shift+1"   | -1
-  two       | "2"         | 1
-  back_two  | "Shift+2"   | -1
-  region    | "D"         | 1
-  back_d    | "Shift+D"   | -1
-  escape    | "Esc"       | 1
-  home      | "Ctrl+Home" | -1
-}
-
-table stops_at(press: Press, part: Part) -> Bool {
-  :down or :up        | _                   => true
-  :tab or :back_tab   | :link or :field     => true
-  :heading or :back_h | :title or :subtitle => true
-  :one or :back_one   | :title              => true
-  :two or :back_two   | :subtitle           => true
-  :region or :back_d  | :landmark           => true
-  _                   | _                   => false
-}
-
-table role_and_level(part: Part) -> Str {
-  :link     => "link;"
-  :field    => "textbox;"
-  :text     => "text;"
-  :title    => "heading;1"
-  :subtitle => "heading;2"
-  :landmark => "navigation;"
-}
-
-fn page_sheet(parts: [Part]) -> Text {
-  var sheet = "id;role;level\n"
-  for place, part in parts { sheet.add("e{place};{role_and_level(part)}\n") }
-  sheet
-}
-
-data Listener { place: Int, is_typing: Bool }
-
-fn starting_on(parts: [Part], place: Int) -> Listener {
-  Listener { place, is_typing: parts[place] == :field }
-}
-
-fn after_press(parts: [Part], from: Listener, press: Press) -> Listener {
-  if press == :escape { return Listener { ..from, is_typing: false } }
-  is_tab = press is :tab | :back_tab
-  if from.is_typing and not is_tab { return from }
-  if press == :home { return Listener { place: 0, is_typing: false } }
-
-  var place = from.place + press.stride
-  while 0 <= place < parts.size {
-    if stops_at(press, parts[place]) {
-      return Listener { place, is_typing: is_tab and parts[place] == :field }
-    }
-
-    place += press.stride
-  }
-
-  from
-}
-
-fn fewest_presses(parts: [Part], from: Int, to: Int) -> Int {
-  var reached = Set.of([starting_on(parts, from)]), presses = 0
-  while not reached.any(listener => listener.place == to) {
-    for listener in copy reached {
-      for press in Press.all { reached.add(after_press(parts, listener, press)) }
-    }
-
-    presses += 1
-  }
-
-  presses
-}
-
-test "a page that behaves is never blamed, and its shortest way is a plain search's" (
-  parts: Parts,
-  presses: List<Press>,
-) {
-  var log = "time;key;element;speech\n0;;e0;\n", listener = starting_on(parts, 0)
-  for at, press in presses {
-    listener = after_press(parts, listener, press)
-    log.add("{at};{press.label};e{listener.place};element {listener.place}\n")
-  }
-
-  audit = Source { page: page_sheet(parts), log }.audit()
-  expect audit.findings.all(finding => finding.mark() == :repeat)
-
-  route = audit.short_cut(Stretch { from: 0, to: presses.size }) else panic("the arrows lead there")
-  expect route.hops.size == fewest_presses(parts, 0, listener.place)
-  expect route.hops.size <= audit.total().keys
-}
-
-test "a listener who presses a route's keys arrives, and couldn't have with fewer" (parts: Parts) {
-  audit = Source { page: page_sheet(parts), log: "time;key;element;speech\n0;;e0" }.audit()
-  for from in 0..parts.size {
-    for to in 0..parts.size {
-      route = audit.route(from, to) else panic("the arrows lead there")
-      var listener = starting_on(parts, from)
-      for hop in route.hops {
-        press = Press.all.first_where(known => Key.named(known.label) == :move(hop.move))
-        listener = after_press(parts, listener, press else panic("the listener has no such key"))
-      }
-
-      expect listener.place == to and route.hops.size == fewest_presses(parts, from, to)
-    }
-  }
-}
-
-type Number = Int where 0 <= it < 12
-data Door { page: Number, target: Number? }
-type Room = List<(Part, Door?)> where 1 <= it.size <= 4
-type Rooms = List<Room> where 1 <= it.size <= 3
-
-// The page that a door opens, and the element there that it leads to.
-fn beyond(rooms: [Room], door: Door) -> (Int, Int) {
-  page = door.page % rooms.size
-  (page, (door.target else 0) % rooms[page].size)
-}
-
-fn site_sheet(rooms: [Room]) -> Text {
-  var sheet = "page;id;role;level;target;opens\n"
-  for page, room in rooms {
-    for place, (part, door) in room {
-      sheet.add("{if place == 0 { "p{page}" } else { "" }};e{place};{role_and_level(part)}")
-      if door is some(way) {
-        (opened, target) = beyond(rooms, way)
-        sheet.add(";{if way.target is none { "" } else { "e{target}" }};p{opened}")
-      }
-
-      sheet.add("\n")
-    }
-  }
-
-  sheet
-}
-
-data Visitor { page: Int, listener: Listener }
-
-fn arriving(rooms: [Room], page: Int, place: Int) -> Visitor {
-  Visitor { page, listener: starting_on(rooms[page].map(row => row.0), place) }
-}
-
-// No press stands for Enter.
-fn after_key(rooms: [Room], from: Visitor, key: Press?) -> Visitor {
-  room = rooms[from.page]
-  if key is some(press) {
-    return Visitor { ..from, listener: after_press(room.map(row => row.0), from.listener, press) }
-  }
-
-  (page, place) = beyond(rooms, room[from.listener.place].1 else return from)
-  arriving(rooms, page, place)
-}
-
-// The fewest keys to each page and place that can be reached.
-fn fewest_keys(rooms: [Room], start: Visitor) -> Map<(Int, Int), Int> {
-  var fewest = Map<(Int, Int), Int>(), seen = Set.of([start]), keys = 0
-  loop {
-    known = copy seen
-    for visitor in known {
-      _ = fewest.get_or_insert((visitor.page, visitor.listener.place), keys)
-      seen.add(after_key(rooms, visitor, none))
-      for press in Press.all { seen.add(after_key(rooms, visitor, press)) }
-    }
-
-    if seen.size == known.size { return fewest }
-    keys += 1
-  }
-}
-
-// Each element's page and place, in the sheet's order.
-fn spots_of(rooms: [Room]) -> List<(Int, Int)> {
-  var spots = List<(Int, Int)>()
-  for page, room in rooms {
-    for place in 0..room.size { spots.push((page, place)) }
-  }
-
-  spots
-}
-
-test "across pages too, a route's keys arrive, and a plain search finds no fewer" (rooms: Rooms) {
-  audit = Source { page: site_sheet(rooms), log: "time;key;element;speech\n0;;e0" }.audit()
-  spots = spots_of(rooms)
-  for from, (page, place) in spots {
-    fewest = fewest_keys(rooms, arriving(rooms, page, place))
-    for to, goal in spots {
-      answer = audit.route(from, to)
-      expect answer?.hops.size == fewest.get(goal)
-      route = answer else continue
-      var visitor = arriving(rooms, page, place)
-      for hop in route.hops {
-        press = Press.all.first_where(known => Key.named(known.label) == :move(hop.move))
-        visitor = after_key(rooms, visitor, press)
-      }
-
-      expect (visitor.page, visitor.listener.place) == goal
-    }
-  }
-}
-
-type Pace = on_time | late_speech | late_move | silent
-data Stroke { key: Press?, pace: Pace }
-
-// The first step to speak after each key's arrival somewhere, and after any that travels.
-data Hearsay {
-  by_key: Map<(Press?, Int, Int), Int> = Map(),
-  by_travel: Map<(Int, Int), Int> = Map(),
-}
-
-// No two strokes take the same time, and some are quicker than a name and a role.
-fn stroke_ms(number: Int) -> Int { 100 + number * 370 % 1009 }
-
-fn log_of(rooms: [Room], strokes: [Stroke]) -> (Text, Hearsay) {
-  var log = "time;key;page;element;speech;duration\n0;;;e0\n"
-  var visitor = arriving(rooms, 0, 0), hearsay = Hearsay {}
-  for number, stroke in strokes {
-    from = visitor
-    visitor = after_key(rooms, from, stroke.key)
-    (page, place) = (visitor.page, visitor.listener.place)
-    (key, spot) = (stroke.key?.label else "Enter", "p{page};e{place}")
-    speech = "stroke {number};{(F64(stroke_ms(number)) / 1000.0).to_fixed(3)}"
-
-    // On a field, a letter or an arrow that stays put is read as typing, whatever comes after it.
-    may_type = rooms[from.page][from.listener.place].0 == :field
-      and stroke.key is some(press)
-      and press is not :tab | :back_tab
-    log.add(match stroke.pace {
-      :silent => "0;{key};{spot}\n"
-      :late_move if not may_type => "0;{key};;;busy;9\n0;;{spot};{speech}\n"
-      :on_time => "0;{key};{spot};{speech}\n0;;;;aside;9\n"
-      else => "0;{key};{spot}\n0;;;;{speech}\n"
-    })
-
-    if stroke.pace == :silent or (page, place) == (from.page, from.listener.place) { continue }
-    _ = hearsay.by_key.get_or_insert((stroke.key, page, place), number)
-    if stroke.key is some(press) and press != :home {
-      _ = hearsay.by_travel.get_or_insert((page, place), number)
-    }
-  }
-
-  (log, hearsay)
-}
-
-// The stroke whose words a key has, on bringing the visitor here.
-fn Hearsay.stroke_for(self, key: Press?, to: Visitor) -> Int? {
-  (page, place) = (to.page, to.listener.place)
-  if @by_key.get((key, page, place)) is some(number) { return number }
-  @by_travel.get((page, place))
-}
-
-// Here Escape only leaves a field, and every name and role make two words.
-fn Hearsay.ms(self, key: Press?, to: Visitor) -> Int {
-  if key == :escape { return 0 }
-  stroke_ms(@stroke_for(key, to) else return 666)
-}
-
-// The least time in which exactly that many keys reach the goal.
-fn least_ms(rooms: [Room], hearsay: Hearsay, start: Visitor, goal: (Int, Int), keys: Int) -> Int? {
-  var times = Map.of([start], visitor => (visitor, 0))
-  for _ in 0..keys {
-    for visitor, so_far in replace(edit times, Map()) {
-      for key in Press.all.map(press => some(press)) + [none] {
-        to = after_key(rooms, visitor, key)
-        ms = so_far + hearsay.ms(key, to)
-        times[to] = min(ms, times.get(to) else ms)
-      }
-    }
-  }
-
-  times.keys()
-    .filter(to => (to.page, to.listener.place) == goal)
-    .filter_map(to => times.get(to))
-    .min()
-}
-
-test "a route's keys sound as they first did in the log, and no route as short is quicker" (
-  rooms: Rooms,
-  strokes: List<Stroke>,
-) {
-  (log, hearsay) = log_of(rooms, strokes)
-  audit = Source { page: site_sheet(rooms), log }.audit()
-  spots = spots_of(rooms)
-  for from, (page, place) in spots {
-    start = arriving(rooms, page, place)
-    for to, goal in spots {
-      route = audit.route(from, to) else continue
-      expect route.speech_ms == least_ms(rooms, hearsay, start, goal, route.hops.size)
-      var visitor = start
-      for hop in route.hops {
-        press = Press.all.first_where(known => Key.named(known.label) == :move(hop.move))
-        visitor = after_key(rooms, visitor, press)
-        expect audit.hop_ms(hop) == hearsay.ms(press, visitor)
-        if press != :escape and hearsay.stroke_for(press, visitor) is some(number) {
-          expect audit.hop_speech(hop, element => element.role) == "stroke {number}"
-        }
-      }
-    }
-  }
-}
 
 type Tenths = Int where 0 <= it <= 12
 type Phrase = silence | one | other
@@ -361,7 +54,7 @@ test "the totals are those of playing the log a tenth of a second at a time" (ro
     }
   }
 
-  total = Source { page: page_sheet([:link]), log }.audit().total()
+  total = Source { page: parts_sheet([:link]), log }.audit().total()
   steps = rows.filter(row => not row.is_ignored)
   in_full = steps.sum(row => if row.phrase == :silence { 0 } else { row.length * 100 })
   expect (total.heard_ms, total.repeated_ms, total.cut_off_ms) == (heard, repeated, in_full - heard)
@@ -382,7 +75,7 @@ test "ignored rows that interrupt nothing leave the steps and findings as they'd
     for aside in turn.asides { distracted.add("{at + 2},5;{aside.pressed};;e1;9;yes\n") }
   }
 
-  page = page_sheet([:link, :link, :field, :link])
+  page = parts_sheet([:link, :link, :field, :link])
   (without, among) = (Source { page, log: plain }.audit(), Source { page, log: distracted }.audit())
   expect among.session.ignored_rows == 1 + turns.sum(turn => turn.asides.size)
   expect among.session.steps.map(step => Step { ..step, stopped_ms: none }) == without.session.steps
@@ -647,7 +340,7 @@ fn key_pairs() -> List<(Text, Text)> {
 test "landing at the top is sudden after any key that goes down, and none that goes up" (
   parts: Parts,
 ) {
-  page = page_sheet([Part.link] + parts)
+  page = parts_sheet([Part.link] + parts)
   for (down, up) in key_pairs() {
     log = "time;key;element;speech\n0;;e{parts.size}\n"
     going_up = Source { page, log: "{log}1;{up};e0" }.audit()
@@ -659,7 +352,7 @@ test "landing at the top is sudden after any key that goes down, and none that g
 
 test "a page as long as a tax code is measured without a wait" {
   parts = [Part.title] + List.filled(60_000, Part.text) + [Part.link]
-  audit = Source { page: page_sheet(parts), log: "time;key;element;speech\n0;;e0" }.audit()
+  audit = Source { page: parts_sheet(parts), log: "time;key;element;speech\n0;;e0" }.audit()
   expect audit.route(0, 60_000)?.hops.size == 2
 }
 
