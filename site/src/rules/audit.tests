@@ -1,7 +1,8 @@
 import ./findings { Mark }
 import ../sheets/page_sheet { read_site }
-import ../sheets/log_sheet { read_session }
-import ./fixtures { address_sheet, full_log, session_of, shop, town_sheet, walk, walk_form }
+import ./fixtures {
+  address_sheet, audit_of, full_log, session_of, shop, town_sheet, walk, walk_form,
+}
 import ./session { Step }
 
 test "a stretch leaves out the step that it starts from, and a click isn't a key" {
@@ -17,7 +18,7 @@ test "a route's time comes from the log where it can, and from the words where i
   expect audit.route(1, 8)?.speech_ms == 666 + 500
 }
 
-fn address_audit(rows: Str) -> Audit { Audit(read_session(address_sheet, full_log(rows))) }
+fn address_audit(rows: Str) -> Audit { audit_of(address_sheet, full_log(rows)) }
 
 // Each key of the shortest way between two steps, with its words and its time.
 fn script(audit: Audit, from: Size, to: Size) -> List<Text> {

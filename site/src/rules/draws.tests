@@ -25,6 +25,10 @@ pub table Press | label: Str {
   no_key        | ""
 }
 
+// The keys that make and break laps, and an element of a page that has four.
+pub type LapKey = Press where it is :tab | :tab_again | :back_tab | :escape | :home | :no_key
+pub type OneOfFour = Int where 0 <= it < 4
+
 // An element of a made-up page.
 pub table Part | role_and_level: Str {
   link         | "link;"

@@ -2,6 +2,7 @@
 import ../sheets/log_sheet { read_session }
 import ../sheets/page_sheet { read_site }
 import ../sheets/sheet { Problem }
+import ./audit { Audit }
 import ./session { Session, Step }
 import ./structure { Element }
 
@@ -165,6 +166,8 @@ pub fn walk(line: Str) -> Session { walk_on(shop_sheet, line) }
 pub fn walk_form(line: Str) -> Session { walk_on(form_sheet, line) }
 pub fn walk_address(line: Str) -> Session { walk_on(address_sheet, line) }
 pub fn walk_town(line: Str) -> Session { walk_on(town_sheet, line) }
+
+pub fn audit_of(site: Str, log: Str) -> Audit { Audit(read_session(site, log)) }
 
 // Why the two sheets are refused, if they are.
 pub fn problem_of(site: Str, log: Str) -> Problem? {

@@ -1,4 +1,5 @@
-import ./fixtures { held, walk, walk_address, walk_form, walk_on, walk_town }
+import ./findings { Mark }
+import ./fixtures { audit_of, held, short_log, walk, walk_address, walk_form, walk_on, walk_town }
 import ./returns { find_returns }
 
 fn loops_in(line: Str) -> List<Text> { loops_of(walk(line)) }
@@ -256,6 +257,22 @@ test "a dialog inside a field is judged by itself" {
 
 test "a Ctrl+Home that goes nowhere isn't an attempt" {
   expect loops_in(":pears Tab:pay Tab:pears Ctrl+Home:pears Ctrl+Home:pears") == ["loop 0-4"]
+}
+
+fn marks_by_a_menu(line: Str) -> List<Mark> {
+  site = "id;role\nlogo;link\npay;menuitem\nask;menuitem\nform;textbox"
+  audit_of(site, short_log(line, is_silent: true)).findings.map(finding => finding.mark())
+}
+
+test "looking through a menu with both arrows, and then choosing from it, is no trap" {
+  expect marks_by_a_menu(":logo Tab:pay Down:ask Down:pay Up:ask Up:pay Up:ask Enter:form")
+    == [Mark.focus_loop]
+}
+
+test "a menu can still hold the listener, or throw them to the top" {
+  expect marks_by_a_menu(":pay Down:ask Down:pay {each("Esc", "Shift+Tab")}:pay Esc:pay")
+    == [Mark.trap]
+  expect marks_by_a_menu(":pay Down:logo") == [Mark.sudden_return]
 }
 
 const pulled_back_twice = ":yes Tab:no Tab:home :yes Tab:no Tab:home :yes"

@@ -1,5 +1,6 @@
 import ./audit { Audit }
-import ./fixtures { shop }
+import ./draws { LapKey, OneOfFour, parts_sheet }
+import ./fixtures { audit_of, shop }
 import ./keys { Key }
 
 const welcome = Step { at_ms: 1000, key: none, place: 1, speech: "welcome", length_ms: 4000 }
@@ -52,4 +53,27 @@ test "words that an ignored row cut off, or spoke, are new when the site speaks 
   again = Entry { step: Step { ..welcome, at_ms: 9000 } }
   expect times([Entry { step: welcome }, ignored(2000, none, "welcome"), again])
     == (5000, 1000, 3000)
+}
+
+// A key and the element that it reaches, and the ignored keys that come after it.
+data Turn { key: LapKey, to: OneOfFour, asides: List<LapKey> }
+
+test "ignored rows that interrupt nothing leave the steps and findings as they'd be without them" (
+  turns: List<Turn>,
+) {
+  header = "time;key;element;speech;duration;ignore\n"
+  var plain = "{header}1;;e0\n", distracted = "{header}0;Enter;;e1;5;yes\n1;;e0\n"
+  for at, turn in turns {
+    row = "{at + 2};{turn.key.label};e{turn.to};e{turn.to};0,5\n"
+    plain.add(row)
+    distracted.add(row)
+    for aside in turn.asides { distracted.add("{at + 2},5;{aside.label};;e1;9;yes\n") }
+  }
+
+  site = parts_sheet([:link, :link, :field, :link])
+  (without, among) = (audit_of(site, plain), audit_of(site, distracted))
+  expect among.session.ignored_rows == 1 + turns.sum(turn => turn.asides.size)
+  expect among.session.steps.map(step => Step { ..step, stopped_ms: none }) == without.session.steps
+  expect (among.heard_ms, among.repeated_ms) == (without.heard_ms, without.repeated_ms)
+  expect (among.findings, among.total()) == (without.findings, without.total())
 }

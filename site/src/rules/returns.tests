@@ -1,4 +1,6 @@
-import ./fixtures { session_of, shop, walk, walk_on, walk_town }
+import ./draws { Part, Parts, parts_sheet }
+import ./findings { Mark }
+import ./fixtures { audit_of, session_of, shop, walk, walk_on, walk_town }
 
 test "a key that throws the listener to the top is a return, until they get back" {
   found = find_returns(walk(":pears Enter:menu Tab:home H:title Tab:pears Tab:pay"))
@@ -89,4 +91,34 @@ test "a dialog that greets the listener loses no place from an earlier visit" {
 test "a link may reach the top of its page late, but Ctrl+Home excuses nothing on another page" {
   expect find_returns(walk_town(":Front/tax Enter:tax :Taxes/pay :logo")).is_empty()
   expect find_returns(walk_town(":Front/tax Ctrl+Home:tax :Taxes/pay :logo")).size == 1
+}
+
+// The reader's keys that go down the page and up it, beyond those that a route uses.
+fn key_pairs() -> List<(Text, Text)> {
+  by_kind = "A B C E F G I K L M N O P Q R S T U V W X 7 8 9".words().list()
+  by_text: List<(Text, Text)> = [
+    ("Right", "Left"),
+    ("ArrowRight", "ArrowLeft"),
+    ("Ctrl+Right", "Ctrl+Left"),
+    ("Ctrl+Down", "Control + Up"),
+    ("Ctrl+Alt+Down", "Ctrl+Alt+Up"),
+    ("Ctrl+Alt+Right", "Ctrl+Alt+Left"),
+    ("Page Down", "Page Up"),
+    ("End", "Home"),
+    ("NVDA+F3", "NVDA+Shift+F3"),
+  ]
+  by_kind.map(letter => ("{letter}", "Shift+{letter}")) + by_text
+}
+
+test "landing at the top is sudden after any key that goes down, and none that goes up" (
+  parts: Parts,
+) {
+  site = parts_sheet([Part.link] + parts)
+  for (down, up) in key_pairs() {
+    log = "time;key;element;speech\n0;;e{parts.size}\n"
+    going_up = audit_of(site, "{log}1;{up};e0")
+    expect going_up.findings.is_empty() and going_up.total().other_keys == 1
+    going_down = audit_of(site, "{log}1;{down};e0")
+    expect going_down.findings.map(finding => finding.mark()) == [Mark.sudden_return]
+  }
 }

@@ -1,11 +1,10 @@
 // A slow, plain model of routes. The proofs begin at a Session, so these tests begin at the sheets,
 // with a made-up site and listener that share no code with the rules.
-import ../sheets/log_sheet { read_session }
 import ./atlas { Hop }
 import ./audit { Audit }
 import ./draws { Part, Parts, Press, parts_sheet }
 import ./findings { Stretch }
-import ./fixtures { full_log }
+import ./fixtures { audit_of, full_log }
 import ./keys { Key }
 
 // Enter on an element may open a page, at its start or at a target.
@@ -53,8 +52,8 @@ fn sheet_of(site: [ModelPage]) -> Text {
 }
 
 // Every log here begins in silence, on the site's first element.
-fn audit_of(sheet: Str, later_rows: Str = "") -> Audit {
-  Audit(read_session(sheet, full_log("0;;;e0\n{later_rows}")))
+fn audit_from_start(sheet: Str, later_rows: Str = "") -> Audit {
+  audit_of(sheet, full_log("0;;;e0\n{later_rows}"))
 }
 
 type RouteKey = Press where it is not :tab_again | :next_pane | :space | :click | :no_key
@@ -138,7 +137,7 @@ test "a page that behaves is never blamed, and its shortest way is a plain searc
     rows.add("{at};{key.label};;e{listener.on.row};element {listener.on.row}\n")
   }
 
-  audit = audit_of(parts_sheet(parts), later_rows: rows)
+  audit = audit_from_start(parts_sheet(parts), later_rows: rows)
   expect audit.findings.all(finding => finding.mark() == :repeat)
 
   route = audit.short_cut(Stretch { from: 0, to: keys.size }) else panic("the arrows lead there")
@@ -147,7 +146,7 @@ test "a page that behaves is never blamed, and its shortest way is a plain searc
 }
 
 fn expect_shortest_routes(site: [ModelPage], sheet: Str) {
-  (audit, positions) = (audit_of(sheet), positions_in(site))
+  (audit, positions) = (audit_from_start(sheet), positions_in(site))
   for from, position in positions {
     start = starting_on(site, position)
     fewest = fewest_keys(site, start)
@@ -254,7 +253,7 @@ test "a route's keys sound as they first did in the log, and no route as short i
   strokes: List<Stroke>,
 ) {
   (rows, hearings) = play(site, strokes)
-  (audit, positions) = (audit_of(sheet_of(site), later_rows: rows), positions_in(site))
+  (audit, positions) = (audit_from_start(sheet_of(site), later_rows: rows), positions_in(site))
   for from, position in positions {
     start = starting_on(site, position)
     for to, goal in positions {
