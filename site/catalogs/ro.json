@@ -122,9 +122,9 @@
   "site/src/views/loader.Say.drop: Drop the two CSV files here, or paste cells from a spreadsheet below. They stay in this browser.": "Trageți aici cele două fișiere CSV sau lipiți mai jos celule dintr-o foaie de calcul. Datele rămân în acest browser.",
   "site/src/views/loader.Say.refused: “{name}” wasn't used. It has to be a UTF-8 CSV file with a “role” or a “time” column.": "„{name}” nu a fost folosit. Trebuie să fie un fișier CSV UTF-8 cu o coloană „role” sau „time”.",
   "site/src/views/loader.Say.task_name: Name of the task": "Numele sarcinii",
-  "site/src/views/loader.Say.page: Element order": "Ordinea elementelor",
+  "site/src/views/loader.Say.site: Element order": "Ordinea elementelor",
   "site/src/views/loader.Say.log: Session log": "Jurnalul sesiunii",
-  "site/src/views/loader.Say.page_help: A row for each element, in reading order, with an <b>id</b>, an ARIA <b>role</b> and a <b>name</b>. A heading has a <b>level</b>. <b>inside</b> is the id of its container. <b>target</b> is where Enter leads or, for a modal dialog, Esc. <b>focusable</b> is yes or no, if the role would mislead. On a site of several pages, <b>page</b> names each page on its first row, and <b>opens</b> is the page that Enter opens.": "Câte un rând pentru fiecare element, în ordinea citirii, cu <b>id</b>, rol ARIA (<b>role</b>) și nume (<b>name</b>). Un titlu are un nivel (<b>level</b>). <b>inside</b> este id-ul containerului. <b>target</b> arată unde duce Enter sau, pentru un dialog modal, Esc. <b>focusable</b> este da sau nu, dacă nu reiese din rol. Pe un site cu mai multe pagini, <b>page</b> numește fiecare pagină pe primul ei rând, iar <b>opens</b> este pagina pe care o deschide Enter.",
+  "site/src/views/loader.Say.site_help: A row for each element, in reading order, with an <b>id</b>, an ARIA <b>role</b> and a <b>name</b>. A heading has a <b>level</b>. <b>inside</b> is the id of its container. <b>target</b> is where Enter leads or, for a modal dialog, Esc. <b>focusable</b> is yes or no, if the role would mislead. On a site of several pages, <b>page</b> names each page on its first row, and <b>opens</b> is the page that Enter opens.": "Câte un rând pentru fiecare element, în ordinea citirii, cu <b>id</b>, rol ARIA (<b>role</b>) și nume (<b>name</b>). Un titlu are un nivel (<b>level</b>). <b>inside</b> este id-ul containerului. <b>target</b> arată unde duce Enter sau, pentru un dialog modal, Esc. <b>focusable</b> este da sau nu, dacă nu reiese din rol. Pe un site cu mai multe pagini, <b>page</b> numește fiecare pagină pe primul ei rând, iar <b>opens</b> este pagina pe care o deschide Enter.",
   "site/src/views/loader.Say.log_help: A row for each key: the <b>time</b> in seconds, the <b>key</b> (Tab, Shift+H, Down, Esc, Click…), the id of the <b>element</b> reached, and the <b>speech</b>. Leave the key empty if the page acted by itself. <b>duration</b> is the speech's full length, and <b>stopped</b> is the time at which it was silenced. Both are optional. When the listener reaches another page, name it in <b>page</b>. Write yes in <b>ignore</b> to keep a row that isn't the site's doing, such as a chat message, without counting it. That row can't move the listener.": "Câte un rând pentru fiecare tastă: timpul în secunde (<b>time</b>), tasta (<b>key</b>: Tab, Shift+H, Down, Esc, Click…), id-ul elementului atins (<b>element</b>) și cuvintele rostite (<b>speech</b>). Lăsați tasta goală dacă pagina a acționat singură. <b>duration</b> este durata întreagă a vorbirii, iar <b>stopped</b> este momentul în care a fost oprită. Ambele sunt opționale. Când ascultătorul ajunge pe altă pagină, scrieți-i numele în <b>page</b>. Scrieți da în <b>ignore</b> ca să păstrați, fără să fie numărat, un rând care nu ține de site, cum ar fi un mesaj de chat. Acel rând nu îl poate muta pe ascultător.",
   "site/src/views/loader.Say.fill: Fill in with the sample": "Completează cu exemplul",
   "site/src/views/loader.Say.forget: Forget my session": "Șterge sesiunea mea",
@@ -178,7 +178,7 @@
   "site/src/views/summary.Say.returns: Thrown to the top": "Salturi la început",
   "site/src/views/summary.Say.unasked: without asking to go": "fără să fie cerute",
   "site/src/views/summary.Say.not_counted: never heard, so not counted": "neauzită, deci nenumărată",
-  "site/src/views/summary.Say.unused_in_page: The element order has {count, plural, one {a column that wasn't} other {columns that weren't}} used: {names}.": "Ordinea elementelor are {count, plural, one {o coloană care nu a fost folosită} few {coloane care nu au fost folosite} other {coloane care nu au fost folosite}}: {names}.",
+  "site/src/views/summary.Say.unused_in_site: The element order has {count, plural, one {a column that wasn't} other {columns that weren't}} used: {names}.": "Ordinea elementelor are {count, plural, one {o coloană care nu a fost folosită} few {coloane care nu au fost folosite} other {coloane care nu au fost folosite}}: {names}.",
   "site/src/views/summary.Say.unused_in_log: The session log has {count, plural, one {a column that wasn't} other {columns that weren't}} used: {names}.": "Jurnalul sesiunii are {count, plural, one {o coloană care nu a fost folosită} few {coloane care nu au fost folosite} other {coloane care nu au fost folosite}}: {names}.",
   "site/src/views/summary.Say.ignored: {count, plural, one {# row of the session log was} other {# rows of the session log were}} ignored, as not the site's doing.": "{count, plural, one {# rând din jurnalul sesiunii a fost ignorat, fiindcă nu ține} few {# rânduri din jurnalul sesiunii au fost ignorate, fiindcă nu țin} other {# de rânduri din jurnalul sesiunii au fost ignorate, fiindcă nu țin}} de site.",
   "site/src/views/summary.Say.quoted: “{name}”": "„{name}”",

@@ -1,10 +1,10 @@
-import ../sheets/source { Source }
+import ../rules/fixtures { audit_of }
 
 // Four seconds of listening. The first "one" is cut off after a second, and is then heard for two.
 fn small_audit() -> Audit {
-  page = "id,role,inside\nmenu,navigation\na,link,menu\nfind,search,menu\nb,link"
+  site = "id,role,inside\nmenu,navigation\na,link,menu\nfind,search,menu\nb,link"
   log = "time,key,element,speech,duration\n0,,a,one,2\n1,Tab,b,two,1\n9,Shift+Tab,a,one,2"
-  Source { page, log }.audit()
+  audit_of(site, log)
 }
 
 test "the journey and the bars are drawn from what was heard" {
@@ -27,9 +27,9 @@ test "a landmark inside another shares its band" {
 }
 
 test "each page has the same height, and the journey breaks where it changes page" {
-  page = "page,id,role\nA,a,link\nB,a,link\n,b,link"
+  site = "page,id,role\nA,a,link\nB,a,link\n,b,link"
   log = "time,key,page,element,speech,duration\n0,,B,b,one,1\n1,,,a,two,1\n2,Enter,A,a,three,2"
-  audit = Source { page, log }.audit()
+  audit = audit_of(site, log)
   (layout, whole) = (Layout(audit, :listening), Viewport.whole(4000))
   expect journey(audit, layout, whole, [0, 1, 2])
     == "M0.00 87.50H25.00V62.50H50.00M50.00 25.00H100.00"

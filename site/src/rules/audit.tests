@@ -1,5 +1,5 @@
 import ./findings { Mark }
-import ../sheets/page_sheet { read_site }
+import ../sheets/site_sheet { read_site }
 import ./fixtures {
   address_sheet, audit_of, full_log, session_of, shop, town_sheet, walk, walk_form,
 }

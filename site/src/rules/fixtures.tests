@@ -1,6 +1,6 @@
 // The sites that tests share, and the two ways that they write a log.
 import ../sheets/log_sheet { read_session }
-import ../sheets/page_sheet { read_site }
+import ../sheets/site_sheet { read_site }
 import ../sheets/sheet { Problem }
 import ./audit { Audit }
 import ./session { Session, Step }

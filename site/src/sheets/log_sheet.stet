@@ -4,15 +4,15 @@ import ../rules/listening { estimated_ms }
 import ../rules/recording { Entry, without_ignored }
 import ../rules/session { Session, Step }
 import ../rules/structure { Element }
-import ./page_sheet { Places, read_page_name, read_reference, read_site, read_yes_or_no }
+import ./site_sheet { Places, read_page_name, read_reference, read_site, read_yes_or_no }
 import ./sheet { Row, read_rows }
 
 // A time may be a Unix timestamp, but no announcement lasts longer than a day.
 const latest_time = 10_000_000_000.0
 const longest_duration = 86_400.0
 
-pub fn read_session(page_text: Str, log_text: Str) -> Session {
-  site = read_site(page_text)
+pub fn read_session(site_text: Str, log_text: Str) -> Session {
+  site = read_site(site_text)
   var places: Places = Map()
   for place, element in site {
     places.get_or_insert(element.page, Map())[element.id] = place

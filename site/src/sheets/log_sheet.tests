@@ -52,9 +52,9 @@ test "a mistake is reported with its sheet and line" {
 }
 
 test "a digit in a field is typing, unless it lands on a heading" {
-  page = "id,role,level\nday,textbox\nyear,textbox\nend,heading,2"
+  site = "id,role,level\nday,textbox\nyear,textbox\nend,heading,2"
   log = "time,key,element,speech\n0,,day\n1,2,day\n2,1,year\n3,Tab,year\n4,2,end"
-  keys = read_session(page, log).steps.filter_map(step => step.key)
+  keys = read_session(site, log).steps.filter_map(step => step.key)
   expect keys == [:other("2"), :other("1"), :move(:next(:control)), :move(:next(:level(2)))]
 }
 

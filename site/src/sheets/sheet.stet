@@ -2,8 +2,9 @@
 import csv
 import unicode
 
+// Auditors know the site's sheet as the element order.
 pub table Sheet | columns: Str {
-  page          | "page;id;role;name;level;inside;target;opens;focusable"
+  site          | "page;id;role;name;level;inside;target;opens;focusable"
   log           | "time;key;page;element;speech;duration;stopped;ignore"
 }
 
@@ -127,11 +128,11 @@ pub fn Sheet.unused_columns(self, text: Str) -> List<Text> {
 // Tells from a file's first row which of the two sheets it is.
 pub fn Sheet.recognize(text: Str) -> Sheet? {
   columns = first_row(text).map(column_name)
-  if columns.has("time") { :log } else if columns.has("role") { :page } else { none }
+  if columns.has("time") { :log } else if columns.has("role") { :site } else { none }
 }
 
-expect Sheet.recognize("ID;Role\na;link") == :page
+expect Sheet.recognize("ID;Role\na;link") == :site
 expect Sheet.recognize("time,key\n") == :log
-expect Sheet.recognize("\r\nid\trole\tnotes, if any\r\n") == :page
-expect Sheet.recognize("id,\trole\na,\tlink") == :page
+expect Sheet.recognize("\r\nid\trole\tnotes, if any\r\n") == :site
+expect Sheet.recognize("id,\trole\na,\tlink") == :site
 expect Sheet.recognize("") is none

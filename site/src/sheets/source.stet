@@ -4,12 +4,15 @@ import ./log_sheet { read_session }
 import ./sheet { Sheet }
 
 // A session as its auditor gave it.
-pub data Source is Json { title: Text = "", page: Text = "", log: Text = "" }
+pub data Source { title: Text = "", site: Text = "", log: Text = "" }
 
-pub fn Source.audit(self) -> Audit { Audit(read_session(@page, @log)) }
+// The saved name stays as it was when a site had only one page, so that older sessions open.
+pub Source is Json { site as "page" }
+
+pub fn Source.audit(self) -> Audit { Audit(read_session(@site, @log)) }
 
 pub fn Source.text_of(self, sheet: Sheet) -> Str {
-  if sheet == :page { @page } else { @log }
+  if sheet == :site { @site } else { @log }
 }
 
 pub data Unused { sheet: Sheet, columns: List<Text> }

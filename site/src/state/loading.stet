@@ -35,7 +35,7 @@ pub fn set_title(title: Str) { set_draft(Source { ..@draft, title }) }
 
 pub fn set_sheet(sheet: Sheet, text: Str) {
   var changed = @draft
-  if sheet == :page { changed.page = text } else { changed.log = text }
+  if sheet == :site { changed.site = text } else { changed.log = text }
   set_draft(changed)
   @problem = none
 }
@@ -44,7 +44,7 @@ fn set_draft(take source: Source) { @unmeasured.set(Unmeasured { source }) }
 fn drop_changes() { @unmeasured.set(Unmeasured {}) }
 
 pub fn fill_with_sample() {
-  set_sheet(:page, Sample.before.source().page)
+  set_sheet(:site, Sample.before.source().site)
   set_sheet(:log, Sample.before.source().log)
 }
 

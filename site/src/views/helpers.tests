@@ -5,16 +5,16 @@ import ../sheets/source { Source }
 
 // Types the sheets into the form. That takes seconds for each hundred characters in Chromium, and a
 // test has only 30. A slower one needs `set_time_limit`, which only works in the test's own block.
-pub fn load(tab: BrowserTab, page: Str, log: Str) {
+pub fn load(tab: BrowserTab, site: Str, log: Str) {
   tab.click(role(:button, "Load a session"))
-  tab.type("Element order", page)
+  tab.type("Element order", site)
   tab.type("Session log", log)
   tab.click("Measure it")
 }
 
 // Opens the sheets as a saved session, which is much quicker if the form isn't what's being tested.
-pub fn restore(tab: BrowserTab, page: Str, log: Str) {
-  tab.store(:local, "session", json.encode(Source { page, log }))
+pub fn restore(tab: BrowserTab, site: Str, log: Str) {
+  tab.store(:local, "session", json.encode(Source { site, log }))
   tab.reload()
 }
 

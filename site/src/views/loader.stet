@@ -13,9 +13,9 @@ table Say             | text: Literal? {
   drop                | `Drop the two CSV files here, or paste cells from a spreadsheet below. They stay in this browser.`
   refused(name: Text) | `“{name}” wasn't used. It has to be a UTF-8 CSV file with a “role” or a “time” column.`
   task_name           | `Name of the task`
-  page                | `Element order`
+  site                | `Element order`
   log                 | `Session log`
-  page_help           | `A row for each element, in reading order, with an <b>id</b>, an ARIA <b>role</b> and a <b>name</b>. A heading has a <b>level</b>. <b>inside</b> is the id of its container. <b>target</b> is where Enter leads or, for a modal dialog, Esc. <b>focusable</b> is yes or no, if the role would mislead. On a site of several pages, <b>page</b> names each page on its first row, and <b>opens</b> is the page that Enter opens.`
+  site_help           | `A row for each element, in reading order, with an <b>id</b>, an ARIA <b>role</b> and a <b>name</b>. A heading has a <b>level</b>. <b>inside</b> is the id of its container. <b>target</b> is where Enter leads or, for a modal dialog, Esc. <b>focusable</b> is yes or no, if the role would mislead. On a site of several pages, <b>page</b> names each page on its first row, and <b>opens</b> is the page that Enter opens.`
   log_help            | `A row for each key: the <b>time</b> in seconds, the <b>key</b> (Tab, Shift+H, Down, Esc, Click…), the id of the <b>element</b> reached, and the <b>speech</b>. Leave the key empty if the page acted by itself. <b>duration</b> is the speech's full length, and <b>stopped</b> is the time at which it was silenced. Both are optional. When the listener reaches another page, name it in <b>page</b>. Write yes in <b>ignore</b> to keep a row that isn't the site's doing, such as a chat message, without counting it. That row can't move the listener.`
   fill                | `Fill in with the sample`
   forget              | `Forget my session`
@@ -44,7 +44,7 @@ pub view Loader() {
         {say(:task_name)}<input value={loading.draft.title} on.input={loading.set_title(value)}/>
       </label>
       <div class="sheets" on.drop={loading.add_files(event.files)}>
-        <SheetField sheet={:page}/>
+        <SheetField sheet={:site}/>
         <SheetField sheet={:log}/>
       </div>
       <Buttons/>
@@ -55,7 +55,7 @@ pub view Loader() {
 view SheetField(sheet: Sheet) {
   <div class="sheet-field">
     <label>
-      {say(if sheet == :page { :page } else { :log })}
+      {say(if sheet == :site { :site } else { :log })}
       <textarea
         id="sheet-{sheet.name}"
         spellcheck="false"
@@ -70,7 +70,7 @@ view SheetField(sheet: Sheet) {
       <p class="alert danger" role="alert">{problem_text(problem)}</p>
     }
     <p id="help-{sheet.name}" class="note">
-      for at, part in say_parts(if sheet == :page { :page_help } else { :log_help }) key at {
+      for at, part in say_parts(if sheet == :site { :site_help } else { :log_help }) key at {
         if part.tag == "b" { <b>{part.text}</b> } else { {part.text} }
       }
     </p>
@@ -79,7 +79,7 @@ view SheetField(sheet: Sheet) {
 
 view Buttons() {
   <footer>
-    if loading.draft.page.is_blank() and loading.draft.log.is_blank() {
+    if loading.draft.site.is_blank() and loading.draft.log.is_blank() {
       <button type="button" class="ghost" on.click={fill()}>{say(:fill)}</button>
     }
     if not study.own_source.log.is_empty() {
@@ -93,7 +93,7 @@ view Buttons() {
 // The button goes once the sheets are filled.
 fn fill() {
   loading.fill_with_sample()
-  Window.focus("sheet-page")
+  Window.focus("sheet-site")
 }
 
 fn ask_to_forget() {

@@ -8,12 +8,12 @@ import ./helpers { load, restore, results }
 
 with test_tabs
 
-const small_page = "id\trole\tname\na\tlink\tAcasă\nb\tbutton\tTrimite"
+const small_site = "id\trole\tname\na\tlink\tAcasă\nb\tbutton\tTrimite"
 const small_log = "time;key;element;speech;duration\n0;;a;Acasă, link;4\n1,5;Tab;b;unu doi trei"
 
 test "pasted sheets are measured, and are still there after a reload or a look at a sample" {
   tab = open_tab("/")
-  load(tab, small_page, small_log)
+  load(tab, small_site, small_log)
   expect tab.texts(css("h1 b")) == ["2.5 s", "1 key"]
   expect tab.has_text(css("hgroup"), "1 announcement has no duration")
   expect tab.is_visible("This session has no repeated blocks, loops or sudden returns.")
@@ -27,17 +27,17 @@ test "pasted sheets are measured, and are still there after a reload or a look a
 test "dropped files find their own fields, and one that's neither sheet is named" {
   tab = open_tab("/")
   tab.add_file("1.csv", "text/csv", small_log.bytes)
-  tab.add_file("2.csv", "text/csv", small_page.bytes)
+  tab.add_file("2.csv", "text/csv", small_site.bytes)
   tab.add_file("3.xlsx", "application/zip", [0x50, 0xff, 0xfe])
   tab.click("Load a session")
   tab.drop_files(css(".drop-zone"), ["1.csv", "3.xlsx", "2.csv"])
-  expect (tab.value("Element order"), tab.value("Session log")) == (small_page, small_log)
+  expect (tab.value("Element order"), tab.value("Session log")) == (small_site, small_log)
   expect tab.has_text(css(".alert"), "“3.xlsx” wasn't used.")
 }
 
 test "a mistake is pointed out, and neither the open session nor the draft is lost" {
   tab = open_tab("/")
-  load(tab, small_page, small_log + "\n3;Tab;c;")
+  load(tab, small_site, small_log + "\n3;Tab;c;")
   expect tab.texts(css(".alert")) == ["Line 4: The element order has no element with the id “c”."]
   expect tab.is_focused("Session log")
   tab.press("escape")
@@ -58,7 +58,7 @@ test "a session of one silent step can be shown" {
 
 test "a forgotten session leaves nothing behind" {
   tab = open_tab("/")
-  load(tab, small_page, small_log)
+  load(tab, small_site, small_log)
   tab.click("Load a session")
   tab.click("Forget my session")
   tab.click("Remove")
@@ -71,26 +71,26 @@ test "a forgotten session leaves nothing behind" {
 
 test "sheets that are still being mended outlast a change of language" {
   tab = open_tab("/")
-  load(tab, small_page, small_log + "\n3;Tab;c;")
+  load(tab, small_site, small_log + "\n3;Tab;c;")
   tab.press("escape")
   tab.click("Română")
   tab.click("Încarcă o sesiune")
-  expect tab.value("Ordinea elementelor") == small_page
+  expect tab.value("Ordinea elementelor") == small_site
 }
 
-type Field = title | page | log
+type Field = title | site | log
 
 test "whatever is put in the form is there after a reload, until it's forgotten" {
   set_time_limit(120s)  // It types into the form, and opens the page three times.
-  (field, has_session) = (each(Field.title, :page, :log), each(false, true))
+  (field, has_session) = (each(Field.title, :site, :log), each(false, true))
   label = match field {
     :title => "Name of the task"
-    :page => "Element order"
+    :site => "Element order"
     :log => "Session log"
   }
 
   tab = open_tab("/")
-  if has_session { load(tab, small_page, small_log) }
+  if has_session { load(tab, small_site, small_log) }
   tab.click(role(:button, "Load a session"))
   tab.type(label, "half done")
   form = form_of(tab)
@@ -113,25 +113,25 @@ fn form_of(tab: BrowserTab) -> List<Text> {
 test "the form follows another tab's session, unless it has changes of its own" {
   set_time_limit(120s)  // It types three sessions, in two tabs.
   (one, other) = (open_tab("/"), open_tab("/"))
-  load(one, small_page, small_log)
-  load(other, small_page, small_log + "\n3;Tab;a;")
+  load(one, small_site, small_log)
+  load(other, small_site, small_log + "\n3;Tab;a;")
   one.click(role(:button, "Load a session"))
-  expect form_of(one) == ["", small_page, small_log + "\n3;Tab;a;"]
+  expect form_of(one) == ["", small_site, small_log + "\n3;Tab;a;"]
   one.type("Name of the task", "mine")
-  load(other, small_page, small_log)
-  expect form_of(one) == ["mine", small_page, small_log + "\n3;Tab;a;"]
+  load(other, small_site, small_log)
+  expect form_of(one) == ["mine", small_site, small_log + "\n3;Tab;a;"]
 }
 
 test "sheets can be loaded and measured when nothing can be saved" {
   tab = open_tab("/")
   tab.set_storage_full(true)
-  load(tab, small_page, small_log)
+  load(tab, small_site, small_log)
   expect tab.texts(css("h1 b")) == ["2.5 s", "1 key"]
   tab.click(role(:button, "Load a session"))
-  expect form_of(tab) == ["", small_page, small_log]
+  expect form_of(tab) == ["", small_site, small_log]
 }
 
-const home_page = "id;role\nhome;link"
+const home_site = "id;role\nhome;link"
 
 fn log_ending_in(columns: Str) -> Text {
   "time;key;element;speech;duration;{columns}\n0;;home;Home link;5;1"
@@ -139,7 +139,7 @@ fn log_ending_in(columns: Str) -> Text {
 
 test "a misspelled column is named with the results, after a reload and in print, but not a sample's" {
   tab = open_tab("/")
-  load(tab, home_page, log_ending_in("stoped"))
+  load(tab, home_site, log_ending_in("stoped"))
   noticed: List<Text> = [
     "5.0 s",
     "0 keys",
@@ -172,24 +172,24 @@ test "every optional column is named when it's misspelled, in either sheet" {
 
 test "known columns, and ones with no name, get no notice" {
   tab = open_tab("/")
-  load(tab, home_page, log_ending_in(each("stopped", "stopped;;")))
+  load(tab, home_site, log_ending_in(each("stopped", "stopped;;")))
   expect results(tab) == ["1.0 s", "0 keys"]
 }
 
 test "a repeated column is refused, and named" {
   tab = open_tab("/")
-  load(tab, home_page, log_ending_in("duration"))
+  load(tab, home_site, log_ending_in("duration"))
   expect tab.texts(css(".alert")) == ["Line 1: More than one column is named “duration”."]
 }
 
 test "a session that was saved with a repeated column is kept, and can be mended" {
   tab = open_tab("/")
-  saved = Source { page: home_page, log: log_ending_in("duration") }
+  saved = Source { site: home_site, log: log_ending_in("duration") }
   tab.store(:local, "session", json.encode(saved))
   tab.reload()
   tab.click("Yours")
   expect tab.texts(css(".alert")) == ["Line 1: More than one column is named “duration”."]
-  expect form_of(tab) == ["", saved.page, saved.log]
+  expect form_of(tab) == ["", saved.site, saved.log]
   tab.type("Session log", log_ending_in("stopped"))
   tab.click("Measure it")
   expect results(tab) == ["1.0 s", "0 keys"]

@@ -19,7 +19,7 @@ table Say                                 | text: Literal? {
   cut_off                                 | `Speech cut off`
   not_counted                             | `never heard, so not counted`
   estimated(count: Int)                   | `{count, plural, one {# announcement has} other {# announcements have}} no duration in the log. Those are estimated at 180 words a minute.`
-  unused_in_page(count: Int, names: Text) | `The element order has {count, plural, one {a column that wasn't} other {columns that weren't}} used: {names}.`
+  unused_in_site(count: Int, names: Text) | `The element order has {count, plural, one {a column that wasn't} other {columns that weren't}} used: {names}.`
   unused_in_log(count: Int, names: Text)  | `The session log has {count, plural, one {a column that wasn't} other {columns that weren't}} used: {names}.`
   ignored(count: Int)                     | `{count, plural, one {# row of the session log was} other {# rows of the session log were}} ignored, as not the site's doing.`
   quoted(name: Text)                      | `“{name}”`
@@ -79,7 +79,7 @@ pub view Summary() {
 fn notice(unused: Unused) -> Say {
   count = unused.columns.size
   names = locale.list(unused.columns.map(name => say(:quoted(name))))
-  if unused.sheet == :page { :unused_in_page(count, names) } else { :unused_in_log(count, names) }
+  if unused.sheet == :site { :unused_in_site(count, names) } else { :unused_in_log(count, names) }
 }
 
 fn title() -> Text {

@@ -26,7 +26,7 @@ const other_roles = """
 pub type Places = Map<Text, Map<Text, Size>>
 
 pub fn read_site(text: Str) -> List<Element> {
-  rows = read_rows(:page, text, ["id", "role"])
+  rows = read_rows(:site, text, ["id", "role"])
   pages = read_pages(rows)
   var places: Places = Map()
   for place, row in rows {

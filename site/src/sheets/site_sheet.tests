@@ -6,7 +6,7 @@ import ./sheet { Fault, Problem }
 const header = "id,role,name,level,inside,target,focusable\n"
 
 test "roles, nesting and targets are read" {
-  page = read_site(
+  site = read_site(
     header + """
       top,main,,,,,
       title,Heading,"Taxe, impozite",2,top,,da
@@ -17,13 +17,13 @@ test "roles, nesting and targets are read" {
       end,link
       """
   )
-  expect page.map(element => element.kind)
+  expect site.map(element => element.kind)
     == [:landmark, :heading(2), :plain, :dialog, :plain, :plain, :plain]
-  expect page.filter(element => element.is_focusable).map(element => element.id)
+  expect site.filter(element => element.is_focusable).map(element => element.id)
     == ["title", "open", "end"]
-  expect page.filter(element => element.dialog == 3).map(element => element.id)
+  expect site.filter(element => element.dialog == 3).map(element => element.id)
     == ["box", "part", "ok"]
-  expect page[1].name == "Taxe, impozite" and page[2].target == 5 and page[3].target == 2
+  expect site[1].name == "Taxe, impozite" and site[2].target == 5 and site[3].target == 2
 }
 
 fn element_with(role: Str) -> Element { read_site("id,role\na,{role}")[0] }
@@ -46,8 +46,8 @@ test "each role gets the keys that stop at it" {
 }
 
 test "a dialog inside a dialog hides the outer one" {
-  page = read_site(header + "a,dialog\nb,dialog,,,a\nc,link,,,b\nd,link,,,a\ne,link")
-  expect page.map(element => element.dialog) == [0, 1, 1, 0, none]
+  site = read_site(header + "a,dialog\nb,dialog,,,a\nc,link,,,b\nd,link,,,a\ne,link")
+  expect site.map(element => element.dialog) == [0, 1, 1, 0, none]
 }
 
 test "a spreadsheet's semicolons, byte-order mark and empty rows are accepted" {
@@ -132,7 +132,7 @@ test "Enter leads to its target on the page that it opens, or else to that page'
 // Each mistake is a sheet, with the line and the fault that it's refused for.
 fn expect_refused(mistakes: [(Text, Size, Fault)]) {
   for (site, line, fault) in mistakes {
-    expect problem_of(site, short_log(":logo")) == Problem { sheet: :page, line, fault }
+    expect problem_of(site, short_log(":logo")) == Problem { sheet: :site, line, fault }
   }
 }
 
