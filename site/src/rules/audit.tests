@@ -197,7 +197,7 @@ data Tab { is_backward: Bool, passes: Control, ends_on: Control }
 fn loop_shapes(audit: Audit) -> List<Text> {
   audit.findings.filter_map(finding => {
     :focus_loop(found) = finding else return none
-    "{found.revisited} {found.lap.is_whole_page} {found.failed_exits.size}"
+    "{found.closing_host} {found.lap.is_whole_page} {found.failed_exits.size}"
   })
 }
 

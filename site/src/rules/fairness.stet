@@ -4,8 +4,11 @@ import ./announcements { Arrival, is_announced, speaks_for }
 import ./atlas { Hop }
 import ./audit { Audit }
 import ./findings { Finding }
+import ./hosts { leads_to_host }
 import ./keys { Key }
-import ./lap_rules { goes_round_page, is_lap, keeps_going, landing, presses_tab, rests_at, visits }
+import ./lap_rules {
+  goes_round_page, is_lap, keeps_going, landing, presses_tab, rests_at, rests_on,
+}
 import ./laps { Lap }
 import ./loop_rules {
   is_attempt, is_failed_exit, is_held, is_in_ring, is_loop, is_stay, is_still_in, may_free_tab,
@@ -15,7 +18,7 @@ import ./moves { allows }
 import ./repeats { as_spoken, sound_alike }
 import ./return_rules { is_page_control, is_sudden_return, runs_off_page }
 import ./returns { Return }
-import ./session { Session, is_one_visit, should_lead }
+import ./session { Session, is_one_visit }
 
 spec fn is_called_trap(audit: Audit, found: Loop) -> Bool {
   audit.findings.has(Finding.focus_loop(found)) and Finding.focus_loop(found).mark() == :trap
@@ -35,7 +38,7 @@ pub proof fn no_trap_without_failed_keys(audit: Audit, found: Loop) {
         is some(:move(:next(_) | :previous(_) | :enter | :escape) | :next_pane)
       and site[session.steps[at - 1].place].dialog == site[landing(session, at)].dialog
       and (session.steps[at].key is some(:move(:escape))
-        or not should_lead(session, at, landing(session, at)))
+        or not leads_to_host(session, at, landing(session, at)))
   }
 
   prove is_loop(session, found)
@@ -51,7 +54,7 @@ pub proof fn no_trap_by_keys_that_got_through(audit: Audit, found: Loop) {
   spec session = audit.session
   claim every at in found.failed_exits {
     every goal in 0..session.atlas.site.size {
-      if should_lead(session, at, goal) {
+      if leads_to_host(session, at, goal) {
         match session.steps[at].key {
           some(:move(:next(_))) => landing(session, at) < goal
           some(:move(:previous(_))) => landing(session, at) > goal
@@ -127,8 +130,8 @@ pub proof fn no_excuse_by_the_site(audit: Audit, found: Loop, at: Size) {
   spec session = audit.session
   spec tab = found.last + 1
   claim any out in tab..=session.settled(tab) {
-    place = session.host_at(out)
-    (out == tab or should_lead(session, tab, place) or runs_off_page(session, tab, place))
+    host = session.host_at(out)
+    (out == tab or leads_to_host(session, tab, host) or runs_off_page(session, tab, host))
       and every later in out..=session.settled(tab) {
         not is_in_ring(session, found.lap, session.host_at(later))
           or not is_one_visit(session, found.last, later)
@@ -168,7 +171,7 @@ pub proof fn no_trap_of_the_whole_page(audit: Audit, found: Loop) {
 
   spec site = audit.session.atlas.site
   spec hosts = audit.session.atlas.hosts
-  spec page = site[found.revisited].page
+  spec page = site[found.closing_host].page
 
   require any element in site { is_page_control(element, page) }
 
@@ -185,8 +188,8 @@ pub proof fn no_trap_of_the_whole_page(audit: Audit, found: Loop) {
     and not goes_round_page(session, lap.first, lap.last)
   top = site.find_where(element => is_page_control(element, page)) else return
   bottom = site.find_last_where(element => is_page_control(element, page)) else return
-  missed = if visits(session, lap.first, lap.last, hosts[top]) { bottom } else { top }
-  prove not visits(session, lap.first, lap.last, hosts[missed])
+  missed = if rests_on(session, lap.first, lap.last, hosts[top]) { bottom } else { top }
+  prove not rests_on(session, lap.first, lap.last, hosts[missed])
 }
 
 // The listener is on another page at this step than at the one before.

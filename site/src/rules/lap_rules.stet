@@ -1,18 +1,19 @@
 // What a lap is. Nothing here calls the code in laps.stet, which is proved against it.
+import ./hosts { goes_to_exact_place, leads_to_host }
 import ./keys { Direction, Key }
 import ./return_rules { is_on_page, is_page_control, is_sudden_return, runs_off_page }
-import ./session { Session, goes_as_said, is_one_visit, should_lead }
+import ./session { Session, is_one_visit }
 import ./structure { Element }
 
-// Where the listener was once a step's key had had its effect.
+// The listener's host once a step's key had had its effect.
 pub spec fn landing(session: Session, at: Int) -> Int {
   if 0 <= at < session.steps.size { session.host_at(session.settled(at)) } else { -1 }
 }
 
-// The listener was on this place at this step, and until their next key or the log's end.
-pub spec fn rests_at(session: Session, at: Int, place: Int) -> Bool {
+// The listener was on this host at this step, and until their next key or the log's end.
+pub spec fn rests_at(session: Session, at: Int, host: Int) -> Bool {
   0 <= at < session.steps.size
-    and session.host_at(at) == place
+    and session.host_at(at) == host
     and (at + 1 == session.steps.size or session.steps[at + 1].key is not none)
 }
 
@@ -27,9 +28,9 @@ pub spec fn is_plain_stride(session: Session, at: Int) -> Bool {
   if not (0 < at < session.steps.size) or session.steps[at].key is none { return false }
   if landing(session, at) != session.host_at(at - 1) { return true }
   presses_tab(session, at)
-    and not goes_as_said(session, at)
+    and not goes_to_exact_place(session, at)
     and (not is_on_page(session, at)
-      or any place in 0..session.atlas.site.size { should_lead(session, at, place) })
+      or any host in 0..session.atlas.site.size { leads_to_host(session, at, host) })
 }
 
 spec fn travels(session: Session, at: Int, direction: Direction) -> Bool {
@@ -47,12 +48,12 @@ pub spec fn is_thrown(session: Session, at: Int) -> Bool {
   }
 }
 
-// The first of those throws was from this place.
-pub spec fn is_thrown_from(session: Session, at: Int, place: Int) -> Bool {
+// The first of those throws was from this host.
+pub spec fn is_thrown_from(session: Session, at: Int, host: Int) -> Bool {
   0 <= at < session.steps.size and any later in at + 1..=session.settled(at) {
     is_one_visit(session, at, later)
       and is_sudden_return(session, later)
-      and session.host_at(later - 1) == place
+      and session.host_at(later - 1) == host
       and every earlier in at + 1..later { not is_sudden_return(session, earlier) }
   }
 }
@@ -66,11 +67,11 @@ pub spec fn ends_run(session: Session, at: Int, direction: Direction) -> Bool {
       or (is_plain_stride(session, at) and not travels(session, at, direction)))
 }
 
-// The listener kept going one way, and these two keys running were thrown from the same place.
+// The listener kept going one way, and these two keys running were thrown from the same host.
 spec fn are_thrown_alike(session: Session, one: Int, other: Int) -> Bool {
   one < other
-    and (any place in 0..session.atlas.site.size {
-      is_thrown_from(session, one, place) and is_thrown_from(session, other, place)
+    and (any host in 0..session.atlas.site.size {
+      is_thrown_from(session, one, host) and is_thrown_from(session, other, host)
     })
     and any direction: Direction {
       travels(session, one, direction)
@@ -116,8 +117,9 @@ pub spec fn is_lap(session: Session, first: Int, closing: Int) -> Bool {
     and any direction: Direction { keeps_going(session, first, closing + 1, direction) }
 }
 
-pub spec fn visits(session: Session, first: Int, last: Int, place: Int) -> Bool {
-  any at in first..=last { rests_at(session, at, place) }
+// The listener rested on this host at one of these steps.
+pub spec fn rests_on(session: Session, first: Int, last: Int, host: Int) -> Bool {
+  any at in first..=last { rests_at(session, at, host) }
 }
 
 // The steps run off an end of the page and aren't pulled back, or take in both its first control
@@ -128,11 +130,11 @@ pub spec fn goes_round_page(session: Session, first: Int, last: Int) -> Bool {
   (any at in first + 1..=last { runs_off_page(session, at, landing(session, at)) })
     or ((any place in 0..site.size {
       is_first_control(site, page, place)
-        and visits(session, first, last, session.atlas.hosts[place])
+        and rests_on(session, first, last, session.atlas.hosts[place])
     })
       and any place in 0..site.size {
         is_last_control(site, page, place)
-          and visits(session, first, last, session.atlas.hosts[place])
+          and rests_on(session, first, last, session.atlas.hosts[place])
       })
 }
 

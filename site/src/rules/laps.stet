@@ -1,10 +1,11 @@
 // A lap: the listener keeps going in one direction, and arrives somewhere that they've just been.
+import ./hosts { expected_host, went_to_exact_place }
 import ./keys { Direction, Key }
 import ./lap_rules {
-  ends_run, goes_round, goes_round_page, heads, is_lap, is_pulled_back, is_plain_stride, is_stride,
-  is_thrown, is_thrown_from, keeps_going, visits,
+  ends_run, goes_round, goes_round_page, heads, is_lap, is_plain_stride, is_pulled_back, is_stride,
+  is_thrown, is_thrown_from, keeps_going, rests_on,
 }
-import ./returns { place_lost_at, wraps_round }
+import ./returns { host_lost_at, wraps_round }
 import ./session { Session }
 import ./structure { Element }
 
@@ -31,10 +32,10 @@ pub fn next_lap(session: Session, start: Size) -> Lap? {
   steps = session.steps
   var seen_at = Map<Size, Size>(), direction: Direction? = none
   for at in start + 1..steps.size {
-    // `seen_at` has just the places that a lap could still close on.
-    invariant every place, first in seen_at {
+    // `seen_at` has just the hosts that a lap could still close on.
+    invariant every host, first in seen_at {
       start <= first < steps.size
-        and session.host_at(first) == place
+        and session.host_at(first) == host
         and direction is some(way)
         and keeps_going(session, first, at, way)
     }
@@ -90,8 +91,8 @@ fn takes_plain_stride(session: Session, at: Size) -> Bool {
   key = session.steps[at].key else return false
   if session.host_at(at - 1) != session.host_at(session.settled(at)) { return true }
   key.is_tab()
-    and not session.went_as_said(at)
-    and (session.expected_place(at) is not none or session.element_at(at).dialog is not none)
+    and not went_to_exact_place(session, at)
+    and (expected_host(session, at) is not none or session.element_at(at).dialog is not none)
 }
 
 // Being thrown to the top just once isn't travel, whichever key came before it.
@@ -104,7 +105,7 @@ fn heading_of(session: Session, at: Size) -> Direction? {
   session.steps[at].key?.direction()
 }
 
-// One throw to the top may be a reload. Two running, from the same place, are the page holding on.
+// One throw to the top may be a reload. Two running, from the same host, are the page holding on.
 fn was_pulled_back(session: Session, at: Size) -> Bool {
   require at < session.steps.size
   claim result == is_pulled_back(session, at)
@@ -155,17 +156,17 @@ fn breaks_off(session: Session, at: Size, way: Direction) -> Bool {
     or (key.direction() != way and takes_plain_stride(session, at))
 }
 
-// Where the listener was, if the page threw them to the top between this step and their next key or
+// The listener's host, if the page threw them to the top between this step and their next key or
 // change of page.
 fn thrown_from(session: Session, at: Size) -> Size? {
   require at < session.steps.size
   claim (result is not none) == is_thrown(session, at)
-  claim if result is some(place) { place < session.atlas.site.size }
-  claim every place: Size { (result == place) == is_thrown_from(session, at, place) }
+  claim if result is some(host) { host < session.atlas.site.size }
+  claim every host: Size { (result == host) == is_thrown_from(session, at, host) }
 
   for later in at + 1..=session.settled(at) {
     if session.page_at(later) != session.page_at(at) { return none }
-    if place_lost_at(session, later) is not none { return session.host_at(later - 1) }
+    if host_lost_at(session, later) is not none { return session.host_at(later - 1) }
   }
 
   none
@@ -204,23 +205,23 @@ fn is_whole_page(session: Session, first: Size, last: Size) -> Bool {
   top = atlas.first_controls.get(page) else return false
   bottom =
     atlas.site.find_last_where(element => is_on_the_tab_route(element, page)) else return false
-  visited = places_visited(session, first, last)
-  visited.has(atlas.hosts[top]) and visited.has(atlas.hosts[bottom])
+  rested_on = hosts_rested_on(session, first, last)
+  rested_on.has(atlas.hosts[top]) and rested_on.has(atlas.hosts[bottom])
 }
 
 fn is_on_the_tab_route(element: Element, page: Str) -> Bool {
   element.is_focusable and element.dialog is none and element.page == page
 }
 
-// A place that the focus was pulled back from wasn't visited.
-pub fn places_visited(session: Session, first: Size, last: Size) -> Set<Size> {
+// The listener didn't rest on a host that the focus was pulled back from.
+pub fn hosts_rested_on(session: Session, first: Size, last: Size) -> Set<Size> {
   require last < session.steps.size
-  claim every place: Size { result.has(place) == visits(session, first, last, place) }
+  claim every host: Size { result.has(host) == rests_on(session, first, last, host) }
 
-  var visited = Set<Size>()
+  var rested_on = Set<Size>()
   for at in first..last + 1 {
-    if session.is_at_rest(at) { visited.add(session.host_at(at)) }
+    if session.is_at_rest(at) { rested_on.add(session.host_at(at)) }
   }
 
-  visited
+  rested_on
 }

@@ -1,44 +1,43 @@
 // What a loop and a trap are. Nothing here calls the code in loops.stet, which is proved against
 // it.
+import ./hosts { leads_to_host, picks_item }
 import ./keys { Key }
-import ./lap_rules { goes_round, landing, presses_tab, rests_at, visits }
+import ./lap_rules { goes_round, landing, presses_tab, rests_at, rests_on }
 import ./laps { Lap, is_real }
 import ./loops { Loop }
 import ./return_rules { runs_off_page }
-import ./session { Session, is_one_visit, picks_item, should_lead }
+import ./session { Session, is_one_visit }
 
-// A lap's ring is the places that it visits, and the rest of any dialog that it sets off in.
-pub spec fn is_in_ring(session: Session, lap: Lap, place: Int) -> Bool {
+// A lap's ring is the hosts that it rests on, and the rest of any dialog that it sets off in.
+pub spec fn is_in_ring(session: Session, lap: Lap, host: Int) -> Bool {
   site = session.atlas.site
-  if not (0 <= place < site.size and lap.first < session.steps.size) { return false }
+  if not (0 <= host < site.size and lap.first < session.steps.size) { return false }
   dialog = site[session.host_at(lap.first)].dialog
-  visits(session, lap.first, lap.last, place)
-    or (dialog is not none and site[place].dialog == dialog)
+  rests_on(session, lap.first, lap.last, host)
+    or (dialog is not none and site[host].dialog == dialog)
 }
 
 pub spec fn is_ring(session: Session, lap: Lap, ring: [Size]) -> Bool {
-  every place: Size { ring.has(place) == is_in_ring(session, lap, place) }
+  every host: Size { ring.has(host) == is_in_ring(session, lap, host) }
 }
 
 // The key is an Escape on a field, and the key before it wasn't an Escape on that same field, in
 // the same visit.
 pub spec fn leaves_field(session: Session, at: Int) -> Bool {
   if not (0 < at < session.steps.size) { return false }
-  place = session.host_at(at - 1)
-  escapes_on(session, at, place)
-    and session.atlas.site[place].is_field
-    and not any before in 0..at {
-      escapes_on(session, before, place)
-        and is_one_visit(session, max(before - 1, 0), at - 1)
-        and every between in before + 1..at { session.steps[between].key is none }
-    }
+  host = session.host_at(at - 1)
+  escapes_on(session, at, host) and session.atlas.site[host].is_field and not any before in 0..at {
+    escapes_on(session, before, host)
+      and is_one_visit(session, max(before - 1, 0), at - 1)
+      and every between in before + 1..at { session.steps[between].key is none }
+  }
 }
 
 // The log's first key is taken to have been pressed on its own element.
-spec fn escapes_on(session: Session, at: Int, place: Int) -> Bool {
+spec fn escapes_on(session: Session, at: Int, host: Int) -> Bool {
   0 <= at < session.steps.size
     and session.steps[at].key is some(:move(:escape))
-    and session.host_at(max(at - 1, 0)) == place
+    and session.host_at(max(at - 1, 0)) == host
 }
 
 // The key is an Enter, and by their next key or the log's end the listener was on a field that they
@@ -71,15 +70,15 @@ pub spec fn is_attempt(session: Session, lap: Lap, at: Int) -> Bool {
       and not works_field(session, at)
       and not goes_round(session, lap.first, lap.closing, key)
       and not picks_item(session, at, landing(session, at))
-      and any place in 0..session.atlas.site.size {
-        should_lead(session, at, place)
-          and not is_in_ring(session, lap, place)
-          and not gets_as_far(key, place, landing(session, at))
+      and any host in 0..session.atlas.site.size {
+        leads_to_host(session, at, host)
+          and not is_in_ring(session, lap, host)
+          and not gets_as_far(key, host, landing(session, at))
       })
 }
 
-spec fn gets_as_far(key: Key, place: Int, landed: Int) -> Bool {
-  (key is :move(:next(_)) and landed >= place) or (key is :move(:previous(_)) and landed <= place)
+spec fn gets_as_far(key: Key, host: Int, landed: Int) -> Bool {
+  (key is :move(:next(_)) and landed >= host) or (key is :move(:previous(_)) and landed <= host)
 }
 
 // The listener was in the ring before this key, and still was at their next or the log's end,
@@ -104,7 +103,7 @@ pub spec fn is_moved_out(session: Session, lap: Lap, last: Int) -> Bool {
   presses_tab(session, tab) and any out in tab + 1..=session.settled(tab) {
     is_still_in(session, lap, last, out - 1)
       and (every later in out..=session.settled(tab) { not is_still_in(session, lap, last, later) })
-      and not should_lead(session, tab, session.host_at(out))
+      and not leads_to_host(session, tab, session.host_at(out))
       and not runs_off_page(session, tab, session.host_at(out))
   }
 }
@@ -117,7 +116,9 @@ pub spec fn may_free_tab(session: Session, lap: Lap, at: Int, last: Int) -> Bool
     and every later in at..=last {
       0 <= later < session.steps.size
         and session.steps[later].key is not some(:click)
-        and if presses_tab(session, later) { should_lead(session, later, landing(session, later)) }
+        and if presses_tab(session, later) {
+          leads_to_host(session, later, landing(session, later))
+        }
     }
 }
 
@@ -181,7 +182,7 @@ pub spec fn is_loop(session: Session, found: Loop) -> Bool {
 
   lap = found.lap
   is_real(session, lap)
-    and found.revisited == session.host_at(lap.first)
+    and found.closing_host == session.host_at(lap.first)
     and are_failed_exits(session, lap, found.first, found.last, found.failed_exits)
     and if lap.is_whole_page {
       found.first == lap.first and found.last == lap.last

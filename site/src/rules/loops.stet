@@ -1,7 +1,8 @@
 // Focus loops, and the evidence that makes one a trap.
+import ./hosts { arrows_among_items, expected_host }
 import ./keys { Key }
 import ./lap_rules { goes_round, is_lap }
-import ./laps { Lap, is_real, next_lap, places_visited, round_keys }
+import ./laps { Lap, hosts_rested_on, is_real, next_lap, round_keys }
 import ./loop_rules {
   are_failed_exits, comes_in_at, is_attempt, is_failed_exit, is_held, is_in_ring, is_loop,
   is_moved_out, is_ring, is_stay, is_still_in, leaves_field, may_free_tab, rests_outside,
@@ -15,7 +16,7 @@ pub data Loop {
   first: Size,
   last: Size,
   lap: Lap,  // The first time round.
-  revisited: Size,  // The place that the focus first came back to.
+  closing_host: Size,  // The host that the focus first came back to.
   failed_exits: List<Size> = [],  // The steps at which the listener tried to leave, and couldn't.
   is_moved_out: Bool = false,  // Their last Tab left them inside, and the site then took them out.
 }
@@ -88,9 +89,9 @@ fn loop_around(session: Session, lap: Lap, earliest: Size) -> Loop {
   claim result.lap == lap and is_loop(session, result) and earliest <= result.first
   claim lap.is_whole_page or comes_in_at(session, lap, earliest, result.first)
 
-  revisited = session.host_at(lap.last)
+  closing_host = session.host_at(lap.last)
   if lap.is_whole_page {
-    return Loop { first: lap.first, last: lap.last, lap, revisited }
+    return Loop { first: lap.first, last: lap.last, lap, closing_host }
   }
 
   ring = ring_of(session, lap)
@@ -100,7 +101,7 @@ fn loop_around(session: Session, lap: Lap, earliest: Size) -> Loop {
     first,
     last,
     lap,
-    revisited,
+    closing_host,
     failed_exits: exits,
     is_moved_out: was_moved_out(session, lap, ring, last),
   }
@@ -110,15 +111,15 @@ fn loop_around(session: Session, lap: Lap, earliest: Size) -> Loop {
 fn ring_of(session: Session, lap: Lap) -> List<Size> {
   claim is_ring(session, lap, result)
 
-  visited = places_visited(session, lap.first, lap.last)
+  rested_on = hosts_rested_on(session, lap.first, lap.last)
   dialog = session.element_at(lap.first).dialog
   var ring = List<Size>()
-  for place, element in session.atlas.site {
+  for host, element in session.atlas.site {
     invariant every other: Size {
-      ring.has(other) == (other < place and is_in_ring(session, lap, other))
+      ring.has(other) == (other < host and is_in_ring(session, lap, other))
     }
 
-    if visited.has(place) or (dialog is not none and element.dialog == dialog) { ring.push(place) }
+    if rested_on.has(host) or (dialog is not none and element.dialog == dialog) { ring.push(host) }
   }
 
   ring
@@ -177,8 +178,8 @@ fn was_moved_out(session: Session, lap: Lap, ring: [Size], last: Size) -> Bool {
   }
 
   if out == tab or out > session.settled(tab) { return false }
-  place = session.host_at(out)
-  session.expected_place(tab) != place and not wraps_round(session, tab, place)
+  host = session.host_at(out)
+  expected_host(session, tab) != host and not wraps_round(session, tab, host)
 }
 
 fn failed_exits(session: Session, lap: Lap, ring: [Size], first: Size, last: Size) -> List<Size> {
@@ -218,7 +219,7 @@ fn tries_to_leave(session: Session, at: Size, ring: [Size], going_round: [Key]) 
   if key is :move(:escape) | :next_pane { return not is_leaving_field(session, at) }
   if key == :move(:top) { return false }
   landed = session.host_at(session.settled(at))
-  if going_round.has(key) or session.arrows_among_items(at, landed) { return false }
+  if going_round.has(key) or arrows_among_items(session, at, landed) { return false }
 
   // A form that refuses a mistake puts the focus on the field to be mended.
   (site, from) = (session.atlas.site, session.host_at(at - 1))
@@ -227,7 +228,7 @@ fn tries_to_leave(session: Session, at: Size, ring: [Size], going_round: [Key]) 
   // A field takes the arrows and the letters for itself, as when they pick one of its options.
   is_typed = key.direction() is not none and not key.is_tab() and site[from].is_field
   if is_typed and session.host_at(at) == from { return false }
-  goal = session.expected_place(at) else return false
+  goal = expected_host(session, at) else return false
 
   // A key that went on past its goal, such as a disabled button, wasn't held back.
   not ring.has(goal) and match key.direction() {
@@ -265,7 +266,7 @@ fn last_held(session: Session, lap: Lap, ring: [Size], first: Size, last: Size) 
   for at in reverse first..=last {
     if session.steps[at].key == :click { return at }
     landed = session.host_at(session.settled(at))
-    if is_tab_at(session, at) and session.expected_place(at) != landed { return at }
+    if is_tab_at(session, at) and expected_host(session, at) != landed { return at }
   }
 
   first

@@ -4,12 +4,12 @@ import ./fixtures { audit_of, session_of, shop, walk, walk_on, walk_town }
 
 test "a key that throws the listener to the top is a return, until they get back" {
   found = find_returns(walk(":pears Enter:menu Tab:home H:title Tab:pears Tab:pay"))
-  expect found == [Return { step: 1, lost_place: 8, recovered: 4 }]
+  expect found == [Return { step: 1, lost_host: 8, recovered: 4 }]
 }
 
 test "the page can do it with no key, and the listener may never get back" {
   expect find_returns(walk(":pears :home Tab:news"))
-    == [Return { step: 1, lost_place: 8, recovered: none }]
+    == [Return { step: 1, lost_host: 8, recovered: none }]
 }
 
 test "Tab from the middle of the page to the top is sudden" {
@@ -18,7 +18,7 @@ test "Tab from the middle of the page to the top is sudden" {
 
 test "a dialog that drops the focus loses the place that opened it" {
   found = find_returns(walk(":pay Enter:yes Esc:menu D:main Tab:pears Tab:pay"))
-  expect found == [Return { step: 2, lost_place: 9, recovered: 5 }]
+  expect found == [Return { step: 2, lost_host: 9, recovered: 5 }]
 }
 
 test "going to the top on purpose isn't sudden" {
@@ -59,7 +59,7 @@ test "going back a link with Shift+K isn't being thrown to the top" {
 
 test "each page has a top of its own" {
   expect find_returns(walk_town(":Form/logo Tab:cnp Tab:send :logo Tab:cnp Tab:send"))
-    == [Return { step: 3, lost_place: 15, recovered: 5 }]
+    == [Return { step: 3, lost_host: 15, recovered: 5 }]
   expect find_returns(walk_town(":Taxes/news Enter:logo")).size == 1
   expect find_returns(walk_town(each(":Taxes/tax Enter:logo", ":Taxes/legal Tab:logo"))).is_empty()
 }
@@ -73,7 +73,7 @@ test "a page with no controls has only its own first element for a top" {
 test "a listener who leaves the page first hasn't recovered, even if they come back" {
   line = ":Taxes/logo Tab:news Tab:tax :logo Click:Form/send Click:Taxes/legal"
   expect find_returns(walk_town(line))
-    == [Return { step: 3, lost_place: 7, recovered: none, has_left_page: true }]
+    == [Return { step: 3, lost_host: 7, recovered: none, has_left_page: true }]
 }
 
 test "arriving on another page is never a sudden return, by any key or none" {

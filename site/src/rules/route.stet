@@ -46,41 +46,34 @@ pub fn shortest(atlas: Atlas, from: Size, to: Size, hop_ms: Timing) -> List<Hop>
   claim if atlas.site[from].layer() == atlas.site[to].layer() { result is not none }
 
   start = Spot { place: from, is_inside: atlas.site[from].is_field }
-  visits = explore(atlas, start.slot(), hop_ms)
+  bests = explore(atlas, start.slot(), hop_ms)
   if start.is_inside {
-    proof one_key_reaches(atlas, hop_ms, visits, Hop {
+    proof one_key_reaches(atlas, hop_ms, bests, Hop {
       from: start,
       move: :escape,
       to: Spot { place: from },
     })
   }
 
-  proof arrows_reach(atlas, hop_ms, visits, from, to)
+  proof arrows_reach(atlas, hop_ms, bests, from, to)
   prove every other: List<Hop> {
     if is_route(atlas.site, from, other, to) {
-      is_as_good(visits, (other.last()?.to else start).slot(), other.size, other.sum(hop_ms))
+      is_as_good(bests, (other.last()?.to else start).slot(), other.size, other.sum(hop_ms))
     }
   } by {
-    none_is_shorter(
-      atlas,
-      hop_ms,
-      visits,
-      start.slot(),
-      other,
-      (other.last()?.to else start).slot(),
-    )
+    none_is_shorter(atlas, hop_ms, bests, start.slot(), other, (other.last()?.to else start).slot())
   }
 
-  trace_back(atlas, hop_ms, visits, start.slot(), try better_end(visits, to))
+  trace_back(atlas, hop_ms, bests, start.slot(), try better_end(bests, to))
 }
 
 // The best way found to a slot. Only the start has no last hop.
-data Visit { keys: Size, speech_ms: Int, last_hop: Hop? }
+data Best { keys: Size, speech_ms: Int, last_hop: Hop? }
 
 // Of a place's two slots, the one that was reached with fewer keys, or else with less speech.
-fn better_end(visits: [Visit?], place: Size) -> Size? {
+fn better_end(bests: [Best?], place: Size) -> Size? {
   (outside, inside) = (Spot { place }.slot(), Spot { place, is_inside: true }.slot())
-  match (visits[outside], visits[inside]) {
+  match (bests[outside], bests[inside]) {
     (none, none) => none
     (some(_), none) => outside
     (some(on), some(within)) if (on.keys, on.speech_ms) < (within.keys, within.speech_ms) => outside
@@ -88,101 +81,101 @@ fn better_end(visits: [Visit?], place: Size) -> Size? {
   }
 }
 
-spec fn is_within(visits: [Visit?], slot: Int, keys: Int) -> Bool {
-  0 <= slot < visits.size and visits[slot] is some(visit) and visit.keys <= keys
+spec fn is_within(bests: [Best?], slot: Int, keys: Int) -> Bool {
+  0 <= slot < bests.size and bests[slot] is some(best) and best.keys <= keys
 }
 
 // The slot was reached with fewer keys, or with as many and no more speech.
-spec fn is_as_good(visits: [Visit?], slot: Int, keys: Int, speech_ms: Int) -> Bool {
-  0 <= slot < visits.size
-    and visits[slot] is some(visit)
-    and (visit.keys < keys or (visit.keys == keys and visit.speech_ms <= speech_ms))
+spec fn is_as_good(bests: [Best?], slot: Int, keys: Int, speech_ms: Int) -> Bool {
+  0 <= slot < bests.size
+    and bests[slot] is some(best)
+    and (best.keys < keys or (best.keys == keys and best.speech_ms <= speech_ms))
 }
 
-spec fn speech_at(visits: [Visit?], slot: Int) -> Int {
-  if 0 <= slot < visits.size and visits[slot] is some(visit) { visit.speech_ms } else { 0 }
+spec fn speech_at(bests: [Best?], slot: Int) -> Int {
+  if 0 <= slot < bests.size and bests[slot] is some(best) { best.speech_ms } else { 0 }
 }
 
-spec fn is_at(visits: [Visit?], slot: Int, keys: Int) -> Bool {
-  0 <= slot < visits.size and visits[slot] is some(visit) and visit.keys == keys
+spec fn is_at(bests: [Best?], slot: Int, keys: Int) -> Bool {
+  0 <= slot < bests.size and bests[slot] is some(best) and best.keys == keys
 }
 
-// Each visit is the start, or is an allowed hop away from a visit that took one key fewer.
-spec fn lead_back(atlas: Atlas, hop_ms: Timing, visits: [Visit?], start: Int) -> Bool {
-  visits.size == atlas.exits.size and is_at(visits, start, 0) and every slot in 0..visits.size {
-    if visits[slot] is some(visit) {
-      if visit.last_hop is some(hop) {
+// Each slot that was reached is the start, or is an allowed hop from one that took a key fewer.
+spec fn lead_back(atlas: Atlas, hop_ms: Timing, bests: [Best?], start: Int) -> Bool {
+  bests.size == atlas.exits.size and is_at(bests, start, 0) and every slot in 0..bests.size {
+    if bests[slot] is some(best) {
+      if best.last_hop is some(hop) {
         hop.to.slot() == slot
           and can_press(atlas.site, hop)
-          and is_at(visits, hop.from.slot(), visit.keys - 1)
-          and visit.speech_ms == speech_at(visits, hop.from.slot()) + hop_ms(hop)
+          and is_at(bests, hop.from.slot(), best.keys - 1)
+          and best.speech_ms == speech_at(bests, hop.from.slot()) + hop_ms(hop)
       } else {
-        slot == start and visit.keys == 0 and visit.speech_ms == 0
+        slot == start and best.keys == 0 and best.speech_ms == 0
       }
     }
   }
 }
 
 // No exit from this slot is a short cut.
-spec fn is_settled(atlas: Atlas, hop_ms: Timing, visits: [Visit?], slot: Int) -> Bool {
-  if 0 <= slot < min(visits.size, atlas.exits.size) and visits[slot] is some(visit) {
+spec fn is_settled(atlas: Atlas, hop_ms: Timing, bests: [Best?], slot: Int) -> Bool {
+  if 0 <= slot < min(bests.size, atlas.exits.size) and bests[slot] is some(best) {
     every hop in atlas.exits[slot] {
-      is_as_good(visits, hop.to.slot(), visit.keys + 1, visit.speech_ms + hop_ms(hop))
+      is_as_good(bests, hop.to.slot(), best.keys + 1, best.speech_ms + hop_ms(hop))
     }
   } else {
     true
   }
 }
 
-fn explore(atlas: Atlas, start: Size, hop_ms: Timing) -> List<Visit?> {
+fn explore(atlas: Atlas, start: Size, hop_ms: Timing) -> List<Best?> {
   require start < atlas.exits.size
   claim lead_back(atlas, hop_ms, result, start)
   claim every slot in 0..result.size { is_settled(atlas, hop_ms, result, slot) }
 
-  var visits: List<Visit?> = List.filled(atlas.exits.size, none)
-  visits[start] = Visit { keys: 0, speech_ms: 0, last_hop: none }
+  var bests: List<Best?> = List.filled(atlas.exits.size, none)
+  bests[start] = Best { keys: 0, speech_ms: 0, last_hop: none }
   var frontier: List<Size> = [start], keys: Size = 0
   while not frontier.is_empty() {
     // The search spreads one key at a time, and everything behind its frontier is settled.
-    invariant lead_back(atlas, hop_ms, visits, start)
-      and is_frontier(visits, frontier, keys)
-      and every slot in 0..visits.size {
-        if is_within(visits, slot, keys - 1) { is_settled(atlas, hop_ms, visits, slot) }
+    invariant lead_back(atlas, hop_ms, bests, start)
+      and is_frontier(bests, frontier, keys)
+      and every slot in 0..bests.size {
+        if is_within(bests, slot, keys - 1) { is_settled(atlas, hop_ms, bests, slot) }
       }
 
     var reached = List<Size>()
     for at, slot in frontier {
-      invariant every other in 0..visits.size {
-        if is_within(visits, other, keys) {
-          is_settled(atlas, hop_ms, visits, other)
+      invariant every other in 0..bests.size {
+        if is_within(bests, other, keys) {
+          is_settled(atlas, hop_ms, bests, other)
             or any later in at..frontier.size { frontier[later] == other }
         }
       }
 
-      try_exits(atlas, start, slot, keys, hop_ms, edit visits, edit reached)
+      try_exits(atlas, start, slot, keys, hop_ms, edit bests, edit reached)
     }
 
     frontier = reached
     keys += 1
   }
 
-  visits
+  bests
 }
 
-// The slots are those that took this many keys, and no visit took more.
-spec fn is_frontier(visits: [Visit?], slots: [Size], keys: Int) -> Bool {
-  (every slot in slots { is_at(visits, slot, keys) }) and every slot: Size {
-    if slot < visits.size and visits[slot] is some(visit) { visit.keys < keys or slots.has(slot) }
+// The slots are those that took this many keys, and none took more.
+spec fn is_frontier(bests: [Best?], slots: [Size], keys: Int) -> Bool {
+  (every slot in slots { is_at(bests, slot, keys) }) and every slot: Size {
+    if slot < bests.size and bests[slot] is some(best) { best.keys < keys or slots.has(slot) }
   }
 }
 
 // A slot's count of keys never changes once it's known, and each new one is `keys`.
-spec fn only_adds(before: [Visit?], after: [Visit?], keys: Int) -> Bool {
+spec fn only_adds(before: [Best?], after: [Best?], keys: Int) -> Bool {
   before.size == after.size and every slot in 0..before.size {
-    if before[slot] is some(visit) {
-      is_at(after, slot, visit.keys)
-        and speech_at(after, slot) <= visit.speech_ms
-        and (visit.keys == keys or after[slot] == visit)
+    if before[slot] is some(best) {
+      is_at(after, slot, best.keys)
+        and speech_at(after, slot) <= best.speech_ms
+        and (best.keys == keys or after[slot] == best)
     } else {
       after[slot] is none or is_at(after, slot, keys)
     }
@@ -195,48 +188,48 @@ fn try_exits(
   slot: Size,
   keys: Size,
   hop_ms: Timing,
-  edit visits: List<Visit?>,
+  edit bests: List<Best?>,
   edit reached: List<Size>,
 ) {
-  proved require lead_back(atlas, hop_ms, visits, start) and is_frontier(visits, reached, keys + 1)
-  proved require is_at(visits, slot, keys)
-  claim lead_back(atlas, hop_ms, visits, start) and is_frontier(visits, reached, keys + 1)
-  claim only_adds(old visits, visits, keys + 1) and is_settled(atlas, hop_ms, visits, slot)
+  proved require lead_back(atlas, hop_ms, bests, start) and is_frontier(bests, reached, keys + 1)
+  proved require is_at(bests, slot, keys)
+  claim lead_back(atlas, hop_ms, bests, start) and is_frontier(bests, reached, keys + 1)
+  claim only_adds(old bests, bests, keys + 1) and is_settled(atlas, hop_ms, bests, slot)
 
-  so_far = visits[slot]?.speech_ms else panic("the frontier has been visited")
+  so_far = bests[slot]?.speech_ms else panic("the frontier has been reached")
   for at, hop in atlas.exits[slot] {
-    invariant only_adds(old visits, visits, keys + 1)
+    invariant only_adds(old bests, bests, keys + 1)
     invariant every done in 0..at {
       tried = atlas.exits[slot][done]
-      is_as_good(visits, tried.to.slot(), keys + 1, so_far + hop_ms(tried))
+      is_as_good(bests, tried.to.slot(), keys + 1, so_far + hop_ms(tried))
     }
 
     to = hop.to.slot()
-    if visits[to] is some(nearer) and nearer.keys <= keys { continue }  // It needn't be timed.
-    offer = Visit { keys: keys + 1, speech_ms: so_far + hop_ms(hop), last_hop: hop }
-    if visits[to] is some(known) {
-      if offer.speech_ms < known.speech_ms { visits[to] = offer }
+    if bests[to] is some(nearer) and nearer.keys <= keys { continue }  // It needn't be timed.
+    offer = Best { keys: keys + 1, speech_ms: so_far + hop_ms(hop), last_hop: hop }
+    if bests[to] is some(known) {
+      if offer.speech_ms < known.speech_ms { bests[to] = offer }
     } else {
-      visits[to] = offer
+      bests[to] = offer
       reached.push(to)
     }
   }
 }
 
-fn trace_back(atlas: Atlas, hop_ms: Timing, visits: [Visit?], start: Size, end: Size) -> List<Hop> {
-  proved require lead_back(atlas, hop_ms, visits, start)
-    and end < visits.size
-    and visits[end] is not none
-  claim is_path(atlas.site, start, result, end) and is_at(visits, end, result.size)
-  claim speech_at(visits, end) == result.sum(hop_ms)
+fn trace_back(atlas: Atlas, hop_ms: Timing, bests: [Best?], start: Size, end: Size) -> List<Hop> {
+  proved require lead_back(atlas, hop_ms, bests, start)
+    and end < bests.size
+    and bests[end] is not none
+  claim is_path(atlas.site, start, result, end) and is_at(bests, end, result.size)
+  claim speech_at(bests, end) == result.sum(hop_ms)
 
   var hops = List<Hop>(), slot = end
-  while visits[slot]?.last_hop is some(hop) {
+  while bests[slot]?.last_hop is some(hop) {
     invariant is_path(atlas.site, slot, hops, end)
-    invariant slot < visits.size
-      and visits[slot] is some(visit)
-      and is_at(visits, end, visit.keys + hops.size)
-      and speech_at(visits, end) == visit.speech_ms + hops.sum(hop_ms)
+    invariant slot < bests.size
+      and bests[slot] is some(best)
+      and is_at(bests, end, best.keys + hops.size)
+      and speech_at(bests, end) == best.speech_ms + hops.sum(hop_ms)
 
     hops.insert(0, hop)
     slot = hop.from.slot()
@@ -248,20 +241,20 @@ fn trace_back(atlas: Atlas, hop_ms: Timing, visits: [Visit?], start: Size, end: 
 proof fn none_is_shorter(
   atlas: Atlas,
   hop_ms: Timing,
-  visits: [Visit?],
+  bests: [Best?],
   start: Int,
   hops: [Hop],
   end: Int,
 ) {
-  require visits.size == atlas.exits.size and is_as_good(visits, start, 0, 0)
-  require every slot in 0..visits.size { is_settled(atlas, hop_ms, visits, slot) }
+  require bests.size == atlas.exits.size and is_as_good(bests, start, 0, 0)
+  require every slot in 0..bests.size { is_settled(atlas, hop_ms, bests, slot) }
   claim if is_path(atlas.site, start, hops, end) {
-    is_as_good(visits, end, hops.size, hops.sum(hop_ms))
+    is_as_good(bests, end, hops.size, hops.sum(hop_ms))
   }
 
   if hops.last() is some(last) {
     spec before = hops[..hops.size - 1]
-    none_is_shorter(atlas, hop_ms, visits, start, before, last.from.slot())
+    none_is_shorter(atlas, hop_ms, bests, start, before, last.from.slot())
     prove hops.sum(hop_ms) == before.sum(hop_ms) + hop_ms(last)
     prove if is_path(atlas.site, start, hops, end) {
       is_path(atlas.site, start, before, last.from.slot())
@@ -270,19 +263,19 @@ proof fn none_is_shorter(
   }
 }
 
-proof fn one_key_reaches(atlas: Atlas, hop_ms: Timing, visits: [Visit?], hop: Hop) {
-  require visits.size == atlas.exits.size and can_press(atlas.site, hop)
-  require visits[hop.from.slot()] is not none and is_settled(atlas, hop_ms, visits, hop.from.slot())
-  claim visits[hop.to.slot()] is not none
+proof fn one_key_reaches(atlas: Atlas, hop_ms: Timing, bests: [Best?], hop: Hop) {
+  require bests.size == atlas.exits.size and can_press(atlas.site, hop)
+  require bests[hop.from.slot()] is not none and is_settled(atlas, hop_ms, bests, hop.from.slot())
+  claim bests[hop.to.slot()] is not none
 }
 
 // From outside any field, the arrows alone lead to everything that's in the same layer.
-proof fn arrows_reach(atlas: Atlas, hop_ms: Timing, visits: [Visit?], from: Size, to: Size) {
-  require visits.size == atlas.exits.size and from < atlas.site.size and to < atlas.site.size
-  require visits[Spot { place: from }.slot()] is not none
-  require every slot in 0..visits.size { is_settled(atlas, hop_ms, visits, slot) }
+proof fn arrows_reach(atlas: Atlas, hop_ms: Timing, bests: [Best?], from: Size, to: Size) {
+  require bests.size == atlas.exits.size and from < atlas.site.size and to < atlas.site.size
+  require bests[Spot { place: from }.slot()] is not none
+  require every slot in 0..bests.size { is_settled(atlas, hop_ms, bests, slot) }
   claim if atlas.site[from].layer() == atlas.site[to].layer() {
-    visits[Spot { place: to }.slot()] is not none
+    bests[Spot { place: to }.slot()] is not none
   }
 
   decreases (to - from).abs()
@@ -290,11 +283,11 @@ proof fn arrows_reach(atlas: Atlas, hop_ms: Timing, visits: [Visit?], from: Size
   if from == to or atlas.site[from].layer() != atlas.site[to].layer() { return }
   move = if from < to { Move.next(:element) } else { Move.previous(:element) }
   next = destination(atlas.site, from, move) else return
-  one_key_reaches(atlas, hop_ms, visits, Hop {
+  one_key_reaches(atlas, hop_ms, bests, Hop {
     from: Spot { place: from },
     move,
     to: Spot { place: next },
   })
 
-  arrows_reach(atlas, hop_ms, visits, next, to)
+  arrows_reach(atlas, hop_ms, bests, next, to)
 }

@@ -1,7 +1,6 @@
 // A test session: the site, and the log of what happened on it.
 import ./atlas { Atlas }
 import ./keys { Key }
-import ./moves { Move, allows, destination }
 import ./structure { Element }
 
 // One row of the log. Times are from the start of the recording.
@@ -57,7 +56,7 @@ pub fn Session.of(
 
 pub fn Session.element_at(self, step: Size) -> read Element { @atlas.site[@steps[step].place] }
 
-// Where the listener is for the findings, in which an element inside a field counts as that field.
+// The field that the step's element is inside, or else that element. See hosts.stet.
 pub fn Session.host_at(self, step: Size) -> Size { @atlas.hosts[@steps[step].place] }
 
 pub fn Session.page_at(self, step: Size) -> Str { @element_at(step).page }
@@ -83,84 +82,6 @@ pub fn Session.stays_on_page(self, first: Size, last: Size) -> Bool {
   }
 
   true
-}
-
-// By the next key, this step's key had gone from the very element that it was pressed on to the
-// very one that the page says, whatever field they're in.
-pub spec fn goes_as_said(session: Session, step: Int) -> Bool {
-  steps = session.steps
-  0 < step < steps.size
-    and steps[step].key is some(:move(move))
-    and allows(session.atlas.site, steps[step - 1].place, move, steps[session.settled(step)].place)
-}
-
-pub fn Session.went_as_said(self, step: Size) -> Bool {
-  require 0 < step < @steps.size
-  claim result == goes_as_said(self, step)
-
-  some(:move(move)) = @steps[step].key else return false
-  destination(@atlas.site, @steps[step - 1].place, move) == @steps[@settled(step)].place
-}
-
-// The key sets off from the field that it's pressed in, and not from the element inside it. A
-// backward key does, unless the log shows otherwise, and so does Enter if the element has no
-// target.
-spec fn acts_on_host(session: Session, step: Int, move: Move) -> Bool {
-  (move is :previous(_) and not goes_as_said(session, step))
-    or (move == :enter and session.element_at(step - 1).target is none)
-}
-
-// The site's structure says that this step's key leads to that place, or to an element inside it.
-pub spec fn should_lead(session: Session, step: Int, place: Int) -> Bool {
-  if not (0 < step < session.steps.size) { return false }
-  some(:move(move)) = session.steps[step].key else return false
-  from = if acts_on_host(session, step, move) {
-    session.host_at(step - 1)
-  } else {
-    session.steps[step - 1].place
-  }
-
-  any to, host in session.atlas.hosts {
-    host == place and allows(session.atlas.site, from, move, to)
-  }
-}
-
-pub fn Session.expected_place(self, step: Size) -> Size? {
-  require step < @steps.size
-  claim if result is some(place) { should_lead(self, step, place) }
-  claim every place: Size {
-    if should_lead(self, step, place) { result == place }
-  }
-
-  if step == 0 { return none }
-  some(:move(move)) = @steps[step].key else return none
-  (named, host) = (@steps[step - 1].place, @host_at(step - 1))
-  is_from_host = match move {
-    :previous(_) => host != named and not @went_as_said(step)
-    :enter => @atlas.site[named].target is none
-    else => false
-  }
-
-  @atlas.hosts[try destination(@atlas.site, if is_from_host { host } else { named }, move)]
-}
-
-// This step's key is an arrow, and that place and the one it was pressed on are both items. Such an
-// arrow is the widget's, so the page's order doesn't say where it should lead.
-pub spec fn picks_item(session: Session, step: Int, place: Int) -> Bool {
-  site = session.atlas.site
-  0 < step < session.steps.size
-    and 0 <= place < site.size
-    and session.steps[step].key is some(:move(:next(:element) | :previous(:element)))
-    and site[session.host_at(step - 1)].is_item
-    and site[place].is_item
-}
-
-pub fn Session.arrows_among_items(self, step: Size, place: Size) -> Bool {
-  require step < @steps.size and place < @atlas.site.size
-  claim result == picks_item(self, step, place)
-
-  if step == 0 or not @atlas.site[place].is_item { return false }
-  @atlas.site[@host_at(step - 1)].is_item and @steps[step].key is some(key) and key.is_arrow()
 }
 
 // The last step before the next key. A page may move the focus a moment after a key is pressed, so

@@ -1,5 +1,6 @@
 // A site as a screen reader meets it: a list of elements, in reading order. Everywhere in this
-// program, a "place" is a position in that list.
+// program, a "place" is a position in that list. The place of the field that an element is inside
+// is called its "host" (see hosts.stet).
 
 pub type Level = Int where 1 <= it <= 6
 pub type Kind = heading(Level) | landmark | dialog | plain

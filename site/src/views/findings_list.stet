@@ -101,12 +101,12 @@ fn sentences(finding: Finding) -> List<Say> {
     }
     :focus_loop(found) if found.lap.is_whole_page => [:whole_page]
     :focus_loop(found) => [
-      :circled(study.audit.session.atlas.site[found.revisited].label()),
+      :circled(study.audit.session.atlas.site[found.closing_host].label()),
       verdict(found),
       way_out(found),
     ]
     :sudden_return(found) => [
-      :lost(study.audit.session.atlas.site[found.lost_place].label(), found.step + 1),
+      :lost(study.audit.session.atlas.site[found.lost_host].label(), found.step + 1),
       match found.recovered {
         some(step) => :recovered(step + 1)
         none => if found.has_left_page { :left_page } else { :never_recovered }
