@@ -77,6 +77,9 @@ pub fn Key.direction(self) -> Direction? {
 pub fn Key.is_tab(self) -> Bool { self is :move(:next(:control) | :previous(:control)) }
 pub fn Key.is_arrow(self) -> Bool { self is :move(:next(:element) | :previous(:element)) }
 
+// A field takes the arrows, H, D and the digits for itself.
+pub fn Key.can_be_typing(self) -> Bool { @direction() is not none and not @is_tab() }
+
 test "a move's label reads back as that move" (move: Move) {
   expect Key.named(Key.move(move).label()) == :move(move)
 }

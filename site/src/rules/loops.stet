@@ -1,11 +1,11 @@
-// Focus loops, and the evidence that makes one a trap.
-import ./hosts { arrows_among_items, expected_host }
+// Focus loops, and how each ended. The evidence that makes one a trap comes from attempts.stet.
+import ./attempts { failed_exits }
+import ./hosts { expected_host }
 import ./keys { Key }
-import ./lap_rules { goes_round, is_lap }
-import ./laps { Lap, hosts_rested_on, is_real, next_lap, round_keys }
+import ./lap_rules { is_lap }
+import ./laps { Lap, hosts_rested_on, is_real, next_lap }
 import ./loop_rules {
-  are_failed_exits, comes_in_at, is_attempt, is_failed_exit, is_held, is_in_ring, is_loop,
-  is_moved_out, is_ring, is_stay, is_still_in, leaves_field, may_free_tab, rests_outside,
+  comes_in_at, is_in_ring, is_loop, is_moved_out, is_ring, is_stay, is_still_in, rests_outside,
 }
 import ./returns { wraps_round }
 import ./session { Session, is_one_visit }
@@ -96,15 +96,9 @@ fn loop_around(session: Session, lap: Lap, earliest: Size) -> Loop {
 
   ring = ring_of(session, lap)
   (first, last) = (way_in(session, lap, ring, earliest), way_out(session, lap, ring))
-  exits = failed_exits(session, lap, ring, first, last)
-  Loop {
-    first,
-    last,
-    lap,
-    closing_host,
-    failed_exits: exits,
-    is_moved_out: was_moved_out(session, lap, ring, last),
-  }
+  is_ended_by_site = was_moved_out(session, lap, ring, last)
+  exits = failed_exits(session, lap, ring, first, last, is_ended_by_site)
+  Loop { first, last, lap, closing_host, failed_exits: exits, is_moved_out: is_ended_by_site }
 }
 
 // Reading a dialog's text isn't leaving it, so a lap inside one takes in all of it.
@@ -166,7 +160,7 @@ fn was_moved_out(session: Session, lap: Lap, ring: [Size], last: Size) -> Bool {
   claim result == is_moved_out(session, lap, last)
 
   tab = last + 1
-  if not is_tab_at(session, tab) { return false }
+  if not session.is_tab_at(tab) { return false }
   var out = tab
   for at in tab..=session.settled(tab) {
     invariant is_one_visit(session, last, at - 1)
@@ -180,98 +174,4 @@ fn was_moved_out(session: Session, lap: Lap, ring: [Size], last: Size) -> Bool {
   if out == tab or out > session.settled(tab) { return false }
   host = session.host_at(out)
   expected_host(session, tab) != host and not wraps_round(session, tab, host)
-}
-
-fn failed_exits(session: Session, lap: Lap, ring: [Size], first: Size, last: Size) -> List<Size> {
-  proved require is_ring(session, lap, ring) and not lap.is_whole_page
-  proved require first <= last < session.steps.size
-  claim are_failed_exits(session, lap, first, last, result)
-
-  going_round = round_keys(session, lap)
-  var exits = List<Size>()
-  for at in first + 1..last_held(session, lap, ring, first, last) + 1 {
-    invariant every step: Size {
-      exits.has(step) == (step < at and is_failed_exit(session, lap, first, last, step))
-    }
-
-    // Each of the two tests is one of the definition's.
-    prove stays_in(session, at, ring) == is_held(session, lap, at)
-      and tries_to_leave(session, at, ring, going_round) == is_attempt(session, lap, at)
-    if stays_in(session, at, ring) and tries_to_leave(session, at, ring, going_round) {
-      exits.push(at)
-    }
-  }
-
-  exits
-}
-
-// A key that closes a dialog has worked, even if it lands elsewhere in the ring.
-fn stays_in(session: Session, at: Size, ring: [Size]) -> Bool {
-  (before, after) = (at - 1, session.settled(at))
-  ring.has(session.host_at(before))
-    and ring.has(session.host_at(after))
-    and session.element_at(before).dialog == session.element_at(after).dialog
-}
-
-// The key that goes round is what makes the loop, so it isn't also an attempt to leave.
-fn tries_to_leave(session: Session, at: Size, ring: [Size], going_round: [Key]) -> Bool {
-  key = session.steps[at].key else return false
-  if key is :move(:escape) | :next_pane { return not is_leaving_field(session, at) }
-  if key == :move(:top) { return false }
-  landed = session.host_at(session.settled(at))
-  if going_round.has(key) or arrows_among_items(session, at, landed) { return false }
-
-  // A form that refuses a mistake puts the focus on the field to be mended.
-  (site, from) = (session.atlas.site, session.host_at(at - 1))
-  if key == :move(:enter) and landed != from and site[landed].is_field { return false }
-
-  // A field takes the arrows and the letters for itself, as when they pick one of its options.
-  is_typed = key.direction() is not none and not key.is_tab() and site[from].is_field
-  if is_typed and session.host_at(at) == from { return false }
-  goal = expected_host(session, at) else return false
-
-  // A key that went on past its goal, such as a disabled button, wasn't held back.
-  not ring.has(goal) and match key.direction() {
-    some(:forward) => landed < goal
-    some(:backward) => landed > goal
-    none => true
-  }
-}
-
-// NVDA takes the first Escape on a field for itself, so the page only hears the ones after it.
-fn is_leaving_field(session: Session, at: Size) -> Bool {
-  require 0 < at < session.steps.size
-  claim result == leaves_field(session, at)
-
-  (steps, escape) = (session.steps, Key.move(:escape))
-  if steps[at].key != escape or not session.atlas.site[session.host_at(at - 1)].is_field {
-    return false
-  }
-
-  before = steps[..at].find_last_where(step => step.key is not none) else return true
-  pressed_on = max(before - 1, 0)
-  steps[before].key != escape
-    or session.host_at(pressed_on) != session.host_at(at - 1)
-    or not session.stays_on_page(pressed_on, at - 1)
-}
-
-// Some widgets let go at Escape without moving the focus. So if Tab gets out in the end, the log
-// only shows the listener as held up to the last time that Tab went astray, or they clicked.
-fn last_held(session: Session, lap: Lap, ring: [Size], first: Size, last: Size) -> Size {
-  proved require is_ring(session, lap, ring) and first <= last < session.steps.size
-  claim first <= result <= last
-  claim every at in first + 1..=last { (at > result) == may_free_tab(session, lap, at, last) }
-
-  if not is_tab_at(session, last + 1) or was_moved_out(session, lap, ring, last) { return last }
-  for at in reverse first..=last {
-    if session.steps[at].key == :click { return at }
-    landed = session.host_at(session.settled(at))
-    if is_tab_at(session, at) and expected_host(session, at) != landed { return at }
-  }
-
-  first
-}
-
-fn is_tab_at(session: Session, at: Size) -> Bool {
-  session.steps.get(at)?.key is some(key) and key.is_tab()
 }

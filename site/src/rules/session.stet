@@ -84,6 +84,11 @@ pub fn Session.stays_on_page(self, first: Size, last: Size) -> Bool {
   true
 }
 
+// This is false past the log's end.
+pub fn Session.is_tab_at(self, step: Size) -> Bool {
+  @steps.get(step)?.key is some(key) and key.is_tab()
+}
+
 // The last step before the next key. A page may move the focus a moment after a key is pressed, so
 // that's the step which shows what came of it.
 pub fn Session.settled(self, step: Size) -> Size {

@@ -63,12 +63,15 @@ fn read_step(row: Row, site: [Element], places: Places, place_before: Size?) -> 
 
 // In a field, H, D, the digits and the arrows are typing, unless the log shows that they jumped.
 // Otherwise someone who typed a year would seem to be failing to leave.
+//
+// This goes by the very element that the key was pressed on, so on a field's option it stays a
+// move. `is_working_field` in rules/attempts.stet keeps that from being an attempt.
 fn read_key(name: Str, from: Element, to: Element) -> Key? {
   if name.is_empty() { return none }
   key = Key.named(name)
   :move(:next(stop) | :previous(stop)) = key else return key
   has_jumped = from.id != to.id and stop.finds(to, from)
-  if from.is_field and not key.is_tab() and not has_jumped { :other(name) } else { key }
+  if from.is_field and key.can_be_typing() and not has_jumped { :other(name) } else { key }
 }
 
 // An empty cell means that the listener stayed on their page, or on their element.
