@@ -2,7 +2,6 @@
 import ./announcements { Announcements, announcements_of, are_announcements, speaks_for, step_for }
 import ./atlas { Hop, Spot }
 import ./findings { Finding, Stretch, count_once, find_all, is_shown, miss_nothing }
-import ./keys { Key }
 import ./listening
 import ./repeats
 import ./route { is_route }
@@ -239,42 +238,4 @@ pub fn Audit.hop_speech(self, hop: Hop, role_text: fn(Element) -> Text) -> Text 
   if step_for(@announcements, hop) is some(step) { return @session.steps[step].speech }
   element = @session.atlas.site[hop.to.place]
   "{element.label()}, {role_text(element)}"
-}
-
-// The longest stretch in which the listener did nothing but travel. There the comparison with the
-// shortest route is fairest, since none of the keys were doing the task itself.
-pub fn Audit.longest_walk(self) -> Stretch {
-  var longest = Stretch { from: 0, to: 0 }, from: Size = 0
-  for to in 1..@session.steps.size {
-    if @session.steps[to].key?.direction() is none { from = to }
-    if to - from > longest.to - longest.from { longest = Stretch { from, to } }
-  }
-
-  longest
-}
-
-// The pages that a stretch's steps are on, in order. Only a repeated block can have several.
-pub fn Audit.pages_in(self, stretch: Stretch) -> List<Text> {
-  var pages = List<Text>()
-  for at in stretch.from + 1..=stretch.to {
-    if not pages.has(@session.page_at(at)) { pages.push(@session.page_at(at)) }
-  }
-
-  pages
-}
-
-// One key, pressed some times in a row. No key means that the page acted by itself.
-pub data Run { key: Key?, count: Int }
-
-pub fn Audit.runs(self, stretch: Stretch) -> List<Run> {
-  var runs = List<Run>()
-  for step in @session.steps[stretch.from + 1..stretch.to + 1] {
-    if runs.last() is some(run) and run.key == step.key {
-      runs[runs.size - 1].count += 1
-    } else {
-      runs.push(Run { key: step.key, count: 1 })
-    }
-  }
-
-  runs
 }

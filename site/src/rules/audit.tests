@@ -3,6 +3,7 @@ import ../sheets/site_sheet { read_site }
 import ./fixtures {
   address_sheet, audit_of, full_log, session_of, shop, town_sheet, walk, walk_form,
 }
+import ./keys { Key }
 import ./session { Step }
 
 test "a stretch leaves out the step that it starts from, and a click isn't a key" {
@@ -154,16 +155,6 @@ test "a trap is listed first, even if other findings took longer to hear" {
   expect listed.map(finding => finding.mark())
     == [Mark.trap, :sudden_return, :repeat, :sudden_return]
   expect listed.map(finding => audit.cost(finding.stretch()).heard_ms) == [1500, 2000, 2000, 1500]
-}
-
-test "the longest walk stops at anything that isn't travel" {
-  audit = Audit(walk(":home Tab:news Space:news Tab:about H:title Down:intro Enter:intro"))
-  expect audit.longest_walk() == Stretch { from: 2, to: 5 }
-}
-
-test "presses of one key are counted together" {
-  audit = Audit(walk(":home Tab:news Tab:about H:title Tab:pears"))
-  expect audit.runs(Stretch { from: 0, to: 4 }).map(run => run.count) == [2, 1, 1]
 }
 
 type KeyNumber = Int where 0 <= it < 8

@@ -1,8 +1,9 @@
 // The two cursors, A and B, and the two ways from one to the other.
 import ../rules/findings { Stretch }
+import ../rules/session { Session }
 import ./study
 
-pub var stretch = study.audit.longest_walk()
+pub var stretch = longest_walk(study.audit.session)
 
 pub live taken = study.audit.cost(@stretch)
 pub live shortest = study.audit.short_cut(@stretch)
@@ -16,4 +17,16 @@ pub fn put(one: Size, other: Size) {
 pub fn put_a(step: Size) { put(step, max(step, @stretch.to)) }
 pub fn put_b(step: Size) { put(min(step, @stretch.from), step) }
 
-pub fn start_over() { @stretch = study.audit.longest_walk() }
+pub fn start_over() { @stretch = longest_walk(study.audit.session) }
+
+// The longest stretch in which the listener did nothing but travel. There the comparison with the
+// shortest route is fairest, since none of the keys were doing the task itself.
+fn longest_walk(session: Session) -> Stretch {
+  var longest = Stretch { from: 0, to: 0 }, from: Size = 0
+  for to in 1..session.steps.size {
+    if session.steps[to].key?.direction() is none { from = to }
+    if to - from > longest.to - longest.from { longest = Stretch { from, to } }
+  }
+
+  longest
+}

@@ -2,6 +2,9 @@
 import icons { Icon }
 import messages
 import widgets/range_slider { Range }
+import ../rules/findings { Stretch }
+import ../rules/keys { Key }
+import ../rules/session { Session }
 import ../state/cursors
 import ../state/player { Way }
 import ../state/study
@@ -87,7 +90,7 @@ view Taken() {
       time={time_text(cursors.taken.heard_ms)}
     />
     <ol class="runs">
-      for at, run in study.audit.runs(cursors.stretch) key at {
+      for at, run in runs(study.audit.session, cursors.stretch) key at {
         <li>
           if run.key is some(key) { <kbd>{key.label()}</kbd> } else { <i>{say(:page_acted)}</i> }
           if run.count > 1 { " ×{run.count}" }
@@ -102,6 +105,22 @@ view Taken() {
       <p class="note">{say(:fewer_keys)}</p>
     }
   </div>
+}
+
+// One key, pressed some times in a row. No key means that the page acted by itself.
+data Run { key: Key?, count: Int }
+
+fn runs(session: Session, stretch: Stretch) -> List<Run> {
+  var found = List<Run>()
+  for step in session.steps[stretch.from + 1..stretch.to + 1] {
+    if found.last() is some(run) and run.key == step.key {
+      found[found.size - 1].count += 1
+    } else {
+      found.push(Run { key: step.key, count: 1 })
+    }
+  }
+
+  found
 }
 
 view Shortest() {

@@ -1,5 +1,5 @@
 import test_tabs { BrowserTab, css, open_tab }
-import ../rules/fixtures { address_sheet, form_sheet, full_log, short_log }
+import ../rules/fixtures { address_sheet, form_sheet, full_log, short_log, walk }
 import ./helpers { open_town, restore }
 
 with test_tabs
@@ -18,6 +18,11 @@ test "the cursors begin round the longest walk" {
   expect costs(tab) == ["26 keys · 39.1 s", "4 keys · about 7.3 s"]
   expect tab.texts(css(".runs li")) == ["Tab ×22", "H ×2", "Tab ×2"]
   expect tab.texts(css(".shortest kbd")) == ["2", "D", "Shift+Tab", "Shift+Tab"]
+}
+
+test "presses of one key are counted together" {
+  session = walk(":home Tab:news Tab:about H:title Tab:pears")
+  expect runs(session, Stretch { from: 0, to: 4 }).map(run => run.count) == [2, 1, 1]
 }
 
 test "roles are in plain words of the reader's language" {

@@ -2,8 +2,9 @@
 import icons { Icon }
 import locale
 import messages
-import ../rules/findings { Finding, Mark }
+import ../rules/findings { Finding, Mark, Stretch }
 import ../rules/loops { Loop }
+import ../rules/session { Session }
 import ../state/cursors
 import ../state/study
 import ../state/timeline
@@ -64,12 +65,22 @@ view Entry(finding: Finding) {
     <span class="name">
       <MarkName mark={finding.mark()}/>
       if study.has_pages {
-        for page in study.audit.pages_in(finding.stretch()) { " "<PageName page={page}/> }
+        for page in pages_in(study.audit.session, finding.stretch()) { " "<PageName page={page}/> }
       }
     </span>
     <span class="cost">"{keys_text(@cost.keys)} · {time_text(@cost.heard_ms)}"</span>
     <span class="evidence">{sentences(finding).map(sentence => say(sentence)).join(" ")}</span>
   </button>
+}
+
+// The pages that a stretch's steps are on, in order. Only a repeated block can have several.
+fn pages_in(session: Session, stretch: Stretch) -> List<Text> {
+  var pages = List<Text>()
+  for at in stretch.from + 1..=stretch.to {
+    if not pages.has(session.page_at(at)) { pages.push(session.page_at(at)) }
+  }
+
+  pages
 }
 
 fn show(finding: Finding) {
