@@ -1,4 +1,5 @@
 // A route as a script to perform.
+import ../rules/announcements { hop_ms, hop_speech }
 import ../rules/audit { Audit, Route }
 import ../rules/findings { Stretch }
 import ../rules/keys { Key }
@@ -37,11 +38,11 @@ pub fn of_route(
 ) -> List<Cue> {
   var cues = List<Cue>(), start = start_ms
   for hop in route.hops {
-    length_ms = audit.hop_ms(hop)
+    length_ms = hop_ms(audit, hop)
     span = Span { start, end: start + length_ms }
     cues.push(Cue {
       key: :move(hop.move),
-      speech: audit.hop_speech(hop, role_text),
+      speech: hop_speech(audit, hop, role_text),
       place: hop.to.place,
       span,
       length_ms,

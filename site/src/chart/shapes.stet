@@ -1,5 +1,6 @@
 // The timeline's drawings, as SVG paths in a box of 100 by 100. One path holds any number of steps,
 // which keeps a long session light.
+import ../rules/announcements { hop_ms }
 import ../rules/audit { Audit, Route }
 import ../rules/structure { Element, Page }
 import ./layout { Layout, Span }
@@ -46,7 +47,7 @@ pub fn short_cut(audit: Audit, viewport: Viewport, route: Route, start_ms: Int) 
   var path = "M{x_at(viewport, start_ms)} {depth(audit, first.from.place).to_fixed(2)}"
   var ms = start_ms
   for hop in route.hops {
-    ms += audit.hop_ms(hop)
+    ms += hop_ms(audit, hop)
     path.add("V{depth(audit, hop.to.place).to_fixed(2)}H{x_at(viewport, ms)}")
   }
 

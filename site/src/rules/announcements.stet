@@ -1,13 +1,71 @@
-// What each key of a route would say, going by what it said in the log.
+// What each key of a route would say, going by what it said in the log or else by a guess.
 import ./atlas { Hop }
+import ./audit { Audit }
+import ./listening { estimated_ms }
 import ./moves { Move, allows, destination }
 import ./session { Session }
+import ./structure { Element }
 
 // A key that brings the listener to a place. No move stands for any key that travels.
 pub data Arrival { move: Move?, place: Size }
 
 // The step that first announced each arrival.
-pub type Announcements = Map<Arrival, Size>
+pub type Firsts = Map<Arrival, Size>
+
+pub type Announcements {
+  pub readonly firsts: Firsts,
+  guesses_ms: List<Size>,  // For each element, in case the log doesn't announce it.
+}
+
+pub fn Announcements.new(session: Session) -> Announcements {
+  claim are_announcements(session, result.firsts, session.steps.size)
+
+  // The role counts as one word, in any language.
+  guesses_ms = session.atlas.site.map(element => estimated_ms(guess(element, element.role)))
+  Announcements { firsts: first_announcements(session), guesses_ms }
+}
+
+fn guess(element: Element, role: Str) -> Text { "{element.label()}, {role}" }
+
+pub fn hop_ms(audit: Audit, hop: Hop) -> Int {
+  claim if hop.leaves_field() {
+    result == 0
+  } else {
+    every at, step in audit.session.steps {
+      if speaks_for(audit.session, at, hop) { result == step.length_ms }
+    }
+  }
+
+  match wording_of(audit.announcements.firsts, hop) {
+    :silent => 0
+    :logged(step) => audit.session.steps[step].length_ms
+    :guessed => audit.announcements.guesses_ms[hop.to.place]
+  }
+}
+
+pub fn hop_speech(audit: Audit, hop: Hop, role_text: fn(Element) -> Text) -> Text {
+  claim every at, step in audit.session.steps {
+    if speaks_for(audit.session, at, hop) and not hop.leaves_field() { result == step.speech }
+  }
+
+  element = audit.session.atlas.site[hop.to.place]
+  match wording_of(audit.announcements.firsts, hop) {
+    :silent => ""
+    :logged(step) => audit.session.steps[step].speech
+    :guessed => guess(element, role_text(element))
+  }
+}
+
+// Where a key's words and their time come from.
+type Wording = silent | logged(step: Size) | guessed
+
+fn wording_of(firsts: Firsts, hop: Hop) -> Wording {
+  if hop.leaves_field() { return :silent }
+  place = hop.to.place
+  if firsts.get(Arrival { move: hop.move, place }) is some(step) { return :logged(step) }
+  if firsts.get(Arrival { move: none, place }) is some(step) { return :logged(step) }
+  :guessed
+}
 
 // This step's key moved the listener to that place, if they're there before their next key. It's
 // the place in its own row, the one where the page says that it leads, or the first that they
@@ -55,7 +113,7 @@ pub spec fn speaks_for(session: Session, at: Int, hop: Hop) -> Bool {
 }
 
 // The map has just the arrivals that were announced before `end`, each with its first step.
-pub spec fn are_announcements(session: Session, firsts: Announcements, end: Int) -> Bool {
+pub spec fn are_announcements(session: Session, firsts: Firsts, end: Int) -> Bool {
   (every arrival, first in firsts { first < end and is_announced(session, first, arrival) })
     and every at in 0..end {
       every arrival: Arrival {
@@ -64,10 +122,10 @@ pub spec fn are_announcements(session: Session, firsts: Announcements, end: Int)
     }
 }
 
-pub fn announcements_of(session: Session) -> Announcements {
+fn first_announcements(session: Session) -> Firsts {
   claim are_announcements(session, result, session.steps.size)
 
-  var firsts: Announcements = Map(), pressed: Size = 0
+  var firsts: Firsts = Map(), pressed: Size = 0
   for at, step in session.steps {
     invariant are_announcements(session, firsts, at)
     invariant pressed <= at and every since in pressed + 1..at { session.steps[since].key is none }
@@ -101,10 +159,4 @@ fn has_moved_to(session: Session, pressed: Size, place: Size) -> Bool {
   if place == step.place or destination(session.atlas.site, from, move) == place { return true }
   rows = session.steps[pressed..session.settled(pressed) + 1]
   move == :enter and rows.first_where(row => row.place != from)?.place == place
-}
-
-pub fn step_for(firsts: Announcements, hop: Hop) -> Size? {
-  place = hop.to.place
-  if firsts.get(Arrival { move: hop.move, place }) is some(step) { return step }
-  firsts.get(Arrival { move: none, place })
 }

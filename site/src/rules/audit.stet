@@ -1,5 +1,5 @@
 // A session with all that's been worked out from it, and the sums that the page shows.
-import ./announcements { Announcements, announcements_of, are_announcements, speaks_for, step_for }
+import ./announcements { Announcements, are_announcements, hop_ms }
 import ./atlas { Hop, Spot }
 import ./findings { Finding, Stretch, count_once, find_all, is_shown, miss_nothing }
 import ./listening
@@ -14,8 +14,7 @@ pub type Audit {
   pub readonly repeated_ms: List<Size>,  // For each step.
   pub readonly findings: List<Finding>,
   pub readonly pages: List<Page>,
-  announcements: Announcements,
-  estimates_ms: List<Size>,  // For each element, in case the log doesn't announce it.
+  pub readonly announcements: Announcements,
 }
   claim @heard_ms.size == @session.steps.size
   claim every at in 0..@heard_ms.size { @heard_ms[at] == listening.heard_ms(@session, at) }
@@ -25,7 +24,7 @@ pub type Audit {
   }
   claim every finding in @findings { is_shown(@session, @heard_ms, finding) }
   claim miss_nothing(@session, @heard_ms, @findings) and count_once(@findings)
-  claim are_announcements(@session, @announcements, @session.steps.size)
+  claim are_announcements(@session, @announcements.firsts, @session.steps.size)
 
 pub fn Audit.new(take session: Session) -> Audit {
   claim result.session == session
@@ -33,13 +32,9 @@ pub fn Audit.new(take session: Session) -> Audit {
   heard_ms = List.filled_by(session.steps.size, at => listening.heard_ms(session, at))
   repeated_ms = repeats.repeated_ms(session.steps, heard_ms)
   findings = find_all(session, heard_ms)
-  announcements = announcements_of(session)
+  announcements = Announcements(session)
   pages = pages_of(session.atlas.site)
-
-  // The role counts as one word, in any language.
-  estimates_ms =
-    session.atlas.site.map(element => listening.estimated_ms("{element.label()}, {element.role}"))
-  Audit { session, heard_ms, repeated_ms, findings, pages, announcements, estimates_ms }
+  Audit { session, heard_ms, repeated_ms, findings, pages, announcements }
 }
 
 pub data Cost {
@@ -147,13 +142,13 @@ pub fn Audit.route(self, from: Size, to: Size) -> Route? {
   require from < @session.atlas.site.size and to < @session.atlas.site.size
   spec site = @session.atlas.site
   claim is_shortest(site, from, result, to)
-  claim if result is some(found) { found.speech_ms == found.hops.sum(hop => @hop_ms(hop)) }
+  claim if result is some(found) { found.speech_ms == found.hops.sum(hop => hop_ms(self, hop)) }
 
   // No route with as few keys is quicker.
   claim if result is some(found) {
     every other: List<Hop> {
       if is_route(site, from, other, to) and other.size == found.hops.size {
-        found.speech_ms <= other.sum(hop => @hop_ms(hop))
+        found.speech_ms <= other.sum(hop => hop_ms(self, hop))
       }
     }
   }
@@ -200,8 +195,8 @@ pub fn Audit.route(self, from: Size, to: Size) -> Route? {
     is_route(site, from, by_top, to)
   }
 
-  hops = try route.shortest(@session.atlas, from, to, hop => @hop_ms(hop))
-  speech_ms = hops.sum(hop => @hop_ms(hop))
+  hops = try route.shortest(@session.atlas, from, to, hop => hop_ms(self, hop))
+  speech_ms = hops.sum(hop => hop_ms(self, hop))
   Route { hops, speech_ms }
 }
 
@@ -212,30 +207,4 @@ pub fn Audit.short_cut(self, stretch: Stretch) -> Route? {
   claim is_shortest(@session.atlas.site, steps[stretch.from].place, result, steps[stretch.to].place)
 
   @route(@session.steps[stretch.from].place, @session.steps[stretch.to].place)
-}
-
-// Leaving a field is silent.
-pub fn Audit.hop_ms(self, hop: Hop) -> Int {
-  claim if hop.leaves_field() {
-    result == 0
-  } else {
-    every at, step in @session.steps {
-      if speaks_for(@session, at, hop) { result == step.length_ms }
-    }
-  }
-
-  if hop.leaves_field() { return 0 }
-  step = step_for(@announcements, hop) else return @estimates_ms[hop.to.place]
-  @session.steps[step].length_ms
-}
-
-pub fn Audit.hop_speech(self, hop: Hop, role_text: fn(Element) -> Text) -> Text {
-  claim every at, step in @session.steps {
-    if speaks_for(@session, at, hop) and not hop.leaves_field() { result == step.speech }
-  }
-
-  if hop.leaves_field() { return "" }
-  if step_for(@announcements, hop) is some(step) { return @session.steps[step].speech }
-  element = @session.atlas.site[hop.to.place]
-  "{element.label()}, {role_text(element)}"
 }

@@ -1,6 +1,6 @@
 // What must never be said of a site. These follow from the definitions of the findings, but are
 // worded without them, so that a mistake in a definition is refused here.
-import ./announcements { Arrival, is_announced, speaks_for }
+import ./announcements { Arrival, hop_ms, is_announced, speaks_for }
 import ./atlas { Hop }
 import ./audit { Audit }
 import ./findings { Finding }
@@ -245,7 +245,7 @@ pub proof fn no_saving_by_a_guess(audit: Audit, hop: Hop, pressed: Size, at: Siz
   claim any first in 1..=at {
     steps[first].place == hop.to.place
       and steps[first].speech != ""
-      and audit.hop_ms(hop) == steps[first].length_ms
+      and hop_ms(audit, hop) == steps[first].length_ms
       and any key_at in 1..=first {
         steps[key_at].key == steps[pressed].key and first <= session.settled(key_at)
       }

@@ -1,5 +1,6 @@
 // A slow, plain model of routes. The proofs begin at a Session, so these tests begin at the sheets,
 // with a made-up site and listener that share no code with the rules.
+import ./announcements { hop_ms, hop_speech }
 import ./atlas { Hop }
 import ./audit { Audit }
 import ./draws { Part, Parts, Press, parts_sheet }
@@ -263,9 +264,9 @@ test "a route's keys sound as they first did in the log, and no route as short i
       for hop in route.hops {
         key = key_of(hop)
         listener = after_key(site, listener, key)
-        expect audit.hop_ms(hop) == hearings.ms(key, listener.on)
+        expect hop_ms(audit, hop) == hearings.ms(key, listener.on)
         if key != :escape and hearings.stroke_for(key, listener.on) is some(number) {
-          expect audit.hop_speech(hop, element => element.role) == "stroke {number}"
+          expect hop_speech(audit, hop, element => element.role) == "stroke {number}"
         }
       }
     }
