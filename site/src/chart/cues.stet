@@ -1,8 +1,9 @@
 // A route as a script to perform.
 import ../rules/announcements { hop_ms, hop_speech }
-import ../rules/audit { Audit, Route }
+import ../rules/audit { Audit }
 import ../rules/findings { Stretch }
 import ../rules/keys { Key }
+import ../rules/short_cuts { Route }
 import ../rules/structure { Element }
 import ./layout { Layout, Span }
 

@@ -1,7 +1,8 @@
 // The timeline's drawings, as SVG paths in a box of 100 by 100. One path holds any number of steps,
 // which keeps a long session light.
 import ../rules/announcements { hop_ms }
-import ../rules/audit { Audit, Route }
+import ../rules/audit { Audit }
+import ../rules/short_cuts { Route }
 import ../rules/structure { Element, Page }
 import ./layout { Layout, Span }
 import ./viewport { Viewport }

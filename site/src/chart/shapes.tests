@@ -1,4 +1,5 @@
 import ../rules/fixtures { audit_of }
+import ../rules/short_cuts { route_between }
 
 // Four seconds of listening. The first "one" is cut off after a second, and is then heard for two.
 fn small_audit() -> Audit {
@@ -17,7 +18,7 @@ test "the journey and the bars are drawn from what was heard" {
 }
 
 test "a short cut starts at its cursor, and lasts as long as its announcements" {
-  route = small_audit().route(1, 3) else panic("Tab goes there")
+  route = route_between(small_audit(), 1, 3) else panic("Tab goes there")
   expect short_cut(small_audit(), Viewport.whole(4000), route, 2000) == "M50.00 37.50V87.50H75.00"
 }
 

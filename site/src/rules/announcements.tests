@@ -1,17 +1,19 @@
+import ./costs { cost_of }
 import ./findings { Stretch }
 import ./fixtures { address_sheet, audit_of, full_log, walk, walk_form }
 import ./keys { Key }
+import ./short_cuts { route_between, short_cut }
 
 test "a route's time comes from the log where it can, and from the words where it can't" {
   audit = Audit(walk(":about Tab:pears"))
-  expect audit.route(1, 8)?.speech_ms == 666 + 500
+  expect route_between(audit, 1, 8)?.speech_ms == 666 + 500
 }
 
 fn address_audit(rows: Str) -> Audit { audit_of(address_sheet, full_log(rows)) }
 
 // Each key of the shortest way between two steps, with its words and its time.
 fn script(audit: Audit, from: Size, to: Size) -> List<Text> {
-  route = audit.short_cut(Stretch { from, to }) else return []
+  route = short_cut(audit, Stretch { from, to }) else return []
   route.hops.map(hop => {
     words = hop_speech(audit, hop, element => element.role)
     "{Key.move(hop.move).label()}: {words} {hop_ms(audit, hop)}"
@@ -42,7 +44,7 @@ test "each key has its own words, in full even if they were cut off" {
     5;Shift+Tab;;street;Street;2
     """)
   expect script(audit, 0, 1) == ["Enter: Address, dialog 20000"]
-  expect audit.cost(Stretch { from: 0, to: 1 }).heard_ms == 1000
+  expect cost_of(audit, Stretch { from: 0, to: 1 }).heard_ms == 1000
   expect script(audit, 2, 3) == ["Shift+Tab: Street 2000"]
 }
 
@@ -64,7 +66,7 @@ test "speech after the next key, or where the site moved the listener, isn't a k
 
 test "leaving a field takes no listening time, and closing its dialog does" {
   audit = Audit(walk_form(":cnp Tab:open Enter:street"))
-  route = audit.route(15, 10) else panic("Escape leads there")
+  route = route_between(audit, 15, 10) else panic("Escape leads there")
   expect route.hops.map(hop => hop_speech(audit, hop, element => element.role)) == ["", "open"]
     and route.speech_ms == 500
 }

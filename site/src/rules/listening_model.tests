@@ -1,5 +1,6 @@
 // A slow, plain model of listening. The proofs begin at a Session, so this test begins at the
 // sheets, and shares no code with the rules.
+import ./costs { total_cost }
 import ./fixtures { audit_of }
 
 type Tenths = Int where 0 <= it <= 12
@@ -52,7 +53,7 @@ test "the totals are those of playing the log a tenth of a second at a time" (
     }
   }
 
-  total = audit_of("id;role\ne0;link", log).total()
+  total = total_cost(audit_of("id;role\ne0;link", log))
   steps = rows.filter(row => not row.is_ignored)
   in_full = steps.sum(row => if row.phrase == :silence { 0 } else { row.length * 100 })
   expect (total.heard_ms, total.repeated_ms, total.cut_off_ms) == (heard, repeated, in_full - heard)

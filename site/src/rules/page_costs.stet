@@ -1,6 +1,7 @@
 // What each page cost the listener. A log row counts wholly toward the page that it ends on.
 import fields
 import ./audit { Audit }
+import ./costs { total_cost }
 
 pub data PageCost {
   page: Text,
@@ -49,9 +50,9 @@ pub fn by_page(audit: Audit) -> List<PageCost> {
   }
 
   // Nothing is lost between the pages, or counted twice.
-  claim result.sum(cost => cost.keys) == audit.total().keys
-  claim result.sum(cost => cost.heard_ms) == audit.total().heard_ms
-  claim result.sum(cost => cost.repeated_ms) == audit.total().repeated_ms
+  claim result.sum(cost => cost.keys) == total_cost(audit).keys
+  claim result.sum(cost => cost.heard_ms) == total_cost(audit).heard_ms
+  claim result.sum(cost => cost.repeated_ms) == total_cost(audit).repeated_ms
 
   session = audit.session
   var costs = List<PageCost>(), rows = Map<Text, Size>()

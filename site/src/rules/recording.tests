@@ -1,4 +1,5 @@
 import ./audit { Audit }
+import ./costs { total_cost }
 import ./draws { LapKey, OneOfFour, parts_sheet }
 import ./fixtures { audit_of, shop }
 import ./keys { Key }
@@ -14,7 +15,7 @@ fn ignored(at_ms: Size, key: Key?, speech: Str) -> Entry {
 
 // The time heard, heard again and cut off.
 fn times(log: [Entry]) -> (Int, Int, Int) {
-  total = Audit(without_ignored(shop(), log) else panic("the log has a step")).total()
+  total = total_cost(Audit(without_ignored(shop(), log) else panic("the log has a step")))
   (total.heard_ms, total.repeated_ms, total.cut_off_ms)
 }
 
@@ -75,5 +76,5 @@ test "ignored rows that interrupt nothing leave the steps and findings as they'd
   expect among.session.ignored_rows == 1 + turns.sum(turn => turn.asides.size)
   expect among.session.steps.map(step => Step { ..step, stopped_ms: none }) == without.session.steps
   expect (among.heard_ms, among.repeated_ms) == (without.heard_ms, without.repeated_ms)
-  expect (among.findings, among.total()) == (without.findings, without.total())
+  expect (among.findings, total_cost(among)) == (without.findings, total_cost(without))
 }

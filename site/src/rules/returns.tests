@@ -1,3 +1,4 @@
+import ./costs { total_cost }
 import ./draws { Part, Parts, parts_sheet }
 import ./findings { Mark }
 import ./fixtures { audit_of, session_of, shop, walk, walk_on, walk_town }
@@ -117,7 +118,7 @@ test "landing at the top is sudden after any key that goes down, and none that g
   for (down, up) in key_pairs() {
     log = "time;key;element;speech\n0;;e{parts.size}\n"
     going_up = audit_of(site, "{log}1;{up};e0")
-    expect going_up.findings.is_empty() and going_up.total().other_keys == 1
+    expect going_up.findings.is_empty() and total_cost(going_up).other_keys == 1
     going_down = audit_of(site, "{log}1;{down};e0")
     expect going_down.findings.map(finding => finding.mark()) == [Mark.sudden_return]
   }

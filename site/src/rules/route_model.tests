@@ -3,10 +3,12 @@
 import ./announcements { hop_ms, hop_speech }
 import ./atlas { Hop }
 import ./audit { Audit }
+import ./costs { total_cost }
 import ./draws { Part, Parts, Press, parts_sheet }
 import ./findings { Stretch }
 import ./fixtures { audit_of, full_log }
 import ./keys { Key }
+import ./short_cuts { route_between, short_cut }
 
 // Enter on an element may open a page, at its start or at a target.
 type Number = Int where 0 <= it < 12
@@ -141,9 +143,9 @@ test "a page that behaves is never blamed, and its shortest way is a plain searc
   audit = audit_from_start(parts_sheet(parts), later_rows: rows)
   expect audit.findings.all(finding => finding.mark() == :repeat)
 
-  route = audit.short_cut(Stretch { from: 0, to: keys.size }) else panic("the arrows lead there")
+  route = short_cut(audit, Stretch { from: 0, to: keys.size }) else panic("the arrows lead there")
   expect route.hops.size == fewest_keys(site, start).get(listener.on)
-  expect route.hops.size <= audit.total().keys
+  expect route.hops.size <= total_cost(audit).keys
 }
 
 fn expect_shortest_routes(site: [ModelPage], sheet: Str) {
@@ -152,7 +154,7 @@ fn expect_shortest_routes(site: [ModelPage], sheet: Str) {
     start = starting_on(site, position)
     fewest = fewest_keys(site, start)
     for to, goal in positions {
-      answer = audit.route(from, to)
+      answer = route_between(audit, from, to)
       expect answer?.hops.size == fewest.get(goal)
       expect answer is not none or goal.page != position.page
       route = answer else continue
@@ -258,7 +260,7 @@ test "a route's keys sound as they first did in the log, and no route as short i
   for from, position in positions {
     start = starting_on(site, position)
     for to, goal in positions {
-      route = audit.route(from, to) else continue
+      route = route_between(audit, from, to) else continue
       expect route.speech_ms == least_ms(site, hearings, start, goal, route.hops.size)
       var listener = start
       for hop in route.hops {

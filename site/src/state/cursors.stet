@@ -1,12 +1,14 @@
 // The two cursors, A and B, and the two ways from one to the other.
+import ../rules/costs { cost_of }
 import ../rules/findings { Stretch }
 import ../rules/session { Session }
+import ../rules/short_cuts { short_cut }
 import ./study
 
 pub var stretch = longest_walk(study.audit.session)
 
-pub live taken = study.audit.cost(@stretch)
-pub live shortest = study.audit.short_cut(@stretch)
+pub live taken = cost_of(study.audit, @stretch)
+pub live shortest = short_cut(study.audit, @stretch)
 
 // A is always the earlier cursor, so they trade names if one is moved past the other.
 pub fn put(one: Size, other: Size) {

@@ -2,6 +2,7 @@
 import icons { Icon }
 import locale
 import messages
+import ../rules/costs { cost_of, worst_first }
 import ../rules/findings { Finding, Mark, Stretch }
 import ../rules/loops { Loop }
 import ../rules/session { Session }
@@ -44,7 +45,7 @@ pub view FindingsList() {
   <section class="panel">
     <h2>{say(:title)}</h2>
     <ol class="findings">
-      for at, finding in study.audit.worst_first() key at {
+      for at, finding in worst_first(study.audit) key at {
         <li><Entry finding={finding}/></li>
       }
     </ol>
@@ -55,7 +56,7 @@ pub view FindingsList() {
 }
 
 view Entry(finding: Finding) {
-  live cost = study.audit.cost(finding.stretch())
+  live cost = cost_of(study.audit, finding.stretch())
 
   <button
     class="plain finding mark-{finding.mark().name}"

@@ -5,6 +5,7 @@ import extra/tree_view
 import extra/viewers/trees
 import widgets/combobox
 import ../roles { role_text }
+import ../rules/short_cuts { route_between }
 import ../rules/structure { Element }
 import ../state/study
 import ./format { keys_text, time_text }
@@ -33,7 +34,7 @@ live elements = study.audit.session.atlas.site
 pub view Planner() {
   var from: Size = study.audit.session.steps[0].place
   var to: Size = study.audit.session.steps.last()?.place else 0
-  live route = study.audit.route(@from, @to)
+  live route = route_between(study.audit, @from, @to)
 
   <section class="panel planner">
     <h2>{say(:title)}</h2>

@@ -1,7 +1,7 @@
 import messages
 import ../roles { role_text }
-import ../rules/audit { Route }
 import ../rules/keys { Key }
+import ../rules/short_cuts { Route }
 import ../rules/structure { Element }
 import ../state/study
 

@@ -1,6 +1,7 @@
 // The figures for the whole session.
 import locale
 import messages
+import ../rules/costs { total_cost }
 import ../sheets/source { Unused }
 import ../state/study
 import ./format { keys_text, time_text }
@@ -28,7 +29,7 @@ table Say                                 | text: Literal? {
 Say is translated
 
 pub view Summary() {
-  live total = study.audit.total()
+  live total = total_cost(study.audit)
   live marks = study.audit.findings.map(finding => finding.mark())
   live traps = @marks.count(mark => mark == :trap)
   live repeated_share = F64(@total.repeated_ms) / F64(max(@total.heard_ms, 1))
