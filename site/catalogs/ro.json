@@ -52,7 +52,6 @@
   "site/src/views/legend.Say.taken: Way taken": "Drumul parcurs",
   "site/src/views/comparison.Say.shortest: The shortest way": "Cel mai scurt drum",
   "site/src/views/legend.Say.shortest: Shortest way from A to B": "Cel mai scurt drum de la A la B",
-  "site/src/views/comparison.Say.about: about {time}": "circa {time}",
   "site/src/views/comparison.Say.listen: Listen": "Ascultă",
   "site/src/views/comparison.Say.listen_taken: Listen to the way taken": "Ascultă drumul parcurs",
   "site/src/views/comparison.Say.listen_shortest: Listen to the shortest way": "Ascultă cel mai scurt drum",
@@ -112,6 +111,7 @@
   "site/src/views/findings_list.Say.never_recovered: They never got that far again.": "Nu a mai ajuns până acolo.",
   "site/src/views/findings_list.Say.left_page: They left the page before getting that far down again.": "A părăsit pagina înainte să ajungă din nou la fel de departe.",
   "site/src/views/format.Say.keys: {count, plural, one {# key} other {# keys}}": "{count, plural, one {# tastă} few {# taste} other {# de taste}}",
+  "site/src/views/format.Say.about: about {time}": "circa {time}",
   "site/src/views/legend.Say.first_time: New speech": "Vorbire nouă",
   "site/src/views/legend.Say.repeated: Heard before": "Deja auzită",
   "site/src/views/summary.Say.repeated: Heard again": "Auzit din nou",

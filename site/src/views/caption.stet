@@ -7,7 +7,7 @@ import ../state/player
 import ../state/study
 import ../state/timeline
 import ./format { time_text }
-import ./route_steps { PageName }
+import ./names { PageName }
 import ./speech_lane { Speech }
 
 table Say                           | text: Literal? {

@@ -8,8 +8,9 @@ import ../rules/session { Session }
 import ../state/cursors
 import ../state/player { Way }
 import ../state/study
-import ./format { keys_text, time_text }
-import ./route_steps { ElementName, PageName, RouteSteps }
+import ./format { keys_text, rough_time_text, time_text }
+import ./names { ElementName, PageName }
+import ./route_steps { RouteSteps }
 
 table Say                | text: Literal? {
   title                  | `From A to B`
@@ -17,7 +18,6 @@ table Say                | text: Literal? {
   step(number: Int)      | `step {number}`
   taken                  | `The way taken`
   shortest               | `The shortest way`
-  about(time: Text)      | `about {time}`
   listen                 | `Listen`
   listen_taken           | `Listen to the way taken`
   listen_shortest        | `Listen to the shortest way`
@@ -130,7 +130,7 @@ view Shortest() {
         way={:shortest}
         keys={route.hops.size}
         ms={route.speech_ms}
-        time={say(:about(time_text(route.speech_ms)))}
+        time={rough_time_text(route.speech_ms)}
       />
       <RouteSteps route={route}/>
       <p class="note">

@@ -10,7 +10,7 @@ import ../state/cursors
 import ../state/study
 import ../state/timeline
 import ./format { keys_text, time_text }
-import ./route_steps { PageName }
+import ./names { PageName }
 
 const most_attempts_named = 6
 

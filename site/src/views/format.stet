@@ -2,8 +2,9 @@
 import locale
 import messages
 
-table Say          | text: Literal? {
-  keys(count: Int) | `{count, plural, one {# key} other {# keys}}`
+table Say           | text: Literal? {
+  keys(count: Int)  | `{count, plural, one {# key} other {# keys}}`
+  about(time: Text) | `about {time}`
 }
 
 Say is translated
@@ -17,6 +18,9 @@ pub fn time_text(ms: Int) -> Text {
   seconds = (ms + 500) / 1000
   "{seconds / 60} min {seconds % 60} s"
 }
+
+// For a route, which nobody has listened to.
+pub fn rough_time_text(ms: Int) -> Text { say(:about(time_text(ms))) }
 
 // A point on the timeline, such as 1:05 or 1:05.5.
 pub fn clock_text(ms: Int) -> Text {

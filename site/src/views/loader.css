@@ -5,4 +5,4 @@ p { margin: 0; }
 .sheets { display: grid; grid-template-columns: repeat(auto-fit, minmax(min(20rem, 100%), 1fr)); gap: 1rem; align-items: start; }
 .sheet-field { display: grid; grid-template-columns: minmax(0, 1fr); gap: 0.5rem; }
 textarea { field-sizing: fixed; width: 100%; height: 11rem; font: 0.8rem / 1.5 ui-monospace, monospace; white-space: pre; }
-b { color: var(--foreground); }
+.note :global(b) { color: var(--foreground); }

@@ -6,6 +6,7 @@ import ../sheets/sheet { Sheet }
 import ../state/loading
 import ../state/study
 import ./faults { problem_text }
+import ./rich_text { RichText }
 
 table Say             | text: Literal? {
   title               | `Load a session`
@@ -70,9 +71,7 @@ view SheetField(sheet: Sheet) {
       <p class="alert danger" role="alert">{problem_text(problem)}</p>
     }
     <p id="help-{sheet.name}" class="note">
-      for at, part in say_parts(if sheet == :site { :site_help } else { :log_help }) key at {
-        if part.tag == "b" { <b>{part.text}</b> } else { {part.text} }
-      }
+      <RichText parts={say_parts(if sheet == :site { :site_help } else { :log_help })}/>
     </p>
   </div>
 }

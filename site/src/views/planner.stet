@@ -8,23 +8,23 @@ import ../roles { role_text }
 import ../rules/short_cuts { route_between }
 import ../rules/structure { Element }
 import ../state/study
-import ./format { keys_text, time_text }
-import ./route_steps { ElementName, PageName, RouteSteps }
+import ./format { keys_text, rough_time_text }
+import ./names { ElementName, PageName }
+import ./route_steps { RouteSteps }
 
 const most_suggestions = 100
 
-table Say           | text: Literal? {
-  title             | `Any two controls`
-  from              | `From`
-  to                | `To`
-  no_match          | `No element has that name.`
-  about(time: Text) | `about {time}`
-  no_route          | `The page's structure gives no way between these by keyboard.`
-  structure         | `The page's structure`
-  hint              | `Type a name above, or choose where to go in the page's structure.`
-  no_route_in_site  | `The site's structure gives no way between these by keyboard.`
-  site_structure    | `The site's structure`
-  site_hint         | `Type a name above, or choose where to go in the site's structure.`
+table Say          | text: Literal? {
+  title            | `Any two controls`
+  from             | `From`
+  to               | `To`
+  no_match         | `No element has that name.`
+  no_route         | `The page's structure gives no way between these by keyboard.`
+  structure        | `The page's structure`
+  hint             | `Type a name above, or choose where to go in the page's structure.`
+  no_route_in_site | `The site's structure gives no way between these by keyboard.`
+  site_structure   | `The site's structure`
+  site_hint        | `Type a name above, or choose where to go in the site's structure.`
 }
 
 Say is translated
@@ -45,7 +45,7 @@ pub view Planner() {
     <div class="answer" role="status">
       if @route is some(route) {
         <p class="cost">
-          <b>{keys_text(route.hops.size)}</b>" · {say(:about(time_text(route.speech_ms)))}"
+          <b>{keys_text(route.hops.size)}</b>" · {rough_time_text(route.speech_ms)}"
         </p>
         <RouteSteps route={route}/>
       } else {

@@ -1,9 +1,8 @@
 import messages
-import ../roles { role_text }
 import ../rules/keys { Key }
 import ../rules/short_cuts { Route }
-import ../rules/structure { Element }
 import ../state/study
+import ./names { ElementName, PageName }
 
 table Say      | text: Literal? {
   leaves_field | `leaves the field`
@@ -28,12 +27,4 @@ pub view RouteSteps(route: Route) {
       </li>
     }
   </ol>
-}
-
-pub view ElementName(element: Element) {
-  <span>{element.label()}" "<small class="muted">{role_text(element)}</small></span>
-}
-
-pub view PageName(page: Str) {
-  <b class="page-name">{page}</b>
 }

@@ -2,7 +2,7 @@
 hgroup { flex: 1 1 24rem; min-width: 0; }
 .session-title { color: var(--muted-foreground); overflow-wrap: anywhere; }
 h1 { font: 400 clamp(1.6rem, 2.6vw, 2.2rem) / 1.15 var(--font-display); }
-h1 b { white-space: nowrap; }
+h1 :global(b) { white-space: nowrap; }
 
 .figures { flex: 1 1 38rem; display: grid; grid-template-columns: repeat(4, auto); gap: 1rem; margin: 0; }
 .figures > div { border-left: 3px solid var(--mark, var(--border)); padding-left: 0.7rem; }

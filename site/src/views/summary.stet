@@ -5,6 +5,7 @@ import ../rules/costs { total_cost }
 import ../sheets/source { Unused }
 import ../state/study
 import ./format { keys_text, time_text }
+import ./rich_text { RichText }
 
 table Say                                 | text: Literal? {
   before                                  | `Invented sample · Paying a local tax, before repairs`
@@ -40,11 +41,7 @@ pub view Summary() {
   <section class="summary">
     <hgroup>
       <p class="session-title">{title()}</p>
-      <h1>
-        for at, part in @headline key at {
-          if part.tag == "b" { <b>{part.text}</b> } else { {part.text} }
-        }
-      </h1>
+      <h1><RichText parts={@headline}/></h1>
       if @estimated > 0 { <p class="muted">{say(:estimated(@estimated))}</p> }
     </hgroup>
     <dl class="figures">
