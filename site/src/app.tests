@@ -142,3 +142,17 @@ test "nothing that's clicked or typed at random breaks the page" {
   set_time_limit(120s)  // Any of its 80 steps may open another session.
   open_tab("/").run_random_steps(80)
 }
+
+// A view that's given a step or a route mustn't be drawn with it once the next session is open.
+test "a much shorter session can be opened while the end of a long one is showing" {
+  tab = open_tab("/")
+  restore(tab, four_links_sheet, short_log(":a Tab:b"))
+  tab.click("Before repairs")
+  tab.type("Search the transcript", "214 lei, buton")
+  tab.click("Show step 109 on the timeline")
+  if each(false, true) { tab.click("Listen to the shortest way") }
+  tab.click("Yours")
+  expect tab.texts(css(".speech-lane p, .caption .spoken")) == ["a", "b", "a"]
+  expect tab.texts(css(".transcript tbody .words")) == ["a", "b"]
+  expect tab.texts(css(".route-steps li")) == ["Tab b link", "Tab b link"]
+}

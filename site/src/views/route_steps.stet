@@ -15,8 +15,8 @@ Say is translated
 pub view RouteSteps(route: Route) {
   <ol class="route-steps">
     for at, hop in route.hops key at {
-      element = study.audit.session.atlas.site.get(hop.to.place) else continue
-      has_arrived = study.audit.session.atlas.site.get(hop.from.place)?.page != element.page
+      element = study.audit.session.atlas.site[hop.to.place]
+      has_arrived = study.audit.session.atlas.site[hop.from.place].page != element.page
       <li>
         <kbd>{Key.move(hop.move).label()}</kbd>" "
         if has_arrived {

@@ -26,8 +26,7 @@ pub view SpeechLane() {
 }
 
 view Label(step: Size) {
-  span = timeline.layout.spans.get(step) else return
-  (left, width) = timeline.viewport.clip(span)
+  (left, width) = timeline.viewport.clip(timeline.layout.spans[step])
 
   <div class="label" style.left="{left}%" style.width="{width}%">
     <b>{study.audit.session.steps[step].key?.label() else "·"}</b>
@@ -37,8 +36,7 @@ view Label(step: Size) {
 
 // A step's words, with those that were cut off struck out.
 pub view Speech(step: Size) {
-  spoken = study.audit.session.steps.get(step) else return
-  (heard, unheard) = split_speech(spoken, study.audit.heard_ms[step])
+  (heard, unheard) = split_speech(study.audit.session.steps[step], study.audit.heard_ms[step])
 
   {heard}
   if not unheard.is_empty() { <s>{unheard}</s> }
