@@ -32,6 +32,20 @@ test "the third sample crosses three pages" {
   ]
 }
 
+const readme: Str = embed "../../README.md"
+
+test "README.md's two sheets give the figures and the route that it says" {
+  sheets = readme.split_text("```csv\n").list()[1..].map(rest => Text(rest.cut_text("```").0))
+  tab = open_tab("/")
+  load(tab, sheets[0], sheets[1])
+  figures =
+    tab.texts(css("h1 b")) + tab.texts(css(".figures .value"))[3..] + tab.texts(css(".way .cost"))
+  expect figures == ["5.0 s", "4 keys", "1.0 s", "4 keys · 4.0 s", "2 keys · about 2.0 s"]
+  expect figures.all(figure => readme.contains("**{figure}**"))
+  expect (tab.value("Cursor A"), tab.value("Cursor B")) == ("1", "5")
+  expect tab.texts(css(".shortest li")) == ["H Local taxes heading level 1", "Tab Pay button"]
+}
+
 test "a printout has the findings and the method, and none of the controls" {
   tab = open_tab("/")
   expect tab.is_visible("Whole task")
