@@ -134,8 +134,8 @@ menu, it isn't. A key name that the page doesn't know is taken for some other co
 ### Listening time
 
 An announcement counts up to the first of its own end, a logged stop, a later key and later speech,
-and the rest of it is **cut off**. Announcements never overlap, so the listening never outlasts the
-session.
+and the rest of it is **cut off**. Announcements never overlap, so the task's listening is never
+longer than the time from its first step until all speech would have ended.
 
 An announcement is **heard again** as far as the listener had ever got through it, at whatever pace
 and on whatever page. Its whole text has to match, with its capitals and punctuation. Spacing is
